@@ -1,0 +1,49 @@
+// Dates as day numbers, which the rules can add and subtract, and runs of them.
+import time
+
+pub const last_day = 2_932_896  // 9999-12-31
+
+// The number of days since 1970-01-01. The day after the calendar's last is only for a span's end.
+pub type Day = Int where -719_528 <= it <= last_day + 1
+
+pub fn day_of(date: time.Date) -> Day { date.day_number() }
+pub fn date_of(day: Day) -> time.Date { time.Date.from_day_number(day) }
+
+// The days from `start` up to, but not including, `end`.
+pub data Span { start: Day, end: Day } where start <= end
+
+pub fn Span.size(self) -> Int { @end - @start }
+pub fn Span.has(self, day: Day) -> Bool { @start <= day < @end }
+
+pub spec fn covers(spans: [Span], day: Int) -> Bool {
+  any span in spans { span.start <= day < span.end }
+}
+
+// Says, for each day of the period, whether one of the spans has it.
+pub fn mark(spans: [Span], period: Span) -> List<Bool> {
+  claim result.size == period.end - period.start
+  claim every at, is_marked in result { is_marked == covers(spans, period.start + at) }
+
+  var marks = List.filled(period.size(), false)
+  for span in spans {
+    for day in max(span.start, period.start)..min(span.end, period.end) {
+      marks[day - period.start] = true
+    }
+  }
+
+  marks
+}
+
+// Returns the first day of the unbroken run that the spans cover just before `day`, or `day` itself
+// if they don't cover the day before. Spans that touch make one run.
+pub fn run_start(spans: [Span], day: Day) -> Day {
+  claim result <= day and not covers(spans, result - 1)
+  claim every earlier in result..day { covers(spans, earlier) }
+
+  var start: Day = day
+  while spans.first_where(span => span.start < start <= span.end) is some(span) {
+    start = span.start
+  }
+
+  start
+}

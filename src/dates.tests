@@ -1,0 +1,18 @@
+fn span(start: Day, end: Day) -> Span { Span { start, end } }
+
+expect "{date_of(0)}" == "1970-01-01"
+expect "{date_of(last_day)}" == "9999-12-31"
+
+test "marks spans that are unsorted, overlap or reach outside the period" {
+  spans = [span(14, 99), span(0, 11), span(10, 12), span(13, 13), span(-5, 2)]
+  expect mark(spans, span(10, 16)) == [true, true, false, false, true, true]
+  expect mark([], span(10, 12)) == [false, false]
+}
+
+test "a run goes back through spans that touch, and stops at a gap" {
+  spans = [span(8, 12), span(0, 4), span(5, 8)]
+  expect run_start(spans, 12) == 5
+  expect run_start(spans, 10) == 5
+  expect run_start(spans, 5) == 5
+  expect run_start(spans, 13) == 13
+}

@@ -1,0 +1,52 @@
+// The fixed cycle in which two people take turns in one post.
+import ./dates { Day }
+
+// A number of days aboard in a row, up to a year.
+pub type StayLength = Int where 1 <= it <= 366
+
+// One of the two people who share a post.
+pub type Side = first | second
+
+pub fn Side.opposite(self) -> Side {
+  match self {
+    :first => :second
+    :second => :first
+  }
+}
+
+// The first person boards on `first_boards` for `first_days`, and then the second for
+// `second_days`. The cycle repeats for ever, both before and after that date.
+pub data Rotation { first_boards: Day, first_days: StayLength, second_days: StayLength }
+
+pub fn Rotation.cycle_days(self) -> Int { @first_days + @second_days }
+
+pub fn Rotation.normal_stay(self, side: Side) -> StayLength {
+  match side {
+    :first => @first_days
+    :second => @second_days
+  }
+}
+
+// Returns how many days ago the cycle last had this person board, which is 0 on a boarding date.
+pub fn Rotation.days_into_cycle(self, side: Side, day: Day) -> Int {
+  boards = match side {
+    :first => @first_boards
+    :second => @first_boards + @first_days
+  }
+
+  (day - boards).floor_mod(@cycle_days())
+}
+
+pub fn Rotation.is_due_aboard(self, side: Side, day: Day) -> Bool {
+  @days_into_cycle(side, day) < @normal_stay(side)
+}
+
+// Returns how much of this person's normal time ashore is left, counting `day` itself.
+pub fn Rotation.days_until_due(self, side: Side, day: Day) -> Int {
+  if @is_due_aboard(side, day) { 0 } else { @cycle_days() - @days_into_cycle(side, day) }
+}
+
+// On every date, the cycle has exactly one of the two aboard.
+pub proof fn takes_turns(rotation: Rotation, day: Day) {
+  claim rotation.is_due_aboard(:first, day) != rotation.is_due_aboard(:second, day)
+}
