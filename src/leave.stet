@@ -1,0 +1,112 @@
+// One person's leave account, which is kept a day at a time and always balances.
+import ./dates { Day }
+
+// An amount of leave. An agreement may grant part of a day, such as 1.5 for each day aboard.
+pub type Days = Decimal(2)
+
+// Leave that was still untaken when its owner boarded again, and what has become of it since.
+pub data Cut {
+  boarded: Day,
+  // Until this day it can be made up with time ashore. From then on, only a payout settles it.
+  payable_from: Int,
+  days: Days,
+  made_up: Days = 0,
+  paid: Days = 0,
+}
+
+pub fn Cut.owed(self) -> Days { @days - @made_up - @paid }
+pub fn Cut.is_payable(self, day: Day) -> Bool { day >= @payable_from }
+
+pub type Account {
+  pub readonly earned: Days = 0,
+  pub readonly taken: Days = 0,
+  pub readonly paid: Days = 0,
+  // Leave from the latest stay, which can still be taken before the next one.
+  pub readonly in_hand: Days = 0,
+  pub readonly cuts: List<Cut> = [],  // The oldest is first.
+}
+  // Leave earned always equals leave taken, paid out and still owed.
+  claim @earned == @taken + @paid + @in_hand + @cuts.sum(cut => cut.days - cut.made_up - cut.paid)
+  // Nobody owes leave to the company.
+  claim @taken >= 0 and @paid >= 0 and @in_hand >= 0
+  claim every cut in @cuts {
+    cut.made_up >= 0 and cut.paid >= 0 and cut.made_up + cut.paid <= cut.days
+  }
+
+pub fn Account.new() -> Account { Account {} }
+
+// All the leave that's been neither taken nor paid out.
+pub fn Account.owed(self) -> Days {
+  claim @earned == @taken + @paid + result
+  claim result >= 0
+
+  @in_hand + @cuts.sum(cut => cut.owed())
+}
+
+// The part of what's owed that was cut short, and can no longer be made up on `day`.
+pub fn Account.payable(self, day: Day) -> Days {
+  claim 0 <= result <= @earned - @taken - @paid - @in_hand
+
+  @cuts.sum(cut => if cut.is_payable(day) { cut.owed() } else { 0 })
+}
+
+pub fn Account.earn(edit self, days: Days) {
+  require days >= 0
+  claim @earned == old @earned + days and @taken == old @taken and @paid == old @paid
+
+  @earned += days
+  @in_hand += days
+}
+
+// Records a boarding, which cuts short any leave that's still in hand.
+pub fn Account.board(edit self, day: Day, make_up_days: Size) {
+  claim @in_hand == 0
+  claim @earned == old @earned and @taken == old @taken and @paid == old @paid
+
+  if @in_hand == 0 { return }
+  @cuts.push(Cut { boarded: day, payable_from: day + make_up_days, days: @in_hand })
+  @in_hand = 0
+}
+
+// Spends a free day ashore, and returns how much of it was leave.
+pub fn Account.take_day(edit self, day: Day) -> Days {
+  claim 0 <= result <= 1 and result >= min(old @in_hand, 1)
+  claim @earned == old @earned and @taken == old @taken + result and @paid == old @paid
+
+  // The latest stay's leave goes first. If older leave did, a debt would roll forward from one stay
+  // to the next, and never become payable.
+  var taken = min(@in_hand, 1)
+  @in_hand -= taken
+  for edit cut in @cuts {
+    if taken == 1 { break }
+    if cut.is_payable(day) { continue }
+    part = min(cut.owed(), 1 - taken)
+    cut.made_up += part
+    taken += part
+  }
+
+  @taken += taken
+  taken
+}
+
+// Pays out leave, the oldest first. Returns false, and changes nothing, if less than that is owed.
+pub fn Account.pay_out(edit self, days: Days) -> Bool {
+  require days >= 0
+  claim result == (days <= old @earned - old @taken - old @paid)
+  claim if result { @paid == old @paid + days } else { self == old self }
+  claim @earned == old @earned and @taken == old @taken
+
+  if days > @owed() { return false }
+  var left = days
+  for at, edit cut in @cuts {
+    invariant 0 <= left <= @in_hand + @cuts[at..].sum(each => each.days - each.made_up - each.paid)
+
+    part = min(cut.owed(), left)
+    cut.paid += part
+    left -= part
+  }
+
+  @in_hand -= left
+  @paid += days
+  true
+}
