@@ -1,0 +1,104 @@
+// Works through one person's dates, and says what each did to their leave.
+import ./calendar { Kind, agrees_with_records }
+import ./crew { Agreement, Payout, Post }
+import ./dates { Day, Span }
+import ./leave { Account, Days }
+import ./rotation { Side }
+
+// One date, with what's owed at the end of it.
+pub data Entry { day: Day, kind: Kind, earned: Days, taken: Days, paid: Days, owed: Days }
+
+// The account is as it stood at the end of the period, and has brought-forward leave as earned.
+pub data Statement { entries: List<Entry>, account: Account }
+
+pub type BadPayout = outside_period(Day) | more_than_owed(day: Day, owed: Days)
+
+// Returns the total that was paid out on each day of the period.
+fn paid_by_day(payouts: [Payout], period: Span) -> List<Days> {
+  claim succeeds == every payout in payouts { period.start <= payout.day < period.end }
+  claim if succeeds {
+    result.size == period.end - period.start and result.sum() == payouts.sum(payout => payout.days)
+  }
+
+  var totals = List.filled(period.size(), Days(0))
+  for payout in payouts {
+    if not period.has(payout.day) { fail BadPayout.outside_period(payout.day) }
+    totals[payout.day - period.start] += payout.days
+  }
+
+  totals
+}
+
+// A day aboard earns the agreed leave, and no other day earns any. A date is leave exactly if it
+// used some, and it can't use more than a day's worth.
+spec fn is_fair(entry: Entry, agreement: Agreement) -> Bool {
+  is_aboard = entry.kind is :aboard | :held_aboard | :recalled
+  entry.earned == (if is_aboard { agreement.leave_per_day_aboard } else { 0 })
+    and (entry.kind is :leave) == (entry.taken > 0)
+    and 0 <= entry.taken <= 1
+    and entry.owed >= 0
+}
+
+// Enters one date in the account. A payout comes last, so it can include that day's leave.
+fn enter(edit account: Account, agreement: Agreement, day: Day, kind: Kind, paid: Days) -> Entry {
+  require kind != :leave
+  claim if succeeds {
+    is_fair(result, agreement)
+      and result.day == day
+      and (result.kind == kind or (kind == :rest and result.kind == :leave))
+      and account.earned == old account.earned + result.earned
+      and account.taken == old account.taken + result.taken
+      and account.paid == old account.paid + paid
+      and result.paid == paid
+  }
+
+  earned: Days = if kind.is_aboard() { agreement.leave_per_day_aboard } else { 0 }
+  account.earn(earned)
+  taken = if kind.is_free() { account.take_day(day) } else { Days(0) }
+  if paid != 0 and not account.pay_out(paid) { fail BadPayout.more_than_owed(day, account.owed()) }
+
+  Entry {
+    day,
+    kind: if taken > 0 { :leave } else { kind },
+    earned,
+    taken,
+    paid,
+    owed: account.owed(),
+  }
+}
+
+pub fn draw_up(agreement: Agreement, period: Span, post: Post, side: Side) -> Statement {
+  spec subject = post.person(side)
+
+  // Each date has exactly one entry, which agrees with the records.
+  claim if succeeds { result.entries.size == period.end - period.start }
+  claim if succeeds {
+    every at, entry in result.entries {
+      entry.day == period.start + at
+        and agrees_with_records(entry.kind, subject, entry.day)
+        and is_fair(entry, agreement)
+    }
+  }
+
+  // The account has all that those dates earned and took, and all of the payouts.
+  claim if succeeds {
+    result.account.earned == subject.brought_forward + result.entries.sum(entry => entry.earned)
+      and result.account.taken == result.entries.sum(entry => entry.taken)
+      and result.account.paid == subject.payouts.sum(payout => payout.days)
+  }
+
+  person = post.person(side)
+  payouts = paid_by_day(person.payouts, period)
+  var account = Account.new(), entries = List<Entry>()
+  var was_aboard = person.stays.any(stay => stay.start < period.start <= stay.end)
+  account.earn(person.brought_forward)
+
+  for at, kind in calendar.classify(post, side, period) {
+    day = period.start + at
+    if kind.is_aboard() and not was_aboard { account.board(day, agreement.make_up_days) }
+    was_aboard = kind.is_aboard()
+    entries.push(enter(edit account, agreement, day, kind, payouts[at]))
+  }
+
+  Statement { entries, account }
+}
