@@ -1,0 +1,31 @@
+import ./crew { Agreement, Person, Post }
+import ./dates { Span }
+import ./pictures { person_from }
+
+// The person is due aboard on days 0 to 3, 8 to 11, and so on.
+fn explained(picture: Str, rate: crew.LeaveRate = 1) -> List<Causes> {
+  rotation = Rotation { first_boards: 0, first_days: 4, second_days: 4 }
+  post = Post {
+    name: "Cook",
+    rotation,
+    first: person_from(picture),
+    second: Person { name: "Bruno" },
+  }
+
+  agreement = Agreement { leave_per_day_aboard: rate, longest_stay: 6 }
+  drawn_up = statement.draw_up(agreement, Span { start: 0, end: picture.size }, post, :first)
+  drawn_up.account.cuts.map(cut => explain(cut, drawn_up, rotation, :first))
+}
+
+test "names every disturbance between two boardings" {
+  expect explained("AAAAATS.A") == [Causes { held_aboard: 1, training: 1, standby: 1 }]
+}
+
+test "a recall cuts one leave short, and lengthens the stay before the next" {
+  expect explained("AAAAT.AAAAAA....A")
+    == [Causes { training: 1, recalled_early: 2 }, Causes { boarded_early: 2 }]
+}
+
+test "a rotation that gives too little time ashore has no disturbance to name" {
+  expect explained("AAAA....A", rate: 1.5) == [Causes {}]
+}
