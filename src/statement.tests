@@ -75,3 +75,77 @@ test "a payout has to be owed, and inside the period" {
   expect statement_of(person, 0, 9) fails BadPayout.outside_period(9)
   expect statement_of(person, 9, 10) fails BadPayout.more_than_owed(9, 1)
 }
+
+// The model holds each quarter of a day of leave as its own token, oldest first.
+type Quarter { cut_on: Int? }
+type Deed = aboard | free | training | standby
+type Few = Int where 0 <= it <= 8
+type Step { deed: Deed, days: Few, quarters_paid: Few }
+
+type Model { quarters: List<Quarter> = [], make_up_days: Int }
+
+fn Model.board(edit self, day: Int) {
+  for edit quarter in @quarters { quarter.cut_on = quarter.cut_on else day }
+}
+
+// Returns how many quarters the day used.
+fn Model.rest(edit self, day: Int) -> Int {
+  for used in 0..4 {
+    at = @quarters.find_where(quarter => quarter.cut_on is none)
+      else @quarters.find_where(quarter => quarter.cut_on is some(on) and day - on < @make_up_days)
+      else return used
+    _ = @quarters.remove(at)
+  }
+
+  4
+}
+
+fn Model.payable(self, day: Int) -> Int {
+  @quarters.count(quarter => quarter.cut_on is some(on) and day - on >= @make_up_days)
+}
+
+fn quarters(count: Int) -> Days { Days.units(25 * count) }
+
+test "a statement agrees with a model" (steps: List<Step>, rate: Few, make_up: Few, opening: Few) {
+  var model = Model { make_up_days: 3 * make_up }, picture = "", payouts = List<Payout>()
+  var expected = List<(Days, Days)>()
+  model.quarters.grow_by(opening, Quarter { cut_on: none })
+  for step in steps {
+    for nth in 0..step.days {
+      day = picture.size
+      if step.deed == :aboard {
+        if not picture.ends_with("A") { model.board(day) }
+        model.quarters.grow_by(rate, Quarter { cut_on: none })
+      }
+
+      taken = if step.deed == :free { model.rest(day) } else { 0 }
+      if nth == 2 and step.quarters_paid <= model.quarters.size {
+        model.quarters.remove_range(0, step.quarters_paid)
+        payouts.insert(0, Payout { day, days: quarters(step.quarters_paid) })
+      }
+
+      picture.add(match step.deed {
+        :aboard => "A"
+        :free => "."
+        :training => "T"
+        :standby => "S"
+      })
+
+      expected.push((quarters(taken), quarters(model.quarters.size)))
+    }
+  }
+
+  person = Person { ..person_from(picture), payouts, brought_forward: quarters(opening) }
+  agreement = Agreement {
+    ..day_for_day,
+    leave_per_day_aboard: quarters(rate),
+    make_up_days: 3 * make_up,
+  }
+
+  statement = statement_of(person, 0, picture.size, agreement)
+  expect statement.entries.map(entry => (entry.taken, entry.owed)) == expected
+  expect statement.account.in_hand == quarters(model.quarters.count(each => each.cut_on is none))
+  for day in picture.size..picture.size + 25 {
+    expect statement.account.payable(day) == quarters(model.payable(day))
+  }
+}
