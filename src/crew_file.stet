@@ -1,0 +1,118 @@
+// Reads the coordinator's JSON file, and refuses records that can't be true.
+import json { Json }
+import time { Date }
+import unicode
+import ./crew { Agreement, Amount, Crew, LeaveRate, Payout, Person, Post }
+import ./dates { Span, day_of }
+import ./rotation { Rotation, StayLength }
+
+type Name = Text where not it.is_blank(), "can't be blank"
+
+data File { agreement: AgreementForm, from: Date, through: Date, posts: List<PostForm> }
+
+data AgreementForm {
+  leave_per_day_aboard: LeaveRate,
+  longest_stay: StayLength,
+  make_up_days: Size = 0,
+}
+
+data PostForm { name: Name, rotation: RotationForm, first: PersonForm, second: PersonForm }
+data RotationForm { first_boards: Date, first_days: StayLength, second_days: StayLength }
+
+data PersonForm {
+  name: Name,
+  brought_forward: Amount = 0,
+  stays: List<StayForm> = [],
+  standby: List<DatesForm> = [],
+  training: List<DatesForm> = [],
+  payouts: List<PayoutForm> = [],
+}
+
+data StayForm { boarded: Date, landed: Date? }
+data DatesForm { from: Date, through: Date? }  // With no `through`, it's a single date.
+data PayoutForm { date: Date, days: Amount }
+
+File is Json
+
+// The message says where the mistake is, and what it is.
+pub data Invalid { message: Text }
+
+fn read_dates(form: DatesForm, whose: Str) -> Span {
+  through = form.through else form.from
+  if through < form.from {
+    fail Invalid { message: "{whose}: the dates from {form.from} through {through} run backward" }
+  }
+
+  Span { start: day_of(form.from), end: day_of(through) + 1 }
+}
+
+fn read_stay(form: StayForm, name: Str, period: Span) -> Span {
+  stay = "{name}: the stay from {form.boarded}"
+  if day_of(form.landed else form.boarded) >= period.end {
+    fail Invalid { message: "{stay} has a boarding or landing after the period" }
+  }
+
+  landed = form.landed else return Span { start: day_of(form.boarded), end: period.end }
+  if landed <= form.boarded {
+    fail Invalid { message: "{stay} has to land on a later date" }
+  }
+
+  Span { start: day_of(form.boarded), end: day_of(landed) }
+}
+
+fn read_person(form: PersonForm, period: Span) -> Person {
+  stays = form.stays.map(stay => read_stay(stay, form.name, period)).sorted_by(stay => stay.start)
+  for at in 1..stays.size {
+    if stays[at].start < stays[at - 1].end {
+      boarded = dates.date_of(stays[at].start)
+      fail Invalid { message: "{form.name}: boards on {boarded}, but hasn't landed" }
+    }
+  }
+
+  Person {
+    name: form.name,
+    brought_forward: form.brought_forward,
+    stays,
+    standby: form.standby.map(each => read_dates(each, "{form.name}'s standby")),
+    training: form.training.map(each => read_dates(each, "{form.name}'s training")),
+    payouts: form.payouts.map(payout => Payout { day: day_of(payout.date), days: payout.days }),
+  }
+}
+
+fn read_post(form: PostForm, agreement: Agreement, period: Span) -> Post {
+  RotationForm { first_boards, first_days, second_days } = form.rotation
+  rotation = Rotation { first_boards: day_of(first_boards), first_days, second_days }
+  if max(first_days, second_days) > agreement.longest_stay {
+    fail Invalid {
+      message: "{form.name}: the rotation exceeds the longest stay of {agreement.longest_stay} days",
+    }
+  }
+
+  Post {
+    name: form.name,
+    rotation,
+    first: read_person(form.first, period),
+    second: read_person(form.second, period),
+  }
+}
+
+// Someone who was listed twice would get two classifications for one date.
+fn check_names(posts: [PostForm]) {
+  var seen = Set<Text>()
+  for post in posts {
+    for name in [post.first.name, post.second.name] {
+      if not seen.add(unicode.name_key(name)) { fail Invalid { message: "{name} is listed twice" } }
+    }
+  }
+}
+
+pub fn read(source: [u8]) -> Crew {
+  // The strict reader refuses a misspelled field, which would otherwise lose someone's records.
+  file = json.decode_strict<File>(source) catch e { fail Invalid { message: "{e}" } }
+  period = read_dates(DatesForm { from: file.from, through: file.through }, "the period")
+  check_names(file.posts)
+
+  AgreementForm { leave_per_day_aboard, longest_stay, make_up_days } = file.agreement
+  agreement = Agreement { leave_per_day_aboard, longest_stay, make_up_days }
+  Crew { agreement, period, posts: file.posts.map(post => read_post(post, agreement, period)) }
+}

@@ -1,0 +1,76 @@
+// In January 1970, a date's day number is one less than its day of the month.
+const valid = `
+  {
+    "agreement": {"leave_per_day_aboard": 1.5, "longest_stay": 15, "make_up_days": 30},
+    "from": "1970-01-02", "through": "1970-01-20",
+    "posts": [{
+      "name": "Cook",
+      "rotation": {"first_boards": "1970-01-01", "first_days": 7, "second_days": 14},
+      "first": {
+        "name": "Ana", "brought_forward": 2,
+        "stays": [{"boarded": "1970-01-18"}, {"boarded": "1970-01-01", "landed": "1970-01-08"}],
+        "standby": [{"from": "1970-01-17"}],
+        "training": [{"from": "1970-01-10", "through": "1970-01-12"}],
+        "payouts": [{"date": "1970-01-19", "days": 0.5}]
+      },
+      "second": {"name": "Bruno"}
+    }]
+  }
+  `
+
+// Returns the message for the valid file with one change, or "accepted".
+fn refusal(before: Str, after: Str) -> Text {
+  _ = read(valid.replace(before, after)) catch e { return e.message }
+  "accepted"
+}
+
+test "reads every field" {
+  ana = Person {
+    name: "Ana",
+    brought_forward: 2,
+    stays: [Span { start: 0, end: 7 }, Span { start: 17, end: 20 }],
+    standby: [Span { start: 16, end: 17 }],
+    training: [Span { start: 9, end: 12 }],
+    payouts: [Payout { day: 18, days: 0.5 }],
+  }
+
+  rotation = Rotation { first_boards: 0, first_days: 7, second_days: 14 }
+  expect read(valid) == Crew {
+    agreement: Agreement { leave_per_day_aboard: 1.5, longest_stay: 15, make_up_days: 30 },
+    period: Span { start: 1, end: 20 },
+    posts: [Post { name: "Cook", rotation, first: ana, second: Person { name: "Bruno" } }],
+  }
+}
+
+test "refuses stays that can't have happened" {
+  expect refusal("01-08", "01-01") == "Ana: the stay from 1970-01-01 has to land on a later date"
+  expect refusal("01-08", "01-19") == "Ana: boards on 1970-01-18, but hasn't landed"
+  expect refusal(`, "landed": "1970-01-08"`, "") == "Ana: boards on 1970-01-18, but hasn't landed"
+  expect refusal("01-08", "01-21")
+    == "Ana: the stay from 1970-01-01 has a boarding or landing after the period"
+  expect refusal("01-18", "01-21")
+    == "Ana: the stay from 1970-01-21 has a boarding or landing after the period"
+}
+
+test "accepts a boarding on a landing date or the last date, and training after the period" {
+  expect refusal("01-08", "01-18") == "accepted"
+  expect refusal("01-18", "01-20") == "accepted"
+  expect refusal("1970-01-12", "9999-12-31") == "accepted"
+}
+
+test "refuses dates that run backward, a rotation that's too long and a repeated name" {
+  expect refusal("01-12", "01-09")
+    == "Ana's training: the dates from 1970-01-10 through 1970-01-09 run backward"
+  expect refusal("01-20", "01-01")
+    == "the period: the dates from 1970-01-02 through 1970-01-01 run backward"
+  expect refusal("14}", "16}") == "Cook: the rotation exceeds the longest stay of 15 days"
+  expect refusal("Bruno", "ANA") == "ANA is listed twice"
+}
+
+test "says which field is wrong" {
+  expect refusal("standby", "stand_by").contains(`"posts[0].first": line 10: stand_by`)
+  expect refusal("01-17", "02-30").contains("posts[0].first.standby[0].from")
+  expect refusal("Bruno", " ").contains("posts[0].second.name")
+  expect refusal("0.5", "-0.5").contains("posts[0].first.payouts[0].days")
+  expect refusal("1.5", "1.333").contains("agreement.leave_per_day_aboard")
+}
