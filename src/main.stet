@@ -13,6 +13,7 @@ data Options { command: Command }
 
 type Command =
   | calendar(file: cli.FileOrDash)  // classify each person's dates
+  | owed(file: cli.FileOrDash)      // report the days that are owed or payable
 
 Options is cli.Cli { command as "COMMAND" }
 
@@ -24,6 +25,7 @@ fn read_crew(file: cli.FileOrDash) -> Crew {
 fn run(command: Command) -> Text {
   match command {
     :calendar(file) => report.calendar(read_crew(file))
+    :owed(file) => report.owed(read_crew(file))
   }
 }
 

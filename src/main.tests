@@ -42,6 +42,35 @@ test "calendar lists every date" with scenarios {
   })
 }
 
+test "owed gives the balances, and each leave that was cut short" with scenarios {
+  expected = """
+    Leave from 2026-11-02 through 2027-01-06
+    Name  Post            Earned  Taken  Paid  Owed  In hand  To make up  Payable
+    Ana   Crane operator      41     25   0.5  15.5       12           2      1.5
+    João  Crane operator      39     37     0     2        0           2        0
+
+    Leave that was cut short
+    Name  Boarded     Days  Made up  Paid  Owed  Status              Why
+    Ana   2026-11-30     2        0   0.5   1.5  payable             held aboard 1
+    Ana   2026-12-26     2        0     0     2  payable in 19 days  recalled early 2
+    João  2026-12-14     2        0     0     2  payable in 7 days   training 3
+
+    """
+  with_tool(() => {
+    expect run_command("owed vessel.json") == CommandResult { stdout: expected }
+  })
+}
+
+test "owed says when a cut is settled, and when there's none" with scenarios {
+  with_tool(() => {
+    expect run_changed("owed", "0.5", "2").stdout.contains("0  settled ")
+    expect run_changed("owed", `forward": 14`, `forward": 20`).stdout.contains("standby 1\n")
+    rate = `"leave_per_day_aboard": `
+    expect run_changed("owed", rate + "1", rate + "0.7").stdout
+      .ends_with("No leave was cut short.\n")
+  })
+}
+
 test "bad records end with 1, and a bad command line or a missing file with 2" with scenarios {
   with_tool(() => {
     expect run_changed("calendar", "João", "Ana") == refused("Ana is listed twice")

@@ -1,8 +1,9 @@
 // The command's reports, as text for people to read.
 import unicode
+import ./causes { Causes }
 import ./crew { Crew, Post }
-import ./dates { date_of }
-import ./leave { Days }
+import ./dates { Day, date_of }
+import ./leave { Account, Cut, Days }
 import ./rotation { Side }
 import ./statement { Entry, Statement }
 
@@ -55,4 +56,88 @@ pub fn calendar(crew: Crew) -> Text {
   }
 
   unicode.format_table(rows, [:left, :left, :left, :left, :right, :right, :right, :right, :right])
+}
+
+fn describe(why: Causes) -> Text {
+  counts: List<(Text, Int)> = [
+    ("boarded early", why.boarded_early),
+    ("held aboard", why.held_aboard),
+    ("training", why.training),
+    ("standby", why.standby),
+    ("recalled early", why.recalled_early),
+  ]
+  named = counts.filter(((_, days)) => days > 0).map(((cause, days)) => "{cause} {days}")
+  if named.is_empty() { "too little time ashore" } else { named.join(", ") }
+}
+
+fn status(cut: Cut, today: Day) -> Text {
+  if cut.owed() == 0 { return "settled" }
+  if cut.is_payable(today) { return "payable" }
+  "payable in {(cut.payable_from - today).with_noun("day", "days")}"
+}
+
+fn balance_row(name: Str, post: Str, account: Account, today: Day) -> List<Text> {
+  payable = account.payable(today)
+  [
+    name,
+    post,
+    number(account.earned),
+    number(account.taken),
+    number(account.paid),
+    number(account.owed()),
+    number(account.in_hand),
+    number(account.owed() - account.in_hand - payable),
+    number(payable),
+  ]
+}
+
+fn cut_row(name: Str, cut: Cut, why: Causes, today: Day) -> List<Text> {
+  [
+    name,
+    "{date_of(cut.boarded)}",
+    number(cut.days),
+    number(cut.made_up),
+    number(cut.paid),
+    number(cut.owed()),
+    status(cut, today),
+    describe(why),
+  ]
+}
+
+// Gives each person's balance at the end of the period, and then each leave that was cut short.
+pub fn owed(crew: Crew) -> Text {
+  today = crew.period.end - 1
+  var balances: List<List<Text>> = [
+    ["Name", "Post", "Earned", "Taken", "Paid", "Owed", "In hand", "To make up", "Payable"],
+  ]
+  var cuts: List<List<Text>> = [
+    ["Name", "Boarded", "Days", "Made up", "Paid", "Owed", "Status", "Why"],
+  ]
+  for post in crew.posts {
+    for side in Side.all {
+      name = post.person(side).name
+      drawn_up = statement_of(crew, post, side)
+      balances.push(balance_row(name, post.name, drawn_up.account, today))
+      for cut in drawn_up.account.cuts {
+        cuts.push(cut_row(name, cut, causes.explain(cut, drawn_up, post.rotation, side), today))
+      }
+    }
+  }
+
+  text = "Leave from {date_of(crew.period.start)} through {date_of(today)}\n"
+    + unicode.format_table(balances, [
+      :left,
+      :left,
+      :right,
+      :right,
+      :right,
+      :right,
+      :right,
+      :right,
+      :right,
+    ])
+  if cuts.size == 1 { return text + "\nNo leave was cut short.\n" }
+  text
+    + "\nLeave that was cut short\n"
+    + unicode.format_table(cuts, [:left, :left, :right, :right, :right, :right])
 }
