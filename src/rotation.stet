@@ -27,8 +27,21 @@ pub fn Rotation.normal_stay(self, side: Side) -> StayLength {
   }
 }
 
+// These two are `days_into_cycle` and `is_due_aboard` for claims, where dates have no limit.
+pub spec fn phase(rotation: Rotation, side: Side, day: Int) -> Int {
+  offset = if side == :first { 0 } else { rotation.first_days }
+  (day - rotation.first_boards - offset).floor_mod(rotation.first_days + rotation.second_days)
+}
+
+pub spec fn is_due(rotation: Rotation, side: Side, day: Int) -> Bool {
+  phase(rotation, side, day)
+    < if side == :first { rotation.first_days } else { rotation.second_days }
+}
+
 // Returns how many days ago the cycle last had this person board, which is 0 on a boarding date.
 pub fn Rotation.days_into_cycle(self, side: Side, day: Day) -> Int {
+  claim result == phase(self, side, day)
+
   boards = match side {
     :first => @first_boards
     :second => @first_boards + @first_days
@@ -38,6 +51,8 @@ pub fn Rotation.days_into_cycle(self, side: Side, day: Day) -> Int {
 }
 
 pub fn Rotation.is_due_aboard(self, side: Side, day: Day) -> Bool {
+  claim result == is_due(self, side, day)
+
   @days_into_cycle(side, day) < @normal_stay(side)
 }
 
@@ -47,6 +62,16 @@ pub fn Rotation.days_until_due(self, side: Side, day: Day) -> Int {
 }
 
 // On every date, the cycle has exactly one of the two aboard.
-pub proof fn takes_turns(rotation: Rotation, day: Day) {
-  claim rotation.is_due_aboard(:first, day) != rotation.is_due_aboard(:second, day)
+pub proof fn takes_turns(rotation: Rotation, day: Int) {
+  claim is_due(rotation, :first, day) != is_due(rotation, :second, day)
+}
+
+// A stay that reaches past a handover either began at that handover, or followed a day ashore
+// that's no earlier than it.
+pub proof fn stay_is_whole(rotation: Rotation, side: Side, day: Int, boards: Side, handover: Int) {
+  require phase(rotation, boards, handover) == 0 and handover <= day and is_due(rotation, side, day)
+
+  spec boarded = day - phase(rotation, side, day)
+  claim boarded >= handover and not is_due(rotation, side, boarded - 1)
+  claim if boarded == handover { side == boards }
 }
