@@ -1,0 +1,199 @@
+// Proposes the handover dates that return a pair to its normal cycle.
+//
+// The search works back from the end of a window, and finds the cheapest way on from each possible
+// boarding. Those costs only rank the choices. Safety comes from the range of dates that
+// `best_landing` chooses among, so the costs can be changed without touching the proof.
+import ./crew { Person, Post }
+import ./dates { Day, Span }
+import ./plan { Plan, Turn, alternate, fills_the_post, keeps_stays_within }
+import ./rotation { Rotation, Side, StayLength }
+
+// A slip of any size can be taken up in three cycles. The other five leave room to do it gently.
+const cycles_to_search = 8
+
+// Plans are compared by these totals, in this order.
+type Cost {
+  short_rest: Int = 0,  // Days by which someone gets less than half their normal time ashore.
+  change: Int = 0,  // Days by which stays are longer or shorter than normal.
+  drift: Int = 0,  // Days between each handover and the nearest normal one in the same direction.
+}
+
+Cost is Ordered
+
+fn Cost.plus(self, other: Cost) -> Cost {
+  Cost {
+    short_rest: @short_rest + other.short_rest,
+    change: @change + other.change,
+    drift: @drift + other.drift,
+  }
+}
+
+fn least_rest(rotation: Rotation, side: Side) -> Int {
+  rotation.normal_stay(side.opposite()).ceil_div(2)
+}
+
+// `landed` is when this person last came ashore, if they've ever been aboard.
+fn boarding_cost(rotation: Rotation, side: Side, day: Day, landed: Day?) -> Cost {
+  late = rotation.days_into_cycle(side, day)
+  Cost {
+    short_rest: if landed is some(since) {
+      max(least_rest(rotation, side) - (day - since), 0)
+    } else {
+      0
+    },
+    drift: min(late, rotation.cycle_days() - late),
+  }
+}
+
+fn stay_cost(rotation: Rotation, side: Side, days: Int) -> Cost {
+  Cost { change: (days - rotation.normal_stay(side)).abs() }
+}
+
+// Returns when this person came ashore, which is `start` for one who is still aboard.
+fn last_landing(person: Person, start: Day) -> Day? {
+  person.stays
+    .filter(stay => stay.start < min(stay.end, start))
+    .map(stay => min(stay.end, start))
+    .max()
+}
+
+// Returns the first day from which the rotation has nobody aboard during their training.
+fn clear_of_training(post: Post, start: Day) -> Day {
+  var clear: Day = start
+  for side in Side.all {
+    for course in post.person(side).training {
+      for day in reverse max(course.start, clear)..course.end {
+        if not post.rotation.is_due_aboard(side, day) { continue }
+        clear = day + 1
+        break
+      }
+    }
+  }
+
+  clear
+}
+
+type Landing { day: Day, cost: Cost }
+
+type Search {
+  rotation: Rotation,
+  longest: StayLength,
+  window: Span,
+  rejoins_from: Day,
+  // These have a list for each side, with an item for each day of the window.
+  is_training: List<List<Bool>>,
+  cost_after_boarding: List<List<Cost?>>,  // It's none if that boarding leads nowhere safe.
+}
+
+fn Search.can_rejoin(self, side: Side, day: Day) -> Bool {
+  day >= @rejoins_from and @rotation.days_into_cycle(side, day) == 0
+}
+
+// Chooses when to land someone who boarded on `boarded` and has to be aboard from `day` on. Their
+// opposite number came ashore on `relief_landed`.
+fn Search.best_landing(self, side: Side, boarded: Day, day: Day, relief_landed: Day?) -> Landing? {
+  claim if result is some(landing) { day < landing.day <= boarded + @longest }
+
+  relief = side.opposite()
+  var best: Landing? = none
+  for lands in day + 1..min(boarded + @longest + 1, @window.end) {
+    if @is_training[Int(side)][lands - 1 - @window.start] { break }
+    later = @cost_after_boarding[Int(relief)][lands - @window.start] else continue
+    cost = later
+      .plus(stay_cost(@rotation, side, lands - boarded))
+      .plus(boarding_cost(@rotation, relief, lands, relief_landed))
+
+    // In a tie, the later date gives the relief more time ashore.
+    if best is some(earlier) and earlier.cost < cost { continue }
+    best = Landing { day: lands, cost }
+  }
+
+  best
+}
+
+// Returns the cost of the best way on for someone who has to be aboard from `day`.
+fn Search.cost_from(self, side: Side, boarded: Day, day: Day, relief_landed: Day?) -> Cost? {
+  if boarded == day and @can_rejoin(side, day) { return Cost {} }
+  @best_landing(side, boarded, day, relief_landed)?.cost
+}
+
+fn Search.new(post: Post, longest: StayLength, start: Day) -> Search {
+  claim result.rotation == post.rotation and result.longest == longest
+
+  rejoins_from = clear_of_training(post, start)
+  end = min(rejoins_from + cycles_to_search * post.rotation.cycle_days(), dates.last_day + 1)
+  window = Span { start, end }
+  var search = Search {
+    rotation: post.rotation,
+    longest,
+    window,
+    rejoins_from,
+    is_training: Side.all.map(side => dates.mark(post.person(side).training, window)),
+    cost_after_boarding: List.filled(2, List<Cost?>.filled(window.size(), none)),
+  }
+
+  for day in reverse start..end {
+    for side in Side.all {
+      search.cost_after_boarding[Int(side)][day - start] = search.cost_from(side, day, day, day)
+    }
+  }
+
+  search
+}
+
+// Returns the cost of the best plan in which this person has the post on the first day.
+fn Search.opening_cost(self, post: Post, side: Side) -> Cost? {
+  start = @window.start
+  other = side.opposite()
+  boarded = dates.run_start(post.person(side).stays, start)
+  other_boarded = dates.run_start(post.person(other).stays, start)
+
+  var cost = try @cost_from(side, boarded, start, last_landing(post.person(other), start))
+  if boarded == start {
+    cost = cost.plus(boarding_cost(@rotation, side, start, last_landing(post.person(side), start)))
+  }
+
+  if other_boarded < start {
+    cost = cost.plus(stay_cost(@rotation, other, start - other_boarded))
+  }
+
+  cost
+}
+
+fn Search.best_opening(self, post: Post) -> Side? {
+  openings = Side.all.filter_map(side => (side, try @opening_cost(post, side)))
+  (try openings.min_by(((_, cost)) => cost)).0
+}
+
+// Plans from `start`, which is the first date with no records. Returns none if there's no safe way
+// back within the window, or none before the calendar ends.
+pub fn propose(post: Post, longest: StayLength, start: Day) -> Plan? {
+  require post.rotation.first_days <= longest and post.rotation.second_days <= longest
+  claim if result is some(proposal) {
+    proposal.start == start
+      and fills_the_post(post, proposal)
+      and keeps_stays_within(post, proposal, longest)
+  }
+
+  if start > dates.last_day { return none }
+  search = Search(post, longest, start)
+  var side = try search.best_opening(post)
+  var boarded = dates.run_start(post.person(side).stays, start)
+  var relief_landed = last_landing(post.person(side.opposite()), start)
+  var turns = List<Turn>()
+  while boarded < start or not search.can_rejoin(side, boarded) {
+    invariant alternate(post, start, turns, longest, side, boarded)
+    invariant turns.size == 0 or boarded > start
+
+    landing = search.best_landing(side, boarded, max(boarded, start), relief_landed)
+      else panic("a boarding with a cost has a landing")
+    turns.push(Turn { side, boarded, lands: landing.day })
+    side = side.opposite()
+    boarded = landing.day
+    relief_landed = landing.day
+  }
+
+  proposal = Plan { start, turns, back_on_cycle: boarded }
+  proof plan.is_safe(post, proposal, longest, side)
+  proposal
+}
