@@ -197,3 +197,24 @@ pub fn propose(post: Post, longest: StayLength, start: Day) -> Plan? {
   proof plan.is_safe(post, proposal, longest, side)
   proposal
 }
+
+// Returns the first date from `start` on that no choice of handovers can fill, because each of the
+// two would be in training or past the longest stay. That's the usual reason for having no plan.
+pub fn first_gap(post: Post, longest: StayLength, start: Day) -> Day? {
+  if start > dates.last_day { return none }
+
+  // Once the post is filled, only training can keep the relief away.
+  end = (post.first.training + post.second.training).map(course => course.end).max() else start
+  window = Span { start, end: max(end, start + 1) }
+  is_training = Side.all.map(side => dates.mark(post.person(side).training, window))
+
+  // For each side, the fewest days in a row that they'll have done if they take the next date.
+  var days_done = Side.all.map(side => start - dates.run_start(post.person(side).stays, start))
+  for at in 0..window.size() {
+    can_take = [0, 1].map(side => days_done[side] < longest and not is_training[side][at])
+    if not can_take.has(true) { return start + at }
+    days_done = [0, 1].map(side => if can_take[1 - side] { 0 } else { days_done[side] + 1 })
+  }
+
+  none
+}

@@ -66,3 +66,109 @@ test "there's no plan past the end of the calendar" {
   expect proposed(pair([], []), dates.last_day + 1) == "none"
   expect proposed(pair([span(dates.last_day - 1, dates.last_day)], []), dates.last_day) == "none"
 }
+
+test "finds the first date that neither can fill" {
+  expect first_gap(pair([span(0, 15)], [span(0, 15)]), 15, 15) == 15
+  var post = pair([span(0, 5)], [])
+  expect first_gap(post, 15, 5) == none
+  post.second.training = [span(3, 16)]
+  expect first_gap(post, 15, 5) == 15
+  post.second.training = [span(100, 115)]
+  expect first_gap(post, 15, 5) == none
+  post.second.training = [span(100, 116)]
+  expect first_gap(post, 15, 5) == 115
+}
+
+// A small world, whose plan starts on day 0.
+type Short = Int where 1 <= it <= 4
+type Near = Int where 0 <= it <= 11
+type Slack = Int where 0 <= it <= 2
+type Run { distance: Near, days: Short }
+type Runs = List<Run> where it.size <= 2
+type Worker { stays: Runs, training: Runs }
+type World { normal: (Short, Short), slack: Slack, first_boards: Near, workers: (Worker, Worker) }
+
+fn Worker.person(self) -> Person {
+  Person {
+    name: "Ana",
+    stays: @stays.map(run => span(-(run.distance / 3) - run.days, -(run.distance / 3))),
+    training: @training.map(run => span(run.distance - 2, run.distance - 2 + run.days)),
+  }
+}
+
+fn World.longest(self) -> StayLength { max(@normal.0, @normal.1) + @slack }
+
+fn World.post(self) -> Post {
+  rotation = Rotation { first_boards: @first_boards, first_days: @normal.0, second_days: @normal.1 }
+  Post { name: "Cook", rotation, first: @workers.0.person(), second: @workers.1.person() }
+}
+
+fn has_day(spans: [Span], day: Int) -> Bool { spans.any(each => each.start <= day < each.end) }
+
+fn World.is_aboard(self, post: Post, proposal: Plan, side: Side, day: Int) -> Bool {
+  if day < 0 { return has_day(post.person(side).stays, day) }
+  if day < proposal.back_on_cycle {
+    return proposal.turns.any(turn => turn.side == side and turn.boarded <= day < turn.lands)
+  }
+
+  ((day - @first_boards).floor_mod(@normal.0 + @normal.1) < @normal.0) == (side == :first)
+}
+
+// Follows a plan day by day. Returns none if it breaks a rule, and otherwise its short rest and its
+// change in stays.
+fn World.follow(self, proposal: Plan) -> (Int, Int)? {
+  post = @post()
+  var short_rest = 0, change = 0
+  for (side, normal, ashore) in [
+    (Side.first, @normal.0, @normal.1),
+    (Side.second, @normal.1, @normal.0),
+  ] {
+    var run = 0, rest = 99
+    for day in -8..proposal.back_on_cycle + 20 {
+      is_aboard = @is_aboard(post, proposal, side, day)
+      if day >= 0 {
+        if is_aboard == @is_aboard(post, proposal, side.opposite(), day) { return none }
+        if is_aboard and (run >= @longest() or has_day(post.person(side).training, day)) {
+          return none
+        }
+
+        if is_aboard and run == 0 { short_rest += max((ashore + 1) / 2 - rest, 0) }
+        if not is_aboard and run > 0 { change += (run - normal).abs() }
+      }
+
+      run = if is_aboard { run + 1 } else { 0 }
+      rest = if is_aboard { 0 } else { rest + 1 }
+    }
+  }
+
+  (short_rest, change)
+}
+
+test "there's a plan whenever the post can be filled, and it keeps every rule" (world: World) {
+  gap = first_gap(world.post(), world.longest(), 0)
+  if propose(world.post(), world.longest(), 0) is some(proposal) {
+    expect gap == none and world.follow(proposal) is not none
+  } else {
+    // Stays that all last exactly one day can never get back in step.
+    expect gap is not none or world.longest() == 1
+  }
+}
+
+test "no plan of up to three turns is gentler than the one proposed" (world: World) {
+  best = propose(world.post(), world.longest(), 0)
+    .map(proposal => world.follow(proposal) else panic("it's safe"))
+  for opener in Side.all {
+    for code in 0..7 * 7 * 7 {
+      var turns = List<Turn>(), side = opener, day = 0
+      for days in [code % 7, code / 7 % 7, code / 49].filter(each => each > 0) {
+        turns.push(Turn { side, boarded: day, lands: day + days })
+        day += days
+        side = side.opposite()
+      }
+
+      if world.post().rotation.days_into_cycle(side, day) != 0 { continue }
+      other = world.follow(Plan { start: 0, turns, back_on_cycle: day }) else continue
+      expect best is some(cost) and cost <= other
+    }
+  }
+}
