@@ -154,6 +154,32 @@ test "there's a plan whenever the post can be filled, and it keeps every rule" (
   }
 }
 
+test "carrying out the listed handovers follows the plan" (world: World) {
+  post = world.post()
+  proposal = propose(post, world.longest(), 0) else return
+  handovers = proposal.handovers(post)
+  for side in Side.all {
+    var is_aboard = false, run = 0
+    for day in -8..=proposal.back_on_cycle {
+      if day < 0 { is_aboard = has_day(post.person(side).stays, day) }
+      for change in handovers.filter(each => each.day == day) {
+        if change.lands is some(leaving) and leaving.side == side {
+          expect is_aboard and leaving.days_aboard == run
+          is_aboard = false
+        }
+
+        if change.boards == side {
+          expect not is_aboard
+          is_aboard = true
+        }
+      }
+
+      expect is_aboard == world.is_aboard(post, proposal, side, day)
+      run = if is_aboard { run + 1 } else { 0 }
+    }
+  }
+}
+
 test "no plan of up to three turns is gentler than the one proposed" (world: World) {
   best = propose(world.post(), world.longest(), 0)
     .map(proposal => world.follow(proposal) else panic("it's safe"))

@@ -14,6 +14,7 @@ data Options { command: Command }
 type Command =
   | calendar(file: cli.FileOrDash)  // classify each person's dates
   | owed(file: cli.FileOrDash)      // report the days that are owed or payable
+  | plan(file: cli.FileOrDash)      // propose handovers that return each pair to its cycle
 
 Options is cli.Cli { command as "COMMAND" }
 
@@ -26,6 +27,7 @@ fn run(command: Command) -> Text {
   match command {
     :calendar(file) => report.calendar(read_crew(file))
     :owed(file) => report.owed(read_crew(file))
+    :plan(file) => report.plans(read_crew(file))
   }
 }
 

@@ -71,6 +71,31 @@ test "owed says when a cut is settled, and when there's none" with scenarios {
   })
 }
 
+test "plan gives the handovers" with scenarios {
+  expected = """
+    Crane operator: on its normal cycle from 2027-01-25
+    Date        Boards  Lands  After days aboard
+    2027-01-10  João    Ana                   15
+    2027-01-25  Ana     João                  15
+
+    """
+  with_tool(() => {
+    expect run_command("plan vessel.json") == CommandResult { stdout: expected }
+  })
+}
+
+test "plan fills an empty post, and says why when it has no plan" with scenarios {
+  with_tool(() => {
+    landed = `{"boarded": "2026-12-26", "landed": "2027-01-06"}`
+    expect run_changed("plan", `{"boarded": "2026-12-26"}`, landed).stdout.lines()[2]
+      == "2027-01-07  João    -                      -"
+    expect run_changed("plan", "2026-12-09", "2027-01-10").stdout
+      == "Crane operator: needs a third person, since neither can be aboard on 2027-01-10\n"
+    expect run_changed("plan", "2027-01-06", "9999-12-31").stdout
+      == "Crane operator: no safe way back to the cycle was found\n"
+  })
+}
+
 test "bad records end with 1, and a bad command line or a missing file with 2" with scenarios {
   with_tool(() => {
     expect run_changed("calendar", "João", "Ana") == refused("Ana is listed twice")

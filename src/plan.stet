@@ -11,6 +11,37 @@ pub data Turn { side: Side, boarded: Day, lands: Day }
 // on `start`.
 pub data Plan { start: Day, turns: List<Turn>, back_on_cycle: Day }
 
+pub data Departure { side: Side, days_aboard: Int }
+
+// On a plan's first date, someone may board an empty post, or land from one that both were filling.
+pub data Handover { day: Day, boards: Side?, lands: Departure? }
+
+// Lists the boardings and landings, up to and including the one that's back on the cycle.
+pub fn Plan.handovers(self, post: Post) -> List<Handover> {
+  opener = @turns.first()?.side
+    else if post.rotation.is_due_aboard(:first, @start) { Side.first } else { Side.second }
+  other = opener.opposite()
+  other_days = @start - dates.run_start(post.person(other).stays, @start)
+  opening = Handover {
+    day: @start,
+    boards: if dates.run_start(post.person(opener).stays, @start) == @start {
+      opener
+    } else {
+      none
+    },
+    lands: if other_days > 0 { Departure { side: other, days_aboard: other_days } } else { none },
+  }
+
+  var handovers = List<Handover>()
+  if opening.boards is not none or opening.lands is not none { handovers.push(opening) }
+  for turn in @turns {
+    lands = Departure { side: turn.side, days_aboard: turn.lands - turn.boarded }
+    handovers.push(Handover { day: turn.lands, boards: turn.side.opposite(), lands })
+  }
+
+  handovers
+}
+
 // Says whether someone is aboard on any date at all, if the plan is followed.
 pub spec fn is_aboard(post: Post, plan: Plan, side: Side, day: Int) -> Bool {
   if day < plan.start { return covers(post.person(side).stays, day) }

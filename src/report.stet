@@ -1,10 +1,13 @@
 // The command's reports, as text for people to read.
+import printf
 import unicode
 import ./causes { Causes }
 import ./crew { Crew, Post }
 import ./dates { Day, date_of }
+import ./handover
 import ./leave { Account, Cut, Days }
-import ./rotation { Side }
+import ./plan { Handover }
+import ./rotation { Side, StayLength }
 import ./statement { Entry, Statement }
 
 // A payout that contradicts the other records.
@@ -140,4 +143,32 @@ pub fn owed(crew: Crew) -> Text {
   text
     + "\nLeave that was cut short\n"
     + unicode.format_table(cuts, [:left, :left, :right, :right, :right, :right])
+}
+
+fn handover_row(post: Post, change: Handover) -> List<Text> {
+  [
+    "{date_of(change.day)}",
+    if change.boards is some(side) { post.person(side).name } else { "-" },
+    if change.lands is some(leaving) { post.person(leaving.side).name } else { "-" },
+    if change.lands is some(leaving) { "{leaving.days_aboard}" } else { "-" },
+  ]
+}
+
+fn post_plan(post: Post, longest: StayLength, start: Day) -> Text {
+  title = printf.replace_control_chars(post.name)
+  proposal = handover.propose(post, longest, start) else {
+    gap = handover.first_gap(post, longest, start)
+      else return "{title}: no safe way back to the cycle was found\n"
+    return "{title}: needs a third person, since neither can be aboard on {date_of(gap)}\n"
+  }
+
+  var rows: List<List<Text>> = [["Date", "Boards", "Lands", "After days aboard"]]
+  for change in proposal.handovers(post) { rows.push(handover_row(post, change)) }
+  "{title}: on its normal cycle from {date_of(proposal.back_on_cycle)}\n"
+    + unicode.format_table(rows, [:left, :left, :left, :right])
+}
+
+// Proposes each post's handovers, beginning on the day after the period.
+pub fn plans(crew: Crew) -> Text {
+  crew.posts.map(post => post_plan(post, crew.agreement.longest_stay, crew.period.end)).join("\n")
 }
