@@ -1,0 +1,60 @@
+#!/usr/bin/env python3
+# Runs each command on a whole vessel's records for 20 years, and on every date of the calendar.
+import json, os, subprocess, sys, time
+from datetime import date, timedelta
+
+
+def post(number, start, cycles):
+    """Every handover to the second person is a day late."""
+    def day(offset):
+        return str(start + timedelta(offset))
+
+    def stays(boards, lands):
+        return [{"boarded": day(28 * n + boards), "landed": day(28 * n + lands)} for n in range(cycles)]
+
+    return {
+        "name": f"Post {number}",
+        "rotation": {"first_boards": day(0), "first_days": 14, "second_days": 14},
+        "first": {"name": f"First {number}", "stays": stays(0, 15)},
+        "second": {"name": f"Second {number}", "stays": stays(15, 28)},
+    }
+
+
+def run(command, crew):
+    began = time.monotonic()
+    output = subprocess.run(
+        [os.environ["PROGRAM"], command, "-"],
+        input=json.dumps(crew).encode(), stdout=subprocess.PIPE, check=True,
+    ).stdout.decode()
+    print(f"{command}: {time.monotonic() - began:.1f} s", file=sys.stderr)
+    return [line.split() for line in output.splitlines()]
+
+
+start, cycles, posts = date(2007, 1, 1), 260, 150
+agreement = {"leave_per_day_aboard": 1, "longest_stay": 15}
+vessel = {
+    "agreement": agreement,
+    "from": str(start),
+    "through": str(start + timedelta(28 * cycles)),
+    "posts": [post(number, start, cycles) for number in range(posts)],
+}
+
+days_listed = sum(int(row[-5]) for row in run("calendar", vessel)[1:])
+assert days_listed == 2 * posts * (28 * cycles + 1), days_listed
+
+# Each cycle but the last has cut 2 days short, and the last has 1 day left to take.
+earned, payable = 15 * cycles, 2 * (cycles - 1)
+balance = [earned, earned - payable - 1, 0, payable + 1, 1, 0, payable]
+row = run("owed", vessel)[2]
+assert row[4:] == [str(number) for number in balance], row
+
+assert sum("normal" in row for row in run("plan", vessel)) == posts
+
+# The longest period, and the longest search: a course at the calendar's end that meets a stay.
+lone = post(0, start, 1)
+all_time = {"agreement": agreement, "from": "0000-01-01", "through": "9999-12-31", "posts": [lone]}
+assert sum(int(row[-5]) for row in run("calendar", all_time)[1:]) == 2 * 3_652_425
+
+lone["first"]["training"] = [{"from": "9998-01-01", "through": "9998-01-15"}]
+far_course = {**all_time, "from": "2007-01-01", "through": "2007-02-01"}
+assert "normal" in run("plan", far_course)[0]
