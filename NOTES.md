@@ -24,3 +24,35 @@ SPEC.md is silent on these. Each has the answer that the program uses today.
 5. A proposed return to the cycle never leaves the post empty.
 6. A proposed return never keeps me aboard past the longest allowed stay, counting the days that
    I've already done.
+
+## Other rules
+Records:
+- Where a date has several records, being aboard comes first, then training, and then standby.
+- A landing has to be on a later date than its boarding, so a day trip is entered as landing on the
+  next date. Landing and boarding again on one date makes one unbroken stay.
+- The file is refused for an unknown field, overlapping stays, a boarding or landing after `through`,
+  a normal stay over the longest allowed, or a person who is listed twice, whatever the case.
+- `calendar` and `owed` refuse a payout that's outside the period, or is more than was owed at the end
+  of its date. `plan` doesn't look at payouts.
+- Leave has two decimal places, and is never rounded. A rate can be up to 100, an amount up to a
+  billion days, and a normal or longest stay up to 366 days.
+
+Leave:
+- A free day takes up to one day of leave: first from the latest stay, and then from the oldest cut
+  that isn't yet payable. A date that takes only part of a day is still classified as leave.
+- A payout settles the oldest cut first, and leave in hand last.
+- Leave that's cut short becomes payable `make_up_days` after the boarding that cut it.
+- Leave that's brought forward counts as earned, and is in hand until the period's first boarding.
+- The reasons for a cut count the disturbed days since the previous boarding, within the period. They
+  needn't add up to the days that were cut.
+
+Plans:
+- A plan begins on the day after `through`, with exactly one of the two aboard, and ends with a normal
+  handover after which the cycle meets none of their booked training. Standby doesn't affect it.
+- Of the safe plans, it takes the one in which people fall least short of half their normal time
+  ashore, then the one that changes the lengths of stays least, and then the one whose handovers are
+  nearest the normal dates.
+- A plan has to end within eight cycles of its start, or of the last training date that meets a
+  normal stay.
+- If there's any date ahead that neither of the two can fill, the post gets no plan, and the report
+  names that date.
