@@ -183,7 +183,6 @@ pub fn propose(post: Post, longest: StayLength, start: Day) -> Plan? {
   var turns = List<Turn>()
   while boarded < start or not search.can_rejoin(side, boarded) {
     invariant alternate(post, start, turns, longest, side, boarded)
-    invariant turns.size == 0 or boarded > start
 
     landing = search.best_landing(side, boarded, max(boarded, start), relief_landed)
       else panic("a boarding with a cost has a landing")

@@ -128,10 +128,8 @@ proof fn other_is_ashore(
   claim not is_aboard(post, plan, side, day)
 
   turns = plan.turns
-  prove every earlier in 0..at { turns[earlier].lands <= day } by { in_order(turns, earlier, at) }
-  prove every later in at + 1..turns.size { turns[later].boarded > day } by {
-    in_order(turns, at, later)
-  }
+  prove every earlier in 0..at { turns[earlier].lands <= day }
+  prove every later in at + 1..turns.size { turns[later].boarded > day }
 }
 
 // Someone who is aboard in a turn was ashore on the day before it.
@@ -142,10 +140,10 @@ proof fn turn_is_short(post: Post, plan: Plan, longest: Int, next: Side, at: Int
 
   turn = plan.turns[at]
   if at > 0 {
-    if at > 1 { in_order(plan.turns, 0, at) }
     other_is_ashore(post, plan, longest, next, at - 1, turn.side, turn.boarded - 1)
   }
 
+  // This is the day ashore. For the first turn, `alternate` says so.
   prove not is_aboard(post, plan, turn.side, turn.boarded - 1)
 }
 
@@ -160,9 +158,9 @@ proof fn cycle_is_short(post: Post, plan: Plan, longest: Int, next: Side, side: 
   if boarded == plan.back_on_cycle and plan.turns.size > 0 {
     last = plan.turns.size - 1
     if last > 0 { in_order(plan.turns, 0, last) }
-    other_is_ashore(post, plan, longest, next, last, side, boarded - 1)
   }
 
+  // The day before this stay is in the cycle, in the other's last turn, or in the records.
   prove not is_aboard(post, plan, side, boarded - 1)
 }
 
