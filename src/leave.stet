@@ -32,6 +32,21 @@ pub type Account {
   claim every cut in @cuts {
     cut.made_up >= 0 and cut.paid >= 0 and cut.made_up + cut.paid <= cut.days
   }
+  // A cut is never forgotten or made smaller, and its deadline never moves.
+  claim every method { keeps_cuts(old @cuts, @cuts) }
+
+spec fn keeps_cuts(before: [Cut], after: [Cut]) -> Bool {
+  before.size <= after.size and every at, cut in before {
+    after[at].boarded == cut.boarded
+      and after[at].payable_from == cut.payable_from
+      and after[at].days == cut.days
+  }
+}
+
+// What's left of the cuts whose deadline is `day` or earlier.
+pub spec fn past_deadline(cuts: [Cut], day: Int) -> Days {
+  cuts.sum(cut => if cut.payable_from <= day { cut.days - cut.made_up - cut.paid } else { 0 })
+}
 
 pub fn Account.new() -> Account { Account {} }
 
@@ -45,6 +60,7 @@ pub fn Account.owed(self) -> Days {
 
 // The part of what's owed that was cut short, and can no longer be made up on `day`.
 pub fn Account.payable(self, day: Day) -> Days {
+  claim result == past_deadline(@cuts, day)
   claim 0 <= result <= @earned - @taken - @paid - @in_hand
 
   @cuts.sum(cut => if cut.is_payable(day) { cut.owed() } else { 0 })
@@ -72,6 +88,13 @@ pub fn Account.board(edit self, day: Day, make_up_days: Size) {
 pub fn Account.take_day(edit self, day: Day) -> Days {
   claim 0 <= result <= 1 and result >= min(old @in_hand, 1)
   claim @earned == old @earned and @taken == old @taken + result and @paid == old @paid
+
+  // Leave that's payable is never taken back as time ashore.
+  claim every at, cut in old @cuts {
+    if cut.payable_from <= day { @cuts[at] == cut }
+  }
+
+  claim past_deadline(@cuts, day) == past_deadline(old @cuts, day)
 
   // The latest stay's leave goes first. If older leave did, a debt would roll forward from one stay
   // to the next, and never become payable.
