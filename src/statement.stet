@@ -13,11 +13,19 @@ pub data Statement { entries: List<Entry>, account: Account }
 
 pub type BadPayout = outside_period(Day) | more_than_owed(day: Day, owed: Days)
 
+spec fn paid_on(payouts: [Payout], day: Int) -> Days {
+  payouts.sum(payout => if payout.day == day { payout.days } else { 0 })
+}
+
 // Returns the total that was paid out on each day of the period.
 fn paid_by_day(payouts: [Payout], period: Span) -> List<Days> {
   claim succeeds == every payout in payouts { period.start <= payout.day < period.end }
   claim if succeeds {
     result.size == period.end - period.start and result.sum() == payouts.sum(payout => payout.days)
+  }
+
+  claim if succeeds {
+    every at, total in result { total == paid_on(payouts, period.start + at) }
   }
 
   var totals = List.filled(period.size(), Days(0))
@@ -39,6 +47,18 @@ spec fn is_fair(entry: Entry, agreement: Agreement) -> Bool {
     and entry.owed >= 0
 }
 
+// What's owed once all of these dates are over.
+spec fn owed_after(entries: [Entry], brought_forward: Days) -> Days {
+  if entries.size == 0 { brought_forward } else { entries[entries.size - 1].owed }
+}
+
+spec fn adds_up(entries: [Entry], brought_forward: Days) -> Bool {
+  every at, entry in entries {
+    entry.owed
+      == owed_after(entries[..at], brought_forward) + entry.earned - entry.taken - entry.paid
+  }
+}
+
 // Enters one date in the account. A payout comes last, so it can include that day's leave.
 fn enter(edit account: Account, agreement: Agreement, day: Day, kind: Kind, paid: Days) -> Entry {
   require kind != :leave
@@ -50,6 +70,7 @@ fn enter(edit account: Account, agreement: Agreement, day: Day, kind: Kind, paid
       and account.taken == old account.taken + result.taken
       and account.paid == old account.paid + paid
       and result.paid == paid
+      and result.owed == account.earned - account.taken - account.paid
   }
 
   earned: Days = if kind.is_aboard() { agreement.leave_per_day_aboard } else { 0 }
@@ -80,11 +101,23 @@ pub fn draw_up(agreement: Agreement, period: Span, post: Post, side: Side) -> St
     }
   }
 
+  // Each payout is on its own date, and what's owed carries on from one date to the next.
+  claim if succeeds {
+    every entry in result.entries { entry.paid == paid_on(subject.payouts, entry.day) }
+  }
+
+  claim if succeeds { adds_up(result.entries, subject.brought_forward) }
+
   // The account has all that those dates earned and took, and all of the payouts.
   claim if succeeds {
     result.account.earned == subject.brought_forward + result.entries.sum(entry => entry.earned)
       and result.account.taken == result.entries.sum(entry => entry.taken)
       and result.account.paid == subject.payouts.sum(payout => payout.days)
+  }
+
+  claim if succeeds {
+    result.account.earned - result.account.taken - result.account.paid
+      == owed_after(result.entries, subject.brought_forward)
   }
 
   person = post.person(side)
