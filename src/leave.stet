@@ -1,5 +1,6 @@
 // One person's leave account, which is kept a day at a time and always balances.
 import ./dates { Day }
+import ./leave_rules { Books, cut_short, debt_of, to_make_up }
 
 // An amount of leave. An agreement may grant part of a day, such as 1.5 for each day aboard.
 pub type Days = Decimal(2)
@@ -48,12 +49,17 @@ pub spec fn past_deadline(cuts: [Cut], day: Int) -> Days {
   cuts.sum(cut => if cut.payable_from <= day { cut.days - cut.made_up - cut.paid } else { 0 })
 }
 
+pub spec fn Account.books(self) -> Books {
+  Books { in_hand: @in_hand, debts: @cuts.map(cut => debt_of(cut)) }
+}
+
 pub fn Account.new() -> Account { Account {} }
 
 // All the leave that's been neither taken nor paid out.
 pub fn Account.owed(self) -> Days {
   claim @earned == @taken + @paid + result
   claim result >= 0
+  claim result == @books().owed()
 
   @in_hand + @cuts.sum(cut => cut.owed())
 }
@@ -69,6 +75,7 @@ pub fn Account.payable(self, day: Day) -> Days {
 pub fn Account.earn(edit self, days: Days) {
   require days >= 0
   claim @earned == old @earned + days and @taken == old @taken and @paid == old @paid
+  claim @books() == (old self).books().after_earning(days)
 
   @earned += days
   @in_hand += days
@@ -78,6 +85,7 @@ pub fn Account.earn(edit self, days: Days) {
 pub fn Account.board(edit self, day: Day, make_up_days: Size) {
   claim @in_hand == 0
   claim @earned == old @earned and @taken == old @taken and @paid == old @paid
+  claim @books() == (old self).books().after_boarding(day, make_up_days)
 
   if @in_hand == 0 { return }
   @cuts.push(Cut { boarded: day, payable_from: day + make_up_days, days: @in_hand })
@@ -88,6 +96,8 @@ pub fn Account.board(edit self, day: Day, make_up_days: Size) {
 pub fn Account.take_day(edit self, day: Day) -> Days {
   claim 0 <= result <= 1 and result >= min(old @in_hand, 1)
   claim @earned == old @earned and @taken == old @taken + result and @paid == old @paid
+  claim result == (old self).books().leave_on(day)
+  claim @books() == (old self).books().after_free_day(day)
 
   // Leave that's payable is never taken back as time ashore.
   claim every at, cut in old @cuts {
@@ -100,7 +110,12 @@ pub fn Account.take_day(edit self, day: Day) -> Days {
   // to the next, and never become payable.
   var taken = min(@in_hand, 1)
   @in_hand -= taken
-  for edit cut in @cuts {
+  for at, edit cut in @cuts {
+    spec was = (old self).books()
+
+    invariant taken == min(was.in_hand + to_make_up(was.debts[..at], day), 1)
+    invariant every done in 0..at { debt_of(@cuts[done]) == was.after_free_day(day).debts[done] }
+
     if taken == 1 { break }
     if cut.is_payable(day) { continue }
     part = min(cut.owed(), 1 - taken)
@@ -118,11 +133,16 @@ pub fn Account.pay_out(edit self, days: Days) -> Bool {
   claim result == (days <= old @earned - old @taken - old @paid)
   claim if result { @paid == old @paid + days } else { self == old self }
   claim @earned == old @earned and @taken == old @taken
+  claim if result { @books() == (old self).books().after_payout(days) }
 
   if days > @owed() { return false }
   var left = days
   for at, edit cut in @cuts {
+    spec was = (old self).books()
+
     invariant 0 <= left <= @in_hand + @cuts[at..].sum(each => each.days - each.made_up - each.paid)
+    invariant left == max(days - cut_short(was.debts[..at]), 0)
+    invariant every done in 0..at { debt_of(@cuts[done]) == was.after_payout(days).debts[done] }
 
     part = min(cut.owed(), left)
     cut.paid += part
