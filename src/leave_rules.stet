@@ -1,5 +1,7 @@
 // The rules of leave in NOTES.md, written out for claims. None of this runs, and it calls none of
 // the code that it judges.
+import ./crew { Agreement, Payout, Person }
+import ./dates { covers }
 import ./leave { Cut, Days }
 
 // This is a `Cut` whose numbers have no limits.
@@ -69,4 +71,58 @@ pub spec fn Books.after_payout(self, days: Days) -> Books {
   })
 
   Books { in_hand: @in_hand - share(days, cut_short(@debts), @in_hand), debts }
+}
+
+pub spec fn paid_on(payouts: [Payout], day: Int) -> Days {
+  payouts.sum(payout => if payout.day == day { payout.days } else { 0 })
+}
+
+// One person's records, counted from `start`.
+pub spec data History { agreement: Agreement, person: Person, start: Int }
+
+pub spec fn History.is_free(self, day: Int) -> Bool {
+  not covers(@person.stays, day)
+    and not covers(@person.training, day)
+    and not covers(@person.standby, day)
+}
+
+// Enters all of a date but its payouts.
+pub spec fn History.enter(self, books: Books, day: Int) -> Books {
+  if @is_free(day) { return books.after_free_day(day) }
+  if not covers(@person.stays, day) { return books }
+  if covers(@person.stays, day - 1) { return books.after_earning(@agreement.leave_per_day_aboard) }
+  books.after_boarding(day, @agreement.make_up_days).after_earning(@agreement.leave_per_day_aboard)
+}
+
+// The books as a date begins.
+pub spec fn History.before(self, day: Int) -> Books {
+  decreases day - @start
+
+  if day <= @start { return Books { in_hand: @person.brought_forward, debts: [] } }
+  @enter(@before(day - 1), day - 1).after_payout(paid_on(@person.payouts, day - 1))
+}
+
+pub spec fn History.taken_on(self, day: Int) -> Days {
+  if @is_free(day) { @before(day).leave_on(day) } else { 0 }
+}
+
+// The most that can be paid out on a date, which includes what that date earned.
+pub spec fn History.most_to_pay(self, day: Int) -> Days { @enter(@before(day), day).owed() }
+
+pub spec fn History.is_never_overpaid(self, end: Int) -> Bool {
+  every day in @start..end { paid_on(@person.payouts, day) <= @most_to_pay(day) }
+}
+
+// Once a cut is payable, no later date takes any of it back as time ashore. Only a payout lessens
+// it.
+pub proof fn stays_payable(history: History, day: Int, later: Int, at: Int) {
+  spec was = history.before(day).debts
+  spec now = history.before(later).debts
+
+  require day <= later and 0 <= at < was.size and was[at].payable_from <= day
+  decreases later - day
+
+  claim at < now.size and now[at] == Debt { ..was[at], paid: now[at].paid }
+
+  if day < later { stays_payable(history, day, later - 1, at) }
 }

@@ -3,6 +3,7 @@ import ./calendar { Kind, agrees_with_records }
 import ./crew { Agreement, Payout, Post }
 import ./dates { Day, Span }
 import ./leave { Account, Days }
+import ./leave_rules { History, paid_on }
 import ./rotation { Side }
 
 // One date, with what's owed at the end of it.
@@ -13,13 +14,15 @@ pub data Statement { entries: List<Entry>, account: Account }
 
 pub type BadPayout = outside_period(Day) | more_than_owed(day: Day, owed: Days)
 
-spec fn paid_on(payouts: [Payout], day: Int) -> Days {
-  payouts.sum(payout => if payout.day == day { payout.days } else { 0 })
-}
-
 // Returns the total that was paid out on each day of the period.
 fn paid_by_day(payouts: [Payout], period: Span) -> List<Days> {
   claim succeeds == every payout in payouts { period.start <= payout.day < period.end }
+  claim if fails problem {
+    problem is :outside_period(day)
+      and not period.start <= day < period.end
+      and any payout in payouts { payout.day == day }
+  }
+
   claim if succeeds {
     result.size == period.end - period.start and result.sum() == payouts.sum(payout => payout.days)
   }
@@ -73,6 +76,23 @@ fn enter(edit account: Account, agreement: Agreement, day: Day, kind: Kind, paid
       and result.owed == account.earned - account.taken - account.paid
   }
 
+  spec was = (old account).books()
+  spec unpaid = match kind {
+    :aboard | :held_aboard | :recalled => was.after_earning(agreement.leave_per_day_aboard)
+    :training | :standby => was
+    :leave | :rest => was.after_free_day(day)
+  }
+
+  claim succeeds == (paid <= unpaid.owed())
+  claim if fails problem {
+    problem is :more_than_owed(on, owed) and on == day and owed == unpaid.owed()
+  }
+
+  claim if succeeds {
+    account.books() == unpaid.after_payout(paid)
+      and result.taken == if kind == :rest { was.leave_on(day) } else { 0 }
+  }
+
   earned: Days = if kind.is_aboard() { agreement.leave_per_day_aboard } else { 0 }
   account.earn(earned)
   taken = if kind.is_free() { account.take_day(day) } else { Days(0) }
@@ -90,6 +110,29 @@ fn enter(edit account: Account, agreement: Agreement, day: Day, kind: Kind, paid
 
 pub fn draw_up(agreement: Agreement, period: Span, post: Post, side: Side) -> Statement {
   spec subject = post.person(side)
+  spec history = History { agreement, person: subject, start: period.start }
+
+  // Records are only refused for a payout that's outside the period or wasn't owed, and the refusal
+  // names it.
+  claim succeeds
+    == (history.is_never_overpaid(period.end)
+      and every payout in subject.payouts { period.start <= payout.day < period.end })
+  claim if fails :outside_period(day) {
+    not period.start <= day < period.end and any payout in subject.payouts { payout.day == day }
+  }
+
+  claim if fails :more_than_owed(day, owed) {
+    history.is_never_overpaid(day)
+      and owed == history.most_to_pay(day)
+      and owed < paid_on(subject.payouts, day)
+  }
+
+  // Leave is taken, cut short, made up and paid just as the rules say.
+  claim if succeeds {
+    every entry in result.entries { entry.taken == history.taken_on(entry.day) }
+  }
+
+  claim if succeeds { result.account.books() == history.before(period.end) }
 
   // Each date has exactly one entry, which agrees with the records.
   claim if succeeds { result.entries.size == period.end - period.start }
@@ -127,6 +170,11 @@ pub fn draw_up(agreement: Agreement, period: Span, post: Post, side: Side) -> St
   account.earn(person.brought_forward)
 
   for at, kind in calendar.classify(post, side, period) {
+    invariant was_aboard == dates.covers(person.stays, period.start + at - 1)
+    invariant account.books() == history.before(period.start + at)
+    invariant account.paid == payouts[..at].sum()
+    invariant history.is_never_overpaid(period.start + at)
+
     day = period.start + at
     if kind.is_aboard() and not was_aboard { account.board(day, agreement.make_up_days) }
     was_aboard = kind.is_aboard()
