@@ -1,7 +1,7 @@
 // Classifies each of a person's dates by what was recorded for it.
 import ./crew { Person, Post }
 import ./dates { Day, Span, covers }
-import ./rotation { Rotation, Side }
+import ./rotation { Rotation, Side, is_due, phase }
 
 // A date that's `aboard` is one on which the rotation had the person aboard too. On a date that it
 // had them ashore, they were `held_aboard` past a handover or `recalled` ahead of one. A free day
@@ -19,6 +19,16 @@ pub spec fn agrees_with_records(kind: Kind, person: Person, day: Int) -> Bool {
   kind is :leave | :rest
 }
 
+// Someone who is aboard when they aren't due was held if they haven't landed since they last were
+// due. Otherwise they were recalled.
+pub spec fn agrees_with_rotation(kind: Kind, post: Post, side: Side, day: Int) -> Bool {
+  if kind is not :aboard | :held_aboard | :recalled { return true }
+  if is_due(post.rotation, side, day) { return kind is :aboard }
+  last_due = day - phase(post.rotation, side, day) + post.rotation.normal_stay(side) - 1
+  is_held = every since in last_due..day { covers(post.person(side).stays, since) }
+  kind == if is_held { :held_aboard } else { :recalled }
+}
+
 fn kind_aboard(rotation: Rotation, side: Side, boarded: Day, day: Day) -> Kind {
   if rotation.is_due_aboard(side, day) { return :aboard }
   due_to_land = day - (rotation.days_into_cycle(side, day) - rotation.normal_stay(side))
@@ -33,6 +43,8 @@ pub fn classify(post: Post, side: Side, period: Span) -> List<Kind> {
     agrees_with_records(kind, post.person(side), period.start + at) and kind != :leave
   }
 
+  claim every at, kind in result { agrees_with_rotation(kind, post, side, period.start + at) }
+
   person = post.person(side)
   is_aboard = dates.mark(person.stays, period)
   is_training = dates.mark(person.training, period)
@@ -40,6 +52,9 @@ pub fn classify(post: Post, side: Side, period: Span) -> List<Kind> {
 
   var kinds = List<Kind>(), boarded = dates.run_start(person.stays, period.start)
   for at in 0..period.size() {
+    invariant boarded <= period.start + at and not covers(person.stays, boarded - 1)
+    invariant every since in boarded..period.start + at { covers(person.stays, since) }
+
     day = period.start + at
     if is_aboard[at] {
       kinds.push(kind_aboard(post.rotation, side, boarded, day))

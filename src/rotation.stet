@@ -8,6 +8,8 @@ pub type StayLength = Int where 1 <= it <= 366
 pub type Side = first | second
 
 pub fn Side.opposite(self) -> Side {
+  claim result != self
+
   match self {
     :first => :second
     :second => :first
@@ -21,6 +23,8 @@ pub data Rotation { first_boards: Day, first_days: StayLength, second_days: Stay
 pub fn Rotation.cycle_days(self) -> Int { @first_days + @second_days }
 
 pub fn Rotation.normal_stay(self, side: Side) -> StayLength {
+  claim result == if side == :first { @first_days } else { @second_days }
+
   match side {
     :first => @first_days
     :second => @second_days
@@ -58,6 +62,9 @@ pub fn Rotation.is_due_aboard(self, side: Side, day: Day) -> Bool {
 
 // Returns how much of this person's normal time ashore is left, counting `day` itself.
 pub fn Rotation.days_until_due(self, side: Side, day: Day) -> Int {
+  claim result >= 0 and is_due(self, side, day + result)
+  claim every sooner in day..day + result { not is_due(self, side, sooner) }
+
   if @is_due_aboard(side, day) { 0 } else { @cycle_days() - @days_into_cycle(side, day) }
 }
 

@@ -1,5 +1,5 @@
 // Works through one person's dates, and says what each did to their leave.
-import ./calendar { Kind, agrees_with_records }
+import ./calendar { Kind, agrees_with_records, agrees_with_rotation }
 import ./crew { Agreement, Payout, Post }
 import ./dates { Day, Span }
 import ./leave { Account, Days }
@@ -140,6 +140,7 @@ pub fn draw_up(agreement: Agreement, period: Span, post: Post, side: Side) -> St
     every at, entry in result.entries {
       entry.day == period.start + at
         and agrees_with_records(entry.kind, subject, entry.day)
+        and agrees_with_rotation(entry.kind, post, side, entry.day)
         and is_fair(entry, agreement)
     }
   }
