@@ -5,7 +5,7 @@
 // `best_landing` chooses among, so the costs can be changed without touching the proof.
 import ./crew { Person, Post }
 import ./dates { Day, Span }
-import ./plan { Plan, Turn, alternate, fills_the_post, keeps_stays_within }
+import ./plan { Plan, Turn, alternate, fills_the_post, is_well_formed, keeps_stays_within }
 import ./rotation { Rotation, Side, StayLength }
 
 // A slip of any size can be taken up in three cycles. The other five leave room to do it gently.
@@ -171,6 +171,7 @@ pub fn propose(post: Post, longest: StayLength, start: Day) -> Plan? {
   require post.rotation.first_days <= longest and post.rotation.second_days <= longest
   claim if result is some(proposal) {
     proposal.start == start
+      and is_well_formed(post, proposal)
       and fills_the_post(post, proposal)
       and keeps_stays_within(post, proposal, longest)
   }
@@ -182,7 +183,8 @@ pub fn propose(post: Post, longest: StayLength, start: Day) -> Plan? {
   var relief_landed = last_landing(post.person(side.opposite()), start)
   var turns = List<Turn>()
   while boarded < start or not search.can_rejoin(side, boarded) {
-    invariant alternate(post, start, turns, longest, side, boarded)
+    invariant alternate(post, start, turns, side, boarded)
+    invariant every turn in turns { turn.lands <= turn.boarded + longest }
 
     landing = search.best_landing(side, boarded, max(boarded, start), relief_landed)
       else panic("a boarding with a cost has a landing")
@@ -193,7 +195,7 @@ pub fn propose(post: Post, longest: StayLength, start: Day) -> Plan? {
   }
 
   proposal = Plan { start, turns, back_on_cycle: boarded }
-  proof plan.is_safe(post, proposal, longest, side)
+  proof plan.is_safe(post, proposal, longest)
   proposal
 }
 

@@ -1,4 +1,6 @@
-// What a proposed return to the cycle is, and the proof that one of the right shape is safe.
+// What a proposed return to the cycle is, and what it means for one to be safe.
+part proofs/plan
+
 import ./crew { Post }
 import ./dates { Day, covers }
 import ./rotation { Rotation, Side }
@@ -49,10 +51,11 @@ pub spec fn is_aboard(post: Post, plan: Plan, side: Side, day: Int) -> Bool {
   any turn in plan.turns { turn.side == side and turn.boarded <= day < turn.lands }
 }
 
+// Exactly one of the two is aboard on each date from the start on.
 pub spec fn fills_the_post(post: Post, plan: Plan) -> Bool {
   every day: Int {
     if day >= plan.start {
-      is_aboard(post, plan, :first, day) or is_aboard(post, plan, :second, day)
+      is_aboard(post, plan, :first, day) != is_aboard(post, plan, :second, day)
     }
   }
 }
@@ -68,123 +71,44 @@ pub spec fn keeps_stays_within(post: Post, plan: Plan, longest: Int) -> Bool {
   }
 }
 
-// The two take turns from `start` with no gap, and none is too long. The next turn is `side`'s, who
-// boarded or will board on `boarded`.
-pub spec fn alternate(
-  post: Post,
-  start: Int,
-  turns: [Turn],
-  longest: Int,
-  side: Side,
-  boarded: Int,
-) -> Bool {
-  if turns.size == 0 {
-    return boarded <= start and not covers(post.person(side).stays, boarded - 1)
-  }
+// Someone who is aboard on `start` has been since `boarded`, and no longer.
+pub spec fn is_real_boarding(post: Post, side: Side, boarded: Int, start: Int) -> Bool {
+  boarded <= start
+    and not covers(post.person(side).stays, boarded - 1)
+    and every day in boarded..start { covers(post.person(side).stays, day) }
+}
+
+// The two take turns from `start` with no gap. The next turn is `side`'s, who boarded or will board
+// on `boarded`.
+pub spec fn alternate(post: Post, start: Int, turns: [Turn], side: Side, boarded: Int) -> Bool {
+  if turns.size == 0 { return is_real_boarding(post, side, boarded, start) }
 
   first = turns[0]
   last = turns[turns.size - 1]
-  first.boarded <= start < first.lands
-    and not covers(post.person(first.side).stays, first.boarded - 1)
+  is_real_boarding(post, first.side, first.boarded, start)
+    and start < first.lands
     and last.side != side
     and last.lands == boarded
-    and every turn in turns { turn.boarded < turn.lands <= turn.boarded + longest }
+    and every turn in turns { turn.boarded < turn.lands }
     and every at in 1..turns.size {
       turns[at].boarded == turns[at - 1].lands and turns[at].side != turns[at - 1].side
     }
 }
 
-// The turns alternate, and end on a date when the rotation has `side` board.
-pub spec fn rejoins(post: Post, plan: Plan, longest: Int, side: Side) -> Bool {
-  alternate(post, plan.start, plan.turns, longest, side, plan.back_on_cycle)
+pub spec fn next_in_cycle(post: Post, plan: Plan) -> Side {
+  if rotation.is_due(post.rotation, :first, plan.back_on_cycle) { :first } else { :second }
+}
+
+// The turns alternate, and end with a normal handover.
+pub spec fn is_well_formed(post: Post, plan: Plan) -> Bool {
+  next = next_in_cycle(post, plan)
+  alternate(post, plan.start, plan.turns, next, plan.back_on_cycle)
     and plan.back_on_cycle >= plan.start
-    and rotation.phase(post.rotation, side, plan.back_on_cycle) == 0
-    and post.rotation.first_days <= longest
+    and rotation.phase(post.rotation, next, plan.back_on_cycle) == 0
+}
+
+pub spec fn has_short_turns(post: Post, plan: Plan, longest: Int) -> Bool {
+  post.rotation.first_days <= longest
     and post.rotation.second_days <= longest
-}
-
-proof fn in_order(turns: [Turn], earlier: Int, later: Int) {
-  require 0 <= earlier < later < turns.size
-  require every turn in turns { turn.boarded < turn.lands }
-  require every at in 1..turns.size { turns[at].boarded == turns[at - 1].lands }
-  claim turns[earlier].lands <= turns[later].boarded
-
-  if earlier < later - 1 { in_order(turns, earlier, later - 1) }
-}
-
-// During one person's turn, the other is ashore.
-proof fn other_is_ashore(
-  post: Post,
-  plan: Plan,
-  longest: Int,
-  next: Side,
-  at: Int,
-  side: Side,
-  day: Int,
-) {
-  require rejoins(post, plan, longest, next) and 0 <= at < plan.turns.size
-  require plan.turns[at].side != side and day >= plan.start
-  require plan.turns[at].boarded <= day < plan.turns[at].lands
-  claim not is_aboard(post, plan, side, day)
-
-  turns = plan.turns
-  prove every earlier in 0..at { turns[earlier].lands <= day }
-  prove every later in at + 1..turns.size { turns[later].boarded > day }
-}
-
-// Someone who is aboard in a turn was ashore on the day before it.
-proof fn turn_is_short(post: Post, plan: Plan, longest: Int, next: Side, at: Int, day: Int) {
-  require rejoins(post, plan, longest, next) and 0 <= at < plan.turns.size
-  require plan.turns[at].boarded <= day < plan.turns[at].lands
-  claim has_day_ashore(post, plan, plan.turns[at].side, day - longest, day)
-
-  turn = plan.turns[at]
-  if at > 0 {
-    other_is_ashore(post, plan, longest, next, at - 1, turn.side, turn.boarded - 1)
-  }
-
-  // This is the day ashore. For the first turn, `alternate` says so.
-  prove not is_aboard(post, plan, turn.side, turn.boarded - 1)
-}
-
-// So was someone who is aboard in the cycle, even in its first stay.
-proof fn cycle_is_short(post: Post, plan: Plan, longest: Int, next: Side, side: Side, day: Int) {
-  require rejoins(post, plan, longest, next)
-  require day >= plan.back_on_cycle and rotation.is_due(post.rotation, side, day)
-  claim has_day_ashore(post, plan, side, day - longest, day)
-
-  boarded = day - rotation.phase(post.rotation, side, day)
-  rotation.stay_is_whole(post.rotation, side, day, next, plan.back_on_cycle)
-  if boarded == plan.back_on_cycle and plan.turns.size > 0 {
-    last = plan.turns.size - 1
-    if last > 0 { in_order(plan.turns, 0, last) }
-  }
-
-  // The day before this stay is in the cycle, in the other's last turn, or in the records.
-  prove not is_aboard(post, plan, side, boarded - 1)
-}
-
-proof fn stay_is_short(post: Post, plan: Plan, longest: Int, next: Side, side: Side, day: Int) {
-  require rejoins(post, plan, longest, next) and day >= plan.start
-  claim has_day_ashore(post, plan, side, day - longest, day)
-
-  if not is_aboard(post, plan, side, day) { return }
-  if day >= plan.back_on_cycle {
-    cycle_is_short(post, plan, longest, next, side, day)
-  } else if plan.turns.find_where(turn => turn.side == side and turn.boarded <= day < turn.lands)
-      is some(at) {
-    turn_is_short(post, plan, longest, next, at, day)
-  }
-}
-
-pub proof fn is_safe(post: Post, plan: Plan, longest: Int, next: Side) {
-  require rejoins(post, plan, longest, next)
-  claim fills_the_post(post, plan)
-  claim keeps_stays_within(post, plan, longest)
-
-  prove every side: Side, day: Int {
-    if day >= plan.start { has_day_ashore(post, plan, side, day - longest, day) }
-  } by {
-    if day >= plan.start { stay_is_short(post, plan, longest, next, side, day) }
-  }
+    and every turn in plan.turns { turn.lands <= turn.boarded + longest }
 }
