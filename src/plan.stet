@@ -18,13 +18,21 @@ pub data Departure { side: Side, days_aboard: Int }
 // On a plan's first date, someone may board an empty post, or land from one that both were filling.
 pub data Handover { day: Day, boards: Side?, lands: Departure? }
 
-// Lists the boardings and landings, up to and including the one that's back on the cycle.
-pub fn Plan.handovers(self, post: Post) -> List<Handover> {
+// Returns who boards and lands on the first date, which may be nobody.
+fn Plan.opening(self, post: Post) -> Handover {
+  claim result.day == @start
+  claim if is_well_formed(post, self) { is_accurate(post, self, result) }
+
+  proof if is_well_formed(post, self) and @turns.size > 0 {
+    during_turn(post, self, 0, :first, @start)
+    during_turn(post, self, 0, :second, @start)
+  }
+
   opener = @turns.first()?.side
     else if post.rotation.is_due_aboard(:first, @start) { Side.first } else { Side.second }
   other = opener.opposite()
   other_days = @start - dates.run_start(post.person(other).stays, @start)
-  opening = Handover {
+  Handover {
     day: @start,
     boards: if dates.run_start(post.person(opener).stays, @start) == @start {
       opener
@@ -33,14 +41,25 @@ pub fn Plan.handovers(self, post: Post) -> List<Handover> {
     },
     lands: if other_days > 0 { Departure { side: other, days_aboard: other_days } } else { none },
   }
+}
 
+// Lists the boardings and landings, up to and including the one that's back on the cycle.
+pub fn Plan.handovers(self, post: Post) -> List<Handover> {
+  claim if is_well_formed(post, self) { lists_the_plan(post, self, result) }
+
+  opening = @opening(post)
   var handovers = List<Handover>()
   if opening.boards is not none or opening.lands is not none { handovers.push(opening) }
-  for turn in @turns {
+  spec skipped = handovers.size
+  for at, turn in @turns {
+    invariant handovers.size == skipped + at
+    invariant every done in 0..at { ends_turn(handovers[skipped + done], @turns[done]) }
+
     lands = Departure { side: turn.side, days_aboard: turn.lands - turn.boarded }
     handovers.push(Handover { day: turn.lands, boards: turn.side.opposite(), lands })
   }
 
+  proof if is_well_formed(post, self) { lists_turns(post, self, opening, handovers) }
   handovers
 }
 
@@ -49,6 +68,48 @@ pub spec fn is_aboard(post: Post, plan: Plan, side: Side, day: Int) -> Bool {
   if day < plan.start { return covers(post.person(side).stays, day) }
   if day >= plan.back_on_cycle { return rotation.is_due(post.rotation, side, day) }
   any turn in plan.turns { turn.side == side and turn.boarded <= day < turn.lands }
+}
+
+pub spec fn boards_on(post: Post, plan: Plan, side: Side, day: Int) -> Bool {
+  is_aboard(post, plan, side, day) and not is_aboard(post, plan, side, day - 1)
+}
+
+pub spec fn lands_on(post: Post, plan: Plan, side: Side, day: Int) -> Bool {
+  is_aboard(post, plan, side, day - 1) and not is_aboard(post, plan, side, day)
+}
+
+// Someone who lands on `day` has been aboard for exactly the days that are given.
+pub spec fn counts_stay(post: Post, plan: Plan, leaving: Departure, day: Int) -> Bool {
+  boarded = day - leaving.days_aboard
+  boarded < day
+    and boards_on(post, plan, leaving.side, boarded)
+    and every since in boarded..day { is_aboard(post, plan, leaving.side, since) }
+}
+
+// The handover names whoever boards or lands on its date, and nobody else.
+pub spec fn is_accurate(post: Post, plan: Plan, handover: Handover) -> Bool {
+  Handover { day, boards, lands } = handover
+  every side: Side { (boards == side) == boards_on(post, plan, side, day) }
+    and every side: Side { (lands?.side == side) == lands_on(post, plan, side, day) }
+    and if lands is some(leaving) { counts_stay(post, plan, leaving, day) } else { true }
+}
+
+// Until the cycle takes over, each date on which someone boards or lands is listed once, in order,
+// and no other date is.
+pub spec fn lists_the_plan(post: Post, plan: Plan, handovers: [Handover]) -> Bool {
+  every handover in handovers {
+    plan.start <= handover.day <= plan.back_on_cycle
+      and (handover.boards is not none or handover.lands is not none)
+      and is_accurate(post, plan, handover)
+  }
+    and every at in 1..handovers.size { handovers[at - 1].day < handovers[at].day }
+    and every side: Side {
+      every day in plan.start..=plan.back_on_cycle {
+        if boards_on(post, plan, side, day) or lands_on(post, plan, side, day) {
+          any handover in handovers { handover.day == day }
+        }
+      }
+    }
 }
 
 // Exactly one of the two is aboard on each date from the start on.
