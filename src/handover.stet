@@ -3,10 +3,14 @@
 // The search works back from the end of a window, and finds the cheapest way on from each possible
 // boarding. Those costs only rank the choices. Safety comes from the range of dates that
 // `best_landing` chooses among, so the costs can be changed without touching the proof.
+part proofs/handover
+
 import ./crew { Person, Post }
-import ./dates { Day, Span }
-import ./plan { Plan, Turn, alternate, fills_the_post, is_well_formed, keeps_stays_within }
-import ./rotation { Rotation, Side, StayLength }
+import ./dates { Day, Span, covers }
+import ./plan {
+  Plan, Turn, alternate, fills_the_post, is_well_formed, keeps_stays_within, keeps_training,
+}
+import ./rotation { Rotation, Side, StayLength, is_due }
 
 // A slip of any size can be taken up in three cycles. The other five leave room to do it gently.
 const cycles_to_search = 8
@@ -59,9 +63,20 @@ fn last_landing(person: Person, start: Day) -> Day? {
 
 // Returns the first day from which the rotation has nobody aboard during their training.
 fn clear_of_training(post: Post, start: Day) -> Day {
+  claim result >= start and is_clear_from(post, result)
+  claim result == start or any side: Side { cycle_meets_training(post, side, result - 1) }
+
   var clear: Day = start
-  for side in Side.all {
-    for course in post.person(side).training {
+  for at, side in Side.all {
+    invariant every done in Side.all[..at] {
+      misses(post.rotation, done, post.person(done).training, clear)
+    }
+
+    spec before = clear
+    for nth, course in post.person(side).training {
+      invariant clear >= before
+        and misses(post.rotation, side, post.person(side).training[..nth], clear)
+
       for day in reverse max(course.start, clear)..course.end {
         if not post.rotation.is_due_aboard(side, day) { continue }
         clear = day + 1
@@ -93,6 +108,9 @@ fn Search.can_rejoin(self, side: Side, day: Day) -> Bool {
 // opposite number came ashore on `relief_landed`.
 fn Search.best_landing(self, side: Side, boarded: Day, day: Day, relief_landed: Day?) -> Landing? {
   claim if result is some(landing) { day < landing.day <= boarded + @longest }
+  claim if result is some(landing) {
+    landing.day < @window.end and every aboard in day..landing.day { not @trains_on(side, aboard) }
+  }
 
   relief = side.opposite()
   var best: Landing? = none
@@ -118,7 +136,7 @@ fn Search.cost_from(self, side: Side, boarded: Day, day: Day, relief_landed: Day
 }
 
 fn Search.new(post: Post, longest: StayLength, start: Day) -> Search {
-  claim result.rotation == post.rotation and result.longest == longest
+  claim result.is_about(post) and result.longest == longest and result.window.start == start
 
   rejoins_from = clear_of_training(post, start)
   end = min(rejoins_from + cycles_to_search * post.rotation.cycle_days(), dates.last_day + 1)
@@ -174,6 +192,7 @@ pub fn propose(post: Post, longest: StayLength, start: Day) -> Plan? {
       and is_well_formed(post, proposal)
       and fills_the_post(post, proposal)
       and keeps_stays_within(post, proposal, longest)
+      and keeps_training(post, proposal)
   }
 
   if start > dates.last_day { return none }
@@ -185,6 +204,9 @@ pub fn propose(post: Post, longest: StayLength, start: Day) -> Plan? {
   while boarded < start or not search.can_rejoin(side, boarded) {
     invariant alternate(post, start, turns, side, boarded)
     invariant every turn in turns { turn.lands <= turn.boarded + longest }
+    invariant every turn in turns {
+      has_no_training(post, turn.side, max(turn.boarded, start), turn.lands)
+    }
 
     landing = search.best_landing(side, boarded, max(boarded, start), relief_landed)
       else panic("a boarding with a cost has a landing")

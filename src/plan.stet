@@ -132,6 +132,15 @@ pub spec fn keeps_stays_within(post: Post, plan: Plan, longest: Int) -> Bool {
   }
 }
 
+// From the start on, nobody is aboard on a date when they have training.
+pub spec fn keeps_training(post: Post, plan: Plan) -> Bool {
+  every side: Side, day: Int {
+    if day >= plan.start and covers(post.person(side).training, day) {
+      not is_aboard(post, plan, side, day)
+    }
+  }
+}
+
 // Someone who is aboard on `start` has been since `boarded`, and no longer.
 pub spec fn is_real_boarding(post: Post, side: Side, boarded: Int, start: Int) -> Bool {
   boarded <= start
