@@ -10,7 +10,7 @@ import ./dates { Day, Span, covers }
 import ./plan {
   Plan, Turn, alternate, fills_the_post, is_well_formed, keeps_stays_within, keeps_training,
 }
-import ./rotation { Rotation, Side, StayLength, is_due }
+import ./rotation { Rotation, Side, StayLength, is_due, phase }
 
 // A slip of any size can be taken up in three cycles. The other five leave room to do it gently.
 const cycles_to_search = 8
@@ -61,6 +61,10 @@ fn last_landing(person: Person, start: Day) -> Day? {
     .max()
 }
 
+spec fn cycle_meets_training(post: Post, side: Side, day: Int) -> Bool {
+  is_due(post.rotation, side, day) and covers(post.person(side).training, day)
+}
+
 // Returns the first day from which the rotation has nobody aboard during their training.
 fn clear_of_training(post: Post, start: Day) -> Day {
   claim result >= start and is_clear_from(post, result)
@@ -107,9 +111,11 @@ fn Search.can_rejoin(self, side: Side, day: Day) -> Bool {
 // Chooses when to land someone who boarded on `boarded` and has to be aboard from `day` on. Their
 // opposite number came ashore on `relief_landed`.
 fn Search.best_landing(self, side: Side, boarded: Day, day: Day, relief_landed: Day?) -> Landing? {
-  claim if result is some(landing) { day < landing.day <= boarded + @longest }
+  proved require @has_tables() and day >= @window.start
+  claim (result is not none) == @has_landing(side, boarded, day)
   claim if result is some(landing) {
-    landing.day < @window.end and every aboard in day..landing.day { not @trains_on(side, aboard) }
+    day < landing.day < min(boarded + @longest + 1, @window.end)
+      and @can_land(side, day, landing.day)
   }
 
   relief = side.opposite()
@@ -131,12 +137,16 @@ fn Search.best_landing(self, side: Side, boarded: Day, day: Day, relief_landed: 
 
 // Returns the cost of the best way on for someone who has to be aboard from `day`.
 fn Search.cost_from(self, side: Side, boarded: Day, day: Day, relief_landed: Day?) -> Cost? {
+  proved require @has_tables() and day >= @window.start
+  claim (result is not none) == @has_way_on(side, boarded, day)
+
   if boarded == day and @can_rejoin(side, day) { return Cost {} }
   @best_landing(side, boarded, day, relief_landed)?.cost
 }
 
 fn Search.new(post: Post, longest: StayLength, start: Day) -> Search {
   claim result.is_about(post) and result.longest == longest and result.window.start == start
+  claim result.has_tables() and result.is_solved_from(start)
 
   rejoins_from = clear_of_training(post, start)
   end = min(rejoins_from + cycles_to_search * post.rotation.cycle_days(), dates.last_day + 1)
@@ -151,8 +161,17 @@ fn Search.new(post: Post, longest: StayLength, start: Day) -> Search {
   }
 
   for day in reverse start..end {
-    for side in Side.all {
+    invariant search.has_tables() and search.is_solved_from(day)
+
+    for at, side in Side.all {
+      invariant search.has_tables() and search.is_solved_from(day + 1)
+      invariant every done in Side.all[..at] {
+        search.has_cost(done, day) == search.has_way_on(done, day, day)
+      }
+
+      spec was = search
       search.cost_after_boarding[Int(side)][day - start] = search.cost_from(side, day, day, day)
+      proof solves_day(was, search, day)
     }
   }
 
@@ -161,6 +180,9 @@ fn Search.new(post: Post, longest: StayLength, start: Day) -> Search {
 
 // Returns the cost of the best plan in which this person has the post on the first day.
 fn Search.opening_cost(self, post: Post, side: Side) -> Cost? {
+  proved require @has_tables()
+  claim (result is not none) == @can_open(post, side)
+
   start = @window.start
   other = side.opposite()
   boarded = dates.run_start(post.person(side).stays, start)
@@ -179,8 +201,16 @@ fn Search.opening_cost(self, post: Post, side: Side) -> Cost? {
 }
 
 fn Search.best_opening(self, post: Post) -> Side? {
-  openings = Side.all.filter_map(side => (side, try @opening_cost(post, side)))
-  (try openings.min_by(((_, cost)) => cost)).0
+  proved require @has_tables()
+  claim if result is some(side) {
+    @can_open(post, side)
+  } else {
+    every side: Side { not @can_open(post, side) }
+  }
+
+  second = @opening_cost(post, :second)
+  first = @opening_cost(post, :first) else return second.map(_ => Side.second)
+  if second is some(cost) and cost < first { :second } else { :first }
 }
 
 // Plans from `start`, which is the first date with no records. Returns none if there's no safe way
@@ -195,6 +225,9 @@ pub fn propose(post: Post, longest: StayLength, start: Day) -> Plan? {
       and keeps_training(post, proposal)
   }
 
+  claim terminates
+  claim never panics except [Cost.plus]
+
   if start > dates.last_day { return none }
   search = Search(post, longest, start)
   var side = try search.best_opening(post)
@@ -207,6 +240,8 @@ pub fn propose(post: Post, longest: StayLength, start: Day) -> Plan? {
     invariant every turn in turns {
       has_no_training(post, turn.side, max(turn.boarded, start), turn.lands)
     }
+
+    invariant search.has_way_on(side, boarded, max(boarded, start))
 
     landing = search.best_landing(side, boarded, max(boarded, start), relief_landed)
       else panic("a boarding with a cost has a landing")

@@ -1,10 +1,6 @@
 // What the proofs know about the search.
 part of handover
 
-spec fn cycle_meets_training(post: Post, side: Side, day: Int) -> Bool {
-  is_due(post.rotation, side, day) and covers(post.person(side).training, day)
-}
-
 spec fn is_clear_from(post: Post, from: Int) -> Bool {
   every side: Side, day: Int {
     if day >= from { not cycle_meets_training(post, side, day) }
@@ -31,6 +27,61 @@ spec fn Search.is_about(self, post: Post) -> Bool {
   @rotation == post.rotation and is_clear_from(post, @rejoins_from) and every side: Side {
     every day in @window.start..@window.end {
       @trains_on(side, day) == covers(post.person(side).training, day)
+    }
+  }
+}
+
+spec fn Search.has_cost(self, side: Side, day: Int) -> Bool {
+  @cost_after_boarding.get(Int(side)) is some(costs)
+    and costs.get(day - @window.start) is some(cost)
+    and cost is not none
+}
+
+// This person can stay from `day` until `lands`, and their relief has a way on from there.
+spec fn Search.can_land(self, side: Side, day: Int, lands: Int) -> Bool {
+  @has_cost(side.opposite(), lands) and every aboard in day..lands { not @trains_on(side, aboard) }
+}
+
+spec fn Search.has_landing(self, side: Side, boarded: Int, day: Int) -> Bool {
+  any lands in day + 1..min(boarded + @longest + 1, @window.end) { @can_land(side, day, lands) }
+}
+
+spec fn Search.has_way_on(self, side: Side, boarded: Int, day: Int) -> Bool {
+  (boarded == day and day >= @rejoins_from and phase(@rotation, side, day) == 0)
+    or @has_landing(side, boarded, day)
+}
+
+spec fn Search.can_open(self, post: Post, side: Side) -> Bool {
+  @has_way_on(side, dates.run_start(post.person(side).stays, @window.start), @window.start)
+}
+
+spec fn Search.has_tables(self) -> Bool {
+  @is_training.size == 2
+    and @cost_after_boarding.size == 2
+    and every marks in @is_training { marks.size == @window.end - @window.start }
+    and every costs in @cost_after_boarding { costs.size == @window.end - @window.start }
+}
+
+// From that day on, a boarding has a cost exactly if there's a way on from it.
+spec fn Search.is_solved_from(self, from: Int) -> Bool {
+  every side: Side {
+    every day in from..@window.end { @has_cost(side, day) == @has_way_on(side, day, day) }
+  }
+}
+
+// A day's costs only depend on those of later days, so filling them in leaves the later ones right.
+proof fn solves_day(was: Search, now: Search, day: Int) {
+  require now.rotation == was.rotation and now.longest == was.longest and now.window == was.window
+  require now.rejoins_from == was.rejoins_from and now.is_training == was.is_training
+  require every side: Side {
+    every later in day + 1..was.window.end {
+      now.has_cost(side, later) == was.has_cost(side, later)
+    }
+  }
+
+  claim every side: Side {
+    every from in day..was.window.end {
+      now.has_way_on(side, from, from) == was.has_way_on(side, from, from)
     }
   }
 }
