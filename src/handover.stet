@@ -145,8 +145,7 @@ fn Search.cost_from(self, side: Side, boarded: Day, day: Day, relief_landed: Day
 }
 
 fn Search.new(post: Post, longest: StayLength, start: Day) -> Search {
-  claim result.is_about(post) and result.longest == longest and result.window.start == start
-  claim result.has_tables() and result.is_solved_from(start)
+  claim result.is_complete(post, longest, start)
 
   rejoins_from = clear_of_training(post, start)
   end = min(rejoins_from + cycles_to_search * post.rotation.cycle_days(), dates.last_day + 1)
@@ -213,16 +212,40 @@ fn Search.best_opening(self, post: Post) -> Side? {
   if second is some(cost) and cost < first { :second } else { :first }
 }
 
+spec fn days_to_search(post: Post) -> Int {
+  8 * (post.rotation.first_days + post.rotation.second_days)
+}
+
+// A plan has to end within eight cycles of its start, or of a training date that meets a normal
+// stay.
+spec fn ends_in_time(post: Post, proposal: Plan) -> Bool {
+  earliest = proposal.back_on_cycle - days_to_search(post)
+  proposal.back_on_cycle <= dates.last_day
+    and (earliest < proposal.start or any side: Side {
+      any day in earliest..proposal.back_on_cycle { cycle_meets_training(post, side, day) }
+    })
+}
+
+pub spec fn is_acceptable(post: Post, proposal: Plan, longest: Int) -> Bool {
+  is_well_formed(post, proposal)
+    and fills_the_post(post, proposal)
+    and keeps_stays_within(post, proposal, longest)
+    and keeps_training(post, proposal)
+    and ends_in_time(post, proposal)
+}
+
 // Plans from `start`, which is the first date with no records. Returns none if there's no safe way
 // back within the window, or none before the calendar ends.
 pub fn propose(post: Post, longest: StayLength, start: Day) -> Plan? {
   require post.rotation.first_days <= longest and post.rotation.second_days <= longest
   claim if result is some(proposal) {
-    proposal.start == start
-      and is_well_formed(post, proposal)
-      and fills_the_post(post, proposal)
-      and keeps_stays_within(post, proposal, longest)
-      and keeps_training(post, proposal)
+    proposal.start == start and is_acceptable(post, proposal, longest)
+  }
+
+  claim if result is none {
+    every other: Plan {
+      if other.start == start { not is_acceptable(post, other, longest) }
+    }
   }
 
   claim terminates
@@ -230,6 +253,14 @@ pub fn propose(post: Post, longest: StayLength, start: Day) -> Plan? {
 
   if start > dates.last_day { return none }
   search = Search(post, longest, start)
+  prove every other: Plan {
+    if other.start == start and is_acceptable(post, other, longest) {
+      search.can_open(post, :first) or search.can_open(post, :second)
+    }
+  } by {
+    finds_plan(search, post, other)
+  }
+
   var side = try search.best_opening(post)
   var boarded = dates.run_start(post.person(side).stays, start)
   var relief_landed = last_landing(post.person(side.opposite()), start)

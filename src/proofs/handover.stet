@@ -85,3 +85,46 @@ proof fn solves_day(was: Search, now: Search, day: Int) {
     }
   }
 }
+
+spec fn Search.is_complete(self, post: Post, longest: Int, start: Int) -> Bool {
+  clear = @rejoins_from
+  @is_about(post)
+    and @longest == longest
+    and @window.start == start
+    and @has_tables()
+    and @is_solved_from(start)
+    and clear >= start
+    and (clear == start or any side: Side { cycle_meets_training(post, side, clear - 1) })
+    and @window.end == min(clear + days_to_search(post), dates.last_day + 1)
+}
+
+proof fn ends_in_window(search: Search, post: Post, other: Plan) {
+  require search.is_complete(post, search.longest, other.start)
+  require is_acceptable(post, other, search.longest)
+  claim search.rejoins_from <= other.back_on_cycle < search.window.end
+}
+
+// The search has a way on from each turn of an acceptable plan.
+proof fn finds_turn(search: Search, post: Post, other: Plan, at: Int) {
+  require search.is_complete(post, search.longest, other.start)
+  require is_acceptable(post, other, search.longest) and 0 <= at < other.turns.size
+  decreases other.turns.size - at
+
+  spec turn = other.turns[at]
+  claim search.has_landing(turn.side, turn.boarded, max(turn.boarded, other.start))
+
+  ends_in_window(search, post, other)
+  plan.turn_is_allowed(post, other, search.longest, at)
+  if at + 1 < other.turns.size { finds_turn(search, post, other, at + 1) }
+  prove search.has_way_on(turn.side.opposite(), turn.lands, turn.lands)
+  prove search.can_land(turn.side, max(turn.boarded, other.start), turn.lands)
+}
+
+proof fn finds_plan(search: Search, post: Post, other: Plan) {
+  require search.is_complete(post, search.longest, other.start)
+  require is_acceptable(post, other, search.longest)
+  claim search.can_open(post, :first) or search.can_open(post, :second)
+
+  ends_in_window(search, post, other)
+  if other.turns.size > 0 { finds_turn(search, post, other, 0) }
+}

@@ -80,6 +80,25 @@ pub proof fn is_safe(post: Post, plan: Plan, longest: Int) {
   }
 }
 
+// What a safe plan's turn is like, for the proof that the search misses none.
+pub proof fn turn_is_allowed(post: Post, plan: Plan, longest: Int, at: Int) {
+  require is_well_formed(post, plan) and 0 <= at < plan.turns.size and longest >= 0
+  require keeps_stays_within(post, plan, longest) and keeps_training(post, plan)
+
+  spec turn = plan.turns[at]
+  claim plan.start < turn.lands <= min(turn.boarded + longest, plan.back_on_cycle)
+  claim every day in max(turn.boarded, plan.start)..turn.lands {
+    not covers(post.person(turn.side).training, day)
+  }
+
+  lands_in_plan(post, plan, at)
+  prove every day in turn.boarded..turn.lands { is_aboard(post, plan, turn.side, day) } by {
+    aboard_for_turn(post, plan, at, day)
+  }
+
+  prove has_day_ashore(post, plan, turn.side, turn.lands - 1 - longest, turn.lands - 1)
+}
+
 spec fn ends_turn(handover: Handover, turn: Turn) -> Bool {
   handover.day == turn.lands
     and handover.boards is some(relief)
