@@ -141,6 +141,15 @@ pub spec fn keeps_training(post: Post, plan: Plan) -> Bool {
   }
 }
 
+// Someone is aboard on this date who is within the longest stay, and has no training.
+pub spec fn fills_date(post: Post, plan: Plan, longest: Int, day: Int) -> Bool {
+  any side: Side {
+    is_aboard(post, plan, side, day)
+      and has_day_ashore(post, plan, side, day - longest, day)
+      and not covers(post.person(side).training, day)
+  }
+}
+
 // Someone who is aboard on `start` has been since `boarded`, and no longer.
 pub spec fn is_real_boarding(post: Post, side: Side, boarded: Int, start: Int) -> Bool {
   boarded <= start
