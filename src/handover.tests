@@ -1,3 +1,5 @@
+import ./judge { Score, has_day }
+
 fn span(start: Day, end: Day) -> Span { Span { start, end } }
 
 // The first person is due aboard on days 0 to 13, and the second on days 14 to 27.
@@ -103,46 +105,22 @@ fn World.post(self) -> Post {
   Post { name: "Cook", rotation, first: @workers.0.person(), second: @workers.1.person() }
 }
 
-fn has_day(spans: [Span], day: Int) -> Bool { spans.any(each => each.start <= day < each.end) }
-
-fn World.is_aboard(self, post: Post, proposal: Plan, side: Side, day: Int) -> Bool {
+fn is_aboard(post: Post, proposal: Plan, side: Side, day: Int) -> Bool {
   if day < 0 { return has_day(post.person(side).stays, day) }
-  if day < proposal.back_on_cycle {
-    return proposal.turns.any(turn => turn.side == side and turn.boarded <= day < turn.lands)
-  }
-
-  ((day - @first_boards).floor_mod(@normal.0 + @normal.1) < @normal.0) == (side == :first)
+  if day >= proposal.back_on_cycle { return judge.is_due(post, side, day) }
+  proposal.turns.any(turn => turn.side == side and turn.boarded <= day < turn.lands)
 }
 
-// Follows a plan day by day. Returns none if it breaks a rule, and otherwise its short rest and its
-// change in stays.
-fn World.follow(self, proposal: Plan) -> (Int, Int)? {
-  post = @post()
-  var short_rest = 0, change = 0
-  for (side, normal, ashore) in [
-    (Side.first, @normal.0, @normal.1),
-    (Side.second, @normal.1, @normal.0),
-  ] {
-    var run = 0, rest = 99
-    for day in -8..proposal.back_on_cycle + 20 {
-      is_aboard = @is_aboard(post, proposal, side, day)
-      if day >= 0 {
-        if is_aboard == @is_aboard(post, proposal, side.opposite(), day) { return none }
-        if is_aboard and (run >= @longest() or has_day(post.person(side).training, day)) {
-          return none
-        }
-
-        if is_aboard and run == 0 { short_rest += max((ashore + 1) / 2 - rest, 0) }
-        if not is_aboard and run > 0 { change += (run - normal).abs() }
-      }
-
-      run = if is_aboard { run + 1 } else { 0 }
-      rest = if is_aboard { 0 } else { rest + 1 }
-    }
-  }
-
-  (short_rest, change)
+fn follow(post: Post, longest: StayLength, proposal: Plan) -> Score? {
+  judge.follow(
+    post,
+    longest,
+    proposal.back_on_cycle,
+    (side, day) => is_aboard(post, proposal, side, day),
+  )
 }
+
+fn World.follow(self, proposal: Plan) -> Score? { follow(@post(), @longest(), proposal) }
 
 test "there's a plan whenever the post can be filled, and it keeps every rule" (world: World) {
   gap = first_gap(world.post(), world.longest(), 0)
@@ -159,23 +137,23 @@ test "carrying out the listed handovers follows the plan" (world: World) {
   proposal = propose(post, world.longest(), 0) else return
   handovers = proposal.handovers(post)
   for side in Side.all {
-    var is_aboard = false, run = 0
+    var is_there = false, run = 0
     for day in -8..=proposal.back_on_cycle {
-      if day < 0 { is_aboard = has_day(post.person(side).stays, day) }
+      if day < 0 { is_there = has_day(post.person(side).stays, day) }
       for change in handovers.filter(each => each.day == day) {
         if change.lands is some(leaving) and leaving.side == side {
-          expect is_aboard and leaving.days_aboard == run
-          is_aboard = false
+          expect is_there and leaving.days_aboard == run
+          is_there = false
         }
 
         if change.boards == side {
-          expect not is_aboard
-          is_aboard = true
+          expect not is_there
+          is_there = true
         }
       }
 
-      expect is_aboard == world.is_aboard(post, proposal, side, day)
-      run = if is_aboard { run + 1 } else { 0 }
+      expect is_there == is_aboard(post, proposal, side, day)
+      run = if is_there { run + 1 } else { 0 }
     }
   }
 }
@@ -197,4 +175,12 @@ test "no plan of up to three turns is gentler than the one proposed" (world: Wor
       expect best is some(cost) and cost <= other
     }
   }
+}
+
+test "of two plans that change stays as much, the one nearer the normal dates is taken" {
+  // Bruno is 3 days late. Shortening Ana's next stay would change as much, but later.
+  expect proposed(pair([span(0, 17)], [span(17, 18)]), 18) == "Bruno 17-28, cycle 28"
+
+  // Bruno is 2 days early, and only one can be made good in each stay.
+  expect proposed(pair([span(0, 12)], [span(12, 13)]), 13) == "Bruno 12-27, Ana 27-42, cycle 42"
 }

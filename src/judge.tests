@@ -1,0 +1,108 @@
+// Judges a plan that starts on day 0 by the rules in NOTES.md, a day at a time. It shares no code
+// with the search.
+import ./crew { Post }
+import ./dates { Span }
+import ./rotation { Side }
+
+// The three things that make a plan less gentle, the most important first.
+pub data Score { short_rest: Int = 0, change: Int = 0, drift: Int = 0 }
+
+pub Score is Ordered
+
+// The days that one person has been aboard or ashore in a row. One of the two is always 0.
+data Streak { aboard: Int = 0, ashore: Int = 999 }
+
+pub fn has_day(spans: [Span], day: Int) -> Bool { spans.any(each => each.start <= day < each.end) }
+
+fn cycle_days(post: Post) -> Int { post.rotation.first_days + post.rotation.second_days }
+
+pub fn is_due(post: Post, side: Side, day: Int) -> Bool {
+  into_cycle = (day - post.rotation.first_boards).floor_mod(cycle_days(post))
+  (into_cycle < post.rotation.first_days) == (side == :first)
+}
+
+fn is_due_to_board(post: Post, side: Side, day: Int) -> Bool {
+  is_due(post, side, day) and not is_due(post, side, day - 1)
+}
+
+fn days_off_cycle(post: Post, side: Side, day: Int) -> Int {
+  var off = 0
+  while not is_due_to_board(post, side, day - off) and not is_due_to_board(post, side, day + off) {
+    off += 1
+  }
+
+  off
+}
+
+fn Streak.next(self, is_aboard: Bool) -> Streak {
+  if is_aboard {
+    Streak { aboard: @aboard + 1, ashore: 0 }
+  } else {
+    Streak { aboard: 0, ashore: @ashore + 1 }
+  }
+}
+
+// Where the two stand as a date begins.
+data Pair { first: Streak, second: Streak }
+
+fn Pair.of(self, side: Side) -> Streak {
+  if side == :first { @first } else { @second }
+}
+
+fn Pair.next(self, aboard: Side) -> Pair {
+  Pair { first: @first.next(aboard == :first), second: @second.next(aboard == :second) }
+}
+
+fn recorded_streak(stays: [Span]) -> Streak {
+  var streak = Streak {}
+  for day in (stays.map(stay => stay.start).min() else 0)..0 {
+    streak = streak.next(has_day(stays, day))
+  }
+
+  streak
+}
+
+fn recorded_pair(post: Post) -> Pair {
+  Pair { first: recorded_streak(post.first.stays), second: recorded_streak(post.second.stays) }
+}
+
+fn Pair.may_take(self, post: Post, longest: Int, side: Side, day: Int) -> Bool {
+  @of(side).aboard < longest and not has_day(post.person(side).training, day)
+}
+
+// Adds what it costs for this person to have the post on `day`, and the other to be ashore.
+fn Score.after(self, post: Post, pair: Pair, side: Side, day: Int) -> Score {
+  // One person's normal time ashore is the other's normal stay.
+  other_normal = if side == :first { post.rotation.second_days } else { post.rotation.first_days }
+  other_done = pair.of(side.opposite()).aboard
+  boards = pair.of(side).aboard == 0
+  Score {
+    short_rest: @short_rest
+      + if boards { max((other_normal + 1) / 2 - pair.of(side).ashore, 0) } else { 0 },
+    change: @change + if other_done > 0 { (other_done - other_normal).abs() } else { 0 },
+    drift: @drift + if boards { days_off_cycle(post, side, day) } else { 0 },
+  }
+}
+
+fn end_of_training(post: Post) -> Int {
+  (post.first.training + post.second.training).map(course => max(course.end, 0)).max() else 0
+}
+
+// Follows a plan until well into the cycle. Returns none if it breaks a rule.
+pub fn follow(
+  post: Post,
+  longest: Int,
+  back_on_cycle: Int,
+  is_aboard: fn(Side, Int) -> Bool,
+) -> Score? {
+  var pair = recorded_pair(post), score = Score {}
+  for day in 0..max(back_on_cycle + 20, end_of_training(post)) + 2 * cycle_days(post) {
+    if is_aboard(:first, day) == is_aboard(:second, day) { return none }
+    side: Side = if is_aboard(:first, day) { :first } else { :second }
+    if not pair.may_take(post, longest, side, day) { return none }
+    score = score.after(post, pair, side, day)
+    pair = pair.next(side)
+  }
+
+  score
+}
