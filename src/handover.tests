@@ -1,4 +1,5 @@
 import ./judge { Score, has_day }
+import ./samples { Sample }
 
 fn span(start: Day, end: Day) -> Span { Span { start, end } }
 
@@ -183,4 +184,25 @@ test "of two plans that change stays as much, the one nearer the normal dates is
 
   // Bruno is 2 days early, and only one can be made good in each stay.
   expect proposed(pair([span(0, 12)], [span(12, 13)]), 13) == "Bruno 12-27, Ana 27-42, cycle 42"
+}
+
+fn expect_the_gentlest(post: Post, longest: StayLength) {
+  outlook = judge.try_everything(post, longest)
+  expect first_gap(post, longest, 0) == outlook.first_gap
+
+  score = propose(post, longest, 0)
+    .map(proposal => follow(post, longest, proposal) else panic("it's safe"))
+  expect score == outlook.gentlest
+
+  // Eight cycles are always enough, if stays can be longer than a day.
+  expect score is not none or outlook.first_gap is not none or longest == 1
+}
+
+test "in a small world, no plan is gentler and no gap is earlier" (world: World) {
+  expect_the_gentlest(world.post(), world.longest())
+}
+
+test "on stays of up to five weeks, no plan is gentler and no gap is earlier" (sample: Sample) {
+  set_time_limit(120s)
+  expect_the_gentlest(sample.post(), sample.longest())
 }

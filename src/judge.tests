@@ -106,3 +106,42 @@ pub fn follow(
 
   score
 }
+
+// The first date from which the cycle has nobody aboard during their training.
+fn cycle_is_clear_from(post: Post) -> Int {
+  for day in reverse 0..end_of_training(post) {
+    if Side.all.any(side => is_due(post, side, day) and has_day(post.person(side).training, day)) {
+      return day + 1
+    }
+  }
+
+  0
+}
+
+pub data Outlook { gentlest: Score? = none, first_gap: Int? = none }
+
+// Tries both people on every date, and keeps the gentlest way to each place where the pair can
+// stand. It goes forward by days, where the search goes backward by stays.
+pub fn try_everything(post: Post, longest: Int) -> Outlook {
+  clear = cycle_is_clear_from(post)
+  deadline = clear + 8 * cycle_days(post)
+  var reached = Map.of_pairs([(recorded_pair(post), Score {})]), gentlest: Score? = none
+  for day in 0..max(deadline, end_of_training(post)) {
+    var next = Map<Pair, Score>()
+    for pair, so_far in reached {
+      for side in Side.all.filter(each => pair.may_take(post, longest, each, day)) {
+        score = so_far.after(post, pair, side, day)
+        edit best = next.get_or_insert(pair.next(side), score)
+        best = min(best, score)
+
+        rejoins = pair.of(side).aboard == 0 and is_due_to_board(post, side, day)
+        if rejoins and clear <= day < deadline { gentlest = min(gentlest else score, score) }
+      }
+    }
+
+    if next.is_empty() { return Outlook { first_gap: day } }
+    reached = next
+  }
+
+  Outlook { gentlest }
+}
