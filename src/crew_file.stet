@@ -47,6 +47,8 @@ fn read_dates(form: DatesForm, whose: Str) -> Span {
 }
 
 fn read_stay(form: StayForm, name: Str, period: Span) -> Span {
+  claim if succeeds { result.start < result.end <= period.end }
+
   stay = "{name}: the stay from {form.boarded}"
   if day_of(form.landed else form.boarded) >= period.end {
     fail Invalid { message: "{stay} has a boarding or landing after the period" }
@@ -60,7 +62,15 @@ fn read_stay(form: StayForm, name: Str, period: Span) -> Span {
   Span { start: day_of(form.boarded), end: day_of(landed) }
 }
 
+// The stays are in order, and none overlaps another or outlasts the period.
+spec fn has_possible_stays(person: Person, period: Span) -> Bool {
+  every stay in person.stays { stay.start < stay.end <= period.end }
+    and every at in 1..person.stays.size { person.stays[at - 1].end <= person.stays[at].start }
+}
+
 fn read_person(form: PersonForm, period: Span) -> Person {
+  claim if succeeds { has_possible_stays(result, period) }
+
   stays = form.stays.map(stay => read_stay(stay, form.name, period)).sorted_by(stay => stay.start)
   for at in 1..stays.size {
     if stays[at].start < stays[at - 1].end {
@@ -79,7 +89,15 @@ fn read_person(form: PersonForm, period: Span) -> Person {
   }
 }
 
+spec fn is_possible(post: Post, agreement: Agreement, period: Span) -> Bool {
+  max(post.rotation.first_days, post.rotation.second_days) <= agreement.longest_stay
+    and has_possible_stays(post.first, period)
+    and has_possible_stays(post.second, period)
+}
+
 fn read_post(form: PostForm, agreement: Agreement, period: Span) -> Post {
+  claim if succeeds { is_possible(result, agreement, period) }
+
   RotationForm { first_boards, first_days, second_days } = form.rotation
   rotation = Rotation { first_boards: day_of(first_boards), first_days, second_days }
   if max(first_days, second_days) > agreement.longest_stay {
@@ -107,6 +125,10 @@ fn check_names(posts: [PostForm]) {
 }
 
 pub fn read(source: [u8]) -> Crew {
+  claim if succeeds {
+    every post in result.posts { is_possible(post, result.agreement, result.period) }
+  }
+
   // The strict reader refuses a misspelled field, which would otherwise lose someone's records.
   file = json.decode_strict<File>(source) catch e { fail Invalid { message: "{e}" } }
   period = read_dates(DatesForm { from: file.from, through: file.through }, "the period")

@@ -1,3 +1,5 @@
+import ./samples { Vessel }
+
 // In January 1970, a date's day number is one less than its day of the month.
 const valid = `
   {
@@ -73,4 +75,9 @@ test "says which field is wrong" {
   expect refusal("Bruno", " ").contains("posts[0].second.name")
   expect refusal("0.5", "-0.5").contains("posts[0].first.payouts[0].days")
   expect refusal("1.5", "1.333").contains("agreement.leave_per_day_aboard")
+}
+
+test "good records are accepted, and read just as they were written" (vessel: Vessel) {
+  written = vessel.crew()
+  expect read(samples.file_of(written)) == written
 }

@@ -21,7 +21,7 @@ pub fn is_due(post: Post, side: Side, day: Int) -> Bool {
   (into_cycle < post.rotation.first_days) == (side == :first)
 }
 
-fn is_due_to_board(post: Post, side: Side, day: Int) -> Bool {
+pub fn is_due_to_board(post: Post, side: Side, day: Int) -> Bool {
   is_due(post, side, day) and not is_due(post, side, day - 1)
 }
 
