@@ -82,3 +82,118 @@ test "flying the printed handovers is safe, and as gentle as can be" (vessel: Ve
     expect_printed_plan(post, given.agreement.longest_stay, sections[at].lines())
   }
 }
+
+fn days_in(cell: Str) -> Days { Days.read(cell) else panic("it's a number") }
+
+test "the printed calendar has each person's dates once, and its balance adds up" (vessel: Vessel) {
+  given = vessel.crew()
+  printed = calendar(given)
+  var rows = Deque<List<Text>>()
+  for line in printed.lines()[1..] { rows.push_back(cells(line)) }
+  for post in given.posts {
+    for side in Side.all {
+      person = post.person(side)
+      entries = statement.draw_up(given.agreement, given.period, post, side).entries
+      var day = given.period.start, balance = person.brought_forward
+      while day < given.period.end {
+        row = rows.pop_front() else panic("every date is listed")
+        [name, from, through, kind, days, earned, taken, paid, left] =
+          row else panic("a row has nine cells")
+        run = entries.filter(entry => day <= entry.day <= day_in(through))
+        expect name == person.name and day_in(from) == day and days == "{day_in(through) + 1 - day}"
+        expect days == "{run.size}" and run.all(entry => entry.kind.name == kind.replace(" ", "_"))
+        expect days_in(earned) == run.sum(entry => entry.earned)
+        expect days_in(taken) == run.sum(entry => entry.taken)
+        expect days_in(paid)
+          == person.payouts
+            .filter(payout => day <= payout.day <= day_in(through))
+            .sum(payout => payout.days)
+
+        balance += days_in(earned) - days_in(taken) - days_in(paid)
+        expect days_in(left) == balance
+        day = day_in(through) + 1
+      }
+    }
+  }
+
+  expect rows.is_empty()
+}
+
+// Counts back from the boarding that made the cut to the one before, or to the period's start.
+fn reasons(post: Post, side: Side, entries: [Entry], boarded: Day) -> Text {
+  var kinds = List<Text>(), was_aboard = false
+  for entry in reverse entries.filter(each => each.day < boarded) {
+    is_aboard = has_day(post.person(side).stays, entry.day)
+    if was_aboard and not is_aboard { break }
+    was_aboard = is_aboard
+    kinds.push(entry.kind.name)
+  }
+
+  var early = 0
+  while not judge.is_due(post, side, boarded + early) { early += 1 }
+  describe(Causes {
+    held_aboard: kinds.count(kind => kind == "held_aboard"),
+    boarded_early: kinds.count(kind => kind == "recalled"),
+    training: kinds.count(kind => kind == "training"),
+    standby: kinds.count(kind => kind == "standby"),
+    recalled_early: early,
+  })
+}
+
+test "the printed balances and cuts are the account's, on the period's last date" (vessel: Vessel) {
+  given = vessel.crew()
+  var balances = List<List<Text>>(), cuts = List<List<Text>>()
+  for post in given.posts {
+    for side in Side.all {
+      name = post.person(side).name
+      drawn_up = statement.draw_up(given.agreement, given.period, post, side)
+      account = drawn_up.account
+      var to_make_up = Days(0), payable = Days(0)
+      for cut in account.cuts {
+        left = cut.days - cut.made_up - cut.paid
+        days_to_go = cut.boarded + given.agreement.make_up_days - (given.period.end - 1)
+        if days_to_go > 0 { to_make_up += left } else { payable += left }
+        standing = match days_to_go {
+          _ if left == 0 => "settled"
+          _ if days_to_go <= 0 => "payable"
+          1 => "payable in 1 day"
+          else => "payable in {days_to_go} days"
+        }
+
+        var row: List<Text> = [name, "{date_of(cut.boarded)}"]
+        for amount in [cut.days, cut.made_up, cut.paid, left] { row.push(number(amount)) }
+        cuts.push(row + [standing, reasons(post, side, drawn_up.entries, cut.boarded)])
+      }
+
+      total = account.in_hand + to_make_up + payable
+      var row: List<Text> = [name, post.name]
+      for amount in [
+        account.earned,
+        account.taken,
+        account.paid,
+        total,
+        account.in_hand,
+        to_make_up,
+        payable,
+      ] {
+        row.push(number(amount))
+      }
+
+      balances.push(row)
+    }
+  }
+
+  report = owed(given)
+  lines = report.lines()
+  expect lines[0] == "Leave from {date_of(given.period.start)} through 1969-12-31"
+  expect lines[2..2 + balances.size].map(line => cells(line)) == balances
+  if cuts.is_empty() {
+    expect lines[2 + balances.size..] == ["", "No leave was cut short."]
+  } else {
+    expect lines[5 + balances.size..].map(line => cells(line)) == cuts
+  }
+}
+
+test "an amount is printed exactly" (amount: crew.Amount) {
+  expect days_in(number(amount)) == amount
+}
