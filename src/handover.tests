@@ -186,6 +186,15 @@ test "of two plans that change stays as much, the one nearer the normal dates is
   expect proposed(pair([span(0, 12)], [span(12, 13)]), 13) == "Bruno 12-27, Ana 27-42, cycle 42"
 }
 
+test "a tie goes to the later handover, and an empty post to the first person" {
+  // Ana 14-21 and Bruno 21-28 would be just as gentle.
+  expect proposed(pair([span(14, 15)], [span(0, 14)]), 15, longest: 21)
+    == "Ana 14-35, Bruno 35-56, cycle 56"
+
+  // So would Bruno 7-28.
+  expect proposed(pair([], []), 7, longest: 21) == "Ana 7-14, cycle 14"
+}
+
 fn expect_the_gentlest(post: Post, longest: StayLength) {
   outlook = judge.try_everything(post, longest)
   expect first_gap(post, longest, 0) == outlook.first_gap
