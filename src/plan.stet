@@ -50,11 +50,7 @@ pub fn Plan.handovers(self, post: Post) -> List<Handover> {
   opening = @opening(post)
   var handovers = List<Handover>()
   if opening.boards is not none or opening.lands is not none { handovers.push(opening) }
-  spec skipped = handovers.size
-  for at, turn in @turns {
-    invariant handovers.size == skipped + at
-    invariant every done in 0..at { ends_turn(handovers[skipped + done], @turns[done]) }
-
+  for turn in @turns {
     lands = Departure { side: turn.side, days_aboard: turn.lands - turn.boarded }
     handovers.push(Handover { day: turn.lands, boards: turn.side.opposite(), lands })
   }

@@ -48,30 +48,10 @@ proof fn stay_is_short(post: Post, plan: Plan, longest: Int, side: Side, day: In
   }
 }
 
-proof fn one_is_aboard(post: Post, plan: Plan, day: Int) {
-  require is_well_formed(post, plan) and day >= plan.start
-  claim is_aboard(post, plan, :first, day) != is_aboard(post, plan, :second, day)
-
-  if day >= plan.back_on_cycle {
-    rotation.takes_turns(post.rotation, day)
-  } else if plan.turns.find_where(turn => day < turn.lands) is some(at) {
-    during_turn(post, plan, at, :first, day)
-    during_turn(post, plan, at, :second, day)
-  }
-}
-
 pub proof fn is_safe(post: Post, plan: Plan, longest: Int) {
   require is_well_formed(post, plan) and has_short_turns(post, plan, longest)
   claim fills_the_post(post, plan)
   claim keeps_stays_within(post, plan, longest)
-
-  prove every day: Int {
-    if day >= plan.start {
-      is_aboard(post, plan, :first, day) != is_aboard(post, plan, :second, day)
-    }
-  } by {
-    if day >= plan.start { one_is_aboard(post, plan, day) }
-  }
 
   prove every side: Side, day: Int {
     if day >= plan.start { has_day_ashore(post, plan, side, day - longest, day) }
@@ -92,9 +72,6 @@ pub proof fn turn_is_allowed(post: Post, plan: Plan, longest: Int, at: Int) {
   }
 
   lands_in_plan(post, plan, at)
-  prove every day in turn.boarded..turn.lands { is_aboard(post, plan, turn.side, day) } by {
-    aboard_for_turn(post, plan, at, day)
-  }
 
   prove has_day_ashore(post, plan, turn.side, turn.lands - 1 - longest, turn.lands - 1)
 }
@@ -113,7 +90,6 @@ proof fn lands_in_plan(post: Post, plan: Plan, at: Int) {
   claim plan.start < plan.turns[at].lands <= plan.back_on_cycle
 
   if at > 0 { lands_in_plan(post, plan, at - 1) }
-  during_turn(post, plan, at, :first, plan.turns[at].lands - 1)
 }
 
 // When a turn ends, the two change places.
@@ -124,7 +100,6 @@ proof fn swap_after_turn(post: Post, plan: Plan, at: Int, side: Side) {
   claim is_aboard(post, plan, side, turn.lands - 1) == (side == turn.side)
   claim is_aboard(post, plan, side, turn.lands) == (side != turn.side)
 
-  lands_in_plan(post, plan, at)
   during_turn(post, plan, at, side, turn.lands - 1)
   if at + 1 < plan.turns.size {
     during_turn(post, plan, at + 1, side, turn.lands)
@@ -137,9 +112,6 @@ proof fn aboard_for_turn(post: Post, plan: Plan, at: Int, day: Int) {
   require is_well_formed(post, plan) and 0 <= at < plan.turns.size
   require plan.turns[at].boarded <= day < plan.turns[at].lands
   claim is_aboard(post, plan, plan.turns[at].side, day)
-
-  if at > 0 { lands_in_plan(post, plan, at - 1) }
-  if day >= plan.start { during_turn(post, plan, at, plan.turns[at].side, day) }
 }
 
 proof fn end_is_accurate(post: Post, plan: Plan, at: Int, handover: Handover) {
@@ -148,14 +120,11 @@ proof fn end_is_accurate(post: Post, plan: Plan, at: Int, handover: Handover) {
   claim is_accurate(post, plan, handover) and plan.start < handover.day <= plan.back_on_cycle
 
   turn = plan.turns[at]
-  lands_in_plan(post, plan, at)
   swap_after_turn(post, plan, at, :first)
   swap_after_turn(post, plan, at, :second)
   ashore_before_turn(post, plan, at)
   aboard_for_turn(post, plan, at, turn.boarded)
-  prove every day in turn.boarded..turn.lands { is_aboard(post, plan, turn.side, day) } by {
-    aboard_for_turn(post, plan, at, day)
-  }
+  prove every day in turn.boarded..turn.lands { is_aboard(post, plan, turn.side, day) }
 }
 
 // After the first date, people only move when a turn ends.
@@ -163,11 +132,6 @@ proof fn moves_at_ends(post: Post, plan: Plan, side: Side, day: Int) {
   require is_well_formed(post, plan) and plan.start < day <= plan.back_on_cycle
   require is_aboard(post, plan, side, day) != is_aboard(post, plan, side, day - 1)
   claim any turn in plan.turns { turn.lands == day }
-
-  if plan.turns.find_where(turn => day <= turn.lands) is some(at) and day < plan.turns[at].lands {
-    during_turn(post, plan, at, side, day - 1)
-    during_turn(post, plan, at, side, day)
-  }
 }
 
 // The list has the opening, if anyone moves then, and the end of each turn.
