@@ -30,6 +30,9 @@ pub data Person {
 pub data Post { name: Text, rotation: Rotation, first: Person, second: Person }
 
 pub fn Post.person(self, side: Side) -> read Person {
+  // Other claims rely on this to pick the right person.
+  claim result == if side == :first { @first } else { @second }
+
   match side {
     :first => @first
     :second => @second
