@@ -24,6 +24,9 @@ SPEC.md is silent on these. Each has the answer that the program uses today.
 5. A proposed return to the cycle never leaves the post empty.
 6. A proposed return never keeps me aboard past the longest allowed stay, counting the days that
    I've already done.
+7. A proposed return never has me aboard on a date when I have training.
+8. The handovers that are listed are exactly the plan's boardings and landings.
+9. Once a day of my leave is payable, it's never taken back as time ashore.
 
 ## Other rules
 Records:
@@ -51,7 +54,10 @@ Plans:
   handover after which the cycle meets none of their booked training. Standby doesn't affect it.
 - Of the safe plans, it takes the one in which people fall least short of half their normal time
   ashore, then the one that changes the lengths of stays least, and then the one whose handovers are
-  nearest the normal dates.
+  nearest the normal dates. That last is the total of the days between each boarding and that
+  person's nearest normal one.
+- Between plans that are still tied, the first person takes the opening date if either could, and then
+  each handover in turn is the later one.
 - A plan has to end within eight cycles of its start, or of the last training date that meets a
   normal stay.
 - If there's any date ahead that neither of the two can fill, the post gets no plan, and the report

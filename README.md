@@ -86,23 +86,48 @@ fn main() {
 that no plan can fill.
 
 ## What's proved, and what's only tested
-These are proved of the library's results, for every call that returns one:
-- A statement has exactly one classification for each date. It's one of the three aboard kinds,
-  training, standby or a free day, just as the records say (src/statement.stet).
-- Leave earned always equals leave taken, paid out and still owed, and none of these is ever
-  negative. A payout is accepted exactly when that much is owed (src/leave.stet).
-- Leave earned is what was brought forward, plus the agreed amount for each day aboard. Leave paid is
-  the total of the payouts. Only a date that's classified as leave uses any, and never more than one
-  day (src/statement.stet).
-- If a plan is followed, someone is in the post on every date from its start, including the normal
-  cycle after it. On none of those dates is anyone aboard past the longest stay, counting the days
-  that they'd already done (src/handover.stet, src/plan.stet).
+The proofs are about the library's results, for every input. They stop where the file is read and
+where the reports are printed. `stet prove --list-claims` lists the claims.
+
+Proved of a statement (src/statement.stet, src/leave.stet):
+- It has exactly one classification for each date, just as the records say. The rotation decides
+  which days aboard are held or recalled.
+- Leave earned always equals leave taken, paid out and still owed, and none of these is ever negative.
+- Leave earned is what was brought forward, plus the agreed amount for each day aboard. Only a date
+  that's classified as leave uses any, and never more than one day.
+- Each payout is on its own date. What's owed on a date is the day before's figure, plus what the date
+  earned, less what it took and paid. The last date's figure is the account's.
+- Which free days are leave, what's in hand, and each cut's size, deadline and settlement follow the
+  rules in NOTES.md. src/leave_rules.stet writes those out, so read it as part of the claims.
+- What's payable is exactly what's left of the cuts whose deadline has come. No later date takes any
+  of it back as time ashore. If you keep an `Account` yourself, that needs its dates to be in order.
+- A statement is refused exactly when a payout is outside the period, or is more than was owed on its
+  date. The refusal names such a date.
+
+Proved of a plan (src/handover.stet, src/plan.stet):
+- If it's followed, exactly one of the two is aboard on every date from its start, including the normal
+  cycle after it. On none of those dates is anyone aboard during their training, or past the longest
+  stay, counting the days that they'd already done.
+- Its list of handovers has each date on which someone boards or lands, once and in order, through the
+  return to the cycle. Each names the right people, and the exact days aboard of whoever lands.
+- A plan is found whenever the two can take such turns and be back on the cycle in the time that
+  NOTES.md allows. The search always ends. Its totals for ranking plans are checked for overflow as it
+  runs, and nothing else in it can panic.
+- If a date is said to need a third person, no turns by the two can fill every date up to and
+  including it.
+
+Proved of a file that's accepted (src/crew_file.stet): nobody's stays overlap or outlast the period,
+and each rotation keeps to the longest stay. For a post that you build yourself, `handover.propose`
+checks the rotation on every call, and panics if it's too long.
 
 These are only tested:
-- Which free days are leave, when leave is cut short, and how it's made up or becomes payable. These
-  are compared with a model on generated records.
-- Telling held aboard from recalled, and the reasons given for a cut.
-- That a plan is found when there's one, keeps clear of booked training, and is the gentlest, and
-  that its list of handovers matches it. These are tried on generated short rotations.
-- Reading the file and printing the reports. Each command takes under a second on 300 people's
-  records for 20 years.
+- That a plan is the gentlest, by all three rules, and that the first date that can't be filled is
+  always the one named. Both are compared with a search of every schedule, on generated rotations
+  with stays of up to five weeks. Ties between plans are tried on examples.
+- The printed reports, which are read back for generated crews. The printed handovers are flown day by
+  day, and have to be safe and the gentlest. The calendar and the balances have to match the statement.
+- The reasons given for a cut, which are counted again for those crews.
+- Reading the file. Generated crews are read back unchanged, and the refusals, including a person
+  who's listed twice, are tried on examples.
+- The exit codes, and running on 300 people's records for 20 years. There each command was measured at
+  under a second, though no test enforces that.
