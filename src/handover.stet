@@ -283,6 +283,12 @@ pub fn propose(post: Post, longest: StayLength, start: Day) -> Plan? {
   }
 
   proposal = Plan { start, turns, back_on_cycle: boarded }
+
+  // Whoever is next by the turns is next by the cycle too.
+  prove plan.next_in_cycle(post, proposal) == side by {
+    rotation.takes_turns(post.rotation, boarded)
+  }
+
   proof plan.is_safe(post, proposal, longest)
   proposal
 }
