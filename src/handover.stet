@@ -290,6 +290,9 @@ pub fn propose(post: Post, longest: StayLength, start: Day) -> Plan? {
   }
 
   proof plan.is_safe(post, proposal, longest)
+
+  // The search's window and its marks for training give the rest.
+  proof keeps_bookings(search, post, proposal)
   proposal
 }
 

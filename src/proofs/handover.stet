@@ -98,6 +98,17 @@ spec fn Search.is_complete(self, post: Post, longest: Int, start: Int) -> Bool {
     and @window.end == min(clear + days_to_search(post), dates.last_day + 1)
 }
 
+proof fn keeps_bookings(search: Search, post: Post, proposal: Plan) {
+  require search.is_complete(post, search.longest, proposal.start)
+  require search.rejoins_from <= proposal.back_on_cycle < search.window.end
+  require every turn in proposal.turns {
+    has_no_training(post, turn.side, max(turn.boarded, proposal.start), turn.lands)
+  }
+
+  claim keeps_training(post, proposal)
+  claim ends_in_time(post, proposal)
+}
+
 proof fn ends_in_window(search: Search, post: Post, other: Plan) {
   require search.is_complete(post, search.longest, other.start)
   require is_acceptable(post, other, search.longest)
