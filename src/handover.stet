@@ -267,6 +267,8 @@ pub fn propose(post: Post, longest: StayLength, start: Day) -> Plan? {
   var turns = List<Turn>()
   while boarded < start or not search.can_rejoin(side, boarded) {
     invariant alternate(post, start, turns, side, boarded)
+
+    // No turn is too long, or meets its person's training.
     invariant every turn in turns { turn.lands <= turn.boarded + longest }
     invariant every turn in turns {
       has_no_training(post, turn.side, max(turn.boarded, start), turn.lands)

@@ -109,12 +109,6 @@ proof fn keeps_bookings(search: Search, post: Post, proposal: Plan) {
   claim ends_in_time(post, proposal)
 }
 
-proof fn ends_in_window(search: Search, post: Post, other: Plan) {
-  require search.is_complete(post, search.longest, other.start)
-  require is_acceptable(post, other, search.longest)
-  claim search.rejoins_from <= other.back_on_cycle < search.window.end
-}
-
 // The search has a way on from each turn of an acceptable plan.
 proof fn finds_turn(search: Search, post: Post, other: Plan, at: Int) {
   require search.is_complete(post, search.longest, other.start)
@@ -124,7 +118,6 @@ proof fn finds_turn(search: Search, post: Post, other: Plan, at: Int) {
   spec turn = other.turns[at]
   claim search.has_landing(turn.side, turn.boarded, max(turn.boarded, other.start))
 
-  ends_in_window(search, post, other)
   plan.turn_is_allowed(post, other, search.longest, at)
   if at + 1 < other.turns.size { finds_turn(search, post, other, at + 1) }
   prove search.has_way_on(turn.side.opposite(), turn.lands, turn.lands)
@@ -136,7 +129,6 @@ proof fn finds_plan(search: Search, post: Post, other: Plan) {
   require is_acceptable(post, other, search.longest)
   claim search.can_open(post, :first) or search.can_open(post, :second)
 
-  ends_in_window(search, post, other)
   if other.turns.size > 0 { finds_turn(search, post, other, 0) }
 }
 
