@@ -69,6 +69,14 @@ test "refuses dates that run backward, a rotation that's too long and a repeated
   expect refusal("Bruno", "ANA") == "ANA is listed twice"
 }
 
+test "a character that can't be seen doesn't make a name, or a second person" {
+  expect refusal("Bruno", "Ana\u{200b}") == "Ana\u{200b} is listed twice"
+  expect refusal("Bruno", "\u{ad}").contains("can't be blank")
+
+  pasted = valid.replace("Ana", "Ana Silva").replace("Bruno", "Ana\u{a0}Silva")
+  expect read(pasted) fails Invalid { message: "Ana\u{a0}Silva is listed twice" }
+}
+
 test "says which field is wrong" {
   expect refusal("standby", "stand_by").contains(`"posts[0].first": line 10: stand_by`)
   expect refusal("01-17", "02-30").contains("posts[0].first.standby[0].from")
