@@ -89,3 +89,67 @@ test "good records are accepted, and read just as they were written" (vessel: Ve
   written = vessel.crew()
   expect read(samples.file_of(written)) == written
 }
+
+// No reader would take two of these for one person.
+table Someone | name_in_full: Str {
+  joao        | "João da Silva"
+  joaquim     | "Joaquim da Silva"
+  ana         | "Ana Maria"
+  one         | "Anamaria"
+  jose        | "José Conceição"
+  plain       | "Jose Conceição"
+}
+
+// What typing or pasting can leave between two words, and what it can leave anywhere.
+const spaces: List<Text> = [" ", "  ", "\u{a0}", "\u{202f}", "\u{3000}", " \u{200b} "]
+const unseen: List<Text> = ["", "\u{ad}", "\u{200b}", "\u{200e}", "\u{2060}", "\u{feff}"]
+
+type Pick = Int where 0 <= it <= 5
+
+type Spelling {
+  is_upper: Bool,
+  is_decomposed: Bool,
+  is_padded: Bool,
+  space: Pick,
+  mark: Pick,
+  at: u8,
+}
+
+type Seat { someone: Someone, spelling: Spelling }
+type Roster = List<(Seat, Seat)> where it.size <= 3
+
+fn Spelling.of(self, name: Str) -> Text {
+  cased = if @is_upper { unicode.upper(name) } else { "{name}" }
+  letters = (if @is_decomposed { unicode.nfd(cased) } else { cased }).char_list()
+  var written = if @is_padded { "{spaces[@space]}" } else { "" }
+  for at, letter in letters {
+    if letter == ' ' { written.add(spaces[@space]) } else { written.push_char(letter) }
+    if at == Int(@at) % letters.size { written.add(unseen[@mark]) }
+  }
+
+  written
+}
+
+fn Seat.person(self) -> Person { Person { name: @spelling.of(@someone.name_in_full) } }
+
+test "a file is refused exactly if someone is in it twice, in any spelling" (roster: Roster) {
+  rotation = Rotation { first_boards: 0, first_days: 7, second_days: 7 }
+  written = Crew {
+    agreement: Agreement { leave_per_day_aboard: 1, longest_stay: 7 },
+    period: Span { start: -1, end: 0 },
+    posts: roster.map(((first, second)) => Post {
+      name: "Cook",
+      rotation,
+      first: first.person(),
+      second: second.person(),
+    }),
+  }
+
+  var people = Set<Someone>()
+  for (first, second) in roster { people.extend([first.someone, second.someone]) }
+  if people.size == 2 * roster.size {
+    expect read(samples.file_of(written)) == written
+  } else {
+    expect read(samples.file_of(written)) fails Invalid { .. }
+  }
+}
