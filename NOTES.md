@@ -34,7 +34,9 @@ Records:
 - A landing has to be on a later date than its boarding, so a day trip is entered as landing on the
   next date. Landing and boarding again on one date makes one unbroken stay.
 - The file is refused for an unknown field, overlapping stays, a boarding or landing after `through`,
-  a normal stay over the longest allowed, or a person who is listed twice, whatever the case.
+  a normal stay over the longest allowed, or a person who is listed twice.
+- A person is known by their name. Its accents count, but not its case, the kind or number of spaces
+  between its words, or invisible characters. So two people with one name need something added to it.
 - `calendar` and `owed` refuse a payout that's outside the period, or is more than was owed at the end
   of its date. `plan` doesn't look at payouts.
 - Leave has two decimal places, and is never rounded. A rate can be up to 100, an amount up to a

@@ -127,7 +127,7 @@ These are only tested:
 - The printed reports, which are read back for generated crews. The printed handovers are flown day by
   day, and have to be safe and the gentlest. The calendar and the balances have to match the statement.
 - The reasons given for a cut, which are counted again for those crews.
-- Reading the file. Generated crews are read back unchanged, and the refusals, including a person
-  who's listed twice, are tried on examples.
+- Reading the file. Generated crews are read back unchanged, and generated rosters are refused exactly
+  when someone is listed twice, in any spelling. The other refusals are tried on examples.
 - The exit codes, and running on 300 people's records for 20 years. There each command was measured at
   under a second, though no test enforces that.

@@ -6,7 +6,18 @@ import ./crew { Agreement, Amount, Crew, LeaveRate, Payout, Person, Post }
 import ./dates { Span, day_of }
 import ./rotation { Rotation, StayLength }
 
-type Name = Text where not it.is_blank(), "can't be blank"
+type Name = Text where not name_key(it).is_empty(), "can't be blank"
+
+// Names with one key are the same name. Besides case, it leaves out what a reader can't see, such
+// as the no-break and zero-width spaces that come with a pasted name.
+fn name_key(name: Str) -> Text {
+  var visible = ""
+  for letter in name.chars {
+    if not unicode.is_default_ignorable(letter) { visible.push_char(letter) }
+  }
+
+  unicode.name_key(unicode.words(visible).join(" "))
+}
 
 data File { agreement: AgreementForm, from: Date, through: Date, posts: List<PostForm> }
 
@@ -119,7 +130,7 @@ fn check_names(posts: [PostForm]) {
   var seen = Set<Text>()
   for post in posts {
     for name in [post.first.name, post.second.name] {
-      if not seen.add(unicode.name_key(name)) { fail Invalid { message: "{name} is listed twice" } }
+      if not seen.add(name_key(name)) { fail Invalid { message: "{name} is listed twice" } }
     }
   }
 }
