@@ -1,0 +1,54 @@
+// Does each job in SPEC.md as another program would, with only the names that the library shows.
+import time { Date }
+import days_owed { Agreement, Causes, Day, Payout, Person, Post, Rotation, Span }
+
+const agreement = Agreement { leave_per_day_aboard: 1, longest_stay: 15 }
+
+fn january(day: Int) -> Day {
+  days_owed.day_of(Date.read("2027-01-{day.zero_pad(2)}") else panic("it's a date"))
+}
+
+fn span(start: Int, end: Int) -> Span { Span { start: january(start), end: january(end) } }
+
+// Ana's helicopter on the 8th is a day late, and she's back aboard on the 15th.
+fn cook() -> Post {
+  Post {
+    name: "Cook",
+    rotation: Rotation { first_boards: january(1), first_days: 7, second_days: 7 },
+    first: Person { name: "Ana", stays: [span(1, 9), span(15, 17)] },
+    second: Person { name: "Bruno", stays: [span(9, 15)], standby: [span(8, 9)] },
+  }
+}
+
+test "a caller can classify dates, and find the leave that's cut short and payable" {
+  post = cook()
+  statement = days_owed.draw_up(agreement, span(1, 17), post, :first)
+  expect statement.entries[6..9].map(entry => entry.kind) == [:aboard, :held_aboard, :leave]
+  expect statement.account.owed() == 4 and statement.account.payable(january(16)) == 2
+
+  [cut] = statement.account.cuts else panic("one leave was cut short")
+  expect "{days_owed.date_of(cut.boarded)}" == "2027-01-15" and cut.owed() == 2
+  expect days_owed.explain(cut, statement, post.rotation, :first) == Causes { held_aboard: 1 }
+  expect days_owed.draw_up(agreement, span(1, 17), post, :second).entries[7].kind == :standby
+}
+
+test "a caller can get handover dates, or the date that nobody can fill" {
+  var post = cook()
+  plan = days_owed.propose(post, 15, january(17)) else panic("there's a plan")
+  expect plan.handovers(post).map(change => (change.day, change.boards))
+    == [(january(22), some(:second))]
+  expect days_owed.first_gap(post, 15, january(17)) == none
+
+  post.second.training = [span(17, 31)]
+  expect days_owed.propose(post, 15, january(17)) == none
+  expect days_owed.first_gap(post, 15, january(17)) == january(30)
+}
+
+test "a caller can tell why records were refused" {
+  expect days_owed.read_crew("[]") fails days_owed.Invalid { .. }
+
+  var post = cook()
+  post.first.payouts = [Payout { day: january(3), days: 4 }]
+  expect days_owed.draw_up(agreement, span(1, 17), post, :first)
+    fails days_owed.BadPayout.more_than_owed(_, 3)
+}
