@@ -59,31 +59,31 @@ A person has a `name`, and the rest is optional.
 | `payouts` | Each has a `date` and the `days` of leave that were paid out |
 
 ## The library
-Only src/main.stet does any input or output. Get a `crew.Crew` from `crew_file.read`, or build one
-yourself. Dates are day numbers, which `dates.day_of` and `dates.date_of` convert. From a module in
-src/:
+Add it to your program with `stet add FOLDER vessel/days_owed`, where FOLDER is this project.
+[days_owed.stet](days_owed.stet) lists all that it offers, and none of it does any input or output. Get
+a `Crew` from `read_crew`, or build one yourself. Dates are day numbers, which `day_of` and `date_of`
+convert.
 
 ```stet
 import io
-import ./crew_file
-import ./dates
-import ./handover
-import ./statement
+import vessel/days_owed
 
 fn main() {
-  crew = crew_file.read(io.read("examples/vessel.json"))
+  crew = days_owed.read_crew(io.read_stdin())
   for post in crew.posts {
-    account = statement.draw_up(crew.agreement, crew.period, post, :first).account
+    account = days_owed.draw_up(crew.agreement, crew.period, post, :first).account
     Console.print("{post.first.name} is owed {account.owed()} days")
 
-    plan = handover.propose(post, crew.agreement.longest_stay, crew.period.end) else continue
-    for change in plan.handovers(post) { Console.print("handover on {dates.date_of(change.day)}") }
+    plan = days_owed.propose(post, crew.agreement.longest_stay, crew.period.end) else continue
+    for change in plan.handovers(post) {
+      Console.print("handover on {days_owed.date_of(change.day)}")
+    }
   }
 }
 ```
 
-`causes.explain` says why one of an account's `cuts` happened, and `handover.first_gap` finds a date
-that no plan can fill.
+`explain` says why one of an account's `cuts` happened, and `first_gap` finds a date that no plan can
+fill.
 
 ## What's proved, and what's only tested
 The proofs are about the library's results, for every input. They stop where the file is read and
@@ -100,7 +100,7 @@ Proved of a statement (src/statement.stet, src/leave.stet):
 - Which free days are leave, what's in hand, and each cut's size, deadline and settlement follow the
   rules in NOTES.md. src/leave_rules.stet writes those out, so read it as part of the claims.
 - What's payable is exactly what's left of the cuts whose deadline has come. No later date takes any
-  of it back as time ashore. If you keep an `Account` yourself, that needs its dates to be in order.
+  of it back as time ashore.
 - A statement is refused exactly when a payout is outside the period, or is more than was owed on its
   date. The refusal names such a date.
 
@@ -117,7 +117,7 @@ Proved of a plan (src/handover.stet, src/plan.stet):
   including it.
 
 Proved of a file that's accepted (src/crew_file.stet): nobody's stays overlap or outlast the period,
-and each rotation keeps to the longest stay. For a post that you build yourself, `handover.propose`
+and each rotation keeps to the longest stay. For a post that you build yourself, `propose`
 checks the rotation on every call, and panics if it's too long.
 
 These are only tested:
@@ -129,5 +129,7 @@ These are only tested:
 - The reasons given for a cut, which are counted again for those crews.
 - Reading the file. Generated crews are read back unchanged, and generated rosters are refused exactly
   when someone is listed twice, in any spelling. The other refusals are tried on examples.
+- That another program can add the library, and that days_owed.stet passes its calls on to the proved
+  functions.
 - The exit codes, and running on 300 people's records for 20 years. There each command was measured at
   under a second, though no test enforces that.

@@ -18,6 +18,7 @@ pub data Cut {
 pub fn Cut.owed(self) -> Days { @days - @made_up - @paid }
 pub fn Cut.is_payable(self, day: Day) -> Bool { day >= @payable_from }
 
+// Its dates have to be entered in order, so the methods that change it are internal.
 pub type Account {
   pub readonly earned: Days = 0,
   pub readonly taken: Days = 0,
@@ -49,11 +50,11 @@ pub spec fn past_deadline(cuts: [Cut], day: Int) -> Days {
   cuts.sum(cut => if cut.payable_from <= day { cut.days - cut.made_up - cut.paid } else { 0 })
 }
 
-pub spec fn Account.books(self) -> Books {
+internal spec fn Account.books(self) -> Books {
   Books { in_hand: @in_hand, debts: @cuts.map(cut => debt_of(cut)) }
 }
 
-pub fn Account.new() -> Account { Account {} }
+internal fn Account.new() -> Account { Account {} }
 
 // All the leave that's been neither taken nor paid out.
 pub fn Account.owed(self) -> Days {
@@ -72,7 +73,7 @@ pub fn Account.payable(self, day: Day) -> Days {
   @cuts.sum(cut => if cut.is_payable(day) { cut.owed() } else { 0 })
 }
 
-pub fn Account.earn(edit self, days: Days) {
+internal fn Account.earn(edit self, days: Days) {
   require days >= 0
   claim @earned == old @earned + days and @taken == old @taken and @paid == old @paid
   claim @books() == (old self).books().after_earning(days)
@@ -82,7 +83,7 @@ pub fn Account.earn(edit self, days: Days) {
 }
 
 // Records a boarding, which cuts short any leave that's still in hand.
-pub fn Account.board(edit self, day: Day, make_up_days: Size) {
+internal fn Account.board(edit self, day: Day, make_up_days: Size) {
   claim @in_hand == 0
   claim @earned == old @earned and @taken == old @taken and @paid == old @paid
   claim @books() == (old self).books().after_boarding(day, make_up_days)
@@ -93,7 +94,7 @@ pub fn Account.board(edit self, day: Day, make_up_days: Size) {
 }
 
 // Spends a free day ashore, and returns how much of it was leave.
-pub fn Account.take_day(edit self, day: Day) -> Days {
+internal fn Account.take_day(edit self, day: Day) -> Days {
   claim 0 <= result <= 1 and result >= min(old @in_hand, 1)
   claim @earned == old @earned and @taken == old @taken + result and @paid == old @paid
   claim result == (old self).books().leave_on(day)
@@ -128,7 +129,7 @@ pub fn Account.take_day(edit self, day: Day) -> Days {
 }
 
 // Pays out leave, the oldest first. Returns false, and changes nothing, if less than that is owed.
-pub fn Account.pay_out(edit self, days: Days) -> Bool {
+internal fn Account.pay_out(edit self, days: Days) -> Bool {
   require days >= 0
   claim result == (days <= old @earned - old @taken - old @paid)
   claim if result { @paid == old @paid + days } else { self == old self }

@@ -1,6 +1,6 @@
 // Does each job in SPEC.md as another program would, with only the names that the library shows.
+import days_owed { Agreement, BadPayout, Causes, Day, Payout, Person, Post, Rotation, Span }
 import time { Date }
-import days_owed { Agreement, Causes, Day, Payout, Person, Post, Rotation, Span }
 
 const agreement = Agreement { leave_per_day_aboard: 1, longest_stay: 15 }
 
@@ -49,6 +49,6 @@ test "a caller can tell why records were refused" {
 
   var post = cook()
   post.first.payouts = [Payout { day: january(3), days: 4 }]
-  expect days_owed.draw_up(agreement, span(1, 17), post, :first)
-    fails days_owed.BadPayout.more_than_owed(_, 3)
+  period = span(1, 17)
+  expect days_owed.draw_up(agreement, period, post, :first) fails BadPayout.more_than_owed(_, 3)
 }

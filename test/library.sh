@@ -1,6 +1,5 @@
 #!/bin/sh
-# Adds the library to another program, as README.md says, and calls it from there. It runs in an
-# empty folder.
+# Adds the library to another program, and runs README.md's sample there. It runs in an empty folder.
 set -eu
 
 project=$(cd "$(dirname "$0")/.." && pwd)
@@ -8,18 +7,22 @@ stet new payroll tool empty
 cd payroll
 stet add "$project" vessel/days_owed
 
-cp "$project/examples/vessel.json" src/
+sed -n '/^```stet$/,/^```$/p' "$project/README.md" | grep -v '^```' > src/main.stet
+stet run src/main.stet < "$project/examples/vessel.json" > printed
+diff - printed <<'END'
+Ana is owed 15.50 days
+handover on 2027-01-10
+handover on 2027-01-25
+END
+
+# A caller who could enter a date out of order could take back leave that's already payable.
 cat > src/main.stet <<'END'
 import vessel/days_owed
 
-const file: [u8] = embed "vessel.json"
+fn take_back(edit account: days_owed.Account) { _ = account.take_day(0) }
 
-fn main() {
-  crew = days_owed.read_crew(file)
-  account = days_owed.draw_up(crew.agreement, crew.period, crew.posts[0], :first).account
-  Console.print("{account.owed()}")
-}
+fn main() {}
 END
 
-owed=$(stet run src/main.stet)
-[ "$owed" = 15.50 ] || { echo "expected 15.50 days to be owed, but got: $owed"; exit 1; }
+if stet check > refusal 2>&1; then echo "a caller could change an account"; exit 1; fi
+grep 'take_day.*internal' refusal || { cat refusal; exit 1; }

@@ -1,0 +1,87 @@
+// Counts the shore leave that offshore workers earn and lose, and proposes the handovers that
+// return each pair to its cycle.
+//
+// This is all that other programs can use. Each name is defined, with its claims, in src/.
+pub module
+
+import time
+import ./src/calendar
+import ./src/causes
+import ./src/crew
+import ./src/crew_file
+import ./src/dates
+import ./src/handover
+import ./src/leave
+import ./src/plan
+import ./src/rotation as rotations
+import ./src/statement as statements
+
+pub type Day = dates.Day
+pub type Span = dates.Span
+pub type Days = leave.Days
+
+// What the coordinator supplies.
+pub type Crew = crew.Crew
+pub type Agreement = crew.Agreement
+pub type LeaveRate = crew.LeaveRate
+pub type Post = crew.Post
+pub type Person = crew.Person
+pub type Payout = crew.Payout
+pub type Amount = crew.Amount
+pub type Rotation = rotations.Rotation
+pub type Side = rotations.Side
+pub type StayLength = rotations.StayLength
+
+// What's said of one person's leave.
+pub type Statement = statements.Statement
+pub type Entry = statements.Entry
+pub type Kind = calendar.Kind
+pub type Account = leave.Account
+pub type Cut = leave.Cut
+pub type Causes = causes.Causes
+
+// What's proposed for one post.
+pub type Plan = plan.Plan
+pub type Turn = plan.Turn
+pub type Handover = plan.Handover
+pub type Departure = plan.Departure
+
+// Why `read_crew` or `draw_up` refused the records.
+pub type Invalid = crew_file.Invalid
+pub type BadPayout = statements.BadPayout
+
+pub fn day_of(date: time.Date) -> Day { dates.day_of(date) }
+
+// A span that includes 9999-12-31 ends on a day that has no date.
+pub fn date_of(day: Day) -> time.Date {
+  require day <= dates.last_day
+
+  dates.date_of(day)
+}
+
+// Reads the JSON of a crew file.
+pub fn read_crew(source: [u8]) -> Crew fails Invalid { crew_file.read(source) }
+
+// Classifies each of one person's dates in the period, and keeps their leave account.
+pub fn draw_up(agreement: Agreement, period: Span, post: Post, side: Side) -> Statement
+    fails BadPayout {
+  statements.draw_up(agreement, period, post, side)
+}
+
+// Says why leave was cut short. The cut has to be one of the statement's.
+pub fn explain(cut: Cut, statement: Statement, rotation: Rotation, side: Side) -> Causes {
+  causes.explain(cut, statement, rotation, side)
+}
+
+// Plans a return to the cycle from `start`, which is the first date with no records. Returns none
+// if there's no safe one in time.
+pub fn propose(post: Post, longest: StayLength, start: Day) -> Plan? {
+  require post.rotation.first_days <= longest and post.rotation.second_days <= longest
+
+  handover.propose(post, longest, start)
+}
+
+// Returns the first date from `start` on that neither of the two can fill.
+pub fn first_gap(post: Post, longest: StayLength, start: Day) -> Day? {
+  handover.first_gap(post, longest, start)
+}
