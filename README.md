@@ -35,7 +35,8 @@ normal handover), recalled (ahead of one), training, standby, leave, or rest (fr
 take).
 
 The file can be `-`, for standard input. The exit code is 1 for bad records, 2 for a bad command line
-or a file that can't be read, and 0 for any report, even one in which a post has no plan.
+or a file that can't be read, 3 if the report couldn't be written, and 0 for any report, even one in
+which a post has no plan.
 
 ## The crew file
 Start from [examples/vessel.json](examples/vessel.json).

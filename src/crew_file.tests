@@ -44,6 +44,12 @@ test "reads every field" {
   }
 }
 
+test "an agreement gives no days to make leave up unless it says so" {
+  agreement = read(valid.replace(`, "make_up_days": 30`, "")).agreement
+  expect agreement.make_up_days == 0
+  expect agreement == Agreement { leave_per_day_aboard: 1.5, longest_stay: 15 }
+}
+
 test "refuses stays that can't have happened" {
   expect refusal("01-08", "01-01") == "Ana: the stay from 1970-01-01 has to land on a later date"
   expect refusal("01-08", "01-19") == "Ana: boards on 1970-01-18, but hasn't landed"

@@ -32,6 +32,12 @@ test "a very late handover is spread out, so that the relief gets half their tim
   expect proposed(pair([span(0, 24)], [span(24, 25)]), 25) == "Bruno 24-31, Ana 31-42, cycle 42"
 }
 
+test "half of an odd time ashore is rounded up" {
+  var post = pair([span(0, 12)], [span(12, 13)])
+  post.rotation = Rotation { first_boards: 0, first_days: 7, second_days: 7 }
+  expect proposed(post, 13, longest: 8) == "Bruno 12-16, Ana 16-21, cycle 21"
+}
+
 test "an early recall is taken up as fast as the longest stay allows" {
   post = pair([span(0, 11)], [span(11, 12)])
   expect proposed(post, 12) == "Bruno 11-26, Ana 26-41, Bruno 41-56, cycle 56"

@@ -96,6 +96,16 @@ test "plan fills an empty post, and says why when it has no plan" with scenarios
   })
 }
 
+test "a name can't add a line to a report, or control the terminal" with scenarios {
+  with_tool(() => {
+    command = each("calendar", "owed", "plan")
+    name = each("Ana", "Crane operator")
+    printed = run_changed(command, name, `x\n\u001b[2J`).stdout
+    expect printed.lines().size == run_changed(command, name, "x").stdout.lines().size
+    expect not printed.contains("\u{1b}")
+  })
+}
+
 test "bad records end with 1, and a bad command line or a missing file with 2" with scenarios {
   with_tool(() => {
     expect run_changed("calendar", "João", "Ana") == refused("Ana is listed twice")

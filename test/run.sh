@@ -39,5 +39,8 @@ echo '{' | expect_exit 1 "$PROGRAM" calendar -
 expect_exit 2 "$PROGRAM" calendar missing
 expect_text err 'no such file or folder'
 
+expect_exit 3 sh -c '"$0" owed crew.json >&-' "$PROGRAM"
+expect_text err 'the output is incomplete'
+
 expect_exit 0 "$PROGRAM" --help
 expect_text out usage
