@@ -14,6 +14,25 @@ SPEC.md is silent on these. Each has the answer that the program uses today.
 4. **Do standby and training earn leave?** No, only days aboard do. They don't use any up either.
 5. **What if someone has already been aboard for too long?** No plan can undo that. The proposal
    lands them on the next date, and so adds no day to that stay.
+6. **How is leave that was already cut short carried into a new period?** It can't be, and a worker
+   can lose pay by it. `brought_forward` is all leave in hand, so 2 payable days that are entered there
+   are used up by the next spare days ashore, against rule 9 below. README.md says to keep `from` fixed
+   until they're paid. The alternative is a list of earlier cuts in the file, each with its date.
+7. **Does a brief recall cut short all the leave that's left?** Yes. With no `make_up_days`, one day
+   aboard on the third day of 14 ashore makes 12 days payable, though the worker then has 11 more days
+   at home. The alternative is to cut only what's still untaken at the next normal boarding.
+8. **Is there a least time ashore between two stays?** No. If training leaves no better way, a plan
+   has 14 days aboard, 1 ashore and 13 more aboard, with no warning. The alternative is a minimum in
+   the agreement, below which the post needs a third person.
+9. **Should a distant date that nobody can fill stop the whole plan?** It does. If both are booked on
+   a course in October, January's report names that date and gives no handovers, even for someone who
+   is overdue today. The alternative is to plan up to that date, and name it too.
+10. **Is a gentle return better than a quick one?** Yes. After one two-week course, a 14 and 14 pair
+    can be given 13 stays of 15 days, and be off its cycle for over six months, where a few short stays
+    would end it in under two. The alternative is to rank plans by when they end.
+11. **Does any agreement earn thirds of a day?** It can't be entered. 21 days aboard for 28 ashore
+    needs 4/3. A rate of 1.33 loses 0.07 days a stay, and 1.34 makes 0.14 payable. The alternative is a
+    rate that's given as two whole numbers.
 
 ## Rules that must always hold
 1. Each of my dates has exactly one classification, and it agrees with what was recorded.
@@ -55,9 +74,9 @@ Plans:
 - A plan begins on the day after `through`, with exactly one of the two aboard, and ends with a normal
   handover after which the cycle meets none of their booked training. Standby doesn't affect it.
 - Of the safe plans, it takes the one in which people fall least short of half their normal time
-  ashore, then the one that changes the lengths of stays least, and then the one whose handovers are
-  nearest the normal dates. That last is the total of the days between each boarding and that
-  person's nearest normal one.
+  ashore, rounded up, then the one that changes the lengths of stays least, and then the one whose
+  handovers are nearest the normal dates. That last is the total of the days between each boarding and
+  that person's nearest normal one.
 - Between plans that are still tied, the first person takes the opening date if either could, and then
   each handover in turn is the later one.
 - A plan has to end within eight cycles of its start, or of the last training date that meets a

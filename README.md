@@ -54,10 +54,15 @@ A person has a `name`, and the rest is optional.
 
 | Field | Meaning |
 |-|-|
-| `brought_forward` | Days of leave that were owed when `from` began. Days aboard before `from` earn nothing here, so include their leave in this |
+| `brought_forward` | Days of leave that were in hand when `from` began. Days aboard before `from` earn nothing here, so include their leave in this |
 | `stays` | Each has `boarded` and, unless they're still aboard, `landed` |
 | `standby`, `training` | Each has `from` and, for more than a day, `through`. Plans keep people ashore for training that's booked after the period |
 | `payouts` | Each has a `date` and the `days` of leave that were paid out |
+
+**Don't put leave that was already cut short in `brought_forward`.** It would lose its deadline, and
+spare days ashore would use it up even if it was payable. Keep `from` where it is and move only
+`through`, until that leave is settled. If it's from before your first records, keep count of it
+separately.
 
 ## The library
 Add it to your program with `stet add FOLDER vessel/days_owed`, where FOLDER is this project.
@@ -88,7 +93,8 @@ fill.
 
 ## What's proved, and what's only tested
 The proofs are about the library's results, for every input. They stop where the file is read and
-where the reports are printed. `stet prove --list-claims` lists the claims.
+where the reports are printed. Sums of leave are checked for overflow as they run.
+`stet prove --list-claims` lists the claims.
 
 Proved of a statement (src/statement.stet, src/leave.stet):
 - It has exactly one classification for each date, just as the records say. The rotation decides
@@ -100,8 +106,8 @@ Proved of a statement (src/statement.stet, src/leave.stet):
   earned, less what it took and paid. The last date's figure is the account's.
 - Which free days are leave, what's in hand, and each cut's size, deadline and settlement follow the
   rules in NOTES.md. src/leave_rules.stet writes those out, so read it as part of the claims.
-- What's payable is exactly what's left of the cuts whose deadline has come. No later date takes any
-  of it back as time ashore.
+- What's payable is exactly what's left of the cuts whose deadline has come. No later date of the
+  period takes any of it back as time ashore.
 - A statement is refused exactly when a payout is outside the period, or is more than was owed on its
   date. The refusal names such a date.
 

@@ -19,7 +19,7 @@ pub data Payout { day: Day, days: Amount }
 // The lists can be in any order, and their spans may overlap.
 pub data Person {
   name: Text,
-  brought_forward: Amount = 0,  // Leave that was owed when the period began.
+  brought_forward: Amount = 0,  // Leave that was in hand when the period began.
   // Each runs from a boarding date up to a landing date, or to the period's end if they're aboard.
   stays: List<Span> = [],
   standby: List<Span> = [],
