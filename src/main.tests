@@ -137,3 +137,76 @@ test "a reader that goes away ends the tool with 141" with scenarios {
     expect process.wait_for_exit(1m) == 141
   })
 }
+
+// A file with one post, whose rotation is 14 and 14 from 2027-01-04, with Ana aboard first.
+fn medics(from: Str, through: Str, ana: Str, rui: Str, make_up_days: Int = 0) -> Text {
+  """
+    \{"agreement": \{"leave_per_day_aboard": 1, "longest_stay": 15, "make_up_days": {make_up_days}},
+     "from": "{from}", "through": "{through}",
+     "posts": [\{
+       "name": "Medic",
+       "rotation": \{"first_boards": "2027-01-04", "first_days": 14, "second_days": 14},
+       "first": \{"name": "Ana", {ana}},
+       "second": \{"name": "Rui", {rui}}
+     }]}
+    """
+}
+
+test "a one-day recall makes two days payable, and not all the leave that was left" with scenarios {
+  ana = `
+    "stays": [{"boarded": "2027-01-04", "landed": "2027-01-18"},
+              {"boarded": "2027-01-20", "landed": "2027-01-21"}, {"boarded": "2027-02-01"}]
+    `
+  rui = `
+    "stays": [{"boarded": "2027-01-18", "landed": "2027-01-20"},
+              {"boarded": "2027-01-21", "landed": "2027-02-01"}]
+    `
+  expected = """
+    Leave from 2027-01-04 through 2027-02-01
+    Name  Post   Earned  Taken  Paid  Owed  In hand  To make up  Payable
+    Ana   Medic      16     13     0     3        1           0        2
+    Rui   Medic      13      2     0    11       10           1        0
+
+    Leave that was cut short
+    Name  Boarded     Days  Made up  Paid  Owed  Status              Why
+    Ana   2027-01-20    12       10     0     2  payable             recalled early 12
+    Rui   2027-01-21     1        0     0     1  payable in 14 days  too little time ashore
+
+    """
+  with_tool(() => {
+    expect run_command("owed -", input: medics("2027-01-04", "2027-02-01", ana, rui))
+      == CommandResult { stdout: expected }
+  })
+}
+
+test "one day ashore during a stay leaves all its leave to be taken" with scenarios {
+  ana = `
+    "stays": [{"boarded": "2027-01-04", "landed": "2027-01-16"},
+              {"boarded": "2027-01-17", "landed": "2027-01-18"}, {"boarded": "2027-02-02"}]
+    `
+  rui = `
+    "brought_forward": 14,
+    "stays": [{"boarded": "2027-01-16", "landed": "2027-01-17"},
+              {"boarded": "2027-01-18", "landed": "2027-02-02"}]
+    `
+  expected = """
+    Name  From        Through     Kind         Days  Earned  Taken  Paid  Owed
+    Ana   2027-01-04  2027-01-15  aboard         12      12      0     0    12
+    Ana   2027-01-16  2027-01-16  leave           1       0      1     0    11
+    Ana   2027-01-17  2027-01-17  aboard          1       1      0     0    12
+    Ana   2027-01-18  2027-01-29  leave          12       0     12     0     0
+    Ana   2027-01-30  2027-02-01  rest            3       0      0     0     0
+    Ana   2027-02-02  2027-02-02  aboard          1       1      0     0     1
+    Rui   2027-01-04  2027-01-15  leave          12       0     12     0     2
+    Rui   2027-01-16  2027-01-16  recalled        1       1      0     0     3
+    Rui   2027-01-17  2027-01-17  leave           1       0      1     0     2
+    Rui   2027-01-18  2027-01-31  aboard         14      14      0     0    16
+    Rui   2027-02-01  2027-02-01  held aboard     1       1      0     0    17
+    Rui   2027-02-02  2027-02-02  leave           1       0      1     0    16
+
+    """
+  with_tool(() => {
+    expect run_command("calendar -", input: medics("2027-01-04", "2027-02-02", ana, rui))
+      == CommandResult { stdout: expected }
+  })
+}
