@@ -86,7 +86,7 @@ internal fn Account.earn(edit self, days: Days) {
 internal fn Account.board(edit self, day: Day, make_up_days: Size) {
   claim @in_hand == 0
   claim @earned == old @earned and @taken == old @taken and @paid == old @paid
-  claim @books() == (old self).books().after_boarding(day, make_up_days)
+  claim @books() == (old self).books().after_boarding(day, day + make_up_days)
 
   if @in_hand == 0 { return }
   @cuts.push(Cut { boarded: day, payable_from: day + make_up_days, days: @in_hand })

@@ -3,6 +3,7 @@
 import ./crew { Agreement, Payout, Person }
 import ./dates { covers }
 import ./leave { Cut, Days }
+import ./rotation { Rotation, Side, is_due, phase }
 
 // This is a `Cut` whose numbers have no limits.
 pub spec data Debt { boarded: Int, payable_from: Int, days: Days, made_up: Days, paid: Days }
@@ -35,17 +36,10 @@ pub spec fn Books.after_earning(self, days: Days) -> Books {
   Books { in_hand: @in_hand + days, debts: @debts }
 }
 
-// A boarding cuts short the leave in hand, which becomes payable `make_up_days` later.
-pub spec fn Books.after_boarding(self, day: Int, make_up_days: Int) -> Books {
+// A boarding cuts short the leave in hand.
+pub spec fn Books.after_boarding(self, day: Int, payable_from: Int) -> Books {
   if @in_hand == 0 { return self }
-  debt = Debt {
-    boarded: day,
-    payable_from: day + make_up_days,
-    days: @in_hand,
-    made_up: 0,
-    paid: 0,
-  }
-
+  debt = Debt { boarded: day, payable_from, days: @in_hand, made_up: 0, paid: 0 }
   Books { in_hand: 0, debts: @debts + [debt] }
 }
 
@@ -78,7 +72,13 @@ pub spec fn paid_on(payouts: [Payout], day: Int) -> Days {
 }
 
 // One person's records, counted from `start`.
-pub spec data History { agreement: Agreement, person: Person, start: Int }
+pub spec data History {
+  agreement: Agreement,
+  rotation: Rotation,
+  side: Side,
+  person: Person,
+  start: Int,
+}
 
 pub spec fn History.is_free(self, day: Int) -> Bool {
   not covers(@person.stays, day)
@@ -86,12 +86,26 @@ pub spec fn History.is_free(self, day: Int) -> Bool {
     and not covers(@person.standby, day)
 }
 
+// A boarding is out of turn in the person's normal time ashore, or if they were aboard on an
+// earlier date of the same normal stay, even one before `start`.
+pub spec fn History.is_out_of_turn(self, day: Int) -> Bool {
+  not is_due(@rotation, @side, day)
+    or any earlier in day - phase(@rotation, @side, day)..day { covers(@person.stays, earlier) }
+}
+
+// When the leave that's cut short by a boarding on `day` becomes payable.
+pub spec fn History.deadline(self, day: Int) -> Int {
+  agreed = day + @agreement.make_up_days
+  next_turn = day - phase(@rotation, @side, day) + @rotation.first_days + @rotation.second_days
+  if @is_out_of_turn(day) { max(next_turn, agreed) } else { agreed }
+}
+
 // Enters all of a date but its payouts.
 pub spec fn History.enter(self, books: Books, day: Int) -> Books {
   if @is_free(day) { return books.after_free_day(day) }
   if not covers(@person.stays, day) { return books }
   if covers(@person.stays, day - 1) { return books.after_earning(@agreement.leave_per_day_aboard) }
-  books.after_boarding(day, @agreement.make_up_days).after_earning(@agreement.leave_per_day_aboard)
+  books.after_boarding(day, @deadline(day)).after_earning(@agreement.leave_per_day_aboard)
 }
 
 // The books as a date begins.

@@ -110,7 +110,13 @@ fn enter(edit account: Account, agreement: Agreement, day: Day, kind: Kind, paid
 
 pub fn draw_up(agreement: Agreement, period: Span, post: Post, side: Side) -> Statement {
   spec subject = post.person(side)
-  spec history = History { agreement, person: subject, start: period.start }
+  spec history = History {
+    agreement,
+    rotation: post.rotation,
+    side,
+    person: subject,
+    start: period.start,
+  }
 
   // Records are only refused for a payout that's outside the period or wasn't owed, and the refusal
   // names it.

@@ -1,6 +1,7 @@
 import ./crew { Person }
 import ./pictures { person_from, picture_of }
 import ./rotation { Rotation }
+import ./samples { Sample }
 
 const day_for_day = Agreement { leave_per_day_aboard: 1, longest_stay: 6 }
 
@@ -77,22 +78,36 @@ test "a payout has to be owed, and inside the period" {
 }
 
 // The model holds each quarter of a day of leave as its own token, oldest first.
-type Quarter { cut_on: Int? }
-type Deed = aboard | free | training | standby
+type Quarter { payable_from: Int? }  // One that's still in hand has no deadline.
+
+table Deed | letter: Str {
+  aboard   | "A"
+  free     | "."
+  training | "T"
+  standby  | "S"
+}
+
 type Few = Int where 0 <= it <= 8
 type Step { deed: Deed, days: Few, quarters_paid: Few }
 
 type Model { quarters: List<Quarter> = [], make_up_days: Int }
 
-fn Model.board(edit self, day: Int) {
-  for edit quarter in @quarters { quarter.cut_on = quarter.cut_on else day }
+// The picture has all the days so far, so its size is the boarding date.
+fn Model.board(edit self, picture: Str) {
+  day = picture.size
+  is_out_of_turn = day % 8 >= 4 or picture.last_bytes(day % 8).contains("A")
+  var deadline = day + @make_up_days
+  if is_out_of_turn { deadline = max(deadline, (day + 1).round_up(8)) }
+  for edit quarter in @quarters { quarter.payable_from = quarter.payable_from else deadline }
 }
 
 // Returns how many quarters the day used.
 fn Model.rest(edit self, day: Int) -> Int {
   for used in 0..4 {
-    at = @quarters.find_where(quarter => quarter.cut_on is none)
-      else @quarters.find_where(quarter => quarter.cut_on is some(on) and day - on < @make_up_days)
+    at = @quarters.find_where(quarter => quarter.payable_from is none)
+      else @quarters.find_where(
+        quarter => quarter.payable_from is some(deadline) and day < deadline
+      )
       else return used
     _ = @quarters.remove(at)
   }
@@ -101,7 +116,7 @@ fn Model.rest(edit self, day: Int) -> Int {
 }
 
 fn Model.payable(self, day: Int) -> Int {
-  @quarters.count(quarter => quarter.cut_on is some(on) and day - on >= @make_up_days)
+  @quarters.count(quarter => quarter.payable_from is some(deadline) and day >= deadline)
 }
 
 fn quarters(count: Int) -> Days { Days.units(25 * count) }
@@ -109,13 +124,13 @@ fn quarters(count: Int) -> Days { Days.units(25 * count) }
 test "a statement agrees with a model" (steps: List<Step>, rate: Few, make_up: Few, opening: Few) {
   var model = Model { make_up_days: 3 * make_up }, picture = "", payouts = List<Payout>()
   var expected = List<(Days, Days)>()
-  model.quarters.grow_by(opening, Quarter { cut_on: none })
+  model.quarters.grow_by(opening, Quarter { payable_from: none })
   for step in steps {
     for nth in 0..step.days {
       day = picture.size
       if step.deed == :aboard {
-        if not picture.ends_with("A") { model.board(day) }
-        model.quarters.grow_by(rate, Quarter { cut_on: none })
+        if not picture.ends_with("A") { model.board(picture) }
+        model.quarters.grow_by(rate, Quarter { payable_from: none })
       }
 
       taken = if step.deed == :free { model.rest(day) } else { 0 }
@@ -124,13 +139,7 @@ test "a statement agrees with a model" (steps: List<Step>, rate: Few, make_up: F
         payouts.insert(0, Payout { day, days: quarters(step.quarters_paid) })
       }
 
-      picture.add(match step.deed {
-        :aboard => "A"
-        :free => "."
-        :training => "T"
-        :standby => "S"
-      })
-
+      picture.add(step.deed.letter)
       expected.push((quarters(taken), quarters(model.quarters.size)))
     }
   }
@@ -144,8 +153,39 @@ test "a statement agrees with a model" (steps: List<Step>, rate: Few, make_up: F
 
   statement = statement_of(person, 0, picture.size, agreement)
   expect statement.entries.map(entry => (entry.taken, entry.owed)) == expected
-  expect statement.account.in_hand == quarters(model.quarters.count(each => each.cut_on is none))
+  expect statement.account.in_hand
+    == quarters(model.quarters.count(each => each.payable_from is none))
   for day in picture.size..picture.size + 25 {
     expect statement.account.payable(day) == quarters(model.payable(day))
   }
+}
+
+// The worker boards on time with nothing owed, and the steps then break up that one cycle.
+test "within a cycle, no day at home is rest while its leave is owed" (
+  sample: Sample,
+  side: Side,
+  steps: List<Step>,
+  rate: Few,
+  make_up: Few,
+) {
+  var post = sample.post(), picture = "A"
+  cycle_days = post.rotation.cycle_days()
+  for step in steps { picture.add(step.deed.letter.repeat(step.days)) }
+  post.first = person_from(picture.first_bytes(cycle_days))
+  post.second = post.first
+  post.rotation.first_boards = if side == :first { 0 } else { post.rotation.second_days }
+
+  agreement = Agreement {
+    ..day_for_day,
+    leave_per_day_aboard: quarters(rate),
+    make_up_days: make_up,
+  }
+
+  statement = draw_up(agreement, Span { start: 0, end: cycle_days }, post, side)
+  for entry in statement.entries { expect entry.kind != :rest or entry.owed == 0 }
+
+  // What's left waits for the next cycle, and no longer than the agreement allows after that.
+  account = statement.account
+  expect account.payable(cycle_days - 1) == 0
+  expect account.payable(cycle_days + max(make_up - 1, 0)) == account.owed() - account.in_hand
 }
