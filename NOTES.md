@@ -41,7 +41,10 @@ Leave:
 - A payout settles the oldest cut first, and leave in hand last.
 - Leave is cut short when its owner boards again without having taken it. It can be made up with time
   ashore until it becomes payable, and from then on only a payout settles it.
-- Leave that's cut short becomes payable `make_up_days` after the boarding that cut it.
+- Leave that's cut short becomes payable `make_up_days` after the boarding that cut it. If that
+  boarding was out of turn, it waits for the person's next normal boarding date, if that's later.
+- A boarding is out of turn if it's in the person's normal time ashore, or if they were aboard on an
+  earlier date of the same normal stay, even one before `from`.
 - Leave that's brought forward counts as earned, and is in hand until the period's first boarding.
 - The reasons for a cut count the disturbed days since the previous boarding, within the period. They
   needn't add up to the days that were cut.

@@ -1,5 +1,5 @@
 // What the coordinator supplies: the agreement, the posts and what each person did.
-import ./dates { Day, Span }
+import ./dates { Day, Span, covers }
 import ./leave { Days }
 import ./rotation { Rotation, Side, StayLength }
 
@@ -25,6 +25,18 @@ pub data Person {
   standby: List<Span> = [],
   training: List<Span> = [],  // This includes training that's booked for after the period.
   payouts: List<Payout> = [],
+}
+
+// Returns when this person last came ashore, which is `day` for one who was aboard the day before.
+pub fn Person.last_landing(self, day: Day) -> Day? {
+  claim is_last_landing(@stays, result, day)
+
+  @stays.filter(stay => stay.start < min(stay.end, day)).map(stay => min(stay.end, day)).max()
+}
+
+pub spec fn is_last_landing(stays: [Span], landed: Day?, day: Int) -> Bool {
+  last = landed else return every earlier: Int { earlier >= day or not covers(stays, earlier) }
+  last <= day and covers(stays, last - 1) and every since in last..day { not covers(stays, since) }
 }
 
 pub data Post { name: Text, rotation: Rotation, first: Person, second: Person }

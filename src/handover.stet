@@ -5,7 +5,7 @@
 // `best_landing` chooses among, so the costs can be changed without touching the proof.
 part proofs/handover
 
-import ./crew { Person, Post }
+import ./crew { Post }
 import ./dates { Day, Span, covers }
 import ./plan {
   Plan, Turn, alternate, fills_the_post, is_well_formed, keeps_stays_within, keeps_training,
@@ -51,14 +51,6 @@ fn boarding_cost(rotation: Rotation, side: Side, day: Day, landed: Day?) -> Cost
 
 fn stay_cost(rotation: Rotation, side: Side, days: Int) -> Cost {
   Cost { change: (days - rotation.normal_stay(side)).abs() }
-}
-
-// Returns when this person came ashore, which is `start` for one who is still aboard.
-fn last_landing(person: Person, start: Day) -> Day? {
-  person.stays
-    .filter(stay => stay.start < min(stay.end, start))
-    .map(stay => min(stay.end, start))
-    .max()
 }
 
 spec fn cycle_meets_training(post: Post, side: Side, day: Int) -> Bool {
@@ -187,9 +179,9 @@ fn Search.opening_cost(self, post: Post, side: Side) -> Cost? {
   boarded = dates.run_start(post.person(side).stays, start)
   other_boarded = dates.run_start(post.person(other).stays, start)
 
-  var cost = try @cost_from(side, boarded, start, last_landing(post.person(other), start))
+  var cost = try @cost_from(side, boarded, start, post.person(other).last_landing(start))
   if boarded == start {
-    cost = cost.plus(boarding_cost(@rotation, side, start, last_landing(post.person(side), start)))
+    cost = cost.plus(boarding_cost(@rotation, side, start, post.person(side).last_landing(start)))
   }
 
   if other_boarded < start {
@@ -263,7 +255,7 @@ pub fn propose(post: Post, longest: StayLength, start: Day) -> Plan? {
 
   var side = try search.best_opening(post)
   var boarded = dates.run_start(post.person(side).stays, start)
-  var relief_landed = last_landing(post.person(side.opposite()), start)
+  var relief_landed = post.person(side.opposite()).last_landing(start)
   var turns = List<Turn>()
   while boarded < start or not search.can_rejoin(side, boarded) {
     invariant alternate(post, start, turns, side, boarded)

@@ -1,3 +1,4 @@
+import ./crew { Person }
 import ./judge { Score, has_day }
 import ./samples { Sample }
 

@@ -83,13 +83,13 @@ internal fn Account.earn(edit self, days: Days) {
 }
 
 // Records a boarding, which cuts short any leave that's still in hand.
-internal fn Account.board(edit self, day: Day, make_up_days: Size) {
+internal fn Account.board(edit self, day: Day, payable_from: Int) {
   claim @in_hand == 0
   claim @earned == old @earned and @taken == old @taken and @paid == old @paid
-  claim @books() == (old self).books().after_boarding(day, day + make_up_days)
+  claim @books() == (old self).books().after_boarding(day, payable_from)
 
   if @in_hand == 0 { return }
-  @cuts.push(Cut { boarded: day, payable_from: day + make_up_days, days: @in_hand })
+  @cuts.push(Cut { boarded: day, payable_from, days: @in_hand })
   @in_hand = 0
 }
 

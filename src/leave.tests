@@ -3,9 +3,9 @@
 fn with_two_cuts() -> Account {
   var account = Account.new()
   account.earn(3)
-  account.board(10, 15)
+  account.board(10, 25)
   account.earn(2)
-  account.board(20, 15)
+  account.board(20, 35)
   account.earn(1.5)
   account
 }
@@ -16,7 +16,7 @@ test "a boarding with no leave in hand cuts nothing short" {
   var account = Account.new()
   account.earn(1)
   expect account.take_day(1) == 1
-  account.board(2, 0)
+  account.board(2, 2)
   expect account.cuts == []
 }
 

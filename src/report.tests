@@ -140,6 +140,19 @@ fn reasons(post: Post, side: Side, entries: [Entry], boarded: Day) -> Text {
   })
 }
 
+// Walks back to the start of the normal stay, and on to the next one.
+fn deadline_of(given: Crew, post: Post, side: Side, boarded: Day) -> Int {
+  var is_out_of_turn = not judge.is_due(post, side, boarded), earlier = boarded - 1
+  while not is_out_of_turn and judge.is_due(post, side, earlier) {
+    is_out_of_turn = has_day(post.person(side).stays, earlier)
+    earlier -= 1
+  }
+
+  var next_turn = boarded + 1
+  while not judge.is_due_to_board(post, side, next_turn) { next_turn += 1 }
+  max(boarded + given.agreement.make_up_days, if is_out_of_turn { next_turn } else { boarded })
+}
+
 test "the printed balances and cuts are the account's, on the period's last date" (vessel: Vessel) {
   given = vessel.crew()
   var balances = List<List<Text>>(), cuts = List<List<Text>>()
@@ -151,7 +164,7 @@ test "the printed balances and cuts are the account's, on the period's last date
       var to_make_up = Days(0), payable = Days(0)
       for cut in account.cuts {
         left = cut.days - cut.made_up - cut.paid
-        days_to_go = cut.boarded + given.agreement.make_up_days - (given.period.end - 1)
+        days_to_go = deadline_of(given, post, side, cut.boarded) - (given.period.end - 1)
         if days_to_go > 0 { to_make_up += left } else { payable += left }
         standing = match days_to_go {
           _ if left == 0 => "settled"

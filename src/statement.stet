@@ -1,10 +1,10 @@
 // Works through one person's dates, and says what each did to their leave.
 import ./calendar { Kind, agrees_with_records, agrees_with_rotation }
-import ./crew { Agreement, Payout, Post }
+import ./crew { Agreement, Payout, Post, is_last_landing }
 import ./dates { Day, Span }
 import ./leave { Account, Days }
 import ./leave_rules { History, paid_on }
-import ./rotation { Side }
+import ./rotation { Rotation, Side }
 
 // One date, with what's owed at the end of it.
 pub data Entry { day: Day, kind: Kind, earned: Days, taken: Days, paid: Days, owed: Days }
@@ -60,6 +60,16 @@ spec fn adds_up(entries: [Entry], brought_forward: Days) -> Bool {
     entry.owed
       == owed_after(entries[..at], brought_forward) + entry.earned - entry.taken - entry.paid
   }
+}
+
+// Returns when the leave that's cut short by a boarding on `day` becomes payable. One that's out of
+// turn only interrupts a cycle, so the rest of that cycle can still make the leave up.
+fn deadline(agreement: Agreement, rotation: Rotation, side: Side, day: Day, landed: Day?) -> Int {
+  cycle_began = day - rotation.days_into_cycle(side, day)
+  is_out_of_turn =
+    not rotation.is_due_aboard(side, day) or (landed is some(last) and last > cycle_began)
+  agreed = day + agreement.make_up_days
+  if is_out_of_turn { max(cycle_began + rotation.cycle_days(), agreed) } else { agreed }
 }
 
 // Enters one date in the account. A payout comes last, so it can include that day's leave.
@@ -173,18 +183,24 @@ pub fn draw_up(agreement: Agreement, period: Span, post: Post, side: Side) -> St
   person = post.person(side)
   payouts = paid_by_day(person.payouts, period)
   var account = Account.new(), entries = List<Entry>()
-  var was_aboard = person.stays.any(stay => stay.start < period.start <= stay.end)
+  var landed = person.last_landing(period.start)
   account.earn(person.brought_forward)
 
   for at, kind in calendar.classify(post, side, period) {
-    invariant was_aboard == dates.covers(person.stays, period.start + at - 1)
+    invariant is_last_landing(person.stays, landed, period.start + at)
     invariant account.books() == history.before(period.start + at)
     invariant account.paid == payouts[..at].sum()
     invariant history.is_never_overpaid(period.start + at)
 
     day = period.start + at
-    if kind.is_aboard() and not was_aboard { account.board(day, agreement.make_up_days) }
-    was_aboard = kind.is_aboard()
+    if kind.is_aboard() {
+      if landed != day {
+        account.board(day, deadline(agreement, post.rotation, side, day, landed))
+      }
+
+      landed = day + 1
+    }
+
     entries.push(enter(edit account, agreement, day, kind, payouts[at]))
   }
 

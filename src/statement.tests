@@ -54,6 +54,35 @@ test "spare days make up earlier leave only if the agreement allows it" {
     == "AAAALTTLAALLL... [(8, 1.00)]"
 }
 
+fn Statement.deadlines(self) -> List<(Day, Int)> {
+  @account.cuts.map(cut => (cut.boarded, cut.payable_from))
+}
+
+test "a boarding that's out of turn cuts leave short until the next normal boarding" {
+  expect drawn("AAAA.A..").summary() == "AAAALRLL [(5, 2.00)]"
+  expect drawn("AAAA.A..").deadlines() == [(5, 8)]
+  expect drawn("AA.A").deadlines() == [(3, 8)]
+  expect drawn("AAAA..AAA.A").deadlines() == [(6, 8), (10, 16)]
+}
+
+test "it waits for the agreement's deadline instead, if that's later" {
+  expect drawn("AAAA.A", Agreement { ..day_for_day, make_up_days: 2 }).deadlines() == [(5, 8)]
+  expect drawn("AAAA.A", Agreement { ..day_for_day, make_up_days: 4 }).deadlines() == [(5, 9)]
+}
+
+test "a late boarding is in turn, even after landing on the normal boarding date" {
+  expect drawn("AAAATTTTTTTA").deadlines() == [(11, 11)]
+  expect drawn("AAAAAAAA.A").deadlines() == [(9, 9)]
+}
+
+test "a day aboard before the period puts a boarding in the same normal stay out of turn" {
+  person = Person { ..person_from("A..A"), brought_forward: 2 }
+  expect statement_of(person, 2, 4).deadlines() == [(3, 8)]
+
+  empty = Person { ..person, stays: [Span { start: 1, end: 1 }, Span { start: 3, end: 4 }] }
+  expect statement_of(empty, 2, 4).deadlines() == [(3, 3)]
+}
+
 test "part of a day is earned and taken" {
   statement = drawn("AAA......", Agreement { ..day_for_day, leave_per_day_aboard: 1.5 })
   expect statement.summary() == "AAALLLLL. []"
