@@ -45,6 +45,7 @@ Leave:
   boarding was out of turn, it waits for the person's next normal boarding date, if that's later.
 - A boarding is out of turn if it's in the person's normal time ashore, or if they were aboard on an
   earlier date of the same normal stay, even one before `from`.
+- A deadline after 9999-12-31 is written with a longer year, such as 10027-01-30.
 - Leave that's brought forward counts as earned, and is in hand until the period's first boarding.
 - The reasons for a cut count the disturbed days since the previous boarding, within the period. They
   needn't add up to the days that were cut.

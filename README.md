@@ -15,10 +15,10 @@ Build it with `stet build`, which writes tmp/main.
     João  Crane operator      39     37     0     2        0           2        0
 
     Leave that was cut short
-    Name  Boarded     Days  Made up  Paid  Owed  Status              Why
-    Ana   2026-11-30     2        0   0.5   1.5  payable             held aboard 1
-    Ana   2026-12-26     2        0     0     2  payable in 19 days  recalled early 2
-    João  2026-12-14     2        0     0     2  payable in 7 days   training 3
+    Name  Boarded     Days  Made up  Paid  Owed  Status                   Why
+    Ana   2026-11-30     2        0   0.5   1.5  payable                  held aboard 1
+    Ana   2026-12-26     2        0     0     2  payable from 2027-01-25  recalled early 2
+    João  2026-12-14     2        0     0     2  payable from 2027-01-13  training 3
 
     $ tmp/main plan examples/vessel.json
     Crane operator: on its normal cycle from 2027-01-25

@@ -9,6 +9,17 @@ pub type Day = Int where -719_528 <= it <= last_day + 1
 pub fn day_of(date: time.Date) -> Day { date.day_number() }
 pub fn date_of(day: Day) -> time.Date { time.Date.from_day_number(day) }
 
+// The calendar repeats every 400 years.
+const era_years = 400
+const era_days = 146_097
+
+// Writes a deadline as a date. It can fall after the last day, and then has a longer year.
+pub fn deadline_text(day: Int) -> Text {
+  eras = max(day - last_day, 0).ceil_div(era_days)
+  date = date_of(day - eras * era_days)
+  "{(date.year + eras * era_years).zero_pad(4)}-{date.month.zero_pad(2)}-{date.day.zero_pad(2)}"
+}
+
 // The days from `start` up to, but not including, `end`.
 pub data Span { start: Day, end: Day } where start <= end
 

@@ -16,3 +16,12 @@ test "a run goes back through spans that touch, and stops at a gap" {
   expect run_start(spans, 5) == 5
   expect run_start(spans, 13) == 13
 }
+
+test deadline_text {
+  -719_528           => "0000-01-01"
+  20_843             => "2027-01-25"
+  last_day           => "9999-12-31"
+  last_day + 1       => "10000-01-01"
+  last_day + 60      => "10000-02-29"
+  last_day + 146_098 => "10400-01-01"
+}

@@ -50,10 +50,10 @@ test "owed gives the balances, and each leave that was cut short" with scenarios
     João  Crane operator      39     37     0     2        0           2        0
 
     Leave that was cut short
-    Name  Boarded     Days  Made up  Paid  Owed  Status              Why
-    Ana   2026-11-30     2        0   0.5   1.5  payable             held aboard 1
-    Ana   2026-12-26     2        0     0     2  payable in 19 days  recalled early 2
-    João  2026-12-14     2        0     0     2  payable in 7 days   training 3
+    Name  Boarded     Days  Made up  Paid  Owed  Status                   Why
+    Ana   2026-11-30     2        0   0.5   1.5  payable                  held aboard 1
+    Ana   2026-12-26     2        0     0     2  payable from 2027-01-25  recalled early 2
+    João  2026-12-14     2        0     0     2  payable from 2027-01-13  training 3
 
     """
   with_tool(() => {
@@ -168,9 +168,9 @@ test "a one-day recall makes two days payable, and not all the leave that was le
     Rui   Medic      13      2     0    11       10           1        0
 
     Leave that was cut short
-    Name  Boarded     Days  Made up  Paid  Owed  Status              Why
-    Ana   2027-01-20    12       10     0     2  payable             recalled early 12
-    Rui   2027-01-21     1        0     0     1  payable in 14 days  too little time ashore
+    Name  Boarded     Days  Made up  Paid  Owed  Status                   Why
+    Ana   2027-01-20    12       10     0     2  payable                  recalled early 12
+    Rui   2027-01-21     1        0     0     1  payable from 2027-02-15  too little time ashore
 
     """
   with_tool(() => {
@@ -208,5 +208,32 @@ test "one day ashore during a stay leaves all its leave to be taken" with scenar
   with_tool(() => {
     expect run_command("calendar -", input: medics("2027-01-04", "2027-02-02", ana, rui))
       == CommandResult { stdout: expected }
+  })
+}
+
+test "each cut that isn't yet payable gives its deadline" with scenarios {
+  ana = `"stays": [{"boarded": "2027-01-04", "landed": "2027-01-19"}, {"boarded": "2027-01-30"}]`
+  rui = `"brought_forward": 17, "stays": [{"boarded": "2027-01-19", "landed": "2027-01-30"}]`
+  expected = """
+    Leave from 2027-01-04 through 2027-01-31
+    Name  Post   Earned  Taken  Paid  Owed  In hand  To make up  Payable
+    Ana   Medic      17     11     0     6        2           4        0
+    Rui   Medic      28     17     0    11        9           0        2
+
+    Leave that was cut short
+    Name  Boarded     Days  Made up  Paid  Owed  Status                   Why
+    Ana   2027-01-30     4        0     0     4  payable from 2027-02-04  held aboard 1, recalled early 2
+    Rui   2027-01-19     2        0     0     2  payable                  too little time ashore
+
+    """
+  with_tool(() => {
+    expect run_command("owed -", input: medics("2027-01-04", "2027-01-31", ana, rui, 5))
+      == CommandResult { stdout: expected }
+
+    // An agreement may use a huge number for leave that's never payable. This is 8,000 years.
+    expect run_command(
+      "owed -",
+      input: medics("2027-01-04", "2027-01-31", ana, rui, 2_921_940),
+    ).stdout.contains("payable from 10027-01-30 ")
   })
 }

@@ -76,7 +76,7 @@ fn describe(why: Causes) -> Text {
 fn status(cut: Cut, today: Day) -> Text {
   if cut.owed() == 0 { return "settled" }
   if cut.is_payable(today) { return "payable" }
-  "payable in {(cut.payable_from - today).with_noun("day", "days")}"
+  "payable from {dates.deadline_text(cut.payable_from)}"
 }
 
 fn balance_row(name: Str, post: Str, account: Account, today: Day) -> List<Text> {

@@ -164,13 +164,15 @@ test "the printed balances and cuts are the account's, on the period's last date
       var to_make_up = Days(0), payable = Days(0)
       for cut in account.cuts {
         left = cut.days - cut.made_up - cut.paid
-        days_to_go = deadline_of(given, post, side, cut.boarded) - (given.period.end - 1)
-        if days_to_go > 0 { to_make_up += left } else { payable += left }
-        standing = match days_to_go {
-          _ if left == 0 => "settled"
-          _ if days_to_go <= 0 => "payable"
-          1 => "payable in 1 day"
-          else => "payable in {days_to_go} days"
+        deadline = deadline_of(given, post, side, cut.boarded)
+        is_payable = deadline < given.period.end
+        if is_payable { payable += left } else { to_make_up += left }
+        standing = if left == 0 {
+          "settled"
+        } else if is_payable {
+          "payable"
+        } else {
+          "payable from {date_of(deadline)}"
         }
 
         var row: List<Text> = [name, "{date_of(cut.boarded)}"]
