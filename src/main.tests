@@ -237,3 +237,31 @@ test "each cut that isn't yet payable gives its deadline" with scenarios {
     ).stdout.contains("payable from 10027-01-30 ")
   })
 }
+
+test "payable leave that's carried into a new period is still payable" with scenarios {
+  ana = `
+    "stays": [{"boarded": "2027-01-04", "landed": "2027-01-16"}],
+    "cut_short": [{"boarded": "2026-12-07", "days": 2}]
+    `
+  rui = `"stays": [{"boarded": "2027-01-16"}]`
+  expected = """
+    Leave from 2027-01-04 through 2027-01-30
+    Name  Post   Earned  Taken  Paid  Owed  In hand  To make up  Payable
+    Ana   Medic      14     12     0     2        0           0        2
+    Rui   Medic      15      0     0    15       15           0        0
+
+    Leave that was cut short
+    Name  Boarded     Days  Made up  Paid  Owed  Status   Why
+    Ana   2026-12-07     2        0     0     2  payable  brought forward
+
+    """
+  with_tool(() => {
+    expect run_command("owed -", input: medics("2027-01-04", "2027-01-30", ana, rui))
+      == CommandResult { stdout: expected }
+
+    // The period begins on the day that she lands.
+    from_landing = medics("2027-01-16", "2027-01-30", `"brought_forward": 12, ` + ana, rui)
+    expect run_command("owed -", input: from_landing)
+      == CommandResult { stdout: expected.replace("01-04", "01-16") }
+  })
+}
