@@ -1,6 +1,7 @@
 import time
 import ./judge { has_day }
 import ./samples { Vessel }
+import ./crew_file
 
 expect describe(Causes {}) == "too little time ashore"
 expect describe(Causes { boarded_early: 2, standby: 1 }) == "boarded early 2, standby 1"
@@ -211,4 +212,88 @@ test "the printed balances and cuts are the account's, on the period's last date
 
 test "an amount is printed exactly" (amount: crew.Amount) {
   expect days_in(number(amount)) == amount
+}
+
+// One person's rows in the two tables that `owed` prints.
+data Printed { balance: List<Text>, cuts: List<List<Text>> }
+
+fn printed_for(name: Str, report: Str) -> Printed {
+  rows = report.lines().filter(line => line.starts_with("{name} ")).map(line => cells(line))
+  Printed { balance: rows[0], cuts: copy rows[1..] }
+}
+
+fn Printed.unsettled(self) -> List<List<Text>> { @cuts.filter(row => row[6] != "settled") }
+
+// What's owed and its three parts, and then each unsettled cut's date, days owed and status.
+fn Printed.standing(self) -> (List<Text>, List<(Text, Text, Text)>) {
+  (copy @balance[5..], @unsettled().map(row => (row[1], row[5], row[6])))
+}
+
+// Copies the unsettled cuts into a file's entries, with the newest first.
+fn Printed.cut_short_json(self) -> Text {
+  entries = @unsettled().reversed().map(row => {
+    deadline = row[6].strip_prefix("payable from ").map(date => ", \"payable_from\": \"{date}\"")
+    "\{\"boarded\": \"{row[1]}\", \"days\": {row[5]}{deadline else ""}}"
+  })
+
+  if entries.is_empty() { "" } else { " \"cut_short\": [{entries.join(", ")}]," }
+}
+
+fn owed_before(given: Crew, day: Day) -> Text {
+  var earlier = Crew { ..given, period: dates.Span { start: given.period.start, end: day } }
+  for edit post in earlier.posts {
+    post.first.payouts.retain(payout => payout.day < day)
+    post.second.payouts.retain(payout => payout.day < day)
+  }
+
+  owed(earlier)
+}
+
+// Starts a new period as the coordinator would, by copying from the report into the file.
+fn carried_forward(given: Crew, from: Day, report: Str) -> Crew {
+  var later = Crew { ..given, period: dates.Span { start: from, end: given.period.end } }
+  var names = List<Text>()
+  for edit post in later.posts {
+    for side in Side.all {
+      edit person = if side == :first { post.first } else { post.second }
+      person.payouts.retain(payout => payout.day >= from)
+      person.brought_forward = days_in(printed_for(person.name, report).balance[6])
+      names.push(person.name)
+    }
+  }
+
+  var file = samples.file_of(later)
+  for name in names {
+    file = file.replace("\"{name}\",", "\"{name}\"," + printed_for(name, report).cut_short_json())
+  }
+
+  crew_file.read(file)
+}
+
+test "starting a new period on any date changes nobody's leave" (vessel: Vessel, offset: u8) {
+  given = vessel.crew()
+  from = given.period.start + Int(offset) % given.period.size()
+  closing = owed_before(given, from)
+  later = carried_forward(given, from, closing)
+  for at, post in given.posts {
+    for side in Side.all {
+      expect statement_of(later, later.posts[at], side).entries
+        == statement_of(given, post, side).entries.filter(entry => entry.day >= from)
+
+      name = post.person(side).name
+      (was, now) = (printed_for(name, closing), printed_for(name, owed(later)))
+      expect now.standing() == printed_for(name, owed(given)).standing()
+
+      // Each cut is listed again, and none of one that was payable has been made up.
+      for nth, cut in was.unsettled() {
+        row = now.cuts[nth]
+        expect row[1] == cut[1] and row[2] == cut[5] and row[7] == "brought forward"
+        expect cut[6] != "payable" or row[3] == "0"
+      }
+
+      [earned, taken, paid, left] =
+        now.balance[2..6].map(cell => days_in(cell)) else panic("there are four")
+      expect earned == taken + paid + left
+    }
+  }
 }
