@@ -5,7 +5,8 @@ None.
 
 ## Rules that must always hold
 1. Each of my dates has exactly one classification, and it agrees with what was recorded.
-2. The leave that I earned always equals what I took, what I was paid for and what I'm still owed.
+2. The leave that I earned, with all that was carried forward, always equals what I took, what I was
+   paid for and what I'm still owed.
 3. Every day aboard earns me the agreed leave, and no day aboard, on standby or in training is ever
    counted as leave.
 4. I never owe leave to the company, and I'm never paid for leave that I'm not owed.
@@ -14,7 +15,11 @@ None.
    I've already done.
 7. A proposed return never has me aboard on a date when I have training.
 8. The handovers that are listed are exactly the plan's boardings and landings.
-9. Once a day of my leave is payable, it's never taken back as time ashore.
+9. Once a day of my leave is payable, it's never taken back as time ashore, in that period or a later
+   one.
+10. If `from` is moved later, with the same agreement, rotation and dated records, less the earlier
+    payouts, and what `owed` showed for the day before is carried forward, then my remaining dates keep
+    their classifications, and what I have in hand, to make up and payable is the same.
 
 ## Other rules
 Records:
@@ -25,6 +30,8 @@ Records:
   next date. Landing and boarding again on one date makes one unbroken stay.
 - The file is refused for an unknown field, overlapping stays, a boarding or landing after `through`,
   a normal stay over the longest allowed, or a person who is listed twice.
+- It's also refused for a `cut_short` entry that isn't from before `from`, has 0 days, is payable
+  before its boarding, or has the same `boarded` as another of that person's.
 - A person is known by their name. Its accents count, but not its case, the kind or number of spaces
   between its words, or invisible characters. So two people with one name need something added to it.
 - `calendar` and `owed` refuse a payout that's outside the period, or is more than was owed at the end
@@ -45,8 +52,11 @@ Leave:
   boarding was out of turn, it waits for the person's next normal boarding date, if that's later.
 - A boarding is out of turn if it's in the person's normal time ashore, or if they were aboard on an
   earlier date of the same normal stay, even one before `from`.
-- A deadline after 9999-12-31 is written with a longer year, such as 10027-01-30.
+- A deadline after 9999-12-31 is written with a longer year, such as 10027-01-30, and `payable_from`
+  takes the same.
 - Leave that's brought forward counts as earned, and is in hand until the period's first boarding.
+- A cut that's carried forward counts as earned, and keeps its own deadline, whatever the agreement now
+  says. It's made up and paid out like any other, and the oldest is the one with the earliest `boarded`.
 - The reasons for a cut count the disturbed days since the previous boarding, within the period. They
   needn't add up to the days that were cut.
 

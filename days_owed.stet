@@ -26,6 +26,7 @@ pub type Agreement = crew.Agreement
 pub type LeaveRate = crew.LeaveRate
 pub type Post = crew.Post
 pub type Person = crew.Person
+pub type EarlierCut = crew.EarlierCut
 pub type Payout = crew.Payout
 pub type Amount = crew.Amount
 pub type Rotation = rotations.Rotation
@@ -49,6 +50,7 @@ pub type Departure = plan.Departure
 // Why `read_crew` or `draw_up` refused the records.
 pub type Invalid = crew_file.Invalid
 pub type BadPayout = statements.BadPayout
+pub type BadCut = crew.BadCut
 
 pub fn day_of(date: time.Date) -> Day { dates.day_of(date) }
 
@@ -64,7 +66,7 @@ pub fn read_crew(source: [u8]) -> Crew fails Invalid { crew_file.read(source) }
 
 // Classifies each of one person's dates in the period, and keeps their leave account.
 pub fn draw_up(agreement: Agreement, period: Span, post: Post, side: Side) -> Statement
-    fails BadPayout {
+    fails BadPayout | BadCut {
   statements.draw_up(agreement, period, post, side)
 }
 

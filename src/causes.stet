@@ -12,7 +12,8 @@ pub data Causes {
   boarded_early: Int = 0,  // The stay that earned the leave began with a recall.
   training: Int = 0,
   standby: Int = 0,
-  recalled_early: Int = 0,  // The boarding that ended the leave came before it was due.
+  recalled_early: Int = 0,        // The boarding that ended the leave came before it was due.
+  brought_forward: Bool = false,  // It was cut short before the period, so nothing is counted.
 }
 
 // Returns the entries for the last stay and the days ashore that follow it.
@@ -27,6 +28,9 @@ fn count_of(kind: Kind, entries: [Entry]) -> Int { entries.count(entry => entry.
 
 // The cut has to be one of the statement's.
 pub fn explain(cut: Cut, statement: Statement, rotation: Rotation, side: Side) -> Causes {
+  is_in_period = statement.entries.first() is some(first) and first.day <= cut.boarded
+  if not is_in_period { return Causes { brought_forward: true } }
+
   boarding = statement.entries.partition_point(entry => entry.day < cut.boarded)
   entries = since_last_boarding(statement.entries[..boarding])
   Causes {

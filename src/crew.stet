@@ -16,15 +16,73 @@ pub data Agreement {
 
 pub data Payout { day: Day, days: Amount }
 
+// Leave that was cut short before the period, with what was still owed of it as the period began.
+// With no deadline, it's payable already.
+pub data EarlierCut { boarded: Day, days: Amount, payable_from: Int? = none }
+
+// What's wrong with the earlier cut that has this boarding date.
+pub type BadCut =
+  | not_before_period(Day)
+  | no_days(Day)
+  | payable_before_boarding(Day)
+  | listed_twice(Day)
+
+pub BadCut is Shown {
+  fn text(self) -> Text {
+    (boarded, mistake) = match self {
+      :not_before_period(day) => (day, "isn't from before the period")
+      :no_days(day) => (day, "has no days")
+      :payable_before_boarding(day) => (day, "is payable before that boarding")
+      :listed_twice(day) => (day, "is listed twice")
+    }
+
+    "the leave that was cut short on {dates.date_of(boarded)} {mistake}"
+  }
+}
+
 // The lists can be in any order, and their spans may overlap.
 pub data Person {
   name: Text,
   brought_forward: Amount = 0,  // Leave that was in hand when the period began.
+  cut_short: List<EarlierCut> = [],
   // Each runs from a boarding date up to a landing date, or to the period's end if they're aboard.
   stays: List<Span> = [],
   standby: List<Span> = [],
   training: List<Span> = [],  // This includes training that's booked for after the period.
   payouts: List<Payout> = [],
+}
+
+pub spec fn can_carry(cuts: [EarlierCut], start: Int) -> Bool {
+  every at, cut in cuts {
+    cut.boarded < start
+      and cut.days > 0
+      and (if cut.payable_from is some(deadline) { deadline >= cut.boarded })
+      and every other in 0..at { cuts[other].boarded != cut.boarded }
+  }
+}
+
+// Refuses earlier cuts that can't be true of a period that begins on `start`.
+pub fn check_cuts(cuts: [EarlierCut], start: Day) fails BadCut {
+  claim succeeds == can_carry(cuts, start)
+
+  var seen = Set<Day>()
+  for cut in cuts {
+    if cut.boarded >= start { fail :not_before_period(cut.boarded) }
+    if cut.days == 0 { fail :no_days(cut.boarded) }
+    if cut.payable_from is some(deadline) and deadline < cut.boarded {
+      fail :payable_before_boarding(cut.boarded)
+    }
+
+    if not seen.add(cut.boarded) { fail :listed_twice(cut.boarded) }
+  }
+}
+
+pub fn oldest_first(cuts: [EarlierCut]) -> List<EarlierCut> {
+  claim is_permutation(result, cuts)
+  claim every at in 1..result.size { result[at - 1].boarded <= result[at].boarded }
+  claim result.sum(cut => cut.days) == cuts.sum(cut => cut.days)
+
+  cuts.sorted_by(cut => cut.boarded)
 }
 
 // Returns when this person last came ashore, which is `day` for one who was aboard the day before.

@@ -2,7 +2,7 @@
 import json { Json }
 import time { Date }
 import unicode
-import ./crew { Agreement, Amount, Crew, LeaveRate, Payout, Person, Post }
+import ./crew { Agreement, Amount, Crew, EarlierCut, LeaveRate, Payout, Person, Post, can_carry }
 import ./dates { Span, day_of }
 import ./rotation { Rotation, StayLength }
 
@@ -19,6 +19,9 @@ fn name_key(name: Str) -> Text {
   unicode.name_key(unicode.words(visible).join(" "))
 }
 
+// Unlike a Date, it can be after the year 9999.
+type Deadline = Text where dates.read_deadline(it) is not none, "must be a date, such as 2027-01-25"
+
 data File { agreement: AgreementForm, from: Date, through: Date, posts: List<PostForm> }
 
 data AgreementForm {
@@ -33,12 +36,14 @@ data RotationForm { first_boards: Date, first_days: StayLength, second_days: Sta
 data PersonForm {
   name: Name,
   brought_forward: Amount = 0,
+  cut_short: List<CutForm> = [],
   stays: List<StayForm> = [],
   standby: List<DatesForm> = [],
   training: List<DatesForm> = [],
   payouts: List<PayoutForm> = [],
 }
 
+data CutForm { boarded: Date, days: Amount, payable_from: Deadline? }
 data StayForm { boarded: Date, landed: Date? }
 data DatesForm { from: Date, through: Date? }  // With no `through`, it's a single date.
 data PayoutForm { date: Date, days: Amount }
@@ -73,6 +78,11 @@ fn read_stay(form: StayForm, name: Str, period: Span) -> Span {
   Span { start: day_of(form.boarded), end: day_of(landed) }
 }
 
+fn read_cut(form: CutForm) -> EarlierCut {
+  payable_from = form.payable_from.map(text => dates.read_deadline(text) else panic("it's a date"))
+  EarlierCut { boarded: day_of(form.boarded), days: form.days, payable_from }
+}
+
 // The stays are in order, and none overlaps another or outlasts the period.
 spec fn has_possible_stays(person: Person, period: Span) -> Bool {
   every stay in person.stays { stay.start < stay.end <= period.end }
@@ -80,7 +90,9 @@ spec fn has_possible_stays(person: Person, period: Span) -> Bool {
 }
 
 fn read_person(form: PersonForm, period: Span) -> Person {
-  claim if succeeds { has_possible_stays(result, period) }
+  claim if succeeds {
+    has_possible_stays(result, period) and can_carry(result.cut_short, period.start)
+  }
 
   stays = form.stays.map(stay => read_stay(stay, form.name, period)).sorted_by(stay => stay.start)
   for at in 1..stays.size {
@@ -90,9 +102,13 @@ fn read_person(form: PersonForm, period: Span) -> Person {
     }
   }
 
+  cut_short = form.cut_short.map(cut => read_cut(cut))
+  crew.check_cuts(cut_short, period.start) catch e { fail Invalid { message: "{form.name}: {e}" } }
+
   Person {
     name: form.name,
     brought_forward: form.brought_forward,
+    cut_short,
     stays,
     standby: form.standby.map(each => read_dates(each, "{form.name}'s standby")),
     training: form.training.map(each => read_dates(each, "{form.name}'s training")),
@@ -104,6 +120,8 @@ spec fn is_possible(post: Post, agreement: Agreement, period: Span) -> Bool {
   max(post.rotation.first_days, post.rotation.second_days) <= agreement.longest_stay
     and has_possible_stays(post.first, period)
     and has_possible_stays(post.second, period)
+    and can_carry(post.first.cut_short, period.start)
+    and can_carry(post.second.cut_short, period.start)
 }
 
 fn read_post(form: PostForm, agreement: Agreement, period: Span) -> Post {

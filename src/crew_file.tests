@@ -13,7 +13,9 @@ const valid = `
         "stays": [{"boarded": "1970-01-18"}, {"boarded": "1970-01-01", "landed": "1970-01-08"}],
         "standby": [{"from": "1970-01-17"}],
         "training": [{"from": "1970-01-10", "through": "1970-01-12"}],
-        "payouts": [{"date": "1970-01-19", "days": 0.5}]
+        "payouts": [{"date": "1970-01-19", "days": 0.5}],
+        "cut_short": [{"boarded": "1969-12-31", "days": 3, "payable_from": "1970-02-01"},
+                      {"boarded": "1969-12-04", "days": 1.25}]
       },
       "second": {"name": "Bruno"}
     }]
@@ -30,6 +32,10 @@ test "reads every field" {
   ana = Person {
     name: "Ana",
     brought_forward: 2,
+    cut_short: [
+      EarlierCut { boarded: -1, days: 3, payable_from: 31 },
+      EarlierCut { boarded: -28, days: 1.25 },
+    ],
     stays: [Span { start: 0, end: 7 }, Span { start: 17, end: 20 }],
     standby: [Span { start: 16, end: 17 }],
     training: [Span { start: 9, end: 12 }],
@@ -73,6 +79,23 @@ test "refuses dates that run backward, a rotation that's too long and a repeated
     == "the period: the dates from 1970-01-02 through 1970-01-01 run backward"
   expect refusal("14}", "16}") == "Cook: the rotation exceeds the longest stay of 15 days"
   expect refusal("Bruno", "ANA") == "ANA is listed twice"
+}
+
+test "refuses an earlier cut that can't be true" {
+  cut = "Ana: the leave that was cut short on"
+  expect refusal("1969-12-04", "1970-01-02") == "{cut} 1970-01-02 isn't from before the period"
+  expect refusal("1.25", "0") == "{cut} 1969-12-04 has no days"
+  expect refusal("1970-02-01", "1969-12-30") == "{cut} 1969-12-31 is payable before that boarding"
+  expect refusal("12-04", "12-31") == "{cut} 1969-12-31 is listed twice"
+
+  expect refusal("1.25", each("-1", "0.001", "1000000000.01")).contains("first.cut_short[1].days")
+  expect refusal("02-01", "02-30").contains("first.cut_short[0].payable_from")
+}
+
+test "accepts an earlier cut at each of its limits" {
+  expect refusal("1969-12-04", "1970-01-01") == "accepted"
+  expect refusal("1.25", each("0.01", "1000000000")) == "accepted"
+  expect refusal("1970-02-01", each("1969-12-31", "10027-01-30")) == "accepted"
 }
 
 test "a character that can't be seen doesn't make a name, or a second person" {

@@ -2,6 +2,7 @@
 import time
 
 pub const last_day = 2_932_896  // 9999-12-31
+const last_year = 9999
 
 // The number of days since 1970-01-01. The day after the calendar's last is only for a span's end.
 pub type Day = Int where -719_528 <= it <= last_day + 1
@@ -18,6 +19,18 @@ pub fn deadline_text(day: Int) -> Text {
   eras = max(day - last_day, 0).ceil_div(era_days)
   date = date_of(day - eras * era_days)
   "{(date.year + eras * era_years).zero_pad(4)}-{date.month.zero_pad(2)}-{date.day.zero_pad(2)}"
+}
+
+// Reads what `deadline_text` writes.
+pub fn read_deadline(text: Str) -> Int? {
+  if time.Date.read(text) is some(date) { return day_of(date) }
+  (digits, month_and_day) = text.cut('-')
+  year = try digits.to_int()
+  if year <= last_year { return none }
+
+  eras = (year - last_year).ceil_div(era_years)
+  date = try time.Date.read("{year - eras * era_years}-{try month_and_day}")
+  (try eras.checked_mul(era_days)).checked_add(day_of(date))
 }
 
 // The days from `start` up to, but not including, `end`.

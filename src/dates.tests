@@ -25,3 +25,13 @@ test deadline_text {
   last_day + 60      => "10000-02-29"
   last_day + 146_098 => "10400-01-01"
 }
+
+test "any deadline reads back as it was written" (boarded: Day, make_up_days: Size) {
+  expect read_deadline(deadline_text(boarded + make_up_days)) == boarded + make_up_days
+}
+
+test "a deadline has to be a real date" {
+  text =
+    each("", "soon", "2027-02-29", "27-01-25", "10000", "10100-02-29", "{Int.max_value()}-01-01")
+  expect read_deadline(text) == none
+}

@@ -1,6 +1,6 @@
-// The rules of leave in NOTES.md, written out for claims. None of this runs, and it calls none of
-// the code that it judges.
-import ./crew { Agreement, Payout, Person }
+// The rules of leave in NOTES.md, written out for claims. None of this runs. Of the code that it
+// judges, it only calls `oldest_first`, which has claims of its own.
+import ./crew { Agreement, EarlierCut, Payout, Person, oldest_first }
 import ./dates { covers }
 import ./leave { Cut, Days }
 import ./rotation { Rotation, Side, is_due, phase }
@@ -71,6 +71,18 @@ pub spec fn paid_on(payouts: [Payout], day: Int) -> Days {
   payouts.sum(payout => if payout.day == day { payout.days } else { 0 })
 }
 
+// An earlier cut keeps its own deadline. With none, it has been payable since its boarding.
+pub spec fn carried(cut: EarlierCut) -> Debt {
+  payable_from = cut.payable_from else cut.boarded
+  Debt { boarded: cut.boarded, payable_from, days: cut.days, made_up: 0, paid: 0 }
+}
+
+// The books as a period begins.
+pub spec fn opening_books(person: Person) -> Books {
+  debts = oldest_first(person.cut_short).map(cut => carried(cut))
+  Books { in_hand: person.brought_forward, debts }
+}
+
 // One person's records, counted from `start`.
 pub spec data History {
   agreement: Agreement,
@@ -112,7 +124,7 @@ pub spec fn History.enter(self, books: Books, day: Int) -> Books {
 pub spec fn History.before(self, day: Int) -> Books {
   decreases day - @start
 
-  if day <= @start { return Books { in_hand: @person.brought_forward, debts: [] } }
+  if day <= @start { return opening_books(@person) }
   @enter(@before(day - 1), day - 1).after_payout(paid_on(@person.payouts, day - 1))
 }
 

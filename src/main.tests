@@ -265,3 +265,18 @@ test "payable leave that's carried into a new period is still payable" with scen
       == CommandResult { stdout: expected.replace("01-04", "01-16") }
   })
 }
+
+test "every command refuses an earlier cut that can't be true, and says whose it is"
+    with scenarios {
+  command = each("calendar", "owed", "plan")
+  aboard = `"stays": [{"boarded": "2027-01-04"}]`
+  too_late = `"cut_short": [{"boarded": "2027-01-04", "days": 2}]`
+  too_soon = `, "cut_short": [{"boarded": "2026-12-07", "days": 2, "payable_from": "2026-12-06"}]`
+  with_tool(() => {
+    expect run_command("{command} -", input: medics("2027-01-04", "2027-01-17", aboard, too_late))
+      == refused("Rui: the leave that was cut short on 2027-01-04 isn't from before the period")
+    file = medics("2027-01-04", "2027-01-17", aboard + too_soon, `"stays": []`)
+    expect run_command("{command} -", input: file)
+      == refused("Ana: the leave that was cut short on 2026-12-07 is payable before that boarding")
+  })
+}

@@ -2,15 +2,15 @@
 import printf
 import unicode
 import ./causes { Causes }
-import ./crew { Crew, Post }
+import ./crew { BadCut, Crew, Post }
 import ./dates { Day, date_of }
 import ./handover
 import ./leave { Account, Cut, Days }
 import ./plan { Handover }
 import ./rotation { Side, StayLength }
-import ./statement { Entry, Statement }
+import ./statement { BadPayout, Entry, Statement }
 
-// A payout that contradicts the other records.
+// A payout or an earlier cut that contradicts the other records.
 pub data Refused { message: Text }
 
 fn number(days: Days) -> Text { days.text().without_trailing_zeros() }
@@ -18,8 +18,9 @@ fn number(days: Days) -> Text { days.text().without_trailing_zeros() }
 fn statement_of(crew: Crew, post: Post, side: Side) -> Statement {
   statement.draw_up(crew.agreement, crew.period, post, side) catch problem {
     reason = match problem {
-      :outside_period(day) => "the payout on {date_of(day)} is outside the period"
-      :more_than_owed(day, owed) =>
+      BadCut(cut) => "{cut}"
+      BadPayout(:outside_period(day)) => "the payout on {date_of(day)} is outside the period"
+      BadPayout(:more_than_owed(day, owed)) =>
         "more was paid out on {date_of(day)} than the {number(owed)} days that were owed"
     }
 
@@ -62,6 +63,7 @@ pub fn calendar(crew: Crew) -> Text {
 }
 
 fn describe(why: Causes) -> Text {
+  if why.brought_forward { return "brought forward" }
   counts: List<(Text, Int)> = [
     ("boarded early", why.boarded_early),
     ("held aboard", why.held_aboard),

@@ -1,15 +1,15 @@
 // Works through one person's dates, and says what each did to their leave.
 import ./calendar { Kind, agrees_with_records, agrees_with_rotation }
-import ./crew { Agreement, Payout, Post, is_last_landing }
+import ./crew { Agreement, BadCut, Payout, Person, Post, can_carry, is_last_landing }
 import ./dates { Day, Span }
 import ./leave { Account, Days }
-import ./leave_rules { History, paid_on }
+import ./leave_rules { History, opening_books, paid_on }
 import ./rotation { Rotation, Side }
 
 // One date, with what's owed at the end of it.
 pub data Entry { day: Day, kind: Kind, earned: Days, taken: Days, paid: Days, owed: Days }
 
-// The account is as it stood at the end of the period, and has brought-forward leave as earned.
+// The account is as it stood at the end of the period, and has all that was carried in as earned.
 pub data Statement { entries: List<Entry>, account: Account }
 
 pub type BadPayout = outside_period(Day) | more_than_owed(day: Day, owed: Days)
@@ -51,15 +51,42 @@ spec fn is_fair(entry: Entry, agreement: Agreement) -> Bool {
 }
 
 // What's owed once all of these dates are over.
-spec fn owed_after(entries: [Entry], brought_forward: Days) -> Days {
-  if entries.size == 0 { brought_forward } else { entries[entries.size - 1].owed }
+spec fn owed_after(entries: [Entry], opening: Days) -> Days {
+  if entries.size == 0 { opening } else { entries[entries.size - 1].owed }
 }
 
-spec fn adds_up(entries: [Entry], brought_forward: Days) -> Bool {
+spec fn adds_up(entries: [Entry], opening: Days) -> Bool {
   every at, entry in entries {
-    entry.owed
-      == owed_after(entries[..at], brought_forward) + entry.earned - entry.taken - entry.paid
+    entry.owed == owed_after(entries[..at], opening) + entry.earned - entry.taken - entry.paid
   }
+}
+
+spec fn carried_in(person: Person) -> Days {
+  person.brought_forward + person.cut_short.sum(cut => cut.days)
+}
+
+// Earns and cuts short each earlier cut in turn, so that from then on it's like any other.
+fn open_account(person: Person, start: Day) -> Account fails BadCut {
+  claim succeeds == can_carry(person.cut_short, start)
+  claim if succeeds {
+    result.books() == opening_books(person)
+      and result.earned == carried_in(person)
+      and result.taken == 0
+      and result.paid == 0
+  }
+
+  crew.check_cuts(person.cut_short, start)
+  cuts = crew.oldest_first(person.cut_short)
+  var account = Account.new()
+  for at, cut in cuts {
+    invariant account.earned == cuts[..at].sum(each => each.days)
+
+    account.earn(cut.days)
+    account.board(cut.boarded, cut.payable_from else cut.boarded)
+  }
+
+  account.earn(person.brought_forward)
+  account
 }
 
 // Returns when the leave that's cut short by a boarding on `day` becomes payable. One that's out of
@@ -128,10 +155,11 @@ pub fn draw_up(agreement: Agreement, period: Span, post: Post, side: Side) -> St
     start: period.start,
   }
 
-  // Records are only refused for a payout that's outside the period or wasn't owed, and the refusal
-  // names it.
+  // Records are only refused for an earlier cut that can't be true, or for a payout that's outside
+  // the period or wasn't owed. The refusal names such a payout.
   claim succeeds
-    == (history.is_never_overpaid(period.end)
+    == (can_carry(subject.cut_short, period.start)
+      and history.is_never_overpaid(period.end)
       and every payout in subject.payouts { period.start <= payout.day < period.end })
   claim if fails :outside_period(day) {
     not period.start <= day < period.end and any payout in subject.payouts { payout.day == day }
@@ -166,25 +194,24 @@ pub fn draw_up(agreement: Agreement, period: Span, post: Post, side: Side) -> St
     every entry in result.entries { entry.paid == paid_on(subject.payouts, entry.day) }
   }
 
-  claim if succeeds { adds_up(result.entries, subject.brought_forward) }
+  claim if succeeds { adds_up(result.entries, carried_in(subject)) }
 
   // The account has all that those dates earned and took, and all of the payouts.
   claim if succeeds {
-    result.account.earned == subject.brought_forward + result.entries.sum(entry => entry.earned)
+    result.account.earned == carried_in(subject) + result.entries.sum(entry => entry.earned)
       and result.account.taken == result.entries.sum(entry => entry.taken)
       and result.account.paid == subject.payouts.sum(payout => payout.days)
   }
 
   claim if succeeds {
     result.account.earned - result.account.taken - result.account.paid
-      == owed_after(result.entries, subject.brought_forward)
+      == owed_after(result.entries, carried_in(subject))
   }
 
   person = post.person(side)
   payouts = paid_by_day(person.payouts, period)
-  var account = Account.new(), entries = List<Entry>()
+  var account = open_account(person, period.start), entries = List<Entry>()
   var landed = person.last_landing(period.start)
-  account.earn(person.brought_forward)
 
   for at, kind in calendar.classify(post, side, period) {
     invariant is_last_landing(person.stays, landed, period.start + at)
