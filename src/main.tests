@@ -280,3 +280,63 @@ test "every command refuses an earlier cut that can't be true, and says whose it
       == refused("Ana: the leave that was cut short on 2026-12-07 is payable before that boarding")
   })
 }
+
+test "earlier cuts are made up and paid oldest first, and keep their own deadlines" with scenarios {
+  ana = `"stays": [{"boarded": "2027-01-04"}]`
+  rui = `
+    "brought_forward": 10,
+    "cut_short": [{"boarded": "2026-12-21", "days": 3, "payable_from": "2027-01-20"},
+                  {"boarded": "2026-10-26", "days": 1.5},
+                  {"boarded": "2026-11-23", "days": 4, "payable_from": "2027-01-16"}],
+    "stays": [{"boarded": "2026-12-21", "landed": "2027-01-04"}],
+    "payouts": [{"date": "2027-01-05", "days": 2}]
+    `
+  expected = """
+    Leave from 2027-01-04 through 2027-01-17
+    Name  Post   Earned  Taken  Paid  Owed  In hand  To make up  Payable
+    Ana   Medic      14      0     0    14       14           0        0
+    Rui   Medic    18.5     14     2   2.5        0           1      1.5
+
+    Leave that was cut short
+    Name  Boarded     Days  Made up  Paid  Owed  Status                   Why
+    Rui   2026-10-26   1.5        0   1.5     0  settled                  brought forward
+    Rui   2026-11-23     4        2   0.5   1.5  payable                  brought forward
+    Rui   2026-12-21     3        2     0     1  payable from 2027-01-20  brought forward
+
+    """
+  with_tool(() => {
+    expect run_command("owed -", input: medics("2027-01-04", "2027-01-17", ana, rui))
+      == CommandResult { stdout: expected }
+  })
+}
+
+test "the example's balances are the same in a period that starts on 2026-12-20" with scenarios {
+  ana = `
+    "Ana", "brought_forward": 8,
+    "cut_short": [{"boarded": "2026-11-30", "days": 2, "payable_from": "2026-12-30"}]
+    `
+  joao = `
+    "brought_forward": 6,
+    "cut_short": [{"boarded": "2026-12-14", "days": 2, "payable_from": "2027-01-13"}]
+    `
+  file = example
+    .replace(`"from": "2026-11-02"`, `"from": "2026-12-20"`)
+    .replace(`"Ana"`, ana)
+    .replace(`"brought_forward": 14`, joao)
+  expected = """
+    Leave from 2026-12-20 through 2027-01-06
+    Name  Post            Earned  Taken  Paid  Owed  In hand  To make up  Payable
+    Ana   Crane operator      22      6   0.5  15.5       12           2      1.5
+    João  Crane operator      14     12     0     2        0           2        0
+
+    Leave that was cut short
+    Name  Boarded     Days  Made up  Paid  Owed  Status                   Why
+    Ana   2026-11-30     2        0   0.5   1.5  payable                  brought forward
+    Ana   2026-12-26     2        0     0     2  payable from 2027-01-25  recalled early 2
+    João  2026-12-14     2        0     0     2  payable from 2027-01-13  brought forward
+
+    """
+  with_tool(() => {
+    expect run_command("owed -", input: file) == CommandResult { stdout: expected }
+  })
+}

@@ -95,7 +95,8 @@ test "the printed calendar has each person's dates once, and its balance adds up
     for side in Side.all {
       person = post.person(side)
       entries = statement.draw_up(given.agreement, given.period, post, side).entries
-      var day = given.period.start, balance = person.brought_forward
+      var day = given.period.start
+      var balance = person.brought_forward + person.cut_short.sum(cut => cut.days)
       while day < given.period.end {
         row = rows.pop_front() else panic("every date is listed")
         [name, from, through, kind, days, earned, taken, paid, left] =
@@ -122,6 +123,7 @@ test "the printed calendar has each person's dates once, and its balance adds up
 
 // Counts back from the boarding that made the cut to the one before, or to the period's start.
 fn reasons(post: Post, side: Side, entries: [Entry], boarded: Day) -> Text {
+  if post.person(side).cut_short.any(cut => cut.boarded == boarded) { return "brought forward" }
   var kinds = List<Text>(), was_aboard = false
   for entry in reverse entries.filter(each => each.day < boarded) {
     is_aboard = has_day(post.person(side).stays, entry.day)
@@ -143,6 +145,10 @@ fn reasons(post: Post, side: Side, entries: [Entry], boarded: Day) -> Text {
 
 // Walks back to the start of the normal stay, and on to the next one.
 fn deadline_of(given: Crew, post: Post, side: Side, boarded: Day) -> Int {
+  if post.person(side).cut_short.first_where(cut => cut.boarded == boarded) is some(cut) {
+    return cut.payable_from else given.period.start - 1
+  }
+
   var is_out_of_turn = not judge.is_due(post, side, boarded), earlier = boarded - 1
   while not is_out_of_turn and judge.is_due(post, side, earlier) {
     is_out_of_turn = has_day(post.person(side).stays, earlier)
@@ -229,14 +235,10 @@ fn Printed.standing(self) -> (List<Text>, List<(Text, Text, Text)>) {
   (copy @balance[5..], @unsettled().map(row => (row[1], row[5], row[6])))
 }
 
-// Copies the unsettled cuts into a file's entries, with the newest first.
-fn Printed.cut_short_json(self) -> Text {
-  entries = @unsettled().reversed().map(row => {
-    deadline = row[6].strip_prefix("payable from ").map(date => ", \"payable_from\": \"{date}\"")
-    "\{\"boarded\": \"{row[1]}\", \"days\": {row[5]}{deadline else ""}}"
-  })
-
-  if entries.is_empty() { "" } else { " \"cut_short\": [{entries.join(", ")}]," }
+// Copies a row of the cuts into an entry for the file.
+fn cut_in(row: [Text]) -> crew.EarlierCut {
+  payable_from = row[6].strip_prefix("payable from ").map(date => Int(day_in(date)))
+  crew.EarlierCut { boarded: day_in(row[1]), days: days_in(row[5]), payable_from }
 }
 
 fn owed_before(given: Crew, day: Day) -> Text {
@@ -252,22 +254,17 @@ fn owed_before(given: Crew, day: Day) -> Text {
 // Starts a new period as the coordinator would, by copying from the report into the file.
 fn carried_forward(given: Crew, from: Day, report: Str) -> Crew {
   var later = Crew { ..given, period: dates.Span { start: from, end: given.period.end } }
-  var names = List<Text>()
   for edit post in later.posts {
     for side in Side.all {
       edit person = if side == :first { post.first } else { post.second }
       person.payouts.retain(payout => payout.day >= from)
-      person.brought_forward = days_in(printed_for(person.name, report).balance[6])
-      names.push(person.name)
+      printed = printed_for(person.name, report)
+      person.brought_forward = days_in(printed.balance[6])
+      person.cut_short = printed.unsettled().reversed().map(row => cut_in(row))
     }
   }
 
-  var file = samples.file_of(later)
-  for name in names {
-    file = file.replace("\"{name}\",", "\"{name}\"," + printed_for(name, report).cut_short_json())
-  }
-
-  crew_file.read(file)
+  crew_file.read(samples.file_of(later))
 }
 
 test "starting a new period on any date changes nobody's leave" (vessel: Vessel, offset: u8) {

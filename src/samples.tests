@@ -1,5 +1,5 @@
 // Generates posts and crews of a real size, whose records end just before day 0.
-import ./crew { Agreement, Crew, Payout, Person, Post }
+import ./crew { Agreement, Crew, EarlierCut, Payout, Person, Post }
 import ./dates { Span, date_of }
 import ./leave
 import ./rotation { Rotation, Side, StayLength }
@@ -20,6 +20,23 @@ type Bookings = List<Booking> where it.size <= 3
 type Payment { days_ago: Recent, amount: Hundredths }
 type Payments = List<Payment> where it.size <= 4
 
+// It was cut short this many days before the period, and could then be made up for `grace` days.
+type OldCut { days_before: Recent, amount: Hundredths, grace: Grace? }
+type OldCuts = List<OldCut> where it.size <= 3
+
+// Leaves out those that a file can't have, which are any with no days or a repeated date.
+fn cuts_before(start: dates.Day, drawn: OldCuts) -> List<EarlierCut> {
+  var cuts = List<EarlierCut>()
+  for cut in drawn {
+    boarded = start - cut.days_before
+    if cut.amount == 0 or cuts.any(other => other.boarded == boarded) { continue }
+    payable_from = cut.grace.map(grace => boarded + grace)
+    cuts.push(EarlierCut { boarded, days: leave.Days.units(cut.amount), payable_from })
+  }
+
+  cuts
+}
+
 // The latest stay is first, and is still under way if `is_aboard`.
 type Worker {
   is_aboard: Bool,
@@ -27,6 +44,7 @@ type Worker {
   training: Bookings,
   standby: Bookings,
   brought_forward: Hundredths,
+  cut_short: OldCuts,
   payments: Payments,
 }
 
@@ -101,6 +119,8 @@ pub fn Vessel.crew(self) -> Crew {
   var crew = Crew { agreement, period: Span { start: -@period_days, end: 0 }, posts: [] }
   for at, sample in @posts {
     var post = sample.post("Post{at}")
+    post.first.cut_short = cuts_before(crew.period.start, sample.workers.0.cut_short)
+    post.second.cut_short = cuts_before(crew.period.start, sample.workers.1.cut_short)
     pay(edit post, :first, sample.workers.0.payments, agreement, crew.period)
     pay(edit post, :second, sample.workers.1.payments, agreement, crew.period)
     crew.posts.push(post)
@@ -122,10 +142,16 @@ fn stay_json(stay: Span) -> Text {
   `{"boarded": ` + quoted(stay.start) + landed + "}"
 }
 
+fn cut_json(cut: EarlierCut) -> Text {
+  deadline = cut.payable_from.map(day => `, "payable_from": ` + quoted(day)) else ""
+  "\{\"boarded\": {quoted(cut.boarded)}, \"days\": {cut.days}{deadline}}"
+}
+
 fn person_json(person: Person) -> Text {
   payouts = person.payouts.map(each => "\{\"date\": {quoted(each.day)}, \"days\": {each.days}}")
   """
     \{"name": "{person.name}", "brought_forward": {person.brought_forward},
+     "cut_short": [{person.cut_short.map(cut => cut_json(cut)).join(", ")}],
      "stays": [{person.stays.reversed().map(stay => stay_json(stay)).join(", ")}],
      "standby": [{dates_json(person.standby)}], "training": [{dates_json(person.training)}],
      "payouts": [{payouts.join(", ")}]}

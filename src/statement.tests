@@ -1,4 +1,4 @@
-import ./crew { Person }
+import ./crew { EarlierCut }
 import ./pictures { person_from, picture_of }
 import ./rotation { Rotation }
 import ./samples { Sample }
@@ -150,9 +150,33 @@ fn Model.payable(self, day: Int) -> Int {
 
 fn quarters(count: Int) -> Days { Days.units(25 * count) }
 
-test "a statement agrees with a model" (steps: List<Step>, rate: Few, make_up: Few, opening: Few) {
+// One of these is cut short every ten days before day 0, and the oldest is first.
+type OldCut { quarters: Few, grace: u8? }
+type OldCuts = List<OldCut> where it.size <= 3
+
+// Returns the same cuts for the records, with the newest first.
+fn Model.carry(edit self, cuts: OldCuts) -> List<EarlierCut> {
+  var listed = List<EarlierCut>()
+  for at, cut in cuts {
+    boarded = 10 * (at - cuts.size)
+    payable_from = cut.grace.map(grace => boarded + Int(grace))
+    @quarters.grow_by(cut.quarters + 1, Quarter { payable_from: payable_from else 0 })
+    listed.insert(0, EarlierCut { boarded, days: quarters(cut.quarters + 1), payable_from })
+  }
+
+  listed
+}
+
+test "a statement agrees with a model" (
+  steps: List<Step>,
+  rate: Few,
+  make_up: Few,
+  opening: Few,
+  old_cuts: OldCuts,
+) {
   var model = Model { make_up_days: 3 * make_up }, picture = "", payouts = List<Payout>()
   var expected = List<(Days, Days)>()
+  cut_short = model.carry(old_cuts)
   model.quarters.grow_by(opening, Quarter { payable_from: none })
   for step in steps {
     for nth in 0..step.days {
@@ -173,7 +197,7 @@ test "a statement agrees with a model" (steps: List<Step>, rate: Few, make_up: F
     }
   }
 
-  person = Person { ..person_from(picture), payouts, brought_forward: quarters(opening) }
+  person = Person { ..person_from(picture), payouts, brought_forward: quarters(opening), cut_short }
   agreement = Agreement {
     ..day_for_day,
     leave_per_day_aboard: quarters(rate),

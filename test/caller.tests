@@ -1,5 +1,7 @@
 // Does each job in SPEC.md as another program would, with only the names that the library shows.
-import days_owed { Agreement, BadPayout, Causes, Day, Payout, Person, Post, Rotation, Span }
+import days_owed {
+  Agreement, BadCut, BadPayout, Causes, Day, EarlierCut, Payout, Person, Post, Rotation, Span,
+}
 import time { Date }
 
 const agreement = Agreement { leave_per_day_aboard: 1, longest_stay: 15 }
@@ -30,6 +32,27 @@ test "a caller can classify dates, and find the leave that's cut short and payab
   expect "{days_owed.date_of(cut.boarded)}" == "2027-01-15" and cut.owed() == 2
   expect days_owed.explain(cut, statement, post.rotation, :first) == Causes { held_aboard: 1 }
   expect days_owed.draw_up(agreement, span(1, 17), post, :second).entries[7].kind == :standby
+}
+
+test "a caller can carry an account into a new period" {
+  var post = cook()
+  patient = Agreement { ..agreement, make_up_days: 10 }
+  closing = days_owed.draw_up(patient, span(1, 17), post, :first).account
+  post.first.brought_forward = closing.in_hand
+  post.first.cut_short = closing.cuts.map(cut => EarlierCut {
+    boarded: cut.boarded,
+    days: cut.owed(),
+    payable_from: cut.payable_from,
+  })
+
+  statement = days_owed.draw_up(agreement, span(17, 20), post, :first)
+  [cut] = statement.account.cuts else panic("one cut was carried forward")
+  expect cut.made_up == 1 and cut.owed() == 1 and cut.payable_from == january(25)
+  expect days_owed.explain(cut, statement, post.rotation, :first)
+    == Causes { brought_forward: true }
+
+  // The old period would count that leave twice.
+  expect days_owed.draw_up(agreement, span(1, 17), post, :first) fails BadCut.not_before_period(_)
 }
 
 test "a caller can get handover dates, or the date that nobody can fill" {
