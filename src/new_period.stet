@@ -52,11 +52,13 @@ pub proof fn changes_nothing(whole: History, later: History, entries: [EarlierCu
   claim to_make_up(now.debts, day) == to_make_up(was.debts, day)
   claim cut_short(now.debts) == cut_short(was.debts)
 
+  // The books are alike as the period opens,
   in_order(whole, later.start)
   sorts_back(closing.debts, entries, later.person.cut_short, later.start)
   opens_alike(closing.debts, entries, later.start)
+
+  // and so they are as `day` begins, before its payouts, and once it's over.
   stays_alike(whole, later, day)
-  same_totals(whole.before(day).debts, later.before(day).debts, later.start, day)
   enters_alike(whole, later, whole.before(day), later.before(day), day)
   same_totals(
     whole.enter(whole.before(day), day).debts,

@@ -73,7 +73,6 @@ proof fn enters_alike(whole: History, later: History, a: Books, b: Books, day: I
   claim are_alike(whole.enter(a, day), later.enter(b, day), later.start)
 
   rests_alike(a, b, a.debts.size, b.debts.size, later.start, day)
-  prove whole.deadline(day) == later.deadline(day)
 }
 
 proof fn stays_alike(whole: History, later: History, day: Int) {
