@@ -50,6 +50,17 @@ assert row[4:] == [str(number) for number in balance], row
 
 assert sum("normal" in row for row in run("plan", vessel)) == posts
 
+# The last day becomes a period of its own, and all of those years' cuts are carried into it.
+for each in vessel["posts"]:
+    each["first"]["brought_forward"] = 2
+    each["first"]["cut_short"] = [
+        {"boarded": stay["boarded"], "days": 2} for stay in reversed(each["first"]["stays"][1:])
+    ]
+
+carried = run("owed", {**vessel, "from": vessel["through"]})
+assert carried[2][7:] == row[7:], carried[2]
+assert sum("brought" in line for line in carried) == posts * (cycles - 1)
+
 # The longest period, and the longest search: a course at the calendar's end that meets a stay.
 lone = post(0, start, 1)
 all_time = {"agreement": agreement, "from": "0000-01-01", "through": "9999-12-31", "posts": [lone]}
