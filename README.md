@@ -28,7 +28,8 @@ Build it with `stet build`, which writes tmp/main.
 
 What's owed has three parts. Leave *in hand* is from the latest stay, and can still be taken. Leave
 *to make up* was cut short by a boarding, and can still be given as time ashore. *Payable* leave is
-past that deadline.
+past that deadline, which is `make_up_days` after the boarding. If that boarding was out of turn, as in
+a brief recall, the deadline is no earlier than the person's next normal boarding date.
 
 `tmp/main calendar examples/vessel.json` lists each person's dates, as aboard, held aboard (past a
 normal handover), recalled (ahead of one), training, standby, leave, or rest (free, with no leave to
@@ -55,14 +56,28 @@ A person has a `name`, and the rest is optional.
 | Field | Meaning |
 |-|-|
 | `brought_forward` | Days of leave that were in hand when `from` began. Days aboard before `from` earn nothing here, so include their leave in this |
+| `cut_short` | Leave that was cut short before `from`, and was still owed as it began, in any order. Each has `boarded`, the `days` that were still owed and, unless it's payable already, `payable_from` |
 | `stays` | Each has `boarded` and, unless they're still aboard, `landed` |
 | `standby`, `training` | Each has `from` and, for more than a day, `through`. Plans keep people ashore for training that's booked after the period |
 | `payouts` | Each has a `date` and the `days` of leave that were paid out |
 
-**Don't put leave that was already cut short in `brought_forward`.** It would lose its deadline, and
-spare days ashore would use it up even if it was payable. Keep `from` where it is and move only
-`through`, until that leave is settled. If it's from before your first records, keep count of it
-separately.
+## Starting a new period
+1. Run `owed` with `through` as the day before the new `from`, on the records as they stood that day.
+2. Enter each person's **In hand** as `brought_forward`, in place of the old figure. Don't enter their
+   whole Owed, or spare days ashore would use up leave that's payable.
+3. Replace their `cut_short` with an entry for each of their cuts that isn't settled. Copy **Boarded** as
+   `boarded`, and the cut's **Owed** (not its Days) as `days`. If its status has a date, copy that as
+   `payable_from`.
+4. Move `from`, and remove the payouts before it. Keep the stays, since one from before `from` can still
+   decide whether a boarding is out of turn, or a day aboard is held or recalled.
+
+After the report above, Ana would begin 2027-01-07 with this:
+
+    "brought_forward": 12,
+    "cut_short": [
+      {"boarded": "2026-11-30", "days": 1.5},
+      {"boarded": "2026-12-26", "days": 2, "payable_from": "2027-01-25"}
+    ]
 
 ## The library
 Add it to your program with `stet add FOLDER vessel/days_owed`, where FOLDER is this project.
@@ -88,8 +103,10 @@ fn main() {
 }
 ```
 
-`explain` says why one of an account's `cuts` happened, and `first_gap` finds a date that no plan can
-fill.
+`explain` says why one of an account's `cuts` happened, or that it was brought forward, and `first_gap`
+finds a date that no plan can fill. Each cut's deadline is its `payable_from`. To start a new period,
+give the `Person` the account's `in_hand` as `brought_forward`, and an `EarlierCut` in `cut_short` for
+each cut that's still `owed()`. `draw_up` fails with `BadCut` for an entry that a file couldn't have.
 
 ## What's proved, and what's only tested
 The proofs are about the library's results, for every input. They stop where the file is read and
@@ -100,16 +117,20 @@ Proved of a statement (src/statement.stet, src/leave.stet):
 - It has exactly one classification for each date, just as the records say. The rotation decides
   which days aboard are held or recalled.
 - Leave earned always equals leave taken, paid out and still owed, and none of these is ever negative.
-- Leave earned is what was brought forward, plus the agreed amount for each day aboard. Only a date
-  that's classified as leave uses any, and never more than one day.
+- Leave earned is what was brought forward, in hand or cut short, plus the agreed amount for each day
+  aboard. Only a date that's classified as leave uses any, and never more than one day.
 - Each payout is on its own date. What's owed on a date is the day before's figure, plus what the date
   earned, less what it took and paid. The last date's figure is the account's.
 - Which free days are leave, what's in hand, and each cut's size, deadline and settlement follow the
   rules in NOTES.md. src/leave_rules.stet writes those out, so read it as part of the claims.
 - What's payable is exactly what's left of the cuts whose deadline has come. No later date of the
-  period takes any of it back as time ashore.
-- A statement is refused exactly when a payout is outside the period, or is more than was owed on its
-  date. The refusal names such a date.
+  period takes any of it back as time ashore, whether it was cut in this period or carried into it.
+- A statement is refused exactly when an earlier cut breaks a rule for `cut_short` in NOTES.md, or a
+  payout is outside the period or is more than was owed on its date. A payout's refusal names such a date.
+
+Proved of a new period (src/new_period.stet): with the same agreement, rotation and records, and with
+what's in hand and each unsettled cut carried forward, every remaining date takes the same leave, and
+ends with the same in hand, to make up and payable. Copying those from the printed report is only tested.
 
 Proved of a plan (src/handover.stet, src/plan.stet):
 - If it's followed, exactly one of the two is aboard on every date from its start, including the normal
@@ -124,8 +145,8 @@ Proved of a plan (src/handover.stet, src/plan.stet):
   including it.
 
 Proved of a file that's accepted (src/crew_file.stet): nobody's stays overlap or outlast the period,
-and each rotation keeps to the longest stay. For a post that you build yourself, `propose`
-checks the rotation on every call, and panics if it's too long.
+each `cut_short` keeps to its rules, and each rotation keeps to the longest stay. For a post that you
+build yourself, `propose` checks the rotation on every call, and panics if it's too long.
 
 These are only tested:
 - That a plan is the gentlest, by all three rules, and that the first date that can't be filled is
@@ -133,6 +154,9 @@ These are only tested:
   with stays of up to five weeks. Ties between plans are tried on examples.
 - The printed reports, which are read back for generated crews. The printed handovers are flown day by
   day, and have to be safe and the gentlest. The calendar and the balances have to match the statement.
+- Starting a new period from the printed report, on any date of those crews.
+- That no day at home is called rest while leave from the same cycle is owed, for generated cycles that
+  begin on time and are then broken up.
 - The reasons given for a cut, which are counted again for those crews.
 - Reading the file. Generated crews are read back unchanged, and generated rosters are refused exactly
   when someone is listed twice, in any spelling. The other refusals are tried on examples.
