@@ -1,7 +1,10 @@
 # Notes
 
 ## Open questions for the owner
-None.
+1. Should a relief who's aboard in a post that gets no plan still be offered to other posts? For now
+   they are, and count as landing on the first date, as the ticket says. No row lists that landing.
+2. Should a plan spare a relief's leave? For now it only gives them the least time ashore, which is one
+   day by default, so a relief can be planned for 15 days aboard, 1 ashore and 15 more.
 
 ## Rules that must always hold
 1. Each of my dates has exactly one classification, and it agrees with what was recorded.
@@ -10,9 +13,9 @@ None.
 3. Every day aboard earns me the agreed leave, and no day aboard, on standby or in training is ever
    counted as leave.
 4. I never owe leave to the company, and I'm never paid for leave that I'm not owed.
-5. A proposed return to the cycle never leaves the post empty.
+5. Every date of a proposed return to the cycle has exactly one person in the post.
 6. A proposed return never keeps me aboard past the longest allowed stay, counting the days that
-   I've already done.
+   I've already done, in any post.
 7. A proposed return never has me aboard on a date when I have training.
 8. The handovers that are listed are exactly the plan's boardings and landings.
 9. Once a day of my leave is payable, it's never taken back as time ashore, in that period or a later
@@ -20,6 +23,10 @@ None.
 10. If `from` is moved later, with the same agreement, rotation and dated records, less the earlier
     payouts, and what `owed` showed for the day before is carried forward, then my remaining dates keep
     their classifications, and what I have in hand, to make up and payable is the same.
+11. Taking all the plans together, I'm never in two posts on one date, and never board before I've had
+    the least time ashore.
+
+Each of these holds for a relief as it does for anyone else.
 
 ## Other rules
 Records:
@@ -27,13 +34,17 @@ Records:
   who boards, and it can be the other's first day of leave.
 - Where a date has several records, being aboard comes first, then training, and then standby.
 - A landing has to be on a later date than its boarding, so a day trip is entered as landing on the
-  next date. Landing and boarding again on one date makes one unbroken stay.
+  next date. Landing and boarding again on one date makes one unbroken stay, even if a relief changes
+  posts on that date.
 - The file is refused for an unknown field, overlapping stays, a boarding or landing after `through`,
-  a normal stay over the longest allowed, or a person who is listed twice.
+  a normal stay over the longest allowed, a normal time ashore under the least allowed, or a person
+  who is listed twice, in a pair or as a relief. Recorded stays may break both of those limits.
 - It's also refused for a `cut_short` entry that isn't from before `from`, has 0 days, is payable
   before its boarding, or has the same `boarded` as another of that person's.
 - A person is known by their name. Its accents count, but not its case, the kind or number of spaces
   between its words, or invisible characters. So two people with one name need something added to it.
+- A post's name is matched in the same way. Two posts may share one, unless a relief names it.
+- A relief with no `covers` covers no post.
 - `calendar` and `owed` refuse a payout that's outside the period, or is more than was owed at the end
   of its date. `plan` doesn't look at payouts.
 - Leave has two decimal places, and is never rounded. A rate can be up to 100, an amount up to a
@@ -51,7 +62,8 @@ Leave:
 - Leave that's cut short becomes payable `make_up_days` after the boarding that cut it. If that
   boarding was out of turn, it waits for the person's next normal boarding date, if that's later.
 - A boarding is out of turn if it's in the person's normal time ashore, or if they were aboard on an
-  earlier date of the same normal stay, even one before `from`.
+  earlier date of the same normal stay, even one before `from`. A relief is never held, recalled or
+  out of turn.
 - A deadline after 9999-12-31 is written with a longer year, such as 10027-01-30, and `payable_from`
   takes the same.
 - Leave that's brought forward counts as earned, and is in hand until the period's first boarding.
@@ -61,20 +73,35 @@ Leave:
   needn't add up to the days that were cut.
 
 Plans:
-- A plan begins on the day after `through`, with exactly one of the two aboard, and ends with a normal
-  handover after which the cycle meets none of their booked training. Standby doesn't affect it.
+- A plan begins on the day after `through`, with exactly one person in the post. It ends when one of
+  the pair boards on their normal date, after which the cycle meets none of their booked training.
+  Standby doesn't affect it.
+- It may use one relief who covers the post, for any number of stays, including the last. Keeping on a
+  relief who's already aboard counts as using them.
+- Anyone aboard in the post who isn't kept on lands on the first date. If several do, each has a row,
+  in the order of `owed`, and only the first names who boards.
 - Someone who has already been aboard for too long lands on the plan's first date, so it adds no day
   to that stay.
-- There's no least time ashore between two stays. If training leaves no better way, a plan can have 14
-  days aboard, 1 ashore and 13 more aboard, with no warning.
-- Of the safe plans, it takes the one in which people fall least short of half their normal time
-  ashore, rounded up, then the one that changes the lengths of stays least, and then the one whose
-  handovers are nearest the normal dates. That last is the total of the days between each boarding and
-  that person's nearest normal one.
+- Time ashore runs from the landing date up to the boarding date. So with a `least_ashore` of 5, someone
+  who lands on the 1st can board on the 6th.
+- Safe plans are ranked by these totals, in order, and the lowest wins:
+  1. The days by which the pair fall short of half their normal time ashore, rounded up.
+  2. The days by which the pair's stays are longer or shorter than normal, plus the relief's days in
+     this post from the plan's start. A stay that's missed altogether is no change.
+  3. The days between each of the pair's boardings and that person's nearest normal one.
+  4. The relief's boardings.
+  5. The days by which the pair's stays are longer or shorter than normal.
+  6. The relief's place in the file.
 - A gentle return is better than a quick one, even if it keeps the pair off its cycle for months.
-- Between plans that are still tied, the first person takes the opening date if either could, and then
-  each handover in turn is the later one.
-- A plan has to end within eight cycles of its start, or of the last training date that meets a
+- Between plans that are still tied, the opening date goes to the first person, then the second, and
+  then the relief. Each handover in turn is then the later one, and who boards goes in that same order.
+- A plan has to end within eight cycles of its start, or of the pair's last training date that meets a
   normal stay.
-- If there's any date ahead that neither of the two can fill, however distant, the post gets no plan,
-  and the report names that date.
+- Posts whose pair has no plan alone choose reliefs first, and then the rest, each group in the file's
+  order. A post fits its relief's stays before, between or after those that are already planned.
+- A relief who's aboard in another post counts as landing on the first date, unless a plan that's
+  already made keeps them on. Their own post can still keep them on, if that leaves the least time
+  ashore before their next planned stay.
+- If there's any date ahead that can't be filled, however distant, the post gets no plan, and the report
+  names the first such date. It "needs a third person" if no relief covers it. Otherwise it "needs
+  another relief", and the date is the one for the relief who lasts longest.
