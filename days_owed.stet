@@ -13,7 +13,7 @@ import ./src/dates
 import ./src/handover
 import ./src/leave
 import ./src/plan
-import ./src/rotation as rotations
+import ./src/rotation as rotations { Place }
 import ./src/statement as statements
 
 pub type Day = dates.Day
@@ -67,12 +67,12 @@ pub fn read_crew(source: [u8]) -> Crew fails Invalid { crew_file.read(source) }
 // Classifies each of one person's dates in the period, and keeps their leave account.
 pub fn draw_up(agreement: Agreement, period: Span, post: Post, side: Side) -> Statement
     fails BadPayout | BadCut {
-  statements.draw_up(agreement, period, post, side)
+  statements.draw_up(agreement, period, post.person(side), Place { rotation: post.rotation, side })
 }
 
 // Says why leave was cut short. The cut has to be one of the statement's.
 pub fn explain(cut: Cut, statement: Statement, rotation: Rotation, side: Side) -> Causes {
-  causes.explain(cut, statement, rotation, side)
+  causes.explain(cut, statement, Place { rotation, side })
 }
 
 // Plans a return to the cycle from `start`, which is the first date with no records. Returns none

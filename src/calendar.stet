@@ -1,7 +1,7 @@
 // Classifies each of a person's dates by what was recorded for it.
-import ./crew { Person, Post }
+import ./crew { Person }
 import ./dates { Day, Span, covers }
-import ./rotation { Rotation, Side, is_due, phase }
+import ./rotation { Place, is_due, phase }
 
 // A date that's `aboard` is one on which the rotation had the person aboard too. On a date that it
 // had them ashore, they were `held_aboard` past a handover or `recalled` ahead of one. A free day
@@ -20,16 +20,18 @@ pub spec fn agrees_with_records(kind: Kind, person: Person, day: Int) -> Bool {
 }
 
 // Someone who is aboard when they aren't due was held if they haven't landed since they last were
-// due. Otherwise they were recalled.
-pub spec fn agrees_with_rotation(kind: Kind, post: Post, side: Side, day: Int) -> Bool {
+// due. Otherwise they were recalled. Someone with no rotation is neither.
+pub spec fn agrees_with_rotation(kind: Kind, person: Person, place: Place?, day: Int) -> Bool {
   if kind is not :aboard | :held_aboard | :recalled { return true }
-  if is_due(post.rotation, side, day) { return kind is :aboard }
-  last_due = day - phase(post.rotation, side, day) + post.rotation.normal_stay(side) - 1
-  is_held = every since in last_due..day { covers(post.person(side).stays, since) }
+  Place { rotation, side } = place else return kind is :aboard
+  if is_due(rotation, side, day) { return kind is :aboard }
+  last_due = day - phase(rotation, side, day) + rotation.normal_stay(side) - 1
+  is_held = every since in last_due..day { covers(person.stays, since) }
   kind == if is_held { :held_aboard } else { :recalled }
 }
 
-fn kind_aboard(rotation: Rotation, side: Side, boarded: Day, day: Day) -> Kind {
+fn kind_aboard(place: Place?, boarded: Day, day: Day) -> Kind {
+  Place { rotation, side } = place else return :aboard
   if rotation.is_due_aboard(side, day) { return :aboard }
   due_to_land = day - (rotation.days_into_cycle(side, day) - rotation.normal_stay(side))
   if boarded < due_to_land { :held_aboard } else { :recalled }
@@ -37,15 +39,14 @@ fn kind_aboard(rotation: Rotation, side: Side, boarded: Day, day: Day) -> Kind {
 
 // Returns a kind for each day of the period. Every free day is `rest`, since it takes the person's
 // account to tell which of them are leave.
-pub fn classify(post: Post, side: Side, period: Span) -> List<Kind> {
+pub fn classify(person: Person, place: Place?, period: Span) -> List<Kind> {
   claim result.size == period.end - period.start
   claim every at, kind in result {
-    agrees_with_records(kind, post.person(side), period.start + at) and kind != :leave
+    agrees_with_records(kind, person, period.start + at) and kind != :leave
   }
 
-  claim every at, kind in result { agrees_with_rotation(kind, post, side, period.start + at) }
+  claim every at, kind in result { agrees_with_rotation(kind, person, place, period.start + at) }
 
-  person = post.person(side)
   is_aboard = dates.mark(person.stays, period)
   is_training = dates.mark(person.training, period)
   is_on_standby = dates.mark(person.standby, period)
@@ -57,7 +58,7 @@ pub fn classify(post: Post, side: Side, period: Span) -> List<Kind> {
 
     day = period.start + at
     if is_aboard[at] {
-      kinds.push(kind_aboard(post.rotation, side, boarded, day))
+      kinds.push(kind_aboard(place, boarded, day))
       continue
     }
 

@@ -1,10 +1,10 @@
 import ./pictures { person_from, picture_of }
+import ./rotation { Rotation }
 
 // The person is due aboard on days 0 to 3, 8 to 11, and so on.
 fn classified(person: Person, start: Day, end: Day) -> Text {
   rotation = Rotation { first_boards: 0, first_days: 4, second_days: 4 }
-  post = Post { name: "Cook", rotation, first: person, second: Person { name: "Bruno" } }
-  picture_of(classify(post, :first, Span { start, end }))
+  picture_of(classify(person, Place { rotation, side: :first }, Span { start, end }))
 }
 
 fn drawn(picture: Str) -> Text { classified(person_from(picture), 0, picture.size) }
@@ -30,4 +30,9 @@ test "a date with several records has one classification" {
   }
 
   expect classified(person, 0, 7) == "AATTSS."
+}
+
+test "someone with no rotation is never held or recalled" {
+  person = person_from("AAAAA.TAAAAAAA")
+  expect picture_of(classify(person, none, Span { start: 0, end: 14 })) == "AAAAA.TAAAAAAA"
 }

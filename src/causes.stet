@@ -1,7 +1,7 @@
 // Says why leave was cut short.
 import ./calendar { Kind }
 import ./leave { Cut }
-import ./rotation { Rotation, Side }
+import ./rotation { Place }
 import ./statement { Entry, Statement }
 
 // What disturbed one stay and the time ashore after it, each in days. These needn't add up to the
@@ -27,7 +27,7 @@ fn since_last_boarding(entries: [Entry]) -> [Entry] {
 fn count_of(kind: Kind, entries: [Entry]) -> Int { entries.count(entry => entry.kind == kind) }
 
 // The cut has to be one of the statement's.
-pub fn explain(cut: Cut, statement: Statement, rotation: Rotation, side: Side) -> Causes {
+pub fn explain(cut: Cut, statement: Statement, place: Place?) -> Causes {
   is_in_period = statement.entries.first() is some(first) and first.day <= cut.boarded
   if not is_in_period { return Causes { brought_forward: true } }
 
@@ -38,6 +38,6 @@ pub fn explain(cut: Cut, statement: Statement, rotation: Rotation, side: Side) -
     boarded_early: count_of(:recalled, entries),
     training: count_of(:training, entries),
     standby: count_of(:standby, entries),
-    recalled_early: rotation.days_until_due(side, cut.boarded),
+    recalled_early: place.map(own => own.rotation.days_until_due(own.side, cut.boarded)) else 0,
   }
 }

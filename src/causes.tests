@@ -1,20 +1,19 @@
-import ./crew { Agreement, Person, Post }
+import ./crew { Agreement }
 import ./dates { Span }
 import ./pictures { person_from }
+import ./rotation { Rotation }
 
 // The person is due aboard on days 0 to 3, 8 to 11, and so on.
-fn explained(picture: Str, rate: crew.LeaveRate = 1) -> List<Causes> {
-  rotation = Rotation { first_boards: 0, first_days: 4, second_days: 4 }
-  post = Post {
-    name: "Cook",
-    rotation,
-    first: person_from(picture),
-    second: Person { name: "Bruno" },
-  }
+const on_rotation = Place {
+  rotation: Rotation { first_boards: 0, first_days: 4, second_days: 4 },
+  side: :first,
+}
 
+fn explained(picture: Str, rate: crew.LeaveRate = 1, place: Place? = on_rotation) -> List<Causes> {
   agreement = Agreement { leave_per_day_aboard: rate, longest_stay: 6 }
-  drawn_up = statement.draw_up(agreement, Span { start: 0, end: picture.size }, post, :first)
-  drawn_up.account.cuts.map(cut => explain(cut, drawn_up, rotation, :first))
+  drawn_up =
+    statement.draw_up(agreement, Span { start: 0, end: picture.size }, person_from(picture), place)
+  drawn_up.account.cuts.map(cut => explain(cut, drawn_up, place))
 }
 
 test "names every disturbance between two boardings" {
@@ -28,4 +27,8 @@ test "a recall cuts one leave short, and lengthens the stay before the next" {
 
 test "a rotation that gives too little time ashore has no disturbance to name" {
   expect explained("AAAA....A", rate: 1.5) == [Causes {}]
+}
+
+test "someone with no rotation has only training and standby to name" {
+  expect explained("AAAAATS.AA.A", place: none) == [Causes { training: 1, standby: 1 }, Causes {}]
 }

@@ -1,7 +1,7 @@
 // What the coordinator supplies: the agreement, the posts and what each person did.
 import ./dates { Day, Span, covers }
 import ./leave { Days }
-import ./rotation { Rotation, Side, StayLength }
+import ./rotation { Place, Rotation, Side, StayLength }
 
 // These two ranges are far above any real figure, and keep every total from overflowing.
 pub type LeaveRate = Days where 0 <= it <= 100
@@ -107,6 +107,12 @@ pub fn Post.person(self, side: Side) -> read Person {
     :first => @first
     :second => @second
   }
+}
+
+internal fn Post.place(self, side: Side) -> Place {
+  claim result.rotation == @rotation and result.side == side
+
+  Place { rotation: @rotation, side }
 }
 
 // The records are complete for the period, and the day after it is the first that can be planned.

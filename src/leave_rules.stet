@@ -3,7 +3,7 @@
 import ./crew { Agreement, EarlierCut, Payout, Person, oldest_first }
 import ./dates { covers }
 import ./leave { Cut, Days }
-import ./rotation { Rotation, Side, is_due, phase }
+import ./rotation { Place, is_due, phase }
 
 // This is a `Cut` whose numbers have no limits.
 pub spec data Debt { boarded: Int, payable_from: Int, days: Days, made_up: Days, paid: Days }
@@ -84,13 +84,7 @@ pub spec fn opening_books(person: Person) -> Books {
 }
 
 // One person's records, counted from `start`.
-pub spec data History {
-  agreement: Agreement,
-  rotation: Rotation,
-  side: Side,
-  person: Person,
-  start: Int,
-}
+pub spec data History { agreement: Agreement, place: Place?, person: Person, start: Int }
 
 pub spec fn History.is_free(self, day: Int) -> Bool {
   not covers(@person.stays, day)
@@ -100,16 +94,20 @@ pub spec fn History.is_free(self, day: Int) -> Bool {
 
 // A boarding is out of turn in the person's normal time ashore, or if they were aboard on an
 // earlier date of the same normal stay, even one before `start`.
-pub spec fn History.is_out_of_turn(self, day: Int) -> Bool {
-  not is_due(@rotation, @side, day)
-    or any earlier in day - phase(@rotation, @side, day)..day { covers(@person.stays, earlier) }
+pub spec fn History.is_out_of_turn(self, place: Place, day: Int) -> Bool {
+  Place { rotation, side } = place
+  not is_due(rotation, side, day)
+    or any earlier in day - phase(rotation, side, day)..day { covers(@person.stays, earlier) }
 }
 
-// When the leave that's cut short by a boarding on `day` becomes payable.
+// When the leave that's cut short by a boarding on `day` becomes payable. Someone with no rotation
+// is never out of turn.
 pub spec fn History.deadline(self, day: Int) -> Int {
   agreed = day + @agreement.make_up_days
-  next_turn = day - phase(@rotation, @side, day) + @rotation.first_days + @rotation.second_days
-  if @is_out_of_turn(day) { max(next_turn, agreed) } else { agreed }
+  place = @place else return agreed
+  Place { rotation, side } = place
+  next_turn = day - phase(rotation, side, day) + rotation.first_days + rotation.second_days
+  if @is_out_of_turn(place, day) { max(next_turn, agreed) } else { agreed }
 }
 
 // Enters all of a date but its payouts.

@@ -25,8 +25,7 @@ spec fn lists_unsettled(debts: [Debt], entries: [EarlierCut], start: Int) -> Boo
 spec fn has_same_records(whole: History, later: History) -> Bool {
   whole.start <= later.start
     and later.agreement == whole.agreement
-    and later.rotation == whole.rotation
-    and later.side == whole.side
+    and later.place == whole.place
     and later.person.stays == whole.person.stays
     and later.person.standby == whole.person.standby
     and later.person.training == whole.person.training

@@ -16,7 +16,12 @@ pub data Refused { message: Text }
 fn number(days: Days) -> Text { days.text().without_trailing_zeros() }
 
 fn statement_of(crew: Crew, post: Post, side: Side) -> Statement {
-  statement.draw_up(crew.agreement, crew.period, post, side) catch problem {
+  statement.draw_up(
+    crew.agreement,
+    crew.period,
+    post.person(side),
+    post.place(side),
+  ) catch problem {
     reason = match problem {
       BadCut(cut) => "{cut}"
       BadPayout(:outside_period(day)) => "the payout on {date_of(day)} is outside the period"
@@ -124,7 +129,7 @@ pub fn owed(crew: Crew) -> Text {
       drawn_up = statement_of(crew, post, side)
       balances.push(balance_row(name, post.name, drawn_up.account, today))
       for cut in drawn_up.account.cuts {
-        cuts.push(cut_row(name, cut, causes.explain(cut, drawn_up, post.rotation, side), today))
+        cuts.push(cut_row(name, cut, causes.explain(cut, drawn_up, post.place(side)), today))
       }
     }
   }

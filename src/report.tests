@@ -94,7 +94,12 @@ test "the printed calendar has each person's dates once, and its balance adds up
   for post in given.posts {
     for side in Side.all {
       person = post.person(side)
-      entries = statement.draw_up(given.agreement, given.period, post, side).entries
+      entries = statement.draw_up(
+        given.agreement,
+        given.period,
+        post.person(side),
+        post.place(side),
+      ).entries
       var day = given.period.start
       var balance = person.brought_forward + person.cut_short.sum(cut => cut.days)
       while day < given.period.end {
@@ -166,7 +171,8 @@ test "the printed balances and cuts are the account's, on the period's last date
   for post in given.posts {
     for side in Side.all {
       name = post.person(side).name
-      drawn_up = statement.draw_up(given.agreement, given.period, post, side)
+      drawn_up =
+        statement.draw_up(given.agreement, given.period, post.person(side), post.place(side))
       account = drawn_up.account
       var to_make_up = Days(0), payable = Days(0)
       for cut in account.cuts {

@@ -20,6 +20,9 @@ pub fn Side.opposite(self) -> Side {
 // `second_days`. The cycle repeats for ever, both before and after that date.
 pub data Rotation { first_boards: Day, first_days: StayLength, second_days: StayLength }
 
+// One person's place in a rotation. A relief has none.
+pub data Place { rotation: Rotation, side: Side }
+
 pub fn Rotation.cycle_days(self) -> Int { @first_days + @second_days }
 
 pub fn Rotation.normal_stay(self, side: Side) -> StayLength {

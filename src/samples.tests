@@ -103,7 +103,10 @@ fn pay(edit post: Post, side: Side, payments: [Payment], agreement: Agreement, p
     var tried = copy post
     edit person = if side == :first { tried.first } else { tried.second }
     person.payouts.push(Payout { day: -payment.days_ago, days: leave.Days.units(payment.amount) })
-    _ = statement.draw_up(agreement, period, tried, side) catch _ { continue }
+    _ = statement.draw_up(agreement, period, tried.person(side), tried.place(side)) catch _ {
+      continue
+    }
+
     post = tried
   }
 }

@@ -1,10 +1,10 @@
 // Works through one person's dates, and says what each did to their leave.
 import ./calendar { Kind, agrees_with_records, agrees_with_rotation }
-import ./crew { Agreement, BadCut, Payout, Person, Post, can_carry, is_last_landing }
+import ./crew { Agreement, BadCut, Payout, Person, can_carry, is_last_landing }
 import ./dates { Day, Span }
 import ./leave { Account, Days }
 import ./leave_rules { History, opening_books, paid_on }
-import ./rotation { Rotation, Side }
+import ./rotation { Place }
 
 // One date, with what's owed at the end of it.
 pub data Entry { day: Day, kind: Kind, earned: Days, taken: Days, paid: Days, owed: Days }
@@ -91,11 +91,12 @@ fn open_account(person: Person, start: Day) -> Account fails BadCut {
 
 // Returns when the leave that's cut short by a boarding on `day` becomes payable. One that's out of
 // turn only interrupts a cycle, so the rest of that cycle can still make the leave up.
-fn deadline(agreement: Agreement, rotation: Rotation, side: Side, day: Day, landed: Day?) -> Int {
+fn deadline(agreement: Agreement, place: Place?, day: Day, landed: Day?) -> Int {
+  agreed = day + agreement.make_up_days
+  Place { rotation, side } = place else return agreed
   cycle_began = day - rotation.days_into_cycle(side, day)
   is_out_of_turn =
     not rotation.is_due_aboard(side, day) or (landed is some(last) and last > cycle_began)
-  agreed = day + agreement.make_up_days
   if is_out_of_turn { max(cycle_began + rotation.cycle_days(), agreed) } else { agreed }
 }
 
@@ -145,30 +146,23 @@ fn enter(edit account: Account, agreement: Agreement, day: Day, kind: Kind, paid
   }
 }
 
-pub fn draw_up(agreement: Agreement, period: Span, post: Post, side: Side) -> Statement {
-  spec subject = post.person(side)
-  spec history = History {
-    agreement,
-    rotation: post.rotation,
-    side,
-    person: subject,
-    start: period.start,
-  }
+pub fn draw_up(agreement: Agreement, period: Span, person: Person, place: Place?) -> Statement {
+  spec history = History { agreement, place, person, start: period.start }
 
   // Records are only refused for an earlier cut that can't be true, or for a payout that's outside
   // the period or wasn't owed. The refusal names such a payout.
   claim succeeds
-    == (can_carry(subject.cut_short, period.start)
+    == (can_carry(person.cut_short, period.start)
       and history.is_never_overpaid(period.end)
-      and every payout in subject.payouts { period.start <= payout.day < period.end })
+      and every payout in person.payouts { period.start <= payout.day < period.end })
   claim if fails :outside_period(day) {
-    not period.start <= day < period.end and any payout in subject.payouts { payout.day == day }
+    not period.start <= day < period.end and any payout in person.payouts { payout.day == day }
   }
 
   claim if fails :more_than_owed(day, owed) {
     history.is_never_overpaid(day)
       and owed == history.most_to_pay(day)
-      and owed < paid_on(subject.payouts, day)
+      and owed < paid_on(person.payouts, day)
   }
 
   // Leave is taken, cut short, made up and paid just as the rules say.
@@ -183,37 +177,36 @@ pub fn draw_up(agreement: Agreement, period: Span, post: Post, side: Side) -> St
   claim if succeeds {
     every at, entry in result.entries {
       entry.day == period.start + at
-        and agrees_with_records(entry.kind, subject, entry.day)
-        and agrees_with_rotation(entry.kind, post, side, entry.day)
+        and agrees_with_records(entry.kind, person, entry.day)
+        and agrees_with_rotation(entry.kind, person, place, entry.day)
         and is_fair(entry, agreement)
     }
   }
 
   // Each payout is on its own date, and what's owed carries on from one date to the next.
   claim if succeeds {
-    every entry in result.entries { entry.paid == paid_on(subject.payouts, entry.day) }
+    every entry in result.entries { entry.paid == paid_on(person.payouts, entry.day) }
   }
 
-  claim if succeeds { adds_up(result.entries, carried_in(subject)) }
+  claim if succeeds { adds_up(result.entries, carried_in(person)) }
 
   // The account has all that those dates earned and took, and all of the payouts.
   claim if succeeds {
-    result.account.earned == carried_in(subject) + result.entries.sum(entry => entry.earned)
+    result.account.earned == carried_in(person) + result.entries.sum(entry => entry.earned)
       and result.account.taken == result.entries.sum(entry => entry.taken)
-      and result.account.paid == subject.payouts.sum(payout => payout.days)
+      and result.account.paid == person.payouts.sum(payout => payout.days)
   }
 
   claim if succeeds {
     result.account.earned - result.account.taken - result.account.paid
-      == owed_after(result.entries, carried_in(subject))
+      == owed_after(result.entries, carried_in(person))
   }
 
-  person = post.person(side)
   payouts = paid_by_day(person.payouts, period)
   var account = open_account(person, period.start), entries = List<Entry>()
   var landed = person.last_landing(period.start)
 
-  for at, kind in calendar.classify(post, side, period) {
+  for at, kind in calendar.classify(person, place, period) {
     invariant is_last_landing(person.stays, landed, period.start + at)
     invariant account.books() == history.before(period.start + at)
     invariant account.paid == payouts[..at].sum()
@@ -221,9 +214,7 @@ pub fn draw_up(agreement: Agreement, period: Span, post: Post, side: Side) -> St
 
     day = period.start + at
     if kind.is_aboard() {
-      if landed != day {
-        account.board(day, deadline(agreement, post.rotation, side, day, landed))
-      }
+      if landed != day { account.board(day, deadline(agreement, place, day, landed)) }
 
       landed = day + 1
     }

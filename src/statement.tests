@@ -1,14 +1,14 @@
 import ./crew { EarlierCut }
 import ./pictures { person_from, picture_of }
-import ./rotation { Rotation }
+import ./rotation { Rotation, Side }
 import ./samples { Sample }
 
 const day_for_day = Agreement { leave_per_day_aboard: 1, longest_stay: 6 }
 
 // The person is due aboard on days 0 to 3, 8 to 11, and so on.
-fn post_of(person: Person) -> Post {
-  rotation = Rotation { first_boards: 0, first_days: 4, second_days: 4 }
-  Post { name: "Cook", rotation, first: person, second: Person { name: "Bruno" } }
+const on_rotation = Place {
+  rotation: Rotation { first_boards: 0, first_days: 4, second_days: 4 },
+  side: :first,
 }
 
 fn statement_of(
@@ -16,8 +16,9 @@ fn statement_of(
   start: Day,
   end: Day,
   agreement: Agreement = day_for_day,
+  place: Place? = on_rotation,
 ) -> Statement {
-  draw_up(agreement, Span { start, end }, post_of(person), :first)
+  draw_up(agreement, Span { start, end }, person, place)
 }
 
 fn drawn(picture: Str, agreement: Agreement = day_for_day) -> Statement {
@@ -70,6 +71,11 @@ test "it waits for the agreement's deadline instead, if that's later" {
   expect drawn("AAAA.A", Agreement { ..day_for_day, make_up_days: 4 }).deadlines() == [(5, 9)]
 }
 
+test "someone with no rotation is never out of turn" {
+  statement = statement_of(person_from("AAAA.A.."), 0, 8, place: none)
+  expect statement.summary() == "AAAALAL. [(5, 3.00)]" and statement.deadlines() == [(5, 5)]
+}
+
 test "a late boarding is in turn, even after landing on the normal boarding date" {
   expect drawn("AAAATTTTTTTA").deadlines() == [(11, 11)]
   expect drawn("AAAAAAAA.A").deadlines() == [(9, 9)]
@@ -119,14 +125,14 @@ table Deed | letter: Str {
 type Few = Int where 0 <= it <= 8
 type Step { deed: Deed, days: Few, quarters_paid: Few }
 
-type Model { quarters: List<Quarter> = [], make_up_days: Int }
+type Model { quarters: List<Quarter> = [], make_up_days: Int, is_relief: Bool }
 
 // The picture has all the days so far, so its size is the boarding date.
 fn Model.board(edit self, picture: Str) {
   day = picture.size
   is_out_of_turn = day % 8 >= 4 or picture.last_bytes(day % 8).contains("A")
   var deadline = day + @make_up_days
-  if is_out_of_turn { deadline = max(deadline, (day + 1).round_up(8)) }
+  if is_out_of_turn and not @is_relief { deadline = max(deadline, (day + 1).round_up(8)) }
   for edit quarter in @quarters { quarter.payable_from = quarter.payable_from else deadline }
 }
 
@@ -173,8 +179,9 @@ test "a statement agrees with a model" (
   make_up: Few,
   opening: Few,
   old_cuts: OldCuts,
+  is_relief: Bool,
 ) {
-  var model = Model { make_up_days: 3 * make_up }, picture = "", payouts = List<Payout>()
+  var model = Model { make_up_days: 3 * make_up, is_relief }, picture = "", payouts = List<Payout>()
   var expected = List<(Days, Days)>()
   cut_short = model.carry(old_cuts)
   model.quarters.grow_by(opening, Quarter { payable_from: none })
@@ -204,7 +211,8 @@ test "a statement agrees with a model" (
     make_up_days: 3 * make_up,
   }
 
-  statement = statement_of(person, 0, picture.size, agreement)
+  place: Place? = if is_relief { none } else { on_rotation }
+  statement = statement_of(person, 0, picture.size, agreement, place)
   expect statement.entries.map(entry => (entry.taken, entry.owed)) == expected
   expect statement.account.in_hand
     == quarters(model.quarters.count(each => each.payable_from is none))
@@ -234,7 +242,8 @@ test "within a cycle, no day at home is rest while its leave is owed" (
     make_up_days: make_up,
   }
 
-  statement = draw_up(agreement, Span { start: 0, end: cycle_days }, post, side)
+  statement =
+    draw_up(agreement, Span { start: 0, end: cycle_days }, post.person(side), post.place(side))
   for entry in statement.entries { expect entry.kind != :rest or entry.owed == 0 }
 
   // What's left waits for the next cycle, and no longer than the agreement allows after that.
