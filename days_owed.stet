@@ -26,6 +26,7 @@ pub type Agreement = crew.Agreement
 pub type LeaveRate = crew.LeaveRate
 pub type Post = crew.Post
 pub type Person = crew.Person
+pub type Relief = crew.Relief
 pub type EarlierCut = crew.EarlierCut
 pub type Payout = crew.Payout
 pub type Amount = crew.Amount
@@ -73,6 +74,16 @@ pub fn draw_up(agreement: Agreement, period: Span, post: Post, side: Side) -> St
 // Says why leave was cut short. The cut has to be one of the statement's.
 pub fn explain(cut: Cut, statement: Statement, rotation: Rotation, side: Side) -> Causes {
   causes.explain(cut, statement, Place { rotation, side })
+}
+
+// These two do the same for a relief, who is never held, recalled or out of turn.
+pub fn draw_up_relief(agreement: Agreement, period: Span, relief: Relief) -> Statement
+    fails BadPayout | BadCut {
+  statements.draw_up(agreement, period, relief.person, none)
+}
+
+pub fn explain_relief(cut: Cut, statement: Statement) -> Causes {
+  causes.explain(cut, statement, none)
 }
 
 // Plans a return to the cycle from `start`, which is the first date with no records. Returns none

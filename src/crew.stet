@@ -1,4 +1,4 @@
-// What the coordinator supplies: the agreement, the posts and what each person did.
+// What the coordinator supplies: the agreement, the posts, the reliefs and what each person did.
 import ./dates { Day, Span, covers }
 import ./leave { Days }
 import ./rotation { Place, Rotation, Side, StayLength }
@@ -115,5 +115,12 @@ internal fn Post.place(self, side: Side) -> Place {
   Place { rotation: @rotation, side }
 }
 
+// Someone with no rotation, whose stays can be in any post. A post is given by its exact name.
+pub data Relief {
+  person: Person,
+  covers: List<Text> = [],  // The posts that a plan may give them.
+  aboard_in: Text? = none,  // The post that they're in, if they're aboard as the period ends.
+}
+
 // The records are complete for the period, and the day after it is the first that can be planned.
-pub data Crew { agreement: Agreement, period: Span, posts: List<Post> }
+pub data Crew { agreement: Agreement, period: Span, posts: List<Post>, reliefs: List<Relief> = [] }

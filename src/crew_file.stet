@@ -2,7 +2,9 @@
 import json { Json }
 import time { Date }
 import unicode
-import ./crew { Agreement, Amount, Crew, EarlierCut, LeaveRate, Payout, Person, Post, can_carry }
+import ./crew {
+  Agreement, Amount, Crew, EarlierCut, LeaveRate, Payout, Person, Post, Relief, can_carry,
+}
 import ./dates { Span, day_of }
 import ./rotation { Rotation, StayLength }
 
@@ -22,7 +24,13 @@ fn name_key(name: Str) -> Text {
 // Unlike a Date, it can be after the year 9999.
 type Deadline = Text where dates.read_deadline(it) is not none, "must be a date, such as 2027-01-25"
 
-data File { agreement: AgreementForm, from: Date, through: Date, posts: List<PostForm> }
+data File {
+  agreement: AgreementForm,
+  from: Date,
+  through: Date,
+  posts: List<PostForm>,
+  reliefs: List<ReliefForm> = [],
+}
 
 data AgreementForm {
   leave_per_day_aboard: LeaveRate,
@@ -43,8 +51,20 @@ data PersonForm {
   payouts: List<PayoutForm> = [],
 }
 
+data ReliefForm {
+  name: Name,
+  covers: List<Text> = [],
+  brought_forward: Amount = 0,
+  cut_short: List<CutForm> = [],
+  stays: List<ReliefStayForm> = [],
+  standby: List<DatesForm> = [],
+  training: List<DatesForm> = [],
+  payouts: List<PayoutForm> = [],
+}
+
 data CutForm { boarded: Date, days: Amount, payable_from: Deadline? }
 data StayForm { boarded: Date, landed: Date? }
+data ReliefStayForm { post: Text, boarded: Date, landed: Date? }
 data DatesForm { from: Date, through: Date? }  // With no `through`, it's a single date.
 data PayoutForm { date: Date, days: Amount }
 
@@ -143,13 +163,42 @@ fn read_post(form: PostForm, agreement: Agreement, period: Span) -> Post {
   }
 }
 
+// The names of the posts, grouped by their keys.
+type PostNames = Map<Text, List<Text>>
+
+// Returns the name of the post that a relief's record means, as that post spells it.
+fn find_post(posts: PostNames, name: Str, relief: Str) -> Text {
+  matches = posts.get(name_key(name))
+    else fail Invalid { message: "{relief}: no post is named \"{name}\"" }
+  [only] = matches else fail Invalid { message: "{relief}: several posts are named \"{name}\"" }
+  only
+}
+
+fn read_relief(form: ReliefForm, posts: PostNames, period: Span) -> Relief {
+  claim if succeeds {
+    has_possible_stays(result.person, period) and can_carry(result.person.cut_short, period.start)
+  }
+
+  covers = form.covers.map(post => find_post(posts, post, form.name))
+  var aboard_in: Text? = none
+  for stay in form.stays {
+    post = find_post(posts, stay.post, form.name)
+    if stay.landed is none { aboard_in = post }
+  }
+
+  ReliefForm { name, brought_forward, cut_short, standby, training, payouts, .. } = form
+  stays = form.stays.map(stay => StayForm { boarded: stay.boarded, landed: stay.landed })
+  person = PersonForm { name, brought_forward, cut_short, stays, standby, training, payouts }
+  Relief { person: read_person(person, period), covers, aboard_in }
+}
+
 // Someone who was listed twice would get two classifications for one date.
-fn check_names(posts: [PostForm]) {
-  var seen = Set<Text>()
-  for post in posts {
-    for name in [post.first.name, post.second.name] {
-      if not seen.add(name_key(name)) { fail Invalid { message: "{name} is listed twice" } }
-    }
+fn check_names(file: File) {
+  var names = List<Str>(), seen = Set<Text>()
+  for post in file.posts { names.extend([post.first.name[..], post.second.name[..]]) }
+  for relief in file.reliefs { names.push(relief.name) }
+  for name in names {
+    if not seen.add(name_key(name)) { fail Invalid { message: "{name} is listed twice" } }
   }
 }
 
@@ -158,12 +207,22 @@ pub fn read(source: [u8]) -> Crew {
     every post in result.posts { is_possible(post, result.agreement, result.period) }
   }
 
+  claim if succeeds {
+    every relief in result.reliefs {
+      has_possible_stays(relief.person, result.period)
+        and can_carry(relief.person.cut_short, result.period.start)
+    }
+  }
+
   // The strict reader refuses a misspelled field, which would otherwise lose someone's records.
   file = json.decode_strict<File>(source) catch e { fail Invalid { message: "{e}" } }
   period = read_dates(DatesForm { from: file.from, through: file.through }, "the period")
-  check_names(file.posts)
+  check_names(file)
 
   AgreementForm { leave_per_day_aboard, longest_stay, make_up_days } = file.agreement
   agreement = Agreement { leave_per_day_aboard, longest_stay, make_up_days }
-  Crew { agreement, period, posts: file.posts.map(post => read_post(post, agreement, period)) }
+  posts = file.posts.map(post => read_post(post, agreement, period))
+  post_names = posts.map(post => post.name).group_by(name => name_key(name))
+  reliefs = file.reliefs.map(relief => read_relief(relief, post_names, period))
+  Crew { agreement, period, posts, reliefs }
 }

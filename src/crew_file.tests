@@ -114,6 +114,67 @@ test "says which field is wrong" {
   expect refusal("1.5", "1.333").contains("agreement.leave_per_day_aboard")
 }
 
+const with_relief = valid.replace(
+  `"posts"`,
+  `
+    "reliefs": [{
+      "name": "Rui", "covers": [" COOK"], "brought_forward": 1,
+      "stays": [{"post": "cook", "boarded": "1970-01-15"},
+                {"post": "Cook", "boarded": "1970-01-09", "landed": "1970-01-11"}],
+      "standby": [{"from": "1970-01-14"}], "training": [{"from": "1970-01-13"}],
+      "payouts": [{"date": "1970-01-16", "days": 2}],
+      "cut_short": [{"boarded": "1969-12-30", "days": 4}]
+    }],
+    "posts"
+    `,
+)
+
+fn relief_refusal(before: Str, after: Str) -> Text {
+  _ = read(with_relief.replace(before, after)) catch e { return e.message }
+  "accepted"
+}
+
+test "reads every field of a relief, and spells each post as the post does" {
+  person = Person {
+    name: "Rui",
+    brought_forward: 1,
+    cut_short: [EarlierCut { boarded: -2, days: 4 }],
+    stays: [Span { start: 8, end: 10 }, Span { start: 14, end: 20 }],
+    standby: [Span { start: 13, end: 14 }],
+    training: [Span { start: 12, end: 13 }],
+    payouts: [Payout { day: 15, days: 2 }],
+  }
+
+  expect read(with_relief).reliefs == [Relief { person, covers: ["Cook"], aboard_in: "Cook" }]
+
+  landed = with_relief.replace(`"1970-01-15"`, `"1970-01-15", "landed": "1970-01-20"`)
+  expect read(landed).reliefs[0].aboard_in == none
+  expect read(with_relief.replace(`"covers": [" COOK"],`, "")).reliefs[0].covers == []
+}
+
+test "refuses a relief who names no post, or several" {
+  expect relief_refusal(" COOK", "Chef") == `Rui: no post is named "Chef"`
+  expect relief_refusal(`"post": "Cook"`, `"post": ""`) == `Rui: no post is named ""`
+  expect relief_refusal(`"post": "Cook", `, "").contains("reliefs[0].stays[1]")
+
+  second_cook = `
+    [{"name": "cook", "first": {"name": "Bia"}, "second": {"name": "Caio"},
+      "rotation": {"first_boards": "1970-01-01", "first_days": 7, "second_days": 7}},
+     {"name": "Cook",
+    `
+  expect relief_refusal("[\{\n    \"name\": \"Cook\",", second_cook)
+    == `Rui: several posts are named " COOK"`
+}
+
+test "a relief is refused for what anyone else would be" {
+  expect relief_refusal("Rui", "bruno") == "bruno is listed twice"
+  expect relief_refusal(`"reliefs": [`, `"reliefs": [{"name": "RUI"}, `) == "Rui is listed twice"
+  expect relief_refusal("01-11", "01-16") == "Rui: boards on 1970-01-15, but hasn't landed"
+  expect relief_refusal("12-30", "12-32").contains("reliefs[0].cut_short[0].boarded")
+  expect relief_refusal(`"days": 4`, `"days": 0`)
+    == "Rui: the leave that was cut short on 1969-12-30 has no days"
+}
+
 test "good records are accepted, and read just as they were written" (vessel: Vessel) {
   written = vessel.crew()
   expect read(samples.file_of(written)) == written

@@ -340,3 +340,89 @@ test "the example's balances are the same in a period that starts on 2026-12-20"
     expect run_command("owed -", input: file) == CommandResult { stdout: expected }
   })
 }
+
+// A file from 2027-01-04 with two posts on 14 and 14. Each of the four people is given by their
+// records, and so is each relief.
+fn two_posts(agreement: Str, through: Str, people: [Str], reliefs: Str) -> Text {
+  rotation = `"rotation": {"first_boards": "2027-01-04", "first_days": 14, "second_days": 14}`
+  """
+    \{"agreement": \{"leave_per_day_aboard": 1, "longest_stay": 15{agreement}},
+     "from": "2027-01-04", "through": "{through}",
+     "posts": [
+       \{"name": "Crane operator", {rotation},
+        "first": \{"name": "Ana", {people[0]}}, "second": \{"name": "João", {people[1]}}},
+       \{"name": "Rigger", {rotation},
+        "first": \{"name": "Bia", {people[2]}}, "second": \{"name": "Caio", {people[3]}}}
+     ],
+     "reliefs": [{reliefs}]}
+    """
+}
+
+const first_stay = `"stays": [{"boarded": "2027-01-04", "landed": "2027-01-18"}]`
+const second_stay = `"stays": [{"boarded": "2027-01-18"}]`
+
+test "a relief has one account for all their posts, and is listed last" with scenarios {
+  ana = `
+    "stays": [{"boarded": "2027-01-12", "landed": "2027-01-18"}],
+    "training": [{"from": "2027-01-04", "through": "2027-01-11"}]
+    `
+  bia = `"stays": [{"boarded": "2027-01-04", "landed": "2027-01-16"}]`
+  rui = `
+    {"name": "Rui", "covers": ["Crane operator"],
+     "stays": [{"post": "Crane operator", "boarded": "2027-01-04", "landed": "2027-01-12"},
+               {"post": "rigger", "boarded": "2027-01-16", "landed": "2027-01-18"}],
+     "standby": [{"from": "2027-01-15"}], "payouts": [{"date": "2027-01-29", "days": 0.5}]}
+    `
+  file = two_posts(`, "make_up_days": 7`, "2027-01-31", [ana, second_stay, bia, second_stay], rui)
+  dates = """
+    Name  From        Through     Kind      Days  Earned  Taken  Paid  Owed
+    Ana   2027-01-04  2027-01-11  training     8       0      0     0     0
+    Ana   2027-01-12  2027-01-17  aboard       6       6      0     0     6
+    Ana   2027-01-18  2027-01-23  leave        6       0      6     0     0
+    Ana   2027-01-24  2027-01-31  rest         8       0      0     0     0
+    João  2027-01-04  2027-01-17  rest        14       0      0     0     0
+    João  2027-01-18  2027-01-31  aboard      14      14      0     0    14
+    Bia   2027-01-04  2027-01-15  aboard      12      12      0     0    12
+    Bia   2027-01-16  2027-01-27  leave       12       0     12     0     0
+    Bia   2027-01-28  2027-01-31  rest         4       0      0     0     0
+    Caio  2027-01-04  2027-01-17  rest        14       0      0     0     0
+    Caio  2027-01-18  2027-01-31  aboard      14      14      0     0    14
+    Rui   2027-01-04  2027-01-11  aboard       8       8      0     0     8
+    Rui   2027-01-12  2027-01-14  leave        3       0      3     0     5
+    Rui   2027-01-15  2027-01-15  standby      1       0      0     0     5
+    Rui   2027-01-16  2027-01-17  aboard       2       2      0     0     7
+    Rui   2027-01-18  2027-01-22  leave        5       0      5     0     2
+    Rui   2027-01-23  2027-01-31  rest         9       0      0   0.5   1.5
+
+    """
+  balances = """
+    Leave from 2027-01-04 through 2027-01-31
+    Name  Post            Earned  Taken  Paid  Owed  In hand  To make up  Payable
+    Ana   Crane operator       6      6     0     0        0           0        0
+    João  Crane operator      14      0     0    14       14           0        0
+    Bia   Rigger              12     12     0     0        0           0        0
+    Caio  Rigger              14      0     0    14       14           0        0
+    Rui   relief              10      8   0.5   1.5        0           0      1.5
+
+    Leave that was cut short
+    Name  Boarded     Days  Made up  Paid  Owed  Status   Why
+    Rui   2027-01-16     5        3   0.5   1.5  payable  standby 1
+
+    """
+  with_tool(() => {
+    expect run_command("calendar -", input: file) == CommandResult { stdout: dates }
+    expect run_command("owed -", input: file) == CommandResult { stdout: balances }
+    expect run_command("owed -", input: file.replace("0.5", "3"))
+      == refused("Rui: more was paid out on 2027-01-29 than the 2 days that were owed")
+  })
+}
+
+test "every command refuses a relief who covers no such post" with scenarios {
+  command = each("calendar", "owed", "plan")
+  people = [first_stay, second_stay, first_stay, second_stay]
+  file = two_posts("", "2027-01-24", people, `{"name": "Rui", "covers": ["Crane driver"]}`)
+  with_tool(() => {
+    expect run_command("{command} -", input: file)
+      == refused(`Rui: no post is named "Crane driver"`)
+  })
+}

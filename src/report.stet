@@ -2,12 +2,12 @@
 import printf
 import unicode
 import ./causes { Causes }
-import ./crew { BadCut, Crew, Post }
+import ./crew { BadCut, Crew, Person, Post }
 import ./dates { Day, date_of }
 import ./handover
 import ./leave { Account, Cut, Days }
 import ./plan { Handover }
-import ./rotation { Side, StayLength }
+import ./rotation { Place, Side, StayLength }
 import ./statement { BadPayout, Entry, Statement }
 
 // A payout or an earlier cut that contradicts the other records.
@@ -15,13 +15,27 @@ pub data Refused { message: Text }
 
 fn number(days: Days) -> Text { days.text().without_trailing_zeros() }
 
-fn statement_of(crew: Crew, post: Post, side: Side) -> Statement {
-  statement.draw_up(
-    crew.agreement,
-    crew.period,
-    post.person(side),
-    post.place(side),
-  ) catch problem {
+// Someone who has a leave account, and what's printed as their post.
+type Member { person: read Person, post: Str, place: Place? }
+
+// Lists the pairs, and then the reliefs.
+fn members(crew: Crew) -> List<Member> {
+  var listed = List<Member>()
+  for post in crew.posts {
+    for side in Side.all {
+      listed.push(Member { person: post.person(side), post: post.name, place: post.place(side) })
+    }
+  }
+
+  for relief in crew.reliefs {
+    listed.push(Member { person: relief.person, post: "relief", place: none })
+  }
+
+  listed
+}
+
+fn statement_of(crew: Crew, member: Member) -> Statement {
+  statement.draw_up(crew.agreement, crew.period, member.person, member.place) catch problem {
     reason = match problem {
       BadCut(cut) => "{cut}"
       BadPayout(:outside_period(day)) => "the payout on {date_of(day)} is outside the period"
@@ -29,7 +43,7 @@ fn statement_of(crew: Crew, post: Post, side: Side) -> Statement {
         "more was paid out on {date_of(day)} than the {number(owed)} days that were owed"
     }
 
-    fail Refused { message: "{post.person(side).name}: {reason}" }
+    fail Refused { message: "{member.person.name}: {reason}" }
   }
 }
 
@@ -55,12 +69,10 @@ pub fn calendar(crew: Crew) -> Text {
   var rows: List<List<Text>> = [
     ["Name", "From", "Through", "Kind", "Days", "Earned", "Taken", "Paid", "Owed"],
   ]
-  for post in crew.posts {
-    for side in Side.all {
-      drawn_up = statement_of(crew, post, side)
-      for run in drawn_up.entries.chunks_by(entry => entry.kind) {
-        rows.push(calendar_row(post.person(side).name, run))
-      }
+  for member in members(crew) {
+    drawn_up = statement_of(crew, member)
+    for run in drawn_up.entries.chunks_by(entry => entry.kind) {
+      rows.push(calendar_row(member.person.name, run))
     }
   }
 
@@ -123,14 +135,12 @@ pub fn owed(crew: Crew) -> Text {
   var cuts: List<List<Text>> = [
     ["Name", "Boarded", "Days", "Made up", "Paid", "Owed", "Status", "Why"],
   ]
-  for post in crew.posts {
-    for side in Side.all {
-      name = post.person(side).name
-      drawn_up = statement_of(crew, post, side)
-      balances.push(balance_row(name, post.name, drawn_up.account, today))
-      for cut in drawn_up.account.cuts {
-        cuts.push(cut_row(name, cut, causes.explain(cut, drawn_up, post.place(side)), today))
-      }
+  for member in members(crew) {
+    name = member.person.name
+    drawn_up = statement_of(crew, member)
+    balances.push(balance_row(name, member.post, drawn_up.account, today))
+    for cut in drawn_up.account.cuts {
+      cuts.push(cut_row(name, cut, causes.explain(cut, drawn_up, member.place), today))
     }
   }
 

@@ -278,25 +278,23 @@ test "starting a new period on any date changes nobody's leave" (vessel: Vessel,
   from = given.period.start + Int(offset) % given.period.size()
   closing = owed_before(given, from)
   later = carried_forward(given, from, closing)
-  for at, post in given.posts {
-    for side in Side.all {
-      expect statement_of(later, later.posts[at], side).entries
-        == statement_of(given, post, side).entries.filter(entry => entry.day >= from)
+  for at, member in members(given) {
+    expect statement_of(later, members(later)[at]).entries
+      == statement_of(given, member).entries.filter(entry => entry.day >= from)
 
-      name = post.person(side).name
-      (was, now) = (printed_for(name, closing), printed_for(name, owed(later)))
-      expect now.standing() == printed_for(name, owed(given)).standing()
+    name = member.person.name
+    (was, now) = (printed_for(name, closing), printed_for(name, owed(later)))
+    expect now.standing() == printed_for(name, owed(given)).standing()
 
-      // Each cut is listed again, and none of one that was payable has been made up.
-      for nth, cut in was.unsettled() {
-        row = now.cuts[nth]
-        expect row[1] == cut[1] and row[2] == cut[5] and row[7] == "brought forward"
-        expect cut[6] != "payable" or row[3] == "0"
-      }
-
-      [earned, taken, paid, left] =
-        now.balance[2..6].map(cell => days_in(cell)) else panic("there are four")
-      expect earned == taken + paid + left
+    // Each cut is listed again, and none of one that was payable has been made up.
+    for nth, cut in was.unsettled() {
+      row = now.cuts[nth]
+      expect row[1] == cut[1] and row[2] == cut[5] and row[7] == "brought forward"
+      expect cut[6] != "payable" or row[3] == "0"
     }
+
+    [earned, taken, paid, left] =
+      now.balance[2..6].map(cell => days_in(cell)) else panic("there are four")
+    expect earned == taken + paid + left
   }
 }

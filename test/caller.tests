@@ -1,6 +1,7 @@
 // Does each job in SPEC.md as another program would, with only the names that the library shows.
 import days_owed {
-  Agreement, BadCut, BadPayout, Causes, Day, EarlierCut, Payout, Person, Post, Rotation, Span,
+  Agreement, BadCut, BadPayout, Causes, Day, EarlierCut, Payout, Person, Post, Relief, Rotation,
+  Span,
 }
 import time { Date }
 
@@ -53,6 +54,17 @@ test "a caller can carry an account into a new period" {
 
   // The old period would count that leave twice.
   expect days_owed.draw_up(agreement, span(1, 17), post, :first) fails BadCut.not_before_period(_)
+}
+
+test "a caller can keep a relief's leave" {
+  rui = Person { name: "Rui", stays: [span(1, 9), span(12, 13)], standby: [span(11, 12)] }
+  statement = days_owed.draw_up_relief(agreement, span(1, 17), Relief { person: rui })
+  expect statement.entries[7..12].map(entry => entry.kind)
+    == [:aboard, :leave, :leave, :standby, :aboard]
+
+  [cut] = statement.account.cuts else panic("one leave was cut short")
+  expect cut.owed() == 6 and cut.payable_from == january(12)
+  expect days_owed.explain_relief(cut, statement) == Causes { standby: 1 }
 }
 
 test "a caller can get handover dates, or the date that nobody can fill" {
