@@ -115,7 +115,7 @@ fn World.post(self) -> Post {
 
 fn is_aboard(post: Post, proposal: Plan, side: Side, day: Int) -> Bool {
   if day < 0 { return has_day(post.person(side).stays, day) }
-  if day >= proposal.back_on_cycle { return judge.is_due(post, side, day) }
+  if day >= proposal.back_on_cycle { return judge.is_due(post.rotation, side, day) }
   proposal.turns.any(turn => turn.side == side and turn.boarded <= day < turn.lands)
 }
 

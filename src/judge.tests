@@ -2,7 +2,7 @@
 // with the search.
 import ./crew { Post }
 import ./dates { Span }
-import ./rotation { Side }
+import ./rotation { Rotation, Side }
 
 // The three things that make a plan less gentle, the most important first.
 pub data Score { short_rest: Int = 0, change: Int = 0, drift: Int = 0 }
@@ -14,20 +14,21 @@ data Streak { aboard: Int = 0, ashore: Int = 999 }
 
 pub fn has_day(spans: [Span], day: Int) -> Bool { spans.any(each => each.start <= day < each.end) }
 
-fn cycle_days(post: Post) -> Int { post.rotation.first_days + post.rotation.second_days }
+fn cycle_days(rotation: Rotation) -> Int { rotation.first_days + rotation.second_days }
 
-pub fn is_due(post: Post, side: Side, day: Int) -> Bool {
-  into_cycle = (day - post.rotation.first_boards).floor_mod(cycle_days(post))
-  (into_cycle < post.rotation.first_days) == (side == :first)
+pub fn is_due(rotation: Rotation, side: Side, day: Int) -> Bool {
+  into_cycle = (day - rotation.first_boards).floor_mod(cycle_days(rotation))
+  (into_cycle < rotation.first_days) == (side == :first)
 }
 
-pub fn is_due_to_board(post: Post, side: Side, day: Int) -> Bool {
-  is_due(post, side, day) and not is_due(post, side, day - 1)
+pub fn is_due_to_board(rotation: Rotation, side: Side, day: Int) -> Bool {
+  is_due(rotation, side, day) and not is_due(rotation, side, day - 1)
 }
 
-fn days_off_cycle(post: Post, side: Side, day: Int) -> Int {
+fn days_off_cycle(rotation: Rotation, side: Side, day: Int) -> Int {
   var off = 0
-  while not is_due_to_board(post, side, day - off) and not is_due_to_board(post, side, day + off) {
+  while not is_due_to_board(rotation, side, day - off)
+      and not is_due_to_board(rotation, side, day + off) {
     off += 1
   }
 
@@ -80,7 +81,7 @@ fn Score.after(self, post: Post, pair: Pair, side: Side, day: Int) -> Score {
     short_rest: @short_rest
       + if boards { max((other_normal + 1) / 2 - pair.of(side).ashore, 0) } else { 0 },
     change: @change + if other_done > 0 { (other_done - other_normal).abs() } else { 0 },
-    drift: @drift + if boards { days_off_cycle(post, side, day) } else { 0 },
+    drift: @drift + if boards { days_off_cycle(post.rotation, side, day) } else { 0 },
   }
 }
 
@@ -96,7 +97,7 @@ pub fn follow(
   is_aboard: fn(Side, Int) -> Bool,
 ) -> Score? {
   var pair = recorded_pair(post), score = Score {}
-  for day in 0..max(back_on_cycle + 20, end_of_training(post)) + 2 * cycle_days(post) {
+  for day in 0..max(back_on_cycle + 20, end_of_training(post)) + 2 * cycle_days(post.rotation) {
     if is_aboard(:first, day) == is_aboard(:second, day) { return none }
     side: Side = if is_aboard(:first, day) { :first } else { :second }
     if not pair.may_take(post, longest, side, day) { return none }
@@ -110,7 +111,9 @@ pub fn follow(
 // The first date from which the cycle has nobody aboard during their training.
 fn cycle_is_clear_from(post: Post) -> Int {
   for day in reverse 0..end_of_training(post) {
-    if Side.all.any(side => is_due(post, side, day) and has_day(post.person(side).training, day)) {
+    if Side.all.any(
+      side => is_due(post.rotation, side, day) and has_day(post.person(side).training, day)
+    ) {
       return day + 1
     }
   }
@@ -124,7 +127,7 @@ pub data Outlook { gentlest: Score? = none, first_gap: Int? = none }
 // stand. It goes forward by days, where the search goes backward by stays.
 pub fn try_everything(post: Post, longest: Int) -> Outlook {
   clear = cycle_is_clear_from(post)
-  deadline = clear + 8 * cycle_days(post)
+  deadline = clear + 8 * cycle_days(post.rotation)
   var reached = Map.of_pairs([(recorded_pair(post), Score {})]), gentlest: Score? = none
   for day in 0..max(deadline, end_of_training(post)) {
     var next = Map<Pair, Score>()
@@ -134,7 +137,7 @@ pub fn try_everything(post: Post, longest: Int) -> Outlook {
         edit best = next.get_or_insert(pair.next(side), score)
         best = min(best, score)
 
-        rejoins = pair.of(side).aboard == 0 and is_due_to_board(post, side, day)
+        rejoins = pair.of(side).aboard == 0 and is_due_to_board(post.rotation, side, day)
         if rejoins and clear <= day < deadline { gentlest = min(gentlest else score, score) }
       }
     }

@@ -64,12 +64,14 @@ fn expect_printed_plan(post: Post, longest: StayLength, lines: [Str]) {
   // The last row is a normal handover, and from then on the two follow their rotation.
   flown = Side.all.map(side => fly(post.person(side), rows, back))
   expect rows.last() is some(row) and day_in(row[0]) == back
-  expect Side.all.any(side => flown[Int(side)][back] and judge.is_due_to_board(post, side, back))
+  expect Side.all.any(
+    side => flown[Int(side)][back] and judge.is_due_to_board(post.rotation, side, back)
+  )
   score = judge.follow(
     post,
     longest,
     back,
-    (side, day) => flown[Int(side)].get(day) else judge.is_due(post, side, day),
+    (side, day) => flown[Int(side)].get(day) else judge.is_due(post.rotation, side, day),
   )
   expect score == outlook.gentlest
 }
@@ -86,40 +88,44 @@ test "flying the printed handovers is safe, and as gentle as can be" (vessel: Ve
 
 fn days_in(cell: Str) -> Days { Days.read(cell) else panic("it's a number") }
 
+// Everyone whom the reports should list, in order.
+fn everyone(given: Crew) -> List<Member> {
+  var listed = List<Member>()
+  for post in given.posts {
+    listed.push(Member { person: post.first, post: post.name, place: post.place(:first) })
+    listed.push(Member { person: post.second, post: post.name, place: post.place(:second) })
+  }
+
+  listed + given.reliefs.map(each => Member { person: each.person, post: "relief", place: none })
+}
+
 test "the printed calendar has each person's dates once, and its balance adds up" (vessel: Vessel) {
   given = vessel.crew()
   printed = calendar(given)
   var rows = Deque<List<Text>>()
   for line in printed.lines()[1..] { rows.push_back(cells(line)) }
-  for post in given.posts {
-    for side in Side.all {
-      person = post.person(side)
-      entries = statement.draw_up(
-        given.agreement,
-        given.period,
-        post.person(side),
-        post.place(side),
-      ).entries
-      var day = given.period.start
-      var balance = person.brought_forward + person.cut_short.sum(cut => cut.days)
-      while day < given.period.end {
-        row = rows.pop_front() else panic("every date is listed")
-        [name, from, through, kind, days, earned, taken, paid, left] =
-          row else panic("a row has nine cells")
-        run = entries.filter(entry => day <= entry.day <= day_in(through))
-        expect name == person.name and day_in(from) == day and days == "{day_in(through) + 1 - day}"
-        expect days == "{run.size}" and run.all(entry => entry.kind.name == kind.replace(" ", "_"))
-        expect days_in(earned) == run.sum(entry => entry.earned)
-        expect days_in(taken) == run.sum(entry => entry.taken)
-        expect days_in(paid)
-          == person.payouts
-            .filter(payout => day <= payout.day <= day_in(through))
-            .sum(payout => payout.days)
+  for member in everyone(given) {
+    person = member.person
+    entries = statement.draw_up(given.agreement, given.period, person, member.place).entries
+    var day = given.period.start
+    var balance = person.brought_forward + person.cut_short.sum(cut => cut.days)
+    while day < given.period.end {
+      row = rows.pop_front() else panic("every date is listed")
+      [name, from, through, kind, days, earned, taken, paid, left] =
+        row else panic("a row has nine cells")
+      run = entries.filter(entry => day <= entry.day <= day_in(through))
+      expect name == person.name and day_in(from) == day and days == "{day_in(through) + 1 - day}"
+      expect days == "{run.size}" and run.all(entry => entry.kind.name == kind.replace(" ", "_"))
+      expect days_in(earned) == run.sum(entry => entry.earned)
+      expect days_in(taken) == run.sum(entry => entry.taken)
+      expect days_in(paid)
+        == person.payouts
+          .filter(payout => day <= payout.day <= day_in(through))
+          .sum(payout => payout.days)
 
-        balance += days_in(earned) - days_in(taken) - days_in(paid)
-        expect days_in(left) == balance
-        day = day_in(through) + 1
-      }
+      balance += days_in(earned) - days_in(taken) - days_in(paid)
+      expect days_in(left) == balance
+      day = day_in(through) + 1
     }
   }
 
@@ -127,18 +133,22 @@ test "the printed calendar has each person's dates once, and its balance adds up
 }
 
 // Counts back from the boarding that made the cut to the one before, or to the period's start.
-fn reasons(post: Post, side: Side, entries: [Entry], boarded: Day) -> Text {
-  if post.person(side).cut_short.any(cut => cut.boarded == boarded) { return "brought forward" }
+fn reasons(member: Member, entries: [Entry], boarded: Day) -> Text {
+  if member.person.cut_short.any(cut => cut.boarded == boarded) { return "brought forward" }
   var kinds = List<Text>(), was_aboard = false
   for entry in reverse entries.filter(each => each.day < boarded) {
-    is_aboard = has_day(post.person(side).stays, entry.day)
+    is_aboard = has_day(member.person.stays, entry.day)
     if was_aboard and not is_aboard { break }
     was_aboard = is_aboard
     kinds.push(entry.kind.name)
   }
 
   var early = 0
-  while not judge.is_due(post, side, boarded + early) { early += 1 }
+  while member.place is some(place)
+      and not judge.is_due(place.rotation, place.side, boarded + early) {
+    early += 1
+  }
+
   describe(Causes {
     held_aboard: kinds.count(kind => kind == "held_aboard"),
     boarded_early: kinds.count(kind => kind == "recalled"),
@@ -149,66 +159,64 @@ fn reasons(post: Post, side: Side, entries: [Entry], boarded: Day) -> Text {
 }
 
 // Walks back to the start of the normal stay, and on to the next one.
-fn deadline_of(given: Crew, post: Post, side: Side, boarded: Day) -> Int {
-  if post.person(side).cut_short.first_where(cut => cut.boarded == boarded) is some(cut) {
+fn deadline_of(given: Crew, member: Member, boarded: Day) -> Int {
+  if member.person.cut_short.first_where(cut => cut.boarded == boarded) is some(cut) {
     return cut.payable_from else given.period.start - 1
   }
 
-  var is_out_of_turn = not judge.is_due(post, side, boarded), earlier = boarded - 1
-  while not is_out_of_turn and judge.is_due(post, side, earlier) {
-    is_out_of_turn = has_day(post.person(side).stays, earlier)
+  Place { rotation, side } = member.place else return boarded + given.agreement.make_up_days
+  var is_out_of_turn = not judge.is_due(rotation, side, boarded), earlier = boarded - 1
+  while not is_out_of_turn and judge.is_due(rotation, side, earlier) {
+    is_out_of_turn = has_day(member.person.stays, earlier)
     earlier -= 1
   }
 
   var next_turn = boarded + 1
-  while not judge.is_due_to_board(post, side, next_turn) { next_turn += 1 }
+  while not judge.is_due_to_board(rotation, side, next_turn) { next_turn += 1 }
   max(boarded + given.agreement.make_up_days, if is_out_of_turn { next_turn } else { boarded })
 }
 
 test "the printed balances and cuts are the account's, on the period's last date" (vessel: Vessel) {
   given = vessel.crew()
   var balances = List<List<Text>>(), cuts = List<List<Text>>()
-  for post in given.posts {
-    for side in Side.all {
-      name = post.person(side).name
-      drawn_up =
-        statement.draw_up(given.agreement, given.period, post.person(side), post.place(side))
-      account = drawn_up.account
-      var to_make_up = Days(0), payable = Days(0)
-      for cut in account.cuts {
-        left = cut.days - cut.made_up - cut.paid
-        deadline = deadline_of(given, post, side, cut.boarded)
-        is_payable = deadline < given.period.end
-        if is_payable { payable += left } else { to_make_up += left }
-        standing = if left == 0 {
-          "settled"
-        } else if is_payable {
-          "payable"
-        } else {
-          "payable from {date_of(deadline)}"
-        }
-
-        var row: List<Text> = [name, "{date_of(cut.boarded)}"]
-        for amount in [cut.days, cut.made_up, cut.paid, left] { row.push(number(amount)) }
-        cuts.push(row + [standing, reasons(post, side, drawn_up.entries, cut.boarded)])
+  for member in everyone(given) {
+    name = member.person.name
+    drawn_up = statement.draw_up(given.agreement, given.period, member.person, member.place)
+    account = drawn_up.account
+    var to_make_up = Days(0), payable = Days(0)
+    for cut in account.cuts {
+      left = cut.days - cut.made_up - cut.paid
+      deadline = deadline_of(given, member, cut.boarded)
+      is_payable = deadline < given.period.end
+      if is_payable { payable += left } else { to_make_up += left }
+      standing = if left == 0 {
+        "settled"
+      } else if is_payable {
+        "payable"
+      } else {
+        "payable from {date_of(deadline)}"
       }
 
-      total = account.in_hand + to_make_up + payable
-      var row: List<Text> = [name, post.name]
-      for amount in [
-        account.earned,
-        account.taken,
-        account.paid,
-        total,
-        account.in_hand,
-        to_make_up,
-        payable,
-      ] {
-        row.push(number(amount))
-      }
-
-      balances.push(row)
+      var row: List<Text> = [name, "{date_of(cut.boarded)}"]
+      for amount in [cut.days, cut.made_up, cut.paid, left] { row.push(number(amount)) }
+      cuts.push(row + [standing, reasons(member, drawn_up.entries, cut.boarded)])
     }
+
+    total = account.in_hand + to_make_up + payable
+    var row: List<Text> = [name, member.post]
+    for amount in [
+      account.earned,
+      account.taken,
+      account.paid,
+      total,
+      account.in_hand,
+      to_make_up,
+      payable,
+    ] {
+      row.push(number(amount))
+    }
+
+    balances.push(row)
   }
 
   report = owed(given)
@@ -254,22 +262,26 @@ fn owed_before(given: Crew, day: Day) -> Text {
     post.second.payouts.retain(payout => payout.day < day)
   }
 
+  for edit relief in earlier.reliefs { relief.person.payouts.retain(payout => payout.day < day) }
   owed(earlier)
+}
+
+fn carry_forward(edit person: Person, from: Day, report: Str) {
+  person.payouts.retain(payout => payout.day >= from)
+  printed = printed_for(person.name, report)
+  person.brought_forward = days_in(printed.balance[6])
+  person.cut_short = printed.unsettled().reversed().map(row => cut_in(row))
 }
 
 // Starts a new period as the coordinator would, by copying from the report into the file.
 fn carried_forward(given: Crew, from: Day, report: Str) -> Crew {
   var later = Crew { ..given, period: dates.Span { start: from, end: given.period.end } }
   for edit post in later.posts {
-    for side in Side.all {
-      edit person = if side == :first { post.first } else { post.second }
-      person.payouts.retain(payout => payout.day >= from)
-      printed = printed_for(person.name, report)
-      person.brought_forward = days_in(printed.balance[6])
-      person.cut_short = printed.unsettled().reversed().map(row => cut_in(row))
-    }
+    carry_forward(edit post.first, from, report)
+    carry_forward(edit post.second, from, report)
   }
 
+  for edit relief in later.reliefs { carry_forward(edit relief.person, from, report) }
   crew_file.read(samples.file_of(later))
 }
 

@@ -1,8 +1,8 @@
 // Generates posts and crews of a real size, whose records end just before day 0.
-import ./crew { Agreement, Crew, EarlierCut, Payout, Person, Post }
+import ./crew { Agreement, Crew, EarlierCut, Payout, Person, Post, Relief }
 import ./dates { Span, date_of }
 import ./leave
-import ./rotation { Rotation, Side, StayLength }
+import ./rotation { Place, Rotation, StayLength }
 import ./statement
 
 type Days = Int where 1 <= it <= 35
@@ -95,20 +95,37 @@ type Samples = List<Sample> where 1 <= it.size <= 3
 type Rate = Int where 0 <= it <= 200
 type Grace = Int where 0 <= it <= 90
 
-pub type Vessel { posts: Samples, rate: Rate, make_up_days: Grace, period_days: Recent }
+// They cover the posts whose bits are set, and their last stay is in the one that `post` picks.
+type Spare { worker: Worker, covers: u8, post: u8 }
+type Spares = List<Spare> where it.size <= 2
 
-// Adds those of the payments that are inside the period, and were owed.
-fn pay(edit post: Post, side: Side, payments: [Payment], agreement: Agreement, period: Span) {
-  for payment in payments {
-    var tried = copy post
-    edit person = if side == :first { tried.first } else { tried.second }
-    person.payouts.push(Payout { day: -payment.days_ago, days: leave.Days.units(payment.amount) })
-    _ = statement.draw_up(agreement, period, tried.person(side), tried.place(side)) catch _ {
-      continue
-    }
+pub type Vessel {
+  posts: Samples,
+  reliefs: Spares,
+  rate: Rate,
+  make_up_days: Grace,
+  period_days: Recent,
+}
 
-    post = tried
+// Adds the earlier cuts, and those of the payments that are inside the period and were owed.
+fn Worker.add_leave(self, edit person: Person, place: Place?, agreement: Agreement, period: Span) {
+  person.cut_short = cuts_before(period.start, @cut_short)
+  for payment in @payments {
+    var tried = copy person
+    tried.payouts.push(Payout { day: -payment.days_ago, days: leave.Days.units(payment.amount) })
+    _ = statement.draw_up(agreement, period, tried, place) catch _ { continue }
+    person = tried
   }
+}
+
+fn Spare.relief(self, name: Str, posts: [Post]) -> Relief {
+  var relief = Relief { person: @worker.person(name) }
+  for at, post in posts {
+    if ((Int(@covers) >> at) & 1) == 1 { relief.covers.push(post.name) }
+  }
+
+  if relief.person.last_landing(0) == 0 { relief.aboard_in = posts[Int(@post) % posts.size].name }
+  relief
 }
 
 // No name has a space in it.
@@ -122,11 +139,15 @@ pub fn Vessel.crew(self) -> Crew {
   var crew = Crew { agreement, period: Span { start: -@period_days, end: 0 }, posts: [] }
   for at, sample in @posts {
     var post = sample.post("Post{at}")
-    post.first.cut_short = cuts_before(crew.period.start, sample.workers.0.cut_short)
-    post.second.cut_short = cuts_before(crew.period.start, sample.workers.1.cut_short)
-    pay(edit post, :first, sample.workers.0.payments, agreement, crew.period)
-    pay(edit post, :second, sample.workers.1.payments, agreement, crew.period)
+    sample.workers.0.add_leave(edit post.first, post.place(:first), agreement, crew.period)
+    sample.workers.1.add_leave(edit post.second, post.place(:second), agreement, crew.period)
     crew.posts.push(post)
+  }
+
+  for at, spare in @reliefs {
+    var relief = spare.relief("Relief{at}", crew.posts)
+    spare.worker.add_leave(edit relief.person, none, agreement, crew.period)
+    crew.reliefs.push(relief)
   }
 
   crew
@@ -140,9 +161,9 @@ fn dates_json(spans: [Span]) -> Text {
     .join(", ")
 }
 
-fn stay_json(stay: Span) -> Text {
+fn stay_json(stay: Span, more_fields: Str) -> Text {
   landed = if stay.end == 0 { "" } else { `, "landed": ` + quoted(stay.end) }
-  `{"boarded": ` + quoted(stay.start) + landed + "}"
+  `{"boarded": ` + quoted(stay.start) + landed + more_fields + "}"
 }
 
 fn cut_json(cut: EarlierCut) -> Text {
@@ -150,15 +171,21 @@ fn cut_json(cut: EarlierCut) -> Text {
   "\{\"boarded\": {quoted(cut.boarded)}, \"days\": {cut.days}{deadline}}"
 }
 
-fn person_json(person: Person) -> Text {
+fn person_json(person: Person, more_fields: Str = "", stay_fields: Str = "") -> Text {
   payouts = person.payouts.map(each => "\{\"date\": {quoted(each.day)}, \"days\": {each.days}}")
   """
-    \{"name": "{person.name}", "brought_forward": {person.brought_forward},
+    \{"name": "{person.name}", "brought_forward": {person.brought_forward}{more_fields},
      "cut_short": [{person.cut_short.map(cut => cut_json(cut)).join(", ")}],
-     "stays": [{person.stays.reversed().map(stay => stay_json(stay)).join(", ")}],
+     "stays": [{person.stays.reversed().map(stay => stay_json(stay, stay_fields)).join(", ")}],
      "standby": [{dates_json(person.standby)}], "training": [{dates_json(person.training)}],
      "payouts": [{payouts.join(", ")}]}
     """
+}
+
+fn relief_json(relief: Relief, posts: [Post]) -> Text {
+  covers = relief.covers.map(post => "\"{post}\"").join(", ")
+  post = relief.aboard_in else posts[0].name
+  person_json(relief.person, ", \"covers\": [{covers}]", ", \"post\": \"{post}\"")
 }
 
 fn post_json(post: Post) -> Text {
@@ -178,6 +205,7 @@ pub fn file_of(crew: Crew) -> Text {
     \{"agreement": \{"leave_per_day_aboard": {leave_per_day_aboard},
                    "longest_stay": {longest_stay}, "make_up_days": {make_up_days}},
      "from": {quoted(crew.period.start)}, "through": {quoted(crew.period.end - 1)},
-     "posts": [{crew.posts.map(post => post_json(post)).join(", ")}]}
+     "posts": [{crew.posts.map(post => post_json(post)).join(", ")}],
+     "reliefs": [{crew.reliefs.map(relief => relief_json(relief, crew.posts)).join(", ")}]}
     """
 }
