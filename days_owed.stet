@@ -15,6 +15,7 @@ import ./src/leave
 import ./src/plan
 import ./src/rotation as rotations { Place }
 import ./src/statement as statements
+import ./src/team
 
 pub type Day = dates.Day
 pub type Span = dates.Span
@@ -44,6 +45,7 @@ pub type Causes = causes.Causes
 
 // What's proposed for one post.
 pub type Plan = plan.Plan
+pub type Who = team.Who
 pub type Turn = plan.Turn
 pub type Handover = plan.Handover
 pub type Departure = plan.Departure

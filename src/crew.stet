@@ -12,6 +12,8 @@ pub data Agreement {
   longest_stay: StayLength,
   // For how many days leave that was cut short can be made up, before it becomes payable.
   make_up_days: Size = 0,
+  // The fewest days that a plan may leave between someone's landing and their next boarding.
+  least_ashore: StayLength = 1,
 }
 
 pub data Payout { day: Day, days: Amount }

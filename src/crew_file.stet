@@ -36,6 +36,7 @@ data AgreementForm {
   leave_per_day_aboard: LeaveRate,
   longest_stay: StayLength,
   make_up_days: Size = 0,
+  least_ashore: StayLength = 1,
 }
 
 data PostForm { name: Name, rotation: RotationForm, first: PersonForm, second: PersonForm }
@@ -138,6 +139,7 @@ fn read_person(form: PersonForm, period: Span) -> Person {
 
 spec fn is_possible(post: Post, agreement: Agreement, period: Span) -> Bool {
   max(post.rotation.first_days, post.rotation.second_days) <= agreement.longest_stay
+    and min(post.rotation.first_days, post.rotation.second_days) >= agreement.least_ashore
     and has_possible_stays(post.first, period)
     and has_possible_stays(post.second, period)
     and can_carry(post.first.cut_short, period.start)
@@ -152,6 +154,13 @@ fn read_post(form: PostForm, agreement: Agreement, period: Span) -> Post {
   if max(first_days, second_days) > agreement.longest_stay {
     fail Invalid {
       message: "{form.name}: the rotation exceeds the longest stay of {agreement.longest_stay} days",
+    }
+  }
+
+  // One person's normal stay is the other's normal time ashore.
+  if min(first_days, second_days) < agreement.least_ashore {
+    fail Invalid {
+      message: "{form.name}: the rotation gives less than {agreement.least_ashore} days ashore",
     }
   }
 
@@ -219,8 +228,8 @@ pub fn read(source: [u8]) -> Crew {
   period = read_dates(DatesForm { from: file.from, through: file.through }, "the period")
   check_names(file)
 
-  AgreementForm { leave_per_day_aboard, longest_stay, make_up_days } = file.agreement
-  agreement = Agreement { leave_per_day_aboard, longest_stay, make_up_days }
+  AgreementForm { leave_per_day_aboard, longest_stay, make_up_days, least_ashore } = file.agreement
+  agreement = Agreement { leave_per_day_aboard, longest_stay, make_up_days, least_ashore }
   posts = file.posts.map(post => read_post(post, agreement, period))
   post_names = posts.map(post => post.name).group_by(name => name_key(name))
   reliefs = file.reliefs.map(relief => read_relief(relief, post_names, period))

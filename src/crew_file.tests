@@ -56,6 +56,19 @@ test "an agreement gives no days to make leave up unless it says so" {
   expect agreement == Agreement { leave_per_day_aboard: 1.5, longest_stay: 15 }
 }
 
+test "the least time ashore is 1 to 366 days, and no more than a rotation gives" {
+  before = `"make_up_days": 30`
+  expect read(valid).agreement.least_ashore == 1
+  expect read(valid.replace(before, `"least_ashore": 7`)).agreement.least_ashore == 7
+  expect refusal(before, "\"least_ashore\": {each(8, 366)}").starts_with("Cook: the rotation gives")
+  expect refusal(before, "\"least_ashore\": {each(0, 367)}").contains("agreement.least_ashore")
+}
+
+test "recorded stays may break the least time ashore" {
+  file = valid.replace(`"make_up_days": 30`, `"least_ashore": 7`).replace("01-08", "01-17")
+  expect read(file) succeeds
+}
+
 test "refuses stays that can't have happened" {
   expect refusal("01-08", "01-01") == "Ana: the stay from 1970-01-01 has to land on a later date"
   expect refusal("01-08", "01-19") == "Ana: boards on 1970-01-18, but hasn't landed"

@@ -11,6 +11,7 @@ import ./plan {
   Plan, Turn, alternate, fills_the_post, is_well_formed, keeps_stays_within, keeps_training,
 }
 import ./rotation { Rotation, Side, StayLength, is_due, phase }
+import ./team { Team, Who }
 
 // A slip of any size can be taken up in three cycles. The other five leave room to do it gently.
 const cycles_to_search = 8
@@ -219,10 +220,10 @@ spec fn ends_in_time(post: Post, proposal: Plan) -> Bool {
 }
 
 pub spec fn is_acceptable(post: Post, proposal: Plan, longest: Int) -> Bool {
-  is_well_formed(post, proposal)
-    and fills_the_post(post, proposal)
-    and keeps_stays_within(post, proposal, longest)
-    and keeps_training(post, proposal)
+  is_well_formed(Team { post }, proposal)
+    and fills_the_post(Team { post }, proposal)
+    and keeps_stays_within(Team { post }, proposal, longest)
+    and keeps_training(Team { post }, proposal)
     and ends_in_time(post, proposal)
 }
 
@@ -258,19 +259,19 @@ pub fn propose(post: Post, longest: StayLength, start: Day) -> Plan? {
   var relief_landed = post.person(side.opposite()).last_landing(start)
   var turns = List<Turn>()
   while boarded < start or not search.can_rejoin(side, boarded) {
-    invariant alternate(post, start, turns, side, boarded)
+    invariant alternate(Team { post }, start, turns, Who.of(side), boarded)
 
     // No turn is too long, or meets its person's training.
     invariant every turn in turns { turn.lands <= turn.boarded + longest }
     invariant every turn in turns {
-      has_no_training(post, turn.side, max(turn.boarded, start), turn.lands)
+      has_no_training(post, side_of(turn), max(turn.boarded, start), turn.lands)
     }
 
     invariant search.has_way_on(side, boarded, max(boarded, start))
 
     landing = search.best_landing(side, boarded, max(boarded, start), relief_landed)
       else panic("a boarding with a cost has a landing")
-    turns.push(Turn { side, boarded, lands: landing.day })
+    turns.push(Turn { who: Who.of(side), boarded, lands: landing.day })
     side = side.opposite()
     boarded = landing.day
     relief_landed = landing.day
@@ -279,11 +280,11 @@ pub fn propose(post: Post, longest: StayLength, start: Day) -> Plan? {
   proposal = Plan { start, turns, back_on_cycle: boarded }
 
   // Whoever is next by the turns is next by the cycle too.
-  prove plan.next_in_cycle(post, proposal) == side by {
+  prove plan.due_on(Team { post }, boarded) == Who.of(side) by {
     rotation.takes_turns(post.rotation, boarded)
   }
 
-  proof plan.is_safe(post, proposal, longest)
+  proof plan.is_safe(Team { post }, proposal, longest)
 
   // The search's window and its marks for training give the rest.
   proof keeps_bookings(search, post, proposal)
@@ -291,7 +292,7 @@ pub fn propose(post: Post, longest: StayLength, start: Day) -> Plan? {
 }
 
 spec fn fills_until(post: Post, proposal: Plan, longest: Int, until: Int) -> Bool {
-  every day in proposal.start..until { plan.fills_date(post, proposal, longest, day) }
+  every day in proposal.start..until { plan.fills_date(Team { post }, proposal, longest, day) }
 }
 
 // No turns at all, in whatever order, fill each date from `start` through `day`.

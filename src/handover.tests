@@ -16,7 +16,9 @@ fn pair(first: List<Span>, second: List<Span>) -> Post {
 
 fn proposed(post: Post, start: Day, longest: StayLength = 15) -> Text {
   proposal = propose(post, longest, start) else return "none"
-  turns = proposal.turns.map(turn => "{post.person(turn.side).name} {turn.boarded}-{turn.lands}, ")
+  turns = proposal.turns.map(
+    turn => "{Team { post }.person(turn.who).name} {turn.boarded}-{turn.lands}, "
+  )
   "{turns.join("")}cycle {proposal.back_on_cycle}"
 }
 
@@ -116,7 +118,7 @@ fn World.post(self) -> Post {
 fn is_aboard(post: Post, proposal: Plan, side: Side, day: Int) -> Bool {
   if day < 0 { return has_day(post.person(side).stays, day) }
   if day >= proposal.back_on_cycle { return judge.is_due(post.rotation, side, day) }
-  proposal.turns.any(turn => turn.side == side and turn.boarded <= day < turn.lands)
+  proposal.turns.any(turn => turn.who == Who.of(side) and turn.boarded <= day < turn.lands)
 }
 
 fn follow(post: Post, longest: StayLength, proposal: Plan) -> Score? {
@@ -149,12 +151,12 @@ test "carrying out the listed handovers follows the plan" (world: World) {
     for day in -8..=proposal.back_on_cycle {
       if day < 0 { is_there = has_day(post.person(side).stays, day) }
       for change in handovers.filter(each => each.day == day) {
-        if change.lands is some(leaving) and leaving.side == side {
+        if change.lands is some(leaving) and leaving.who == Who.of(side) {
           expect is_there and leaving.days_aboard == run
           is_there = false
         }
 
-        if change.boards == side {
+        if change.boards == Who.of(side) {
           expect not is_there
           is_there = true
         }
@@ -173,7 +175,7 @@ test "no plan of up to three turns is gentler than the one proposed" (world: Wor
     for code in 0..7 * 7 * 7 {
       var turns = List<Turn>(), side = opener, day = 0
       for days in [code % 7, code / 7 % 7, code / 49].filter(each => each > 0) {
-        turns.push(Turn { side, boarded: day, lands: day + days })
+        turns.push(Turn { who: Who.of(side), boarded: day, lands: day + days })
         day += days
         side = side.opposite()
       }

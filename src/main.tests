@@ -373,7 +373,12 @@ test "a relief has one account for all their posts, and is listed last" with sce
                {"post": "rigger", "boarded": "2027-01-16", "landed": "2027-01-18"}],
      "standby": [{"from": "2027-01-15"}], "payouts": [{"date": "2027-01-29", "days": 0.5}]}
     `
-  file = two_posts(`, "make_up_days": 7`, "2027-01-31", [ana, second_stay, bia, second_stay], rui)
+  file = two_posts(
+    `, "make_up_days": 7, "least_ashore": 5`,
+    "2027-01-31",
+    [ana, second_stay, bia, second_stay],
+    rui,
+  )
   dates = """
     Name  From        Through     Kind      Days  Earned  Taken  Paid  Owed
     Ana   2027-01-04  2027-01-11  training     8       0      0     0     0
@@ -424,5 +429,15 @@ test "every command refuses a relief who covers no such post" with scenarios {
   with_tool(() => {
     expect run_command("{command} -", input: file)
       == refused(`Rui: no post is named "Crane driver"`)
+  })
+}
+
+test "every command refuses a rotation that gives too little time ashore" with scenarios {
+  command = each("calendar", "owed", "plan")
+  people = [first_stay, second_stay, first_stay, second_stay]
+  file = two_posts(`, "least_ashore": 15`, "2027-01-24", people, "")
+  with_tool(() => {
+    expect run_command("{command} -", input: file)
+      == refused("Crane operator: the rotation gives less than 15 days ashore")
   })
 }

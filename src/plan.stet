@@ -1,189 +1,231 @@
 // What a proposed return to the cycle is, and what it means for one to be safe.
 part proofs/plan
 
-import ./crew { Post }
-import ./dates { Day, covers }
-import ./rotation { Rotation, Side }
+import ./crew { Post, Relief }
+import ./dates { Day }
+import ./rotation { Side }
+import ./team { Team, Who, rank }
 
 // One proposed stay. The first may already be under way, and then `boarded` is its real date.
-pub data Turn { side: Side, boarded: Day, lands: Day }
+pub data Turn { who: Who, boarded: Day, lands: Day }
 
 // The turns fill the post from `start`, which is the first date with no records. From the handover
-// on `back_on_cycle`, the rotation takes over. Anyone aboard who doesn't have the first turn lands
-// on `start`.
+// on `back_on_cycle`, the rotation takes over. Anyone in the post who doesn't have the first turn
+// lands on `start`.
 pub data Plan { start: Day, turns: List<Turn>, back_on_cycle: Day }
 
-pub data Departure { side: Side, days_aboard: Int }
+pub data Departure { who: Who, days_aboard: Int }
 
-// On a plan's first date, someone may board an empty post, or land from one that both were filling.
-pub data Handover { day: Day, boards: Side?, lands: Departure? }
+// On a plan's first date, someone may board an empty post, or land from one that several were
+// filling. Each who lands then has a handover of their own, and only the first says who boards.
+pub data Handover { day: Day, boards: Who?, lands: Departure? }
 
-// Returns who boards and lands on the first date, which may be nobody.
-fn Plan.opening(self, post: Post) -> Handover {
-  claim result.day == @start
-  claim if is_well_formed(post, self) { is_accurate(post, self, result) }
+// Returns who has this turn. The one after the last is the cycle's.
+fn Plan.takes_turn(self, team: Team, at: Size) -> Who {
+  claim result == taker(team, self, at)
 
-  proof if is_well_formed(post, self) and @turns.size > 0 {
-    during_turn(post, self, 0, :first, @start)
-    during_turn(post, self, 0, :second, @start)
-  }
-
-  opener = @turns.first()?.side
-    else if post.rotation.is_due_aboard(:first, @start) { Side.first } else { Side.second }
-  other = opener.opposite()
-  other_days = @start - dates.run_start(post.person(other).stays, @start)
-  Handover {
-    day: @start,
-    boards: if dates.run_start(post.person(opener).stays, @start) == @start {
-      opener
-    } else {
-      none
-    },
-    lands: if other_days > 0 { Departure { side: other, days_aboard: other_days } } else { none },
-  }
+  if at < @turns.size { return @turns[at].who }
+  if team.post.rotation.is_due_aboard(:first, @back_on_cycle) { :first } else { :second }
 }
 
-// Lists the boardings and landings, up to and including the one that's back on the cycle.
-pub fn Plan.handovers(self, post: Post) -> List<Handover> {
-  claim if is_well_formed(post, self) { lists_the_plan(post, self, result) }
+// Returns who boards and lands on the first date, which may be nobody.
+fn Plan.opening(self, team: Team) -> List<Handover> {
+  claim if is_well_formed(team, self) { lists_dates(team, self, result, @start) }
 
-  opening = @opening(post)
-  var handovers = List<Handover>()
-  if opening.boards is not none or opening.lands is not none { handovers.push(opening) }
-  for turn in @turns {
-    lands = Departure { side: turn.side, days_aboard: turn.lands - turn.boarded }
-    handovers.push(Handover { day: turn.lands, boards: turn.side.opposite(), lands })
+  opener = @takes_turn(team, 0)
+  in_post = team.in_post(@start)
+  boards: Who? = if in_post.has(opener) { none } else { opener }
+  departures = in_post.filter(who => who != opener).map(who => Departure {
+    who,
+    days_aboard: @start - dates.run_start(team.person(who).stays, @start),
+  })
+
+  var handovers = departures.map(lands => Handover { day: @start, boards: none, lands })
+  if handovers.size > 0 {
+    handovers[0].boards = boards
+  } else if boards is not none {
+    handovers.push(Handover { day: @start, boards, lands: none })
   }
 
-  proof if is_well_formed(post, self) { lists_turns(post, self, opening, handovers) }
   handovers
 }
 
-// Says whether someone is aboard on any date at all, if the plan is followed.
-pub spec fn is_aboard(post: Post, plan: Plan, side: Side, day: Int) -> Bool {
-  if day < plan.start { return covers(post.person(side).stays, day) }
-  if day >= plan.back_on_cycle { return rotation.is_due(post.rotation, side, day) }
-  any turn in plan.turns { turn.side == side and turn.boarded <= day < turn.lands }
+// Lists the boardings and landings, up to and including the one that's back on the cycle. The
+// reliefs have to be those that the plan was made with.
+pub fn Plan.handovers(self, post: Post, reliefs: [Relief] = []) -> List<Handover> {
+  claim if is_well_formed(Team { post, reliefs }, self) {
+    lists_dates(Team { post, reliefs }, self, result, @back_on_cycle)
+  }
+
+  team = Team { post, reliefs }
+  var handovers = @opening(team)
+  for at, turn in @turns {
+    invariant if is_well_formed(team, self) {
+      lists_dates(team, self, handovers, listed_through(self, at))
+    }
+
+    lands = Departure { who: turn.who, days_aboard: turn.lands - turn.boarded }
+    handover = Handover { day: turn.lands, boards: @takes_turn(team, at + 1), lands }
+    proof if is_well_formed(team, self) { lists_turn(team, self, at, handovers, handover) }
+    handovers.push(handover)
+  }
+
+  handovers
 }
 
-pub spec fn boards_on(post: Post, plan: Plan, side: Side, day: Int) -> Bool {
-  is_aboard(post, plan, side, day) and not is_aboard(post, plan, side, day - 1)
+pub spec fn due_side(team: Team, day: Int) -> Side {
+  if rotation.is_due(team.post.rotation, :first, day) { :first } else { :second }
 }
 
-pub spec fn lands_on(post: Post, plan: Plan, side: Side, day: Int) -> Bool {
-  is_aboard(post, plan, side, day - 1) and not is_aboard(post, plan, side, day)
+pub spec fn due_on(team: Team, day: Int) -> Who { Who.of(due_side(team, day)) }
+
+pub spec fn taker(team: Team, plan: Plan, at: Int) -> Who {
+  if 0 <= at < plan.turns.size { plan.turns[at].who } else { due_on(team, plan.back_on_cycle) }
+}
+
+// Says whether someone is aboard on any date at all, if the plan is followed. Before its start,
+// that's in any post.
+pub spec fn is_aboard(team: Team, plan: Plan, who: Who, day: Int) -> Bool {
+  if day < plan.start { return team.was_aboard(who, day) }
+  if day >= plan.back_on_cycle { return who == due_on(team, day) }
+  any turn in plan.turns { turn.who == who and turn.boarded <= day < turn.lands }
+}
+
+pub spec fn boards_on(team: Team, plan: Plan, who: Who, day: Int) -> Bool {
+  is_aboard(team, plan, who, day) and not is_aboard(team, plan, who, day - 1)
+}
+
+pub spec fn lands_on(team: Team, plan: Plan, who: Who, day: Int) -> Bool {
+  is_aboard(team, plan, who, day - 1)
+    and not is_aboard(team, plan, who, day)
+    and (day > plan.start or team.is_here(who))
 }
 
 // Someone who lands on `day` has been aboard for exactly the days that are given.
-pub spec fn counts_stay(post: Post, plan: Plan, leaving: Departure, day: Int) -> Bool {
+pub spec fn counts_stay(team: Team, plan: Plan, leaving: Departure, day: Int) -> Bool {
   boarded = day - leaving.days_aboard
   boarded < day
-    and boards_on(post, plan, leaving.side, boarded)
-    and every since in boarded..day { is_aboard(post, plan, leaving.side, since) }
+    and boards_on(team, plan, leaving.who, boarded)
+    and every since in boarded..day { is_aboard(team, plan, leaving.who, since) }
 }
 
-// The handover names whoever boards or lands on its date, and nobody else.
-pub spec fn is_accurate(post: Post, plan: Plan, handover: Handover) -> Bool {
+// The handover names someone, and only those who do board or land on its date.
+pub spec fn is_accurate(team: Team, plan: Plan, handover: Handover) -> Bool {
   Handover { day, boards, lands } = handover
-  every side: Side { (boards == side) == boards_on(post, plan, side, day) }
-    and every side: Side { (lands?.side == side) == lands_on(post, plan, side, day) }
-    and if lands is some(leaving) { counts_stay(post, plan, leaving, day) } else { true }
+  (boards is not none or lands is not none)
+    and (if boards is some(who) { boards_on(team, plan, who, day) })
+    and if lands is some(leaving) {
+      lands_on(team, plan, leaving.who, day) and counts_stay(team, plan, leaving, day)
+    }
 }
 
-// Until the cycle takes over, each date on which someone boards or lands is listed once, in order,
-// and no other date is.
-pub spec fn lists_the_plan(post: Post, plan: Plan, handovers: [Handover]) -> Bool {
+// A date only has a second handover for someone else who lands, and who is later in the reports.
+pub spec fn follows(earlier: Handover, later: Handover) -> Bool {
+  if earlier.day != later.day { return earlier.day < later.day }
+  later.boards is none
+    and earlier.lands is some(one)
+    and later.lands is some(another)
+    and rank(one.who) < rank(another.who)
+}
+
+pub spec fn lists_moves(team: Team, plan: Plan, handovers: [Handover], who: Who, day: Int) -> Bool {
+  (if boards_on(team, plan, who, day) {
+    any handover in handovers { handover.day == day and handover.boards == who }
+  })
+    and if lands_on(team, plan, who, day) {
+      any handover in handovers { handover.day == day and handover.lands?.who == who }
+    }
+}
+
+// Each boarding and landing from the start through `last` is listed once, in order, and nothing
+// else is.
+pub spec fn lists_dates(team: Team, plan: Plan, handovers: [Handover], last: Int) -> Bool {
   every handover in handovers {
-    plan.start <= handover.day <= plan.back_on_cycle
-      and (handover.boards is not none or handover.lands is not none)
-      and is_accurate(post, plan, handover)
+    plan.start <= handover.day <= last and is_accurate(team, plan, handover)
   }
-    and every at in 1..handovers.size { handovers[at - 1].day < handovers[at].day }
-    and every side: Side {
-      every day in plan.start..=plan.back_on_cycle {
-        if boards_on(post, plan, side, day) or lands_on(post, plan, side, day) {
-          any handover in handovers { handover.day == day }
-        }
-      }
+    and every at in 1..handovers.size { follows(handovers[at - 1], handovers[at]) }
+    and every who: Who {
+      every day in plan.start..=last { lists_moves(team, plan, handovers, who, day) }
     }
 }
 
-// Exactly one of the two is aboard on each date from the start on.
-pub spec fn fills_the_post(post: Post, plan: Plan) -> Bool {
+pub spec fn has_one_aboard(team: Team, plan: Plan, day: Int) -> Bool {
+  any who: Who {
+    is_aboard(team, plan, who, day)
+      and every other: Who { other == who or not is_aboard(team, plan, other, day) }
+  }
+}
+
+// Exactly one person is in the post on each date from the start on.
+pub spec fn fills_the_post(team: Team, plan: Plan) -> Bool {
   every day: Int {
-    if day >= plan.start {
-      is_aboard(post, plan, :first, day) != is_aboard(post, plan, :second, day)
-    }
+    if day >= plan.start { has_one_aboard(team, plan, day) }
   }
 }
 
-pub spec fn has_day_ashore(post: Post, plan: Plan, side: Side, from: Int, through: Int) -> Bool {
-  any day in from..=through { not is_aboard(post, plan, side, day) }
+pub spec fn has_day_ashore(team: Team, plan: Plan, who: Who, from: Int, through: Int) -> Bool {
+  any day in from..=through { not is_aboard(team, plan, who, day) }
 }
 
 // No date from the start on is someone's day aboard number `longest + 1`, or a later one.
-pub spec fn keeps_stays_within(post: Post, plan: Plan, longest: Int) -> Bool {
-  every side: Side, day: Int {
-    if day >= plan.start { has_day_ashore(post, plan, side, day - longest, day) }
+pub spec fn keeps_stays_within(team: Team, plan: Plan, longest: Int) -> Bool {
+  every who: Who, day: Int {
+    if day >= plan.start { has_day_ashore(team, plan, who, day - longest, day) }
   }
 }
 
 // From the start on, nobody is aboard on a date when they have training.
-pub spec fn keeps_training(post: Post, plan: Plan) -> Bool {
-  every side: Side, day: Int {
-    if day >= plan.start and covers(post.person(side).training, day) {
-      not is_aboard(post, plan, side, day)
-    }
+pub spec fn keeps_training(team: Team, plan: Plan) -> Bool {
+  every who: Who, day: Int {
+    if day >= plan.start and team.trains(who, day) { not is_aboard(team, plan, who, day) }
   }
 }
 
 // Someone is aboard on this date who is within the longest stay, and has no training.
-pub spec fn fills_date(post: Post, plan: Plan, longest: Int, day: Int) -> Bool {
-  any side: Side {
-    is_aboard(post, plan, side, day)
-      and has_day_ashore(post, plan, side, day - longest, day)
-      and not covers(post.person(side).training, day)
+pub spec fn fills_date(team: Team, plan: Plan, longest: Int, day: Int) -> Bool {
+  any who: Who {
+    is_aboard(team, plan, who, day)
+      and has_day_ashore(team, plan, who, day - longest, day)
+      and not team.trains(who, day)
   }
 }
 
-// Someone who is aboard on `start` has been since `boarded`, and no longer.
-pub spec fn is_real_boarding(post: Post, side: Side, boarded: Int, start: Int) -> Bool {
+// Someone who is aboard on `start` has been since `boarded`, and no longer. If they were already
+// aboard, it was in this post.
+pub spec fn is_real_boarding(team: Team, who: Who, boarded: Int, start: Int) -> Bool {
   boarded <= start
-    and not covers(post.person(side).stays, boarded - 1)
-    and every day in boarded..start { covers(post.person(side).stays, day) }
+    and (boarded == start or team.is_here(who))
+    and not team.was_aboard(who, boarded - 1)
+    and every day in boarded..start { team.was_aboard(who, day) }
 }
 
-// The two take turns from `start` with no gap. The next turn is `side`'s, who boarded or will board
+// People take turns from `start` with no gap. The next turn is `who`'s, who boarded or will board
 // on `boarded`.
-pub spec fn alternate(post: Post, start: Int, turns: [Turn], side: Side, boarded: Int) -> Bool {
-  if turns.size == 0 { return is_real_boarding(post, side, boarded, start) }
+pub spec fn alternate(team: Team, start: Int, turns: [Turn], who: Who, boarded: Int) -> Bool {
+  if turns.size == 0 { return is_real_boarding(team, who, boarded, start) }
 
   first = turns[0]
   last = turns[turns.size - 1]
-  is_real_boarding(post, first.side, first.boarded, start)
+  is_real_boarding(team, first.who, first.boarded, start)
     and start < first.lands
-    and last.side != side
+    and last.who != who
     and last.lands == boarded
     and every turn in turns { turn.boarded < turn.lands }
     and every at in 1..turns.size {
-      turns[at].boarded == turns[at - 1].lands and turns[at].side != turns[at - 1].side
+      turns[at].boarded == turns[at - 1].lands and turns[at].who != turns[at - 1].who
     }
 }
 
-pub spec fn next_in_cycle(post: Post, plan: Plan) -> Side {
-  if rotation.is_due(post.rotation, :first, plan.back_on_cycle) { :first } else { :second }
+// The turns alternate, and end with one of the pair boarding on their normal date.
+pub spec fn is_well_formed(team: Team, plan: Plan) -> Bool {
+  back = plan.back_on_cycle
+  alternate(team, plan.start, plan.turns, due_on(team, back), back)
+    and back >= plan.start
+    and rotation.phase(team.post.rotation, due_side(team, back), back) == 0
 }
 
-// The turns alternate, and end with a normal handover.
-pub spec fn is_well_formed(post: Post, plan: Plan) -> Bool {
-  next = next_in_cycle(post, plan)
-  alternate(post, plan.start, plan.turns, next, plan.back_on_cycle)
-    and plan.back_on_cycle >= plan.start
-    and rotation.phase(post.rotation, next, plan.back_on_cycle) == 0
-}
-
-pub spec fn has_short_turns(post: Post, plan: Plan, longest: Int) -> Bool {
-  post.rotation.first_days <= longest
-    and post.rotation.second_days <= longest
+pub spec fn has_short_turns(team: Team, plan: Plan, longest: Int) -> Bool {
+  team.post.rotation.first_days <= longest
+    and team.post.rotation.second_days <= longest
     and every turn in plan.turns { turn.lands <= turn.boarded + longest }
 }

@@ -2,13 +2,14 @@
 import printf
 import unicode
 import ./causes { Causes }
-import ./crew { BadCut, Crew, Person, Post }
+import ./crew { BadCut, Crew, Person }
 import ./dates { Day, date_of }
 import ./handover
 import ./leave { Account, Cut, Days }
 import ./plan { Handover }
 import ./rotation { Place, Side, StayLength }
 import ./statement { BadPayout, Entry, Statement }
+import ./team { Team }
 
 // A payout or an earlier cut that contradicts the other records.
 pub data Refused { message: Text }
@@ -162,16 +163,17 @@ pub fn owed(crew: Crew) -> Text {
     + unicode.format_table(cuts, [:left, :left, :right, :right, :right, :right])
 }
 
-fn handover_row(post: Post, change: Handover) -> List<Text> {
+fn handover_row(team: Team, change: Handover) -> List<Text> {
   [
     "{date_of(change.day)}",
-    if change.boards is some(side) { post.person(side).name } else { "-" },
-    if change.lands is some(leaving) { post.person(leaving.side).name } else { "-" },
+    if change.boards is some(who) { team.person(who).name } else { "-" },
+    if change.lands is some(leaving) { team.person(leaving.who).name } else { "-" },
     if change.lands is some(leaving) { "{leaving.days_aboard}" } else { "-" },
   ]
 }
 
-fn post_plan(post: Post, longest: StayLength, start: Day) -> Text {
+fn post_plan(team: Team, longest: StayLength, start: Day) -> Text {
+  Team { post, reliefs } = team
   title = printf.replace_control_chars(post.name)
   proposal = handover.propose(post, longest, start) else {
     gap = handover.first_gap(post, longest, start)
@@ -180,12 +182,20 @@ fn post_plan(post: Post, longest: StayLength, start: Day) -> Text {
   }
 
   var rows: List<List<Text>> = [["Date", "Boards", "Lands", "After days aboard"]]
-  for change in proposal.handovers(post) { rows.push(handover_row(post, change)) }
+  for change in proposal.handovers(post, reliefs) { rows.push(handover_row(team, change)) }
   "{title}: on its normal cycle from {date_of(proposal.back_on_cycle)}\n"
     + unicode.format_table(rows, [:left, :left, :left, :right])
 }
 
 // Proposes each post's handovers, beginning on the day after the period.
 pub fn plans(crew: Crew) -> Text {
-  crew.posts.map(post => post_plan(post, crew.agreement.longest_stay, crew.period.end)).join("\n")
+  crew.posts
+    .map(
+      post => post_plan(
+        Team { post, reliefs: crew.reliefs },
+        crew.agreement.longest_stay,
+        crew.period.end,
+      )
+    )
+    .join("\n")
 }

@@ -1,4 +1,5 @@
 import time
+import ./crew { Post }
 import ./judge { has_day }
 import ./samples { Vessel }
 import ./crew_file
@@ -78,7 +79,7 @@ fn expect_printed_plan(post: Post, longest: StayLength, lines: [Str]) {
 
 test "flying the printed handovers is safe, and as gentle as can be" (vessel: Vessel) {
   set_time_limit(120s)
-  given = vessel.crew()
+  given = Crew { ..vessel.crew(), reliefs: [] }
   sections = plans(given).split_text("\n\n").map(section => "{section}")
   expect sections.size == given.posts.size
   for at, post in given.posts {

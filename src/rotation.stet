@@ -1,7 +1,7 @@
 // The fixed cycle in which two people take turns in one post.
 import ./dates { Day }
 
-// A number of days aboard in a row, up to a year.
+// A number of days aboard or ashore in a row, up to a year.
 pub type StayLength = Int where 1 <= it <= 366
 
 // One of the two people who share a post.

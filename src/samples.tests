@@ -200,9 +200,9 @@ fn post_json(post: Post) -> Text {
 
 // Writes a generated crew as the coordinator would, with the latest stay first.
 pub fn file_of(crew: Crew) -> Text {
-  Agreement { leave_per_day_aboard, longest_stay, make_up_days } = crew.agreement
+  Agreement { leave_per_day_aboard, longest_stay, make_up_days, least_ashore } = crew.agreement
   """
-    \{"agreement": \{"leave_per_day_aboard": {leave_per_day_aboard},
+    \{"agreement": \{"leave_per_day_aboard": {leave_per_day_aboard}, "least_ashore": {least_ashore},
                    "longest_stay": {longest_stay}, "make_up_days": {make_up_days}},
      "from": {quoted(crew.period.start)}, "through": {quoted(crew.period.end - 1)},
      "posts": [{crew.posts.map(post => post_json(post)).join(", ")}],

@@ -1,6 +1,10 @@
 // What the proofs know about the search.
 part of handover
 
+spec fn side_of(turn: Turn) -> Side {
+  if turn.who == :first { :first } else { :second }
+}
+
 spec fn is_clear_from(post: Post, from: Int) -> Bool {
   every side: Side, day: Int {
     if day >= from { not cycle_meets_training(post, side, day) }
@@ -102,10 +106,10 @@ proof fn keeps_bookings(search: Search, post: Post, proposal: Plan) {
   require search.is_complete(post, search.longest, proposal.start)
   require search.rejoins_from <= proposal.back_on_cycle < search.window.end
   require every turn in proposal.turns {
-    has_no_training(post, turn.side, max(turn.boarded, proposal.start), turn.lands)
+    has_no_training(post, side_of(turn), max(turn.boarded, proposal.start), turn.lands)
   }
 
-  claim keeps_training(post, proposal)
+  claim keeps_training(Team { post }, proposal)
   claim ends_in_time(post, proposal)
 }
 
@@ -116,12 +120,12 @@ proof fn finds_turn(search: Search, post: Post, other: Plan, at: Int) {
   decreases other.turns.size - at
 
   spec turn = other.turns[at]
-  claim search.has_landing(turn.side, turn.boarded, max(turn.boarded, other.start))
+  claim search.has_landing(side_of(turn), turn.boarded, max(turn.boarded, other.start))
 
-  plan.turn_is_allowed(post, other, search.longest, at)
+  plan.turn_is_allowed(Team { post }, other, search.longest, at)
   if at + 1 < other.turns.size { finds_turn(search, post, other, at + 1) }
-  prove search.has_way_on(turn.side.opposite(), turn.lands, turn.lands)
-  prove search.can_land(turn.side, max(turn.boarded, other.start), turn.lands)
+  prove search.has_way_on(side_of(turn).opposite(), turn.lands, turn.lands)
+  prove search.can_land(side_of(turn), max(turn.boarded, other.start), turn.lands)
 }
 
 proof fn finds_plan(search: Search, post: Post, other: Plan) {
@@ -143,7 +147,7 @@ spec fn must_have_done(
 ) -> Bool {
   every other: Plan {
     if other.start == start and fills_until(post, other, longest, day) {
-      every since in day - days..day { plan.is_aboard(post, other, side, since) }
+      every since in day - days..day { plan.is_aboard(Team { post }, other, Who.of(side), since) }
     }
   }
 }
