@@ -5,11 +5,13 @@
 pub module
 
 import time
+import ./src/attempt { Attempt }
 import ./src/calendar
 import ./src/causes
 import ./src/crew
 import ./src/crew_file
 import ./src/dates
+import ./src/gap
 import ./src/handover
 import ./src/leave
 import ./src/plan
@@ -97,6 +99,12 @@ pub fn propose(post: Post, longest: StayLength, start: Day) -> Plan? {
 }
 
 // Returns the first date from `start` on that neither of the two can fill.
-pub fn first_gap(post: Post, longest: StayLength, start: Day) -> Day? {
-  handover.first_gap(post, longest, start)
+pub fn first_gap(
+  post: Post,
+  longest: StayLength,
+  start: Day,
+  least_ashore: StayLength = 1,
+) -> Day? {
+  limits = plan.Limits { longest, least_ashore }
+  gap.first_gap(Attempt { team: team.Team { post }, limits, start })
 }

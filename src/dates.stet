@@ -1,11 +1,12 @@
 // Dates as day numbers, which the rules can add and subtract, and runs of them.
 import time
 
+pub const first_day = -719_528  // 0000-01-01
 pub const last_day = 2_932_896  // 9999-12-31
 const last_year = 9999
 
 // The number of days since 1970-01-01. The day after the calendar's last is only for a span's end.
-pub type Day = Int where -719_528 <= it <= last_day + 1
+pub type Day = Int where first_day <= it <= last_day + 1
 
 pub fn day_of(date: time.Date) -> Day { date.day_number() }
 pub fn date_of(day: Day) -> time.Date { time.Date.from_day_number(day) }

@@ -290,43 +290,3 @@ pub fn propose(post: Post, longest: StayLength, start: Day) -> Plan? {
   proof keeps_bookings(search, post, proposal)
   proposal
 }
-
-spec fn fills_until(post: Post, proposal: Plan, longest: Int, until: Int) -> Bool {
-  every day in proposal.start..until { plan.fills_date(Team { post }, proposal, longest, day) }
-}
-
-// No turns at all, in whatever order, fill each date from `start` through `day`.
-pub spec fn is_gap(post: Post, longest: Int, start: Int, day: Int) -> Bool {
-  every other: Plan {
-    if other.start == start { not fills_until(post, other, longest, day + 1) }
-  }
-}
-
-// Returns the first date from `start` on that no choice of handovers can fill, because each of the
-// two would be in training or past the longest stay. That's the usual reason for having no plan.
-pub fn first_gap(post: Post, longest: StayLength, start: Day) -> Day? {
-  claim if result is some(gap) { gap >= start and is_gap(post, longest, start, gap) }
-
-  if start > dates.last_day { return none }
-
-  // Once the post is filled, only training can keep the relief away.
-  end = (post.first.training + post.second.training).map(course => course.end).max() else start
-  window = Span { start, end: max(end, start + 1) }
-  is_training = Side.all.map(side => dates.mark(post.person(side).training, window))
-
-  // For each side, the fewest days in a row that they'll have done if they take the next date.
-  var days_done = Side.all.map(side => start - dates.run_start(post.person(side).stays, start))
-  for at in 0..window.size() {
-    invariant days_done.size == 2
-    invariant must_have_done(post, longest, start, :first, start + at, days_done[0])
-    invariant must_have_done(post, longest, start, :second, start + at, days_done[1])
-
-    proof must_take(post, longest, start, :first, start + at, days_done[0], days_done[1])
-    proof must_take(post, longest, start, :second, start + at, days_done[1], days_done[0])
-    can_take = [0, 1].map(side => days_done[side] < longest and not is_training[side][at])
-    if not can_take.has(true) { return start + at }
-    days_done = [0, 1].map(side => if can_take[1 - side] { 0 } else { days_done[side] + 1 })
-  }
-
-  none
-}

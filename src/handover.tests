@@ -1,17 +1,10 @@
-import ./crew { Person }
-import ./judge { Score, has_day }
+import ./judge { Case, Score, has_day }
 import ./samples { Sample }
+import ./worlds { World, pair, span, with_attempt }
+import ./gap
 
-fn span(start: Day, end: Day) -> Span { Span { start, end } }
-
-// The first person is due aboard on days 0 to 13, and the second on days 14 to 27.
-fn pair(first: List<Span>, second: List<Span>) -> Post {
-  Post {
-    name: "Cook",
-    rotation: Rotation { first_boards: 0, first_days: 14, second_days: 14 },
-    first: Person { name: "Ana", stays: first },
-    second: Person { name: "Bruno", stays: second },
-  }
+fn first_gap(post: Post, longest: StayLength, start: Day) -> Day? {
+  with_attempt(Case { post, longest }, start, each => gap.first_gap(each))
 }
 
 fn proposed(post: Post, start: Day, longest: StayLength = 15) -> Text {
@@ -79,66 +72,30 @@ test "there's no plan past the end of the calendar" {
   expect proposed(pair([span(dates.last_day - 1, dates.last_day)], []), dates.last_day) == "none"
 }
 
-test "finds the first date that neither can fill" {
-  expect first_gap(pair([span(0, 15)], [span(0, 15)]), 15, 15) == 15
-  var post = pair([span(0, 5)], [])
-  expect first_gap(post, 15, 5) == none
-  post.second.training = [span(3, 16)]
-  expect first_gap(post, 15, 5) == 15
-  post.second.training = [span(100, 115)]
-  expect first_gap(post, 15, 5) == none
-  post.second.training = [span(100, 116)]
-  expect first_gap(post, 15, 5) == 115
-}
-
-// A small world, whose plan starts on day 0.
-type Short = Int where 1 <= it <= 4
-type Near = Int where 0 <= it <= 11
-type Slack = Int where 0 <= it <= 2
-type Run { distance: Near, days: Short }
-type Runs = List<Run> where it.size <= 2
-type Worker { stays: Runs, training: Runs }
-type World { normal: (Short, Short), slack: Slack, first_boards: Near, workers: (Worker, Worker) }
-
-fn Worker.person(self) -> Person {
-  Person {
-    name: "Ana",
-    stays: @stays.map(run => span(-(run.distance / 3) - run.days, -(run.distance / 3))),
-    training: @training.map(run => span(run.distance - 2, run.distance - 2 + run.days)),
+fn is_aboard(post: Post, proposal: Plan, who: Who, day: Int) -> Bool {
+  if day < 0 { return has_day(Team { post }.person(who).stays, day) }
+  if day < proposal.back_on_cycle {
+    return proposal.turns.any(turn => turn.who == who and turn.boarded <= day < turn.lands)
   }
-}
 
-fn World.longest(self) -> StayLength { max(@normal.0, @normal.1) + @slack }
-
-fn World.post(self) -> Post {
-  rotation = Rotation { first_boards: @first_boards, first_days: @normal.0, second_days: @normal.1 }
-  Post { name: "Cook", rotation, first: @workers.0.person(), second: @workers.1.person() }
-}
-
-fn is_aboard(post: Post, proposal: Plan, side: Side, day: Int) -> Bool {
-  if day < 0 { return has_day(post.person(side).stays, day) }
-  if day >= proposal.back_on_cycle { return judge.is_due(post.rotation, side, day) }
-  proposal.turns.any(turn => turn.who == Who.of(side) and turn.boarded <= day < turn.lands)
+  Side.all.any(side => Who.of(side) == who and judge.is_due(post.rotation, side, day))
 }
 
 fn follow(post: Post, longest: StayLength, proposal: Plan) -> Score? {
   judge.follow(
-    post,
-    longest,
+    Case { post, longest },
     proposal.back_on_cycle,
-    (side, day) => is_aboard(post, proposal, side, day),
+    (who, day) => is_aboard(post, proposal, who, day),
   )
 }
 
-fn World.follow(self, proposal: Plan) -> Score? { follow(@post(), @longest(), proposal) }
-
 test "there's a plan whenever the post can be filled, and it keeps every rule" (world: World) {
-  gap = first_gap(world.post(), world.longest(), 0)
+  unfilled = first_gap(world.post(), world.longest(), 0)
   if propose(world.post(), world.longest(), 0) is some(proposal) {
-    expect gap == none and world.follow(proposal) is not none
+    expect unfilled == none and follow(world.post(), world.longest(), proposal) is not none
   } else {
     // Stays that all last exactly one day can never get back in step.
-    expect gap is not none or world.longest() == 1
+    expect unfilled is not none or world.longest() == 1
   }
 }
 
@@ -162,7 +119,7 @@ test "carrying out the listed handovers follows the plan" (world: World) {
         }
       }
 
-      expect is_there == is_aboard(post, proposal, side, day)
+      expect is_there == is_aboard(post, proposal, Who.of(side), day)
       run = if is_there { run + 1 } else { 0 }
     }
   }
@@ -170,7 +127,7 @@ test "carrying out the listed handovers follows the plan" (world: World) {
 
 test "no plan of up to three turns is gentler than the one proposed" (world: World) {
   best = propose(world.post(), world.longest(), 0)
-    .map(proposal => world.follow(proposal) else panic("it's safe"))
+    .map(proposal => follow(world.post(), world.longest(), proposal) else panic("it's safe"))
   for opener in Side.all {
     for code in 0..7 * 7 * 7 {
       var turns = List<Turn>(), side = opener, day = 0
@@ -181,7 +138,8 @@ test "no plan of up to three turns is gentler than the one proposed" (world: Wor
       }
 
       if world.post().rotation.days_into_cycle(side, day) != 0 { continue }
-      other = world.follow(Plan { start: 0, turns, back_on_cycle: day }) else continue
+      other = follow(world.post(), world.longest(), Plan { start: 0, turns, back_on_cycle: day })
+        else continue
       expect best is some(cost) and cost <= other
     }
   }
@@ -205,12 +163,12 @@ test "a tie goes to the later handover, and an empty post to the first person" {
 }
 
 fn expect_the_gentlest(post: Post, longest: StayLength) {
-  outlook = judge.try_everything(post, longest)
+  outlook = judge.try_everything(Case { post, longest })
   expect first_gap(post, longest, 0) == outlook.first_gap
 
   score = propose(post, longest, 0)
     .map(proposal => follow(post, longest, proposal) else panic("it's safe"))
-  expect score == outlook.gentlest
+  expect score == outlook.gentlest?.score
 
   // Eight cycles are always enough, if stays can be longer than a day.
   expect score is not none or outlook.first_gap is not none or longest == 1

@@ -1,16 +1,29 @@
 // Judges a plan that starts on day 0 by the rules in NOTES.md, a day at a time. It shares no code
 // with the search.
-import ./crew { Post }
+import ./crew { Post, Relief }
 import ./dates { Span }
 import ./rotation { Rotation, Side }
+import ./team { Who }
 
-// The three things that make a plan less gentle, the most important first.
-pub data Score { short_rest: Int = 0, change: Int = 0, drift: Int = 0 }
+// A post, with at most one relief who covers it. `planned` has that relief's stays in other posts.
+pub data Case {
+  post: Post,
+  longest: Int,
+  least_ashore: Int = 1,
+  relief: Relief? = none,
+  planned: List<Span> = [],
+}
+
+// The things that make a plan less gentle, the most important first.
+pub data Score {
+  short_rest: Int = 0,
+  change_and_relief_days: Int = 0,
+  drift: Int = 0,
+  relief_boardings: Int = 0,
+  change: Int = 0,
+}
 
 pub Score is Ordered
-
-// The days that one person has been aboard or ashore in a row. One of the two is always 0.
-data Streak { aboard: Int = 0, ashore: Int = 999 }
 
 pub fn has_day(spans: [Span], day: Int) -> Bool { spans.any(each => each.start <= day < each.end) }
 
@@ -35,74 +48,117 @@ fn days_off_cycle(rotation: Rotation, side: Side, day: Int) -> Int {
   off
 }
 
-fn Streak.next(self, is_aboard: Bool) -> Streak {
+// The days that one person has been aboard or ashore in a row. One of the two is always 0.
+data Streak { aboard: Int = 0, ashore: Int }
+
+// No rule tells this many days ashore from more.
+fn Case.plenty(self) -> Int { max(@post.rotation.first_days, @post.rotation.second_days) }
+
+fn Streak.next(self, is_aboard: Bool, plenty: Int) -> Streak {
   if is_aboard {
     Streak { aboard: @aboard + 1, ashore: 0 }
   } else {
-    Streak { aboard: 0, ashore: @ashore + 1 }
+    Streak { ashore: min(@ashore + 1, plenty) }
   }
 }
 
-// Where the two stand as a date begins.
-data Pair { first: Streak, second: Streak }
+// Where the three stand as a date begins.
+data Trio { first: Streak, second: Streak, relief: Streak }
 
-fn Pair.of(self, side: Side) -> Streak {
-  if side == :first { @first } else { @second }
+fn Trio.of(self, who: Who) -> Streak {
+  match who {
+    :first => @first
+    :second => @second
+    :relief(_) => @relief
+  }
 }
 
-fn Pair.next(self, aboard: Side) -> Pair {
-  Pair { first: @first.next(aboard == :first), second: @second.next(aboard == :second) }
+fn Trio.next(self, case: Case, aboard: Who) -> Trio {
+  Trio {
+    first: @first.next(aboard == :first, case.plenty()),
+    second: @second.next(aboard == :second, case.plenty()),
+    relief: @relief.next(aboard is :relief(_), case.least_ashore),
+  }
 }
 
-fn recorded_streak(stays: [Span]) -> Streak {
-  var streak = Streak {}
+fn Case.recorded_streak(self, stays: [Span]) -> Streak {
+  var streak = Streak { ashore: @plenty() }
   for day in (stays.map(stay => stay.start).min() else 0)..0 {
-    streak = streak.next(has_day(stays, day))
+    streak = streak.next(has_day(stays, day), @plenty())
   }
 
   streak
 }
 
-fn recorded_pair(post: Post) -> Pair {
-  Pair { first: recorded_streak(post.first.stays), second: recorded_streak(post.second.stays) }
-}
+fn Case.recorded(self) -> Trio {
+  var relief = @recorded_streak(@relief.map(each => each.person.stays) else [])
 
-fn Pair.may_take(self, post: Post, longest: Int, side: Side, day: Int) -> Bool {
-  @of(side).aboard < longest and not has_day(post.person(side).training, day)
-}
-
-// Adds what it costs for this person to have the post on `day`, and the other to be ashore.
-fn Score.after(self, post: Post, pair: Pair, side: Side, day: Int) -> Score {
-  // One person's normal time ashore is the other's normal stay.
-  other_normal = if side == :first { post.rotation.second_days } else { post.rotation.first_days }
-  other_done = pair.of(side.opposite()).aboard
-  boards = pair.of(side).aboard == 0
-  Score {
-    short_rest: @short_rest
-      + if boards { max((other_normal + 1) / 2 - pair.of(side).ashore, 0) } else { 0 },
-    change: @change + if other_done > 0 { (other_done - other_normal).abs() } else { 0 },
-    drift: @drift + if boards { days_off_cycle(post.rotation, side, day) } else { 0 },
+  // One who's aboard in another post lands on day 0.
+  if @relief?.aboard_in != @post.name { relief.aboard = 0 }
+  Trio {
+    first: @recorded_streak(@post.first.stays),
+    second: @recorded_streak(@post.second.stays),
+    relief,
   }
+}
+
+fn Case.is_free(self, who: Who, day: Int) -> Bool {
+  if who == :first { return not has_day(@post.first.training, day) }
+  if who == :second { return not has_day(@post.second.training, day) }
+  relief = @relief else return false
+  lands = day + 1
+  not has_day(relief.person.training, day)
+    and @planned.all(stay => stay.start - lands >= @least_ashore or day - stay.end >= @least_ashore)
+}
+
+fn Trio.may_take(self, case: Case, who: Who, day: Int) -> Bool {
+  streak = @of(who)
+  streak.aboard < case.longest
+    and (streak.aboard > 0 or streak.ashore >= case.least_ashore)
+    and case.is_free(who, day)
+}
+
+// Adds what it costs for this person to have the post on `day`, and the others to be ashore.
+fn Score.after(self, rotation: Rotation, trio: Trio, who: Who, day: Int) -> Score {
+  var score = self
+  for (side, each, aboard, ashore) in [
+    (Side.first, Who.first, rotation.first_days, rotation.second_days),
+    (Side.second, Who.second, rotation.second_days, rotation.first_days),
+  ] {
+    streak = trio.of(each)
+    if each == who and streak.aboard == 0 {
+      score.short_rest += max((ashore + 1) / 2 - streak.ashore, 0)
+      score.drift += days_off_cycle(rotation, side, day)
+    } else if each != who and streak.aboard > 0 {
+      score.change += (streak.aboard - aboard).abs()
+      score.change_and_relief_days += (streak.aboard - aboard).abs()
+    }
+  }
+
+  if who is :relief(_) {
+    score.change_and_relief_days += 1
+    if trio.relief.aboard == 0 { score.relief_boardings += 1 }
+  }
+
+  score
 }
 
 fn end_of_training(post: Post) -> Int {
   (post.first.training + post.second.training).map(course => max(course.end, 0)).max() else 0
 }
 
+// Here the case's relief is always number 0.
+const everyone: List<Who> = [:first, :second, :relief(0)]
+
 // Follows a plan until well into the cycle. Returns none if it breaks a rule.
-pub fn follow(
-  post: Post,
-  longest: Int,
-  back_on_cycle: Int,
-  is_aboard: fn(Side, Int) -> Bool,
-) -> Score? {
-  var pair = recorded_pair(post), score = Score {}
-  for day in 0..max(back_on_cycle + 20, end_of_training(post)) + 2 * cycle_days(post.rotation) {
-    if is_aboard(:first, day) == is_aboard(:second, day) { return none }
-    side: Side = if is_aboard(:first, day) { :first } else { :second }
-    if not pair.may_take(post, longest, side, day) { return none }
-    score = score.after(post, pair, side, day)
-    pair = pair.next(side)
+pub fn follow(case: Case, back_on_cycle: Int, is_aboard: fn(Who, Int) -> Bool) -> Score? {
+  rotation = case.post.rotation
+  var trio = case.recorded(), score = Score {}
+  for day in 0..max(back_on_cycle + 20, end_of_training(case.post)) + 2 * cycle_days(rotation) {
+    [who] = everyone.filter(each => is_aboard(each, day)) else return none
+    if not trio.may_take(case, who, day) { return none }
+    score = score.after(rotation, trio, who, day)
+    trio = trio.next(case, who)
   }
 
   score
@@ -121,24 +177,49 @@ fn cycle_is_clear_from(post: Post) -> Int {
   0
 }
 
-pub data Outlook { gentlest: Score? = none, first_gap: Int? = none }
+// The picture has a letter for each date through the return to the cycle. It's A, B or R for
+// whoever opens or boards, and a dash otherwise, so of two tied plans the one that sorts first is
+// preferred.
+pub data Way { score: Score = Score {}, picture: Text = "" }
 
-// Tries both people on every date, and keeps the gentlest way to each place where the pair can
-// stand. It goes forward by days, where the search goes backward by stays.
-pub fn try_everything(post: Post, longest: Int) -> Outlook {
-  clear = cycle_is_clear_from(post)
-  deadline = clear + 8 * cycle_days(post.rotation)
-  var reached = Map.of_pairs([(recorded_pair(post), Score {})]), gentlest: Score? = none
-  for day in 0..max(deadline, end_of_training(post)) {
-    var next = Map<Pair, Score>()
-    for pair, so_far in reached {
-      for side in Side.all.filter(each => pair.may_take(post, longest, each, day)) {
-        score = so_far.after(post, pair, side, day)
-        edit best = next.get_or_insert(pair.next(side), score)
-        best = min(best, score)
+pub Way is Ordered
 
-        rejoins = pair.of(side).aboard == 0 and is_due_to_board(post.rotation, side, day)
-        if rejoins and clear <= day < deadline { gentlest = min(gentlest else score, score) }
+pub fn letter_of(who: Who) -> Str {
+  match who {
+    :first => "A"
+    :second => "B"
+    :relief(_) => "R"
+  }
+}
+
+pub data Outlook { gentlest: Way? = none, first_gap: Int? = none }
+
+// Tries each person on every date, and keeps the gentlest way to each place where they can stand.
+// It goes forward by days, where the search goes backward by stays.
+pub fn try_everything(case: Case) -> Outlook {
+  rotation = case.post.rotation
+  clear = cycle_is_clear_from(case.post)
+  deadline = clear + 8 * cycle_days(rotation)
+  var reached = Map.of_pairs([(case.recorded(), Way {})]), gentlest: Way? = none
+  for day in 0..max(deadline, end_of_training(case.post) + 4 * case.longest) {
+    var next = Map<Trio, Way>()
+    for trio, so_far in reached {
+      for who in everyone.filter(each => trio.may_take(case, each, day)) {
+        boards = trio.of(who).aboard == 0
+        way = Way {
+          score: so_far.score.after(rotation, trio, who, day),
+          picture: so_far.picture + if boards or day == 0 { letter_of(who) } else { "-" },
+        }
+
+        edit best = next.get_or_insert(trio.next(case, who), way)
+        if way < best { best = way }
+
+        is_normal =
+          Side.all.any(side => Who.of(side) == who and is_due_to_board(rotation, side, day))
+        if boards and is_normal and clear <= day < deadline {
+          if gentlest is some(other) and other <= way { continue }
+          gentlest = way
+        }
       }
     }
 

@@ -3,7 +3,7 @@ part proofs/plan
 
 import ./crew { Post, Relief }
 import ./dates { Day }
-import ./rotation { Side }
+import ./rotation { Side, StayLength }
 import ./team { Team, Who, rank }
 
 // One proposed stay. The first may already be under way, and then `boarded` is its real date.
@@ -13,6 +13,9 @@ pub data Turn { who: Who, boarded: Day, lands: Day }
 // on `back_on_cycle`, the rotation takes over. Anyone in the post who doesn't have the first turn
 // lands on `start`.
 pub data Plan { start: Day, turns: List<Turn>, back_on_cycle: Day }
+
+// What a plan has to keep to. `elsewhere` has the reliefs' turns in other posts' plans.
+pub data Limits { longest: StayLength, least_ashore: StayLength = 1, elsewhere: [Turn] = [] }
 
 pub data Departure { who: Who, days_aboard: Int }
 
@@ -91,21 +94,24 @@ pub spec fn is_aboard(team: Team, plan: Plan, who: Who, day: Int) -> Bool {
   any turn in plan.turns { turn.who == who and turn.boarded <= day < turn.lands }
 }
 
+pub spec fn is_in_post(team: Team, plan: Plan, who: Who, day: Int) -> Bool {
+  is_aboard(team, plan, who, day) and (day >= plan.start or team.is_here(who))
+}
+
+// These two are for dates from the start on.
 pub spec fn boards_on(team: Team, plan: Plan, who: Who, day: Int) -> Bool {
-  is_aboard(team, plan, who, day) and not is_aboard(team, plan, who, day - 1)
+  is_aboard(team, plan, who, day) and not is_in_post(team, plan, who, day - 1)
 }
 
 pub spec fn lands_on(team: Team, plan: Plan, who: Who, day: Int) -> Bool {
-  is_aboard(team, plan, who, day - 1)
-    and not is_aboard(team, plan, who, day)
-    and (day > plan.start or team.is_here(who))
+  is_in_post(team, plan, who, day - 1) and not is_aboard(team, plan, who, day)
 }
 
 // Someone who lands on `day` has been aboard for exactly the days that are given.
 pub spec fn counts_stay(team: Team, plan: Plan, leaving: Departure, day: Int) -> Bool {
   boarded = day - leaving.days_aboard
   boarded < day
-    and boards_on(team, plan, leaving.who, boarded)
+    and not is_aboard(team, plan, leaving.who, boarded - 1)
     and every since in boarded..day { is_aboard(team, plan, leaving.who, since) }
 }
 
@@ -181,12 +187,36 @@ pub spec fn keeps_training(team: Team, plan: Plan) -> Bool {
   }
 }
 
-// Someone is aboard on this date who is within the longest stay, and has no training.
-pub spec fn fills_date(team: Team, plan: Plan, longest: Int, day: Int) -> Bool {
-  any who: Who {
-    is_aboard(team, plan, who, day)
-      and has_day_ashore(team, plan, who, day - longest, day)
-      and not team.trains(who, day)
+// This person has been ashore for the least time as `day` begins.
+pub spec fn has_rested(team: Team, plan: Plan, least_ashore: Int, who: Who, day: Int) -> Bool {
+  every earlier in day - least_ashore..day { not is_aboard(team, plan, who, earlier) }
+}
+
+// A relief can only have a post that they cover, and only on a date that leaves the least time
+// ashore on both sides of each of their turns elsewhere.
+pub spec fn is_available(team: Team, limits: Limits, who: Who, day: Int) -> Bool {
+  :relief(at) = who else return true
+  team.is_covered_by(at) and every turn in limits.elsewhere {
+    turn.who != who
+      or day + 1 + limits.least_ashore <= turn.boarded
+      or turn.lands + limits.least_ashore <= day
+  }
+}
+
+pub spec fn is_barred(team: Team, limits: Limits, who: Who, day: Int) -> Bool {
+  team.trains(who, day) or not is_available(team, limits, who, day)
+}
+
+// One person is in the post on this date, and that breaks no rule.
+pub spec fn fills_date(team: Team, plan: Plan, limits: Limits, day: Int) -> Bool {
+  has_one_aboard(team, plan, day) and every who: Who {
+    if is_aboard(team, plan, who, day) {
+      has_day_ashore(team, plan, who, day - limits.longest, day)
+        and not is_barred(team, limits, who, day)
+        and if boards_on(team, plan, who, day) {
+          has_rested(team, plan, limits.least_ashore, who, day)
+        }
+    }
   }
 }
 

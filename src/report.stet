@@ -1,12 +1,14 @@
 // The command's reports, as text for people to read.
 import printf
 import unicode
+import ./attempt { Attempt }
 import ./causes { Causes }
 import ./crew { BadCut, Crew, Person }
 import ./dates { Day, date_of }
+import ./gap { first_gap }
 import ./handover
 import ./leave { Account, Cut, Days }
-import ./plan { Handover }
+import ./plan { Handover, Limits }
 import ./rotation { Place, Side, StayLength }
 import ./statement { BadPayout, Entry, Statement }
 import ./team { Team }
@@ -176,7 +178,7 @@ fn post_plan(team: Team, longest: StayLength, start: Day) -> Text {
   Team { post, reliefs } = team
   title = printf.replace_control_chars(post.name)
   proposal = handover.propose(post, longest, start) else {
-    gap = handover.first_gap(post, longest, start)
+    gap = first_gap(Attempt { team, limits: Limits { longest }, start })
       else return "{title}: no safe way back to the cycle was found\n"
     return "{title}: needs a third person, since neither can be aboard on {date_of(gap)}\n"
   }

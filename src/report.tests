@@ -1,8 +1,9 @@
 import time
 import ./crew { Post }
-import ./judge { has_day }
+import ./judge { Case, has_day }
 import ./samples { Vessel }
 import ./crew_file
+import ./team { Who }
 
 expect describe(Causes {}) == "too little time ashore"
 expect describe(Causes { boarded_early: 2, standby: 1 }) == "boarded early 2, standby 1"
@@ -41,7 +42,7 @@ fn fly(person: crew.Person, rows: [List<Text>], last: Day) -> List<Bool> {
 }
 
 fn expect_printed_plan(post: Post, longest: StayLength, lines: [Str]) {
-  outlook = judge.try_everything(post, longest)
+  outlook = judge.try_everything(Case { post, longest })
   if outlook.first_gap is some(gap) {
     expect lines
       == ["{post.name}: needs a third person, since neither can be aboard on {date_of(gap)}"]
@@ -68,13 +69,11 @@ fn expect_printed_plan(post: Post, longest: StayLength, lines: [Str]) {
   expect Side.all.any(
     side => flown[Int(side)][back] and judge.is_due_to_board(post.rotation, side, back)
   )
-  score = judge.follow(
-    post,
-    longest,
-    back,
-    (side, day) => flown[Int(side)].get(day) else judge.is_due(post.rotation, side, day),
-  )
-  expect score == outlook.gentlest
+  score = judge.follow(Case { post, longest }, back, (who, day) => Side.all.any(side => {
+    Who.of(side) == who and (flown[Int(side)].get(day) else judge.is_due(post.rotation, side, day))
+  }))
+
+  expect score == outlook.gentlest?.score
 }
 
 test "flying the printed handovers is safe, and as gentle as can be" (vessel: Vessel) {

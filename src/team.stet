@@ -52,9 +52,13 @@ pub spec fn Team.trains(self, who: Who, day: Int) -> Bool {
 }
 
 // If this person is aboard as the records end, it's in this post.
-pub spec fn Team.is_here(self, who: Who) -> Bool {
+pub fn Team.is_here(self, who: Who) -> Bool {
   :relief(at) = who else return true
   at < @reliefs.size and @reliefs[at].aboard_in == @post.name
+}
+
+pub fn Team.is_covered_by(self, relief: Size) -> Bool {
+  relief < @reliefs.size and @reliefs[relief].covers.has(@post.name)
 }
 
 // Lists those who are in this post on the day before `start`.

@@ -135,50 +135,3 @@ proof fn finds_plan(search: Search, post: Post, other: Plan) {
 
   if other.turns.size > 0 { finds_turn(search, post, other, 0) }
 }
-
-// Any plan that fills the dates before `day` has this person aboard for the last `days` of them.
-spec fn must_have_done(
-  post: Post,
-  longest: Int,
-  start: Int,
-  side: Side,
-  day: Int,
-  days: Int,
-) -> Bool {
-  every other: Plan {
-    if other.start == start and fills_until(post, other, longest, day) {
-      every since in day - days..day { plan.is_aboard(Team { post }, other, Who.of(side), since) }
-    }
-  }
-}
-
-spec fn is_ruled_out(post: Post, longest: Int, side: Side, day: Int, days: Int) -> Bool {
-  days >= longest or covers(post.person(side).training, day)
-}
-
-// If one of the two can't take a date, the other has to.
-proof fn must_take(
-  post: Post,
-  longest: Int,
-  start: Int,
-  side: Side,
-  day: Int,
-  days: Int,
-  other_days: Int,
-) {
-  require day >= start and must_have_done(post, longest, start, side, day, days)
-  require must_have_done(post, longest, start, side.opposite(), day, other_days)
-
-  spec has_no_relief = is_ruled_out(post, longest, side.opposite(), day, other_days)
-  claim must_have_done(
-    post,
-    longest,
-    start,
-    side,
-    day + 1,
-    if has_no_relief { days + 1 } else { 0 },
-  )
-  claim if has_no_relief and is_ruled_out(post, longest, side, day, days) {
-    is_gap(post, longest, start, day)
-  }
-}

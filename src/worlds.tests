@@ -1,0 +1,97 @@
+// Generates small posts and reliefs, whose plans start on day 0.
+import ./attempt { Attempt }
+import ./crew { Person, Post, Relief }
+import ./dates { Span }
+import ./judge { Case }
+import ./plan { Limits, Turn }
+import ./rotation { Rotation, StayLength }
+import ./team { Team }
+
+type Short = Int where 1 <= it <= 4
+type Near = Int where 0 <= it <= 11
+type Slack = Int where 0 <= it <= 2
+type Run { distance: Near, days: Short }
+type Runs = List<Run> where it.size <= 2
+type Worker { stays: Runs, training: Runs }
+
+fn Run.before_start(self) -> Span {
+  Span { start: -(@distance / 3) - @days, end: -(@distance / 3) }
+}
+
+fn Run.near_start(self) -> Span { Span { start: @distance - 2, end: @distance - 2 + @days } }
+
+fn Worker.person(self, name: Str) -> Person {
+  Person {
+    name,
+    stays: @stays.map(run => run.before_start()),
+    training: @training.map(run => run.near_start()),
+  }
+}
+
+pub type World {
+  normal: (Short, Short),
+  slack: Slack,
+  first_boards: Near,
+  workers: (Worker, Worker),
+}
+
+pub fn World.longest(self) -> StayLength { max(@normal.0, @normal.1) + @slack }
+
+pub fn World.post(self, name: Str = "Cook") -> Post {
+  Post {
+    name,
+    rotation: Rotation {
+      first_boards: @first_boards,
+      first_days: @normal.0,
+      second_days: @normal.1,
+    },
+    first: @workers.0.person("{name}-1"),
+    second: @workers.1.person("{name}-2"),
+  }
+}
+
+// A relief, who may have stays planned in other posts.
+type Helper { worker: Worker, is_here: Bool, planned: Runs }
+
+// A world with a least time ashore, and perhaps a relief.
+pub type Wider { world: World, least_ashore: Short, helper: Helper? }
+
+pub fn Wider.case(self) -> Case {
+  post = @world.post()
+  Case {
+    post,
+    longest: @world.longest(),
+    least_ashore: min(@least_ashore, min(@world.normal.0, @world.normal.1)),
+    relief: @helper.map(helper => Relief {
+      person: helper.worker.person("Rui"),
+      covers: [post.name],
+      aboard_in: if helper.is_here { post.name } else { "Medic" },
+    }),
+    planned: @helper.map(helper => helper.planned.map(run => run.near_start())) else [],
+  }
+}
+
+// Puts the judge's case to the real code.
+pub fn with_attempt<T: Owned>(case: Case, start: dates.Day, use: fn(Attempt) -> T) -> T {
+  reliefs: List<Relief> = if case.relief is some(relief) { [relief] } else { [] }
+  elsewhere =
+    case.planned.map(stay => Turn { who: :relief(0), boarded: stay.start, lands: stay.end })
+  use(Attempt {
+    team: Team { post: case.post, reliefs },
+    limits: Limits { longest: case.longest, least_ashore: case.least_ashore, elsewhere },
+    start,
+    relief: case.relief.map(_ => Size(0)),
+  })
+}
+
+// The first person is due aboard on days 0 to 13, and the second on days 14 to 27.
+pub fn pair(first: List<Span>, second: List<Span>) -> Post {
+  Post {
+    name: "Cook",
+    rotation: Rotation { first_boards: 0, first_days: 14, second_days: 14 },
+    first: Person { name: "Ana", stays: first },
+    second: Person { name: "Bruno", stays: second },
+  }
+}
+
+pub fn span(start: dates.Day, end: dates.Day) -> Span { Span { start, end } }
