@@ -90,12 +90,13 @@ pub fn explain_relief(cut: Cut, statement: Statement) -> Causes {
   causes.explain(cut, statement, none)
 }
 
-// Plans a return to the cycle from `start`, which is the first date with no records. Returns none
-// if there's no safe one in time.
-pub fn propose(post: Post, longest: StayLength, start: Day) -> Plan? {
-  require post.rotation.first_days <= longest and post.rotation.second_days <= longest
+// Plans a return to the cycle by the pair alone, from `start`, which is the first date with no
+// records. Returns none if there's no safe one in time.
+pub fn propose(post: Post, longest: StayLength, start: Day, least_ashore: StayLength = 1) -> Plan? {
+  require post.rotation.keeps_to(longest, least_ashore)
 
-  handover.propose(post, longest, start)
+  limits = plan.Limits { longest, least_ashore }
+  handover.propose(Attempt { team: team.Team { post }, limits, start })?.plan
 }
 
 // Returns the first date from `start` on that neither of the two can fill.

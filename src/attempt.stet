@@ -32,6 +32,10 @@ pub type Landed = Int where dates.first_day - long_ago <= it <= dates.last_day +
 // Who has the post and since when, and when each role last came ashore.
 pub data Standing { aboard: Role, boarded: Day, landed: [Landed; 3] }
 
+pub spec fn Standing.has_landed_by(self, day: Int) -> Bool {
+  @landed[0] <= day and @landed[1] <= day and @landed[2] <= day
+}
+
 pub fn Standing.has_rested(self, role: Role, day: Day, least_ashore: StayLength) -> Bool {
   day - @landed[Int(role)] >= least_ashore
 }

@@ -1,57 +1,63 @@
-// Proposes the handover dates that return a pair to its normal cycle.
+// Proposes the handover dates that return a pair to its normal cycle, with one relief or none.
 //
 // The search works back from the end of a window, and finds the cheapest way on from each possible
-// boarding. Those costs only rank the choices. Safety comes from the range of dates that
-// `best_landing` chooses among, so the costs can be changed without touching the proof.
+// handover. Those costs only rank the choices. Safety comes from the dates and people that
+// `best_step` chooses among, so the costs can be changed without touching the proof.
 part proofs/handover
 
+import ./attempt { Attempt, Landed, Role, Standing, role_of, third }
 import ./crew { Post }
 import ./dates { Day, Span, covers }
-import ./plan {
-  Plan, Turn, alternate, fills_the_post, is_well_formed, keeps_stays_within, keeps_training,
-}
+import ./plan { Limits, Plan, Turn, alternate, is_safe, is_well_formed }
 import ./rotation { Rotation, Side, StayLength, is_due, phase }
-import ./team { Team, Who }
+import ./team { Team }
 
 // A slip of any size can be taken up in three cycles. The other five leave room to do it gently.
 const cycles_to_search = 8
 
-// Plans are compared by these totals, in this order.
-type Cost {
-  short_rest: Int = 0,  // Days by which someone gets less than half their normal time ashore.
-  change: Int = 0,  // Days by which stays are longer or shorter than normal.
-  drift: Int = 0,  // Days between each handover and the nearest normal one in the same direction.
+// Plans are compared by these totals, in this order. The search keeps a great many, so they're
+// small. A plan that spanned the whole calendar would still fit.
+pub type Cost {
+  short_rest: i32 = 0,  // Days by which the pair get less than half their normal time ashore.
+  upset: i32 = 0,       // `change`, plus the relief's days aboard.
+  drift: i32 = 0,       // Days between each of the pair's boardings and their nearest normal one.
+  relief_boardings: i32 = 0,
+  change: i32 = 0,  // Days by which the pair's stays are longer or shorter than normal.
 }
 
-Cost is Ordered
+pub Cost is Ordered
 
 fn Cost.plus(self, other: Cost) -> Cost {
   Cost {
     short_rest: @short_rest + other.short_rest,
-    change: @change + other.change,
+    upset: @upset + other.upset,
     drift: @drift + other.drift,
+    relief_boardings: @relief_boardings + other.relief_boardings,
+    change: @change + other.change,
   }
 }
 
-fn least_rest(rotation: Rotation, side: Side) -> Int {
+// A relief has no normal time ashore to fall short of.
+fn fair_rest(rotation: Rotation, role: Role) -> Int {
+  side = role.side() else return 0
   rotation.normal_stay(side.opposite()).ceil_div(2)
 }
 
-// `landed` is when this person last came ashore, if they've ever been aboard.
-fn boarding_cost(rotation: Rotation, side: Side, day: Day, landed: Day?) -> Cost {
-  late = rotation.days_into_cycle(side, day)
-  Cost {
-    short_rest: if landed is some(since) {
-      max(least_rest(rotation, side) - (day - since), 0)
-    } else {
-      0
-    },
-    drift: min(late, rotation.cycle_days() - late),
-  }
+fn rest_cost(rotation: Rotation, role: Role, landed: Landed, boards: Day) -> Cost {
+  Cost { short_rest: i32(max(fair_rest(rotation, role) - (boards - landed), 0)) }
 }
 
-fn stay_cost(rotation: Rotation, side: Side, days: Int) -> Cost {
-  Cost { change: (days - rotation.normal_stay(side)).abs() }
+fn boarding_cost(rotation: Rotation, role: Role, day: Day) -> Cost {
+  side = role.side() else return Cost { relief_boardings: 1 }
+  late = rotation.days_into_cycle(side, day)
+  Cost { drift: i32(min(late, rotation.cycle_days() - late)) }
+}
+
+// The plan has the part of the stay that begins on `from`.
+fn stay_cost(rotation: Rotation, role: Role, boarded: Day, from: Day, lands: Day) -> Cost {
+  side = role.side() else return Cost { upset: i32(lands - from) }
+  change = i32((lands - boarded - rotation.normal_stay(side)).abs())
+  Cost { upset: change, change }
 }
 
 spec fn cycle_meets_training(post: Post, side: Side, day: Int) -> Bool {
@@ -85,84 +91,166 @@ fn clear_of_training(post: Post, start: Day) -> Day {
   clear
 }
 
-type Landing { day: Day, cost: Cost }
+// The way on from a handover depends on who boards, who lands, and how long the third has been
+// ashore. Each such kind of handover has a column in the search's table.
+type Columns {
+  // For each role, the days ashore beyond which more would change nothing.
+  enough_rest: [StayLength; 3],
+  has_relief: Bool,
+}
+
+fn Columns.new(attempt: Attempt) -> Columns {
+  least = attempt.limits.least_ashore
+  rotation = attempt.team.post.rotation
+  has_relief = attempt.has(:relief)
+  enough_rest: [StayLength; 3] = [
+    max(least, fair_rest(rotation, :first)),
+    max(least, fair_rest(rotation, :second)),
+    if has_relief { least } else { 1 },
+  ]
+
+  Columns { enough_rest, has_relief }
+}
+
+// The handovers between the pair come first, so that with no relief they're all that there is.
+fn Columns.first_for(self, waits: Role) -> Size {
+  [first, _, relief] = @enough_rest
+  match waits {
+    :relief => 0
+    :first => 2 * relief
+    :second => 2 * (relief + first)
+  }
+}
+
+fn Columns.count(self) -> Size {
+  last: Role = if @has_relief { :second } else { :relief }
+  @first_for(last) + 2 * @enough_rest[Int(last)]
+}
+
+// Returns the column for a handover on `day`. For each day of the third's rest there are two, one
+// for each direction.
+fn Columns.of_handover(self, standing: Standing, boards: Role, day: Day) -> Size {
+  proved require standing.has_landed_by(day - 1)
+
+  waits = third(standing.aboard, boards)
+  rest = min(day - standing.landed[Int(waits)], @enough_rest[Int(waits)])
+  @first_for(waits) + 2 * (rest - 1) + if Int(boards) < Int(standing.aboard) { 0 } else { 1 }
+}
+
+// Returns how things stand after that column's handover.
+fn Columns.standing_after(self, column: Size, day: Day) -> Standing {
+  proved require column < @count()
+
+  (waits, one, another) = if column < @first_for(:first) {
+    (Role.relief, Role.first, Role.second)
+  } else if column < @first_for(:second) {
+    (Role.first, Role.second, Role.relief)
+  } else {
+    (Role.second, Role.first, Role.relief)
+  }
+
+  offset = column - @first_for(waits)
+  var landed: [Landed; 3] = [day, day, day]
+  landed[Int(waits)] = day - (offset / 2 + 1)
+  Standing { aboard: if offset % 2 == 0 { one } else { another }, boarded: day, landed }
+}
+
+// A handover, with the cost of the stay that it ends and of all that follows.
+type Step { day: Day, boards: Role, cost: Cost }
 
 type Search {
   rotation: Rotation,
   longest: StayLength,
+  least_ashore: StayLength,
   window: Span,
   rejoins_from: Day,
-  // These have a list for each side, with an item for each day of the window.
-  is_training: List<List<Bool>>,
-  cost_after_boarding: List<List<Cost?>>,  // It's none if that boarding leads nowhere safe.
+  columns: Columns,
+  // These have an item for each day of the window, in a list for each role or column.
+  is_barred: List<List<Bool>>,
+  cost_of_boarding: List<List<Cost?>>,  // It's none if that boarding leads nowhere safe.
 }
 
-fn Search.can_rejoin(self, side: Side, day: Day) -> Bool {
-  day >= @rejoins_from and @rotation.days_into_cycle(side, day) == 0
+fn Search.can_rejoin(self, role: Role, day: Day) -> Bool {
+  day >= @rejoins_from and role.side() is some(side) and @rotation.days_into_cycle(side, day) == 0
 }
 
-// Chooses when to land someone who boarded on `boarded` and has to be aboard from `day` on. Their
-// opposite number came ashore on `relief_landed`.
-fn Search.best_landing(self, side: Side, boarded: Day, day: Day, relief_landed: Day?) -> Landing? {
-  proved require @has_tables() and day >= @window.start
-  claim (result is not none) == @has_landing(side, boarded, day)
-  claim if result is some(landing) {
-    day < landing.day < min(boarded + @longest + 1, @window.end)
-      and @can_land(side, day, landing.day)
+fn Search.may_board(self, standing: Standing, role: Role, day: Day) -> Bool {
+  role != standing.aboard
+    and (role != :relief or @columns.has_relief)
+    and standing.has_rested(role, day, @least_ashore)
+}
+
+// Chooses when to land someone who has to be aboard from `day` on, and who takes over.
+fn Search.best_step(self, standing: Standing, day: Day) -> Step? {
+  proved require @has_tables() and @is_possible(standing, day)
+  claim (result is not none) == @has_step(standing, day)
+  claim if result is some(step) {
+    day < step.day < min(standing.boarded + @longest + 1, @window.end)
+      and @can_step(standing, day, step.day, step.boards)
   }
 
-  relief = side.opposite()
-  var best: Landing? = none
+  Standing { aboard, boarded, landed } = standing
+  var best: Step? = none
   for lands in day + 1..min(boarded + @longest + 1, @window.end) {
-    if @is_training[Int(side)][lands - 1 - @window.start] { break }
-    later = @cost_after_boarding[Int(relief)][lands - @window.start] else continue
-    cost = later
-      .plus(stay_cost(@rotation, side, lands - boarded))
-      .plus(boarding_cost(@rotation, relief, lands, relief_landed))
+    if @is_barred[Int(aboard)][lands - 1 - @window.start] { break }
 
-    // In a tie, the later date gives the relief more time ashore.
-    if best is some(earlier) and earlier.cost < cost { continue }
-    best = Landing { day: lands, cost }
+    // A tie goes to the later date, which gives more time ashore, and then to the earlier role.
+    for boards in reverse Role.all {
+      if not @may_board(standing, boards, lands) { continue }
+      column = @columns.of_handover(standing, boards, lands)
+      later = @cost_of_boarding[column][lands - @window.start] else continue
+      cost = later
+        .plus(stay_cost(@rotation, aboard, boarded, day, lands))
+        .plus(rest_cost(@rotation, boards, landed[Int(boards)], lands))
+      if best is some(other) and other.cost < cost { continue }
+      best = Step { day: lands, boards, cost }
+    }
   }
 
   best
 }
 
-// Returns the cost of the best way on for someone who has to be aboard from `day`.
-fn Search.cost_from(self, side: Side, boarded: Day, day: Day, relief_landed: Day?) -> Cost? {
-  proved require @has_tables() and day >= @window.start
-  claim (result is not none) == @has_way_on(side, boarded, day)
+// Returns the cost of the best way on for someone who has to be aboard from `day`. If they board on
+// that day, it has all of that boarding's cost but their shortfall of rest.
+fn Search.cost_from(self, standing: Standing, day: Day) -> Cost? {
+  proved require @has_tables() and @is_possible(standing, day)
+  claim (result is not none) == @has_way_on(standing, day)
 
-  if boarded == day and @can_rejoin(side, day) { return Cost {} }
-  @best_landing(side, boarded, day, relief_landed)?.cost
+  if standing.boarded < day { return @best_step(standing, day)?.cost }
+  if @can_rejoin(standing.aboard, day) { return Cost {} }
+  (try @best_step(standing, day)).cost.plus(boarding_cost(@rotation, standing.aboard, day))
 }
 
-fn Search.new(post: Post, longest: StayLength, start: Day) -> Search {
-  claim result.is_complete(post, longest, start)
+fn Search.new(attempt: Attempt) -> Search {
+  claim result.is_complete(attempt)
 
-  rejoins_from = clear_of_training(post, start)
-  end = min(rejoins_from + cycles_to_search * post.rotation.cycle_days(), dates.last_day + 1)
+  start = attempt.start
+  rotation = attempt.team.post.rotation
+  rejoins_from = clear_of_training(attempt.team.post, start)
+  end = min(rejoins_from + cycles_to_search * rotation.cycle_days(), dates.last_day + 1)
   window = Span { start, end }
+  columns = Columns(attempt)
   var search = Search {
-    rotation: post.rotation,
-    longest,
+    rotation,
+    longest: attempt.limits.longest,
+    least_ashore: attempt.limits.least_ashore,
     window,
     rejoins_from,
-    is_training: Side.all.map(side => dates.mark(post.person(side).training, window)),
-    cost_after_boarding: List.filled(2, List<Cost?>.filled(window.size(), none)),
+    columns,
+    is_barred: Role.all.map(role => attempt.barred_days(role, window)),
+    cost_of_boarding: List.filled(columns.count(), List<Cost?>.filled(window.size(), none)),
   }
 
   for day in reverse start..end {
     invariant search.has_tables() and search.is_solved_from(day)
 
-    for at, side in Side.all {
+    for column in 0..columns.count() {
       invariant search.has_tables() and search.is_solved_from(day + 1)
-      invariant every done in Side.all[..at] {
-        search.has_cost(done, day) == search.has_way_on(done, day, day)
-      }
+      invariant every done in 0..column { search.is_solved(done, day) }
 
       spec was = search
-      search.cost_after_boarding[Int(side)][day - start] = search.cost_from(side, day, day, day)
+      search.cost_of_boarding[column][day - start] =
+        search.cost_from(columns.standing_after(column, day), day)
       proof solves_day(was, search, day)
     }
   }
@@ -170,39 +258,44 @@ fn Search.new(post: Post, longest: StayLength, start: Day) -> Search {
   search
 }
 
-// Returns the cost of the best plan in which this person has the post on the first day.
-fn Search.opening_cost(self, post: Post, side: Side) -> Cost? {
-  proved require @has_tables()
-  claim (result is not none) == @can_open(post, side)
+// Returns the cost of the best plan that opens like this.
+fn Search.opening_cost(self, attempt: Attempt, opening: Standing) -> Cost? {
+  proved require @has_tables() and @is_possible(opening, @window.start)
+  claim (result is not none) == @has_way_on(opening, @window.start)
 
   start = @window.start
-  other = side.opposite()
-  boarded = dates.run_start(post.person(side).stays, start)
-  other_boarded = dates.run_start(post.person(other).stays, start)
-
-  var cost = try @cost_from(side, boarded, start, post.person(other).last_landing(start))
-  if boarded == start {
-    cost = cost.plus(boarding_cost(@rotation, side, start, post.person(side).last_landing(start)))
-  }
-
-  if other_boarded < start {
-    cost = cost.plus(stay_cost(@rotation, other, start - other_boarded))
+  var cost = try @cost_from(opening, start)
+  for role in Role.all {
+    side = role.side() else continue
+    boarded = dates.run_start(attempt.team.post.person(side).stays, start)
+    if role == opening.aboard and boarded == start {
+      cost = cost.plus(rest_cost(@rotation, role, opening.landed[Int(role)], start))
+    } else if role != opening.aboard and boarded < start {
+      cost = cost.plus(stay_cost(@rotation, role, boarded, start, start))
+    }
   }
 
   cost
 }
 
-fn Search.best_opening(self, post: Post) -> Side? {
-  proved require @has_tables()
-  claim if result is some(side) {
-    @can_open(post, side)
+// In a tie, the earlier role opens.
+fn Search.best_opening(self, attempt: Attempt) -> (Standing, Cost)? {
+  proved require @is_complete(attempt)
+  claim if result is some((opening, _)) {
+    attempt.opening(opening.aboard) == opening and @has_way_on(opening, attempt.start)
   } else {
-    every side: Side { not @can_open(post, side) }
+    every role: Role { not @can_open(attempt, role) }
   }
 
-  second = @opening_cost(post, :second)
-  first = @opening_cost(post, :first) else return second.map(_ => Side.second)
-  if second is some(cost) and cost < first { :second } else { :first }
+  var best: (Standing, Cost)? = none
+  for role in Role.all {
+    opening = attempt.opening(role) else continue
+    cost = @opening_cost(attempt, opening) else continue
+    if best is some((_, least)) and least <= cost { continue }
+    best = (opening, cost)
+  }
+
+  best
 }
 
 spec fn days_to_search(post: Post) -> Int {
@@ -219,74 +312,48 @@ spec fn ends_in_time(post: Post, proposal: Plan) -> Bool {
     })
 }
 
-pub spec fn is_acceptable(post: Post, proposal: Plan, longest: Int) -> Bool {
-  is_well_formed(Team { post }, proposal)
-    and fills_the_post(Team { post }, proposal)
-    and keeps_stays_within(Team { post }, proposal, longest)
-    and keeps_training(Team { post }, proposal)
-    and ends_in_time(post, proposal)
+pub spec fn is_acceptable(team: Team, proposal: Plan, limits: Limits) -> Bool {
+  is_well_formed(team, proposal)
+    and is_safe(team, proposal, limits)
+    and ends_in_time(team.post, proposal)
 }
 
-// Plans from `start`, which is the first date with no records. Returns none if there's no safe way
-// back within the window, or none before the calendar ends.
-pub fn propose(post: Post, longest: StayLength, start: Day) -> Plan? {
-  require post.rotation.first_days <= longest and post.rotation.second_days <= longest
-  claim if result is some(proposal) {
-    proposal.start == start and is_acceptable(post, proposal, longest)
+pub data Proposal { plan: Plan, cost: Cost }
+
+// Plans from the attempt's start, which is the first date with no records. Returns none if there's
+// no safe way back within the window, or none before the calendar ends.
+pub fn propose(attempt: Attempt) -> Proposal? {
+  require attempt.team.post.rotation.keeps_to(attempt.limits.longest, attempt.limits.least_ashore)
+  claim if result is some(found) {
+    attempt.includes(found.plan) and is_acceptable(attempt.team, found.plan, attempt.limits)
   }
 
   claim if result is none {
     every other: Plan {
-      if other.start == start { not is_acceptable(post, other, longest) }
+      if attempt.includes(other) { not is_acceptable(attempt.team, other, attempt.limits) }
     }
   }
 
   claim terminates
   claim never panics except [Cost.plus]
 
+  start = attempt.start
   if start > dates.last_day { return none }
-  search = Search(post, longest, start)
-  prove every other: Plan {
-    if other.start == start and is_acceptable(post, other, longest) {
-      search.can_open(post, :first) or search.can_open(post, :second)
-    }
-  } by {
-    finds_plan(search, post, other)
+  search = Search(attempt)
+  (opening, cost) = try search.best_opening(attempt)
+  var standing = opening, turns = List<Turn>()
+  while standing.boarded < start or not search.can_rejoin(standing.aboard, standing.boarded) {
+    step = search.best_step(standing, max(standing.boarded, start))
+      else panic("a boarding with a cost has a next step")
+    turns.push(Turn {
+      who: attempt.who(standing.aboard),
+      boarded: standing.boarded,
+      lands: step.day,
+    })
+
+    column = search.columns.of_handover(standing, step.boards, step.day)
+    standing = search.columns.standing_after(column, step.day)
   }
 
-  var side = try search.best_opening(post)
-  var boarded = dates.run_start(post.person(side).stays, start)
-  var relief_landed = post.person(side.opposite()).last_landing(start)
-  var turns = List<Turn>()
-  while boarded < start or not search.can_rejoin(side, boarded) {
-    invariant alternate(Team { post }, start, turns, Who.of(side), boarded)
-
-    // No turn is too long, or meets its person's training.
-    invariant every turn in turns { turn.lands <= turn.boarded + longest }
-    invariant every turn in turns {
-      has_no_training(post, side_of(turn), max(turn.boarded, start), turn.lands)
-    }
-
-    invariant search.has_way_on(side, boarded, max(boarded, start))
-
-    landing = search.best_landing(side, boarded, max(boarded, start), relief_landed)
-      else panic("a boarding with a cost has a landing")
-    turns.push(Turn { who: Who.of(side), boarded, lands: landing.day })
-    side = side.opposite()
-    boarded = landing.day
-    relief_landed = landing.day
-  }
-
-  proposal = Plan { start, turns, back_on_cycle: boarded }
-
-  // Whoever is next by the turns is next by the cycle too.
-  prove plan.due_on(Team { post }, boarded) == Who.of(side) by {
-    rotation.takes_turns(post.rotation, boarded)
-  }
-
-  proof plan.is_safe(Team { post }, proposal, longest)
-
-  // The search's window and its marks for training give the rest.
-  proof keeps_bookings(search, post, proposal)
-  proposal
+  Proposal { plan: Plan { start, turns, back_on_cycle: standing.boarded }, cost }
 }

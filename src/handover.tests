@@ -1,18 +1,40 @@
+import arrays
+import ./crew { Person, Relief }
+import ./team { Who }
 import ./judge { Case, Score, has_day }
 import ./samples { Sample }
-import ./worlds { World, pair, span, with_attempt }
+import ./worlds { Wider, World, pair, span, with_attempt }
 import ./gap
 
 fn first_gap(post: Post, longest: StayLength, start: Day) -> Day? {
   with_attempt(Case { post, longest }, start, each => gap.first_gap(each))
 }
 
-fn proposed(post: Post, start: Day, longest: StayLength = 15) -> Text {
-  proposal = propose(post, longest, start) else return "none"
-  turns = proposal.turns.map(
-    turn => "{Team { post }.person(turn.who).name} {turn.boarded}-{turn.lands}, "
-  )
+fn plan_for(case: Case, start: Day) -> Plan? {
+  with_attempt(case, start, each => propose(each)?.plan)
+}
+
+fn pair_plan(post: Post, longest: StayLength, start: Day) -> Plan? {
+  plan_for(Case { post, longest }, start)
+}
+
+fn describe(case: Case, start: Day) -> Text {
+  proposal = plan_for(case, start) else return "none"
+  turns = proposal.turns.map(turn => {
+    name = if turn.who is :relief(_) {
+      "Rui"
+    } else {
+      Team { post: case.post }.person(turn.who).name
+    }
+
+    "{name} {turn.boarded}-{turn.lands}, "
+  })
+
   "{turns.join("")}cycle {proposal.back_on_cycle}"
+}
+
+fn proposed(post: Post, start: Day, longest: StayLength = 15) -> Text {
+  describe(Case { post, longest }, start)
 }
 
 test "a pair that's on its cycle stays on it" {
@@ -91,7 +113,7 @@ fn follow(post: Post, longest: StayLength, proposal: Plan) -> Score? {
 
 test "there's a plan whenever the post can be filled, and it keeps every rule" (world: World) {
   unfilled = first_gap(world.post(), world.longest(), 0)
-  if propose(world.post(), world.longest(), 0) is some(proposal) {
+  if pair_plan(world.post(), world.longest(), 0) is some(proposal) {
     expect unfilled == none and follow(world.post(), world.longest(), proposal) is not none
   } else {
     // Stays that all last exactly one day can never get back in step.
@@ -101,7 +123,7 @@ test "there's a plan whenever the post can be filled, and it keeps every rule" (
 
 test "carrying out the listed handovers follows the plan" (world: World) {
   post = world.post()
-  proposal = propose(post, world.longest(), 0) else return
+  proposal = pair_plan(post, world.longest(), 0) else return
   handovers = proposal.handovers(post)
   for side in Side.all {
     var is_there = false, run = 0
@@ -126,7 +148,7 @@ test "carrying out the listed handovers follows the plan" (world: World) {
 }
 
 test "no plan of up to three turns is gentler than the one proposed" (world: World) {
-  best = propose(world.post(), world.longest(), 0)
+  best = pair_plan(world.post(), world.longest(), 0)
     .map(proposal => follow(world.post(), world.longest(), proposal) else panic("it's safe"))
   for opener in Side.all {
     for code in 0..7 * 7 * 7 {
@@ -166,7 +188,7 @@ fn expect_the_gentlest(post: Post, longest: StayLength) {
   outlook = judge.try_everything(Case { post, longest })
   expect first_gap(post, longest, 0) == outlook.first_gap
 
-  score = propose(post, longest, 0)
+  score = pair_plan(post, longest, 0)
     .map(proposal => follow(post, longest, proposal) else panic("it's safe"))
   expect score == outlook.gentlest?.score
 
@@ -181,4 +203,79 @@ test "in a small world, no plan is gentler and no gap is earlier" (world: World)
 test "on stays of up to five weeks, no plan is gentler and no gap is earlier" (sample: Sample) {
   set_time_limit(120s)
   expect_the_gentlest(sample.post(), sample.longest())
+}
+
+test "nobody boards before they've had the least time ashore" {
+  // Bruno landed on day 12, and his turn begins on day 14.
+  case = Case { post: pair([span(0, 13)], [span(10, 12)]), longest: 15, least_ashore: 3 }
+  expect describe(case, 13) == "Ana 0-15, Bruno 15-28, cycle 28"
+  expect describe(Case { ..case, least_ashore: 4 }, 13) == "none"
+}
+
+fn with_rui(post: Post, stays: List<Span> = []) -> Case {
+  relief = Relief { person: Person { name: "Rui", stays }, covers: ["Cook"], aboard_in: "Cook" }
+  Case { post, longest: 15, least_ashore: 3, relief }
+}
+
+test "a relief does a stay that's missed, and hands over to whoever is due" {
+  var post = pair([span(0, 5)], [])
+  post.second.training = [span(14, 28)]
+  expect describe(with_rui(post), 5) == "Ana 0-14, Rui 14-28, cycle 28"
+}
+
+test "a relief isn't used when the pair are as well off alone" {
+  expect describe(with_rui(pair([span(0, 5)], [])), 5) == "Ana 0-14, cycle 14"
+}
+
+test "a relief who's aboard is kept on, but not past the longest stay" {
+  var post = pair([], [])
+  post.first.training = [span(0, 14)]
+  expect describe(with_rui(post, [span(0, 5)]), 5) == "Rui 0-14, cycle 14"
+  expect describe(with_rui(post, [span(-4, 5)]), 5).starts_with("Rui -4-11, Bruno 11-")
+}
+
+// Draws a plan as the judge does.
+fn picture_of(post: Post, proposal: Plan) -> Text {
+  var picture = ""
+  for turn in proposal.turns {
+    picture.add(judge.letter_of(turn.who) + "-".repeat(turn.lands - max(turn.boarded, 0) - 1))
+  }
+
+  picture + if judge.is_due(post.rotation, :first, proposal.back_on_cycle) { "A" } else { "B" }
+}
+
+fn expect_the_judges_plan(case: Case) {
+  best = judge.try_everything(case).gentlest
+  proposal = plan_for(case, 0)
+  expect proposal.map(each => picture_of(case.post, each)) == best?.picture
+
+  if proposal is some(found) {
+    score =
+      judge.follow(case, found.back_on_cycle, (who, day) => is_aboard(case.post, found, who, day))
+    expect score == best?.score
+  }
+}
+
+test "with a relief and a least time ashore, the plan is the best, even in a tie" (wider: Wider) {
+  set_time_limit(120s)
+  expect_the_judges_plan(wider.case())
+}
+
+type Rest = Int where 1 <= it <= 14
+type Soon = Int where 0 <= it <= 40
+
+test "on 14 and 14, the plan with a relief is the best" (
+  least_ashore: Rest,
+  late: Rest,
+  done: Rest,
+  courses: [(Soon, Rest); 3],
+) {
+  set_time_limit(120s)
+  var post = pair([span(-done - 14 - late, -done)], [span(-done, 0)])
+  post.rotation.first_boards = -done - 14 - late
+  [first, second, own] = arrays.map(courses, ((from, days)) => span(from, from + days))
+  post.first.training = [first]
+  post.second.training = [second]
+  relief = Relief { person: Person { name: "Rui", training: [own] }, covers: ["Cook"] }
+  expect_the_judges_plan(Case { post, longest: 15, least_ashore, relief })
 }

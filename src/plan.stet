@@ -207,6 +207,32 @@ pub spec fn is_barred(team: Team, limits: Limits, who: Who, day: Int) -> Bool {
   team.trains(who, day) or not is_available(team, limits, who, day)
 }
 
+// From the start on, nobody boards before they've had the least time ashore.
+pub spec fn keeps_time_ashore(team: Team, plan: Plan, least_ashore: Int) -> Bool {
+  every who: Who, day: Int {
+    if day >= plan.start and boards_on(team, plan, who, day) {
+      has_rested(team, plan, least_ashore, who, day)
+    }
+  }
+}
+
+// From the start on, no relief is in the post unless they're available.
+pub spec fn keeps_other_plans(team: Team, plan: Plan, limits: Limits) -> Bool {
+  every who: Who, day: Int {
+    if day >= plan.start and is_aboard(team, plan, who, day) {
+      is_available(team, limits, who, day)
+    }
+  }
+}
+
+pub spec fn is_safe(team: Team, plan: Plan, limits: Limits) -> Bool {
+  fills_the_post(team, plan)
+    and keeps_stays_within(team, plan, limits.longest)
+    and keeps_training(team, plan)
+    and keeps_time_ashore(team, plan, limits.least_ashore)
+    and keeps_other_plans(team, plan, limits)
+}
+
 // One person is in the post on this date, and that breaks no rule.
 pub spec fn fills_date(team: Team, plan: Plan, limits: Limits, day: Int) -> Bool {
   has_one_aboard(team, plan, day) and every who: Who {

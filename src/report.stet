@@ -9,7 +9,7 @@ import ./gap { first_gap }
 import ./handover
 import ./leave { Account, Cut, Days }
 import ./plan { Handover, Limits }
-import ./rotation { Place, Side, StayLength }
+import ./rotation { Place, Side }
 import ./statement { BadPayout, Entry, Statement }
 import ./team { Team }
 
@@ -174,12 +174,12 @@ fn handover_row(team: Team, change: Handover) -> List<Text> {
   ]
 }
 
-fn post_plan(team: Team, longest: StayLength, start: Day) -> Text {
+fn post_plan(team: Team, limits: Limits, start: Day) -> Text {
   Team { post, reliefs } = team
   title = printf.replace_control_chars(post.name)
-  proposal = handover.propose(post, longest, start) else {
-    gap = first_gap(Attempt { team, limits: Limits { longest }, start })
-      else return "{title}: no safe way back to the cycle was found\n"
+  attempt = Attempt { team, limits, start }
+  proposal = handover.propose(attempt)?.plan else {
+    gap = first_gap(attempt) else return "{title}: no safe way back to the cycle was found\n"
     return "{title}: needs a third person, since neither can be aboard on {date_of(gap)}\n"
   }
 
@@ -191,13 +191,12 @@ fn post_plan(team: Team, longest: StayLength, start: Day) -> Text {
 
 // Proposes each post's handovers, beginning on the day after the period.
 pub fn plans(crew: Crew) -> Text {
+  limits = Limits {
+    longest: crew.agreement.longest_stay,
+    least_ashore: crew.agreement.least_ashore,
+  }
+
   crew.posts
-    .map(
-      post => post_plan(
-        Team { post, reliefs: crew.reliefs },
-        crew.agreement.longest_stay,
-        crew.period.end,
-      )
-    )
+    .map(post => post_plan(Team { post, reliefs: crew.reliefs }, limits, crew.period.end))
     .join("\n")
 }

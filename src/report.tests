@@ -3,6 +3,7 @@ import ./crew { Post }
 import ./judge { Case, has_day }
 import ./samples { Vessel }
 import ./crew_file
+import ./rotation { StayLength }
 import ./team { Who }
 
 expect describe(Causes {}) == "too little time ashore"

@@ -25,6 +25,11 @@ pub data Place { rotation: Rotation, side: Side }
 
 pub fn Rotation.cycle_days(self) -> Int { @first_days + @second_days }
 
+// One person's normal stay is the other's normal time ashore, so both limits apply to each.
+pub fn Rotation.keeps_to(self, longest: StayLength, least_ashore: StayLength) -> Bool {
+  least_ashore <= @first_days <= longest and least_ashore <= @second_days <= longest
+}
+
 pub fn Rotation.normal_stay(self, side: Side) -> StayLength {
   claim result == if side == :first { @first_days } else { @second_days }
 

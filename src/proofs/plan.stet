@@ -54,7 +54,7 @@ proof fn stay_is_short(team: Team, plan: Plan, longest: Int, who: Who, day: Int)
   }
 }
 
-pub proof fn is_safe(team: Team, plan: Plan, longest: Int) {
+pub proof fn keeps_post_and_stays(team: Team, plan: Plan, longest: Int) {
   require is_well_formed(team, plan) and has_short_turns(team, plan, longest)
   claim fills_the_post(team, plan)
   claim keeps_stays_within(team, plan, longest)
