@@ -441,3 +441,107 @@ test "every command refuses a rotation that gives too little time ashore" with s
       == refused("Crane operator: the rotation gives less than 15 days ashore")
   })
 }
+
+// Adds a course to someone's records.
+fn training(records: Str, from: Str, through: Str) -> Text {
+  "{records}, \"training\": [\{\"from\": \"{from}\", \"through\": \"{through}\"}]"
+}
+
+fn expect_plans(file: Str, expected: Str) {
+  with_tool(() => {
+    expect run_command("plan -", input: file) == CommandResult { stdout: expected }
+  })
+}
+
+test "a plan uses the first listed of the reliefs who suit it best" with scenarios {
+  ana = training(first_stay, "2027-02-09", "2027-02-11")
+  reliefs = `
+    {"name": "Leo", "covers": []},
+    {"name": "Rui", "covers": ["Crane operator"],
+     "training": [{"from": "2027-02-10", "through": "2027-02-12"}]},
+    {"name": "Eva", "covers": ["Crane operator"]},
+    {"name": "Gil", "covers": ["Crane operator"]}
+    `
+  expected = """
+    Crane operator: on its normal cycle from 2027-02-15
+    Date        Boards  Lands  After days aboard
+    2027-02-01  Ana     João                  14
+    2027-02-09  Eva     Ana                    8
+    2027-02-15  João    Eva                    6
+
+    Rigger: on its normal cycle from 2027-02-01
+    Date        Boards  Lands  After days aboard
+    2027-02-01  Bia     Caio                  14
+
+    """
+  people = [ana[..], second_stay, first_stay, second_stay]
+  expect_plans(two_posts("", "2027-01-24", people, reliefs), expected)
+}
+
+test "a post whose pair has no plan alone gets the relief first" with scenarios {
+  ana = training(first_stay, "2027-02-12", "2027-02-14")
+  bia = training(first_stay, "2027-02-01", "2027-03-14")
+  rui = `{"name": "Rui", "covers": ["Crane operator", "Rigger"]}`
+  expected = """
+    Crane operator: on its normal cycle from 2027-03-29
+    Date        Boards  Lands  After days aboard
+    2027-02-01  Ana     João                  14
+    2027-02-12  João    Ana                   11
+    2027-02-27  Ana     João                  15
+    2027-03-14  João    Ana                   15
+    2027-03-29  Ana     João                  15
+
+    Rigger: on its normal cycle from 2027-03-15
+    Date        Boards  Lands  After days aboard
+    2027-02-01  Rui     Caio                  14
+    2027-02-15  Caio    Rui                   14
+    2027-03-01  Rui     Caio                  14
+    2027-03-15  Caio    Rui                   14
+
+    """
+  people = [ana[..], second_stay, bia[..], second_stay]
+  expect_plans(two_posts(`, "least_ashore": 5`, "2027-01-24", people, rui), expected)
+}
+
+test "a relief who's aboard is kept on, or lands on the first date" with scenarios {
+  ana = training(`"stays": []`, "2027-01-04", "2027-01-17")
+  bia = training(`"stays": [{"boarded": "2027-01-04"}]`, "2027-01-11", "2027-01-17")
+  ashore = `"stays": [{"boarded": "2026-12-21", "landed": "2027-01-04"}]`
+  reliefs = `
+    {"name": "Rui", "covers": ["Crane operator"],
+     "stays": [{"post": "Crane operator", "boarded": "2027-01-04"}]},
+    {"name": "Leo", "covers": [], "stays": [{"post": "Rigger", "boarded": "2027-01-08"}]},
+    {"name": "Eva", "covers": ["Rigger"]}
+    `
+  expected = """
+    Crane operator: on its normal cycle from 2027-01-18
+    Date        Boards  Lands  After days aboard
+    2027-01-18  João    Rui                   14
+
+    Rigger: on its normal cycle from 2027-01-18
+    Date        Boards  Lands  After days aboard
+    2027-01-11  Eva     Bia                    7
+    2027-01-11  -       Leo                    3
+    2027-01-18  Caio    Eva                    7
+
+    """
+  expect_plans(two_posts("", "2027-01-10", [ana[..], ashore, bia[..], ashore], reliefs), expected)
+}
+
+test "a post that can't be filled needs another relief, or a third person" with scenarios {
+  ana = training(first_stay, "2027-01-25", "2027-02-28")
+  joao = training(second_stay, "2027-02-01", "2027-02-28")
+  bia = first_stay + ", " + `
+    "training": [{"from": "2027-01-25", "through": "2027-02-01"},
+                 {"from": "2027-02-05", "through": "2027-02-10"}]
+    `
+  rui = `{"name": "Rui", "covers": ["Crane operator"]}`
+  expected = """
+    Crane operator: needs another relief, since nobody can be aboard on 2027-02-16
+
+    Rigger: needs a third person, since neither can be aboard on 2027-02-05
+
+    """
+  people = [ana[..], joao[..], bia[..], second_stay]
+  expect_plans(two_posts(`, "least_ashore": 5`, "2027-01-24", people, rui), expected)
+}

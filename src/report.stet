@@ -1,15 +1,13 @@
 // The command's reports, as text for people to read.
 import printf
 import unicode
-import ./attempt { Attempt }
 import ./causes { Causes }
 import ./crew { BadCut, Crew, Person }
 import ./dates { Day, date_of }
-import ./gap { first_gap }
-import ./handover
 import ./leave { Account, Cut, Days }
-import ./plan { Handover, Limits }
+import ./plan { Handover, Plan }
 import ./rotation { Place, Side }
+import ./sharing { Outcome }
 import ./statement { BadPayout, Entry, Statement }
 import ./team { Team }
 
@@ -174,29 +172,36 @@ fn handover_row(team: Team, change: Handover) -> List<Text> {
   ]
 }
 
-fn post_plan(team: Team, limits: Limits, start: Day) -> Text {
-  Team { post, reliefs } = team
-  title = printf.replace_control_chars(post.name)
-  attempt = Attempt { team, limits, start }
-  proposal = handover.propose(attempt)?.plan else {
-    gap = first_gap(attempt) else return "{title}: no safe way back to the cycle was found\n"
-    return "{title}: needs a third person, since neither can be aboard on {date_of(gap)}\n"
+fn describe_plan(team: Team, proposal: Plan) -> Text {
+  var rows: List<List<Text>> = [["Date", "Boards", "Lands", "After days aboard"]]
+  for change in proposal.handovers(team.post, team.reliefs) {
+    rows.push(handover_row(team, change))
   }
 
-  var rows: List<List<Text>> = [["Date", "Boards", "Lands", "After days aboard"]]
-  for change in proposal.handovers(post, reliefs) { rows.push(handover_row(team, change)) }
-  "{title}: on its normal cycle from {date_of(proposal.back_on_cycle)}\n"
+  "on its normal cycle from {date_of(proposal.back_on_cycle)}\n"
     + unicode.format_table(rows, [:left, :left, :left, :right])
+}
+
+fn describe_outcome(team: Team, outcome: Outcome) -> Text {
+  match outcome {
+    :planned(proposal) => describe_plan(team, proposal)
+    :needs_third_person(gap) =>
+      "needs a third person, since neither can be aboard on {date_of(gap)}\n"
+    :needs_another_relief(gap) =>
+      "needs another relief, since nobody can be aboard on {date_of(gap)}\n"
+    :no_way_back => "no safe way back to the cycle was found\n"
+  }
 }
 
 // Proposes each post's handovers, beginning on the day after the period.
 pub fn plans(crew: Crew) -> Text {
-  limits = Limits {
-    longest: crew.agreement.longest_stay,
-    least_ashore: crew.agreement.least_ashore,
+  var sections = List<Text>()
+  for at, outcome in sharing.plan_crew(crew) {
+    team = Team { post: crew.posts[at], reliefs: crew.reliefs }
+    sections.push(
+      "{printf.replace_control_chars(team.post.name)}: {describe_outcome(team, outcome)}"
+    )
   }
 
-  crew.posts
-    .map(post => post_plan(Team { post, reliefs: crew.reliefs }, limits, crew.period.end))
-    .join("\n")
+  sections.join("\n")
 }
