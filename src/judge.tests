@@ -1,6 +1,6 @@
 // Judges a plan that starts on day 0 by the rules in NOTES.md, a day at a time. It shares no code
 // with the search.
-import ./crew { Post, Relief }
+import ./crew { Crew, Post, Relief }
 import ./dates { Span }
 import ./rotation { Rotation, Side }
 import ./team { Who }
@@ -228,4 +228,53 @@ pub fn try_everything(case: Case) -> Outlook {
   }
 
   Outlook { gentlest }
+}
+
+// What a post should be told. With a plan, `relief` is the one who has its picture's R.
+pub data Verdict { way: Way? = none, relief: Size? = none, gaps: List<Int?> = [] }
+
+// The stays that a picture gives its relief.
+fn relief_stays(picture: Str) -> List<Span> {
+  var stays = List<Span>()
+  for day, letter in picture.bytes {
+    if letter != 'R' { continue }
+    stays.push(Span { start: day, end: picture.skip(day + 1, "-") })
+  }
+
+  stays
+}
+
+// Lets each post choose in turn. `gaps` has the first gap with each relief who covers the post, or
+// just the pair's if there are none.
+pub fn share_out(crew: Crew) -> List<Verdict> {
+  cases = crew.posts.map(post => Case {
+    post,
+    longest: crew.agreement.longest_stay,
+    least_ashore: crew.agreement.least_ashore,
+  })
+
+  alone = cases.map(case => try_everything(case))
+  var verdicts = alone.map(outlook => Verdict { way: outlook.gentlest })
+  var planned = List.filled(crew.reliefs.size, List<Span>())
+  for has_plan_alone in [false, true] {
+    for post, edit verdict in verdicts {
+      if (alone[post].gentlest is not none) != has_plan_alone { continue }
+      for at, relief in crew.reliefs {
+        if not relief.covers.has(crew.posts[post].name) { continue }
+        outlook = try_everything(Case { ..cases[post], relief, planned: planned[at] })
+        verdict.gaps.push(outlook.first_gap)
+        way = outlook.gentlest else continue
+        if verdict.way is some(best) and best.score <= way.score { continue }
+        verdict.way = way
+        verdict.relief = at
+      }
+
+      if verdict.gaps.is_empty() { verdict.gaps.push(alone[post].first_gap) }
+      if verdict.way is some(way) and verdict.relief is some(at) {
+        planned[at].append(relief_stays(way.picture))
+      }
+    }
+  }
+
+  verdicts
 }

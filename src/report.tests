@@ -3,6 +3,7 @@ import ./crew { Post }
 import ./judge { Case, has_day }
 import ./samples { Vessel }
 import ./crew_file
+import ./worlds { Fleet }
 import ./rotation { StayLength }
 import ./team { Who }
 
@@ -84,6 +85,119 @@ test "flying the printed handovers is safe, and as gentle as can be" (vessel: Ve
   expect sections.size == given.posts.size
   for at, post in given.posts {
     expect_printed_plan(post, given.agreement.longest_stay, sections[at].lines())
+  }
+}
+
+// Returns the lines that the judge's verdict calls for, with each handover's date and who boards.
+fn expected_lines(given: Crew, post: Post, verdict: judge.Verdict) -> List<Text> {
+  way = verdict.way else {
+    if verdict.gaps.has(none) {
+      return ["{post.name}: no safe way back to the cycle was found"]
+    }
+
+    date = date_of(verdict.gaps.filter_map(gap => gap).max() else panic("there's a gap"))
+    if given.reliefs.any(relief => relief.covers.has(post.name)) {
+      return ["{post.name}: needs another relief, since nobody can be aboard on {date}"]
+    }
+
+    return ["{post.name}: needs a third person, since neither can be aboard on {date}"]
+  }
+
+  var lines: List<Text> = ["{post.name}: on its normal cycle from {date_of(way.picture.size - 1)}"]
+  for day, letter in way.picture.bytes {
+    person = match letter {
+      'A' => post.first
+      'B' => post.second
+      'R' => given.reliefs[verdict.relief else panic("there's a relief")].person
+      else => continue
+    }
+
+    if day > 0 or not has_day(person.stays, -1) { lines.push("{date_of(day)} {person.name}") }
+  }
+
+  lines
+}
+
+test "each post gets the plan or the message that the judge gives it in its turn" (fleet: Fleet) {
+  set_time_limit(120s)
+  given = fleet.crew()
+  printed = plans(given)
+  sections = printed.split_text("\n\n").list()
+  expect sections.size == given.posts.size
+  for at, verdict in judge.share_out(given) {
+    lines = sections[at].lines()
+    rows = lines[min(2, lines.size)..].map(line => cells(line)).filter(row => row[1] != "-")
+    expect ["{lines[0]}"] + rows.map(row => "{row[0]} {row[1]}")
+      == expected_lines(given, given.posts[at], verdict)
+  }
+}
+
+// Follows one person through the rows of every post that has a plan, and counts them in `filled`.
+// Each row is a post's name, and then its cells.
+fn fly_everywhere(
+  given: Crew,
+  person: Person,
+  last_post: Str,
+  rows: [List<Text>],
+  edit filled: Map<(Text, Int), Int>,
+) {
+  var aboard = 0, ashore = 0
+  while has_day(person.stays, -1 - aboard) { aboard += 1 }
+  while ashore < 9 and not has_day(person.stays, -1 - ashore) { ashore += 1 }
+
+  // Someone who's aboard in a post with no plan counts as landing on the first date.
+  var post: Text? = if aboard > 0 and rows.any(row => row[0] == last_post) {
+    last_post
+  } else {
+    none
+  }
+
+  for day in 0..=(rows.map(row => day_in(row[1])).max() else 0) {
+    today = rows.filter(row => day_in(row[1]) == day)
+    for row in today.filter(each => each[3] == person.name) {
+      expect post == row[0] and row[4] == "{aboard}"
+      post = none
+    }
+
+    for row in today.filter(each => each[2] == person.name) {
+      expect post == none and ashore >= given.agreement.least_ashore
+      post = row[0]
+    }
+
+    // Once a post is back on its cycle, its rows say no more about its pair.
+    if post is some(name) and rows.any(row => row[0] == name and day_in(row[1]) >= day) {
+      filled.increment((name, day))
+      (aboard, ashore) = (aboard + 1, 0)
+      expect aboard <= given.agreement.longest_stay and not has_day(person.training, day)
+    } else {
+      (aboard, ashore) = (0, ashore + 1)
+    }
+  }
+}
+
+test "flying all the printed plans together harms nobody, and fills each post once" (fleet: Fleet) {
+  set_time_limit(120s)
+  given = fleet.crew()
+  printed = plans(given)
+  var rows = List<List<Text>>(), filled = Map<(Text, Int), Int>()
+  for at, section in printed.split_text("\n\n").list() {
+    lines = section.lines()
+    for line in lines[min(2, lines.size)..] { rows.push([given.posts[at].name] + cells(line)) }
+  }
+
+  for post in given.posts {
+    for side in Side.all {
+      fly_everywhere(given, post.person(side), post.name, rows, edit filled)
+    }
+  }
+
+  for relief in given.reliefs {
+    fly_everywhere(given, relief.person, relief.aboard_in else "", rows, edit filled)
+    expect rows.all(row => row[2] != relief.person.name or relief.covers.has(row[0]))
+  }
+
+  for row in rows {
+    for day in 0..=day_in(row[1]) { expect filled.get((row[0], day)) == 1 }
   }
 }
 

@@ -1,6 +1,6 @@
 // Generates small posts and reliefs, whose plans start on day 0.
 import ./attempt { Attempt }
-import ./crew { Person, Post, Relief }
+import ./crew { Agreement, Crew, Person, Post, Relief }
 import ./dates { Span }
 import ./judge { Case }
 import ./plan { Limits, Turn }
@@ -69,6 +69,38 @@ pub fn Wider.case(self) -> Case {
     }),
     planned: @helper.map(helper => helper.planned.map(run => run.near_start())) else [],
   }
+}
+
+// A relief who covers all the posts but the one that `skips` picks, if there's such a post.
+type Spare { worker: Worker, skips: Short, last_post: Near }
+type Spares = List<Spare> where it.size <= 2
+type Worlds = List<World> where 1 <= it.size <= 3
+
+pub type Fleet { worlds: Worlds, spares: Spares, least_ashore: Short }
+
+pub fn Fleet.crew(self) -> Crew {
+  var agreement = Agreement {
+    leave_per_day_aboard: 1,
+    longest_stay: 1,
+    least_ashore: @least_ashore,
+  }
+
+  var posts = List<Post>(), reliefs = List<Relief>()
+  for at, world in @worlds {
+    agreement.longest_stay = max(agreement.longest_stay, world.longest())
+    agreement.least_ashore = min(agreement.least_ashore, min(world.normal.0, world.normal.1))
+    posts.push(world.post("Post{at}"))
+  }
+
+  for at, spare in @spares {
+    reliefs.push(Relief {
+      person: spare.worker.person("Relief{at}"),
+      covers: posts.map(post => post.name).filter(name => name != "Post{4 - spare.skips}"),
+      aboard_in: posts[spare.last_post % posts.size].name,
+    })
+  }
+
+  Crew { agreement, period: Span { start: -1, end: 0 }, posts, reliefs }
 }
 
 // Puts the judge's case to the real code.
