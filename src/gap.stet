@@ -1,8 +1,9 @@
 // Finds the first date on which a post can't be filled, which is the usual reason for having no
 // plan.
-import ./attempt { Attempt, Role, Standing, third }
+import ./attempt { Attempt, Landed, Role, Standing, third }
 import ./dates { Day, Span }
 import ./plan { Plan }
+import ./rotation { StayLength }
 
 pub spec fn fills_until(attempt: Attempt, other: Plan, until: Int) -> Bool {
   every day in other.start..until { plan.fills_date(attempt.team, other, attempt.limits, day) }
@@ -18,33 +19,32 @@ pub spec fn is_gap(attempt: Attempt, day: Int) -> Bool {
 // Returns the best way for one role to relieve another on `day`. They only differ in how long the
 // third has been ashore.
 fn best_handover(
-  attempt: Attempt,
   standings: [Standing],
   lands: Role,
   boards: Role,
   day: Day,
+  least_ashore: StayLength,
 ) -> Standing? {
   waits = Int(third(lands, boards))
-  var best: Standing? = none
+  var best: Landed? = none
   for standing in standings {
-    if standing.aboard != lands { continue }
-    if not standing.has_rested(boards, day, attempt.limits.least_ashore) { continue }
-    if best is some(other) and other.landed[waits] <= standing.landed[waits] { continue }
-    best = standing
+    if standing.aboard != lands or not standing.has_rested(boards, day, least_ashore) { continue }
+    best = min(best else standing.landed[waits], standing.landed[waits])
   }
 
-  var landed = (try best).landed
-  landed[Int(lands)] = day
+  var landed: [Landed; 3] = [day, day, day]
+  landed[waits] = try best
   Standing { aboard: boards, boarded: day, landed }
 }
 
 // Adds the ways to stand that begin with a handover on `day`.
 fn add_handovers(attempt: Attempt, edit standings: List<Standing>, day: Day) {
   before = standings.size
+  least = attempt.limits.least_ashore
   for lands in Role.all {
     for boards in Role.all {
       if lands == boards or not attempt.has(lands) or not attempt.has(boards) { continue }
-      standings.push(best_handover(attempt, standings[..before], lands, boards, day) else continue)
+      standings.push(best_handover(standings[..before], lands, boards, day, least) else continue)
     }
   }
 }

@@ -43,8 +43,8 @@ fn fair_rest(rotation: Rotation, role: Role) -> Int {
   rotation.normal_stay(side.opposite()).ceil_div(2)
 }
 
-fn rest_cost(rotation: Rotation, role: Role, landed: Landed, boards: Day) -> Cost {
-  Cost { short_rest: i32(max(fair_rest(rotation, role) - (boards - landed), 0)) }
+fn shortfall(rotation: Rotation, role: Role, landed: Landed, boards: Day) -> i32 {
+  i32(max(fair_rest(rotation, role) - (boards - landed), 0))
 }
 
 fn boarding_cost(rotation: Rotation, role: Role, day: Day) -> Cost {
@@ -174,10 +174,57 @@ fn Search.can_rejoin(self, role: Role, day: Day) -> Bool {
   day >= @rejoins_from and role.side() is some(side) and @rotation.days_into_cycle(side, day) == 0
 }
 
-fn Search.may_board(self, standing: Standing, role: Role, day: Day) -> Bool {
-  role != standing.aboard
-    and (role != :relief or @columns.has_relief)
-    and standing.has_rested(role, day, @least_ashore)
+fn Search.can_relieve(self, standing: Standing, role: Role) -> Bool {
+  role != standing.aboard and (role != :relief or @columns.has_relief)
+}
+
+// Returns the last date on which someone can land who has to be aboard from `day` on. It's `day`
+// itself if they can't stay at all.
+fn Search.latest_landing(self, standing: Standing, day: Day) -> Day {
+  proved require @has_tables() and @is_possible(standing, day)
+  claim day <= result < @window.end
+  claim every lands in day + 1..@window.end { (lands <= result) == @can_stay(standing, day, lands) }
+
+  is_barred = @is_barred[Int(standing.aboard)]
+  limit = min(standing.boarded + @longest, @window.end - 1)
+  var lands: Day = day
+  while lands < limit and not is_barred[lands - @window.start] { lands += 1 }
+  lands
+}
+
+// Chooses the date, after `day` and no later than `latest`, on which to hand over to `boards`.
+fn Search.best_date(self, standing: Standing, day: Day, latest: Day, boards: Role) -> Step? {
+  proved require @has_tables() and @is_possible(standing, day) and latest < @window.end
+  proved require @can_relieve(standing, boards)
+  claim if result is some(step) {
+    step.boards == boards
+      and day < step.day <= latest
+      and @can_hand_over(standing, boards, step.day)
+  } else {
+    every lands in day + 1..=latest { not @can_hand_over(standing, boards, lands) }
+  }
+
+  Standing { aboard, boarded, landed } = standing
+  normal = aboard.side().map(side => @rotation.normal_stay(side)) else 0
+  var best: Step? = none
+  for lands in max(day + 1, landed[Int(boards)] + @least_ashore)..latest + 1 {
+    column = @columns.of_handover(standing, boards, lands)
+    later = @cost_of_boarding[column][lands - @window.start] else continue
+    stay = stay_cost(@rotation, aboard, boarded, day, lands)
+    short_rest = shortfall(@rotation, boards, landed[Int(boards)], lands)
+    cost = later.plus(Cost { ..stay, short_rest })
+
+    // In a tie, the later date gives more time ashore.
+    if best is some(earlier) and earlier.cost < cost {
+      // Once a stay is past its normal length, each further day only costs more.
+      if lands - boarded > normal and earlier.cost < stay { break }
+      continue
+    }
+
+    best = Step { day: lands, boards, cost }
+  }
+
+  best
 }
 
 // Chooses when to land someone who has to be aboard from `day` on, and who takes over.
@@ -185,26 +232,20 @@ fn Search.best_step(self, standing: Standing, day: Day) -> Step? {
   proved require @has_tables() and @is_possible(standing, day)
   claim (result is not none) == @has_step(standing, day)
   claim if result is some(step) {
-    day < step.day < min(standing.boarded + @longest + 1, @window.end)
-      and @can_step(standing, day, step.day, step.boards)
+    day < step.day < @window.end
+      and @can_stay(standing, day, step.day)
+      and @can_hand_over(standing, step.boards, step.day)
   }
 
-  Standing { aboard, boarded, landed } = standing
+  latest = @latest_landing(standing, day)
   var best: Step? = none
-  for lands in day + 1..min(boarded + @longest + 1, @window.end) {
-    if @is_barred[Int(aboard)][lands - 1 - @window.start] { break }
+  for boards in Role.all {
+    if not @can_relieve(standing, boards) { continue }
+    step = @best_date(standing, day, latest, boards) else continue
 
-    // A tie goes to the later date, which gives more time ashore, and then to the earlier role.
-    for boards in reverse Role.all {
-      if not @may_board(standing, boards, lands) { continue }
-      column = @columns.of_handover(standing, boards, lands)
-      later = @cost_of_boarding[column][lands - @window.start] else continue
-      cost = later
-        .plus(stay_cost(@rotation, aboard, boarded, day, lands))
-        .plus(rest_cost(@rotation, boards, landed[Int(boards)], lands))
-      if best is some(other) and other.cost < cost { continue }
-      best = Step { day: lands, boards, cost }
-    }
+    // A tie goes to the later date, and then to the earlier role.
+    if best is some(other) and (other.cost, -other.day) <= (step.cost, -step.day) { continue }
+    best = step
   }
 
   best
@@ -269,7 +310,8 @@ fn Search.opening_cost(self, attempt: Attempt, opening: Standing) -> Cost? {
     side = role.side() else continue
     boarded = dates.run_start(attempt.team.post.person(side).stays, start)
     if role == opening.aboard and boarded == start {
-      cost = cost.plus(rest_cost(@rotation, role, opening.landed[Int(role)], start))
+      cost =
+        cost.plus(Cost { short_rest: shortfall(@rotation, role, opening.landed[Int(role)], start) })
     } else if role != opening.aboard and boarded < start {
       cost = cost.plus(stay_cost(@rotation, role, boarded, start, start))
     }

@@ -37,7 +37,7 @@ spec fn Search.is_about(self, attempt: Attempt) -> Bool {
 
 // Things can stand like this as `day` begins.
 spec fn Search.is_possible(self, standing: Standing, day: Int) -> Bool {
-  day >= @window.start
+  @window.start <= day < @window.end
     and standing.boarded <= day
     and standing.has_landed_by(day)
     and (standing.aboard != :relief or @columns.has_relief)
@@ -49,20 +49,23 @@ spec fn Search.has_cost(self, column: Int, day: Int) -> Bool {
     and cost is not none
 }
 
-// Whoever is aboard can stay from `day` until `lands`, when `boards` can take over and has a way
-// on.
-spec fn Search.can_step(self, standing: Standing, day: Int, lands: Day, boards: Role) -> Bool {
-  standing.has_landed_by(lands - 1)
-    and @may_board(standing, boards, lands)
-    and @has_cost(@columns.of_handover(standing, boards, lands), lands)
+// Whoever is aboard can stay from `day` until `lands`.
+spec fn Search.can_stay(self, standing: Standing, day: Int, lands: Int) -> Bool {
+  lands <= standing.boarded + @longest
     and every aboard in day..lands { not @bars(standing.aboard, aboard) }
 }
 
+// This role can take over on `day`, and has a way on from there.
+spec fn Search.can_hand_over(self, standing: Standing, boards: Role, day: Day) -> Bool {
+  standing.has_landed_by(day - 1)
+    and @can_relieve(standing, boards)
+    and standing.has_rested(boards, day, @least_ashore)
+    and @has_cost(@columns.of_handover(standing, boards, day), day)
+}
+
 spec fn Search.has_step(self, standing: Standing, day: Day) -> Bool {
-  any lands in day + 1..min(standing.boarded + @longest + 1, @window.end) {
-    @can_step(standing, day, lands, :first)
-      or @can_step(standing, day, lands, :second)
-      or @can_step(standing, day, lands, :relief)
+  any lands in day + 1..@window.end {
+    @can_stay(standing, day, lands) and any boards: Role { @can_hand_over(standing, boards, lands) }
   }
 }
 
