@@ -16,6 +16,7 @@ import ./src/handover
 import ./src/leave
 import ./src/plan
 import ./src/rotation as rotations { Place }
+import ./src/sharing
 import ./src/statement as statements
 import ./src/team
 
@@ -46,6 +47,7 @@ pub type Cut = leave.Cut
 pub type Causes = causes.Causes
 
 // What's proposed for one post.
+pub type Outcome = sharing.Outcome
 pub type Plan = plan.Plan
 pub type Who = team.Who
 pub type Turn = plan.Turn
@@ -88,6 +90,21 @@ pub fn draw_up_relief(agreement: Agreement, period: Span, relief: Relief) -> Sta
 
 pub fn explain_relief(cut: Cut, statement: Statement) -> Causes {
   causes.explain(cut, statement, none)
+}
+
+// Plans every post from the day after the period, with the reliefs shared among them. The outcomes
+// are in the order of the posts.
+pub fn plan_crew(given: Crew) -> List<Outcome> {
+  require given.posts.all(
+    post => post.rotation.keeps_to(given.agreement.longest_stay, given.agreement.least_ashore)
+  )
+
+  sharing.plan_crew(given)
+}
+
+// Returns the person whom a turn or a handover names. The reliefs are the crew's.
+pub fn person_of(who: Who, post: Post, reliefs: [Relief] = []) -> read Person {
+  team.Team { post, reliefs }.person(who)
 }
 
 // Plans a return to the cycle by the pair alone, from `start`, which is the first date with no

@@ -1,7 +1,7 @@
 // Does each job in SPEC.md as another program would, with only the names that the library shows.
 import days_owed {
-  Agreement, BadCut, BadPayout, Causes, Day, EarlierCut, Payout, Person, Post, Relief, Rotation,
-  Span,
+  Agreement, BadCut, BadPayout, Causes, Crew, Day, EarlierCut, Payout, Person, Post, Relief,
+  Rotation, Span,
 }
 import time { Date }
 
@@ -77,6 +77,37 @@ test "a caller can get handover dates, or the date that nobody can fill" {
   post.second.training = [span(17, 31)]
   expect days_owed.propose(post, 15, january(17)) == none
   expect days_owed.first_gap(post, 15, january(17)) == january(30)
+}
+
+test "a caller can give the pair a least time ashore" {
+  // Bruno landed on the 15th, and is due back on the 22nd.
+  var post = cook()
+  post.first.training = [span(19, 22)]
+  expect days_owed.propose(post, 15, january(17), least_ashore: 4) is not none
+  expect days_owed.propose(post, 15, january(17), least_ashore: 5) == none
+  expect days_owed.first_gap(post, 15, january(17), least_ashore: 5) == january(19)
+}
+
+test "a caller can plan a whole crew, with its reliefs" {
+  var post = cook()
+  post.first.training = [span(19, 22)]
+  var crew = Crew {
+    agreement: Agreement { ..agreement, least_ashore: 5 },
+    period: span(1, 17),
+    posts: [post],
+  }
+
+  expect days_owed.plan_crew(crew) == [:needs_third_person(january(19))]
+
+  crew.reliefs = [Relief { person: Person { name: "Rui" }, covers: ["Cook"] }]
+  [:planned(plan)] = days_owed.plan_crew(crew) else panic("there's a plan")
+  handovers = plan.handovers(post, crew.reliefs)
+  expect handovers.map(change => (change.day, change.boards))
+    == [(january(19), some(:relief(0))), (january(22), some(:second))]
+  expect days_owed.person_of(plan.turns[1].who, post, crew.reliefs).name == "Rui"
+
+  crew.reliefs[0].person.training = [span(19, 20)]
+  expect days_owed.plan_crew(crew) == [:needs_another_relief(january(19))]
 }
 
 test "a caller can tell why records were refused" {
