@@ -4,7 +4,7 @@ part proofs/plan
 import ./crew { Post, Relief }
 import ./dates { Day }
 import ./rotation { Side, StayLength }
-import ./team { Team, Who, rank }
+import ./team { Team, Who, is_in_order, rank }
 
 // One proposed stay. The first may already be under way, and then `boarded` is its real date.
 pub data Turn { who: Who, boarded: Day, lands: Day }
@@ -38,18 +38,21 @@ fn Plan.opening(self, team: Team) -> List<Handover> {
   opener = @takes_turn(team, 0)
   in_post = team.in_post(@start)
   boards: Who? = if in_post.has(opener) { none } else { opener }
-  departures = in_post.filter(who => who != opener).map(who => Departure {
-    who,
-    days_aboard: @start - dates.run_start(team.person(who).stays, @start),
-  })
+  leaving = in_post.filter(who => who != opener)
+  var handovers = List<Handover>()
+  for at, who in leaving {
+    invariant handovers.size == at
+    invariant every done in 0..at { ends_records(team, @start, handovers[done], leaving[done]) }
 
-  var handovers = departures.map(lands => Handover { day: @start, boards: none, lands })
-  if handovers.size > 0 {
-    handovers[0].boards = boards
-  } else if boards is not none {
+    lands = Departure { who, days_aboard: @start - dates.run_start(team.person(who).stays, @start) }
+    handovers.push(Handover { day: @start, boards: if at == 0 { boards } else { none }, lands })
+  }
+
+  if leaving.is_empty() and boards is not none {
     handovers.push(Handover { day: @start, boards, lands: none })
   }
 
+  proof if is_well_formed(team, self) { lists_opening(team, self, boards, leaving, handovers) }
   handovers
 }
 
@@ -280,8 +283,40 @@ pub spec fn is_well_formed(team: Team, plan: Plan) -> Bool {
     and rotation.phase(team.post.rotation, due_side(team, back), back) == 0
 }
 
-pub spec fn has_short_turns(team: Team, plan: Plan, longest: Int) -> Bool {
-  team.post.rotation.first_days <= longest
-    and team.post.rotation.second_days <= longest
-    and every turn in plan.turns { turn.lands <= turn.boarded + longest }
+// Neither the records nor the first `count` turns have this person aboard from `since` on.
+pub spec fn is_ashore_since(
+  team: Team,
+  start: Int,
+  turns: [Turn],
+  count: Int,
+  who: Who,
+  since: Int,
+) -> Bool {
+  every day in since..start { not team.was_aboard(who, day) }
+    and every at, turn in turns { at >= count or turn.who != who or turn.lands <= since }
+}
+
+// No turn is too long, has a date that's barred to its person, or begins too soon after a landing.
+pub spec fn has_safe_turns(team: Team, limits: Limits, start: Int, turns: [Turn]) -> Bool {
+  every turn in turns { turn.lands <= turn.boarded + limits.longest }
+    and every turn in turns {
+      every day in max(turn.boarded, start)..turn.lands {
+        not is_barred(team, limits, turn.who, day)
+      }
+    }
+    and every at, turn in turns {
+      turn.boarded < start
+        or is_ashore_since(team, start, turns, at, turn.who, turn.boarded - limits.least_ashore)
+    }
+}
+
+// The same is true of the cycle that follows.
+pub spec fn has_safe_cycle(team: Team, plan: Plan, limits: Limits) -> Bool {
+  Plan { start, turns, back_on_cycle } = plan
+  since = back_on_cycle - limits.least_ashore
+  team.post.rotation.keeps_to(limits.longest, limits.least_ashore)
+    and is_ashore_since(team, start, turns, turns.size, due_on(team, back_on_cycle), since)
+    and every day: Int {
+      day < back_on_cycle or not team.trains(due_on(team, day), day)
+    }
 }

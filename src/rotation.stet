@@ -90,3 +90,18 @@ pub proof fn stay_is_whole(rotation: Rotation, side: Side, day: Int, boards: Sid
   claim boarded >= handover and not is_due(rotation, side, boarded - 1)
   claim if boarded == handover { side == boards }
 }
+
+// A normal boarding that's later than some handover follows a whole normal time ashore since then.
+pub proof fn rest_is_whole(rotation: Rotation, side: Side, day: Int, boards: Side, handover: Int) {
+  require phase(rotation, boards, handover) == 0 and handover < day
+  require is_due(rotation, side, day) and not is_due(rotation, side, day - 1)
+
+  spec landed = day - rotation.normal_stay(side.opposite())
+  claim landed >= handover
+  claim every earlier in landed..day { not is_due(rotation, side, earlier) }
+
+  takes_turns(rotation, day - 1)
+  prove phase(rotation, side, day) == 0
+  prove phase(rotation, side.opposite(), day - 1) == rotation.normal_stay(side.opposite()) - 1
+  stay_is_whole(rotation, side.opposite(), day - 1, boards, handover)
+}

@@ -24,6 +24,12 @@ pub spec fn rank(who: Who) -> Int {
   }
 }
 
+pub spec fn is_in_order(people: [Who]) -> Bool {
+  every at, who in people {
+    every earlier in 0..at { rank(people[earlier]) < rank(who) }
+  }
+}
+
 pub data Team { post: read Post, reliefs: [Relief] = [] }
 
 pub fn Team.person(self, who: Who) -> read Person {
@@ -67,10 +73,13 @@ pub fn Team.in_post(self, start: Day) -> List<Who> {
     result.has(who) == (@is_here(who) and @was_aboard(who, start - 1))
   }
 
-  claim every at in 1..result.size { rank(result[at - 1]) < rank(result[at]) }
+  claim is_in_order(result)
 
   var here: List<Who> = [:first, :second]
   for at, relief in @reliefs {
+    invariant every who: Who { here.has(who) == (@is_here(who) and rank(who) < at) }
+    invariant is_in_order(here)
+
     if relief.aboard_in == @post.name { here.push(:relief(at)) }
   }
 

@@ -36,12 +36,15 @@ proof fn ashore_before_stay(team: Team, plan: Plan, side: Side, day: Int) {
   rotation.takes_turns(cycle, boarded - 1)
   rotation.takes_turns(cycle, plan.back_on_cycle)
   if boarded == plan.back_on_cycle and plan.turns.size > 0 {
+    lands_in_plan(team, plan, plan.turns.size - 1)
     during_turn(team, plan, plan.turns.size - 1, Who.of(side), boarded - 1)
   }
 }
 
 proof fn stay_is_short(team: Team, plan: Plan, longest: Int, who: Who, day: Int) {
-  require is_well_formed(team, plan) and has_short_turns(team, plan, longest) and day >= plan.start
+  require is_well_formed(team, plan) and day >= plan.start
+  require team.post.rotation.first_days <= longest and team.post.rotation.second_days <= longest
+  require every turn in plan.turns { turn.lands <= turn.boarded + longest }
   claim has_day_ashore(team, plan, who, day - longest, day)
 
   if not is_aboard(team, plan, who, day) { return }
@@ -54,30 +57,191 @@ proof fn stay_is_short(team: Team, plan: Plan, longest: Int, who: Who, day: Int)
   }
 }
 
-pub proof fn keeps_post_and_stays(team: Team, plan: Plan, longest: Int) {
-  require is_well_formed(team, plan) and has_short_turns(team, plan, longest)
-  claim fills_the_post(team, plan)
-  claim keeps_stays_within(team, plan, longest)
+// Each date from the start until the end of this turn is in some turn.
+proof fn has_turn(team: Team, plan: Plan, last: Int, day: Int) {
+  require is_well_formed(team, plan) and 0 <= last < plan.turns.size
+  require plan.start <= day < plan.turns[last].lands
+  claim any turn in plan.turns { turn.boarded <= day < turn.lands }
+
+  if day < plan.turns[last].boarded { has_turn(team, plan, last - 1, day) }
+}
+
+proof fn is_alone(team: Team, plan: Plan, who: Who, day: Int) {
+  require every other: Who { is_aboard(team, plan, other, day) == (other == who) }
+  claim has_one_aboard(team, plan, day)
+
+  prove is_aboard(team, plan, who, day)
+}
+
+proof fn date_is_filled(team: Team, plan: Plan, day: Int) {
+  require is_well_formed(team, plan) and day >= plan.start
+  claim has_one_aboard(team, plan, day)
+
+  if day >= plan.back_on_cycle {
+    is_alone(team, plan, due_on(team, day), day)
+    return
+  }
+
+  has_turn(team, plan, plan.turns.size - 1, day)
+  if plan.turns.find_where(turn => turn.boarded <= day < turn.lands) is some(at) {
+    prove every who: Who {
+      is_aboard(team, plan, who, day) == (who == plan.turns[at].who)
+    } by {
+      during_turn(team, plan, at, who, day)
+    }
+
+    is_alone(team, plan, plan.turns[at].who, day)
+  }
+}
+
+// Someone whom the earlier turns leave ashore from `since` is ashore until this turn begins.
+pub proof fn stays_ashore(team: Team, plan: Plan, at: Int, who: Who, since: Int, day: Int) {
+  require is_well_formed(team, plan) and 0 <= at <= plan.turns.size
+  require is_ashore_since(team, plan.start, plan.turns, at, who, since)
+  require since <= day < listed_through(plan, at)
+  claim not is_aboard(team, plan, who, day)
+
+  if day < plan.start { return }
+  lands_in_plan(team, plan, at - 1)
+  prove every later in at..plan.turns.size { plan.turns[later].boarded > day }
+}
+
+proof fn boards_rested(team: Team, plan: Plan, limits: Limits, who: Who, day: Int) {
+  require is_well_formed(team, plan) and has_safe_turns(team, limits, plan.start, plan.turns)
+  require has_safe_cycle(team, plan, limits)
+  require day >= plan.start and boards_on(team, plan, who, day)
+  claim has_rested(team, plan, limits.least_ashore, who, day)
+
+  back = plan.back_on_cycle
+  since = day - limits.least_ashore
+  if day > back {
+    rotation.takes_turns(team.post.rotation, day)
+    rotation.takes_turns(team.post.rotation, day - 1)
+    rotation.rest_is_whole(team.post.rotation, due_side(team, day), day, due_side(team, back), back)
+    prove every earlier in since..day { not is_aboard(team, plan, who, earlier) } by {
+      rotation.takes_turns(team.post.rotation, earlier)
+    }
+  } else if day == back {
+    prove every earlier in since..day { not is_aboard(team, plan, who, earlier) } by {
+      stays_ashore(team, plan, plan.turns.size, who, since, earlier)
+    }
+  } else if plan.turns.find_where(turn => turn.who == who and turn.boarded <= day < turn.lands)
+      is some(at) {
+    if at > 0 { lands_in_plan(team, plan, at - 1) }
+    if plan.turns[at].boarded < day { aboard_for_turn(team, plan, at, day - 1) }
+    prove plan.turns[at].boarded == day
+    prove every earlier in since..day { not is_aboard(team, plan, who, earlier) } by {
+      stays_ashore(team, plan, at, who, since, earlier)
+    }
+  }
+}
+
+pub proof fn shows_safe(team: Team, plan: Plan, limits: Limits) {
+  require is_well_formed(team, plan) and has_safe_turns(team, limits, plan.start, plan.turns)
+  require has_safe_cycle(team, plan, limits)
+  claim is_safe(team, plan, limits)
+
+  prove keeps_training(team, plan)
+  prove keeps_other_plans(team, plan, limits)
+  prove every day: Int {
+    if day >= plan.start { has_one_aboard(team, plan, day) }
+  } by {
+    date_is_filled(team, plan, day)
+  }
 
   prove every who: Who, day: Int {
-    if day >= plan.start { has_day_ashore(team, plan, who, day - longest, day) }
+    if day >= plan.start { has_day_ashore(team, plan, who, day - limits.longest, day) }
   } by {
-    if day >= plan.start { stay_is_short(team, plan, longest, who, day) }
+    if day >= plan.start { stay_is_short(team, plan, limits.longest, who, day) }
+  }
+
+  prove every who: Who, day: Int {
+    if day >= plan.start and boards_on(team, plan, who, day) {
+      has_rested(team, plan, limits.least_ashore, who, day)
+    }
+  } by {
+    if day >= plan.start and boards_on(team, plan, who, day) {
+      boards_rested(team, plan, limits, who, day)
+    }
   }
 }
 
 // What a safe plan's turn is like, for the proof that the search misses none.
-pub proof fn turn_is_allowed(team: Team, plan: Plan, longest: Int, at: Int) {
-  require is_well_formed(team, plan) and 0 <= at < plan.turns.size and longest >= 0
-  require keeps_stays_within(team, plan, longest) and keeps_training(team, plan)
+pub proof fn turn_is_allowed(team: Team, plan: Plan, limits: Limits, at: Int) {
+  require is_well_formed(team, plan) and is_safe(team, plan, limits) and 0 <= at < plan.turns.size
 
   spec turn = plan.turns[at]
-  claim plan.start < turn.lands <= min(turn.boarded + longest, plan.back_on_cycle)
-  claim every day in max(turn.boarded, plan.start)..turn.lands { not team.trains(turn.who, day) }
+  claim plan.start < turn.lands <= min(turn.boarded + limits.longest, plan.back_on_cycle)
+  claim every day in max(turn.boarded, plan.start)..turn.lands {
+    not is_barred(team, limits, turn.who, day)
+  }
+
+  claim is_aboard(team, plan, turn.who, turn.lands - 1)
+  claim has_rested(team, plan, limits.least_ashore, taker(team, plan, at + 1), turn.lands)
 
   lands_in_plan(team, plan, at)
+  prove every day in turn.boarded..turn.lands { is_aboard(team, plan, turn.who, day) } by {
+    aboard_for_turn(team, plan, at, day)
+  }
 
-  prove has_day_ashore(team, plan, turn.who, turn.lands - 1 - longest, turn.lands - 1)
+  prove has_day_ashore(team, plan, turn.who, turn.lands - 1 - limits.longest, turn.lands - 1)
+  swap_after_turn(team, plan, at, taker(team, plan, at + 1))
+  prove boards_on(team, plan, taker(team, plan, at + 1), turn.lands)
+}
+
+// Only the person with the first turn is aboard on the first date.
+pub proof fn opens_alone(team: Team, plan: Plan, who: Who) {
+  require is_well_formed(team, plan)
+  claim is_aboard(team, plan, who, plan.start) == (who == taker(team, plan, 0))
+
+  if plan.turns.size > 0 { during_turn(team, plan, 0, who, plan.start) }
+}
+
+// This handover lands someone on the first date, after the stay that the records give them.
+spec fn ends_records(team: Team, start: Day, handover: Handover, who: Who) -> Bool {
+  handover.day == start
+    and handover.lands is some(leaving)
+    and leaving.who == who
+    and is_real_boarding(team, who, start - leaving.days_aboard, start)
+}
+
+proof fn lists_opening(
+  team: Team,
+  plan: Plan,
+  boards: Who?,
+  leaving: [Who],
+  handovers: [Handover],
+) {
+  spec opener = taker(team, plan, 0)
+  spec start = plan.start
+
+  require is_well_formed(team, plan) and is_in_order(leaving)
+  require boards == if is_in_post(team, plan, opener, start - 1) { none } else { some(opener) }
+  require every who: Who {
+    leaving.has(who) == (who != opener and team.is_here(who) and team.was_aboard(who, start - 1))
+  }
+
+  require handovers.size == if leaving.size == 0 and boards is not none { 1 } else { leaving.size }
+  require every at, handover in handovers {
+    handover.day == start and handover.boards == if at == 0 { boards } else { none }
+  }
+
+  require every at, who in leaving { ends_records(team, start, handovers[at], who) }
+  require leaving.size > 0 or handovers.size == 0 or handovers[0].lands is none
+
+  claim lists_dates(team, plan, handovers, start)
+
+  prove every who: Who { is_aboard(team, plan, who, start) == (who == opener) } by {
+    opens_alone(team, plan, who)
+  }
+
+  prove every who in leaving { leaving.has(who) and lands_on(team, plan, who, start) }
+  prove every handover in handovers { is_accurate(team, plan, handover) }
+  prove every at in 1..handovers.size { follows(handovers[at - 1], handovers[at]) }
+  prove every who: Who { lists_moves(team, plan, handovers, who, start) } by {
+    if leaving.find(who) is some(at) { prove handovers[at].lands?.who == who }
+    if boards == who { prove handovers[0].boards == who }
+  }
 }
 
 spec fn ends_turn(handover: Handover, turn: Turn, next: Who) -> Bool {
