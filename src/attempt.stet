@@ -1,7 +1,7 @@
 // One try at filling a post, with its pair and at most one relief. The search for a plan and the
 // search for a date that can't be filled both begin from this.
 import ./dates { Day, Span }
-import ./plan { Limits, Plan, is_aboard, is_barred }
+import ./plan { Limits, Plan, boards_on, has_rested, is_aboard, is_barred, is_real_boarding }
 import ./rotation { Side, StayLength }
 import ./team { Team, Who }
 
@@ -101,8 +101,16 @@ pub fn Attempt.barred_days(self, role: Role, window: Span) -> List<Bool> {
   marks
 }
 
+pub spec fn Attempt.is_last_landing(self, role: Role, landed: Int) -> Bool {
+  @has(role)
+    and (landed <= @start - long_ago or @team.was_aboard(@who(role), landed - 1))
+    and every day in landed..@start { not @team.was_aboard(@who(role), day) }
+}
+
 // Anyone who's aboard counts as landing on the first date.
 fn Attempt.last_landing(self, role: Role) -> Landed {
+  claim result <= @start and if @has(role) { @is_last_landing(role, result) }
+
   if not @has(role) { return @start - long_ago }
   @team.person(@who(role)).last_landing(@start) else (@start - long_ago)
 }
@@ -110,6 +118,22 @@ fn Attempt.last_landing(self, role: Role) -> Landed {
 // Returns how things stand if this role is kept on, or boards on the first date. Returns none if
 // they're aboard in another post, or haven't had the least time ashore.
 pub fn Attempt.opening(self, role: Role) -> Standing? {
+  claim if result is some(standing) {
+    standing.aboard == role
+      and @has(role)
+      and is_real_boarding(@team, @who(role), standing.boarded, @start)
+      and (standing.boarded < @start or standing.has_rested(role, @start, @limits.least_ashore))
+      and standing.has_landed_by(@start)
+      and every each: Role {
+        if @has(each) { @is_last_landing(each, standing.landed[Int(each)]) }
+      }
+  }
+
+  claim if result is none and @has(role) {
+    not (@team.is_here(@who(role)) and @team.was_aboard(@who(role), @start - 1))
+      and any day in @start - @limits.least_ashore..@start { @team.was_aboard(@who(role), day) }
+  }
+
   if not @has(role) { return none }
   who = @who(role)
   standing = Standing {
@@ -125,4 +149,40 @@ pub fn Attempt.opening(self, role: Role) -> Standing? {
   }
 
   if may_open { standing } else { none }
+}
+
+// As `day` begins, this role has had the least time ashore by the standing, or no more by the plan.
+pub spec fn Attempt.rests_as_well(
+  self,
+  standing: Standing,
+  plan: Plan,
+  role: Role,
+  day: Int,
+) -> Bool {
+  landed = standing.landed[Int(role)]
+  not @has(role)
+    or role == standing.aboard
+    or landed + @limits.least_ashore <= day
+    or any earlier in landed - 1..day { is_aboard(@team, plan, @who(role), earlier) }
+}
+
+// No plan that keeps the least time ashore opens in a way that `opening` rules out.
+pub proof fn has_opening(attempt: Attempt, plan: Plan, role: Role) {
+  require attempt.includes(plan) and attempt.has(role)
+
+  spec who = attempt.who(role)
+
+  require is_aboard(attempt.team, plan, who, plan.start)
+  require if boards_on(attempt.team, plan, who, plan.start) {
+    has_rested(attempt.team, plan, attempt.limits.least_ashore, who, plan.start)
+  }
+
+  claim attempt.opening(role) is some(standing)
+    and every each: Role { attempt.rests_as_well(standing, plan, each, plan.start) }
+
+  prove every each: Who {
+    every day in plan.start - 367..plan.start {
+      is_aboard(attempt.team, plan, each, day) == attempt.team.was_aboard(each, day)
+    }
+  }
 }

@@ -1,12 +1,15 @@
 // Finds the first date on which a post can't be filled, which is the usual reason for having no
 // plan.
-import ./attempt { Attempt, Landed, Role, Standing, third }
+part proofs/gap
+
+import ./attempt { Attempt, Landed, Role, Standing, has_opening, role_of, third }
 import ./dates { Day, Span }
-import ./plan { Plan }
+import ./plan { Plan, fills_date, is_aboard }
 import ./rotation { StayLength }
+import ./team { Who }
 
 pub spec fn fills_until(attempt: Attempt, other: Plan, until: Int) -> Bool {
-  every day in other.start..until { plan.fills_date(attempt.team, other, attempt.limits, day) }
+  every day in other.start..until { fills_date(attempt.team, other, attempt.limits, day) }
 }
 
 // No turns by these people, in whatever order, fill each date from the start through `day`.
@@ -25,6 +28,12 @@ fn best_handover(
   day: Day,
   least_ashore: StayLength,
 ) -> Standing? {
+  claim every standing in standings {
+    if standing.aboard == lands and standing.has_rested(boards, day, least_ashore) {
+      result is some(best) and takes_over(standing, best, boards, day)
+    }
+  }
+
   waits = Int(third(lands, boards))
   var best: Landed? = none
   for standing in standings {
@@ -39,10 +48,29 @@ fn best_handover(
 
 // Adds the ways to stand that begin with a handover on `day`.
 fn add_handovers(attempt: Attempt, edit standings: List<Standing>, day: Day) {
+  claim every standing in old standings { standings.has(standing) }
+  claim every lands: Role, boards: Role {
+    has_handovers(attempt, old standings, standings, lands, boards, day)
+  }
+
   before = standings.size
   least = attempt.limits.least_ashore
-  for lands in Role.all {
-    for boards in Role.all {
+  for at, lands in Role.all {
+    invariant standings.size >= before and standings[..before] == old standings
+    invariant every done: Role, boards: Role {
+      if Int(done) < at {
+        has_handovers(attempt, old standings, standings, done, boards, day)
+      }
+    }
+
+    for nth, boards in Role.all {
+      invariant standings.size >= before and standings[..before] == old standings
+      invariant every done: Role, next: Role {
+        if Int(done) < at or (done == lands and Int(next) < nth) {
+          has_handovers(attempt, old standings, standings, done, next, day)
+        }
+      }
+
       if lands == boards or not attempt.has(lands) or not attempt.has(boards) { continue }
       standings.push(best_handover(standings[..before], lands, boards, day, least) else continue)
     }
@@ -65,12 +93,21 @@ pub fn first_gap(attempt: Attempt) -> Day? {
   is_barred = Role.all.map(role => attempt.barred_days(role, window))
 
   var standings = Role.all.filter_map(role => attempt.opening(role))
+  proof covers_openings(attempt, standings)
   for day in start..window.end {
+    invariant covers_plans(attempt, standings, day)
+
+    spec all = standings
     standings.retain(
       each => day - each.boarded < longest and not is_barred[Int(each.aboard)][day - start]
     )
+
+    proof covers_fit(attempt, all, standings, day)
     if standings.is_empty() { return day }
+
+    spec fit = standings
     add_handovers(attempt, edit standings, day + 1)
+    proof covers_next(attempt, fit, standings, day)
   }
 
   none
