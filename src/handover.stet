@@ -5,10 +5,12 @@
 // `best_step` chooses among, so the costs can be changed without touching the proof.
 part proofs/handover
 
-import ./attempt { Attempt, Landed, Role, Standing, role_of, third }
+import ./attempt { Attempt, Landed, Role, Standing, has_opening, role_of, third }
 import ./crew { Post }
 import ./dates { Day, Span, covers }
-import ./plan { Limits, Plan, Turn, alternate, is_safe, is_well_formed }
+import ./plan {
+  Limits, Plan, Turn, alternate, has_safe_turns, is_ashore_since, is_safe, is_well_formed,
+}
 import ./rotation { Rotation, Side, StayLength, is_due, phase }
 import ./team { Team }
 
@@ -153,6 +155,19 @@ fn Columns.standing_after(self, column: Size, day: Day) -> Standing {
   var landed: [Landed; 3] = [day, day, day]
   landed[Int(waits)] = day - (offset / 2 + 1)
   Standing { aboard: if offset % 2 == 0 { one } else { another }, boarded: day, landed }
+}
+
+// Returns how things stand after a handover, as far as its column tells.
+fn Columns.after_handover(self, standing: Standing, boards: Role, day: Day) -> Standing {
+  proved require standing.has_landed_by(day - 1) and boards != standing.aboard
+  proved require @has_relief or (boards != :relief and standing.aboard != :relief)
+
+  spec waits = Int(third(standing.aboard, boards))
+  claim result.aboard == boards and result.boarded == day and result.has_landed_by(day)
+  claim result.landed[Int(standing.aboard)] == day
+  claim result.landed[waits] == max(standing.landed[waits], day - @enough_rest[waits])
+
+  @standing_after(@of_handover(standing, boards, day), day)
 }
 
 // A handover, with the cost of the stay that it ends and of all that follows.
@@ -322,7 +337,7 @@ fn Search.opening_cost(self, attempt: Attempt, opening: Standing) -> Cost? {
 
 // In a tie, the earlier role opens.
 fn Search.best_opening(self, attempt: Attempt) -> (Standing, Cost)? {
-  proved require @is_complete(attempt)
+  proved require @is_complete(attempt) and attempt.start <= dates.last_day
   claim if result is some((opening, _)) {
     attempt.opening(opening.aboard) == opening and @has_way_on(opening, attempt.start)
   } else {
@@ -330,7 +345,11 @@ fn Search.best_opening(self, attempt: Attempt) -> (Standing, Cost)? {
   }
 
   var best: (Standing, Cost)? = none
-  for role in Role.all {
+  for at, role in Role.all {
+    invariant if best is none {
+      every done: Role { Int(done) >= at or not @can_open(attempt, done) }
+    }
+
     opening = attempt.opening(role) else continue
     cost = @opening_cost(attempt, opening) else continue
     if best is some((_, least)) and least <= cost { continue }
@@ -382,20 +401,28 @@ pub fn propose(attempt: Attempt) -> Proposal? {
   start = attempt.start
   if start > dates.last_day { return none }
   search = Search(attempt)
+  proof misses_none(search, attempt)
+
   (opening, cost) = try search.best_opening(attempt)
   var standing = opening, turns = List<Turn>()
+  proof opens_safely(attempt, opening)
   while standing.boarded < start or not search.can_rejoin(standing.aboard, standing.boarded) {
+    invariant search.is_possible(standing, max(standing.boarded, start))
+    invariant search.has_way_on(standing, max(standing.boarded, start))
+    invariant leads_to(attempt, turns, standing)
+    decreases search.window.end - standing.boarded
+
     step = search.best_step(standing, max(standing.boarded, start))
       else panic("a boarding with a cost has a next step")
-    turns.push(Turn {
-      who: attempt.who(standing.aboard),
-      boarded: standing.boarded,
-      lands: step.day,
-    })
-
-    column = search.columns.of_handover(standing, step.boards, step.day)
-    standing = search.columns.standing_after(column, step.day)
+    turn = Turn { who: attempt.who(standing.aboard), boarded: standing.boarded, lands: step.day }
+    next = search.columns.after_handover(standing, step.boards, step.day)
+    proof has_way_after(search, attempt, standing, step.boards, step.day)
+    proof steps_safely(attempt, turns, standing, turn, next)
+    turns.push(turn)
+    standing = next
   }
 
-  Proposal { plan: Plan { start, turns, back_on_cycle: standing.boarded }, cost }
+  proposal = Plan { start, turns, back_on_cycle: standing.boarded }
+  proof ends_safely(search, attempt, proposal, standing)
+  Proposal { plan: proposal, cost }
 }

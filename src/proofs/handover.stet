@@ -122,3 +122,209 @@ spec fn Search.is_complete(self, attempt: Attempt) -> Bool {
     and (clear == attempt.start or any side: Side { cycle_meets_training(post, side, clear - 1) })
     and @window.end == min(clear + days_to_search(post), dates.last_day + 1)
 }
+
+// A handover that has a cost leads to a standing with a way on, and no other does.
+proof fn has_way_after(
+  search: Search,
+  attempt: Attempt,
+  standing: Standing,
+  boards: Role,
+  day: Day,
+) {
+  require search.is_complete(attempt) and attempt.start <= day < search.window.end
+  require standing.has_landed_by(day - 1) and search.can_relieve(standing, boards)
+  require attempt.has(standing.aboard)
+
+  spec column = search.columns.of_handover(standing, boards, day)
+  spec next = search.columns.after_handover(standing, boards, day)
+  claim search.has_cost(column, day) == search.has_way_on(next, day)
+  claim search.is_possible(next, day)
+
+  prove search.is_solved(column, day)
+}
+
+// The turns are safe, and nobody is less rested after them than the standing says.
+spec fn leads_to(attempt: Attempt, turns: [Turn], standing: Standing) -> Bool {
+  Attempt { team, limits, start, .. } = attempt
+  attempt.has(standing.aboard)
+    and every turn in turns { attempt.is_role(turn.who, role_of(turn.who)) }
+    and alternate(team, start, turns, attempt.who(standing.aboard), standing.boarded)
+    and (turns.size == 0 or standing.boarded > start)
+    and has_safe_turns(team, limits, start, turns)
+    and (standing.boarded < start
+      or has_been_ashore(attempt, turns, standing.aboard, standing.boarded - limits.least_ashore))
+    and every turn in turns { turn.lands <= standing.boarded }
+    and every role: Role {
+      role == standing.aboard or has_been_ashore(attempt, turns, role, standing.landed[Int(role)])
+    }
+}
+
+spec fn has_been_ashore(attempt: Attempt, turns: [Turn], role: Role, since: Int) -> Bool {
+  not attempt.has(role)
+    or is_ashore_since(attempt.team, attempt.start, turns, turns.size, attempt.who(role), since)
+}
+
+proof fn opens_safely(attempt: Attempt, opening: Standing) {
+  require attempt.opening(opening.aboard) == opening
+  claim leads_to(attempt, [], opening)
+}
+
+proof fn steps_safely(
+  attempt: Attempt,
+  turns: [Turn],
+  standing: Standing,
+  turn: Turn,
+  next: Standing,
+) {
+  spec waits = third(standing.aboard, next.aboard)
+  spec from = max(standing.boarded, attempt.start)
+
+  require leads_to(attempt, turns, standing)
+    and attempt.has(next.aboard)
+    and next.aboard != standing.aboard
+  require turn.who == attempt.who(standing.aboard) and turn.boarded == standing.boarded
+  require turn.lands == next.boarded and from < turn.lands <= turn.boarded + attempt.limits.longest
+  require every day in from..turn.lands {
+    not plan.is_barred(attempt.team, attempt.limits, turn.who, day)
+  }
+
+  require standing.has_rested(next.aboard, turn.lands, attempt.limits.least_ashore)
+  require next.landed[Int(standing.aboard)] == turn.lands
+    and next.landed[Int(waits)] >= standing.landed[Int(waits)]
+
+  claim leads_to(attempt, turns + [turn], next)
+
+  more = turns + [turn]
+  prove alternate(attempt.team, attempt.start, more, attempt.who(next.aboard), next.boarded)
+  prove every at, each in more {
+    each.boarded < attempt.start
+      or is_ashore_since(
+        attempt.team,
+        attempt.start,
+        more,
+        at,
+        each.who,
+        each.boarded - attempt.limits.least_ashore,
+      )
+  }
+
+  prove has_safe_turns(attempt.team, attempt.limits, attempt.start, more)
+  prove has_been_ashore(attempt, turns, next.aboard, standing.landed[Int(next.aboard)])
+  prove has_been_ashore(attempt, more, next.aboard, next.boarded - attempt.limits.least_ashore)
+  prove has_been_ashore(attempt, more, standing.aboard, turn.lands)
+  prove has_been_ashore(attempt, turns, waits, standing.landed[Int(waits)])
+  prove has_been_ashore(attempt, more, waits, next.landed[Int(waits)])
+}
+
+proof fn ends_safely(search: Search, attempt: Attempt, proposal: Plan, standing: Standing) {
+  spec team = attempt.team
+  spec limits = attempt.limits
+  spec start = attempt.start
+
+  require search.is_complete(attempt)
+    and team.post.rotation.keeps_to(limits.longest, limits.least_ashore)
+  require leads_to(attempt, proposal.turns, standing) and proposal.start == start
+  require proposal.back_on_cycle == standing.boarded
+    and start <= standing.boarded < search.window.end
+  require search.can_rejoin(standing.aboard, standing.boarded)
+
+  claim attempt.includes(proposal) and is_acceptable(team, proposal, limits)
+
+  // Whoever is next by the turns is next by the cycle too.
+  rotation.takes_turns(team.post.rotation, standing.boarded)
+  prove plan.due_on(team, standing.boarded) == attempt.who(standing.aboard)
+  prove is_well_formed(team, proposal)
+  prove every day: Int {
+    day < standing.boarded or not team.trains(plan.due_on(team, day), day)
+  } by {
+    rotation.takes_turns(team.post.rotation, day)
+    if day >= standing.boarded {
+      prove not cycle_meets_training(team.post, plan.due_side(team, day), day)
+    }
+  }
+
+  plan.shows_safe(team, proposal, limits)
+  prove ends_in_time(team.post, proposal)
+}
+
+// An acceptable plan returns to the cycle on a date that the search allows.
+proof fn ends_in_window(search: Search, attempt: Attempt, other: Plan) {
+  require search.is_complete(attempt) and other.start == attempt.start
+  require is_acceptable(attempt.team, other, attempt.limits)
+  claim search.rejoins_from <= other.back_on_cycle < search.window.end
+
+  last = search.rejoins_from - 1
+  rotation.takes_turns(search.rotation, last)
+  if last >= other.back_on_cycle {
+    prove plan.is_aboard(attempt.team, other, plan.due_on(attempt.team, last), last)
+    prove not attempt.team.trains(plan.due_on(attempt.team, last), last)
+  }
+}
+
+// The standing is for this turn of the plan, or for its return to the cycle.
+spec fn stands_for(attempt: Attempt, standing: Standing, other: Plan, at: Int) -> Bool {
+  attempt.is_role(plan.taker(attempt.team, other, at), standing.aboard)
+    and standing.boarded
+      == (if 0 <= at < other.turns.size { other.turns[at].boarded } else { other.back_on_cycle })
+    and every role: Role {
+      attempt.rests_as_well(standing, other, role, max(standing.boarded, other.start))
+    }
+}
+
+// The search has a way on from each turn of an acceptable plan.
+proof fn finds_turn(search: Search, attempt: Attempt, other: Plan, at: Int, standing: Standing) {
+  spec day = max(standing.boarded, other.start)
+
+  require search.is_complete(attempt) and attempt.includes(other)
+  require is_acceptable(attempt.team, other, attempt.limits) and 0 <= at <= other.turns.size
+  require stands_for(attempt, standing, other, at) and standing.has_landed_by(day)
+  decreases other.turns.size - at
+
+  claim search.has_way_on(standing, day)
+
+  ends_in_window(search, attempt, other)
+  if at == other.turns.size { return }
+
+  lands = other.turns[at].lands
+  boards = role_of(plan.taker(attempt.team, other, at + 1))
+  waits = third(standing.aboard, boards)
+  plan.turn_is_allowed(attempt.team, other, attempt.limits, at)
+  prove day < lands and search.can_relieve(standing, boards)
+  prove attempt.who(boards) == plan.taker(attempt.team, other, at + 1)
+  prove attempt.rests_as_well(standing, other, boards, day)
+  prove standing.has_rested(boards, lands, search.least_ashore)
+
+  next = search.columns.after_handover(standing, boards, lands)
+  prove attempt.rests_as_well(next, other, standing.aboard, lands)
+  prove attempt.rests_as_well(standing, other, waits, day)
+  prove attempt.rests_as_well(next, other, waits, lands)
+  finds_turn(search, attempt, other, at + 1, next)
+  has_way_after(search, attempt, standing, boards, lands)
+  prove search.can_stay(standing, day, lands)
+  prove search.can_hand_over(standing, boards, lands)
+}
+
+proof fn finds_plan(search: Search, attempt: Attempt, other: Plan) {
+  require search.is_complete(attempt) and attempt.includes(other)
+  require is_acceptable(attempt.team, other, attempt.limits)
+  claim search.can_open(attempt, role_of(plan.taker(attempt.team, other, 0)))
+
+  opener = plan.taker(attempt.team, other, 0)
+  plan.opens_alone(attempt.team, other, opener)
+  prove attempt.who(role_of(opener)) == opener
+  has_opening(attempt, other, role_of(opener))
+  if attempt.opening(role_of(opener)) is some(opening) {
+    finds_turn(search, attempt, other, 0, opening)
+  }
+}
+
+proof fn misses_none(search: Search, attempt: Attempt) {
+  require search.is_complete(attempt)
+  claim every other: Plan {
+    if attempt.includes(other) and is_acceptable(attempt.team, other, attempt.limits) {
+      any role: Role { search.can_open(attempt, role) }
+    }
+  } by {
+    finds_plan(search, attempt, other)
+  }
+}
