@@ -1,17 +1,21 @@
 // Plans every post, and shares the reliefs among them.
+part proofs/sharing
+
 import ./attempt { Attempt }
 import ./crew { Crew }
 import ./dates { Day }
-import ./gap { first_gap }
-import ./handover { Proposal, propose }
-import ./plan { Limits, Plan, Turn }
-import ./team { Team }
+import ./gap { fills_until, first_gap, is_gap }
+import ./handover { Proposal, is_acceptable, propose }
+import ./plan { Limits, Plan, Turn, boards_on, has_rested, is_aboard, is_available }
+import ./team { Team, Who }
 
 // The date is the first that can't be filled. With reliefs, it's that of the one who lasts longest.
 pub type Outcome = planned(Plan) | needs_third_person(Day) | needs_another_relief(Day) | no_way_back
 
 // Returns the reliefs who cover the post, in order.
 fn covering(team: Team) -> List<Size> {
+  claim every relief: Size { result.has(relief) == team.is_covered_by(relief) }
+
   var found = List<Size>()
   for relief in 0..team.reliefs.size {
     if team.is_covered_by(relief) { found.push(relief) }
@@ -20,13 +24,42 @@ fn covering(team: Team) -> List<Size> {
   found
 }
 
+spec fn uses_one_relief(proposal: Plan) -> Bool {
+  every one in proposal.turns {
+    every another in proposal.turns {
+      if one.who is :relief(_) and another.who is :relief(_) { one.who == another.who }
+    }
+  }
+}
+
+spec fn is_allowed(team: Team, proposal: Plan, limits: Limits, start: Day) -> Bool {
+  proposal.start == start and uses_one_relief(proposal) and is_acceptable(team, proposal, limits)
+}
+
+spec fn has_no_plan(team: Team, limits: Limits, start: Day) -> Bool {
+  every other: Plan { not is_allowed(team, other, limits, start) }
+}
+
 // An attempt with a relief includes the plans that don't use them.
 fn best_plan(team: Team, limits: Limits, start: Day) -> Plan? {
+  claim if result is some(best) {
+    is_allowed(team, best, limits, start)
+  } else {
+    has_no_plan(team, limits, start)
+  }
+
   reliefs = covering(team)
+  proof tries_everyone(team, limits, start, reliefs)
   if reliefs.is_empty() { return propose(Attempt { team, limits, start })?.plan }
 
   var best: Proposal? = none
-  for relief in reliefs {
+  for at, relief in reliefs {
+    invariant if best is some(found) {
+      is_allowed(team, found.plan, limits, start)
+    } else {
+      every tried in reliefs[..at] { is_fruitless(team, limits, start, tried) }
+    }
+
     proposal = propose(Attempt { team, limits, start, relief }) else continue
     if best is some(earlier) and earlier.cost <= proposal.cost { continue }
     best = proposal
@@ -35,14 +68,34 @@ fn best_plan(team: Team, limits: Limits, start: Day) -> Plan? {
   best?.plan
 }
 
+// A date is only named if it can't be reached, by the pair if no relief covers the post, and
+// otherwise with any relief who does.
+spec fn is_true_reason(team: Team, limits: Limits, start: Day, outcome: Outcome) -> Bool {
+  is_covered = any relief in 0..team.reliefs.size { team.is_covered_by(relief) }
+  match outcome {
+    :planned(_) => false
+    :needs_third_person(day) => not is_covered and is_gap(Attempt { team, limits, start }, day)
+    :needs_another_relief(day) => is_covered and every relief in 0..team.reliefs.size {
+      if team.is_covered_by(relief) { is_gap(Attempt { team, limits, start, relief }, day) }
+    }
+    :no_way_back => true
+  }
+}
+
 fn why_no_plan(team: Team, limits: Limits, start: Day) -> Outcome {
+  claim is_true_reason(team, limits, start, result)
+
   reliefs = covering(team)
   if reliefs.is_empty() {
     return :needs_third_person(first_gap(Attempt { team, limits, start }) else return :no_way_back)
   }
 
   var latest = start
-  for relief in reliefs {
+  for at, relief in reliefs {
+    invariant every tried in reliefs[..at] {
+      tried < team.reliefs.size and is_gap(Attempt { team, limits, start, relief: tried }, latest)
+    }
+
     latest =
       max(latest, first_gap(Attempt { team, limits, start, relief }) else return :no_way_back)
   }
@@ -50,11 +103,25 @@ fn why_no_plan(team: Team, limits: Limits, start: Day) -> Outcome {
   :needs_another_relief(latest)
 }
 
+fn relief_turns(outcome: Outcome) -> List<Turn> {
+  claim every turn: Turn {
+    result.has(turn)
+      == (outcome is :planned(proposal) and proposal.turns.has(turn) and turn.who is :relief(_))
+  }
+
+  :planned(proposal) = outcome else return []
+  proposal.turns.filter(turn => turn.who is :relief(_))
+}
+
 fn team_of(crew: Crew, post: Size) -> Team {
   Team { post: crew.posts[post], reliefs: crew.reliefs }
 }
 
 fn limits_of(crew: Crew, elsewhere: [Turn]) -> Limits {
+  // Other claims rely on this to give the agreement's limits.
+  claim result.longest == crew.agreement.longest_stay
+  claim result.least_ashore == crew.agreement.least_ashore and result.elsewhere == elsewhere
+
   Limits {
     longest: crew.agreement.longest_stay,
     least_ashore: crew.agreement.least_ashore,
@@ -65,8 +132,16 @@ fn limits_of(crew: Crew, elsewhere: [Turn]) -> Limits {
 // Posts whose pair has no plan alone choose first. It makes no difference when a post that no
 // relief covers chooses, so that one isn't searched twice.
 fn choosing_order(crew: Crew) -> List<Size> {
+  claim every post: Size {
+    result.count_of(post) == if post < crew.posts.size { 1 } else { 0 }
+  }
+
   var in_need = List<Size>(), others = List<Size>()
   for post in 0..crew.posts.size {
+    invariant every each: Size {
+      in_need.count_of(each) + others.count_of(each) == if each < post { 1 } else { 0 }
+    }
+
     team = team_of(crew, post)
     alone = Attempt { team, limits: limits_of(crew, []), start: crew.period.end }
     if not covering(team).is_empty() and propose(alone) is none {
@@ -79,6 +154,48 @@ fn choosing_order(crew: Crew) -> List<Size> {
   in_need + others
 }
 
+// If both posts have plans, this relief doesn't board in one without the least time ashore since
+// the other, and is never in both at once.
+spec fn keeps_apart(
+  crew: Crew,
+  outcomes: [Outcome],
+  post: Size,
+  other: Size,
+  relief: Size,
+) -> Bool {
+  if post >= crew.posts.size or other >= crew.posts.size { return true }
+  some(:planned(here)) = outcomes.get(post) else return true
+  some(:planned(there)) = outcomes.get(other) else return true
+  who = Who.relief(relief)
+  every day: Int {
+    if day >= crew.period.end and is_aboard(team_of(crew, post), here, who, day) {
+      (post == other or not is_aboard(team_of(crew, other), there, who, day))
+        and if boards_on(team_of(crew, post), here, who, day) {
+          has_rested(team_of(crew, other), there, crew.agreement.least_ashore, who, day)
+        }
+    }
+  }
+}
+
+// A plan is safe by itself. A post only goes without one if none would leave room for these turns.
+spec fn is_right(crew: Crew, post: Size, outcome: Outcome, elsewhere: [Turn]) -> Bool {
+  if post >= crew.posts.size { return false }
+  team = team_of(crew, post)
+  start = crew.period.end
+  if outcome is :planned(proposal) {
+    return is_allowed(team, proposal, limits_of(crew, []), start)
+  }
+
+  limits = limits_of(crew, elsewhere)
+  has_no_plan(team, limits, start) and is_true_reason(team, limits, start, outcome)
+}
+
+spec fn are_planned(turns: [Turn], outcomes: [Outcome]) -> Bool {
+  every turn in turns {
+    any outcome in outcomes { outcome is :planned(proposal) and proposal.turns.has(turn) }
+  }
+}
+
 // Returns an outcome for each post, in the crew's order. The plans begin on the day after the
 // period.
 pub fn plan_crew(crew: Crew) -> List<Outcome> {
@@ -86,21 +203,38 @@ pub fn plan_crew(crew: Crew) -> List<Outcome> {
     post => post.rotation.keeps_to(crew.agreement.longest_stay, crew.agreement.least_ashore)
   )
 
+  claim result.size == crew.posts.size
+  claim every post: Size, other: Size, relief: Size {
+    keeps_apart(crew, result, post, other, relief)
+  }
+
+  claim any turns: List<Turn> {
+    are_planned(turns, result)
+      and every post, outcome in result { is_right(crew, post, outcome, turns) }
+  }
+
   start = crew.period.end
+  order = choosing_order(crew)
   var outcomes = List.filled(crew.posts.size, Outcome.no_way_back), fixed = List<Turn>()
-  for post in choosing_order(crew) {
+  for at, post in order {
+    invariant is_sound(crew, outcomes, fixed, order[..at])
+
     team = team_of(crew, post)
     limits = limits_of(crew, fixed)
-    outcomes[post] = if best_plan(team, limits, start) is some(best) {
+    outcome: Outcome = if best_plan(team, limits, start) is some(best) {
       :planned(best)
     } else {
       why_no_plan(team, limits, start)
     }
 
-    if outcomes[post] is :planned(best) {
-      fixed.append(best.turns.filter(turn => turn.who is :relief(_)))
-    }
+    prove not order[..at].has(post)
+    spec was_fixed = fixed
+    fixed.append(relief_turns(outcome))
+    proof stays_sound(crew, outcomes, was_fixed, order[..at], post, outcome)
+    outcomes[post] = outcome
   }
 
+  proof shows_apart(crew, outcomes, fixed, order)
+  prove every post, outcome in outcomes { order.has(post) and is_right(crew, post, outcome, fixed) }
   outcomes
 }
