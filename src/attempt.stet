@@ -179,10 +179,4 @@ pub proof fn has_opening(attempt: Attempt, plan: Plan, role: Role) {
 
   claim attempt.opening(role) is some(standing)
     and every each: Role { attempt.rests_as_well(standing, plan, each, plan.start) }
-
-  prove every each: Who {
-    every day in plan.start - 367..plan.start {
-      is_aboard(attempt.team, plan, each, day) == attempt.team.was_aboard(each, day)
-    }
-  }
 }

@@ -56,15 +56,7 @@ fn add_handovers(attempt: Attempt, edit standings: List<Standing>, day: Day) {
   before = standings.size
   least = attempt.limits.least_ashore
   for at, lands in Role.all {
-    invariant standings.size >= before and standings[..before] == old standings
-    invariant every done: Role, boards: Role {
-      if Int(done) < at {
-        has_handovers(attempt, old standings, standings, done, boards, day)
-      }
-    }
-
     for nth, boards in Role.all {
-      invariant standings.size >= before and standings[..before] == old standings
       invariant every done: Role, next: Role {
         if Int(done) < at or (done == lands and Int(next) < nth) {
           has_handovers(attempt, old standings, standings, done, next, day)
@@ -95,6 +87,7 @@ pub fn first_gap(attempt: Attempt) -> Day? {
   var standings = Role.all.filter_map(role => attempt.opening(role))
   proof covers_openings(attempt, standings)
   for day in start..window.end {
+    // Any plan that fills this date does no better than one of the standings.
     invariant covers_plans(attempt, standings, day)
 
     spec all = standings

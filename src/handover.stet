@@ -405,7 +405,6 @@ pub fn propose(attempt: Attempt) -> Proposal? {
 
   (opening, cost) = try search.best_opening(attempt)
   var standing = opening, turns = List<Turn>()
-  proof opens_safely(attempt, opening)
   while standing.boarded < start or not search.can_rejoin(standing.aboard, standing.boarded) {
     invariant search.is_possible(standing, max(standing.boarded, start))
     invariant search.has_way_on(standing, max(standing.boarded, start))

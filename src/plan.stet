@@ -66,6 +66,7 @@ pub fn Plan.handovers(self, post: Post, reliefs: [Relief] = []) -> List<Handover
   team = Team { post, reliefs }
   var handovers = @opening(team)
   for at, turn in @turns {
+    // The list is complete up to this turn's boarding.
     invariant if is_well_formed(team, self) {
       lists_dates(team, self, handovers, listed_through(self, at))
     }

@@ -100,8 +100,5 @@ pub proof fn rest_is_whole(rotation: Rotation, side: Side, day: Int, boards: Sid
   claim landed >= handover
   claim every earlier in landed..day { not is_due(rotation, side, earlier) }
 
-  takes_turns(rotation, day - 1)
   prove phase(rotation, side, day) == 0
-  prove phase(rotation, side.opposite(), day - 1) == rotation.normal_stay(side.opposite()) - 1
-  stay_is_whole(rotation, side.opposite(), day - 1, boards, handover)
 }

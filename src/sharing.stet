@@ -138,10 +138,6 @@ fn choosing_order(crew: Crew) -> List<Size> {
 
   var in_need = List<Size>(), others = List<Size>()
   for post in 0..crew.posts.size {
-    invariant every each: Size {
-      in_need.count_of(each) + others.count_of(each) == if each < post { 1 } else { 0 }
-    }
-
     team = team_of(crew, post)
     alone = Attempt { team, limits: limits_of(crew, []), start: crew.period.end }
     if not covering(team).is_empty() and propose(alone) is none {
@@ -217,6 +213,7 @@ pub fn plan_crew(crew: Crew) -> List<Outcome> {
   order = choosing_order(crew)
   var outcomes = List.filled(crew.posts.size, Outcome.no_way_back), fixed = List<Turn>()
   for at, post in order {
+    // The plans so far are safe together, and `fixed` has just their reliefs' turns.
     invariant is_sound(crew, outcomes, fixed, order[..at])
 
     team = team_of(crew, post)

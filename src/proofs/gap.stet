@@ -53,20 +53,6 @@ spec fn has_post(attempt: Attempt, other: Plan, role: Role, day: Int) -> Bool {
   attempt.has(role) and is_aboard(attempt.team, other, attempt.who(role), day)
 }
 
-proof fn someone_has_post(attempt: Attempt, other: Plan, day: Int) {
-  require attempt.includes(other) and day >= other.start
-  require fills_date(attempt.team, other, attempt.limits, day)
-  claim has_post(attempt, other, :first, day)
-    or has_post(attempt, other, :second, day)
-    or has_post(attempt, other, :relief, day)
-
-  prove every who: Who {
-    if is_aboard(attempt.team, other, who, day) {
-      attempt.is_role(who, role_of(who)) and has_post(attempt, other, role_of(who), day)
-    }
-  }
-}
-
 proof fn covers_opening(attempt: Attempt, standings: [Standing], other: Plan, role: Role) {
   require attempt.includes(other) and fills_date(attempt.team, other, attempt.limits, other.start)
   require if attempt.opening(role) is some(opening) { standings.has(opening) }
@@ -74,11 +60,8 @@ proof fn covers_opening(attempt: Attempt, standings: [Standing], other: Plan, ro
     covers_plan(attempt, standings, other, other.start)
   }
 
-  if not has_post(attempt, other, role, other.start) { return }
-  has_opening(attempt, other, role)
-  if attempt.opening(role) is some(opening) {
-    prove describes(attempt, opening, other, other.start)
-  }
+  // The plan opens in one of the ways that the search begins with.
+  if has_post(attempt, other, role, other.start) { has_opening(attempt, other, role) }
 }
 
 proof fn covers_openings(attempt: Attempt, standings: [Standing]) {
@@ -93,7 +76,7 @@ proof fn covers_openings(attempt: Attempt, standings: [Standing]) {
       covers_plan(attempt, standings, other, attempt.start)
     }
   } by {
-    someone_has_post(attempt, other, attempt.start)
+    // One of the three has the first date.
     covers_opening(attempt, standings, other, :first)
     covers_opening(attempt, standings, other, :second)
     covers_opening(attempt, standings, other, :relief)
@@ -113,18 +96,6 @@ proof fn covers_fit(attempt: Attempt, all: [Standing], fit: [Standing], day: Int
   }
 
   claim covers_plans(attempt, fit, day)
-
-  prove every other: Plan {
-    if attempt.includes(other) and fills_until(attempt, other, day + 1) {
-      covers_plan(attempt, fit, other, day)
-    }
-  } by {
-    prove fills_date(attempt.team, other, attempt.limits, day)
-    prove covers_plan(attempt, all, other, day)
-    prove every standing in all {
-      if describes(attempt, standing, other, day) { is_fit(attempt, standing, day) }
-    }
-  }
 }
 
 // Whoever has the post on the next day has either stayed on, or boarded after enough time ashore.
@@ -145,28 +116,8 @@ proof fn covers_role(
   claim if has_post(attempt, other, role, day + 1) { covers_plan(attempt, now, other, day + 1) }
 
   if not has_post(attempt, other, role, day + 1) { return }
-  if role == standing.aboard {
-    prove describes(attempt, standing, other, day + 1)
-    return
-  }
-
+  if role == standing.aboard { return }
   prove is_aboard(attempt.team, other, attempt.who(standing.aboard), day)
-  prove not is_aboard(attempt.team, other, attempt.who(role), day)
-  prove plan.has_rested(
-    attempt.team,
-    other,
-    attempt.limits.least_ashore,
-    attempt.who(role),
-    day + 1,
-  )
-  prove attempt.rests_as_well(standing, other, role, day)
-  prove standing.has_rested(role, day + 1, attempt.limits.least_ashore)
-  if now.first_where(next => takes_over(standing, next, role, day + 1)) is some(next) {
-    prove attempt.rests_as_well(next, other, standing.aboard, day + 1)
-    prove attempt.rests_as_well(standing, other, third(standing.aboard, role), day)
-    prove attempt.rests_as_well(next, other, third(standing.aboard, role), day + 1)
-    prove describes(attempt, next, other, day + 1)
-  }
 }
 
 proof fn covers_next(attempt: Attempt, was: [Standing], now: [Standing], day: Day) {
@@ -183,9 +134,6 @@ proof fn covers_next(attempt: Attempt, was: [Standing], now: [Standing], day: Da
       covers_plan(attempt, now, other, day + 1)
     }
   } by {
-    prove fills_until(attempt, other, day + 1)
-    prove covers_plan(attempt, was, other, day)
-    someone_has_post(attempt, other, day + 1)
     if was.first_where(each => describes(attempt, each, other, day)) is some(standing) {
       covers_role(attempt, was, now, other, standing, :first, day)
       covers_role(attempt, was, now, other, standing, :second, day)

@@ -139,8 +139,6 @@ proof fn has_way_after(
   spec next = search.columns.after_handover(standing, boards, day)
   claim search.has_cost(column, day) == search.has_way_on(next, day)
   claim search.is_possible(next, day)
-
-  prove search.is_solved(column, day)
 }
 
 // The turns are safe, and nobody is less rested after them than the standing says.
@@ -162,11 +160,6 @@ spec fn leads_to(attempt: Attempt, turns: [Turn], standing: Standing) -> Bool {
 spec fn has_been_ashore(attempt: Attempt, turns: [Turn], role: Role, since: Int) -> Bool {
   not attempt.has(role)
     or is_ashore_since(attempt.team, attempt.start, turns, turns.size, attempt.who(role), since)
-}
-
-proof fn opens_safely(attempt: Attempt, opening: Standing) {
-  require attempt.opening(opening.aboard) == opening
-  claim leads_to(attempt, [], opening)
 }
 
 proof fn steps_safely(
@@ -193,27 +186,6 @@ proof fn steps_safely(
     and next.landed[Int(waits)] >= standing.landed[Int(waits)]
 
   claim leads_to(attempt, turns + [turn], next)
-
-  more = turns + [turn]
-  prove alternate(attempt.team, attempt.start, more, attempt.who(next.aboard), next.boarded)
-  prove every at, each in more {
-    each.boarded < attempt.start
-      or is_ashore_since(
-        attempt.team,
-        attempt.start,
-        more,
-        at,
-        each.who,
-        each.boarded - attempt.limits.least_ashore,
-      )
-  }
-
-  prove has_safe_turns(attempt.team, attempt.limits, attempt.start, more)
-  prove has_been_ashore(attempt, turns, next.aboard, standing.landed[Int(next.aboard)])
-  prove has_been_ashore(attempt, more, next.aboard, next.boarded - attempt.limits.least_ashore)
-  prove has_been_ashore(attempt, more, standing.aboard, turn.lands)
-  prove has_been_ashore(attempt, turns, waits, standing.landed[Int(waits)])
-  prove has_been_ashore(attempt, more, waits, next.landed[Int(waits)])
 }
 
 proof fn ends_safely(search: Search, attempt: Attempt, proposal: Plan, standing: Standing) {
@@ -232,8 +204,6 @@ proof fn ends_safely(search: Search, attempt: Attempt, proposal: Plan, standing:
 
   // Whoever is next by the turns is next by the cycle too.
   rotation.takes_turns(team.post.rotation, standing.boarded)
-  prove plan.due_on(team, standing.boarded) == attempt.who(standing.aboard)
-  prove is_well_formed(team, proposal)
   prove every day: Int {
     day < standing.boarded or not team.trains(plan.due_on(team, day), day)
   } by {
@@ -244,7 +214,6 @@ proof fn ends_safely(search: Search, attempt: Attempt, proposal: Plan, standing:
   }
 
   plan.shows_safe(team, proposal, limits)
-  prove ends_in_time(team.post, proposal)
 }
 
 // An acceptable plan returns to the cycle on a date that the search allows.
@@ -256,7 +225,6 @@ proof fn ends_in_window(search: Search, attempt: Attempt, other: Plan) {
   last = search.rejoins_from - 1
   rotation.takes_turns(search.rotation, last)
   if last >= other.back_on_cycle {
-    prove plan.is_aboard(attempt.team, other, plan.due_on(attempt.team, last), last)
     prove not attempt.team.trains(plan.due_on(attempt.team, last), last)
   }
 }
@@ -287,21 +255,15 @@ proof fn finds_turn(search: Search, attempt: Attempt, other: Plan, at: Int, stan
 
   lands = other.turns[at].lands
   boards = role_of(plan.taker(attempt.team, other, at + 1))
-  waits = third(standing.aboard, boards)
   plan.turn_is_allowed(attempt.team, other, attempt.limits, at)
   prove day < lands and search.can_relieve(standing, boards)
   prove attempt.who(boards) == plan.taker(attempt.team, other, at + 1)
-  prove attempt.rests_as_well(standing, other, boards, day)
-  prove standing.has_rested(boards, lands, search.least_ashore)
 
   next = search.columns.after_handover(standing, boards, lands)
   prove attempt.rests_as_well(next, other, standing.aboard, lands)
-  prove attempt.rests_as_well(standing, other, waits, day)
-  prove attempt.rests_as_well(next, other, waits, lands)
   finds_turn(search, attempt, other, at + 1, next)
   has_way_after(search, attempt, standing, boards, lands)
   prove search.can_stay(standing, day, lands)
-  prove search.can_hand_over(standing, boards, lands)
 }
 
 proof fn finds_plan(search: Search, attempt: Attempt, other: Plan) {
@@ -311,7 +273,6 @@ proof fn finds_plan(search: Search, attempt: Attempt, other: Plan) {
 
   opener = plan.taker(attempt.team, other, 0)
   plan.opens_alone(attempt.team, other, opener)
-  prove attempt.who(role_of(opener)) == opener
   has_opening(attempt, other, role_of(opener))
   if attempt.opening(role_of(opener)) is some(opening) {
     finds_turn(search, attempt, other, 0, opening)

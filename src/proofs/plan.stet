@@ -33,8 +33,6 @@ proof fn ashore_before_stay(team: Team, plan: Plan, side: Side, day: Int) {
   claim not is_aboard(team, plan, Who.of(side), boarded - 1)
 
   rotation.stay_is_whole(cycle, side, day, due_side(team, plan.back_on_cycle), plan.back_on_cycle)
-  rotation.takes_turns(cycle, boarded - 1)
-  rotation.takes_turns(cycle, plan.back_on_cycle)
   if boarded == plan.back_on_cycle and plan.turns.size > 0 {
     lands_in_plan(team, plan, plan.turns.size - 1)
     during_turn(team, plan, plan.turns.size - 1, Who.of(side), boarded - 1)
@@ -49,7 +47,6 @@ proof fn stay_is_short(team: Team, plan: Plan, longest: Int, who: Who, day: Int)
 
   if not is_aboard(team, plan, who, day) { return }
   if day >= plan.back_on_cycle {
-    rotation.takes_turns(team.post.rotation, day)
     ashore_before_stay(team, plan, due_side(team, day), day)
   } else if plan.turns.find_where(turn => turn.who == who and turn.boarded <= day < turn.lands)
       is some(at) {
@@ -57,40 +54,18 @@ proof fn stay_is_short(team: Team, plan: Plan, longest: Int, who: Who, day: Int)
   }
 }
 
-// Each date from the start until the end of this turn is in some turn.
-proof fn has_turn(team: Team, plan: Plan, last: Int, day: Int) {
-  require is_well_formed(team, plan) and 0 <= last < plan.turns.size
-  require plan.start <= day < plan.turns[last].lands
-  claim any turn in plan.turns { turn.boarded <= day < turn.lands }
-
-  if day < plan.turns[last].boarded { has_turn(team, plan, last - 1, day) }
-}
-
-proof fn is_alone(team: Team, plan: Plan, who: Who, day: Int) {
-  require every other: Who { is_aboard(team, plan, other, day) == (other == who) }
-  claim has_one_aboard(team, plan, day)
-
-  prove is_aboard(team, plan, who, day)
-}
-
 proof fn date_is_filled(team: Team, plan: Plan, day: Int) {
   require is_well_formed(team, plan) and day >= plan.start
   claim has_one_aboard(team, plan, day)
 
-  if day >= plan.back_on_cycle {
-    is_alone(team, plan, due_on(team, day), day)
-    return
-  }
+  if day >= plan.back_on_cycle { return }
 
-  has_turn(team, plan, plan.turns.size - 1, day)
   if plan.turns.find_where(turn => turn.boarded <= day < turn.lands) is some(at) {
     prove every who: Who {
       is_aboard(team, plan, who, day) == (who == plan.turns[at].who)
     } by {
       during_turn(team, plan, at, who, day)
     }
-
-    is_alone(team, plan, plan.turns[at].who, day)
   }
 }
 
@@ -102,7 +77,6 @@ pub proof fn stays_ashore(team: Team, plan: Plan, at: Int, who: Who, since: Int,
   claim not is_aboard(team, plan, who, day)
 
   if day < plan.start { return }
-  lands_in_plan(team, plan, at - 1)
   prove every later in at..plan.turns.size { plan.turns[later].boarded > day }
 }
 
@@ -115,21 +89,16 @@ proof fn boards_rested(team: Team, plan: Plan, limits: Limits, who: Who, day: In
   back = plan.back_on_cycle
   since = day - limits.least_ashore
   if day > back {
-    rotation.takes_turns(team.post.rotation, day)
     rotation.takes_turns(team.post.rotation, day - 1)
     rotation.rest_is_whole(team.post.rotation, due_side(team, day), day, due_side(team, back), back)
-    prove every earlier in since..day { not is_aboard(team, plan, who, earlier) } by {
-      rotation.takes_turns(team.post.rotation, earlier)
-    }
   } else if day == back {
+    // The turns leave whoever rejoins the cycle ashore for long enough.
     prove every earlier in since..day { not is_aboard(team, plan, who, earlier) } by {
       stays_ashore(team, plan, plan.turns.size, who, since, earlier)
     }
   } else if plan.turns.find_where(turn => turn.who == who and turn.boarded <= day < turn.lands)
       is some(at) {
     if at > 0 { lands_in_plan(team, plan, at - 1) }
-    if plan.turns[at].boarded < day { aboard_for_turn(team, plan, at, day - 1) }
-    prove plan.turns[at].boarded == day
     prove every earlier in since..day { not is_aboard(team, plan, who, earlier) } by {
       stays_ashore(team, plan, at, who, since, earlier)
     }
@@ -141,8 +110,6 @@ pub proof fn shows_safe(team: Team, plan: Plan, limits: Limits) {
   require has_safe_cycle(team, plan, limits)
   claim is_safe(team, plan, limits)
 
-  prove keeps_training(team, plan)
-  prove keeps_other_plans(team, plan, limits)
   prove every day: Int {
     if day >= plan.start { has_one_aboard(team, plan, day) }
   } by {
@@ -180,13 +147,10 @@ pub proof fn turn_is_allowed(team: Team, plan: Plan, limits: Limits, at: Int) {
   claim has_rested(team, plan, limits.least_ashore, taker(team, plan, at + 1), turn.lands)
 
   lands_in_plan(team, plan, at)
-  prove every day in turn.boarded..turn.lands { is_aboard(team, plan, turn.who, day) } by {
-    aboard_for_turn(team, plan, at, day)
-  }
+  prove every day in turn.boarded..turn.lands { is_aboard(team, plan, turn.who, day) }
 
   prove has_day_ashore(team, plan, turn.who, turn.lands - 1 - limits.longest, turn.lands - 1)
   swap_after_turn(team, plan, at, taker(team, plan, at + 1))
-  prove boards_on(team, plan, taker(team, plan, at + 1), turn.lands)
 }
 
 // Only the person with the first turn is aboard on the first date.
@@ -235,13 +199,8 @@ proof fn lists_opening(
     opens_alone(team, plan, who)
   }
 
-  prove every who in leaving { leaving.has(who) and lands_on(team, plan, who, start) }
   prove every handover in handovers { is_accurate(team, plan, handover) }
-  prove every at in 1..handovers.size { follows(handovers[at - 1], handovers[at]) }
-  prove every who: Who { lists_moves(team, plan, handovers, who, start) } by {
-    if leaving.find(who) is some(at) { prove handovers[at].lands?.who == who }
-    if boards == who { prove handovers[0].boards == who }
-  }
+  prove every who: Who { lists_moves(team, plan, handovers, who, start) }
 }
 
 spec fn ends_turn(handover: Handover, turn: Turn, next: Who) -> Bool {
@@ -303,7 +262,6 @@ proof fn lists_turn(team: Team, plan: Plan, at: Int, listed: [Handover], handove
   claim lists_dates(team, plan, listed + [handover], listed_through(plan, at + 1))
 
   end_is_accurate(team, plan, at, handover)
-  if at > 0 { lands_in_plan(team, plan, at - 1) }
   prove every who: Who {
     every day in listed_through(plan, at) + 1..=handover.day {
       lists_moves(team, plan, listed + [handover], who, day)

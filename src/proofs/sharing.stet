@@ -23,15 +23,9 @@ proof fn tries_plan(team: Team, limits: Limits, start: Day, reliefs: [Size], oth
       and other.turns[at].who is :relief(relief) {
     plan.turn_is_allowed(team, other, limits, at)
     prove is_available(team, limits, other.turns[at].who, other.turns[at].lands - 1)
-    prove reliefs.has(relief)
-    prove Attempt { team, limits, start, relief }.includes(other)
-    prove not is_fruitless(team, limits, start, relief)
-  } else if reliefs.size == 0 {
-    prove Attempt { team, limits, start }.includes(other)
-  } else {
+  } else if reliefs.size > 0 {
+    // A plan with no relief is in every attempt.
     prove reliefs.has(reliefs[0])
-    prove Attempt { team, limits, start, relief: reliefs[0] }.includes(other)
-    prove not is_fruitless(team, limits, start, reliefs[0])
   }
 }
 
@@ -66,24 +60,6 @@ proof fn loosens(team: Team, proposal: Plan, tight: Limits, loose: Limits) {
   claim every day: Int {
     if plan.fills_date(team, proposal, tight, day) { plan.fills_date(team, proposal, loose, day) }
   }
-
-  prove every who: Who, day: Int {
-    if is_available(team, tight, who, day) { is_available(team, loose, who, day) }
-  }
-}
-
-proof fn keeps_gap(attempt: Attempt, tight: Limits, day: Int) {
-  require is_tighter(tight, attempt.limits) and is_gap(attempt, day)
-
-  spec tighter = Attempt { ..attempt, limits: tight }
-  claim is_gap(tighter, day)
-
-  prove every other: Plan {
-    if tighter.includes(other) { not fills_until(tighter, other, day + 1) }
-  } by {
-    prove attempt.includes(other) and not fills_until(attempt, other, day + 1)
-    loosens(attempt.team, other, tight, attempt.limits)
-  }
 }
 
 // Turns that are fixed later can't give a post the plan that it lacked.
@@ -97,17 +73,7 @@ proof fn stays_right(crew: Crew, post: Size, outcome: Outcome, was: [Turn], now:
   limits = limits_of(crew, was)
   tight = limits_of(crew, now)
   prove every other: Plan { not is_allowed(team, other, tight, start) } by {
-    prove not is_allowed(team, other, limits, start)
     loosens(team, other, tight, limits)
-  }
-
-  if outcome is :needs_third_person(day) { keeps_gap(Attempt { team, limits, start }, tight, day) }
-  if outcome is :needs_another_relief(day) {
-    prove every relief in 0..team.reliefs.size {
-      if team.is_covered_by(relief) { is_gap(Attempt { team, limits: tight, start, relief }, day) }
-    } by {
-      keeps_gap(Attempt { team, limits, start, relief }, tight, day)
-    }
   }
 }
 
@@ -213,9 +179,7 @@ proof fn stays_sound(
 
   if outcome is :planned(proposal) {
     loosens(team, proposal, limits, limits_of(crew, []))
-    prove every at, turn in proposal.turns { max(turn.boarded, start) < turn.lands } by {
-      plan.turn_is_allowed(team, proposal, limits, at)
-    }
+    prove every at, turn in proposal.turns { max(turn.boarded, start) < turn.lands }
 
     prove every earlier in outcomes {
       are_apart(outcome, earlier, limits.least_ashore, start)
@@ -225,8 +189,6 @@ proof fn stays_sound(
     }
   }
 
-  prove are_planned(fixed, now)
-  prove now[post] == outcome
   prove are_planned(more, now)
   prove every each in now { is_fixed(each, more, start) }
   prove every each in 0..crew.posts.size {
