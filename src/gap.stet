@@ -69,6 +69,38 @@ fn add_handovers(attempt: Attempt, edit standings: List<Standing>, day: Day) {
   }
 }
 
+fn is_fresh(standing: Standing, day: Day, least_ashore: StayLength) -> Bool {
+  standing.boarded <= day
+    and Role.all.all(
+      role => role == standing.aboard or standing.has_rested(role, day, least_ashore)
+    )
+}
+
+// Once the others have all rested, an earlier boarding by the same person can't do any better. So
+// the list grows with the least time ashore, and not with the longest stay.
+fn drop_outdone(edit standings: List<Standing>, day: Day, least_ashore: StayLength) {
+  claim every standing in old standings {
+    standings.has(standing)
+      or any other in standings { outdoes(other, standing, day, least_ashore) }
+  }
+
+  var latest: [Day; 3] = [dates.first_day, dates.first_day, dates.first_day]
+  for standing in standings {
+    invariant every role: Role {
+      latest[Int(role)] == dates.first_day or any other in standings {
+        other.aboard == role
+          and other.boarded == latest[Int(role)]
+          and is_fresh(other, day, least_ashore)
+      }
+    }
+
+    if not is_fresh(standing, day, least_ashore) { continue }
+    latest[Int(standing.aboard)] = max(latest[Int(standing.aboard)], standing.boarded)
+  }
+
+  standings.retain(each => each.boarded >= latest[Int(each.aboard)])
+}
+
 // Returns the first date from the start on that no choice of handovers can fill, because each
 // person would be in training, past the longest stay, too soon ashore or needed in another post.
 pub fn first_gap(attempt: Attempt) -> Day? {
@@ -91,11 +123,15 @@ pub fn first_gap(attempt: Attempt) -> Day? {
     invariant covers_plans(attempt, standings, day)
 
     spec all = standings
+    drop_outdone(edit standings, day, attempt.limits.least_ashore)
+    proof covers_best(attempt, all, standings, day)
+
+    spec best = standings
     standings.retain(
       each => day - each.boarded < longest and not is_barred[Int(each.aboard)][day - start]
     )
 
-    proof covers_fit(attempt, all, standings, day)
+    proof covers_fit(attempt, best, standings, day)
     if standings.is_empty() { return day }
 
     spec fit = standings

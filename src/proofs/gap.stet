@@ -83,6 +83,29 @@ proof fn covers_openings(attempt: Attempt, standings: [Standing]) {
   }
 }
 
+spec fn outdoes(better: Standing, standing: Standing, day: Day, least_ashore: StayLength) -> Bool {
+  better.aboard == standing.aboard
+    and better.boarded >= standing.boarded
+    and is_fresh(better, day, least_ashore)
+}
+
+proof fn covers_best(attempt: Attempt, all: [Standing], best: [Standing], day: Day) {
+  spec least = attempt.limits.least_ashore
+
+  require covers_plans(attempt, all, day)
+  require every standing in all {
+    best.has(standing) or any other in best { outdoes(other, standing, day, least) }
+  }
+
+  claim covers_plans(attempt, best, day)
+
+  prove every other: Plan, standing: Standing, better: Standing {
+    if describes(attempt, standing, other, day) and outdoes(better, standing, day, least) {
+      describes(attempt, better, other, day)
+    }
+  }
+}
+
 spec fn is_fit(attempt: Attempt, standing: Standing, day: Int) -> Bool {
   attempt.has(standing.aboard)
     and day - standing.boarded < attempt.limits.longest
