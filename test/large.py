@@ -1,6 +1,6 @@
 #!/usr/bin/env python3
 # Runs each command on a whole vessel's records for 20 years, and on every date of the calendar.
-import json, os, subprocess, sys, time
+import copy, json, os, subprocess, sys, time
 from datetime import date, timedelta
 
 
@@ -49,6 +49,24 @@ row = run("owed", vessel)[2]
 assert row[4:] == [str(number) for number in balance], row
 
 assert sum("normal" in row for row in run("plan", vessel)) == posts
+
+# 20 reliefs each cover ten posts. In each post that they cover, both of the pair have one course.
+short_handed = copy.deepcopy(vessel)
+short_handed["agreement"]["least_ashore"] = 5
+short_handed["reliefs"] = [
+    {"name": f"Relief {number}", "covers": [f"Post {(number * 10 + n) % posts}" for n in range(10)]}
+    for number in range(20)
+]
+for number, each in enumerate(short_handed["posts"]):
+    course = {"from": str(start + timedelta(28 * (cycles + 1 + number % 10) + 13))}
+    each["first"]["training"] = each["second"]["training"] = [course]
+
+began = time.monotonic()
+planned = run("plan", short_handed)
+assert time.monotonic() - began < 30, "planning with reliefs should take seconds"
+assert sum("normal" in row for row in planned) == posts
+assert sum(row[1:2] == ["Relief"] for row in planned) == posts
+assert [row[2] for row in run("owed", short_handed)[302:322]] == ["relief"] * 20
 
 # The last day becomes a period of its own, and all of those years' cuts are carried into it.
 for each in vessel["posts"]:
