@@ -5,6 +5,9 @@
    they are, and count as landing on the first date, as the ticket says. No row lists that landing.
 2. Should a plan spare a relief's leave? For now it only gives them the least time ashore, which is one
    day by default, so a relief can be planned for 15 days aboard, 1 ashore and 15 more.
+3. Should a long absence be left to the relief? The ranking counts each of a relief's days, and nothing
+   for a rest that's at least half the normal one. So on 14 and 14 it prefers the other of the pair doing
+   14 aboard and 7 ashore for as long as the absence lasts, which cuts their leave short every time.
 
 ## Rules that must always hold
 1. Each of my dates has exactly one classification, and it agrees with what was recorded.

@@ -3,7 +3,8 @@
 A library and a small command that count the shore leave that offshore workers earn and lose as late
 helicopters, training and early recalls disturb their rotation. It classifies every date, finds leave
 that was cut short, says what's owed or payable, and proposes handovers that return each pair to its
-normal cycle. [NOTES.md](NOTES.md) has the choices that the spec left open.
+normal cycle, with a relief where that helps. [NOTES.md](NOTES.md) has the choices that the spec
+left open.
 
 ## The command
 Build it with `stet build`, which writes tmp/main.
@@ -47,9 +48,11 @@ Start from [examples/vessel.json](examples/vessel.json).
 | `agreement.leave_per_day_aboard` | Days of leave that a day aboard earns, such as 1 or 1.5 |
 | `agreement.longest_stay` | The most days that anyone may be aboard in a row |
 | `agreement.make_up_days` | For how many days leave that was cut short can be made up. Optional, and 0 by default |
+| `agreement.least_ashore` | The fewest days that a plan may leave between someone's landing and their next boarding, from 1 to 366. Optional, and 1 by default. No rotation may give less, but recorded stays may |
 | `from`, `through` | The dates to count. The records must be complete for them, and plans begin on the next day |
 | `posts` | Each has a `name`, a `rotation`, and two people, `first` and `second` |
 | `rotation` | `first_boards` is any date on which the first person normally boards, for `first_days`. The second then does `second_days` |
+| `reliefs` | People with no rotation, who stand in for others. Optional |
 
 A person has a `name`, and the rest is optional.
 
@@ -61,10 +64,42 @@ A person has a `name`, and the rest is optional.
 | `standby`, `training` | Each has `from` and, for more than a day, `through`. Plans keep people ashore for training that's booked after the period |
 | `payouts` | Each has a `date` and the `days` of leave that were paid out |
 
+## Reliefs
+A relief has a person's fields, and `covers`, the posts that a plan may give them. Each of their stays
+names its `post`, which needn't be one that they cover. This is from
+[examples/reliefs.json](examples/reliefs.json), where Ana has a course from 2027-02-09:
+
+    "reliefs": [{
+      "name": "Rui",
+      "covers": ["Rigger"],
+      "stays": [{"post": "Rigger", "boarded": "2027-01-14", "landed": "2027-01-18"}]
+    }]
+
+    $ tmp/main owed examples/reliefs.json
+    Leave from 2027-01-04 through 2027-01-24
+    Name  Post    Earned  Taken  Paid  Owed  In hand  To make up  Payable
+    Ana   Rigger      10     10     0     0        0           0        0
+    João  Rigger       7      0     0     7        7           0        0
+    Rui   relief       4      4     0     0        0           0        0
+
+    No leave was cut short.
+
+    $ tmp/main plan examples/reliefs.json
+    Rigger: on its normal cycle from 2027-02-15
+    Date        Boards  Lands  After days aboard
+    2027-02-01  Ana     João                  14
+    2027-02-09  Rui     Ana                    8
+    2027-02-15  João    Rui                    6
+
+A relief has one leave account for all their posts, under everyone's rules, but is never held, recalled
+or out of turn. A post's plan may use one relief, for any number of stays, and does so only where that's
+gentler by the ranking in NOTES.md. Posts whose pair has no plan alone get first choice. If some date
+can't be filled with any relief who covers the post, its line says that it "needs another relief".
+
 ## Starting a new period
 1. Run `owed` with `through` as the day before the new `from`, on the records as they stood that day.
-2. Enter each person's **In hand** as `brought_forward`, in place of the old figure. Don't enter their
-   whole Owed, or spare days ashore would use up leave that's payable.
+2. Enter each person's **In hand** as `brought_forward`, in place of the old figure, for reliefs too.
+   Don't enter their whole Owed, or spare days ashore would use up leave that's payable.
 3. Replace their `cut_short` with an entry for each of their cuts that isn't settled. Copy **Boarded** as
    `boarded`, and the cut's **Owed** (not its Days) as `days`. If its status has a date, copy that as
    `payable_from`.
@@ -91,20 +126,33 @@ import vessel/days_owed
 
 fn main() {
   crew = days_owed.read_crew(io.read_stdin())
-  for post in crew.posts {
+  for relief in crew.reliefs {
+    account = days_owed.draw_up_relief(crew.agreement, crew.period, relief).account
+    Console.print("{relief.person.name} is owed {account.owed()} days")
+  }
+
+  for at, outcome in days_owed.plan_crew(crew) {
+    post = crew.posts[at]
     account = days_owed.draw_up(crew.agreement, crew.period, post, :first).account
     Console.print("{post.first.name} is owed {account.owed()} days")
 
-    plan = days_owed.propose(post, crew.agreement.longest_stay, crew.period.end) else continue
-    for change in plan.handovers(post) {
-      Console.print("handover on {days_owed.date_of(change.day)}")
+    :planned(plan) = outcome else continue
+    for change in plan.handovers(post, crew.reliefs) {
+      boards = days_owed.person_of(change.boards else continue, post, crew.reliefs)
+      Console.print("{boards.name} boards on {days_owed.date_of(change.day)}")
     }
   }
 }
 ```
 
-`explain` says why one of an account's `cuts` happened, or that it was brought forward, and `first_gap`
-finds a date that no plan can fill. Each cut's deadline is its `payable_from`. To start a new period,
+`plan_crew` gives each post a plan, or the reason why it has none. Turns and handovers name people by a
+`Who`, which is `:first`, `:second` or `:relief` with a position in `crew.reliefs`. A `Relief` that you
+build yourself names posts exactly as they're spelled, and has the post of a stay that's under way as
+`aboard_in`. For one pair with no relief, `propose` makes a plan and `first_gap` finds a date that no
+plan can fill. Pass those two the agreement's `least_ashore`, since they otherwise take it to be 1.
+
+`explain` says why one of an account's `cuts` happened, or that it was brought forward, and
+`explain_relief` does so for a relief. Each cut's deadline is its `payable_from`. To start a new period,
 give the `Person` the account's `in_hand` as `brought_forward`, and an `EarlierCut` in `cut_short` for
 each cut that's still `owed()`. `draw_up` fails with `BadCut` for an entry that a file couldn't have.
 
@@ -113,9 +161,9 @@ The proofs are about the library's results, for every input. They stop where the
 where the reports are printed. Sums of leave are checked for overflow as they run.
 `stet prove --list-claims` lists the claims.
 
-Proved of a statement (src/statement.stet, src/leave.stet):
+Proved of a statement, whether it's a relief's or anyone else's (src/statement.stet, src/leave.stet):
 - It has exactly one classification for each date, just as the records say. The rotation decides
-  which days aboard are held or recalled.
+  which days aboard are held or recalled, and with no rotation none is.
 - Leave earned always equals leave taken, paid out and still owed, and none of these is ever negative.
 - Leave earned is what was brought forward, in hand or cut short, plus the agreed amount for each day
   aboard. Only a date that's classified as leave uses any, and never more than one day.
@@ -132,35 +180,53 @@ Proved of a new period (src/new_period.stet): with the same agreement, rotation 
 what's in hand and each unsettled cut carried forward, every remaining date takes the same leave, and
 ends with the same in hand, to make up and payable. Copying those from the printed report is only tested.
 
-Proved of a plan (src/handover.stet, src/plan.stet):
-- If it's followed, exactly one of the two is aboard on every date from its start, including the normal
+Proved of a plan (src/handover.stet, src/plan.stet, src/gap.stet):
+- If it's followed, exactly one person is in the post on every date from its start, including the normal
   cycle after it. On none of those dates is anyone aboard during their training, or past the longest
-  stay, counting the days that they'd already done.
-- Its list of handovers has each date on which someone boards or lands, once and in order, through the
-  return to the cycle. Each names the right people, and the exact days aboard of whoever lands.
-- A plan is found whenever the two can take such turns and be back on the cycle in the time that
-  NOTES.md allows. The search always ends. Its totals for ranking plans are checked for overflow as it
-  runs, and nothing else in it can panic.
-- If a date is said to need a third person, no turns by the two can fill every date up to and
-  including it.
+  stay, counting the days that they'd already done. Nobody boards before they've had the least time
+  ashore. It uses at most one relief, who covers the post.
+- Its list of handovers has each boarding and landing in the post, once and in order, through the return
+  to the cycle. Each names the right people, and the exact days aboard of whoever lands. Several who
+  land on one date are in the order of `owed`, and only the first row says who boards.
+- A plan is found whenever the pair and the relief who's being tried can take such turns, and be back on
+  the cycle in the time that NOTES.md allows. That search always ends. Its totals for ranking plans are
+  checked for overflow as it runs, and nothing else in it can panic.
+- If a date is said to need a third person or another relief, no turns that keep those rules can fill
+  every date up to and including it, by the pair or with any one relief who covers the post.
+
+Proved of all the plans together (src/sharing.stet):
+- No relief is in two posts on one date, or boards in any post before they've had the least time ashore
+  since their last landing, recorded or planned, from any post.
+- A post only goes without a plan if it has none, with any relief, that would leave room for the other
+  posts' plans. Which post gets first choice is only tested.
 
 Proved of a file that's accepted (src/crew_file.stet): nobody's stays overlap or outlast the period,
-each `cut_short` keeps to its rules, and each rotation keeps to the longest stay. For a post that you
-build yourself, `propose` checks the rotation on every call, and panics if it's too long.
+each `cut_short` keeps to its rules, and each rotation keeps to the longest stay and the least time
+ashore. For a post that you build yourself, `propose` and `plan_crew` check the rotation on every call,
+and panic if it breaks either.
 
 These are only tested:
-- That a plan is the gentlest, by all three rules, and that the first date that can't be filled is
-  always the one named. Both are compared with a search of every schedule, on generated rotations
-  with stays of up to five weeks. Ties between plans are tried on examples.
+- That a plan is the gentlest, ties included, and that the first date that can't be filled is always
+  the one named. Both are compared with a search of every schedule, on generated rotations. For a pair
+  alone, those have stays of up to five weeks. With a relief or a least time ashore, they have stays of
+  up to four days, and plans are also compared on 14 and 14.
+- The order in which posts choose, and which relief each gets. Those are compared with the same search,
+  on small crews of up to three posts and two reliefs.
 - The printed reports, which are read back for generated crews. The printed handovers are flown day by
-  day, and have to be safe and the gentlest. The calendar and the balances have to match the statement.
+  day, and have to be safe and the gentlest. With reliefs, all the posts' are flown together. The
+  calendar and the balances have to match the statement.
 - Starting a new period from the printed report, on any date of those crews.
 - That no day at home is called rest while leave from the same cycle is owed, for generated cycles that
   begin on time and are then broken up.
 - The reasons given for a cut, which are counted again for those crews.
 - Reading the file. Generated crews are read back unchanged, and generated rosters are refused exactly
-  when someone is listed twice, in any spelling. The other refusals are tried on examples.
+  when someone is listed twice, in any spelling. The other refusals, and matching a relief's posts by
+  name, are tried on examples.
 - That another program can add the library, and that days_owed.stet passes its calls on to the proved
   functions.
 - The exit codes, and running on 300 people's records for 20 years. There each command was measured at
-  under a second, though no test enforces that.
+  under a second, even with 20 reliefs who each cover ten posts. A test allows that last plan 30 seconds.
+
+Planning takes longer with each relief who covers a post, and the further ahead its pair's training is
+booked. With a year's bookings, the same vessel took about 4 seconds. One post with one relief and a
+course 8,000 years ahead took 30 seconds and 2 GB of memory.

@@ -11,8 +11,17 @@ sed -n '/^```stet$/,/^```$/p' "$project/README.md" | grep -v '^```' > src/main.s
 stet run src/main.stet < "$project/examples/vessel.json" > printed
 diff - printed <<'END'
 Ana is owed 15.50 days
-handover on 2027-01-10
-handover on 2027-01-25
+João boards on 2027-01-10
+Ana boards on 2027-01-25
+END
+
+stet run src/main.stet < "$project/examples/reliefs.json" > printed
+diff - printed <<'END'
+Rui is owed 0.00 days
+Ana is owed 0.00 days
+Ana boards on 2027-02-01
+Rui boards on 2027-02-09
+João boards on 2027-02-15
 END
 
 # A caller who could enter a date out of order could take back leave that's already payable.
