@@ -1,4 +1,3 @@
-import arrays
 import ./crew { Person, Relief }
 import ./team { Who }
 import ./judge { Case, Score, has_day }
@@ -273,7 +272,8 @@ test "on 14 and 14, the plan with a relief is the best" (
   set_time_limit(120s)
   var post = pair([span(-done - 14 - late, -done)], [span(-done, 0)])
   post.rotation.first_boards = -done - 14 - late
-  [first, second, own] = arrays.map(courses, ((from, days)) => span(from, from + days))
+  [first, second, own] =
+    courses.map(((from, days)) => span(from, from + days)) else panic("there are three")
   post.first.training = [first]
   post.second.training = [second]
   relief = Relief { person: Person { name: "Rui", training: [own] }, covers: ["Cook"] }
