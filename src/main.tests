@@ -545,3 +545,134 @@ test "a post that can't be filled needs another relief, or a third person" with 
   people = [ana[..], joao[..], bia[..], second_stay]
   expect_plans(two_posts(`, "least_ashore": 5`, "2027-01-24", people, rui), expected)
 }
+
+// A file from 2027-01-04 with one post, which Rui covers. Each person is given by their records.
+fn one_post(
+  through: Str,
+  ana: Str,
+  joao: Str,
+  rui: Str = `"stays": []`,
+  days: (Int, Int) = (14, 14),
+  longest: Int = 15,
+  least_ashore: Int = 5,
+) -> Text {
+  """
+    \{"agreement": \{"leave_per_day_aboard": 1, "longest_stay": {longest},
+                   "least_ashore": {least_ashore}},
+     "from": "2027-01-04", "through": "{through}",
+     "posts": [\{
+       "name": "Rigger",
+       "rotation": \{"first_boards": "2027-01-04", "first_days": {days.0}, "second_days": {days.1}},
+       "first": \{"name": "Ana", {ana}}, "second": \{"name": "João", {joao}}
+     }],
+     "reliefs": [\{"name": "Rui", "covers": ["Rigger"], {rui}}]}
+    """
+}
+
+test "a relief does each stay of a long absence, and the other keeps their dates" with scenarios {
+  ana = training(first_stay, "2027-02-01", "2027-04-11")
+  expected = """
+    Rigger: on its normal cycle from 2027-04-12
+    Date        Boards  Lands  After days aboard
+    2027-02-01  Rui     João                  14
+    2027-02-15  João    Rui                   14
+    2027-03-01  Rui     João                  14
+    2027-03-15  João    Rui                   14
+    2027-03-29  Rui     João                  14
+    2027-04-12  João    Rui                   14
+
+    """
+  expect_plans(one_post("2027-01-24", ana, second_stay), expected)
+}
+
+test "a relief finishes the stay in which a long absence begins" with scenarios {
+  ana = training(first_stay, "2027-02-09", "2027-04-04")
+  expected = """
+    Rigger: on its normal cycle from 2027-04-12
+    Date        Boards  Lands  After days aboard
+    2027-02-01  Ana     João                  14
+    2027-02-09  Rui     Ana                    8
+    2027-02-15  João    Rui                    6
+    2027-03-01  Rui     João                  14
+    2027-03-15  João    Rui                   14
+    2027-03-29  Rui     João                  14
+    2027-04-12  João    Rui                   14
+
+    """
+  expect_plans(one_post("2027-01-24", ana, second_stay), expected)
+}
+
+test "on 14 and 21, a relief does the longer stays in full" with scenarios {
+  ana = `"stays": [{"boarded": "2027-01-04"}]`
+  joao = training(`"stays": []`, "2027-01-18", "2027-04-18")
+  expected = """
+    Rigger: on its normal cycle from 2027-04-19
+    Date        Boards  Lands  After days aboard
+    2027-01-18  Rui     Ana                   14
+    2027-02-08  Ana     Rui                   21
+    2027-02-22  Rui     Ana                   14
+    2027-03-15  Ana     Rui                   21
+    2027-03-29  Rui     Ana                   14
+    2027-04-19  Ana     Rui                   21
+
+    """
+  expect_plans(one_post("2027-01-10", ana, joao, days: (14, 21), longest: 21), expected)
+}
+
+test "a relief who's already aboard isn't sent home early on the first date" with scenarios {
+  ana = training(first_stay, "2027-02-01", "2027-04-11")
+  joao = `"stays": [{"boarded": "2027-01-18", "landed": "2027-02-01"}]`
+  rui = `"stays": [{"post": "Rigger", "boarded": "2027-02-01"}]`
+  expected = """
+    Rigger: on its normal cycle from 2027-04-12
+    Date        Boards  Lands  After days aboard
+    2027-02-15  João    Rui                   14
+    2027-03-01  Rui     João                  14
+    2027-03-15  João    Rui                   14
+    2027-03-29  Rui     João                  14
+    2027-04-12  João    Rui                   14
+
+    """
+  expect_plans(one_post("2027-02-07", ana, joao, rui), expected)
+}
+
+test "an early return is still chosen where it ranks best" with scenarios {
+  ana = training(first_stay, "2027-02-01", "2027-02-14")
+  rui = training(`"stays": []`, "2027-02-11", "2027-02-14")
+  expected = """
+    Rigger: on its normal cycle from 2027-03-01
+    Date        Boards  Lands  After days aboard
+    2027-02-01  Rui     João                  14
+    2027-02-11  João    Rui                   10
+    2027-02-25  Rui     João                  14
+    2027-03-01  Ana     Rui                    4
+
+    """
+  expect_plans(one_post("2027-01-24", ana, second_stay, rui), expected)
+}
+
+test "a short time ashore adds nothing at a handover between the pair" with scenarios {
+  ana = training(first_stay, "2027-02-01", "2027-02-03")
+  expected = """
+    Rigger: on its normal cycle from 2027-02-15
+    Date        Boards  Lands  After days aboard
+    2027-02-04  Ana     João                  17
+    2027-02-15  João    Ana                   11
+
+    """
+  expect_plans(one_post("2027-01-24", ana, second_stay, longest: 21), expected)
+}
+
+test "the boarding that's back on the cycle may follow a short time ashore" with scenarios {
+  ana = `"stays": [{"boarded": "2027-01-04", "landed": "2027-01-11"}]`
+  joao = `"stays": [{"boarded": "2027-01-11", "landed": "2027-01-19"}]`
+  rui = `"stays": [{"post": "Rigger", "boarded": "2027-01-19"}]`
+  file = one_post("2027-01-22", ana, joao, rui, days: (7, 7), longest: 8, least_ashore: 2)
+  expected = """
+    Rigger: on its normal cycle from 2027-01-25
+    Date        Boards  Lands  After days aboard
+    2027-01-25  João    Rui                    6
+
+    """
+  expect_plans(file, expected)
+}
