@@ -12,12 +12,13 @@ pub data Case {
   least_ashore: Int = 1,
   relief: Relief? = none,
   planned: List<Span> = [],
+  has_other_relief: Bool = false,  // Some other relief is in the post, and lands on day 0.
 }
 
 // The things that make a plan less gentle, the most important first.
 pub data Score {
   short_rest: Int = 0,
-  change_and_relief_days: Int = 0,
+  upset: Int = 0,
   drift: Int = 0,
   relief_boardings: Int = 0,
   change: Int = 0,
@@ -119,7 +120,10 @@ fn Trio.may_take(self, case: Case, who: Who, day: Int) -> Bool {
 }
 
 // Adds what it costs for this person to have the post on `day`, and the others to be ashore.
-fn Score.after(self, rotation: Rotation, trio: Trio, who: Who, day: Int) -> Score {
+fn Score.after(self, case: Case, trio: Trio, who: Who, day: Int) -> Score {
+  rotation = case.post.rotation
+  relief_lands =
+    (trio.relief.aboard > 0 and who is not :relief(_)) or (day == 0 and case.has_other_relief)
   var score = self
   for (side, each, aboard, ashore) in [
     (Side.first, Who.first, rotation.first_days, rotation.second_days),
@@ -128,15 +132,16 @@ fn Score.after(self, rotation: Rotation, trio: Trio, who: Who, day: Int) -> Scor
     streak = trio.of(each)
     if each == who and streak.aboard == 0 {
       score.short_rest += max((ashore + 1) / 2 - streak.ashore, 0)
+      if relief_lands { score.upset += max(ashore - streak.ashore, 0) }
       score.drift += days_off_cycle(rotation, side, day)
     } else if each != who and streak.aboard > 0 {
       score.change += (streak.aboard - aboard).abs()
-      score.change_and_relief_days += (streak.aboard - aboard).abs()
+      score.upset += (streak.aboard - aboard).abs()
     }
   }
 
   if who is :relief(_) {
-    score.change_and_relief_days += 1
+    score.upset += 1
     if trio.relief.aboard == 0 { score.relief_boardings += 1 }
   }
 
@@ -157,7 +162,7 @@ pub fn follow(case: Case, back_on_cycle: Int, is_aboard: fn(Who, Int) -> Bool) -
   for day in 0..max(back_on_cycle + 20, end_of_training(case.post)) + 2 * cycle_days(rotation) {
     [who] = everyone.filter(each => is_aboard(each, day)) else return none
     if not trio.may_take(case, who, day) { return none }
-    score = score.after(rotation, trio, who, day)
+    score = score.after(case, trio, who, day)
     trio = trio.next(case, who)
   }
 
@@ -207,7 +212,7 @@ pub fn try_everything(case: Case) -> Outlook {
       for who in everyone.filter(each => trio.may_take(case, each, day)) {
         boards = trio.of(who).aboard == 0
         way = Way {
-          score: so_far.score.after(rotation, trio, who, day),
+          score: so_far.score.after(case, trio, who, day),
           picture: so_far.picture + if boards or day == 0 { letter_of(who) } else { "-" },
         }
 
@@ -244,16 +249,28 @@ fn relief_stays(picture: Str) -> List<Span> {
   stays
 }
 
-// Lets each post choose in turn. `gaps` has the first gap with each relief who covers the post, or
-// just the pair's if there are none.
-pub fn share_out(crew: Crew) -> List<Verdict> {
-  cases = crew.posts.map(post => Case {
+// Counts the reliefs who are in the post as the records end.
+fn count_in_post(reliefs: [Relief], post: Post) -> Int {
+  reliefs.count(relief => relief.aboard_in == post.name and has_day(relief.person.stays, -1))
+}
+
+// Puts one post to the judge, with one of the crew's reliefs or none.
+fn case_of(crew: Crew, post: Post, relief: Relief? = none, planned: List<Span> = []) -> Case {
+  own = relief.map(each => count_in_post([each], post)) else 0
+  Case {
     post,
     longest: crew.agreement.longest_stay,
     least_ashore: crew.agreement.least_ashore,
-  })
+    relief,
+    planned,
+    has_other_relief: count_in_post(crew.reliefs, post) > own,
+  }
+}
 
-  alone = cases.map(case => try_everything(case))
+// Lets each post choose in turn. `gaps` has the first gap with each relief who covers the post, or
+// just the pair's if there are none.
+pub fn share_out(crew: Crew) -> List<Verdict> {
+  alone = crew.posts.map(post => try_everything(case_of(crew, post)))
   var verdicts = alone.map(outlook => Verdict { way: outlook.gentlest })
   var planned = List.filled(crew.reliefs.size, List<Span>())
   for has_plan_alone in [false, true] {
@@ -261,7 +278,7 @@ pub fn share_out(crew: Crew) -> List<Verdict> {
       if (alone[post].gentlest is not none) != has_plan_alone { continue }
       for at, relief in crew.reliefs {
         if not relief.covers.has(crew.posts[post].name) { continue }
-        outlook = try_everything(Case { ..cases[post], relief, planned: planned[at] })
+        outlook = try_everything(case_of(crew, crew.posts[post], relief, planned[at]))
         verdict.gaps.push(outlook.first_gap)
         way = outlook.gentlest else continue
         if verdict.way is some(best) and best.score <= way.score { continue }

@@ -1,5 +1,7 @@
 import ./crew { Agreement, Person, Post, Relief }
 import ./dates { Span }
+import ./judge
+import ./rotation { Rotation, Side }
 import ./worlds { pair, span }
 
 // The records end with day 4, and Ana has been aboard since day 0. Both of the pair have
@@ -59,4 +61,118 @@ test "a relief who's aboard elsewhere lands on the first date, unless they're al
 
   // Now the medic's post can only keep them until five days before the cook's needs them.
   expect shared([cook, medic], [aboard]) == ["14-28", "another relief on 9"]
+}
+
+type Days = Int where 1 <= it <= 28
+type Slack = Int where 0 <= it <= 40
+type Few = Int where 0 <= it <= 3
+
+// A pair who have kept to their cycle. One of them then misses some whole stays in a row.
+type Absence {
+  normal: (Days, Days),
+  days_into_cycle: Slack,
+  stays_recorded: Few,  // Besides the latest.
+  away: Side,
+  stays_first: Few,
+  more_stays_missed: Few,
+}
+
+fn Absence.rotation(self) -> Rotation {
+  Rotation { first_boards: -@days_into_cycle, first_days: @normal.0, second_days: @normal.1 }
+}
+
+// Lists this person's normal stays that begin from `from` up to `until`.
+fn normal_stays(rotation: Rotation, side: Side, from: Day, until: Day) -> List<Span> {
+  var stays = List<Span>()
+  for day in from..until {
+    if not judge.is_due_to_board(rotation, side, day) { continue }
+    stays.push(span(day, day + rotation.normal_stay(side)))
+  }
+
+  stays
+}
+
+fn Absence.missed(self) -> List<Span> {
+  coming = normal_stays(@rotation(), @away, 0, 8 * @rotation().cycle_days())
+  copy coming[@stays_first..@stays_first + @more_stays_missed + 1]
+}
+
+fn Absence.post(self) -> Post {
+  rotation = @rotation()
+  past = Side.all.flat_map(side => normal_stays(rotation, side, -2 * rotation.cycle_days(), 0))
+  recorded = past
+    .sorted_by(stay => -stay.start)[..@stays_recorded + 1]
+    .map(stay => span(stay.start, min(stay.end, 0)))
+  var made = pair(
+    recorded.filter(stay => judge.is_due(rotation, :first, stay.start)),
+    recorded.filter(stay => judge.is_due(rotation, :second, stay.start)),
+  )
+
+  made.rotation = rotation
+  missed = @missed()
+  edit absent = if @away == :first { made.first } else { made.second }
+  absent.training = [span(missed[0].start, missed[missed.size - 1].end)]
+  made
+}
+
+// The reliefs do the stays that are missed, and the other of the pair does just their own.
+fn expect_normal_dates(absence: Absence, agreement: Agreement, reliefs: List<Relief>) {
+  cook = absence.post()
+  missed = absence.missed()
+  outcomes = plan_crew(Crew { agreement, period: span(-1, 0), posts: [cook], reliefs })
+  [:planned(found)] = outcomes else panic("there's a plan")
+  me = absence.away.opposite()
+  expect found.back_on_cycle == missed[missed.size - 1].end
+  for day in 0..found.back_on_cycle {
+    turn =
+      found.turns.first_where(each => each.boarded <= day < each.lands) else panic("it's filled")
+    expect (turn.who == Who.of(me)) == judge.is_due(cook.rotation, me, day)
+    expect (turn.who is :relief(_)) == judge.has_day(missed, day)
+  }
+}
+
+test "on the usual rotations, I keep my normal dates while my opposite number is away" {
+  set_time_limit(120s)
+  absence = Absence {
+    normal: each((7, 7), (14, 14), (21, 21), (14, 21)),
+    days_into_cycle: 3,
+    stays_recorded: 1,
+    away: each(Side.all),
+    stays_first: 0,
+    more_stays_missed: each(0, 2),
+  }
+
+  agreement = Agreement {
+    leave_per_day_aboard: 1,
+    longest_stay: absence.normal.1 + 1,
+    least_ashore: 5,
+  }
+
+  expect_normal_dates(absence, agreement, [relief()])
+}
+
+test "on any rotation, I keep my normal dates if a relief is free for the missed stays" (
+  absence: Absence,
+  slack: Slack,
+  least_ashore: Days,
+  is_busy_between: Bool,
+  rival_course: (Slack, Days)?,
+) {
+  set_time_limit(120s)
+  agreement = Agreement {
+    leave_per_day_aboard: 1,
+    longest_stay: max(absence.normal.0, absence.normal.1) + slack,
+    least_ashore: min(least_ashore, min(absence.normal.0, absence.normal.1)),
+  }
+
+  // The free relief may have courses between those stays, and be listed after one who isn't free.
+  missed = absence.missed()
+  between = missed.map(stay => span(stay.end, stay.start + absence.rotation().cycle_days()))
+  var reliefs: List<Relief> = [relief(training: if is_busy_between { between } else { [] })]
+  if rival_course is some((after, days)) {
+    from = missed[0].start + after
+    reliefs.insert(0, relief(training: [span(from, from + days)]))
+  }
+
+  expect_normal_dates(absence, agreement, reliefs)
 }

@@ -53,8 +53,8 @@ pub fn World.post(self, name: Str = "Cook") -> Post {
 // A relief, who may have stays planned in other posts.
 type Helper { worker: Worker, is_here: Bool, planned: Runs }
 
-// A world with a least time ashore, and perhaps a relief.
-pub type Wider { world: World, least_ashore: Short, helper: Helper? }
+// A world with a least time ashore, and perhaps a relief, or another who has to land.
+pub type Wider { world: World, least_ashore: Short, helper: Helper?, has_other_relief: Bool }
 
 pub fn Wider.case(self) -> Case {
   post = @world.post()
@@ -68,6 +68,7 @@ pub fn Wider.case(self) -> Case {
       aboard_in: if helper.is_here { post.name } else { "Medic" },
     }),
     planned: @helper.map(helper => helper.planned.map(run => run.near_start())) else [],
+    has_other_relief: @has_other_relief,
   }
 }
 
@@ -105,7 +106,12 @@ pub fn Fleet.crew(self) -> Crew {
 
 // Puts the judge's case to the real code.
 pub fn with_attempt<T: Owned>(case: Case, start: dates.Day, use: fn(Attempt) -> T) -> T {
-  reliefs: List<Relief> = if case.relief is some(relief) { [relief] } else { [] }
+  var reliefs: List<Relief> = if case.relief is some(relief) { [relief] } else { [] }
+  if case.has_other_relief {
+    person = Person { name: "Leo", stays: [span(start - 1, start)] }
+    reliefs.push(Relief { person, aboard_in: case.post.name })
+  }
+
   elsewhere =
     case.planned.map(stay => Turn { who: :relief(0), boarded: stay.start, lands: stay.end })
   use(Attempt {
