@@ -5,9 +5,6 @@
    they are, and count as landing on the first date, as the ticket says. No row lists that landing.
 2. Should a plan spare a relief's leave? For now it only gives them the least time ashore, which is one
    day by default, so a relief can be planned for 15 days aboard, 1 ashore and 15 more.
-3. Should a long absence be left to the relief? The ranking counts each of a relief's days, and nothing
-   for a rest that's at least half the normal one. So on 14 and 14 it prefers the other of the pair doing
-   14 aboard and 7 ashore for as long as the absence lasts, which cuts their leave short every time.
 
 ## Rules that must always hold
 1. Each of my dates has exactly one classification, and it agrees with what was recorded.
@@ -28,8 +25,11 @@
     their classifications, and what I have in hand, to make up and payable is the same.
 11. Taking all the plans together, I'm never in two posts on one date, and never board before I've had
     the least time ashore.
+12. I keep my normal dates if we've kept to our cycle, our only training is my opposite number's, from
+    the first date of one coming stay through the last of that or a later one, and a relief is free for
+    all those stays.
 
-Each of these holds for a relief as it does for anyone else.
+Rules 1 to 11 hold for a relief as they do for anyone else.
 
 ## Other rules
 Records:
@@ -90,7 +90,10 @@ Plans:
 - Safe plans are ranked by these totals, in order, and the lowest wins:
   1. The days by which the pair fall short of half their normal time ashore, rounded up.
   2. The days by which the pair's stays are longer or shorter than normal, plus the relief's days in
-     this post from the plan's start. A stay that's missed altogether is no change.
+     this post from the plan's start. A stay that's missed altogether is no change. Whenever one of
+     the pair boards on a date when any relief lands from the post, this also has the days by which
+     their time ashore is shorter than normal, unless they've never landed. That includes the first
+     date, and the boarding that's back on the cycle.
   3. The days between each of the pair's boardings and that person's nearest normal one.
   4. The relief's boardings.
   5. The days by which the pair's stays are longer or shorter than normal.

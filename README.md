@@ -96,6 +96,10 @@ or out of turn. A post's plan may use one relief, for any number of stays, and d
 gentler by the ranking in NOTES.md. Posts whose pair has no plan alone get first choice. If some date
 can't be filled with any relief who covers the post, its line says that it "needs another relief".
 
+If a pair is on its cycle, and one of them will miss whole stays that a relief is free for, the relief
+does those stays and the other keeps their own dates. In other cases, someone may still be called back
+early to take over from a relief, where that ranks best.
+
 ## Starting a new period
 1. Run `owed` with `through` as the day before the new `from`, on the records as they stood that day.
 2. Enter each person's **In hand** as `brought_forward`, in place of the old figure, for reliefs too.
@@ -210,6 +214,8 @@ These are only tested:
   the one named. Both are compared with a search of every schedule, on generated rotations. For a pair
   alone, those have stays of up to five weeks. With a relief or a least time ashore, they have stays of
   up to four days, and plans are also compared on 14 and 14.
+- That I keep my normal dates while a free relief does my opposite number's stays. That's tried on
+  generated rotations with stays of up to four weeks, and absences of up to four stays.
 - The order in which posts choose, and which relief each gets. Those are compared with the same search,
   on small crews of up to three posts and two reliefs.
 - The printed reports, which are read back for generated crews. The printed handovers are flown day by

@@ -21,7 +21,7 @@ const cycles_to_search = 8
 // small. A plan that spanned the whole calendar would still fit.
 pub type Cost {
   short_rest: i32 = 0,  // Days by which the pair get less than half their normal time ashore.
-  upset: i32 = 0,       // `change`, plus the relief's days aboard.
+  upset: i32 = 0,       // `change`, the relief's days, and rest that's lost to land a relief.
   drift: i32 = 0,       // Days between each of the pair's boardings and their nearest normal one.
   relief_boardings: i32 = 0,
   change: i32 = 0,  // Days by which the pair's stays are longer or shorter than normal.
@@ -40,13 +40,19 @@ fn Cost.plus(self, other: Cost) -> Cost {
 }
 
 // A relief has no normal time ashore to fall short of.
-fn fair_rest(rotation: Rotation, role: Role) -> Int {
+fn normal_rest(rotation: Rotation, role: Role) -> Int {
   side = role.side() else return 0
-  rotation.normal_stay(side.opposite()).ceil_div(2)
+  rotation.normal_stay(side.opposite())
 }
 
-fn shortfall(rotation: Rotation, role: Role, landed: Landed, boards: Day) -> i32 {
-  i32(max(fair_rest(rotation, role) - (boards - landed), 0))
+// The cost of boarding after this many days ashore. If a relief lands, each day that's lost counts
+// as much as the relief's day that it saves.
+fn rest_cost(rotation: Rotation, role: Role, days_ashore: Int, relief_lands: Bool) -> Cost {
+  normal = normal_rest(rotation, role)
+  Cost {
+    short_rest: i32(max(normal.ceil_div(2) - days_ashore, 0)),
+    upset: if relief_lands { i32(max(normal - days_ashore, 0)) } else { 0 },
+  }
 }
 
 fn boarding_cost(rotation: Rotation, role: Role, day: Day) -> Cost {
@@ -106,8 +112,8 @@ fn Columns.new(attempt: Attempt) -> Columns {
   rotation = attempt.team.post.rotation
   has_relief = attempt.has(:relief)
   enough_rest: [StayLength; 3] = [
-    max(least, fair_rest(rotation, :first)),
-    max(least, fair_rest(rotation, :second)),
+    max(least, normal_rest(rotation, :first)),
+    max(least, normal_rest(rotation, :second)),
     if has_relief { least } else { 1 },
   ]
 
@@ -226,8 +232,8 @@ fn Search.best_date(self, standing: Standing, day: Day, latest: Day, boards: Rol
     column = @columns.of_handover(standing, boards, lands)
     later = @cost_of_boarding[column][lands - @window.start] else continue
     stay = stay_cost(@rotation, aboard, boarded, day, lands)
-    short_rest = shortfall(@rotation, boards, landed[Int(boards)], lands)
-    cost = later.plus(Cost { ..stay, short_rest })
+    rest = rest_cost(@rotation, boards, lands - landed[Int(boards)], aboard == :relief)
+    cost = later.plus(stay).plus(rest)
 
     // In a tie, the later date gives more time ashore.
     if best is some(earlier) and earlier.cost < cost {
@@ -267,7 +273,7 @@ fn Search.best_step(self, standing: Standing, day: Day) -> Step? {
 }
 
 // Returns the cost of the best way on for someone who has to be aboard from `day`. If they board on
-// that day, it has all of that boarding's cost but their shortfall of rest.
+// that day, it has all of that boarding's cost but its `rest_cost`.
 fn Search.cost_from(self, standing: Standing, day: Day) -> Cost? {
   proved require @has_tables() and @is_possible(standing, day)
   claim (result is not none) == @has_way_on(standing, day)
@@ -325,8 +331,9 @@ fn Search.opening_cost(self, attempt: Attempt, opening: Standing) -> Cost? {
     side = role.side() else continue
     boarded = dates.run_start(attempt.team.post.person(side).stays, start)
     if role == opening.aboard and boarded == start {
-      cost =
-        cost.plus(Cost { short_rest: shortfall(@rotation, role, opening.landed[Int(role)], start) })
+      // Every relief in the post lands, whether or not they're the one who's being tried.
+      relief_lands = attempt.team.in_post(start).any(who => who is :relief(_))
+      cost = cost.plus(rest_cost(@rotation, role, start - opening.landed[Int(role)], relief_lands))
     } else if role != opening.aboard and boarded < start {
       cost = cost.plus(stay_cost(@rotation, role, boarded, start, start))
     }
