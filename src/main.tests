@@ -676,3 +676,26 @@ test "the boarding that's back on the cycle may follow a short time ashore" with
     """
   expect_plans(file, expected)
 }
+
+test "a post with no plan is told the date that a later post's plan leaves it" with scenarios {
+  bia = training(`"stays": []`, "2027-01-20", "2027-03-20")
+  caio = training(`"stays": []`, "2027-01-20", "2027-02-20")
+  ana = training(first_stay, "2027-02-01", "2027-02-14")
+  rui = `
+    {"name": "Rui", "covers": ["Crane operator", "Rigger"],
+     "stays": [{"post": "Rigger", "boarded": "2027-01-22"}]}
+    `
+  expected = """
+    Crane operator: on its normal cycle from 2027-02-15
+    Date        Boards  Lands  After days aboard
+    2027-02-01  Rui     João                  14
+    2027-02-15  João    Rui                   14
+
+    Rigger: needs another relief, since nobody can be aboard on 2027-01-31
+
+    """
+  expect_plans(
+    two_posts("", "2027-01-24", [ana[..], second_stay, bia[..], caio[..]], rui),
+    expected,
+  )
+}
