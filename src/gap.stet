@@ -1,10 +1,10 @@
 // Finds the first date on which a post can't be filled, which is the usual reason for having no
 // plan.
-part proofs/gap
+part proofs/gap, proofs/reach
 
 import ./attempt { Attempt, Landed, Role, Standing, has_opening, role_of, third }
 import ./dates { Day, Span }
-import ./plan { Plan, fills_date, is_aboard }
+import ./plan { Plan, Turn, fills_date, has_rested, is_aboard, is_in_post }
 import ./rotation { StayLength }
 import ./team { Who }
 
@@ -17,6 +17,11 @@ pub spec fn is_gap(attempt: Attempt, day: Int) -> Bool {
   every other: Plan {
     if attempt.includes(other) { not fills_until(attempt, other, day + 1) }
   }
+}
+
+// Some turns by these people fill each date from the start up to `day`.
+pub spec fn can_reach(attempt: Attempt, day: Int) -> Bool {
+  any other: Plan { attempt.includes(other) and fills_until(attempt, other, day) }
 }
 
 // Returns the best way for one role to relieve another on `day`. They only differ in how long the
@@ -32,6 +37,11 @@ fn best_handover(
     if standing.aboard == lands and standing.has_rested(boards, day, least_ashore) {
       result is some(best) and takes_over(standing, best, boards, day)
     }
+  }
+
+  claim if result is some(best) and lands != boards {
+    best.aboard == boards
+      and any standing in standings { comes_from(standing, best, day, least_ashore) }
   }
 
   waits = Int(third(lands, boards))
@@ -52,6 +62,8 @@ fn add_handovers(attempt: Attempt, edit standings: List<Standing>, day: Day) {
   claim every lands: Role, boards: Role {
     has_handovers(attempt, old standings, standings, lands, boards, day)
   }
+
+  claim all_come_from(attempt, old standings, standings, day)
 
   before = standings.size
   least = attempt.limits.least_ashore
@@ -84,6 +96,8 @@ fn drop_outdone(edit standings: List<Standing>, day: Day, least_ashore: StayLeng
       or any other in standings { outdoes(other, standing, day, least_ashore) }
   }
 
+  claim every standing in standings { (old standings).has(standing) }
+
   var latest: [Day; 3] = [dates.first_day, dates.first_day, dates.first_day]
   for standing in standings {
     invariant every role: Role {
@@ -105,6 +119,7 @@ fn drop_outdone(edit standings: List<Standing>, day: Day, least_ashore: StayLeng
 // person would be in training, past the longest stay, too soon ashore or needed in another post.
 pub fn first_gap(attempt: Attempt) -> Day? {
   claim if result is some(gap) { gap >= attempt.start and is_gap(attempt, gap) }
+  claim if result is some(gap) { can_reach(attempt, gap) }
 
   start = attempt.start
   longest = attempt.limits.longest
@@ -118,9 +133,13 @@ pub fn first_gap(attempt: Attempt) -> Day? {
 
   var standings = Role.all.filter_map(role => attempt.opening(role))
   proof covers_openings(attempt, standings)
+  proof reaches_openings(attempt, standings)
   for day in start..window.end {
     // Any plan that fills this date does no better than one of the standings.
     invariant covers_plans(attempt, standings, day)
+
+    // And some plan does fill the dates so far, and leads to each of them.
+    invariant can_reach(attempt, day) and reaches_all(attempt, standings, day)
 
     spec all = standings
     drop_outdone(edit standings, day, attempt.limits.least_ashore)
@@ -137,6 +156,7 @@ pub fn first_gap(attempt: Attempt) -> Day? {
     spec fit = standings
     add_handovers(attempt, edit standings, day + 1)
     proof covers_next(attempt, fit, standings, day)
+    proof reaches_next(attempt, fit, standings, day)
   }
 
   none
