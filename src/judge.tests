@@ -267,8 +267,8 @@ fn case_of(crew: Crew, post: Post, relief: Relief? = none, planned: List<Span> =
   }
 }
 
-// Lets each post choose in turn. `gaps` has the first gap with each relief who covers the post, or
-// just the pair's if there are none.
+// Lets each post choose in turn. For one with no plan, `gaps` has the first gap with each relief
+// who covers it, given all the plans, or just the pair's if there are none.
 pub fn share_out(crew: Crew) -> List<Verdict> {
   alone = crew.posts.map(post => try_everything(case_of(crew, post)))
   var verdicts = alone.map(outlook => Verdict { way: outlook.gentlest })
@@ -278,19 +278,28 @@ pub fn share_out(crew: Crew) -> List<Verdict> {
       if (alone[post].gentlest is not none) != has_plan_alone { continue }
       for at, relief in crew.reliefs {
         if not relief.covers.has(crew.posts[post].name) { continue }
-        outlook = try_everything(case_of(crew, crew.posts[post], relief, planned[at]))
-        verdict.gaps.push(outlook.first_gap)
-        way = outlook.gentlest else continue
+        way = try_everything(case_of(crew, crew.posts[post], relief, planned[at])).gentlest
+          else continue
         if verdict.way is some(best) and best.score <= way.score { continue }
         verdict.way = way
         verdict.relief = at
       }
 
-      if verdict.gaps.is_empty() { verdict.gaps.push(alone[post].first_gap) }
       if verdict.way is some(way) and verdict.relief is some(at) {
         planned[at].append(relief_stays(way.picture))
       }
     }
+  }
+
+  for post, edit verdict in verdicts {
+    if verdict.way is not none { continue }
+    for at, relief in crew.reliefs {
+      if not relief.covers.has(crew.posts[post].name) { continue }
+      outlook = try_everything(case_of(crew, crew.posts[post], relief, planned[at]))
+      verdict.gaps.push(outlook.first_gap)
+    }
+
+    if verdict.gaps.is_empty() { verdict.gaps.push(alone[post].first_gap) }
   }
 
   verdicts

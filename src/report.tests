@@ -3,7 +3,7 @@ import ./crew { Post }
 import ./judge { Case, has_day }
 import ./samples { Vessel }
 import ./crew_file
-import ./worlds { Fleet }
+import ./worlds { Fleet, Shortage }
 import ./rotation { StayLength }
 import ./team { Who }
 
@@ -118,9 +118,7 @@ fn expected_lines(given: Crew, post: Post, verdict: judge.Verdict) -> List<Text>
   lines
 }
 
-test "each post gets the plan or the message that the judge gives it in its turn" (fleet: Fleet) {
-  set_time_limit(120s)
-  given = fleet.crew()
+fn expect_the_judges_lines(given: Crew) {
   printed = plans(given)
   sections = printed.split_text("\n\n").list()
   expect sections.size == given.posts.size
@@ -130,6 +128,16 @@ test "each post gets the plan or the message that the judge gives it in its turn
     expect ["{lines[0]}"] + rows.map(row => "{row[0]} {row[1]}")
       == expected_lines(given, given.posts[at], verdict)
   }
+}
+
+test "each post gets the plan or the message that the judge gives it in its turn" (fleet: Fleet) {
+  set_time_limit(120s)
+  expect_the_judges_lines(fleet.crew())
+}
+
+test "a post with no plan is told its first gap, given all the printed plans" (shortage: Shortage) {
+  set_time_limit(120s)
+  expect_the_judges_lines(shortage.crew())
 }
 
 // Follows one person through the rows of every post that has a plan, and counts them in `filled`.

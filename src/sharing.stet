@@ -4,7 +4,7 @@ part proofs/sharing
 import ./attempt { Attempt }
 import ./crew { Crew }
 import ./dates { Day }
-import ./gap { fills_until, first_gap, is_gap }
+import ./gap { can_reach, fills_until, first_gap, is_gap }
 import ./handover { Proposal, is_acceptable, propose }
 import ./plan { Limits, Plan, Turn, boards_on, has_rested, is_aboard, is_available }
 import ./team { Team, Who }
@@ -82,8 +82,19 @@ spec fn is_true_reason(team: Team, limits: Limits, start: Day, outcome: Outcome)
   }
 }
 
+// Every date before the one that's named can be filled, by the pair with at most one relief.
+spec fn is_in_time(team: Team, limits: Limits, start: Day, outcome: Outcome) -> Bool {
+  match outcome {
+    :needs_third_person(day) => can_reach(Attempt { team, limits, start }, day)
+    :needs_another_relief(day) => any relief in 0..team.reliefs.size {
+      can_reach(Attempt { team, limits, start, relief }, day)
+    }
+    :planned(_) | :no_way_back => true
+  }
+}
+
 fn why_no_plan(team: Team, limits: Limits, start: Day) -> Outcome {
-  claim is_true_reason(team, limits, start, result)
+  claim is_true_reason(team, limits, start, result) and is_in_time(team, limits, start, result)
 
   reliefs = covering(team)
   if reliefs.is_empty() {
@@ -94,6 +105,12 @@ fn why_no_plan(team: Team, limits: Limits, start: Day) -> Outcome {
   for at, relief in reliefs {
     invariant every tried in reliefs[..at] {
       tried < team.reliefs.size and is_gap(Attempt { team, limits, start, relief: tried }, latest)
+    }
+
+    invariant if at == 0 {
+      latest == start
+    } else {
+      is_in_time(team, limits, start, :needs_another_relief(latest))
     }
 
     latest =
@@ -192,6 +209,11 @@ spec fn are_planned(turns: [Turn], outcomes: [Outcome]) -> Bool {
   }
 }
 
+spec fn has_relief_turns(turns: [Turn], outcome: Outcome) -> Bool {
+  :planned(proposal) = outcome else return true
+  every turn in proposal.turns { turn.who is not :relief(_) or turns.has(turn) }
+}
+
 // Returns an outcome for each post, in the crew's order. The plans begin on the day after the
 // period.
 pub fn plan_crew(crew: Crew) -> List<Outcome> {
@@ -204,9 +226,13 @@ pub fn plan_crew(crew: Crew) -> List<Outcome> {
     keeps_apart(crew, result, post, other, relief)
   }
 
+  // Each outcome is true with the reliefs' turns in all the plans, whichever post chose first.
   claim any turns: List<Turn> {
-    are_planned(turns, result)
-      and every post, outcome in result { is_right(crew, post, outcome, turns) }
+    are_planned(turns, result) and every post, outcome in result {
+      has_relief_turns(turns, outcome)
+        and is_right(crew, post, outcome, turns)
+        and is_in_time(team_of(crew, post), limits_of(crew, turns), crew.period.end, outcome)
+    }
   }
 
   start = crew.period.end

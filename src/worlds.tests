@@ -104,6 +104,48 @@ pub fn Fleet.crew(self) -> Crew {
   Crew { agreement, period: Span { start: -1, end: 0 }, posts, reliefs }
 }
 
+// Two posts that compete for their reliefs. The cook's pair are both away for longer than a relief
+// can stay, and at about the same time the medic's are both away for one day.
+pub type Shortage {
+  normal: (Short, Short),
+  least_ashore: Short,
+  cook_empties: Near,
+  medic_empties: Short,
+  is_aboard_as_cook: Bool,
+  is_cook_first: Bool,
+  has_two_reliefs: Bool,
+}
+
+fn Shortage.post(self, name: Str, course: Span) -> Post {
+  Post {
+    name,
+    rotation: Rotation { first_boards: 0, first_days: @normal.0, second_days: @normal.1 },
+    first: Person { name: "{name}-1", training: [course] },
+    second: Person { name: "{name}-2", training: [course] },
+  }
+}
+
+pub fn Shortage.crew(self) -> Crew {
+  agreement = Agreement {
+    leave_per_day_aboard: 1,
+    longest_stay: 6,
+    least_ashore: min(@least_ashore, min(@normal.0, @normal.1)),
+  }
+
+  cook = @post("Cook", span(@cook_empties, @cook_empties + 7))
+  day = @cook_empties + @medic_empties
+  medic = @post("Medic", span(day, day + 1))
+  rui = Person { name: "Rui", stays: if @is_aboard_as_cook { [span(-1, 0)] } else { [] } }
+  var reliefs: List<Relief> = [Relief { person: rui, covers: ["Cook", "Medic"], aboard_in: "Cook" }]
+  if @has_two_reliefs {
+    leo = Person { name: "Leo", training: [span(@cook_empties + 2, @cook_empties + 3)] }
+    reliefs.push(Relief { person: leo, covers: ["Cook"] })
+  }
+
+  posts: List<Post> = if @is_cook_first { [cook, medic] } else { [medic, cook] }
+  Crew { agreement, period: span(-1, 0), posts, reliefs }
+}
+
 // Puts the judge's case to the real code.
 pub fn with_attempt<T: Owned>(case: Case, start: dates.Day, use: fn(Attempt) -> T) -> T {
   var reliefs: List<Relief> = if case.relief is some(relief) { [relief] } else { [] }
