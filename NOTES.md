@@ -28,6 +28,8 @@
 12. I keep my normal dates if we've kept to our cycle, our only training is my opposite number's, from
     the first date of one coming stay through the last of that or a later one, and a relief is free for
     all those stays.
+13. If I'm told that nobody can be aboard on a date, then every earlier date can be filled while I follow
+    all the printed plans.
 
 Rules 1 to 11 hold for a relief as they do for anyone else.
 
@@ -111,3 +113,5 @@ Plans:
 - If there's any date ahead that can't be filled, however distant, the post gets no plan, and the report
   names the first such date. It "needs a third person" if no relief covers it. Otherwise it "needs
   another relief", and the date is the one for the relief who lasts longest.
+- That line takes the reliefs' stays in all the printed plans as fixed, including those of posts that
+  chose later. It sets nothing aside for other posts with no plan.

@@ -95,6 +95,8 @@ A relief has one leave account for all their posts, under everyone's rules, but 
 or out of turn. A post's plan may use one relief, for any number of stays, and does so only where that's
 gentler by the ranking in NOTES.md. Posts whose pair has no plan alone get first choice. If some date
 can't be filled with any relief who covers the post, its line says that it "needs another relief".
+Every date before the one that it names can be filled while you follow all the printed plans. But a post
+with no plan books nobody, so the dates for two such posts may count on the same relief.
 
 If a pair is on its cycle, and one of them will miss whole stays that a relief is free for, the relief
 does those stays and the other keeps their own dates. In other cases, someone may still be called back
@@ -196,13 +198,17 @@ Proved of a plan (src/handover.stet, src/plan.stet, src/gap.stet):
   the cycle in the time that NOTES.md allows. That search always ends. Its totals for ranking plans are
   checked for overflow as it runs, and nothing else in it can panic.
 - If a date is said to need a third person or another relief, no turns that keep those rules can fill
-  every date up to and including it, by the pair or with any one relief who covers the post.
+  every date up to and including it, by the pair or with any one relief who covers the post. Some such
+  turns do fill every date before it.
 
 Proved of all the plans together (src/sharing.stet):
 - No relief is in two posts on one date, or boards in any post before they've had the least time ashore
   since their last landing, recorded or planned, from any post.
 - A post only goes without a plan if it has none, with any relief, that would leave room for the other
   posts' plans. Which post gets first choice is only tested.
+- If a post is told that a date can't be filled, it's the first such date, with the reliefs' stays in all
+  the plans taken as fixed. The pair, with at most one relief, can fill every earlier date and keep every
+  rule. That a post with such a date is told it, and not just that there's no way back, is only tested.
 
 Proved of a file that's accepted (src/crew_file.stet): nobody's stays overlap or outlast the period,
 each `cut_short` keeps to its rules, and each rotation keeps to the longest stay and the least time
@@ -210,10 +216,10 @@ ashore. For a post that you build yourself, `propose` and `plan_crew` check the 
 and panic if it breaks either.
 
 These are only tested:
-- That a plan is the gentlest, ties included, and that the first date that can't be filled is always
-  the one named. Both are compared with a search of every schedule, on generated rotations. For a pair
-  alone, those have stays of up to five weeks. With a relief or a least time ashore, they have stays of
-  up to four days, and plans are also compared on 14 and 14.
+- That a plan is the gentlest, ties included, and that a date is named whenever one can't be filled.
+  Both are compared with a search of every schedule, on generated rotations. For a pair alone, those have
+  stays of up to five weeks. With a relief or a least time ashore, they have stays of up to four days,
+  and plans are also compared on 14 and 14.
 - That I keep my normal dates while a free relief does my opposite number's stays. That's tried on
   generated rotations with stays of up to four weeks, and absences of up to four stays.
 - The order in which posts choose, and which relief each gets. Those are compared with the same search,

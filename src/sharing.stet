@@ -9,7 +9,8 @@ import ./handover { Proposal, is_acceptable, propose }
 import ./plan { Limits, Plan, Turn, boards_on, has_rested, is_aboard, is_available }
 import ./team { Team, Who }
 
-// The date is the first that can't be filled. With reliefs, it's that of the one who lasts longest.
+// The date is the first that can't be filled, given all the other posts' plans. With reliefs, it's
+// that of the one who lasts longest.
 pub type Outcome = planned(Plan) | needs_third_person(Day) | needs_another_relief(Day) | no_way_back
 
 // Returns the reliefs who cover the post, in order.
@@ -242,14 +243,8 @@ pub fn plan_crew(crew: Crew) -> List<Outcome> {
     // The plans so far are safe together, and `fixed` has just their reliefs' turns.
     invariant is_sound(crew, outcomes, fixed, order[..at])
 
-    team = team_of(crew, post)
-    limits = limits_of(crew, fixed)
-    outcome: Outcome = if best_plan(team, limits, start) is some(best) {
-      :planned(best)
-    } else {
-      why_no_plan(team, limits, start)
-    }
-
+    best = best_plan(team_of(crew, post), limits_of(crew, fixed), start)
+    outcome: Outcome = if best is some(found) { :planned(found) } else { :no_way_back }
     prove not order[..at].has(post)
     spec was_fixed = fixed
     fixed.append(relief_turns(outcome))
@@ -257,7 +252,24 @@ pub fn plan_crew(crew: Crew) -> List<Outcome> {
     outcomes[post] = outcome
   }
 
+  // A later plan can bring a post's gap forward, so none is looked for until all have chosen.
+  limits = limits_of(crew, fixed)
+  spec chosen = outcomes
+  for post in 0..crew.posts.size {
+    invariant is_explained(crew, chosen, outcomes, fixed, post)
+
+    if outcomes[post] is :planned(_) { continue }
+    outcomes[post] = why_no_plan(team_of(crew, post), limits, start)
+  }
+
+  proof shows_explained(crew, chosen, outcomes, fixed, order)
   proof shows_apart(crew, outcomes, fixed, order)
-  prove every post, outcome in outcomes { order.has(post) and is_right(crew, post, outcome, fixed) }
+  prove every post, outcome in outcomes {
+    order.has(post)
+      and has_relief_turns(fixed, outcome)
+      and is_right(crew, post, outcome, fixed)
+      and is_in_time(team_of(crew, post), limits, start, outcome)
+  }
+
   outcomes
 }

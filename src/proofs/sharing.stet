@@ -198,6 +198,40 @@ proof fn stays_sound(
   }
 }
 
+// The plans are still those that were chosen, and each post before `next` has its reason.
+spec fn is_explained(
+  crew: Crew,
+  chosen: [Outcome],
+  outcomes: [Outcome],
+  fixed: [Turn],
+  next: Int,
+) -> Bool {
+  limits = limits_of(crew, fixed)
+  outcomes.size == crew.posts.size
+    and chosen.size == crew.posts.size
+    and every post, outcome in outcomes {
+      if post >= next or chosen[post] is :planned(_) {
+        outcome == chosen[post]
+      } else {
+        is_true_reason(team_of(crew, post), limits, crew.period.end, outcome)
+          and is_in_time(team_of(crew, post), limits, crew.period.end, outcome)
+      }
+    }
+}
+
+proof fn shows_explained(
+  crew: Crew,
+  chosen: [Outcome],
+  outcomes: [Outcome],
+  fixed: [Turn],
+  done: [Size],
+) {
+  require is_sound(crew, chosen, fixed, done)
+    and every post in 0..crew.posts.size { done.has(post) }
+  require is_explained(crew, chosen, outcomes, fixed, crew.posts.size)
+  claim is_sound(crew, outcomes, fixed, done)
+}
+
 proof fn shows_pair_apart(crew: Crew, outcomes: [Outcome], post: Size, other: Size, relief: Size) {
   require outcomes.size == crew.posts.size and post < outcomes.size and other < outcomes.size
   require is_right(crew, post, outcomes[post], []) or outcomes[post] is not :planned(_)
