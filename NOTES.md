@@ -1,11 +1,5 @@
 # Notes
 
-## Open questions for the owner
-1. Should a relief who's aboard in a post that gets no plan still be offered to other posts? For now
-   they are, and count as landing on the first date, as the ticket says. No row lists that landing.
-2. Should a plan spare a relief's leave? For now it only gives them the least time ashore, which is one
-   day by default, so a relief can be planned for 15 days aboard, 1 ashore and 15 more.
-
 ## Rules that must always hold
 1. Each of my dates has exactly one classification, and it agrees with what was recorded.
 2. The leave that I earned, with all that was carried forward, always equals what I took, what I was

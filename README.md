@@ -102,6 +102,12 @@ If a pair is on its cycle, and one of them will miss whole stays that a relief i
 does those stays and the other keeps their own dates. In other cases, someone may still be called back
 early to take over from a relief, where that ranks best.
 
+Before you send out plans that use reliefs, check two things:
+- A relief who's aboard in a post that gets no plan is still offered to other posts. They count as
+  landing on the first date, and no row lists that landing, so you have to arrange it yourself.
+- A plan gives a relief only the least time ashore. By default that's one day, so they could do 15 days
+  aboard, 1 ashore and 15 more. To spare their leave, raise `least_ashore`.
+
 ## Starting a new period
 1. Run `owed` with `through` as the day before the new `from`, on the records as they stood that day.
 2. Enter each person's **In hand** as `brought_forward`, in place of the old figure, for reliefs too.
