@@ -85,22 +85,11 @@ proof fn stays_on(attempt: Attempt, other: Plan, standing: Standing, day: Day) {
     }
   }
 
+  // The new day is theirs alone and breaks no rule, and no rule looks ahead from an earlier one.
   prove every who: Who { is_aboard(team, longer, who, day) == (who == aboard) }
   prove fills_date(team, longer, attempt.limits, day)
   prove every earlier in other.start..day { fills_date(team, longer, attempt.limits, earlier) } by {
     prove fills_date(team, other, attempt.limits, earlier)
-  }
-
-  prove leads_to(attempt, longer, standing, day + 1)
-}
-
-proof fn hands_over(attempt: Attempt, standing: Standing, next: Standing, day: Day) {
-  require reaches(attempt, standing, day) and attempt.has(next.aboard)
-  require comes_from(standing, next, day, attempt.limits.least_ashore)
-  claim reaches(attempt, next, day)
-
-  prove every other: Plan {
-    if leads_to(attempt, other, standing, day) { leads_to(attempt, other, next, day) }
   }
 }
 
@@ -115,15 +104,6 @@ proof fn reaches_next(attempt: Attempt, was: [Standing], now: [Standing], day: D
       if leads_to(attempt, other, standing, day) { reaches(attempt, standing, day + 1) }
     } by {
       if leads_to(attempt, other, standing, day) { stays_on(attempt, other, standing, day) }
-    }
-  }
-
-  prove reaches(attempt, was[0], day + 1)
-  prove every next in now { reaches(attempt, next, day + 1) } by {
-    least = attempt.limits.least_ashore
-    if not was.has(next)
-        and was.first_where(each => comes_from(each, next, day + 1, least)) is some(standing) {
-      hands_over(attempt, standing, next, day + 1)
     }
   }
 }
