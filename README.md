@@ -243,8 +243,10 @@ These are only tested:
 - That another program can add the library, and that days_owed.stet passes its calls on to the proved
   functions.
 - The exit codes, and running on 300 people's records for 20 years. There each command was measured at
-  under a second, even with 20 reliefs who each cover ten posts. A test allows that last plan 30 seconds.
+  under a second. With 20 reliefs who each cover ten posts, `plan` took about 2 seconds, even with a long
+  absence in every post. A test allows each such plan 30 seconds.
 
 Planning takes longer with each relief who covers a post, and the further ahead its pair's training is
-booked. With a year's bookings, the same vessel took about 4 seconds. One post with one relief and a
-course 8,000 years ahead took 30 seconds and 2 GB of memory.
+booked. With courses up to two years ahead, such a vessel took 3 to 4 seconds. One post with one relief
+took over 2 minutes on a rotation of 366 and 366, and 70 seconds and 4.4 GB of memory with a course 8,000
+years ahead.

@@ -68,6 +68,22 @@ assert sum("normal" in row for row in planned) == posts
 assert sum(row[1:2] == ["Relief"] for row in planned) == posts
 assert [row[2] for row in run("owed", short_handed)[302:322]] == ["relief"] * 20
 
+# Now each first person misses three stays instead, and no two of a relief's posts need them at once.
+for number, each in enumerate(short_handed["posts"]):
+    away = start + timedelta(28 * (cycles + 1 + 3 * (number % 10)))
+    each["first"]["training"] = [{"from": str(away), "through": str(away + timedelta(69))}]
+    each["second"]["training"] = []
+
+began = time.monotonic()
+planned = run("plan", short_handed)
+assert time.monotonic() - began < 30, "planning long absences should take seconds"
+assert sum(row[1:2] == ["Relief"] for row in planned) == 3 * posts
+
+# The records leave each post empty on their last day, so just the first stay is a day short.
+stays = [row[-1] for row in planned if row and row[0][0].isdigit()]
+assert stays.count("-") == stays.count("13") == posts
+assert stays.count("14") == len(stays) - 2 * posts
+
 # The last day becomes a period of its own, and all of those years' cuts are carried into it.
 for each in vessel["posts"]:
     each["first"]["brought_forward"] = 2
