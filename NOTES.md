@@ -1,5 +1,12 @@
 # Notes
 
+## Open questions
+1. What should a post get if its plan would begin on a day with no flight, and someone would have to
+   board or land that day? That's so if the post is empty, has several people in it, or has someone who
+   can't be kept on, such as a relief who doesn't cover it. No plan could keep rule 14 and the others,
+   so for now it gets none, and its usual line names the first date. What it really needs is a special
+   flight. A plan could instead begin on the next flight day, if rules 5 to 7 may wait until then.
+
 ## Rules that must always hold
 1. Each of my dates has exactly one classification, and it agrees with what was recorded.
 2. The leave that I earned, with all that was carried forward, always equals what I took, what I was
@@ -24,8 +31,10 @@
     all those stays.
 13. If I'm told that nobody can be aboard on a date, then every earlier date can be filled while I follow
     all the printed plans.
+14. A plan never has me board or land on a day with no flight.
+15. A file with all seven flight days gets the same answers as one without `flight_days`.
 
-Rules 1 to 11 hold for a relief as they do for anyone else.
+Rules 1 to 11 and 14 hold for a relief as they do for anyone else.
 
 ## Other rules
 Records:
@@ -38,6 +47,9 @@ Records:
 - The file is refused for an unknown field, overlapping stays, a boarding or landing after `through`,
   a normal stay over the longest allowed, a normal time ashore under the least allowed, or a person
   who is listed twice, in a pair or as a relief. Recorded stays may break both of those limits.
+- It's refused if `flight_days` is empty, repeats a day, or has anything but the names "Monday" to
+  "Sunday", or if any normal handover, however distant, is on a day with no flight. Recorded boardings
+  and landings may be on any day.
 - It's also refused for a `cut_short` entry that isn't from before `from`, has 0 days, is payable
   before its boarding, or has the same `boarded` as another of that person's.
 - A person is known by their name. Its accents count, but not its case, the kind or number of spaces
@@ -81,9 +93,11 @@ Plans:
   in the order of `owed`, and only the first names who boards.
 - Someone who has already been aboard for too long lands on the plan's first date, so it adds no day
   to that stay.
+- If the first date has no flight, a plan has to keep on the one person who's in the post. If there's
+  nobody, more than one, or one who can't be kept on, that date can't be filled.
 - Time ashore runs from the landing date up to the boarding date. So with a `least_ashore` of 5, someone
   who lands on the 1st can board on the 6th.
-- Safe plans are ranked by these totals, in order, and the lowest wins:
+- Safe plans that keep to the flight days are ranked by these totals, in order, and the lowest wins:
   1. The days by which the pair fall short of half their normal time ashore, rounded up.
   2. The days by which the pair's stays are longer or shorter than normal, plus the relief's days in
      this post from the plan's start. A stay that's missed altogether is no change. Whenever one of
@@ -101,11 +115,14 @@ Plans:
   normal stay.
 - Posts whose pair has no plan alone choose reliefs first, and then the rest, each group in the file's
   order. A post fits its relief's stays before, between or after those that are already planned.
-- A relief who's aboard in another post counts as landing on the first date, unless a plan that's
-  already made keeps them on. Their own post can still keep them on, if that leaves the least time
-  ashore before their next planned stay.
+- A relief who's aboard in another post counts as landing on the first flight day from the first date
+  on, unless a plan that's already made keeps them on. Their own post can still keep them on, if that
+  leaves the least time ashore before their next planned stay.
 - If there's any date ahead that can't be filled, however distant, the post gets no plan, and the report
   names the first such date. It "needs a third person" if no relief covers it. Otherwise it "needs
   another relief", and the date is the one for the relief who lasts longest.
 - That line takes the reliefs' stays in all the printed plans as fixed, including those of posts that
   chose later. It sets nothing aside for other posts with no plan.
+- The date that's named needn't be a flight day. Whoever is aboard counts as filling each date until
+  their training or the longest stay stops them, so a replacement may have to fly out before it. But a
+  relief only fills a date if a later flight lands them in time to rest before their next planned stay.
