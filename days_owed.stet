@@ -19,6 +19,7 @@ import ./src/rotation as rotations { Place }
 import ./src/sharing
 import ./src/statement as statements
 import ./src/team
+import ./src/flights
 
 pub type Day = dates.Day
 pub type Span = dates.Span
@@ -37,6 +38,8 @@ pub type Amount = crew.Amount
 pub type Rotation = rotations.Rotation
 pub type Side = rotations.Side
 pub type StayLength = rotations.StayLength
+pub type FlightDays = flights.FlightDays
+pub type Weekday = flights.Weekday
 
 // What's said of one person's leave.
 pub type Statement = statements.Statement

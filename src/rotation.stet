@@ -1,5 +1,6 @@
 // The fixed cycle in which two people take turns in one post.
 import ./dates { Day }
+import ./flights { FlightDays, Weekday, flies_on, week, weekday_of }
 
 // A number of days aboard or ashore in a row, up to a year.
 pub type StayLength = Int where 1 <= it <= 366
@@ -74,6 +75,19 @@ pub fn Rotation.days_until_due(self, side: Side, day: Day) -> Int {
   claim every sooner in day..day + result { not is_due(self, side, sooner) }
 
   if @is_due_aboard(side, day) { 0 } else { @cycle_days() - @days_into_cycle(side, day) }
+}
+
+// Returns the weekday of a normal handover that has no flight, if there's ever one.
+pub fn Rotation.missing_flight(self, flight_days: FlightDays) -> Weekday? {
+  // After seven cycles, the handovers are on the same weekdays again.
+  for cycle in 0..week {
+    boards = @first_boards + cycle * @cycle_days()
+    for day in [boards, boards + @first_days] {
+      if not flies_on(flight_days, day) { return weekday_of(day) }
+    }
+  }
+
+  none
 }
 
 // On every date, the cycle has exactly one of the two aboard.

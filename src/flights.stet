@@ -1,0 +1,25 @@
+// The weekdays on which the helicopter flies.
+
+pub table Weekday | title: Str {
+  monday          | "Monday"
+  tuesday         | "Tuesday"
+  wednesday       | "Wednesday"
+  thursday        | "Thursday"
+  friday          | "Friday"
+  saturday        | "Saturday"
+  sunday          | "Sunday"
+}
+
+pub const week = 7
+
+// They can be in any order.
+pub type FlightDays = List<Weekday>
+  where not it.is_empty(), "can't be empty",
+    it.all(weekday => it.count(each => each == weekday) == 1), "can't repeat a day"
+
+pub const every_day: FlightDays = copy Weekday.all
+
+// Day 0 was a Thursday.
+pub fn weekday_of(day: Int) -> Weekday { Weekday.all[(day.floor_mod(week) + 3) % week] }
+
+pub fn flies_on(flight_days: FlightDays, day: Int) -> Bool { flight_days.has(weekday_of(day)) }
