@@ -11,6 +11,7 @@ import ./src/causes
 import ./src/crew
 import ./src/crew_file
 import ./src/dates
+import ./src/flights
 import ./src/gap
 import ./src/handover
 import ./src/leave
@@ -19,7 +20,6 @@ import ./src/rotation as rotations { Place }
 import ./src/sharing
 import ./src/statement as statements
 import ./src/team
-import ./src/flights
 
 pub type Day = dates.Day
 pub type Span = dates.Span

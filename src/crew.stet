@@ -1,5 +1,6 @@
 // What the coordinator supplies: the agreement, the posts, the reliefs and what each person did.
 import ./dates { Day, Span, covers }
+import ./flights { FlightDays }
 import ./leave { Days }
 import ./rotation { Place, Rotation, Side, StayLength }
 
@@ -125,4 +126,10 @@ pub data Relief {
 }
 
 // The records are complete for the period, and the day after it is the first that can be planned.
-pub data Crew { agreement: Agreement, period: Span, posts: List<Post>, reliefs: List<Relief> = [] }
+pub data Crew {
+  agreement: Agreement,
+  period: Span,
+  posts: List<Post>,
+  reliefs: List<Relief> = [],
+  flight_days: FlightDays = flights.every_day,
+}

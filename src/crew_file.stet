@@ -6,6 +6,7 @@ import ./crew {
   Agreement, Amount, Crew, EarlierCut, LeaveRate, Payout, Person, Post, Relief, can_carry,
 }
 import ./dates { Span, day_of }
+import ./flights { FlightDays }
 import ./rotation { Rotation, StayLength }
 
 type Name = Text where not name_key(it).is_empty(), "can't be blank"
@@ -30,6 +31,7 @@ data File {
   through: Date,
   posts: List<PostForm>,
   reliefs: List<ReliefForm> = [],
+  flight_days: FlightDays = flights.every_day,
 }
 
 data AgreementForm {
@@ -146,7 +148,7 @@ spec fn is_possible(post: Post, agreement: Agreement, period: Span) -> Bool {
     and can_carry(post.second.cut_short, period.start)
 }
 
-fn read_post(form: PostForm, agreement: Agreement, period: Span) -> Post {
+fn read_post(form: PostForm, agreement: Agreement, period: Span, flight_days: FlightDays) -> Post {
   claim if succeeds { is_possible(result, agreement, period) }
 
   RotationForm { first_boards, first_days, second_days } = form.rotation
@@ -161,6 +163,12 @@ fn read_post(form: PostForm, agreement: Agreement, period: Span) -> Post {
   if min(first_days, second_days) < agreement.least_ashore {
     fail Invalid {
       message: "{form.name}: the rotation gives less than {agreement.least_ashore} days ashore",
+    }
+  }
+
+  if rotation.missing_flight(flight_days) is some(weekday) {
+    fail Invalid {
+      message: "{form.name}: the rotation has a handover on a {weekday.title}, which has no flight",
     }
   }
 
@@ -230,8 +238,8 @@ pub fn read(source: [u8]) -> Crew {
 
   AgreementForm { leave_per_day_aboard, longest_stay, make_up_days, least_ashore } = file.agreement
   agreement = Agreement { leave_per_day_aboard, longest_stay, make_up_days, least_ashore }
-  posts = file.posts.map(post => read_post(post, agreement, period))
+  posts = file.posts.map(post => read_post(post, agreement, period, file.flight_days))
   post_names = posts.map(post => post.name).group_by(name => name_key(name))
   reliefs = file.reliefs.map(relief => read_relief(relief, post_names, period))
-  Crew { agreement, period, posts, reliefs }
+  Crew { agreement, period, posts, reliefs, flight_days: file.flight_days }
 }

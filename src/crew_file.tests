@@ -69,6 +69,45 @@ test "recorded stays may break the least time ashore" {
   expect read(file) succeeds
 }
 
+// The valid file's normal handovers are on Thursdays.
+fn flights_refusal(flight_days: Str) -> Text {
+  refusal(`"posts"`, "\"flight_days\": {flight_days}, \"posts\"")
+}
+
+test "reads the flight days in any order, and has a flight every day without them" {
+  file = valid.replace(`"posts"`, `"flight_days": ["Sunday", "Thursday", "Monday"], "posts"`)
+  expect read(file).flight_days == [:sunday, :thursday, :monday]
+  expect read(valid).flight_days.size == 7
+}
+
+test "refuses flight days that are empty, repeated or anything but weekdays' names" {
+  expect flights_refusal(each("[]", "null", `"Thursday"`, "\{}")).contains("flight_days")
+
+  other = each(
+    `"Thursday"`,
+    `"monday"`,
+    `"MONDAY"`,
+    `"Mon"`,
+    `"Monday "`,
+    `""`,
+    "1",
+    "null",
+    `["Monday"]`,
+    `{"Monday": null}`,
+    `{"Monday": []}`,
+    `{"Monday": {}}`,
+  )
+  expect flights_refusal("[\"Thursday\", {other}]").contains("flight_days")
+}
+
+test "refuses a normal handover with no flight, but not a recorded one" {
+  expect flights_refusal(`["Wednesday", "Friday"]`)
+    == "Cook: the rotation has a handover on a Thursday, which has no flight"
+
+  // Ana boarded on a Sunday.
+  expect flights_refusal(`["Thursday"]`) == "accepted"
+}
+
 test "refuses stays that can't have happened" {
   expect refusal("01-08", "01-01") == "Ana: the stay from 1970-01-01 has to land on a later date"
   expect refusal("01-08", "01-19") == "Ana: boards on 1970-01-18, but hasn't landed"

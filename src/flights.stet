@@ -1,4 +1,5 @@
 // The weekdays on which the helicopter flies.
+import json { Json }
 
 pub table Weekday | title: Str {
   monday          | "Monday"
@@ -9,6 +10,8 @@ pub table Weekday | title: Str {
   saturday        | "Saturday"
   sunday          | "Sunday"
 }
+
+pub Weekday is Json { casing = :pascal }
 
 pub const week = 7
 

@@ -699,3 +699,58 @@ test "a post with no plan is told the date that a later post's plan leaves it" w
     expected,
   )
 }
+
+const weekdays = `["Monday", "Tuesday", "Wednesday", "Thursday", "Friday"]`
+
+fn with_flights(flight_days: Str, file: Str) -> Text {
+  file.replace(`"posts"`, "\"flight_days\": {flight_days}, \"posts\"")
+}
+
+// A file like `one_post`'s, with no relief and no least time ashore.
+fn rigger(through: Str, ana: Str, joao: Str, longest: Int, days: (Int, Int) = (14, 14)) -> Text {
+  file = one_post(through, ana, joao, days: days, longest: longest, least_ashore: 1)
+  file.replace(`{"name": "Rui", "covers": ["Rigger"], "stays": []}`, "")
+}
+
+test "every command refuses a misspelled flight day" with scenarios {
+  command = each("calendar", "owed", "plan")
+  ana = training(first_stay, "2027-02-01", "2027-02-05")
+  file = with_flights(`["Monday", "Thurs"]`, rigger("2027-01-24", ana, second_stay, longest: 28))
+  with_tool(() => {
+    result = run_command("{command} -", input: file)
+    expect result.exit_code == 1 and result.stdout == "" and result.stderr.contains("flight_days")
+  })
+}
+
+test "every command refuses a rotation that ever hands over with no flight" with scenarios {
+  command = each("calendar", "owed", "plan")
+  (days, weekday) = each(((12, 16), "Saturday"), ((10, 10), "Sunday"))
+  ana = `"stays": [{"boarded": "2027-01-04"}]`
+  file = with_flights(weekdays, rigger("2027-01-10", ana, `"stays": []`, longest: 21, days: days))
+  with_tool(() => {
+    expect run_command("{command} -", input: file)
+      == refused("Rigger: the rotation has a handover on a {weekday}, which has no flight")
+  })
+}
+
+test "a special flight is recorded, and the flight days change nobody's leave" with scenarios {
+  ana = `"stays": [{"boarded": "2027-01-04", "landed": "2027-01-18"}, {"boarded": "2027-01-30"}]`
+  joao = `"stays": [{"boarded": "2027-01-18", "landed": "2027-01-30"}]`
+  daily = rigger("2027-02-03", ana, joao, longest: 21)
+  file = with_flights(weekdays, daily)
+  expected = """
+    Leave from 2027-01-04 through 2027-02-03
+    Name  Post    Earned  Taken  Paid  Owed  In hand  To make up  Payable
+    Ana   Rigger      19     12     0     7        5           0        2
+    João  Rigger      12      5     0     7        7           0        0
+
+    Leave that was cut short
+    Name  Boarded     Days  Made up  Paid  Owed  Status   Why
+    Ana   2027-01-30     2        0     0     2  payable  recalled early 2
+
+    """
+  with_tool(() => {
+    expect run_command("owed -", input: file) == CommandResult { stdout: expected }
+    expect run_command("calendar -", input: file) == run_command("calendar -", input: daily)
+  })
+}

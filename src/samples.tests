@@ -205,6 +205,7 @@ pub fn file_of(crew: Crew) -> Text {
     \{"agreement": \{"leave_per_day_aboard": {leave_per_day_aboard}, "least_ashore": {least_ashore},
                    "longest_stay": {longest_stay}, "make_up_days": {make_up_days}},
      "from": {quoted(crew.period.start)}, "through": {quoted(crew.period.end - 1)},
+     "flight_days": [{crew.flight_days.map(weekday => "\"{weekday.title}\"").join(", ")}],
      "posts": [{crew.posts.map(post => post_json(post)).join(", ")}],
      "reliefs": [{crew.reliefs.map(relief => relief_json(relief, crew.posts)).join(", ")}]}
     """
