@@ -1,6 +1,7 @@
 // One try at filling a post, with its pair and at most one relief. The search for a plan and the
 // search for a date that can't be filled both begin from this.
 import ./dates { Day, Span }
+import ./flights { flies_on }
 import ./plan { Limits, Plan, boards_on, has_rested, is_aboard, is_barred, is_real_boarding }
 import ./rotation { Side, StayLength }
 import ./team { Team, Who }
@@ -116,7 +117,8 @@ fn Attempt.last_landing(self, role: Role) -> Landed {
 }
 
 // Returns how things stand if this role is kept on, or boards on the first date. Returns none if
-// they're aboard in another post, or haven't had the least time ashore.
+// they're aboard in another post or haven't had the least time ashore, or if someone would have to
+// board or land with no flight.
 pub fn Attempt.opening(self, role: Role) -> Standing? {
   claim if result is some(standing) {
     standing.aboard == role
@@ -136,6 +138,8 @@ pub fn Attempt.opening(self, role: Role) -> Standing? {
 
   if not @has(role) { return none }
   who = @who(role)
+  if not flies_on(@limits.flight_days, @start) and @team.in_post(@start) != [who] { return none }
+
   standing = Standing {
     aboard: role,
     boarded: dates.run_start(@team.person(who).stays, @start),

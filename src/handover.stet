@@ -8,6 +8,7 @@ part proofs/handover
 import ./attempt { Attempt, Landed, Role, Standing, has_opening, role_of, third }
 import ./crew { Post }
 import ./dates { Day, Span, covers }
+import ./flights { FlightDays, flies_on }
 import ./plan {
   Limits, Plan, Turn, alternate, has_safe_turns, is_ashore_since, is_safe, is_well_formed,
 }
@@ -183,6 +184,7 @@ type Search {
   rotation: Rotation,
   longest: StayLength,
   least_ashore: StayLength,
+  flight_days: FlightDays,
   window: Span,
   rejoins_from: Day,
   columns: Columns,
@@ -279,6 +281,7 @@ fn Search.cost_from(self, standing: Standing, day: Day) -> Cost? {
   claim (result is not none) == @has_way_on(standing, day)
 
   if standing.boarded < day { return @best_step(standing, day)?.cost }
+  if not flies_on(@flight_days, day) { return none }
   if @can_rejoin(standing.aboard, day) { return Cost {} }
   (try @best_step(standing, day)).cost.plus(boarding_cost(@rotation, standing.aboard, day))
 }
@@ -296,6 +299,7 @@ fn Search.new(attempt: Attempt) -> Search {
     rotation,
     longest: attempt.limits.longest,
     least_ashore: attempt.limits.least_ashore,
+    flight_days: attempt.limits.flight_days,
     window,
     rejoins_from,
     columns,

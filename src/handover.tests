@@ -2,7 +2,7 @@ import ./crew { Person, Relief }
 import ./team { Who }
 import ./judge { Case, Score, has_day }
 import ./samples { Sample }
-import ./worlds { Wider, World, pair, span, with_attempt }
+import ./worlds { Timetable, Wider, World, pair, span, with_attempt }
 import ./gap
 
 fn first_gap(post: Post, longest: StayLength, start: Day) -> Day? {
@@ -258,6 +258,32 @@ fn expect_the_judges_plan(case: Case) {
 test "with a relief and a least time ashore, the plan is the best, even in a tie" (wider: Wider) {
   set_time_limit(120s)
   expect_the_judges_plan(wider.case())
+}
+
+test "with flight days, the plan is the best of those that keep to them" (
+  wider: Wider,
+  timetable: Timetable,
+) {
+  set_time_limit(120s)
+  expect_the_judges_plan(timetable.case(wider.case()))
+}
+
+// The pair's normal handovers are on Thursdays, and day 4 is a Monday.
+fn twice_weekly(case: Case) -> Case { Case { ..case, flight_days: [:monday, :thursday] } }
+
+test "with no flight on the first date, a plan can only keep on someone who's there alone" {
+  kept_on = twice_weekly(Case { post: pair([span(0, 15)], []), longest: 18 })
+  expect describe(kept_on, 15) == "Ana 0-18, Bruno 18-28, cycle 28"
+  expect describe(Case { ..kept_on, longest: 17 }, 15) == "none"
+
+  empty = Case { ..kept_on, post: pair([span(0, 14)], []) }
+  expect describe(empty, 15) == "none"
+  expect describe(empty, 18) == "Bruno 18-28, cycle 28"
+
+  doubled = Case { ..kept_on, post: pair([span(0, 15)], [span(14, 15)]) }
+  expect describe(doubled, 15) == "none"
+  expect describe(Case { ..kept_on, has_other_relief: true }, 15) == "none"
+  expect describe(twice_weekly(with_rui(pair([], []), [span(0, 5)])), 5) == "Rui 0-14, cycle 14"
 }
 
 type Rest = Int where 1 <= it <= 14

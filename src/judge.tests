@@ -2,6 +2,7 @@
 // with the search.
 import ./crew { Crew, Post, Relief }
 import ./dates { Span }
+import ./flights { FlightDays }
 import ./rotation { Rotation, Side }
 import ./team { Who }
 
@@ -13,6 +14,7 @@ pub data Case {
   relief: Relief? = none,
   planned: List<Span> = [],
   has_other_relief: Bool = false,  // Some other relief is in the post, and lands on day 0.
+  flight_days: FlightDays = flights.every_day,
 }
 
 // The things that make a plan less gentle, the most important first.
@@ -27,6 +29,11 @@ pub data Score {
 pub Score is Ordered
 
 pub fn has_day(spans: [Span], day: Int) -> Bool { spans.any(each => each.start <= day < each.end) }
+
+pub fn has_flight(flight_days: FlightDays, day: Int) -> Bool {
+  number = dates.date_of(day).weekday()
+  flight_days.any(weekday => Int(weekday) + 1 == number)
+}
 
 fn cycle_days(rotation: Rotation) -> Int { rotation.first_days + rotation.second_days }
 
@@ -112,11 +119,18 @@ fn Case.is_free(self, who: Who, day: Int) -> Bool {
     and @planned.all(stay => stay.start - lands >= @least_ashore or day - stay.end >= @least_ashore)
 }
 
+// Someone has to board or land, if this person is to have the post alone.
+fn Trio.needs_flight(self, case: Case, who: Who, day: Int) -> Bool {
+  everyone.any(each => (@of(each).aboard > 0) != (each == who))
+    or (day == 0 and case.has_other_relief)
+}
+
 fn Trio.may_take(self, case: Case, who: Who, day: Int) -> Bool {
   streak = @of(who)
   streak.aboard < case.longest
     and (streak.aboard > 0 or streak.ashore >= case.least_ashore)
     and case.is_free(who, day)
+    and (not @needs_flight(case, who, day) or has_flight(case.flight_days, day))
 }
 
 // Adds what it costs for this person to have the post on `day`, and the others to be ashore.
@@ -264,6 +278,7 @@ fn case_of(crew: Crew, post: Post, relief: Relief? = none, planned: List<Span> =
     relief,
     planned,
     has_other_relief: count_in_post(crew.reliefs, post) > own,
+    flight_days: crew.flight_days,
   }
 }
 

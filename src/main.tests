@@ -754,3 +754,76 @@ test "a special flight is recorded, and the flight days change nobody's leave" w
     expect run_command("calendar -", input: file) == run_command("calendar -", input: daily)
   })
 }
+
+test "a handover waits for a flight day, unless all seven are" with scenarios {
+  ana = training(first_stay, "2027-02-01", "2027-02-05")
+  file = rigger("2027-01-24", ana, second_stay, longest: 28)
+  on_weekdays = """
+    Rigger: on its normal cycle from 2027-02-15
+    Date        Boards  Lands  After days aboard
+    2027-02-08  Ana     João                  21
+    2027-02-15  João    Ana                    7
+
+    """
+  on_any_day = """
+    Rigger: on its normal cycle from 2027-02-15
+    Date        Boards  Lands  After days aboard
+    2027-02-06  Ana     João                  19
+    2027-02-15  João    Ana                    9
+
+    """
+  all_seven = weekdays.replace("]", `, "Saturday", "Sunday"]`)
+  (given, expected) = each(
+    (with_flights(weekdays, file), on_weekdays),
+    (with_flights(all_seven, file), on_any_day),
+    (file, on_any_day),
+  )
+  expect_plans(given, expected)
+}
+
+const twice_weekly = `["Thursday", "Monday"]`
+
+test "posts may hand over on different flight days" with scenarios {
+  file = """
+    \{"agreement": \{"leave_per_day_aboard": 1, "longest_stay": 21},
+     "flight_days": {twice_weekly}, "from": "2027-01-04", "through": "2027-01-24",
+     "posts": [
+       \{"name": "Rigger",
+        "rotation": \{"first_boards": "2027-01-04", "first_days": 14, "second_days": 14},
+        "first": \{"name": "Ana", {training(first_stay, "2027-02-01", "2027-02-02")}},
+        "second": \{"name": "João", {second_stay}}},
+       \{"name": "Cook",
+        "rotation": \{"first_boards": "2027-01-07", "first_days": 14, "second_days": 14},
+        "first": \{"name": "Bia", "stays": [\{"boarded": "2027-01-07", "landed": "2027-01-21"}]},
+        "second": \{"name": "Caio", "stays": [\{"boarded": "2026-12-24", "landed": "2027-01-07"},
+                                             \{"boarded": "2027-01-21"}]}}
+     ]}
+    """
+  expected = """
+    Rigger: on its normal cycle from 2027-02-15
+    Date        Boards  Lands  After days aboard
+    2027-02-04  Ana     João                  17
+    2027-02-15  João    Ana                   11
+
+    Cook: on its normal cycle from 2027-02-04
+    Date        Boards  Lands  After days aboard
+    2027-02-04  Bia     Caio                  14
+
+    """
+  expect_plans(file, expected)
+}
+
+test "the gentlest plan on flight days needn't be the usual one, moved" with scenarios {
+  landed_early = `"stays": [{"boarded": "2027-01-04", "landed": "2027-01-14"}]`
+  ana = training(landed_early, "2027-02-09", "2027-02-11")
+  rui = `"stays": [{"post": "Rigger", "boarded": "2027-01-14", "landed": "2027-01-18"}]`
+  expected = """
+    Rigger: on its normal cycle from 2027-02-15
+    Date        Boards  Lands  After days aboard
+    2027-02-01  Rui     João                  14
+    2027-02-15  João    Rui                   14
+
+    """
+  file = one_post("2027-01-24", ana, second_stay, rui, longest: 21)
+  expect_plans(with_flights(twice_weekly, file), expected)
+}

@@ -3,6 +3,7 @@ part proofs/plan
 
 import ./crew { Post, Relief }
 import ./dates { Day }
+import ./flights { FlightDays }
 import ./rotation { Side, StayLength }
 import ./team { Team, Who, is_in_order, rank }
 
@@ -15,7 +16,12 @@ pub data Turn { who: Who, boarded: Day, lands: Day }
 pub data Plan { start: Day, turns: List<Turn>, back_on_cycle: Day }
 
 // What a plan has to keep to. `elsewhere` has the reliefs' turns in other posts' plans.
-pub data Limits { longest: StayLength, least_ashore: StayLength = 1, elsewhere: [Turn] = [] }
+pub data Limits {
+  longest: StayLength,
+  least_ashore: StayLength = 1,
+  elsewhere: [Turn] = [],
+  flight_days: read FlightDays = flights.every_day,
+}
 
 pub data Departure { who: Who, days_aboard: Int }
 

@@ -144,6 +144,7 @@ fn limits_of(crew: Crew, elsewhere: [Turn]) -> Limits {
     longest: crew.agreement.longest_stay,
     least_ashore: crew.agreement.least_ashore,
     elsewhere,
+    flight_days: crew.flight_days,
   }
 }
 

@@ -2,6 +2,7 @@
 import ./attempt { Attempt }
 import ./crew { Agreement, Crew, Person, Post, Relief }
 import ./dates { Span }
+import ./flights { FlightDays, Weekday }
 import ./judge { Case }
 import ./plan { Limits, Turn }
 import ./rotation { Rotation, StayLength }
@@ -146,6 +147,69 @@ pub fn Shortage.crew(self) -> Crew {
   Crew { agreement, period: span(-1, 0), posts, reliefs }
 }
 
+type Stretch = Int where 0 <= it <= 6
+type Extras = List<Weekday> where it.size <= 3
+
+// Fits a world to a helicopter that doesn't fly every day. Its posts get a rotation of one or two
+// weeks, with flights for its handovers and on a few other weekdays.
+pub type Timetable {
+  first_boards: Stretch,
+  first_days: Short,
+  stretch: Stretch,
+  slack: Slack,
+  least_ashore: Stretch,
+  extras: Extras,
+  is_manned: Bool,  // Few plans could otherwise begin on a day with no flight.
+}
+
+fn Timetable.rotation(self) -> Rotation {
+  first_days = @first_days + @stretch
+  cycle_days = if first_days < 7 { 7 } else { 14 }
+  Rotation { first_boards: @first_boards, first_days, second_days: cycle_days - first_days }
+}
+
+fn Timetable.flight_days(self) -> FlightDays {
+  Rotation { first_boards, first_days, .. } = @rotation()
+  var weekdays = copy @extras
+  for day in [first_boards, first_boards + first_days] { weekdays.push(flights.weekday_of(day)) }
+  Set.of(weekdays).keys()
+}
+
+fn Timetable.agreement(self) -> Agreement {
+  Rotation { first_days, second_days, .. } = @rotation()
+  Agreement {
+    leave_per_day_aboard: 1,
+    longest_stay: max(first_days, second_days) + @slack,
+    least_ashore: max(min(first_days, second_days) - @least_ashore, 1),
+  }
+}
+
+fn Timetable.post(self, post: Post, has_relief_aboard: Bool) -> Post {
+  var fitted = Post { ..post, rotation: @rotation() }
+  if not @is_manned { return fitted }
+
+  fitted.first.stays.retain(stay => stay.end < 0)
+  fitted.second.stays.retain(stay => stay.end < 0)
+  if not has_relief_aboard { fitted.first.stays.push(span(-1, 0)) }
+  fitted
+}
+
+fn is_in(relief: Relief, post: Post) -> Bool {
+  relief.aboard_in == post.name and judge.has_day(relief.person.stays, -1)
+}
+
+pub fn Timetable.case(self, case: Case) -> Case {
+  has_relief_aboard = case.relief is some(relief) and is_in(relief, case.post)
+  Case {
+    ..case,
+    post: @post(case.post, has_relief_aboard),
+    longest: @agreement().longest_stay,
+    least_ashore: @agreement().least_ashore,
+    has_other_relief: case.has_other_relief and not @is_manned,
+    flight_days: @flight_days(),
+  }
+}
+
 // Puts the judge's case to the real code.
 pub fn with_attempt<T: Owned>(case: Case, start: dates.Day, use: fn(Attempt) -> T) -> T {
   var reliefs: List<Relief> = if case.relief is some(relief) { [relief] } else { [] }
@@ -158,7 +222,12 @@ pub fn with_attempt<T: Owned>(case: Case, start: dates.Day, use: fn(Attempt) -> 
     case.planned.map(stay => Turn { who: :relief(0), boarded: stay.start, lands: stay.end })
   use(Attempt {
     team: Team { post: case.post, reliefs },
-    limits: Limits { longest: case.longest, least_ashore: case.least_ashore, elsewhere },
+    limits: Limits {
+      longest: case.longest,
+      least_ashore: case.least_ashore,
+      elsewhere,
+      flight_days: case.flight_days,
+    },
     start,
     relief: case.relief.map(_ => Size(0)),
   })
