@@ -4,6 +4,7 @@ part proofs/gap, proofs/reach
 
 import ./attempt { Attempt, Landed, Role, Standing, has_opening, role_of, third }
 import ./dates { Day, Span }
+import ./flights { flies_on }
 import ./plan { Plan, Turn, fills_date, has_rested, is_aboard, is_in_post }
 import ./rotation { StayLength }
 import ./team { Who }
@@ -65,6 +66,8 @@ fn add_handovers(attempt: Attempt, edit standings: List<Standing>, day: Day) {
 
   claim all_come_from(attempt, old standings, standings, day)
 
+  if not flies_on(attempt.limits.flight_days, day) { return }
+
   before = standings.size
   least = attempt.limits.least_ashore
   for at, lands in Role.all {
@@ -116,7 +119,8 @@ fn drop_outdone(edit standings: List<Standing>, day: Day, least_ashore: StayLeng
 }
 
 // Returns the first date from the start on that no choice of handovers can fill, because each
-// person would be in training, past the longest stay, too soon ashore or needed in another post.
+// person would be in training, past the longest stay, too soon ashore, needed in another post or
+// without a flight.
 pub fn first_gap(attempt: Attempt) -> Day? {
   claim if result is some(gap) { gap >= attempt.start and is_gap(attempt, gap) }
   claim if result is some(gap) { can_reach(attempt, gap) }

@@ -213,6 +213,13 @@ pub fn letter_of(who: Who) -> Str {
 
 pub data Outlook { gentlest: Way? = none, first_gap: Int? = none }
 
+// With days that have no flight, a gap can be many stays after anyone's last booking.
+fn Case.looks_until(self) -> Int {
+  if @flight_days.size == 7 { return end_of_training(@post) + 4 * @longest }
+  booked = (@relief.map(relief => relief.person.training) else []) + @planned
+  max(end_of_training(@post), booked.map(each => each.end).max() else 0) + 12 * @longest
+}
+
 // Tries each person on every date, and keeps the gentlest way to each place where they can stand.
 // It goes forward by days, where the search goes backward by stays.
 pub fn try_everything(case: Case) -> Outlook {
@@ -220,7 +227,7 @@ pub fn try_everything(case: Case) -> Outlook {
   clear = cycle_is_clear_from(case.post)
   deadline = clear + 8 * cycle_days(rotation)
   var reached = Map.of_pairs([(case.recorded(), Way {})]), gentlest: Way? = none
-  for day in 0..max(deadline, end_of_training(case.post) + 4 * case.longest) {
+  for day in 0..max(deadline, case.looks_until()) {
     var next = Map<Trio, Way>()
     for trio, so_far in reached {
       for who in everyone.filter(each => trio.may_take(case, each, day)) {
