@@ -4,7 +4,7 @@ part proofs/gap, proofs/reach
 
 import ./attempt { Attempt, Landed, Role, Standing, has_opening, role_of, third }
 import ./dates { Day, Span }
-import ./flights { flies_on }
+import ./flights { flies_on, week }
 import ./plan { Plan, Turn, fills_date, has_rested, is_aboard, is_in_post }
 import ./rotation { StayLength }
 import ./team { Who }
@@ -129,10 +129,11 @@ pub fn first_gap(attempt: Attempt) -> Day? {
   longest = attempt.limits.longest
   post = attempt.team.post
 
-  // Within two stays of their last training one of the pair has to board, and from then on those
-  // two can take turns for ever.
+  // After their last training, the pair can repeat for ever what they did between two handovers on
+  // one weekday. Any eight handovers have two such, and by then a relief is no longer needed.
   trained = (post.first.training + post.second.training).map(course => course.end).max() else start
-  window = Span { start, end: min(max(trained, start) + 2 * longest + 1, dates.last_day + 1) }
+  end = min(max(trained, start) + (week + 1) * longest + 1, dates.last_day + 1)
+  window = Span { start, end }
   is_barred = Role.all.map(role => attempt.barred_days(role, window))
 
   var standings = Role.all.filter_map(role => attempt.opening(role))

@@ -62,6 +62,18 @@ test "a first date with no flight is a gap, unless one person is in the post and
   expect gap_in(twice_weekly(pair([span(0, 15)], [])), 15) == 15
 }
 
+test "with no training, it can take many stays to meet a day with no flight" {
+  // Every stay lasts three days, so the seventh handover is the first on a Thursday.
+  case = Case {
+    post: pair([span(0, 1)], []),
+    longest: 3,
+    least_ashore: 3,
+    flight_days: [:friday, :saturday, :sunday, :monday, :tuesday, :wednesday],
+  }
+
+  expect gap_in(case, 1) == 21
+}
+
 test "with flight days, no gap is earlier or later" (wider: Wider, timetable: Timetable) {
   set_time_limit(120s)
   case = timetable.case(wider.case())
