@@ -1,7 +1,7 @@
 // One try at filling a post, with its pair and at most one relief. The search for a plan and the
 // search for a date that can't be filled both begin from this.
 import ./dates { Day, Span }
-import ./flights { flies_on }
+import ./flights { flies_on, last_flight, next_flight }
 import ./plan { Limits, Plan, boards_on, has_rested, is_aboard, is_barred, is_real_boarding }
 import ./rotation { Side, StayLength }
 import ./team { Team, Who }
@@ -91,10 +91,17 @@ pub fn Attempt.barred_days(self, role: Role, window: Span) -> List<Bool> {
   :relief(relief) = who else return marks
   if not @team.is_covered_by(relief) { return List.filled(window.size(), true) }
 
+  // A relief who's aboard in another post can't begin to rest until there's a flight.
   least = @limits.least_ashore
+  if not @team.is_here(who) and @last_landing(role) == @start {
+    rested = next_flight(@limits.flight_days, @start) + least
+    for day in window.start..min(rested, window.end) { marks[day - window.start] = true }
+  }
+
   for turn in @limits.elsewhere {
     if turn.who != who { continue }
-    for day in max(turn.boarded - least, window.start)..min(turn.lands + least, window.end) {
+    lands_by = last_flight(@limits.flight_days, turn.boarded - least)
+    for day in max(lands_by, window.start)..min(turn.lands + least, window.end) {
       marks[day - window.start] = true
     }
   }

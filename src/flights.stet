@@ -26,3 +26,17 @@ pub const every_day: FlightDays = copy Weekday.all
 pub fn weekday_of(day: Int) -> Weekday { Weekday.all[(day.floor_mod(week) + 3) % week] }
 
 pub fn flies_on(flight_days: FlightDays, day: Int) -> Bool { flight_days.has(weekday_of(day)) }
+
+// Returns the first flight day that's no earlier than `day`.
+pub fn next_flight(flight_days: FlightDays, day: Int) -> Int {
+  var next = day
+  while not flies_on(flight_days, next) { next += 1 }
+  next
+}
+
+// Returns the last flight day that's no later than `day`.
+pub fn last_flight(flight_days: FlightDays, day: Int) -> Int {
+  var last = day
+  while not flies_on(flight_days, last) { last -= 1 }
+  last
+}

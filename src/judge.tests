@@ -35,6 +35,10 @@ pub fn has_flight(flight_days: FlightDays, day: Int) -> Bool {
   flight_days.any(weekday => Int(weekday) + 1 == number)
 }
 
+pub fn flight_from(flight_days: FlightDays, day: Int) -> Int {
+  if has_flight(flight_days, day) { day } else { flight_from(flight_days, day + 1) }
+}
+
 fn cycle_days(rotation: Rotation) -> Int { rotation.first_days + rotation.second_days }
 
 pub fn is_due(rotation: Rotation, side: Side, day: Int) -> Bool {
@@ -101,8 +105,11 @@ fn Case.recorded_streak(self, stays: [Span]) -> Streak {
 fn Case.recorded(self) -> Trio {
   var relief = @recorded_streak(@relief.map(each => each.person.stays) else [])
 
-  // One who's aboard in another post lands on day 0.
-  if @relief?.aboard_in != @post.name { relief.aboard = 0 }
+  // One who's aboard in another post lands on the first flight.
+  if @relief?.aboard_in != @post.name and relief.aboard > 0 {
+    relief = Streak { ashore: -flight_from(@flight_days, 0) }
+  }
+
   Trio {
     first: @recorded_streak(@post.first.stays),
     second: @recorded_streak(@post.second.stays),
@@ -114,7 +121,7 @@ fn Case.is_free(self, who: Who, day: Int) -> Bool {
   if who == :first { return not has_day(@post.first.training, day) }
   if who == :second { return not has_day(@post.second.training, day) }
   relief = @relief else return false
-  lands = day + 1
+  lands = flight_from(@flight_days, day + 1)
   not has_day(relief.person.training, day)
     and @planned.all(stay => stay.start - lands >= @least_ashore or day - stay.end >= @least_ashore)
 }

@@ -3,7 +3,7 @@ import ./crew { Post }
 import ./judge { Case, has_day }
 import ./samples { Vessel }
 import ./crew_file
-import ./worlds { Fleet, Shortage }
+import ./worlds { Fleet, Shortage, Timetable }
 import ./rotation { StayLength }
 import ./team { Who }
 
@@ -140,6 +140,22 @@ test "a post with no plan is told its first gap, given all the printed plans" (s
   expect_the_judges_lines(shortage.crew())
 }
 
+test "with flight days, each post gets what the judge gives it" (
+  fleet: Fleet,
+  timetable: Timetable,
+) {
+  set_time_limit(120s)
+  expect_the_judges_lines(timetable.crew(fleet.crew()))
+}
+
+test "with flight days, a post with no plan is told its first gap" (
+  shortage: Shortage,
+  timetable: Timetable,
+) {
+  set_time_limit(120s)
+  expect_the_judges_lines(timetable.crew(shortage.crew()))
+}
+
 // Follows one person through the rows of every post that has a plan, and counts them in `filled`.
 // Each row is a post's name, and then its cells.
 fn fly_everywhere(
@@ -153,12 +169,14 @@ fn fly_everywhere(
   while has_day(person.stays, -1 - aboard) { aboard += 1 }
   while ashore < 9 and not has_day(person.stays, -1 - ashore) { ashore += 1 }
 
-  // Someone who's aboard in a post with no plan counts as landing on the first date.
+  // Someone who's aboard in a post with no plan counts as landing on the first flight.
   var post: Text? = if aboard > 0 and rows.any(row => row[0] == last_post) {
     last_post
   } else {
     none
   }
+
+  if aboard > 0 and post is none { ashore = -judge.flight_from(given.flight_days, 0) }
 
   for day in 0..=(rows.map(row => day_in(row[1])).max() else 0) {
     today = rows.filter(row => day_in(row[1]) == day)
@@ -183,9 +201,7 @@ fn fly_everywhere(
   }
 }
 
-test "flying all the printed plans together harms nobody, and fills each post once" (fleet: Fleet) {
-  set_time_limit(120s)
-  given = fleet.crew()
+fn expect_no_harm(given: Crew) {
   printed = plans(given)
   var rows = List<List<Text>>(), filled = Map<(Text, Int), Int>()
   for at, section in printed.split_text("\n\n").list() {
@@ -205,8 +221,22 @@ test "flying all the printed plans together harms nobody, and fills each post on
   }
 
   for row in rows {
+    expect judge.has_flight(given.flight_days, day_in(row[1]))
     for day in 0..=day_in(row[1]) { expect filled.get((row[0], day)) == 1 }
   }
+}
+
+test "flying all the printed plans together harms nobody, and fills each post once" (fleet: Fleet) {
+  set_time_limit(120s)
+  expect_no_harm(fleet.crew())
+}
+
+test "with flight days, that still harms nobody, and every row has a flight" (
+  fleet: Fleet,
+  timetable: Timetable,
+) {
+  set_time_limit(120s)
+  expect_no_harm(timetable.crew(fleet.crew()))
 }
 
 fn days_in(cell: Str) -> Days { Days.read(cell) else panic("it's a number") }

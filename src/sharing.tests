@@ -1,5 +1,6 @@
 import ./crew { Agreement, Person, Post, Relief }
 import ./dates { Span }
+import ./flights { FlightDays, Weekday }
 import ./judge
 import ./rotation { Rotation, Side }
 import ./worlds { pair, span }
@@ -19,9 +20,14 @@ fn relief(stays: List<Span> = [], training: List<Span> = []) -> Relief {
 }
 
 // Gives each post's relief turns, or its outcome if it has no plan.
-fn shared(posts: List<Post>, reliefs: List<Relief>) -> List<Text> {
+fn shared(
+  posts: List<Post>,
+  reliefs: List<Relief>,
+  flight_days: FlightDays = flights.every_day,
+) -> List<Text> {
   agreement = Agreement { leave_per_day_aboard: 1, longest_stay: 14, least_ashore: 5 }
-  plan_crew(Crew { agreement, period: span(0, 5), posts, reliefs }).map(outcome => match outcome {
+  crew = Crew { agreement, period: span(0, 5), posts, reliefs, flight_days }
+  plan_crew(crew).map(outcome => match outcome {
     :planned(found) => found.turns
       .filter(turn => turn.who is :relief(_))
       .map(turn => "{turn.boarded}-{turn.lands}")
@@ -61,6 +67,33 @@ test "a relief who's aboard elsewhere lands on the first date, unless they're al
 
   // Now the medic's post can only keep them until five days before the cook's needs them.
   expect shared([cook, medic], [aboard]) == ["14-28", "another relief on 9"]
+}
+
+test "a relief who's aboard elsewhere only begins to rest once a flight has landed them" {
+  // The first date is a Tuesday, and day 11 is the next Monday.
+  cook = post("Cook", [span(11, 14)])
+  medic = Post { ..pair([], []), name: "Medic" }
+  aboard = relief(stays: [span(0, 5)])
+  expect shared([cook, medic], [aboard], [:monday, :wednesday, :thursday]) == ["11-14", "0-6"]
+  expect shared([cook, medic], [aboard], [:monday, :thursday]) == ["another relief on 11", "0-14"]
+
+  // That's so even if their own post gets no plan.
+  stranded = Relief { ..aboard, covers: ["Cook"] }
+  expect shared([cook, medic], [stranded], [:monday, :thursday])
+    == ["another relief on 11", "third person on 5"]
+}
+
+test "a relief doesn't fill a date if no flight would land them in time for their next stay" {
+  // Rui has to land by Saturday, day 9, to board as the cook on day 14.
+  cook = post("Cook", [span(14, 28)])
+  medic = Post {
+    ..post("Medic", [span(0, 14)]),
+    first: Person { name: "Ana", training: [span(0, 14)] },
+  }
+
+  aboard = relief(stays: [span(0, 5)])
+  expect shared([cook, medic], [aboard], [:thursday, :saturday]) == ["14-28", "another relief on 9"]
+  expect shared([cook, medic], [aboard], [:thursday, :sunday]) == ["14-28", "another relief on 7"]
 }
 
 type Days = Int where 1 <= it <= 28
@@ -116,10 +149,15 @@ fn Absence.post(self) -> Post {
 }
 
 // The reliefs do the stays that are missed, and the other of the pair does just their own.
-fn expect_normal_dates(absence: Absence, agreement: Agreement, reliefs: List<Relief>) {
+fn expect_normal_dates(
+  absence: Absence,
+  agreement: Agreement,
+  reliefs: List<Relief>,
+  flight_days: FlightDays = flights.every_day,
+) {
   cook = absence.post()
   missed = absence.missed()
-  outcomes = plan_crew(Crew { agreement, period: span(-1, 0), posts: [cook], reliefs })
+  outcomes = plan_crew(Crew { agreement, period: span(-1, 0), posts: [cook], reliefs, flight_days })
   [:planned(found)] = outcomes else panic("there's a plan")
   me = absence.away.opposite()
   expect found.back_on_cycle == missed[missed.size - 1].end
@@ -175,4 +213,14 @@ test "on any rotation, I keep my normal dates if a relief is free for the missed
   }
 
   expect_normal_dates(absence, agreement, reliefs)
+}
+
+test "I keep my normal dates whichever other days have flights" (absence: Absence, extra: Weekday) {
+  set_time_limit(120s)
+  (first_days, second_days) = absence.normal
+  weekly = Absence { ..absence, normal: (first_days, second_days.round_up(7) - first_days % 7) }
+  boards = -absence.days_into_cycle
+  weekdays = Set.of([flights.weekday_of(boards), flights.weekday_of(boards + first_days), extra])
+  agreement = Agreement { leave_per_day_aboard: 1, longest_stay: 28 }
+  expect_normal_dates(weekly, agreement, [relief()], weekdays.keys())
 }

@@ -210,6 +210,11 @@ pub fn Timetable.case(self, case: Case) -> Case {
   }
 }
 
+pub fn Timetable.crew(self, crew: Crew) -> Crew {
+  posts = crew.posts.map(post => @post(post, crew.reliefs.any(relief => is_in(relief, post))))
+  Crew { ..crew, agreement: @agreement(), posts, flight_days: @flight_days() }
+}
+
 // Puts the judge's case to the real code.
 pub fn with_attempt<T: Owned>(case: Case, start: dates.Day, use: fn(Attempt) -> T) -> T {
   var reliefs: List<Relief> = if case.relief is some(relief) { [relief] } else { [] }
