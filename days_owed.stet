@@ -101,6 +101,7 @@ pub fn plan_crew(given: Crew) -> List<Outcome> {
   require given.posts.all(
     post => post.rotation.keeps_to(given.agreement.longest_stay, given.agreement.least_ashore)
   )
+  require given.posts.all(post => post.rotation.missing_flight(given.flight_days) is none)
 
   sharing.plan_crew(given)
 }
@@ -112,10 +113,17 @@ pub fn person_of(who: Who, post: Post, reliefs: [Relief] = []) -> read Person {
 
 // Plans a return to the cycle by the pair alone, from `start`, which is the first date with no
 // records. Returns none if there's no safe one in time.
-pub fn propose(post: Post, longest: StayLength, start: Day, least_ashore: StayLength = 1) -> Plan? {
+pub fn propose(
+  post: Post,
+  longest: StayLength,
+  start: Day,
+  least_ashore: StayLength = 1,
+  flight_days: FlightDays = flights.every_day,
+) -> Plan? {
   require post.rotation.keeps_to(longest, least_ashore)
+  require post.rotation.missing_flight(flight_days) is none
 
-  limits = plan.Limits { longest, least_ashore }
+  limits = plan.Limits { longest, least_ashore, flight_days }
   handover.propose(Attempt { team: team.Team { post }, limits, start })?.plan
 }
 
@@ -125,7 +133,8 @@ pub fn first_gap(
   longest: StayLength,
   start: Day,
   least_ashore: StayLength = 1,
+  flight_days: FlightDays = flights.every_day,
 ) -> Day? {
-  limits = plan.Limits { longest, least_ashore }
+  limits = plan.Limits { longest, least_ashore, flight_days }
   gap.first_gap(Attempt { team: team.Team { post }, limits, start })
 }

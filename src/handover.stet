@@ -396,6 +396,7 @@ pub data Proposal { plan: Plan, cost: Cost }
 // no safe way back within the window, or none before the calendar ends.
 pub fn propose(attempt: Attempt) -> Proposal? {
   require attempt.team.post.rotation.keeps_to(attempt.limits.longest, attempt.limits.least_ashore)
+  require attempt.team.post.rotation.missing_flight(attempt.limits.flight_days) is none
   claim if result is some(found) {
     attempt.includes(found.plan) and is_acceptable(attempt.team, found.plan, attempt.limits)
   }

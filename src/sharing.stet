@@ -222,6 +222,7 @@ pub fn plan_crew(crew: Crew) -> List<Outcome> {
   require crew.posts.all(
     post => post.rotation.keeps_to(crew.agreement.longest_stay, crew.agreement.least_ashore)
   )
+  require crew.posts.all(post => post.rotation.missing_flight(crew.flight_days) is none)
 
   claim result.size == crew.posts.size
   claim every post: Size, other: Size, relief: Size {

@@ -110,6 +110,23 @@ test "a caller can plan a whole crew, with its reliefs" {
   expect days_owed.plan_crew(crew) == [:needs_another_relief(january(19))]
 }
 
+test "a caller can give the flight days, for a pair or a crew" {
+  // Bruno is due on Friday the 22nd, but isn't free until Saturday.
+  var post = cook()
+  post.second.training = [span(17, 23)]
+  flight_days: days_owed.FlightDays = [:monday, :friday]
+  plan =
+    days_owed.propose(post, 15, january(17), flight_days: flight_days) else panic("there's a plan")
+  expect plan.turns[0].lands == january(25)
+  expect days_owed.propose(post, 15, january(17))?.turns[0].lands == january(23)
+
+  crew = Crew { agreement, period: span(1, 17), posts: [post], flight_days }
+  expect days_owed.plan_crew(crew) == [:planned(plan)]
+
+  expect days_owed.first_gap(post, 9, january(17)) == none
+  expect days_owed.first_gap(post, 9, january(17), flight_days: flight_days) == january(24)
+}
+
 test "a caller can tell why records were refused" {
   expect days_owed.read_crew("[]") fails days_owed.Invalid { .. }
 
