@@ -68,6 +68,15 @@ assert sum("normal" in row for row in planned) == posts
 assert sum(row[1:2] == ["Relief"] for row in planned) == posts
 assert [row[2] for row in run("owed", short_handed)[302:322]] == ["relief"] * 20
 
+# The normal handovers are on Mondays. The plans begin on a Tuesday, and the courses are on Sundays.
+began = time.monotonic()
+planned = run("plan", {**short_handed, "flight_days": ["Tuesday", "Saturday", "Monday"]})
+assert time.monotonic() - began < 30, "planning with flight days should take seconds"
+assert sum("normal" in row for row in planned) == posts
+assert sum(row[1:2] == ["Relief"] for row in planned) == posts
+weekdays = {date.fromisoformat(row[0]).isoweekday() for row in planned if row and row[0][0].isdigit()}
+assert weekdays == {1, 2, 6}, weekdays
+
 # Now each first person misses three stays instead, and no two of a relief's posts need them at once.
 for number, each in enumerate(short_handed["posts"]):
     away = start + timedelta(28 * (cycles + 1 + 3 * (number % 10)))
