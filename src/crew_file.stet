@@ -7,7 +7,7 @@ import ./crew {
 }
 import ./dates { Span, day_of }
 import ./flights { FlightDays }
-import ./rotation { Rotation, StayLength }
+import ./rotation { Rotation, StayLength, has_flights }
 
 type Name = Text where not name_key(it).is_empty(), "can't be blank"
 
@@ -149,7 +149,9 @@ spec fn is_possible(post: Post, agreement: Agreement, period: Span) -> Bool {
 }
 
 fn read_post(form: PostForm, agreement: Agreement, period: Span, flight_days: FlightDays) -> Post {
-  claim if succeeds { is_possible(result, agreement, period) }
+  claim if succeeds {
+    is_possible(result, agreement, period) and has_flights(result.rotation, flight_days)
+  }
 
   RotationForm { first_boards, first_days, second_days } = form.rotation
   rotation = Rotation { first_boards: day_of(first_boards), first_days, second_days }
@@ -221,7 +223,10 @@ fn check_names(file: File) {
 
 pub fn read(source: [u8]) -> Crew {
   claim if succeeds {
-    every post in result.posts { is_possible(post, result.agreement, result.period) }
+    every post in result.posts {
+      is_possible(post, result.agreement, result.period)
+        and has_flights(post.rotation, result.flight_days)
+    }
   }
 
   claim if succeeds {

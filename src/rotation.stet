@@ -1,6 +1,6 @@
 // The fixed cycle in which two people take turns in one post.
 import ./dates { Day }
-import ./flights { FlightDays, Weekday, flies_on, week, weekday_of }
+import ./flights { FlightDays, Weekday, flies_on, has_flight, week, weekday_of }
 
 // A number of days aboard or ashore in a row, up to a year.
 pub type StayLength = Int where 1 <= it <= 366
@@ -77,17 +77,54 @@ pub fn Rotation.days_until_due(self, side: Side, day: Day) -> Int {
   if @is_due_aboard(side, day) { 0 } else { @cycle_days() - @days_into_cycle(side, day) }
 }
 
+// Every normal handover, however distant, is on a flight day.
+pub spec fn has_flights(rotation: Rotation, flight_days: [Weekday]) -> Bool {
+  every side: Side, day: Int {
+    if phase(rotation, side, day) == 0 { has_flight(flight_days, day) }
+  }
+}
+
 // Returns the weekday of a normal handover that has no flight, if there's ever one.
 pub fn Rotation.missing_flight(self, flight_days: FlightDays) -> Weekday? {
+  claim (result is none) == has_flights(self, flight_days)
+
   // After seven cycles, the handovers are on the same weekdays again.
   for cycle in 0..week {
+    invariant every done in 0..cycle { cycle_has_flights(self, flight_days, done) }
+
     boards = @first_boards + cycle * @cycle_days()
     for day in [boards, boards + @first_days] {
       if not flies_on(flight_days, day) { return weekday_of(day) }
     }
   }
 
+  prove every side: Side, day: Int {
+    if phase(self, side, day) == 0 { has_flight(flight_days, day) }
+  } by {
+    repeats_weekday(self, flight_days, side, day)
+  }
+
   none
+}
+
+spec fn cycle_has_flights(rotation: Rotation, flight_days: [Weekday], cycle: Int) -> Bool {
+  boards = rotation.first_boards + cycle * (rotation.first_days + rotation.second_days)
+  has_flight(flight_days, boards) and has_flight(flight_days, boards + rotation.first_days)
+}
+
+// Any normal handover is a whole number of weeks from one in the first seven cycles.
+proof fn repeats_weekday(rotation: Rotation, flight_days: [Weekday], side: Side, day: Int) {
+  require every cycle in 0..7 { cycle_has_flights(rotation, flight_days, cycle) }
+  require phase(rotation, side, day) == 0
+  claim has_flight(flight_days, day)
+
+  days = rotation.first_days + rotation.second_days
+  boards = rotation.first_boards + if side == :first { 0 } else { rotation.first_days }
+  cycle = (day - boards).floor_div(days)
+  weeks = cycle.floor_div(7) * days
+  prove day == boards + cycle.floor_mod(7) * days + 7 * weeks
+  prove cycle_has_flights(rotation, flight_days, cycle.floor_mod(7))
+  prove (day + 3).floor_mod(7) == (boards + cycle.floor_mod(7) * days + 3).floor_mod(7)
 }
 
 // On every date, the cycle has exactly one of the two aboard.
