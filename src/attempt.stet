@@ -2,7 +2,10 @@
 // search for a date that can't be filled both begin from this.
 import ./dates { Day, Span }
 import ./flights { flies_on, last_flight, next_flight }
-import ./plan { Limits, Plan, boards_on, has_rested, is_aboard, is_barred, is_real_boarding }
+import ./plan {
+  Limits, Plan, boards_on, can_fly, can_open, has_one_aboard, has_rested, is_aboard, is_barred,
+  is_real_boarding,
+}
 import ./rotation { Side, StayLength }
 import ./team { Team, Who }
 
@@ -81,7 +84,7 @@ pub fn Attempt.barred_days(self, role: Role, window: Span) -> List<Bool> {
   claim result.size == window.end - window.start
   claim if @has(role) {
     every at, mark in result {
-      mark == is_barred(@team, @limits, @who(role), window.start + at)
+      mark == is_barred(@team, @limits, @start, @who(role), window.start + at)
     }
   }
 
@@ -133,19 +136,20 @@ pub fn Attempt.opening(self, role: Role) -> Standing? {
       and is_real_boarding(@team, @who(role), standing.boarded, @start)
       and (standing.boarded < @start or standing.has_rested(role, @start, @limits.least_ashore))
       and standing.has_landed_by(@start)
+      and can_open(@team, @limits, @start, @who(role))
       and every each: Role {
         if @has(each) { @is_last_landing(each, standing.landed[Int(each)]) }
       }
   }
 
-  claim if result is none and @has(role) {
+  claim if result is none and @has(role) and can_open(@team, @limits, @start, @who(role)) {
     not (@team.is_here(@who(role)) and @team.was_aboard(@who(role), @start - 1))
       and any day in @start - @limits.least_ashore..@start { @team.was_aboard(@who(role), day) }
   }
 
   if not @has(role) { return none }
   who = @who(role)
-  if not flies_on(@limits.flight_days, @start) and @team.in_post(@start) != [who] { return none }
+  if not flies_on(@limits.flight_days, @start) and not @team.is_alone(who, @start) { return none }
 
   standing = Standing {
     aboard: role,
@@ -177,17 +181,22 @@ pub spec fn Attempt.rests_as_well(
     or any earlier in landed - 1..day { is_aboard(@team, plan, @who(role), earlier) }
 }
 
-// No plan that keeps the least time ashore opens in a way that `opening` rules out.
+// No plan that keeps the least time ashore and the flight days opens in a way that `opening` rules
+// out.
 pub proof fn has_opening(attempt: Attempt, plan: Plan, role: Role) {
   require attempt.includes(plan) and attempt.has(role)
 
   spec who = attempt.who(role)
 
   require is_aboard(attempt.team, plan, who, plan.start)
+  require has_one_aboard(attempt.team, plan, plan.start)
+  require can_fly(attempt.team, plan, attempt.limits, plan.start)
   require if boards_on(attempt.team, plan, who, plan.start) {
     has_rested(attempt.team, plan, attempt.limits.least_ashore, who, plan.start)
   }
 
   claim attempt.opening(role) is some(standing)
     and every each: Role { attempt.rests_as_well(standing, plan, each, plan.start) }
+
+  prove can_open(attempt.team, attempt.limits, plan.start, who)
 }

@@ -4,7 +4,7 @@ part proofs/gap, proofs/reach
 
 import ./attempt { Attempt, Landed, Role, Standing, has_opening, role_of, third }
 import ./dates { Day, Span }
-import ./flights { flies_on, week }
+import ./flights { flies_on, has_flight, week }
 import ./plan { Plan, Turn, fills_date, has_rested, is_aboard, is_in_post }
 import ./rotation { StayLength }
 import ./team { Who }

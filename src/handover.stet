@@ -8,7 +8,7 @@ part proofs/handover
 import ./attempt { Attempt, Landed, Role, Standing, has_opening, role_of, third }
 import ./crew { Post }
 import ./dates { Day, Span, covers }
-import ./flights { FlightDays, flies_on }
+import ./flights { FlightDays, flies_on, has_flight }
 import ./plan {
   Limits, Plan, Turn, alternate, has_safe_turns, is_ashore_since, is_safe, is_well_formed,
 }

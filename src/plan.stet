@@ -3,7 +3,7 @@ part proofs/plan
 
 import ./crew { Post, Relief }
 import ./dates { Day }
-import ./flights { FlightDays }
+import ./flights { FlightDays, has_flight, has_flight_in }
 import ./rotation { Side, StayLength }
 import ./team { Team, Who, is_in_order, rank }
 
@@ -203,18 +203,23 @@ pub spec fn has_rested(team: Team, plan: Plan, least_ashore: Int, who: Who, day:
 }
 
 // A relief can only have a post that they cover, and only on a date that leaves the least time
-// ashore on both sides of each of their turns elsewhere.
-pub spec fn is_available(team: Team, limits: Limits, who: Who, day: Int) -> Bool {
+// ashore on both sides of each of their turns elsewhere, and after a stay that's under way
+// elsewhere at `start`. That time ashore has to begin with a flight.
+pub spec fn is_available(team: Team, limits: Limits, start: Int, who: Who, day: Int) -> Bool {
   :relief(at) = who else return true
-  team.is_covered_by(at) and every turn in limits.elsewhere {
-    turn.who != who
-      or day + 1 + limits.least_ashore <= turn.boarded
-      or turn.lands + limits.least_ashore <= day
-  }
+  least = limits.least_ashore
+  is_elsewhere = team.was_aboard(who, start - 1) and not team.is_here(who)
+  team.is_covered_by(at)
+    and (not is_elsewhere or has_flight_in(limits.flight_days, start, day - least))
+    and every turn in limits.elsewhere {
+      turn.who != who
+        or has_flight_in(limits.flight_days, day + 1, turn.boarded - least)
+        or turn.lands + least <= day
+    }
 }
 
-pub spec fn is_barred(team: Team, limits: Limits, who: Who, day: Int) -> Bool {
-  team.trains(who, day) or not is_available(team, limits, who, day)
+pub spec fn is_barred(team: Team, limits: Limits, start: Int, who: Who, day: Int) -> Bool {
+  team.trains(who, day) or not is_available(team, limits, start, who, day)
 }
 
 // From the start on, nobody boards before they've had the least time ashore.
@@ -230,8 +235,22 @@ pub spec fn keeps_time_ashore(team: Team, plan: Plan, least_ashore: Int) -> Bool
 pub spec fn keeps_other_plans(team: Team, plan: Plan, limits: Limits) -> Bool {
   every who: Who, day: Int {
     if day >= plan.start and is_aboard(team, plan, who, day) {
-      is_available(team, limits, who, day)
+      is_available(team, limits, plan.start, who, day)
     }
+  }
+}
+
+// If anyone boards or lands on this date, there's a flight.
+pub spec fn can_fly(team: Team, plan: Plan, limits: Limits, day: Int) -> Bool {
+  has_flight(limits.flight_days, day) or every who: Who {
+    not boards_on(team, plan, who, day) and not lands_on(team, plan, who, day)
+  }
+}
+
+// From the start on, nobody boards or lands on a day with no flight.
+pub spec fn keeps_flight_days(team: Team, plan: Plan, limits: Limits) -> Bool {
+  every day: Int {
+    if day >= plan.start { can_fly(team, plan, limits, day) }
   }
 }
 
@@ -241,14 +260,15 @@ pub spec fn is_safe(team: Team, plan: Plan, limits: Limits) -> Bool {
     and keeps_training(team, plan)
     and keeps_time_ashore(team, plan, limits.least_ashore)
     and keeps_other_plans(team, plan, limits)
+    and keeps_flight_days(team, plan, limits)
 }
 
 // One person is in the post on this date, and that breaks no rule.
 pub spec fn fills_date(team: Team, plan: Plan, limits: Limits, day: Int) -> Bool {
-  has_one_aboard(team, plan, day) and every who: Who {
+  has_one_aboard(team, plan, day) and can_fly(team, plan, limits, day) and every who: Who {
     if is_aboard(team, plan, who, day) {
       has_day_ashore(team, plan, who, day - limits.longest, day)
-        and not is_barred(team, limits, who, day)
+        and not is_barred(team, limits, plan.start, who, day)
         and if boards_on(team, plan, who, day) {
           has_rested(team, plan, limits.least_ashore, who, day)
         }
@@ -303,12 +323,22 @@ pub spec fn is_ashore_since(
     and every at, turn in turns { at >= count or turn.who != who or turn.lands <= since }
 }
 
-// No turn is too long, has a date that's barred to its person, or begins too soon after a landing.
+// There's a flight on the first date, or else this person is already in the post alone.
+pub spec fn can_open(team: Team, limits: Limits, start: Int, opener: Who) -> Bool {
+  has_flight(limits.flight_days, start) or every who: Who {
+    (team.is_here(who) and team.was_aboard(who, start - 1)) == (who == opener)
+  }
+}
+
+// No turn is too long, has a date that's barred to its person, begins too soon after a landing, or
+// ends on a day with no flight.
 pub spec fn has_safe_turns(team: Team, limits: Limits, start: Int, turns: [Turn]) -> Bool {
   every turn in turns { turn.lands <= turn.boarded + limits.longest }
+    and every turn in turns { has_flight(limits.flight_days, turn.lands) }
+    and (turns.size == 0 or can_open(team, limits, start, turns[0].who))
     and every turn in turns {
       every day in max(turn.boarded, start)..turn.lands {
-        not is_barred(team, limits, turn.who, day)
+        not is_barred(team, limits, start, turn.who, day)
       }
     }
     and every at, turn in turns {
@@ -322,6 +352,7 @@ pub spec fn has_safe_cycle(team: Team, plan: Plan, limits: Limits) -> Bool {
   Plan { start, turns, back_on_cycle } = plan
   since = back_on_cycle - limits.least_ashore
   team.post.rotation.keeps_to(limits.longest, limits.least_ashore)
+    and rotation.has_flights(team.post.rotation, limits.flight_days)
     and is_ashore_since(team, start, turns, turns.size, due_on(team, back_on_cycle), since)
     and every day: Int {
       day < back_on_cycle or not team.trains(due_on(team, day), day)

@@ -132,6 +132,12 @@ pub proof fn takes_turns(rotation: Rotation, day: Int) {
   claim is_due(rotation, :first, day) != is_due(rotation, :second, day)
 }
 
+// Whoever is due aboard only changes at a normal handover.
+pub proof fn stays_due(rotation: Rotation, day: Int) {
+  require phase(rotation, :first, day) != 0 and phase(rotation, :second, day) != 0
+  claim is_due(rotation, :first, day) == is_due(rotation, :first, day - 1)
+}
+
 // A stay that reaches past a handover either began at that handover, or followed a day ashore
 // that's no earlier than it.
 pub proof fn stay_is_whole(rotation: Rotation, side: Side, day: Int, boards: Side, handover: Int) {

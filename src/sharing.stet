@@ -139,6 +139,7 @@ fn limits_of(crew: Crew, elsewhere: [Turn]) -> Limits {
   // Other claims rely on this to give the agreement's limits.
   claim result.longest == crew.agreement.longest_stay
   claim result.least_ashore == crew.agreement.least_ashore and result.elsewhere == elsewhere
+  claim result.flight_days == crew.flight_days
 
   Limits {
     longest: crew.agreement.longest_stay,

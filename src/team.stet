@@ -67,6 +67,27 @@ pub fn Team.is_covered_by(self, relief: Size) -> Bool {
   relief < @reliefs.size and @reliefs[relief].covers.has(@post.name)
 }
 
+fn Team.is_in_post(self, who: Who, start: Day) -> Bool {
+  claim result == (@is_here(who) and @was_aboard(who, start - 1))
+
+  @is_here(who) and dates.run_start(@person(who).stays, start) < start
+}
+
+// This person is in this post on the day before `start`, and nobody else is.
+pub fn Team.is_alone(self, who: Who, start: Day) -> Bool {
+  claim result == every each: Who {
+    (@is_here(each) and @was_aboard(each, start - 1)) == (each == who)
+  }
+
+  for at in 0..@reliefs.size {
+    if who != :relief(at) and @is_in_post(:relief(at), start) { return false }
+  }
+
+  @is_in_post(who, start)
+    and (who == :first or not @is_in_post(:first, start))
+    and (who == :second or not @is_in_post(:second, start))
+}
+
 // Lists those who are in this post on the day before `start`.
 pub fn Team.in_post(self, start: Day) -> List<Who> {
   claim every who: Who {

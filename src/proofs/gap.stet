@@ -20,6 +20,7 @@ spec fn has_handovers(
   boards: Role,
   day: Day,
 ) -> Bool {
+  if not has_flight(attempt.limits.flight_days, day) { return true }
   lands == boards or not attempt.has(lands) or not attempt.has(boards) or every standing in was {
     if standing.aboard == lands and standing.has_rested(boards, day, attempt.limits.least_ashore) {
       any next in now { takes_over(standing, next, boards, day) }
@@ -109,7 +110,13 @@ proof fn covers_best(attempt: Attempt, all: [Standing], best: [Standing], day: D
 spec fn is_fit(attempt: Attempt, standing: Standing, day: Int) -> Bool {
   attempt.has(standing.aboard)
     and day - standing.boarded < attempt.limits.longest
-    and not plan.is_barred(attempt.team, attempt.limits, attempt.who(standing.aboard), day)
+    and not plan.is_barred(
+      attempt.team,
+      attempt.limits,
+      attempt.start,
+      attempt.who(standing.aboard),
+      day,
+    )
 }
 
 proof fn covers_fit(attempt: Attempt, all: [Standing], fit: [Standing], day: Int) {
@@ -141,6 +148,7 @@ proof fn covers_role(
   if not has_post(attempt, other, role, day + 1) { return }
   if role == standing.aboard { return }
   prove is_aboard(attempt.team, other, attempt.who(standing.aboard), day)
+  prove plan.boards_on(attempt.team, other, attempt.who(role), day + 1)
 }
 
 proof fn covers_next(attempt: Attempt, was: [Standing], now: [Standing], day: Day) {

@@ -23,13 +23,15 @@ spec fn Search.is_about(self, attempt: Attempt) -> Bool {
   @rotation == attempt.team.post.rotation
     and @longest == attempt.limits.longest
     and @least_ashore == attempt.limits.least_ashore
+    and @flight_days == attempt.limits.flight_days
     and @columns == Columns(attempt)
     and @window.start == attempt.start
     and is_clear_from(attempt.team.post, @rejoins_from)
     and every role: Role {
       if attempt.has(role) {
         every day in @window.start..@window.end {
-          @bars(role, day) == plan.is_barred(attempt.team, attempt.limits, attempt.who(role), day)
+          @bars(role, day)
+            == plan.is_barred(attempt.team, attempt.limits, attempt.start, attempt.who(role), day)
         }
       }
     }
@@ -70,7 +72,8 @@ spec fn Search.has_step(self, standing: Standing, day: Day) -> Bool {
 }
 
 spec fn Search.has_way_on(self, standing: Standing, day: Day) -> Bool {
-  (standing.boarded == day and @can_rejoin(standing.aboard, day)) or @has_step(standing, day)
+  if standing.boarded < day { return @has_step(standing, day) }
+  has_flight(@flight_days, day) and (@can_rejoin(standing.aboard, day) or @has_step(standing, day))
 }
 
 spec fn Search.can_open(self, attempt: Attempt, role: Role) -> Bool {
@@ -149,6 +152,7 @@ spec fn leads_to(attempt: Attempt, turns: [Turn], standing: Standing) -> Bool {
     and alternate(team, start, turns, attempt.who(standing.aboard), standing.boarded)
     and (turns.size == 0 or standing.boarded > start)
     and has_safe_turns(team, limits, start, turns)
+    and (turns.size > 0 or plan.can_open(team, limits, start, attempt.who(standing.aboard)))
     and (standing.boarded < start
       or has_been_ashore(attempt, turns, standing.aboard, standing.boarded - limits.least_ashore))
     and every turn in turns { turn.lands <= standing.boarded }
@@ -178,9 +182,10 @@ proof fn steps_safely(
   require turn.who == attempt.who(standing.aboard) and turn.boarded == standing.boarded
   require turn.lands == next.boarded and from < turn.lands <= turn.boarded + attempt.limits.longest
   require every day in from..turn.lands {
-    not plan.is_barred(attempt.team, attempt.limits, turn.who, day)
+    not plan.is_barred(attempt.team, attempt.limits, attempt.start, turn.who, day)
   }
 
+  require has_flight(attempt.limits.flight_days, turn.lands)
   require standing.has_rested(next.aboard, turn.lands, attempt.limits.least_ashore)
   require next.landed[Int(standing.aboard)] == turn.lands
     and next.landed[Int(waits)] >= standing.landed[Int(waits)]
@@ -195,6 +200,7 @@ proof fn ends_safely(search: Search, attempt: Attempt, proposal: Plan, standing:
 
   require search.is_complete(attempt)
     and team.post.rotation.keeps_to(limits.longest, limits.least_ashore)
+    and rotation.has_flights(team.post.rotation, limits.flight_days)
   require leads_to(attempt, proposal.turns, standing) and proposal.start == start
   require proposal.back_on_cycle == standing.boarded
     and start <= standing.boarded < search.window.end
@@ -246,6 +252,7 @@ proof fn finds_turn(search: Search, attempt: Attempt, other: Plan, at: Int, stan
   require search.is_complete(attempt) and attempt.includes(other)
   require is_acceptable(attempt.team, other, attempt.limits) and 0 <= at <= other.turns.size
   require stands_for(attempt, standing, other, at) and standing.has_landed_by(day)
+  require standing.boarded < day or has_flight(attempt.limits.flight_days, day)
   decreases other.turns.size - at
 
   claim search.has_way_on(standing, day)

@@ -105,6 +105,31 @@ proof fn boards_rested(team: Team, plan: Plan, limits: Limits, who: Who, day: In
   }
 }
 
+// People only move on the first date, at the end of a turn, or at a normal handover.
+proof fn moves_by_flight(team: Team, plan: Plan, limits: Limits, day: Int) {
+  require is_well_formed(team, plan) and has_safe_turns(team, limits, plan.start, plan.turns)
+  require has_safe_cycle(team, plan, limits) and day >= plan.start
+  claim can_fly(team, plan, limits, day)
+
+  if has_flight(limits.flight_days, day) { return }
+  prove rotation.phase(team.post.rotation, :first, day) != 0
+  prove rotation.phase(team.post.rotation, :second, day) != 0
+  if day > plan.back_on_cycle {
+    rotation.stays_due(team.post.rotation, day)
+  } else if plan.turns.find_where(turn => turn.boarded <= day < turn.lands) is some(at) {
+    prove every who: Who {
+      not boards_on(team, plan, who, day) and not lands_on(team, plan, who, day)
+    } by {
+      during_turn(team, plan, at, who, day)
+      if day > plan.start {
+        during_turn(team, plan, at, who, day - 1)
+      } else {
+        opens_alone(team, plan, who)
+      }
+    }
+  }
+}
+
 pub proof fn shows_safe(team: Team, plan: Plan, limits: Limits) {
   require is_well_formed(team, plan) and has_safe_turns(team, limits, plan.start, plan.turns)
   require has_safe_cycle(team, plan, limits)
@@ -131,6 +156,12 @@ pub proof fn shows_safe(team: Team, plan: Plan, limits: Limits) {
       boards_rested(team, plan, limits, who, day)
     }
   }
+
+  prove every day: Int {
+    if day >= plan.start { can_fly(team, plan, limits, day) }
+  } by {
+    moves_by_flight(team, plan, limits, day)
+  }
 }
 
 // What a safe plan's turn is like, for the proof that the search misses none.
@@ -140,10 +171,11 @@ pub proof fn turn_is_allowed(team: Team, plan: Plan, limits: Limits, at: Int) {
   spec turn = plan.turns[at]
   claim plan.start < turn.lands <= min(turn.boarded + limits.longest, plan.back_on_cycle)
   claim every day in max(turn.boarded, plan.start)..turn.lands {
-    not is_barred(team, limits, turn.who, day)
+    not is_barred(team, limits, plan.start, turn.who, day)
   }
 
   claim is_aboard(team, plan, turn.who, turn.lands - 1)
+    and has_flight(limits.flight_days, turn.lands)
   claim has_rested(team, plan, limits.least_ashore, taker(team, plan, at + 1), turn.lands)
 
   lands_in_plan(team, plan, at)
@@ -151,6 +183,8 @@ pub proof fn turn_is_allowed(team: Team, plan: Plan, limits: Limits, at: Int) {
 
   prove has_day_ashore(team, plan, turn.who, turn.lands - 1 - limits.longest, turn.lands - 1)
   swap_after_turn(team, plan, at, taker(team, plan, at + 1))
+  prove can_fly(team, plan, limits, turn.lands)
+  prove boards_on(team, plan, taker(team, plan, at + 1), turn.lands)
 }
 
 // Only the person with the first turn is aboard on the first date.

@@ -29,6 +29,9 @@ spec fn leads_to(attempt: Attempt, other: Plan, standing: Standing, day: Int) ->
     } else {
       has_rested(attempt.team, other, attempt.limits.least_ashore, who, day)
     })
+    and (has_flight(attempt.limits.flight_days, day) or every each: Who {
+      is_in_post(attempt.team, other, each, day - 1) == (each == who)
+    })
     and every role: Role {
       role == standing.aboard or is_ashore(attempt, other, role, standing.landed[Int(role)], day)
     }
@@ -56,6 +59,7 @@ spec fn all_come_from(attempt: Attempt, was: [Standing], now: [Standing], day: D
   every next in now {
     was.has(next)
       or (attempt.has(next.aboard)
+        and has_flight(attempt.limits.flight_days, day)
         and any standing in was { comes_from(standing, next, day, attempt.limits.least_ashore) })
   }
 }

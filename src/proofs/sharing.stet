@@ -22,7 +22,7 @@ proof fn tries_plan(team: Team, limits: Limits, start: Day, reliefs: [Size], oth
   if other.turns.find_where(turn => turn.who is :relief(_)) is some(at)
       and other.turns[at].who is :relief(relief) {
     plan.turn_is_allowed(team, other, limits, at)
-    prove is_available(team, limits, other.turns[at].who, other.turns[at].lands - 1)
+    prove is_available(team, limits, start, other.turns[at].who, other.turns[at].lands - 1)
   } else if reliefs.size > 0 {
     // A plan with no relief is in every attempt.
     prove reliefs.has(reliefs[0])
@@ -51,6 +51,7 @@ proof fn tries_everyone(team: Team, limits: Limits, start: Day, reliefs: [Size])
 spec fn is_tighter(tight: Limits, loose: Limits) -> Bool {
   tight.longest == loose.longest
     and tight.least_ashore == loose.least_ashore
+    and tight.flight_days == loose.flight_days
     and every turn in loose.elsewhere { tight.elsewhere.has(turn) }
 }
 
@@ -130,7 +131,7 @@ proof fn leaves_room_for(team: Team, proposal: Plan, limits: Limits, at: Int, ot
 
   // This is the turn's nearest date to the other's boarding.
   nearest = min(max(max(turn.boarded, proposal.start), other.boarded), turn.lands - 1)
-  prove is_available(team, limits, turn.who, nearest)
+  prove is_available(team, limits, proposal.start, turn.who, nearest)
 }
 
 proof fn stays_apart(team: Team, proposal: Plan, limits: Limits, earlier: Outcome) {
