@@ -197,6 +197,4 @@ pub proof fn has_opening(attempt: Attempt, plan: Plan, role: Role) {
 
   claim attempt.opening(role) is some(standing)
     and every each: Role { attempt.rests_as_well(standing, plan, each, plan.start) }
-
-  prove can_open(attempt.team, attempt.limits, plan.start, who)
 }

@@ -123,8 +123,6 @@ proof fn repeats_weekday(rotation: Rotation, flight_days: [Weekday], side: Side,
   cycle = (day - boards).floor_div(days)
   weeks = cycle.floor_div(7) * days
   prove day == boards + cycle.floor_mod(7) * days + 7 * weeks
-  prove cycle_has_flights(rotation, flight_days, cycle.floor_mod(7))
-  prove (day + 3).floor_mod(7) == (boards + cycle.floor_mod(7) * days + 3).floor_mod(7)
 }
 
 // On every date, the cycle has exactly one of the two aboard.

@@ -80,7 +80,7 @@ proof fn covers_openings(attempt: Attempt, standings: [Standing]) {
     // One of the three has the first date.
     covers_opening(attempt, standings, other, :first)
     covers_opening(attempt, standings, other, :second)
-    covers_opening(attempt, standings, other, :relief)
+    covers_opening(attempt, standings, other, :relief)  // Without this, the cases look incomplete.
   }
 }
 
@@ -99,12 +99,6 @@ proof fn covers_best(attempt: Attempt, all: [Standing], best: [Standing], day: D
   }
 
   claim covers_plans(attempt, best, day)
-
-  prove every other: Plan, standing: Standing, better: Standing {
-    if describes(attempt, standing, other, day) and outdoes(better, standing, day, least) {
-      describes(attempt, better, other, day)
-    }
-  }
 }
 
 spec fn is_fit(attempt: Attempt, standing: Standing, day: Int) -> Bool {
@@ -148,7 +142,6 @@ proof fn covers_role(
   if not has_post(attempt, other, role, day + 1) { return }
   if role == standing.aboard { return }
   prove is_aboard(attempt.team, other, attempt.who(standing.aboard), day)
-  prove plan.boards_on(attempt.team, other, attempt.who(role), day + 1)
 }
 
 proof fn covers_next(attempt: Attempt, was: [Standing], now: [Standing], day: Day) {

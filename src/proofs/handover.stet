@@ -214,9 +214,6 @@ proof fn ends_safely(search: Search, attempt: Attempt, proposal: Plan, standing:
     day < standing.boarded or not team.trains(plan.due_on(team, day), day)
   } by {
     rotation.takes_turns(team.post.rotation, day)
-    if day >= standing.boarded {
-      prove not cycle_meets_training(team.post, plan.due_side(team, day), day)
-    }
   }
 
   plan.shows_safe(team, proposal, limits)

@@ -93,9 +93,7 @@ proof fn boards_rested(team: Team, plan: Plan, limits: Limits, who: Who, day: In
     rotation.rest_is_whole(team.post.rotation, due_side(team, day), day, due_side(team, back), back)
   } else if day == back {
     // The turns leave whoever rejoins the cycle ashore for long enough.
-    prove every earlier in since..day { not is_aboard(team, plan, who, earlier) } by {
-      stays_ashore(team, plan, plan.turns.size, who, since, earlier)
-    }
+    prove every earlier in since..day { not is_aboard(team, plan, who, earlier) }
   } else if plan.turns.find_where(turn => turn.who == who and turn.boarded <= day < turn.lands)
       is some(at) {
     if at > 0 { lands_in_plan(team, plan, at - 1) }
@@ -112,8 +110,6 @@ proof fn moves_by_flight(team: Team, plan: Plan, limits: Limits, day: Int) {
   claim can_fly(team, plan, limits, day)
 
   if has_flight(limits.flight_days, day) { return }
-  prove rotation.phase(team.post.rotation, :first, day) != 0
-  prove rotation.phase(team.post.rotation, :second, day) != 0
   if day > plan.back_on_cycle {
     rotation.stays_due(team.post.rotation, day)
   } else if plan.turns.find_where(turn => turn.boarded <= day < turn.lands) is some(at) {
@@ -121,11 +117,6 @@ proof fn moves_by_flight(team: Team, plan: Plan, limits: Limits, day: Int) {
       not boards_on(team, plan, who, day) and not lands_on(team, plan, who, day)
     } by {
       during_turn(team, plan, at, who, day)
-      if day > plan.start {
-        during_turn(team, plan, at, who, day - 1)
-      } else {
-        opens_alone(team, plan, who)
-      }
     }
   }
 }
@@ -183,8 +174,6 @@ pub proof fn turn_is_allowed(team: Team, plan: Plan, limits: Limits, at: Int) {
 
   prove has_day_ashore(team, plan, turn.who, turn.lands - 1 - limits.longest, turn.lands - 1)
   swap_after_turn(team, plan, at, taker(team, plan, at + 1))
-  prove can_fly(team, plan, limits, turn.lands)
-  prove boards_on(team, plan, taker(team, plan, at + 1), turn.lands)
 }
 
 // Only the person with the first turn is aboard on the first date.

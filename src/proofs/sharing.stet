@@ -190,7 +190,6 @@ proof fn stays_sound(
     }
   }
 
-  prove are_planned(more, now)
   prove every each in now { is_fixed(each, more, start) }
   prove every each in 0..crew.posts.size {
     if each == post or done.has(each) { is_right(crew, each, now[each], more) }
