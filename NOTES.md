@@ -4,8 +4,9 @@
 1. What should a post get if its plan would begin on a day with no flight, and someone would have to
    board or land that day? That's so if the post is empty, has several people in it, or has someone who
    can't be kept on, such as a relief who doesn't cover it. No plan could keep rule 14 and the others,
-   so for now it gets none, and its usual line names the first date. What it really needs is a special
-   flight. A plan could instead begin on the next flight day, if rules 5 to 7 may wait until then.
+   so for now it gets none, and its usual line names the first date. That line asks for another person,
+   though what's missing is a flight. It could be worded otherwise, or a plan could begin on the next
+   flight day, if rules 5 to 7 may wait until then.
 
 ## Rules that must always hold
 1. Each of my dates has exactly one classification, and it agrees with what was recorded.

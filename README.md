@@ -53,6 +53,7 @@ Start from [examples/vessel.json](examples/vessel.json).
 | `posts` | Each has a `name`, a `rotation`, and two people, `first` and `second` |
 | `rotation` | `first_boards` is any date on which the first person normally boards, for `first_days`. The second then does `second_days` |
 | `reliefs` | People with no rotation, who stand in for others. Optional |
+| `flight_days` | The weekdays on which the helicopter flies, for the whole vessel. Optional, and every day by default |
 
 A person has a `name`, and the rest is optional.
 
@@ -63,6 +64,27 @@ A person has a `name`, and the rest is optional.
 | `stays` | Each has `boarded` and, unless they're still aboard, `landed` |
 | `standby`, `training` | Each has `from` and, for more than a day, `through`. Plans keep people ashore for training that's booked after the period |
 | `payouts` | Each has a `date` and the `days` of leave that were paid out |
+
+## Flight days
+If the helicopter only flies on some weekdays, list them beside `posts`:
+
+    "flight_days": ["Monday", "Thursday"]
+
+The names are "Monday" to "Sunday", spelled just so, in any order. In a plan, everyone then boards and
+lands on those days, reliefs included. It's the gentlest of the plans that do, which needn't be the usual
+plan with its dates moved. Recorded boardings and landings may be on any day, and the flight days change
+nothing that `calendar` and `owed` report.
+
+Every command refuses a list that's empty, repeats a day or has anything else in it. They also refuse a
+rotation if any of its normal handovers has no flight. So one whose cycle isn't a whole number of weeks,
+such as 10 and 10, needs all seven days.
+
+A plan never counts on a special flight, which matters in two places:
+- If the day after `through` has no flight, a plan has to keep on the one person who's in the post. A post
+  that's empty, has several people in it or has someone who can't be kept on gets no plan, and its line
+  names that date. Arrange a special flight, or plan again with `through` as the day before a flight.
+- The date that a post with no plan is told needn't be a flight day. Without a special flight, whoever
+  you find for it has to go out on an earlier one.
 
 ## Reliefs
 A relief has a person's fields, and `covers`, the posts that a plan may give them. Each of their stays
@@ -104,7 +126,8 @@ early to take over from a relief, where that ranks best.
 
 Before you send out plans that use reliefs, check two things:
 - A relief who's aboard in a post that gets no plan is still offered to other posts. They count as
-  landing on the first date, and no row lists that landing, so you have to arrange it yourself.
+  landing on the first flight after `through`, and no row lists that landing, so you have to arrange it
+  yourself.
 - A plan gives a relief only the least time ashore. By default that's one day, so they could do 15 days
   aboard, 1 ashore and 15 more. To spare their leave, raise `least_ashore`.
 
@@ -163,6 +186,9 @@ build yourself names posts exactly as they're spelled, and has the post of a sta
 `aboard_in`. For one pair with no relief, `propose` makes a plan and `first_gap` finds a date that no
 plan can fill. Pass those two the agreement's `least_ashore`, since they otherwise take it to be 1.
 
+A `Crew` has its `flight_days` as a list such as `[:monday, :thursday]`. `propose` and `first_gap` take
+that too, and otherwise count on a flight every day.
+
 `explain` says why one of an account's `cuts` happened, or that it was brought forward, and
 `explain_relief` does so for a relief. Each cut's deadline is its `payable_from`. To start a new period,
 give the `Person` the account's `in_hand` as `brought_forward`, and an `EarlierCut` in `cut_short` for
@@ -196,7 +222,8 @@ Proved of a plan (src/handover.stet, src/plan.stet, src/gap.stet):
 - If it's followed, exactly one person is in the post on every date from its start, including the normal
   cycle after it. On none of those dates is anyone aboard during their training, or past the longest
   stay, counting the days that they'd already done. Nobody boards before they've had the least time
-  ashore. It uses at most one relief, who covers the post.
+  ashore, and nobody boards or lands on a day with no flight. It uses at most one relief, who covers the
+  post.
 - Its list of handovers has each boarding and landing in the post, once and in order, through the return
   to the cycle. Each names the right people, and the exact days aboard of whoever lands. Several who
   land on one date are in the order of `owed`, and only the first row says who boards.
@@ -209,7 +236,8 @@ Proved of a plan (src/handover.stet, src/plan.stet, src/gap.stet):
 
 Proved of all the plans together (src/sharing.stet):
 - No relief is in two posts on one date, or boards in any post before they've had the least time ashore
-  since their last landing, recorded or planned, from any post.
+  since their last landing, recorded or planned, from any post. For one who's still aboard in another
+  post, that time begins no earlier than the first flight.
 - A post only goes without a plan if it has none, with any relief, that would leave room for the other
   posts' plans. Which post gets first choice is only tested.
 - If a post is told that a date can't be filled, it's the first such date, with the reliefs' stays in all
@@ -218,14 +246,16 @@ Proved of all the plans together (src/sharing.stet):
 
 Proved of a file that's accepted (src/crew_file.stet): nobody's stays overlap or outlast the period,
 each `cut_short` keeps to its rules, and each rotation keeps to the longest stay and the least time
-ashore. For a post that you build yourself, `propose` and `plan_crew` check the rotation on every call,
-and panic if it breaks either.
+ashore, and has a flight for every normal handover. For a post that you build yourself, `propose` and
+`plan_crew` check the rotation on every call, and panic if it breaks any of those three.
 
 These are only tested:
 - That a plan is the gentlest, ties included, and that a date is named whenever one can't be filled.
   Both are compared with a search of every schedule, on generated rotations. For a pair alone, those have
   stays of up to five weeks. With a relief or a least time ashore, they have stays of up to four days,
-  and plans are also compared on 14 and 14.
+  and plans are also compared on 14 and 14. With flight days, they have cycles of one or two weeks.
+- That each date is given its weekday in the calendar, and that the flight days change nothing in
+  `calendar` and `owed`.
 - That I keep my normal dates while a free relief does my opposite number's stays. That's tried on
   generated rotations with stays of up to four weeks, and absences of up to four stays.
 - The order in which posts choose, and which relief each gets. Those are compared with the same search,
@@ -244,7 +274,7 @@ These are only tested:
   functions.
 - The exit codes, and running on 300 people's records for 20 years. There each command was measured at
   under a second. With 20 reliefs who each cover ten posts, `plan` took about 2 seconds, even with a long
-  absence in every post. A test allows each such plan 30 seconds.
+  absence in every post, and less with fewer flight days. A test allows each such plan 30 seconds.
 
 Planning takes longer with each relief who covers a post, and the further ahead its pair's training is
 booked. With courses up to two years ahead, such a vessel took 3 to 4 seconds. One post with one relief
