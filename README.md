@@ -205,8 +205,8 @@ Proved of a statement, whether it's a relief's or anyone else's (src/statement.s
 - Leave earned always equals leave taken, paid out and still owed, and none of these is ever negative.
 - Leave earned is what was brought forward, in hand or cut short, plus the agreed amount for each day
   aboard. Only a date that's classified as leave uses any, and never more than one day.
-- Each payout is on its own date. What's owed on a date is the day before's figure, plus what the date
-  earned, less what it took and paid. The last date's figure is the account's.
+- Each payout counts on the date that's recorded for it. What's owed on a date is the day before's
+  figure, plus what the date earned, less what it took and paid. The last date's figure is the account's.
 - Which free days are leave, what's in hand, and each cut's size, deadline and settlement follow the
   rules in NOTES.md. src/leave_rules.stet writes those out, so read it as part of the claims.
 - What's payable is exactly what's left of the cuts whose deadline has come. No later date of the
@@ -214,35 +214,35 @@ Proved of a statement, whether it's a relief's or anyone else's (src/statement.s
 - A statement is refused exactly when an earlier cut breaks a rule for `cut_short` in NOTES.md, or a
   payout is outside the period or is more than was owed on its date. A payout's refusal names such a date.
 
-Proved of a new period (src/new_period.stet): with the same agreement, rotation and records, and with
-what's in hand and each unsettled cut carried forward, every remaining date takes the same leave, and
-ends with the same in hand, to make up and payable. Copying those from the printed report is only tested.
+Proved of a new period (src/new_period.stet): if you carry forward what's in hand and each unsettled cut,
+remove the earlier payouts and change nothing else, then every remaining date takes the same leave. It
+also ends with the same in hand, to make up and payable. Copying from the printed report is only tested.
 
-Proved of a plan (src/handover.stet, src/plan.stet, src/gap.stet):
-- If it's followed, exactly one person is in the post on every date from its start, including the normal
-  cycle after it. On none of those dates is anyone aboard during their training, or past the longest
-  stay, counting the days that they'd already done. Nobody boards before they've had the least time
-  ashore, and nobody boards or lands on a day with no flight. It uses at most one relief, who covers the
-  post.
-- Its list of handovers has each boarding and landing in the post, once and in order, through the return
-  to the cycle. Each names the right people, and the exact days aboard of whoever lands. Several who
-  land on one date are in the order of `owed`, and only the first row says who boards.
-- A plan is found whenever the pair and the relief who's being tried can take such turns, and be back on
-  the cycle in the time that NOTES.md allows. That search always ends. Its totals for ranking plans are
-  checked for overflow as it runs, and nothing else in it can panic.
-- If a date is said to need a third person or another relief, no turns that keep those rules can fill
-  every date up to and including it, by the pair or with any one relief who covers the post. Some such
-  turns do fill every date before it.
+Proved of a plan, if it's followed (src/handover.stet, src/plan.stet). These hold on every date from its
+start, including the normal cycle after it:
+- Exactly one person is in the post. The plan uses at most one relief, who covers the post.
+- Nobody is aboard during their training, or past the longest stay, counting the days already done.
+- Nobody boards before they've had the least time ashore.
+- Nobody boards or lands in the post on a day with no flight.
 
-Proved of all the plans together (src/sharing.stet):
-- No relief is in two posts on one date, or boards in any post before they've had the least time ashore
-  since their last landing, recorded or planned, from any post. For one who's still aboard in another
-  post, that time begins no earlier than the first flight.
-- A post only goes without a plan if it has none, with any relief, that would leave room for the other
-  posts' plans. Which post gets first choice is only tested.
-- If a post is told that a date can't be filled, it's the first such date, with the reliefs' stays in all
-  the plans taken as fixed. The pair, with at most one relief, can fill every earlier date and keep every
-  rule. That a post with such a date is told it, and not just that there's no way back, is only tested.
+Proved of its list of handovers: it has each boarding and landing in the post, once and in order, through
+the return to the cycle. Each names the right people, and the exact days aboard of whoever lands. Several
+who land on one date are in the order of `owed`, and only the first row says who boards.
+
+Proved of all the plans together (src/sharing.stet): no two plans have the same relief on one date. No
+relief boards before they've had the least time ashore since their last landing from any post, recorded
+or planned. If a relief is aboard in a post that gets no plan, this counts on you to land them on the
+first flight after `through`.
+
+Proved of a post that gets no plan (src/sharing.stet, src/gap.stet). These take the other posts' plans as
+fixed, and allow the pair just one relief, so two reliefs between them may still be able to fill the post:
+- No plan that keeps the rules above is back on the cycle in the time that NOTES.md allows.
+- If its line names a date, that's the first that can't be filled. The dates before it can all be filled,
+  with no rule broken on any of them. But whoever fills the last of those may have no flight home before
+  their training or the longest stay, so you may have to replace them on an earlier flight.
+
+The search for a post's plan is proved to end. With a rotation that a file could have, it can only panic
+if its totals for ranking plans overflow.
 
 Proved of a file that's accepted (src/crew_file.stet): nobody's stays overlap or outlast the period,
 each `cut_short` keeps to its rules, and each rotation keeps to the longest stay and the least time
