@@ -44,3 +44,50 @@ are on 14 and 14, she normally boards on Monday 2027-01-04, and the longest stay
 7. **Planning is slow if every relief covers every post.** With 150 posts, 20 such reliefs and courses up
    to a year ahead, it took 31 seconds on 14 and 14, and 132 on 28 and 28. With ten posts each, those took
    3 and 12 seconds.
+
+## 2027-01-07, at 35a939f
+**No bug was found.** This review looked where the one above didn't, and adds six gaps for the owner.
+
+### What was tried
+- A separate model of the leave rules on 3,000 random crews, with 38,000 payouts, cuts carried forward,
+  standby and six rates. Every row of `calendar` and `owed` matched, deadlines and reasons included.
+- 3,000 crews with no `flight_days`, and again with all seven. Their plans were those of c11cd52, from
+  before flight days.
+- 4,000 absences of up to 26 stays, some on very uneven rotations or with one day of records. The other of
+  the pair always kept their dates.
+- Following the printed plans of 3,287 crews, and planning again on the way. See gap 9.
+- The library, on records built by hand: unsorted, overlapping and future stays, and an empty period.
+- Control characters in names, the most distant deadlines, no posts, and a report piped back in.
+- Times for 150 posts and 20 reliefs, changing the limits and the training. On 14 and 14, `plan` took
+  6 seconds at most. With a cut in every cycle for 20 years, the other commands took under a second.
+
+### For the owner to decide
+Each follows README.md or NOTES.md, so none is counted as a bug. Ana and João are as above, in the Cook's
+post. The Rigger's pair is on the same cycle and later in the file, and `through` is 2027-01-13.
+
+8. **"Needs another relief" is printed when the reliefs on hand could fill every post.** Both pairs have a
+   course on 2027-02-10. Rui covers both posts, and Eva, who's listed second, covers only the Cook's. The
+   Cook gets Rui, Eva gets nothing, and the Rigger is told that nobody can be aboard that day. With Eva
+   listed first, both get plans. It's the order of choosing that the owner asked for, but nothing hints
+   that a swap would do. Should a post leave a relief to one that has nobody else?
+9. **Following the plans exactly can lose a post its plan.** Take gap 8, and add a course on 2027-01-20 for
+   Rui and the Cook's pair. Now both posts get plans, with Eva as Cook and Rui as Rigger on 2027-02-10.
+   Record Eva's boarding on 2027-01-18 as planned, and plan again with `through` as 2027-01-20. The Cook
+   takes Rui, and the Rigger "needs another relief", though the first plans still work. Of the 3,287 random
+   crews, 3 lost a plan and 133 more had dates or people changed. A file can't say that a relief is already
+   booked. Should it be able to, or should README.md warn of this?
+10. **A forgotten landing earns leave, with no warning.** Leave out Ana's landing on 2027-01-18, record
+    João's boarding, and set `through` to 2027-01-31. She's owed 28 days where it should be 0, and `owed`
+    says nothing of a stay that's past the longest, or of two people in one post. Recorded stays may break
+    the limits, so it could be true. Should `owed` point such a stay out?
+11. **"No safe way back to the cycle was found" comes with no reason and no handovers.** With a longest
+    stay and a least time ashore of 14, one handover that's a day late is enough: João boards on
+    2027-01-19, and `through` is 2027-01-23. It's true, and a `least_ashore` of 13 gives a plan. But neither
+    README.md nor NOTES.md quotes that line, or says what to do about it.
+12. **Two posts with no plan can both count on one relief.** Both pairs train for all of February, and Rui
+    alone covers them. Each line names 2027-02-22, but he can only keep one post filled until then.
+    README.md warns of this, and the report doesn't.
+13. **An absence with no known end is slow if it's entered as lasting until 9999-12-31.** For Ana alone,
+    with one relief, `plan` took 34 seconds and 4 GB, and printed about 208,000 rows. Until 2099, it took
+    0.3 seconds. Long rotations are slow too: 27 seconds for 20 posts on 90 and 90, where four posts
+    had ten reliefs each.
