@@ -832,3 +832,30 @@ test "the gentlest plan on flight days needn't be the usual one, moved" with sce
   file = one_post("2027-01-24", ana, second_stay, rui, longest: 21)
   expect_plans(with_flights(twice_weekly, file), expected)
 }
+
+// A post on 14 and 14. Each of its pair is given by their name and their records.
+fn post_of(name: Str, first: (Str, Str), second: (Str, Str)) -> Text {
+  """
+    \{"name": "{name}",
+     "rotation": \{"first_boards": "2027-01-04", "first_days": 14, "second_days": 14},
+     "first": \{"name": "{first.0}", {first.1}}, "second": \{"name": "{second.0}", {second.1}}}
+    """
+}
+
+// A file from 2027-01-04 with any posts.
+fn crew_of(through: Str, posts: [Text], reliefs: Str = "", longest: Int = 21) -> Text {
+  """
+    \{"agreement": \{"leave_per_day_aboard": 1, "longest_stay": {longest}},
+     "from": "2027-01-04", "through": "{through}",
+     "posts": [{posts.join(", ")}], "reliefs": [{reliefs}]}
+    """
+}
+
+const no_stays = `"stays": []`
+const never_landed = `"stays": [{"boarded": "2027-01-04"}]`
+
+test "a post whose flight didn't come needs a special flight, and not a person" with scenarios {
+  cook = post_of("Cook", ("Ana", never_landed), ("João", no_stays))
+  file = with_flights(twice_weekly, crew_of("2027-01-18", [cook], longest: 15))
+  expect_plans(file, "Cook: needs a special flight by 2027-01-19\n")
+}
