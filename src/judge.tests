@@ -264,7 +264,12 @@ pub fn try_everything(case: Case) -> Outlook {
 }
 
 // What a post should be told. With a plan, `relief` is the one who has its picture's R.
-pub data Verdict { way: Way? = none, relief: Size? = none, gaps: List<Int?> = [] }
+pub data Verdict {
+  way: Way? = none,
+  relief: Size? = none,
+  gaps: List<Int?> = [],
+  daily_gaps: List<Int?> = [],  // What `gaps` would be with a flight every day.
+}
 
 // The stays that a picture gives its relief.
 fn relief_stays(picture: Str) -> List<Span> {
@@ -296,8 +301,18 @@ fn case_of(crew: Crew, post: Post, relief: Relief? = none, planned: List<Span> =
   }
 }
 
-// Lets each post choose in turn. For one with no plan, `gaps` has the first gap with each relief
-// who covers it, given all the plans, or just the pair's if there are none.
+// Gives the first gap with each relief who covers the post, or just the pair's if there are none.
+fn gaps_of(crew: Crew, post: Post, planned: [List<Span>]) -> List<Int?> {
+  var cases = List<Case>()
+  for at, relief in crew.reliefs {
+    if relief.covers.has(post.name) { cases.push(case_of(crew, post, relief, planned[at])) }
+  }
+
+  if cases.is_empty() { cases.push(case_of(crew, post)) }
+  cases.map(case => try_everything(case).first_gap)
+}
+
+// Lets each post choose in turn. For one with no plan, the gaps take all the plans as fixed.
 pub fn share_out(crew: Crew) -> List<Verdict> {
   alone = crew.posts.map(post => try_everything(case_of(crew, post)))
   var verdicts = alone.map(outlook => Verdict { way: outlook.gentlest })
@@ -322,13 +337,9 @@ pub fn share_out(crew: Crew) -> List<Verdict> {
 
   for post, edit verdict in verdicts {
     if verdict.way is not none { continue }
-    for at, relief in crew.reliefs {
-      if not relief.covers.has(crew.posts[post].name) { continue }
-      outlook = try_everything(case_of(crew, crew.posts[post], relief, planned[at]))
-      verdict.gaps.push(outlook.first_gap)
-    }
-
-    if verdict.gaps.is_empty() { verdict.gaps.push(alone[post].first_gap) }
+    verdict.gaps = gaps_of(crew, crew.posts[post], planned)
+    daily = Crew { ..crew, flight_days: flights.every_day }
+    verdict.daily_gaps = gaps_of(daily, crew.posts[post], planned)
   }
 
   verdicts

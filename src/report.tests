@@ -88,21 +88,29 @@ test "flying the printed handovers is safe, and as gentle as can be" (vessel: Ve
   }
 }
 
-// Returns the lines that the judge's verdict calls for, with each handover's date and who boards.
-fn expected_lines(given: Crew, post: Post, verdict: judge.Verdict) -> List<Text> {
-  way = verdict.way else {
-    if verdict.gaps.has(none) {
-      return ["{post.name}: no safe way back to the cycle was found"]
-    }
-
-    date = date_of(verdict.gaps.filter_map(gap => gap).max() else panic("there's a gap"))
-    if given.reliefs.any(relief => relief.covers.has(post.name)) {
-      return ["{post.name}: needs another relief, since nobody can be aboard on {date}"]
-    }
-
-    return ["{post.name}: needs a third person, since neither can be aboard on {date}"]
+// Returns the lines for a post that the judge gives no plan.
+fn expected_advice(given: Crew, post: Post, verdict: judge.Verdict) -> List<Text> {
+  if verdict.gaps.has(none) {
+    return ["{post.name}: no safe way back to the cycle was found"]
   }
 
+  day = verdict.gaps.filter_map(gap => gap).max() else panic("there's a gap")
+  date = date_of(day)
+  if judge.flight_from(given.flight_days, 0) > day
+      and verdict.daily_gaps.any(gap => gap is none or (gap is some(later) and later > day)) {
+    return ["{post.name}: needs a special flight by {date}"]
+  }
+
+  if given.reliefs.any(relief => relief.covers.has(post.name)) {
+    return ["{post.name}: needs another relief, since nobody can be aboard on {date}"]
+  }
+
+  ["{post.name}: needs a third person, since neither can be aboard on {date}"]
+}
+
+// Returns the lines that the judge's verdict calls for, with each handover's date and who boards.
+fn expected_lines(given: Crew, post: Post, verdict: judge.Verdict) -> List<Text> {
+  way = verdict.way else return expected_advice(given, post, verdict)
   var lines: List<Text> = ["{post.name}: on its normal cycle from {date_of(way.picture.size - 1)}"]
   for day, letter in way.picture.bytes {
     person = match letter {

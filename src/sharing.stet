@@ -4,6 +4,7 @@ part proofs/sharing
 import ./attempt { Attempt }
 import ./crew { Crew }
 import ./dates { Day }
+import ./flights { has_flight_in }
 import ./gap { can_reach, fills_until, first_gap, is_gap }
 import ./handover { Proposal, is_acceptable, propose }
 import ./plan { Limits, Plan, Turn, boards_on, has_rested, is_aboard, is_available }
@@ -94,8 +95,31 @@ spec fn is_in_time(team: Team, limits: Limits, start: Day, outcome: Outcome) -> 
   }
 }
 
+// The pair can fill each date through this one, alone or with one relief who covers the post.
+spec fn can_be_filled(team: Team, limits: Limits, start: Day, day: Int) -> Bool {
+  can_reach(Attempt { team, limits, start }, day + 1) or any relief in 0..team.reliefs.size {
+    team.is_covered_by(relief) and can_reach(Attempt { team, limits, start, relief }, day + 1)
+  }
+}
+
+// The date is before the first flight, and special flights alone would fill it.
+spec fn only_lacks_flight(team: Team, limits: Limits, start: Day, day: Int) -> Bool {
+  not has_flight_in(limits.flight_days, start, day)
+    and can_be_filled(team, Limits { ..limits, flight_days: flights.every_day }, start, day)
+}
+
+// Nobody is sent to find a person when it's a flight that's missing.
+spec fn asks_rightly(team: Team, limits: Limits, start: Day, outcome: Outcome) -> Bool {
+  match outcome {
+    :needs_third_person(day) | :needs_another_relief(day) =>
+      not only_lacks_flight(team, limits, start, day)
+    :planned(_) | :no_way_back => true
+  }
+}
+
 fn why_no_plan(team: Team, limits: Limits, start: Day) -> Outcome {
   claim is_true_reason(team, limits, start, result) and is_in_time(team, limits, start, result)
+  claim asks_rightly(team, limits, start, result)
 
   reliefs = covering(team)
   if reliefs.is_empty() {
@@ -236,6 +260,7 @@ pub fn plan_crew(crew: Crew) -> List<Outcome> {
       has_relief_turns(turns, outcome)
         and is_right(crew, post, outcome, turns)
         and is_in_time(team_of(crew, post), limits_of(crew, turns), crew.period.end, outcome)
+        and asks_rightly(team_of(crew, post), limits_of(crew, turns), crew.period.end, outcome)
     }
   }
 
