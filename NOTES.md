@@ -1,12 +1,10 @@
 # Notes
 
 ## Open questions
-1. What should a post get if its plan would begin on a day with no flight, and someone would have to
-   board or land that day? That's so if the post is empty, has several people in it, or has someone who
-   can't be kept on, such as a relief who doesn't cover it. No plan could keep rule 14 and the others,
-   so for now it gets none, and its usual line names the first date. That line asks for another person,
-   though what's missing is a flight. It could be worded otherwise, or a plan could begin on the next
-   flight day, if rules 5 to 7 may wait until then.
+1. Should rule 16 count on two reliefs in one post? Say that Rui is aboard and has to land on Wednesday,
+   Eva is only free from then, and the first flight is on Thursday. A special flight could swap them, but
+   a plan may use just one relief, so even daily flights would leave the post that gap. For now it "needs
+   another relief".
 
 ## Rules that must always hold
 1. Each of my dates has exactly one classification, and it agrees with what was recorded.
@@ -34,6 +32,8 @@
     all the printed plans.
 14. A plan never has me board or land on a day with no flight.
 15. A file with all seven flight days gets the same answers as one without `flight_days`.
+16. I'm never told to find another person for a date before the first flight, if special flights alone
+    would fill it.
 
 Rules 1 to 11 and 14 hold for a relief as they do for anyone else.
 
@@ -122,6 +122,9 @@ Plans:
 - If there's any date ahead that can't be filled, however distant, the post gets no plan, and the report
   names the first such date. It "needs a third person" if no relief covers it. Otherwise it "needs
   another relief", and the date is the one for the relief who lasts longest.
+- It "needs a special flight" instead if there's no flight from the first date through that one, and a
+  flight every day would let it be filled through that date. As in a plan, that's by the pair with at
+  most one relief. The dates after it aren't looked at, so the post may then turn out to need a person too.
 - That line takes the reliefs' stays in all the printed plans as fixed, including those of posts that
   chose later. It sets nothing aside for other posts with no plan.
 - The date that's named needn't be a flight day. Whoever is aboard counts as filling each date until

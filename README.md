@@ -81,8 +81,9 @@ such as 10 and 10, needs all seven days.
 
 A plan never counts on a special flight, which matters in two places:
 - If the day after `through` has no flight, a plan has to keep on the one person who's in the post. A post
-  that's empty, has several people in it or has someone who can't be kept on gets no plan, and its line
-  names that date. Arrange a special flight, or plan again with `through` as the day before a flight.
+  that's empty, has several people in it or has someone who can't be kept on until the first flight gets
+  no plan. If special flights alone would fill the date, its line is `Cook: needs a special flight by
+  2027-01-19`. Arrange one, record who boards and lands, and plan again.
 - The date that a post with no plan is told needn't be a flight day. Without a special flight, whoever
   you find for it has to go out on an earlier one.
 
@@ -180,11 +181,13 @@ fn main() {
 }
 ```
 
-`plan_crew` gives each post a plan, or the reason why it has none. Turns and handovers name people by a
-`Who`, which is `:first`, `:second` or `:relief` with a position in `crew.reliefs`. A `Relief` that you
-build yourself names posts exactly as they're spelled, and has the post of a stay that's under way as
-`aboard_in`. For one pair with no relief, `propose` makes a plan and `first_gap` finds a date that no
-plan can fill. Pass those two the agreement's `least_ashore`, since they otherwise take it to be 1.
+`plan_crew` gives each post a plan, or the reason why it has none. `:needs_special_flight` is a missing
+flight, and `:needs_third_person` or `:needs_another_relief` a missing person. Turns and handovers name
+people by a `Who`, which is `:first`, `:second` or `:relief` with a position in `crew.reliefs`. A
+`Relief` that you build yourself names posts exactly as they're spelled, and has the post of a stay
+that's under way as `aboard_in`. For one pair with no relief, `propose` makes a plan and `first_gap`
+finds a date that no plan can fill. Pass those two the agreement's `least_ashore`, since they otherwise
+take it to be 1.
 
 A `Crew` has its `flight_days` as a list such as `[:monday, :thursday]`. `propose` and `first_gap` take
 that too, and otherwise count on a flight every day.
@@ -240,6 +243,8 @@ fixed, and allow the pair just one relief, so two reliefs between them may still
 - If its line names a date, that's the first that can't be filled. The dates before it can all be filled,
   with no rule broken on any of them. But whoever fills the last of those may have no flight home before
   their training or the longest stay, so you may have to replace them on an earlier flight.
+- It needs a special flight, and not a person, exactly when that date is before the first flight and a
+  flight every day would let the post be filled through it.
 
 The search for a post's plan is proved to end. With a rotation that a file could have, it can only panic
 if its totals for ranking plans overflow.

@@ -118,21 +118,17 @@ fn drop_outdone(edit standings: List<Standing>, day: Day, least_ashore: StayLeng
   standings.retain(each => each.boarded >= latest[Int(each.aboard)])
 }
 
-// Returns the first date from the start on that no choice of handovers can fill, because each
-// person would be in training, past the longest stay, too soon ashore, needed in another post or
-// without a flight.
-pub fn first_gap(attempt: Attempt) -> Day? {
-  claim if result is some(gap) { gap >= attempt.start and is_gap(attempt, gap) }
-  claim if result is some(gap) { can_reach(attempt, gap) }
+// Returns the first date from the start up to `end` that no choice of handovers can fill, because
+// each person would be in training, past the longest stay, too soon ashore, needed in another post
+// or without a flight.
+pub fn gap_before(attempt: Attempt, end: Day) -> Day? {
+  require attempt.start <= end
+  claim if result is some(gap) { attempt.start <= gap < end and is_gap(attempt, gap) }
+  claim can_reach(attempt, result else end)
+  claim (result is none) == can_reach(attempt, end)
 
   start = attempt.start
   longest = attempt.limits.longest
-  post = attempt.team.post
-
-  // After their last training, the pair can repeat for ever what they did between two handovers on
-  // one weekday. Any eight handovers have two such, and by then a relief is no longer needed.
-  trained = (post.first.training + post.second.training).map(course => course.end).max() else start
-  end = min(max(trained, start) + (week + 1) * longest + 1, dates.last_day + 1)
   window = Span { start, end }
   is_barred = Role.all.map(role => attempt.barred_days(role, window))
 
@@ -165,4 +161,22 @@ pub fn first_gap(attempt: Attempt) -> Day? {
   }
 
   none
+}
+
+// Returns the first date that can't be filled, however distant.
+pub fn first_gap(attempt: Attempt) -> Day? {
+  claim if result is some(gap) {
+    attempt.start <= gap <= dates.last_day and is_gap(attempt, gap)
+  }
+
+  claim if result is some(gap) { can_reach(attempt, gap) }
+
+  start = attempt.start
+  post = attempt.team.post
+
+  // After their last training, the pair can repeat for ever what they did between two handovers on
+  // one weekday. Any eight handovers have two such, and by then a relief is no longer needed.
+  trained = (post.first.training + post.second.training).map(course => course.end).max() else start
+  end = min(max(trained, start) + (week + 1) * attempt.limits.longest + 1, dates.last_day + 1)
+  gap_before(attempt, end)
 }

@@ -785,7 +785,7 @@ const twice_weekly = `["Thursday", "Monday"]`
 
 test "a post that's empty on a first date with no flight is told that date" with scenarios {
   file = with_flights(twice_weekly, rigger("2027-01-18", first_stay, `"stays": []`, longest: 21))
-  expect_plans(file, "Rigger: needs a third person, since neither can be aboard on 2027-01-19\n")
+  expect_plans(file, "Rigger: needs a special flight by 2027-01-19\n")
 }
 
 test "posts may hand over on different flight days" with scenarios {

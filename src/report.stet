@@ -185,6 +185,7 @@ fn describe_plan(team: Team, proposal: Plan) -> Text {
 fn describe_outcome(team: Team, outcome: Outcome) -> Text {
   match outcome {
     :planned(proposal) => describe_plan(team, proposal)
+    :needs_special_flight(gap) => "needs a special flight by {date_of(gap)}\n"
     :needs_third_person(gap) =>
       "needs a third person, since neither can be aboard on {date_of(gap)}\n"
     :needs_another_relief(gap) =>

@@ -4,15 +4,20 @@ part proofs/sharing
 import ./attempt { Attempt }
 import ./crew { Crew }
 import ./dates { Day }
-import ./flights { has_flight_in }
-import ./gap { can_reach, fills_until, first_gap, is_gap }
+import ./flights { has_flight_in, next_flight }
+import ./gap { can_reach, fills_until, first_gap, gap_before, is_gap }
 import ./handover { Proposal, is_acceptable, propose }
 import ./plan { Limits, Plan, Turn, boards_on, has_rested, is_aboard, is_available }
 import ./team { Team, Who }
 
 // The date is the first that can't be filled, given all the other posts' plans. With reliefs, it's
 // that of the one who lasts longest.
-pub type Outcome = planned(Plan) | needs_third_person(Day) | needs_another_relief(Day) | no_way_back
+pub type Outcome =
+  | planned(Plan)
+  | needs_special_flight(Day)  // It's before the first flight, and daily flights would fill it.
+  | needs_third_person(Day)
+  | needs_another_relief(Day)
+  | no_way_back
 
 // Returns the reliefs who cover the post, in order.
 fn covering(team: Team) -> List<Size> {
@@ -70,12 +75,20 @@ fn best_plan(team: Team, limits: Limits, start: Day) -> Plan? {
   best?.plan
 }
 
+// The pair can fill each date through this one, alone or with one relief who covers the post.
+spec fn can_be_filled(team: Team, limits: Limits, start: Day, day: Int) -> Bool {
+  can_reach(Attempt { team, limits, start }, day + 1) or any relief in 0..team.reliefs.size {
+    team.is_covered_by(relief) and can_reach(Attempt { team, limits, start, relief }, day + 1)
+  }
+}
+
 // A date is only named if it can't be reached, by the pair if no relief covers the post, and
 // otherwise with any relief who does.
 spec fn is_true_reason(team: Team, limits: Limits, start: Day, outcome: Outcome) -> Bool {
   is_covered = any relief in 0..team.reliefs.size { team.is_covered_by(relief) }
   match outcome {
     :planned(_) => false
+    :needs_special_flight(day) => not can_be_filled(team, limits, start, day)
     :needs_third_person(day) => not is_covered and is_gap(Attempt { team, limits, start }, day)
     :needs_another_relief(day) => is_covered and every relief in 0..team.reliefs.size {
       if team.is_covered_by(relief) { is_gap(Attempt { team, limits, start, relief }, day) }
@@ -87,18 +100,12 @@ spec fn is_true_reason(team: Team, limits: Limits, start: Day, outcome: Outcome)
 // Every date before the one that's named can be filled, by the pair with at most one relief.
 spec fn is_in_time(team: Team, limits: Limits, start: Day, outcome: Outcome) -> Bool {
   match outcome {
+    :needs_special_flight(day) => can_be_filled(team, limits, start, day - 1)
     :needs_third_person(day) => can_reach(Attempt { team, limits, start }, day)
     :needs_another_relief(day) => any relief in 0..team.reliefs.size {
-      can_reach(Attempt { team, limits, start, relief }, day)
+      team.is_covered_by(relief) and can_reach(Attempt { team, limits, start, relief }, day)
     }
     :planned(_) | :no_way_back => true
-  }
-}
-
-// The pair can fill each date through this one, alone or with one relief who covers the post.
-spec fn can_be_filled(team: Team, limits: Limits, start: Day, day: Int) -> Bool {
-  can_reach(Attempt { team, limits, start }, day + 1) or any relief in 0..team.reliefs.size {
-    team.is_covered_by(relief) and can_reach(Attempt { team, limits, start, relief }, day + 1)
   }
 }
 
@@ -108,13 +115,25 @@ spec fn only_lacks_flight(team: Team, limits: Limits, start: Day, day: Int) -> B
     and can_be_filled(team, Limits { ..limits, flight_days: flights.every_day }, start, day)
 }
 
-// Nobody is sent to find a person when it's a flight that's missing.
+// Nobody is sent to find a person when it's a flight that's missing, or the other way around.
 spec fn asks_rightly(team: Team, limits: Limits, start: Day, outcome: Outcome) -> Bool {
   match outcome {
+    :needs_special_flight(day) => only_lacks_flight(team, limits, start, day)
     :needs_third_person(day) | :needs_another_relief(day) =>
       not only_lacks_flight(team, limits, start, day)
     :planned(_) | :no_way_back => true
   }
+}
+
+fn needs_special_flight(team: Team, limits: Limits, start: Day, day: Day) -> Bool {
+  require start <= day <= dates.last_day
+  claim result == only_lacks_flight(team, limits, start, day)
+
+  if next_flight(limits.flight_days, start) <= day { return false }
+  daily = Limits { ..limits, flight_days: flights.every_day }
+  gap_before(Attempt { team, limits: daily, start }, day + 1) is none
+    or covering(team)
+      .any(relief => gap_before(Attempt { team, limits: daily, start, relief }, day + 1) is none)
 }
 
 fn why_no_plan(team: Team, limits: Limits, start: Day) -> Outcome {
@@ -123,7 +142,9 @@ fn why_no_plan(team: Team, limits: Limits, start: Day) -> Outcome {
 
   reliefs = covering(team)
   if reliefs.is_empty() {
-    return :needs_third_person(first_gap(Attempt { team, limits, start }) else return :no_way_back)
+    day = first_gap(Attempt { team, limits, start }) else return :no_way_back
+    if needs_special_flight(team, limits, start, day) { return :needs_special_flight(day) }
+    return :needs_third_person(day)
   }
 
   var latest = start
@@ -142,6 +163,7 @@ fn why_no_plan(team: Team, limits: Limits, start: Day) -> Outcome {
       max(latest, first_gap(Attempt { team, limits, start, relief }) else return :no_way_back)
   }
 
+  if needs_special_flight(team, limits, start, latest) { return :needs_special_flight(latest) }
   :needs_another_relief(latest)
 }
 
@@ -297,6 +319,7 @@ pub fn plan_crew(crew: Crew) -> List<Outcome> {
       and has_relief_turns(fixed, outcome)
       and is_right(crew, post, outcome, fixed)
       and is_in_time(team_of(crew, post), limits, start, outcome)
+      and asks_rightly(team_of(crew, post), limits, start, outcome)
   }
 
   outcomes

@@ -32,6 +32,7 @@ fn shared(
       .filter(turn => turn.who is :relief(_))
       .map(turn => "{turn.boarded}-{turn.lands}")
       .join(" ")
+    :needs_special_flight(day) => "special flight by {day}"
     :needs_third_person(day) => "third person on {day}"
     :needs_another_relief(day) => "another relief on {day}"
     :no_way_back => "no way back"
@@ -80,7 +81,7 @@ test "a relief who's aboard elsewhere only begins to rest once a flight has land
   // That's so even if their own post gets no plan.
   stranded = Relief { ..aboard, covers: ["Cook"] }
   expect shared([cook, medic], [stranded], [:monday, :thursday])
-    == ["another relief on 11", "third person on 5"]
+    == ["another relief on 11", "special flight by 5"]
 }
 
 test "a relief doesn't fill a date if no flight would land them in time for their next stay" {
@@ -94,6 +95,20 @@ test "a relief doesn't fill a date if no flight would land them in time for thei
   aboard = relief(stays: [span(0, 5)])
   expect shared([cook, medic], [aboard], [:thursday, :saturday]) == ["14-28", "another relief on 9"]
   expect shared([cook, medic], [aboard], [:thursday, :sunday]) == ["14-28", "another relief on 7"]
+}
+
+test "a special flight is only asked for if someone who's free could take it" {
+  // The first date is a Tuesday, and both of each pair have a course the next day.
+  posts: List<Post> = [post("Cook", [span(6, 7)]), post("Medic", [span(6, 7)])]
+  flight_days: FlightDays = [:monday, :thursday]
+  expect shared(posts, [], flight_days) == ["third person on 6", "third person on 6"]
+  rui = Relief { ..relief(), covers: ["Cook"] }
+  expect shared(posts, [rui], flight_days) == ["special flight by 6", "third person on 6"]
+
+  // No flight frees a relief whom the medic's plan keeps on.
+  medic = Post { ..posts[1], first: Person { name: "Ana", training: [span(6, 7)] } }
+  expect shared([posts[0], medic], [relief(stays: [span(0, 5)])], flight_days)
+    == ["another relief on 6", "0-14"]
 }
 
 type Days = Int where 1 <= it <= 28

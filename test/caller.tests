@@ -127,6 +127,17 @@ test "a caller can give the flight days, for a pair or a crew" {
   expect days_owed.first_gap(post, 9, january(17), flight_days: flight_days) == january(24)
 }
 
+test "a caller can tell a missing flight from a missing person" {
+  // Ana has a course on Sunday the 17th, which has no flight.
+  var post = cook()
+  post.first.training = [span(17, 18)]
+  var crew = Crew { agreement, period: span(1, 17), posts: [post], flight_days: [:monday, :friday] }
+  expect days_owed.plan_crew(crew) == [:needs_special_flight(january(17))]
+
+  crew.posts[0].second.training = [span(17, 18)]
+  expect days_owed.plan_crew(crew) == [:needs_third_person(january(17))]
+}
+
 test "a caller can tell why records were refused" {
   expect days_owed.read_crew("[]") fails days_owed.Invalid { .. }
 

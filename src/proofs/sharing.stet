@@ -215,6 +215,7 @@ spec fn is_explained(
       } else {
         is_true_reason(team_of(crew, post), limits, crew.period.end, outcome)
           and is_in_time(team_of(crew, post), limits, crew.period.end, outcome)
+          and asks_rightly(team_of(crew, post), limits, crew.period.end, outcome)
       }
     }
 }
