@@ -859,3 +859,77 @@ test "a post whose flight didn't come needs a special flight, and not a person" 
   file = with_flights(twice_weekly, crew_of("2027-01-18", [cook], longest: 15))
   expect_plans(file, "Cook: needs a special flight by 2027-01-19\n")
 }
+
+// Ana and Bia are aboard, and both pairs have a course on 2027-02-10.
+fn both_need_relief(reliefs: Str) -> Text {
+  aboard = training(never_landed, "2027-02-10", "2027-02-10")
+  ashore = training(no_stays, "2027-02-10", "2027-02-10")
+  cook = post_of("Cook", ("Ana", aboard), ("João", ashore))
+  crew_of("2027-01-13", [cook, post_of("Rigger", ("Bia", aboard), ("Caio", ashore))], reliefs)
+}
+
+const rui_for_both = `{"name": "Rui", "covers": ["Cook", "Rigger"]}`
+const rui_and_eva = rui_for_both + `, {"name": "Eva", "covers": ["Cook"]}`
+
+test "a post leaves its relief to one that has nobody else" with scenarios {
+  expected = """
+    Cook: on its normal cycle from 2027-02-15
+    Date        Boards  Lands  After days aboard
+    2027-01-18  João    Ana                   14
+    2027-02-01  Ana     João                  14
+    2027-02-10  Eva     Ana                    9
+    2027-02-15  João    Eva                    5
+
+    Rigger: on its normal cycle from 2027-02-15
+    Date        Boards  Lands  After days aboard
+    2027-01-18  Caio    Bia                   14
+    2027-02-01  Bia     Caio                  14
+    2027-02-10  Rui     Bia                    9
+    2027-02-15  Caio    Rui                    5
+
+    """
+  expect_plans(both_need_relief(rui_and_eva), expected)
+}
+
+test "planning again, after the cook's relief has boarded, keeps the rigger's plan" with scenarios {
+  courses = `"training": [{"from": "2027-01-20"}, {"from": "2027-02-10"}]`
+  cook = post_of("Cook", ("Ana", "{first_stay}, {courses}"), ("João", courses))
+  bia = training(first_stay, "2027-02-10", "2027-02-10")
+  caio = training(second_stay, "2027-02-10", "2027-02-10")
+  reliefs = `
+    {"name": "Rui", "covers": ["Cook", "Rigger"], "training": [{"from": "2027-01-20"}]},
+    {"name": "Eva", "covers": ["Cook"], "stays": [{"post": "Cook", "boarded": "2027-01-18"}]}
+    `
+  expected = """
+    Cook: on its normal cycle from 2027-02-15
+    Date        Boards  Lands  After days aboard
+    2027-01-21  João    Eva                    3
+    2027-02-01  Ana     João                  11
+    2027-02-10  Eva     Ana                    9
+    2027-02-15  João    Eva                    5
+
+    Rigger: on its normal cycle from 2027-02-15
+    Date        Boards  Lands  After days aboard
+    2027-02-01  Bia     Caio                  14
+    2027-02-10  Rui     Bia                    9
+    2027-02-15  Caio    Rui                    5
+
+    """
+  posts: List<Text> = [cook, post_of("Rigger", ("Bia", bia), ("Caio", caio))]
+  expect_plans(crew_of("2027-01-20", posts, reliefs), expected)
+}
+
+test "the first round stands if the second gives no more posts a plan" with scenarios {
+  expected = """
+    Cook: on its normal cycle from 2027-02-15
+    Date        Boards  Lands  After days aboard
+    2027-01-18  João    Ana                   14
+    2027-02-01  Ana     João                  14
+    2027-02-10  Rui     Ana                    9
+    2027-02-15  João    Rui                    5
+
+    Rigger: needs another relief, since nobody can be aboard on 2027-02-10
+
+    """
+  expect_plans(both_need_relief(rui_for_both), expected)
+}
