@@ -312,27 +312,45 @@ fn gaps_of(crew: Crew, post: Post, planned: [List<Span>]) -> List<Int?> {
   cases.map(case => try_everything(case).first_gap)
 }
 
-// Lets each post choose in turn. For one with no plan, the gaps take all the plans as fixed.
-pub fn share_out(crew: Crew) -> List<Verdict> {
-  alone = crew.posts.map(post => try_everything(case_of(crew, post)))
+// Lets each post choose in turn, and gives each relief's planned stays too.
+fn choose_in(crew: Crew, order: [Int], alone: [Outlook]) -> (List<Verdict>, List<List<Span>>) {
   var verdicts = alone.map(outlook => Verdict { way: outlook.gentlest })
   var planned = List.filled(crew.reliefs.size, List<Span>())
-  for has_plan_alone in [false, true] {
-    for post, edit verdict in verdicts {
-      if (alone[post].gentlest is not none) != has_plan_alone { continue }
-      for at, relief in crew.reliefs {
-        if not relief.covers.has(crew.posts[post].name) { continue }
-        way = try_everything(case_of(crew, crew.posts[post], relief, planned[at])).gentlest
-          else continue
-        if verdict.way is some(best) and best.score <= way.score { continue }
-        verdict.way = way
-        verdict.relief = at
-      }
-
-      if verdict.way is some(way) and verdict.relief is some(at) {
-        planned[at].append(relief_stays(way.picture))
-      }
+  for post in order {
+    edit verdict = verdicts[post]
+    for at, relief in crew.reliefs {
+      if not relief.covers.has(crew.posts[post].name) { continue }
+      way = try_everything(case_of(crew, crew.posts[post], relief, planned[at])).gentlest
+        else continue
+      if verdict.way is some(best) and best.score <= way.score { continue }
+      verdict.way = way
+      verdict.relief = at
     }
+
+    if verdict.way is some(way) and verdict.relief is some(at) {
+      planned[at].append(relief_stays(way.picture))
+    }
+  }
+
+  (verdicts, planned)
+}
+
+// Keeps the better of two rounds. For a post with no plan, the gaps take all the plans as fixed.
+pub fn share_out(crew: Crew) -> List<Verdict> {
+  alone = crew.posts.map(post => try_everything(case_of(crew, post)))
+  order = List
+    .filled_by(crew.posts.size, post => Int(post))
+    .sorted_by(post => alone[post].gentlest is not none)
+  var (verdicts, planned) = choose_in(crew, order, alone)
+
+  second_order = order.sorted_by(post => {
+    is_covered = crew.reliefs.any(relief => relief.covers.has(crew.posts[post].name))
+    if is_covered and verdicts[post].way is none { post } else { crew.posts.size }
+  })
+
+  (again, replanned) = choose_in(crew, second_order, alone)
+  if again.count(each => each.way is none) < verdicts.count(each => each.way is none) {
+    (verdicts, planned) = (again, replanned)
   }
 
   for post, edit verdict in verdicts {

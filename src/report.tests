@@ -3,7 +3,7 @@ import ./crew { Post }
 import ./judge { Case, has_day }
 import ./samples { Vessel }
 import ./crew_file
-import ./worlds { Fleet, Shortage, Timetable }
+import ./worlds { Fleet, Rivalry, Shortage, Timetable }
 import ./rotation { StayLength }
 import ./team { Who }
 
@@ -146,6 +146,12 @@ test "each post gets the plan or the message that the judge gives it in its turn
 test "a post with no plan is told its first gap, given all the printed plans" (shortage: Shortage) {
   set_time_limit(120s)
   expect_the_judges_lines(shortage.crew())
+}
+
+test "posts that compete for reliefs get the better of two rounds" (rivalry: Rivalry) {
+  set_time_limit(120s)
+  expect_the_judges_lines(rivalry.crew())
+  expect_no_harm(rivalry.crew())
 }
 
 test "with flight days, each post gets what the judge gives it" (

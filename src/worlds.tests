@@ -147,6 +147,41 @@ pub fn Shortage.crew(self) -> Crew {
   Crew { agreement, period: span(-1, 0), posts, reliefs }
 }
 
+// One or both of a pair are away for a day or two.
+type Outing { after: Slack, is_two_days: Bool, is_first_alone: Bool }
+
+// Four posts want a relief at about the same time, and three reliefs each cover some of them. So
+// the order of choosing often decides who gets a plan.
+pub type Rivalry { outings: [Outing; 4], covers: [[Bool; 4]; 3] }
+
+pub fn Rivalry.crew(self) -> Crew {
+  var posts = List<Post>(), reliefs = List<Relief>()
+  for at, outing in @outings {
+    course = span(outing.after, outing.after + if outing.is_two_days { 2 } else { 1 })
+    posts.push(Post {
+      name: "Post{at}",
+      rotation: Rotation { first_boards: 0, first_days: 2, second_days: 2 },
+      first: Person { name: "Post{at}-1", training: [course] },
+      second: Person {
+        name: "Post{at}-2",
+        training: if outing.is_first_alone { [] } else { [course] },
+      },
+    })
+  }
+
+  for at, marks in @covers {
+    var relief = Relief { person: Person { name: "Relief{at}" } }
+    for nth, post in posts {
+      if marks[nth] { relief.covers.push(post.name) }
+    }
+
+    reliefs.push(relief)
+  }
+
+  agreement = Agreement { leave_per_day_aboard: 1, longest_stay: 3, least_ashore: 2 }
+  Crew { agreement, period: span(-1, 0), posts, reliefs }
+}
+
 type Stretch = Int where 0 <= it <= 6
 type Extras = List<Weekday> where it.size <= 3
 
