@@ -34,6 +34,7 @@
 15. A file with all seven flight days gets the same answers as one without `flight_days`.
 16. I'm never told to find another person for a date before the first flight, if special flights alone
     would fill it.
+17. No fewer posts get plans than if they had chosen just once.
 
 Rules 1 to 11 and 14 hold for a relief as they do for anyone else.
 
@@ -116,6 +117,9 @@ Plans:
   normal stay.
 - Posts whose pair has no plan alone choose reliefs first, and then the rest, each group in the file's
   order. A post fits its relief's stays before, between or after those that are already planned.
+- If any post that a relief covers gets no plan, all the posts choose a second time, from scratch. Those
+  posts go first, in the file's order, and then the rest in the same order as before. The second round is
+  used only if more posts get plans, even if one that had a plan then has none. There's no third round.
 - A relief who's aboard in another post counts as landing on the first flight day from the first date
   on, unless a plan that's already made keeps them on. Their own post can still keep them on, if that
   leaves the least time ashore before their next planned stay.

@@ -116,10 +116,17 @@ names its `post`, which needn't be one that they cover. This is from
 
 A relief has one leave account for all their posts, under everyone's rules, but is never held, recalled
 or out of turn. A post's plan may use one relief, for any number of stays, and does so only where that's
-gentler by the ranking in NOTES.md. Posts whose pair has no plan alone get first choice. If some date
-can't be filled with any relief who covers the post, its line says that it "needs another relief".
-Every date before the one that it names can be filled while you follow all the printed plans. But a post
-with no plan books nobody, so the dates for two such posts may count on the same relief.
+gentler by the ranking in NOTES.md.
+
+Posts whose pair has no plan alone get first choice. If a post that a relief covers then has no plan, all
+the posts choose again with such posts first, and that second round is used if more of them get plans.
+There's no third round, so another order might still do better. To try one, reorder the posts or the
+reliefs in the file. A file can't say that a relief is already booked, so planning again can change the
+reliefs, even if you've followed the plans exactly.
+
+If some date can't be filled with any relief who covers the post, its line says that it "needs another
+relief". Every date before the one that it names can be filled while you follow all the printed plans.
+But a post with no plan books nobody, so the dates for two such posts may count on the same relief.
 
 If a pair is on its cycle, and one of them will miss whole stays that a relief is free for, the relief
 does those stays and the other keeps their own dates. In other cases, someone may still be called back
@@ -235,7 +242,7 @@ who land on one date are in the order of `owed`, and only the first row says who
 Proved of all the plans together (src/sharing.stet): no two plans have the same relief on one date. No
 relief boards before they've had the least time ashore since their last landing from any post, recorded
 or planned. If a relief is aboard in a post that gets no plan, this counts on you to land them on the
-first flight after `through`.
+first flight after `through`. No fewer posts get plans than in the first round of choosing.
 
 Proved of a post that gets no plan (src/sharing.stet, src/gap.stet). These take the other posts' plans as
 fixed, and allow the pair just one relief, so two reliefs between them may still be able to fill the post:
@@ -263,8 +270,8 @@ These are only tested:
   `calendar` and `owed`.
 - That I keep my normal dates while a free relief does my opposite number's stays. That's tried on
   generated rotations with stays of up to four weeks, and absences of up to four stays.
-- The order in which posts choose, and which relief each gets. Those are compared with the same search,
-  on small crews of up to three posts and two reliefs.
+- The order in which posts choose in each round, when the second is used, and which relief each gets.
+  Those are compared with the same search, on small crews of up to four posts and three reliefs.
 - The printed reports, which are read back for generated crews. The printed handovers are flown day by
   day, and have to be safe and the gentlest. With reliefs, all the posts' are flown together. The
   calendar and the balances have to match the statement.

@@ -195,12 +195,16 @@ fn limits_of(crew: Crew, elsewhere: [Turn]) -> Limits {
   }
 }
 
+spec fn has_each_post(crew: Crew, order: [Size]) -> Bool {
+  every post: Size {
+    order.count_of(post) == if post < crew.posts.size { 1 } else { 0 }
+  }
+}
+
 // Posts whose pair has no plan alone choose first. It makes no difference when a post that no
 // relief covers chooses, so that one isn't searched twice.
 fn choosing_order(crew: Crew) -> List<Size> {
-  claim every post: Size {
-    result.count_of(post) == if post < crew.posts.size { 1 } else { 0 }
-  }
+  claim has_each_post(crew, result)
 
   var in_need = List<Size>(), others = List<Size>()
   for post in 0..crew.posts.size {
@@ -214,6 +218,68 @@ fn choosing_order(crew: Crew) -> List<Size> {
   }
 
   in_need + others
+}
+
+// What the posts chose, and the reliefs' turns in those plans. A post with no plan has
+// `:no_way_back`, until its reason is looked for.
+type Round { outcomes: List<Outcome>, fixed: List<Turn> }
+
+fn count_plans(outcomes: [Outcome]) -> Int { outcomes.count(outcome => outcome is :planned(_)) }
+
+// Lets each post in turn take its best plan, around those that are already made.
+fn choose(crew: Crew, order: [Size]) -> Round {
+  proved require has_each_post(crew, order)
+  claim is_finished(crew, result.outcomes, result.fixed)
+
+  start = crew.period.end
+  var outcomes = List.filled(crew.posts.size, Outcome.no_way_back), fixed = List<Turn>()
+  for at, post in order {
+    // The plans so far are safe together, and `fixed` has just their reliefs' turns.
+    invariant is_sound(crew, outcomes, fixed, order[..at])
+
+    best = best_plan(team_of(crew, post), limits_of(crew, fixed), start)
+    outcome: Outcome = if best is some(found) { :planned(found) } else { :no_way_back }
+    prove not order[..at].has(post)
+    spec was_fixed = fixed
+    fixed.append(relief_turns(outcome))
+    proof stays_sound(crew, outcomes, was_fixed, order[..at], post, outcome)
+    outcomes[post] = outcome
+  }
+
+  Round { outcomes, fixed }
+}
+
+// Moves the posts that a relief covers, but that got no plan, to the front.
+fn second_order(crew: Crew, order: [Size], outcomes: [Outcome]) -> List<Size> {
+  proved require has_each_post(crew, order) and outcomes.size == crew.posts.size
+  claim has_each_post(crew, result)
+
+  var left_out = List<Size>()
+  for post, outcome in outcomes {
+    invariant every each: Size {
+      left_out.count_of(each) <= if each < post { 1 } else { 0 }
+    }
+
+    if outcome is not :planned(_) and not covering(team_of(crew, post)).is_empty() {
+      left_out.push(post)
+    }
+  }
+
+  left_out + order.filter(post => not left_out.has(post))
+}
+
+// A second round only replaces the first if more posts get plans. In the same order it would only
+// repeat it.
+fn best_round(crew: Crew) -> Round {
+  claim is_finished(crew, result.outcomes, result.fixed)
+  claim count_plans(result.outcomes) >= count_plans(choose(crew, choosing_order(crew)).outcomes)
+
+  order = choosing_order(crew)
+  first = choose(crew, order)
+  reordered = second_order(crew, order, first.outcomes)
+  if reordered == order { return first }
+  second = choose(crew, reordered)
+  if count_plans(second.outcomes) > count_plans(first.outcomes) { second } else { first }
 }
 
 // If both posts have plans, this relief doesn't board in one without the least time ashore since
@@ -276,6 +342,9 @@ pub fn plan_crew(crew: Crew) -> List<Outcome> {
     keeps_apart(crew, result, post, other, relief)
   }
 
+  // No fewer posts get plans than if they had chosen just once.
+  claim count_plans(result) >= count_plans(choose(crew, choosing_order(crew)).outcomes)
+
   // Each outcome is true with the reliefs' turns in all the plans, whichever post chose first.
   claim any turns: List<Turn> {
     are_planned(turns, result) and every post, outcome in result {
@@ -287,36 +356,23 @@ pub fn plan_crew(crew: Crew) -> List<Outcome> {
   }
 
   start = crew.period.end
-  order = choosing_order(crew)
-  var outcomes = List.filled(crew.posts.size, Outcome.no_way_back), fixed = List<Turn>()
-  for at, post in order {
-    // The plans so far are safe together, and `fixed` has just their reliefs' turns.
-    invariant is_sound(crew, outcomes, fixed, order[..at])
-
-    best = best_plan(team_of(crew, post), limits_of(crew, fixed), start)
-    outcome: Outcome = if best is some(found) { :planned(found) } else { :no_way_back }
-    prove not order[..at].has(post)
-    spec was_fixed = fixed
-    fixed.append(relief_turns(outcome))
-    proof stays_sound(crew, outcomes, was_fixed, order[..at], post, outcome)
-    outcomes[post] = outcome
-  }
+  var Round { outcomes, fixed } = best_round(crew)
 
   // A later plan can bring a post's gap forward, so none is looked for until all have chosen.
   limits = limits_of(crew, fixed)
   spec chosen = outcomes
   for post in 0..crew.posts.size {
     invariant is_explained(crew, chosen, outcomes, fixed, post)
+    invariant count_plans(outcomes) == count_plans(chosen)
 
     if outcomes[post] is :planned(_) { continue }
     outcomes[post] = why_no_plan(team_of(crew, post), limits, start)
   }
 
-  proof shows_explained(crew, chosen, outcomes, fixed, order)
-  proof shows_apart(crew, outcomes, fixed, order)
+  proof shows_explained(crew, chosen, outcomes, fixed)
+  proof shows_apart(crew, outcomes, fixed)
   prove every post, outcome in outcomes {
-    order.has(post)
-      and has_relief_turns(fixed, outcome)
+    has_relief_turns(fixed, outcome)
       and is_right(crew, post, outcome, fixed)
       and is_in_time(team_of(crew, post), limits, start, outcome)
       and asks_rightly(team_of(crew, post), limits, start, outcome)

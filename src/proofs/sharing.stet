@@ -120,6 +120,13 @@ spec fn is_sound(crew: Crew, outcomes: [Outcome], fixed: [Turn], done: [Size]) -
     }
 }
 
+// Every post has chosen.
+spec fn is_finished(crew: Crew, outcomes: [Outcome], fixed: [Turn]) -> Bool {
+  any order: List<Size> {
+    has_each_post(crew, order) and is_sound(crew, outcomes, fixed, order)
+  }
+}
+
 proof fn leaves_room_for(team: Team, proposal: Plan, limits: Limits, at: Int, other: Turn) {
   require is_acceptable(team, proposal, limits) and 0 <= at < proposal.turns.size
   require max(other.boarded, proposal.start) < other.lands
@@ -220,17 +227,10 @@ spec fn is_explained(
     }
 }
 
-proof fn shows_explained(
-  crew: Crew,
-  chosen: [Outcome],
-  outcomes: [Outcome],
-  fixed: [Turn],
-  done: [Size],
-) {
-  require is_sound(crew, chosen, fixed, done)
-    and every post in 0..crew.posts.size { done.has(post) }
+proof fn shows_explained(crew: Crew, chosen: [Outcome], outcomes: [Outcome], fixed: [Turn]) {
+  require is_finished(crew, chosen, fixed)
   require is_explained(crew, chosen, outcomes, fixed, crew.posts.size)
-  claim is_sound(crew, outcomes, fixed, done)
+  claim is_finished(crew, outcomes, fixed)
 }
 
 proof fn shows_pair_apart(crew: Crew, outcomes: [Outcome], post: Size, other: Size, relief: Size) {
@@ -242,8 +242,8 @@ proof fn shows_pair_apart(crew: Crew, outcomes: [Outcome], post: Size, other: Si
   claim keeps_apart(crew, outcomes, post, other, relief)
 }
 
-proof fn shows_apart(crew: Crew, outcomes: [Outcome], fixed: [Turn], done: [Size]) {
-  require is_sound(crew, outcomes, fixed, done)
+proof fn shows_apart(crew: Crew, outcomes: [Outcome], fixed: [Turn]) {
+  require is_finished(crew, outcomes, fixed)
   claim every post: Size, other: Size, relief: Size {
     keeps_apart(crew, outcomes, post, other, relief)
   } by {
