@@ -933,3 +933,51 @@ test "the first round stands if the second gives no more posts a plan" with scen
     """
   expect_plans(both_need_relief(rui_for_both), expected)
 }
+
+test "owed lists the stays that may be missing a landing" with scenarios {
+  posts: List<Text> = [
+    post_of("Cook", ("Ana", never_landed), ("João", second_stay)),
+    post_of("Rigger", ("Bia", `"stays": [{"boarded": "2027-01-11"}]`), ("Caio", no_stays)),
+    post_of("Welder", ("Duda", first_stay.replace("01-18", "01-10")), ("Enzo", no_stays)),
+  ]
+  rui = `
+    {"name": "Rui", "covers": ["Welder"],
+     "stays": [{"post": "Rigger", "boarded": "2027-01-10", "landed": "2027-01-20"},
+               {"post": "Welder", "boarded": "2027-01-20"}]}
+    `
+  expected = """
+    Leave from 2027-01-04 through 2027-01-31
+    Name  Post    Earned  Taken  Paid  Owed  In hand  To make up  Payable
+    Ana   Cook        28      0     0    28       28           0        0
+    João  Cook        14      0     0    14       14           0        0
+    Bia   Rigger      21      0     0    21       21           0        0
+    Caio  Rigger       0      0     0     0        0           0        0
+    Duda  Welder       6      6     0     0        0           0        0
+    Enzo  Welder       0      0     0     0        0           0        0
+    Rui   relief      22      0     0    22       22           0        0
+
+    No leave was cut short.
+
+    Stays to check for a missing landing
+    Name  Boarded     Days aboard  Why
+    Ana   2027-01-04           28  past the longest stay, post shared
+    João  2027-01-18           14  post shared
+    Rui   2027-01-10           22  past the longest stay
+
+    """
+  with_tool(() => {
+    expect run_command("owed -", input: crew_of("2027-01-31", posts, rui))
+      == CommandResult { stdout: expected }
+  })
+}
+
+test "two posts with one name aren't a shared post" with scenarios {
+  posts: List<Text> = [
+    post_of("Cook", ("Ana", never_landed), ("João", no_stays)),
+    post_of("Cook", ("Bia", never_landed), ("Caio", no_stays)),
+  ]
+  with_tool(() => {
+    expect run_command("owed -", input: crew_of("2027-01-10", posts)).stdout
+      .ends_with("\nNo leave was cut short.\n")
+  })
+}
