@@ -343,6 +343,11 @@ fn deadline_of(given: Crew, member: Member, boarded: Day) -> Int {
   max(boarded + given.agreement.make_up_days, if is_out_of_turn { next_turn } else { boarded })
 }
 
+// Splits what `owed` prints into its figures, and its list of stays if it has one.
+fn parts_of(report: Str) -> (Str, Str?) {
+  report.cut_text("\nStays to check for a missing landing\n")
+}
+
 test "the printed balances and cuts are the account's, on the period's last date" (vessel: Vessel) {
   given = vessel.crew()
   var balances = List<List<Text>>(), cuts = List<List<Text>>()
@@ -387,7 +392,7 @@ test "the printed balances and cuts are the account's, on the period's last date
   }
 
   report = owed(given)
-  lines = report.lines()
+  lines = parts_of(report).0.lines()
   expect lines[0] == "Leave from {date_of(given.period.start)} through 1969-12-31"
   expect lines[2..2 + balances.size].map(line => cells(line)) == balances
   if cuts.is_empty() {
@@ -397,15 +402,50 @@ test "the printed balances and cuts are the account's, on the period's last date
   }
 }
 
+// Counts back through each person's days aboard, and looks for anyone else in their post.
+fn expect_stays_to_check(given: Crew) {
+  var people = List<(Person, Text?)>(), rows = List<List<Text>>()
+  for post in given.posts {
+    people.extend([(post.first, post.name), (post.second, post.name)])
+  }
+
+  for relief in given.reliefs { people.push((relief.person, relief.aboard_in)) }
+  people.retain(((person, _)) => has_day(person.stays, -1))
+  for (person, post) in people {
+    var days = 0, why = List<Text>()
+    while has_day(person.stays, -1 - days) { days += 1 }
+    if days > given.agreement.longest_stay { why.push("past the longest stay") }
+    if people.count(other => other.1 == post) > 1 { why.push("post shared") }
+    if why.is_empty() { continue }
+    rows.push([person.name, "{date_of(-days)}", "{days}", why.join(", ")])
+  }
+
+  header: List<Text> = ["Name", "Boarded", "Days aboard", "Why"]
+  report = owed(given)
+  expect parts_of(report).1.map(list => list.lines().map(line => cells(line)))
+    == if rows.is_empty() { none } else { some([header] + rows) }
+}
+
+test "owed lists just those who are still aboard for too long, or in a shared post" (
+  vessel: Vessel,
+  fleet: Fleet,
+) {
+  expect_stays_to_check(vessel.crew())
+
+  // These have stays that touch, and that began before the period.
+  expect_stays_to_check(fleet.crew())
+}
+
 test "an amount is printed exactly" (amount: crew.Amount) {
   expect days_in(number(amount)) == amount
 }
 
-// One person's rows in the two tables that `owed` prints.
+// One person's rows in the balances and the cuts that `owed` prints.
 data Printed { balance: List<Text>, cuts: List<List<Text>> }
 
 fn printed_for(name: Str, report: Str) -> Printed {
-  rows = report.lines().filter(line => line.starts_with("{name} ")).map(line => cells(line))
+  rows =
+    parts_of(report).0.lines().filter(line => line.starts_with("{name} ")).map(line => cells(line))
   Printed { balance: rows[0], cuts: copy rows[1..] }
 }
 
