@@ -35,6 +35,7 @@
 16. I'm never told to find another person for a date before the first flight, if special flights alone
     would fill it.
 17. No fewer posts get plans than if they had chosen just once.
+18. Anyone who's still aboard past the longest stay, or in a shared post, is listed for checking.
 
 Rules 1 to 11 and 14 hold for a relief as they do for anyone else.
 
@@ -84,6 +85,8 @@ Leave:
   says. It's made up and paid out like any other, and the oldest is the one with the earliest `boarded`.
 - The reasons for a cut count the disturbed days since the previous boarding, within the period. They
   needn't add up to the days that were cut.
+- Only stays that are still under way on `through` are listed for checking. Two posts with one name don't
+  make a shared post, and a relief is in the post of their last stay.
 
 Plans:
 - A plan begins on the day after `through`, with exactly one person in the post. It ends when one of

@@ -32,6 +32,16 @@ What's owed has three parts. Leave *in hand* is from the latest stay, and can st
 past that deadline, which is `make_up_days` after the boarding. If that boarding was out of turn, as in
 a brief recall, the deadline is no earlier than the person's next normal boarding date.
 
+A stay with no landing goes on earning leave. So `owed` ends with a list of anyone who's still aboard on
+`through`, if they've done more days than `longest_stay` or someone else is still aboard in their post:
+
+    Stays to check for a missing landing
+    Name  Boarded     Days aboard  Why
+    Ana   2027-01-04           28  past the longest stay, post shared
+    João  2027-01-18           14  post shared
+
+Each row is for the whole unbroken stay, even from before `from`. The figures still count those days.
+
 `tmp/main calendar examples/vessel.json` lists each person's dates, as aboard, held aboard (past a
 normal handover), recalled (ahead of one), training, standby, leave, or rest (free, with no leave to
 take).
@@ -227,6 +237,10 @@ Proved of a statement, whether it's a relief's or anyone else's (src/statement.s
 Proved of a new period (src/new_period.stet): if you carry forward what's in hand and each unsettled cut,
 remove the earlier payouts and change nothing else, then every remaining date takes the same leave. It
 also ends with the same in hand, to make up and payable. Copying from the printed report is only tested.
+
+Proved of the stays to check (src/open_stays.stet): nobody who's still aboard past the longest stay, or in
+a shared post, is left out. That nobody else is listed, and the rows' order, dates, days and reasons, are
+only tested, on generated crews.
 
 Proved of a plan, if it's followed (src/handover.stet, src/plan.stet). These hold on every date from its
 start, including the normal cycle after it:

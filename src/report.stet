@@ -5,6 +5,7 @@ import ./causes { Causes }
 import ./crew { BadCut, Crew, Person }
 import ./dates { Day, date_of }
 import ./leave { Account, Cut, Days }
+import ./open_stays { OpenStay }
 import ./plan { Handover, Plan }
 import ./rotation { Place, Side }
 import ./sharing { Outcome }
@@ -127,7 +128,22 @@ fn cut_row(name: Str, cut: Cut, why: Causes, today: Day) -> List<Text> {
   ]
 }
 
-// Gives each person's balance at the end of the period, and then each leave that was cut short.
+fn open_stay_row(stay: OpenStay, end: Day) -> List<Text> {
+  var why = List<Text>()
+  if stay.is_too_long { why.push("past the longest stay") }
+  if stay.is_shared { why.push("post shared") }
+  [stay.name, "{date_of(stay.boarded)}", "{end - stay.boarded}", why.join(", ")]
+}
+
+fn stays_to_check(crew: Crew) -> Text {
+  var rows: List<List<Text>> = [["Name", "Boarded", "Days aboard", "Why"]]
+  for stay in open_stays.to_check(crew) { rows.push(open_stay_row(stay, crew.period.end)) }
+  if rows.size == 1 { return "" }
+  "\nStays to check for a missing landing\n" + unicode.format_table(rows, [:left, :left, :right])
+}
+
+// Gives each person's balance at the end of the period, then each leave that was cut short, and
+// then any stays that may be missing a landing.
 pub fn owed(crew: Crew) -> Text {
   today = crew.period.end - 1
   var balances: List<List<Text>> = [
@@ -157,10 +173,14 @@ pub fn owed(crew: Crew) -> Text {
       :right,
       :right,
     ])
-  if cuts.size == 1 { return text + "\nNo leave was cut short.\n" }
+  if cuts.size == 1 {
+    return text + "\nNo leave was cut short.\n" + stays_to_check(crew)
+  }
+
   text
     + "\nLeave that was cut short\n"
     + unicode.format_table(cuts, [:left, :left, :right, :right, :right, :right])
+    + stays_to_check(crew)
 }
 
 fn handover_row(team: Team, change: Handover) -> List<Text> {
