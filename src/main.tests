@@ -981,3 +981,44 @@ test "two posts with one name aren't a shared post" with scenarios {
       .ends_with("\nNo leave was cut short.\n")
   })
 }
+
+test "a date with no flight comes with the last flight before it" with scenarios {
+  ana = training(never_landed, "2027-02-07", "2027-02-07")
+  joao = training(no_stays, "2027-02-07", "2027-02-07")
+  file = crew_of("2027-01-13", [post_of("Cook", ("Ana", ana), ("João", joao))])
+  expected = """
+    Cook: needs a third person, since neither can be aboard on 2027-02-07
+    The last flight before that is on 2027-02-01.
+
+    """
+  expect_plans(with_flights(`["Monday"]`, file), expected)
+}
+
+test "after a Monday's flight, each post is told what it lacks until Thursday's" with scenarios {
+  aboard = training(never_landed, "2027-01-20", "2027-01-20")
+  ashore = training(no_stays, "2027-01-20", "2027-01-20")
+  leo = training(first_stay, "2027-01-21", "2027-01-21")
+  mia = training(second_stay, "2027-01-21", "2027-01-21")
+  posts: List<Text> = [
+    post_of("Cook", ("Ana", never_landed), ("João", second_stay)),
+    post_of("Rigger", ("Bia", aboard), ("Caio", no_stays)),
+    post_of("Welder", ("Duda", first_stay), ("Enzo", no_stays)),
+    post_of("Medic", ("Gil", aboard), ("Iara", ashore)),
+    post_of("Deck hand", ("Leo", leo), ("Mia", mia)),
+  ]
+  expected = """
+    Cook: needs a special flight by 2027-01-19
+
+    Rigger: needs a special flight by 2027-01-20
+
+    Welder: needs a special flight by 2027-01-19
+
+    Medic: needs a third person, since neither can be aboard on 2027-01-20
+    There is no flight before that.
+
+    Deck hand: needs a third person, since neither can be aboard on 2027-01-21
+
+    """
+  file = crew_of("2027-01-18", posts, `{"name": "Rui", "covers": ["Rigger"]}`)
+  expect_plans(with_flights(twice_weekly, file), expected)
+}
