@@ -101,11 +101,23 @@ fn expected_advice(given: Crew, post: Post, verdict: judge.Verdict) -> List<Text
     return ["{post.name}: needs a special flight by {date}"]
   }
 
-  if given.reliefs.any(relief => relief.covers.has(post.name)) {
-    return ["{post.name}: needs another relief, since nobody can be aboard on {date}"]
+  var lines: List<Text> = if given.reliefs.any(relief => relief.covers.has(post.name)) {
+    ["{post.name}: needs another relief, since nobody can be aboard on {date}"]
+  } else {
+    ["{post.name}: needs a third person, since neither can be aboard on {date}"]
   }
 
-  ["{post.name}: needs a third person, since neither can be aboard on {date}"]
+  if not judge.has_flight(given.flight_days, day) {
+    var line: Text = "There is no flight before that."
+    for earlier in 0..day {
+      if not judge.has_flight(given.flight_days, earlier) { continue }
+      line = "The last flight before that is on {date_of(earlier)}."
+    }
+
+    lines.push(line)
+  }
+
+  lines
 }
 
 // Returns the lines that the judge's verdict calls for, with each handover's date and who boards.
@@ -126,14 +138,20 @@ fn expected_lines(given: Crew, post: Post, verdict: judge.Verdict) -> List<Text>
   lines
 }
 
+// Splits one post's section into its lines of prose, and the cells of any handovers.
+fn read_section(section: Str) -> (List<Text>, List<List<Text>>) {
+  lines = section.lines().map(line => "{line}")
+  if not lines[0].contains(": on its normal cycle from ") { return (lines, []) }
+  ([lines[0]], lines[2..].map(line => cells(line)))
+}
+
 fn expect_the_judges_lines(given: Crew) {
   printed = plans(given)
   sections = printed.split_text("\n\n").list()
   expect sections.size == given.posts.size
   for at, verdict in judge.share_out(given) {
-    lines = sections[at].lines()
-    rows = lines[min(2, lines.size)..].map(line => cells(line)).filter(row => row[1] != "-")
-    expect ["{lines[0]}"] + rows.map(row => "{row[0]} {row[1]}")
+    (prose, rows) = read_section(sections[at])
+    expect prose + rows.filter(row => row[1] != "-").map(row => "{row[0]} {row[1]}")
       == expected_lines(given, given.posts[at], verdict)
   }
 }
@@ -219,8 +237,7 @@ fn expect_no_harm(given: Crew) {
   printed = plans(given)
   var rows = List<List<Text>>(), filled = Map<(Text, Int), Int>()
   for at, section in printed.split_text("\n\n").list() {
-    lines = section.lines()
-    for line in lines[min(2, lines.size)..] { rows.push([given.posts[at].name] + cells(line)) }
+    for row in read_section(section).1 { rows.push([given.posts[at].name] + row) }
   }
 
   for post in given.posts {
