@@ -95,7 +95,8 @@ A plan never counts on a special flight, which matters in two places:
   no plan. If special flights alone would fill the date, its line is `Cook: needs a special flight by
   2027-01-19`. Arrange one, record who boards and lands, and plan again.
 - The date that a post with no plan is told needn't be a flight day. Without a special flight, whoever
-  you find for it has to go out on an earlier one.
+  you find for it has to go out on an earlier one. So the next line is `The last flight before that is on
+  2027-02-01.`, or `There is no flight before that.` if there's none from the day after `through` on.
 
 ## Reliefs
 A relief has a person's fields, and `covers`, the posts that a plan may give them. Each of their stays

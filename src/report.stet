@@ -4,6 +4,7 @@ import unicode
 import ./causes { Causes }
 import ./crew { BadCut, Crew, Person }
 import ./dates { Day, date_of }
+import ./flights
 import ./leave { Account, Cut, Days }
 import ./open_stays { OpenStay }
 import ./plan { Handover, Plan }
@@ -202,14 +203,24 @@ fn describe_plan(team: Team, proposal: Plan) -> Text {
     + unicode.format_table(rows, [:left, :left, :left, :right])
 }
 
-fn describe_outcome(team: Team, outcome: Outcome) -> Text {
+// Says when someone would have to fly out to be aboard on `gap`, if they can't on that day.
+fn describe_last_flight(crew: Crew, gap: Day) -> Text {
+  flight = flights.last_flight(crew.flight_days, gap)
+  if flight == gap { return "" }
+  if flight < crew.period.end { return "There is no flight before that.\n" }
+  "The last flight before that is on {date_of(flight)}.\n"
+}
+
+fn describe_outcome(crew: Crew, team: Team, outcome: Outcome) -> Text {
   match outcome {
     :planned(proposal) => describe_plan(team, proposal)
     :needs_special_flight(gap) => "needs a special flight by {date_of(gap)}\n"
     :needs_third_person(gap) =>
       "needs a third person, since neither can be aboard on {date_of(gap)}\n"
+        + describe_last_flight(crew, gap)
     :needs_another_relief(gap) =>
       "needs another relief, since nobody can be aboard on {date_of(gap)}\n"
+        + describe_last_flight(crew, gap)
     :no_way_back => "no safe way back to the cycle was found\n"
   }
 }
@@ -220,7 +231,7 @@ pub fn plans(crew: Crew) -> Text {
   for at, outcome in sharing.plan_crew(crew) {
     team = Team { post: crew.posts[at], reliefs: crew.reliefs }
     sections.push(
-      "{printf.replace_control_chars(team.post.name)}: {describe_outcome(team, outcome)}"
+      "{printf.replace_control_chars(team.post.name)}: {describe_outcome(crew, team, outcome)}"
     )
   }
 
