@@ -538,6 +538,7 @@ test "a post that can't be filled needs another relief, or a third person" with 
   rui = `{"name": "Rui", "covers": ["Crane operator"]}`
   expected = """
     Crane operator: needs another relief, since nobody can be aboard on 2027-02-16
+    This counts on Rui, and no other relief, as the pair alone can't fill 2027-02-01.
 
     Rigger: needs a third person, since neither can be aboard on 2027-02-05
 
@@ -692,6 +693,7 @@ test "a post with no plan is told the date that a later post's plan leaves it" w
     2027-02-15  João    Rui                   14
 
     Rigger: needs another relief, since nobody can be aboard on 2027-01-31
+    This counts on Rui, and no other relief, as the pair alone can't fill 2027-01-25.
 
     """
   expect_plans(
@@ -1020,5 +1022,26 @@ test "after a Monday's flight, each post is told what it lacks until Thursday's"
 
     """
   file = crew_of("2027-01-18", posts, `{"name": "Rui", "covers": ["Rigger"]}`)
+  expect_plans(with_flights(twice_weekly, file), expected)
+}
+
+test "two posts whose dates count on one relief both say so" with scenarios {
+  aboard = training(never_landed, "2027-02-01", "2027-02-28")
+  ashore = training(no_stays, "2027-02-01", "2027-02-28")
+  posts: List<Text> = [
+    post_of("Cook", ("Ana", aboard), ("João", ashore)),
+    post_of("Rigger", ("Bia", aboard), ("Caio", ashore)),
+  ]
+  expected = """
+    Cook: needs another relief, since nobody can be aboard on 2027-02-21
+    The last flight before that is on 2027-02-18.
+    This counts on Rui, and no other relief, as the pair alone can't fill 2027-02-01.
+
+    Rigger: needs another relief, since nobody can be aboard on 2027-02-21
+    The last flight before that is on 2027-02-18.
+    This counts on Rui, and no other relief, as the pair alone can't fill 2027-02-01.
+
+    """
+  file = crew_of("2027-01-13", posts, rui_and_eva, longest: 20)
   expect_plans(with_flights(twice_weekly, file), expected)
 }
