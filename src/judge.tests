@@ -269,6 +269,7 @@ pub data Verdict {
   relief: Size? = none,
   gaps: List<Int?> = [],
   daily_gaps: List<Int?> = [],  // What `gaps` would be with a flight every day.
+  pair_gap: Int? = none,
 }
 
 // The stays that a picture gives its relief.
@@ -314,7 +315,8 @@ fn gaps_of(crew: Crew, post: Post, planned: [List<Span>]) -> List<Int?> {
 
 // Lets each post choose in turn, and gives each relief's planned stays too.
 fn choose_in(crew: Crew, order: [Int], alone: [Outlook]) -> (List<Verdict>, List<List<Span>>) {
-  var verdicts = alone.map(outlook => Verdict { way: outlook.gentlest })
+  var verdicts =
+    alone.map(outlook => Verdict { way: outlook.gentlest, pair_gap: outlook.first_gap })
   var planned = List.filled(crew.reliefs.size, List<Span>())
   for post in order {
     edit verdict = verdicts[post]

@@ -101,7 +101,8 @@ fn expected_advice(given: Crew, post: Post, verdict: judge.Verdict) -> List<Text
     return ["{post.name}: needs a special flight by {date}"]
   }
 
-  var lines: List<Text> = if given.reliefs.any(relief => relief.covers.has(post.name)) {
+  reliefs = given.reliefs.filter(relief => relief.covers.has(post.name))
+  var lines: List<Text> = if not reliefs.is_empty() {
     ["{post.name}: needs another relief, since nobody can be aboard on {date}"]
   } else {
     ["{post.name}: needs a third person, since neither can be aboard on {date}"]
@@ -115,6 +116,13 @@ fn expected_advice(given: Crew, post: Post, verdict: judge.Verdict) -> List<Text
     }
 
     lines.push(line)
+  }
+
+  if verdict.pair_gap is some(sooner) and sooner < day {
+    name = reliefs[verdict.gaps.find(day) else panic("it's some relief's")].person.name
+    lines.push(
+      "This counts on {name}, and no other relief, as the pair alone can't fill {date_of(sooner)}."
+    )
   }
 
   lines
