@@ -131,9 +131,10 @@ Plans:
   another relief", and the date is the one for the relief who lasts longest.
 - It "needs a special flight" instead if there's no flight from the first date through that one, and a
   flight every day would let it be filled through that date. As in a plan, that's by the pair with at
-  most one relief. The dates after it aren't looked at, so the post may then turn out to need a person too.
-- That line takes the reliefs' stays in all the printed plans as fixed, including those of posts that
-  chose later. It sets nothing aside for other posts with no plan.
+  most one relief. Later dates aren't looked at, so the post may then turn out to need a person too.
+  That line stands alone, with no last flight and no relief who's counted on.
+- Each of those lines takes the reliefs' stays in all the printed plans as fixed, including those of posts
+  that chose later. It sets nothing aside for other posts with no plan.
 - The date that's named needn't be a flight day. Whoever is aboard counts as filling each date until
   their training or the longest stay stops them, so a replacement may have to fly out before it. But a
   relief only fills a date if a later flight lands them in time to rest before their next planned stay.

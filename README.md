@@ -137,7 +137,15 @@ reliefs, even if you've followed the plans exactly.
 
 If some date can't be filled with any relief who covers the post, its line says that it "needs another
 relief". Every date before the one that it names can be filled while you follow all the printed plans.
-But a post with no plan books nobody, so the dates for two such posts may count on the same relief.
+But a post with no plan books nobody, so the dates for two such posts may count on the same relief. So
+if the date is later than the first that the pair can't fill alone, a last line says whom it counts on:
+
+    Cook: needs another relief, since nobody can be aboard on 2027-02-21
+    The last flight before that is on 2027-02-18.
+    This counts on Rui, and no other relief, as the pair alone can't fill 2027-02-01.
+
+That's the relief who lasts longest, or the earliest in the file if several do. If two posts count on
+the same one, either may be empty as early as its pair's date.
 
 If a pair is on its cycle, and one of them will miss whole stays that a relief is free for, the relief
 does those stays and the other keeps their own dates. In other cases, someone may still be called back
@@ -267,6 +275,9 @@ fixed, and allow the pair just one relief, so two reliefs between them may still
   their training or the longest stay, so you may have to replace them on an earlier flight.
 - It needs a special flight, and not a person, exactly when that date is before the first flight and a
   flight every day would let the post be filled through it.
+- If it needs another relief, one is said to be counted on exactly when the pair can't reach that date
+  alone. The pair's date is their first gap, and the relief is the first in the file who does reach it.
+  Gathering the other plans' stays for this line is only tested, and so is the last flight that's named.
 
 The search for a post's plan is proved to end. With a rotation that a file could have, it can only panic
 if its totals for ranking plans overflow.

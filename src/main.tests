@@ -1045,3 +1045,14 @@ test "two posts whose dates count on one relief both say so" with scenarios {
   file = crew_of("2027-01-13", posts, rui_and_eva, longest: 20)
   expect_plans(with_flights(twice_weekly, file), expected)
 }
+
+test "the name of a relief who's counted on can't add a line" with scenarios {
+  away = training(no_stays, "2027-01-14", "2027-02-28")
+  cook = post_of("Cook", ("Ana", away), ("João", away))
+  expected = """
+    Cook: needs another relief, since nobody can be aboard on 2027-02-04
+    This counts on R\u{FFFD}ui, and no other relief, as the pair alone can't fill 2027-01-14.
+
+    """
+  expect_plans(crew_of("2027-01-13", [cook], `{"name": "R\nui", "covers": ["Cook"]}`), expected)
+}

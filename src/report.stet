@@ -9,7 +9,7 @@ import ./leave { Account, Cut, Days }
 import ./open_stays { OpenStay }
 import ./plan { Handover, Plan }
 import ./rotation { Place, Side }
-import ./sharing { Outcome }
+import ./sharing { Outcome, Reliance }
 import ./statement { BadPayout, Entry, Statement }
 import ./team { Team }
 
@@ -225,14 +225,25 @@ fn describe_outcome(crew: Crew, team: Team, outcome: Outcome) -> Text {
   }
 }
 
+fn describe_reliance(crew: Crew, reliance: Reliance) -> Text {
+  name = printf.replace_control_chars(crew.reliefs[reliance.relief].person.name)
+  "This counts on {name}, and no other relief, "
+    + "as the pair alone can't fill {date_of(reliance.pair_gap)}.\n"
+}
+
 // Proposes each post's handovers, beginning on the day after the period.
 pub fn plans(crew: Crew) -> Text {
+  outcomes = sharing.plan_crew(crew)
   var sections = List<Text>()
-  for at, outcome in sharing.plan_crew(crew) {
+  for at, outcome in outcomes {
     team = Team { post: crew.posts[at], reliefs: crew.reliefs }
-    sections.push(
+    var section =
       "{printf.replace_control_chars(team.post.name)}: {describe_outcome(crew, team, outcome)}"
-    )
+    if sharing.reliance_of(crew, outcomes, at) is some(reliance) {
+      section.add(describe_reliance(crew, reliance))
+    }
+
+    sections.push(section)
   }
 
   sections.join("\n")

@@ -380,3 +380,46 @@ pub fn plan_crew(crew: Crew) -> List<Outcome> {
 
   outcomes
 }
+
+// The relief whom a named date counts on, and the earlier date that the pair can't fill alone.
+pub data Reliance { relief: Size, pair_gap: Day }
+
+// The date is the pair's first gap. The relief can fill each date before `day`, and no earlier one
+// in the file can.
+spec fn is_relied_on(team: Team, limits: Limits, start: Day, day: Day, reliance: Reliance) -> Bool {
+  Reliance { relief, pair_gap } = reliance
+  pair = Attempt { team, limits, start }
+  pair_gap < day
+    and is_gap(pair, pair_gap)
+    and can_reach(pair, pair_gap)
+    and team.is_covered_by(relief)
+    and can_reach(Attempt { team, limits, start, relief }, day)
+    and every other in 0..relief {
+      if team.is_covered_by(other) {
+        not can_reach(Attempt { team, limits, start, relief: other }, day)
+      }
+    }
+}
+
+fn reliance_before(team: Team, limits: Limits, start: Day, day: Day) -> Reliance? {
+  require start <= day
+  claim (result is none) == can_reach(Attempt { team, limits, start }, day)
+  claim if result is some(reliance) { is_relied_on(team, limits, start, day, reliance) }
+
+  pair_gap = try gap_before(Attempt { team, limits, start }, day)
+  for relief in 0..team.reliefs.size {
+    if team.is_covered_by(relief)
+        and gap_before(Attempt { team, limits, start, relief }, day) is none {
+      return Reliance { relief, pair_gap }
+    }
+  }
+
+  panic("some relief lasts until the date that's named")
+}
+
+// Says whom this post's date counts on, if anyone. The outcomes have to be those of `plan_crew`.
+pub fn reliance_of(crew: Crew, outcomes: [Outcome], post: Size) -> Reliance? {
+  :needs_another_relief(day) = outcomes[post] else return none
+  fixed = outcomes.flat_map(outcome => relief_turns(outcome))
+  reliance_before(team_of(crew, post), limits_of(crew, fixed), crew.period.end, day)
+}
