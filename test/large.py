@@ -77,6 +77,28 @@ assert sum(row[1:2] == ["Relief"] for row in planned) == posts
 weekdays = {date.fromisoformat(row[0]).isoweekday() for row in planned if row and row[0][0].isdigit()}
 assert weekdays == {1, 2, 6}, weekdays
 
+# A relief can't last through a month's course. So every other post has no plan, and they all choose twice.
+stranded = copy.deepcopy(short_handed)
+away = start + timedelta(28 * (cycles + 12))
+for each in stranded["posts"][::2]:
+    course = {"from": str(away), "through": str(away + timedelta(30))}
+    each["first"]["training"] = each["second"]["training"] = [course]
+
+began = time.monotonic()
+planned = run("plan", stranded)
+assert time.monotonic() - began < 30, "a second round should take seconds"
+assert sum("normal" in row for row in planned) == posts // 2
+assert sum(row[:3] == ["This", "counts", "on"] for row in planned) == posts // 2
+
+# Nobody's last landing was recorded.
+forgotten = copy.deepcopy(vessel)
+for each in forgotten["posts"]:
+    del each["first"]["stays"][-1]["landed"], each["second"]["stays"][-1]["landed"]
+
+listed = run("owed", forgotten)[-2 * posts - 2:]
+assert listed[0][:3] == ["Stays", "to", "check"], listed[0]
+assert [row[3] for row in listed[2:]] == ["29", "14"] * posts
+
 # Now each first person misses three stays instead, and no two of a relief's posts need them at once.
 for number, each in enumerate(short_handed["posts"]):
     away = start + timedelta(28 * (cycles + 1 + 3 * (number % 10)))
