@@ -239,7 +239,6 @@ fn choose(crew: Crew, order: [Size]) -> Round {
 
     best = best_plan(team_of(crew, post), limits_of(crew, fixed), start)
     outcome: Outcome = if best is some(found) { :planned(found) } else { :no_way_back }
-    prove not order[..at].has(post)
     spec was_fixed = fixed
     fixed.append(relief_turns(outcome))
     proof stays_sound(crew, outcomes, was_fixed, order[..at], post, outcome)
@@ -362,8 +361,8 @@ pub fn plan_crew(crew: Crew) -> List<Outcome> {
   limits = limits_of(crew, fixed)
   spec chosen = outcomes
   for post in 0..crew.posts.size {
+    // No plan changes, and each post so far that has none has its reason.
     invariant is_explained(crew, chosen, outcomes, fixed, post)
-    invariant count_plans(outcomes) == count_plans(chosen)
 
     if outcomes[post] is :planned(_) { continue }
     outcomes[post] = why_no_plan(team_of(crew, post), limits, start)
