@@ -137,8 +137,8 @@ reliefs, even if you've followed the plans exactly.
 
 If some date can't be filled with any relief who covers the post, its line says that it "needs another
 relief". Every date before the one that it names can be filled while you follow all the printed plans.
-But a post with no plan books nobody, so the dates for two such posts may count on the same relief. So
-if the date is later than the first that the pair can't fill alone, a last line says whom it counts on:
+But a post with no plan books nobody, so the dates for two such posts may count on the same relief.
+If the date is later than the first that the pair can't fill alone, a last line says whom it counts on:
 
     Cook: needs another relief, since nobody can be aboard on 2027-02-21
     The last flight before that is on 2027-02-18.
@@ -277,7 +277,8 @@ fixed, and allow the pair just one relief, so two reliefs between them may still
   flight every day would let the post be filled through it.
 - If it needs another relief, one is said to be counted on exactly when the pair can't reach that date
   alone. The pair's date is their first gap, and the relief is the first in the file who does reach it.
-  Gathering the other plans' stays for this line is only tested, and so is the last flight that's named.
+  That there is such a relief is checked on every call. Gathering the other plans' stays for this line is
+  only tested, and so is the last flight that's named.
 
 The search for a post's plan is proved to end. With a rotation that a file could have, it can only panic
 if its totals for ranking plans overflow.
@@ -312,9 +313,10 @@ These are only tested:
   functions.
 - The exit codes, and running on 300 people's records for 20 years. There each command was measured at
   under a second. With 20 reliefs who each cover ten posts, `plan` took about 2 seconds, even with a long
-  absence in every post, and less with fewer flight days. A test allows each such plan 30 seconds.
+  absence in every post or a second round, and less with fewer flight days. A test allows each such plan
+  30 seconds.
 
 Planning takes longer with each relief who covers a post, and the further ahead its pair's training is
 booked. With courses up to two years ahead, such a vessel took 3 to 4 seconds. One post with one relief
 took over 2 minutes on a rotation of 366 and 366, and 70 seconds and 4.4 GB of memory with a course 8,000
-years ahead.
+years ahead. A second round of choosing can double the time.
