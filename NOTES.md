@@ -1,11 +1,5 @@
 # Notes
 
-## Open questions
-1. Should rule 16 count on two reliefs in one post? Say that Rui is aboard and has to land on Wednesday,
-   Eva is only free from then, and the first flight is on Thursday. A special flight could swap them, but
-   a plan may use just one relief, so even daily flights would leave the post that gap. For now it "needs
-   another relief".
-
 ## Rules that must always hold
 1. Each of my dates has exactly one classification, and it agrees with what was recorded.
 2. The leave that I earned, with all that was carried forward, always equals what I took, what I was
@@ -33,7 +27,7 @@
 14. A plan never has me board or land on a day with no flight.
 15. A file with all seven flight days gets the same answers as one without `flight_days`.
 16. I'm never told to find another person for a date before the first flight, if special flights alone
-    would fill it.
+    would fill it. Like a plan, this counts on at most one relief in the post.
 17. No fewer posts get plans than if they had chosen just once.
 18. Anyone who's still aboard past the longest stay, or in a shared post, is listed for checking.
 
