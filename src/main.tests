@@ -4,7 +4,7 @@ import server/scenarios { CommandResult, run_command, start_command }
 
 const example: [u8] = embed "../examples/vessel.json"
 
-fn with_tool(scene: fn()) {
+pub fn with_tool(scene: fn()) {
   scenarios.run(main, autostart: false, files: [("vessel.json", example.utf8_lossy())], scene)
 }
 
@@ -13,7 +13,7 @@ fn run_changed(command: Str, before: Str, after: Str) -> CommandResult {
   run_command("{command} -", input: example.replace(before, after))
 }
 
-fn refused(message: Str) -> CommandResult {
+pub fn refused(message: Str) -> CommandResult {
   CommandResult { exit_code: 1, stderr: "days-owed: {message}\n" }
 }
 
