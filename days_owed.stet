@@ -5,6 +5,7 @@
 pub module
 
 import time
+import ./src/answer
 import ./src/attempt { Attempt }
 import ./src/calendar
 import ./src/causes
@@ -50,7 +51,7 @@ pub type Cut = leave.Cut
 pub type Causes = causes.Causes
 
 // What's proposed for one post.
-pub type Outcome = sharing.Outcome
+pub type Outcome = answer.Outcome
 pub type Plan = plan.Plan
 pub type Who = team.Who
 pub type Turn = plan.Turn
@@ -103,7 +104,7 @@ pub fn plan_crew(given: Crew) -> List<Outcome> {
   )
   require given.posts.all(post => post.rotation.missing_flight(given.flight_days) is none)
 
-  sharing.plan_crew(given)
+  sharing.plan_crew(given).map(each => each.outcome)
 }
 
 // Returns the person whom a turn or a handover names. The reliefs are the crew's.

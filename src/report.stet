@@ -1,6 +1,7 @@
 // The command's reports, as text for people to read.
 import printf
 import unicode
+import ./answer { Answer, Reliance }
 import ./causes { Causes }
 import ./crew { BadCut, Crew, Person }
 import ./dates { Day, date_of }
@@ -9,7 +10,7 @@ import ./leave { Account, Cut, Days }
 import ./open_stays { OpenStay }
 import ./plan { Handover, Plan }
 import ./rotation { Place, Side }
-import ./sharing { Outcome, Reliance }
+import ./sharing
 import ./statement { BadPayout, Entry, Statement }
 import ./team { Team }
 
@@ -211,8 +212,14 @@ fn describe_last_flight(crew: Crew, gap: Day) -> Text {
   "The last flight before that is on {date_of(flight)}.\n"
 }
 
-fn describe_outcome(crew: Crew, team: Team, outcome: Outcome) -> Text {
-  match outcome {
+fn describe_reliance(crew: Crew, reliance: Reliance?) -> Text {
+  Reliance { relief, pair_gap } = reliance else return ""
+  name = printf.replace_control_chars(crew.reliefs[relief].person.name)
+  "This counts on {name}, and no other relief, as the pair alone can't fill {date_of(pair_gap)}.\n"
+}
+
+fn describe_answer(crew: Crew, team: Team, answer: Answer) -> Text {
+  match answer.outcome {
     :planned(proposal) => describe_plan(team, proposal)
     :needs_special_flight(gap) => "needs a special flight by {date_of(gap)}\n"
     :needs_third_person(gap) =>
@@ -221,29 +228,18 @@ fn describe_outcome(crew: Crew, team: Team, outcome: Outcome) -> Text {
     :needs_another_relief(gap) =>
       "needs another relief, since nobody can be aboard on {date_of(gap)}\n"
         + describe_last_flight(crew, gap)
+        + describe_reliance(crew, answer.reliance)
     :no_way_back => "no safe way back to the cycle was found\n"
   }
 }
 
-fn describe_reliance(crew: Crew, reliance: Reliance) -> Text {
-  name = printf.replace_control_chars(crew.reliefs[reliance.relief].person.name)
-  "This counts on {name}, and no other relief, "
-    + "as the pair alone can't fill {date_of(reliance.pair_gap)}.\n"
-}
-
 // Proposes each post's handovers, beginning on the day after the period.
 pub fn plans(crew: Crew) -> Text {
-  outcomes = sharing.plan_crew(crew)
   var sections = List<Text>()
-  for at, outcome in outcomes {
+  for at, answer in sharing.plan_crew(crew) {
     team = Team { post: crew.posts[at], reliefs: crew.reliefs }
-    var section =
-      "{printf.replace_control_chars(team.post.name)}: {describe_outcome(crew, team, outcome)}"
-    if sharing.reliance_of(crew, outcomes, at) is some(reliance) {
-      section.add(describe_reliance(crew, reliance))
-    }
-
-    sections.push(section)
+    name = printf.replace_control_chars(team.post.name)
+    sections.push("{name}: {describe_answer(crew, team, answer)}")
   }
 
   sections.join("\n")

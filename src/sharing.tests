@@ -27,7 +27,7 @@ fn shared(
 ) -> List<Text> {
   agreement = Agreement { leave_per_day_aboard: 1, longest_stay: 14, least_ashore: 5 }
   crew = Crew { agreement, period: span(0, 5), posts, reliefs, flight_days }
-  plan_crew(crew).map(outcome => match outcome {
+  plan_crew(crew).map(answer => match answer.outcome {
     :planned(found) => found.turns
       .filter(turn => turn.who is :relief(_))
       .map(turn => "{turn.boarded}-{turn.lands}")
@@ -172,8 +172,8 @@ fn expect_normal_dates(
 ) {
   cook = absence.post()
   missed = absence.missed()
-  outcomes = plan_crew(Crew { agreement, period: span(-1, 0), posts: [cook], reliefs, flight_days })
-  [:planned(found)] = outcomes else panic("there's a plan")
+  answers = plan_crew(Crew { agreement, period: span(-1, 0), posts: [cook], reliefs, flight_days })
+  [:planned(found)] = answers.map(answer => answer.outcome) else panic("there's a plan")
   me = absence.away.opposite()
   expect found.back_on_cycle == missed[missed.size - 1].end
   for day in 0..found.back_on_cycle {

@@ -67,6 +67,18 @@ pub fn Team.is_covered_by(self, relief: Size) -> Bool {
   relief < @reliefs.size and @reliefs[relief].covers.has(@post.name)
 }
 
+// Returns the reliefs who cover the post, in order.
+pub fn Team.covering(self) -> List<Size> {
+  claim every relief: Size { result.has(relief) == @is_covered_by(relief) }
+
+  var found = List<Size>()
+  for relief in 0..@reliefs.size {
+    if @is_covered_by(relief) { found.push(relief) }
+  }
+
+  found
+}
+
 fn Team.is_in_post(self, who: Who, start: Day) -> Bool {
   claim result == (@is_here(who) and @was_aboard(who, start - 1))
 

@@ -64,11 +64,11 @@ proof fn loosens(team: Team, proposal: Plan, tight: Limits, loose: Limits) {
 }
 
 // Turns that are fixed later can't give a post the plan that it lacked.
-proof fn stays_right(crew: Crew, post: Size, outcome: Outcome, was: [Turn], now: [Turn]) {
-  require is_right(crew, post, outcome, was) and every turn in was { now.has(turn) }
-  claim is_right(crew, post, outcome, now)
+proof fn stays_right(crew: Crew, post: Size, choice: Plan?, was: [Turn], now: [Turn]) {
+  require is_right(crew, post, choice, was) and every turn in was { now.has(turn) }
+  claim is_right(crew, post, choice, now)
 
-  if outcome is :planned(_) { return }
+  if choice is not none { return }
   team = team_of(crew, post)
   start = crew.period.end
   limits = limits_of(crew, was)
@@ -79,9 +79,9 @@ proof fn stays_right(crew: Crew, post: Size, outcome: Outcome, was: [Turn], now:
 }
 
 // From `start` on, a relief's turns in the two plans have the least time ashore between them.
-spec fn are_apart(one: Outcome, another: Outcome, least_ashore: Int, start: Int) -> Bool {
-  :planned(here) = one else return true
-  :planned(there) = another else return true
+spec fn are_apart(one: Plan?, another: Plan?, least_ashore: Int, start: Int) -> Bool {
+  some(here) = one else return true
+  some(there) = another else return true
   every a in here.turns {
     every b in there.turns { leaves_room(a, b, least_ashore, start) }
   }
@@ -94,36 +94,32 @@ spec fn leaves_room(a: Turn, b: Turn, least_ashore: Int, start: Int) -> Bool {
     or b.lands + least_ashore <= max(a.boarded, start)
 }
 
-spec fn is_fixed(outcome: Outcome, fixed: [Turn], start: Int) -> Bool {
-  :planned(proposal) = outcome else return true
+spec fn is_fixed(choice: Plan?, fixed: [Turn], start: Int) -> Bool {
+  some(proposal) = choice else return true
   every turn in proposal.turns {
     max(turn.boarded, start) < turn.lands and (turn.who is not :relief(_) or fixed.has(turn))
   }
 }
 
 // What's known once the posts in `done` have chosen.
-spec fn is_sound(crew: Crew, outcomes: [Outcome], fixed: [Turn], done: [Size]) -> Bool {
-  outcomes.size == crew.posts.size
-    and are_planned(fixed, outcomes)
+spec fn is_sound(crew: Crew, plans: [Plan?], fixed: [Turn], done: [Size]) -> Bool {
+  plans.size == crew.posts.size
+    and are_planned(fixed, plans)
     and every post in 0..crew.posts.size {
-      if done.has(post) {
-        is_right(crew, post, outcomes[post], fixed)
-      } else {
-        outcomes[post] is :no_way_back
-      }
+      if done.has(post) { is_right(crew, post, plans[post], fixed) } else { plans[post] is none }
     }
-    and every outcome in outcomes { is_fixed(outcome, fixed, crew.period.end) }
-    and every post, one in outcomes {
-      every other, another in outcomes {
+    and every choice in plans { is_fixed(choice, fixed, crew.period.end) }
+    and every post, one in plans {
+      every other, another in plans {
         post == other or are_apart(one, another, crew.agreement.least_ashore, crew.period.end)
       }
     }
 }
 
 // Every post has chosen.
-spec fn is_finished(crew: Crew, outcomes: [Outcome], fixed: [Turn]) -> Bool {
+spec fn is_finished(crew: Crew, plans: [Plan?], fixed: [Turn]) -> Bool {
   any order: List<Size> {
-    has_each_post(crew, order) and is_sound(crew, outcomes, fixed, order)
+    has_each_post(crew, order) and is_sound(crew, plans, fixed, order)
   }
 }
 
@@ -141,13 +137,13 @@ proof fn leaves_room_for(team: Team, proposal: Plan, limits: Limits, at: Int, ot
   prove is_available(team, limits, proposal.start, turn.who, nearest)
 }
 
-proof fn stays_apart(team: Team, proposal: Plan, limits: Limits, earlier: Outcome) {
+proof fn stays_apart(team: Team, proposal: Plan, limits: Limits, earlier: Plan?) {
   require is_acceptable(team, proposal, limits)
     and is_fixed(earlier, limits.elsewhere, proposal.start)
-  claim are_apart(:planned(proposal), earlier, limits.least_ashore, proposal.start)
-  claim are_apart(earlier, :planned(proposal), limits.least_ashore, proposal.start)
+  claim are_apart(some(proposal), earlier, limits.least_ashore, proposal.start)
+  claim are_apart(earlier, some(proposal), limits.least_ashore, proposal.start)
 
-  if earlier is :planned(there) {
+  if earlier is some(there) {
     prove every at in 0..proposal.turns.size {
       every other in there.turns {
         leaves_room(proposal.turns[at], other, limits.least_ashore, proposal.start)
@@ -160,38 +156,38 @@ proof fn stays_apart(team: Team, proposal: Plan, limits: Limits, earlier: Outcom
 
 proof fn stays_sound(
   crew: Crew,
-  outcomes: [Outcome],
+  plans: [Plan?],
   fixed: [Turn],
   done: [Size],
   post: Size,
-  outcome: Outcome,
+  choice: Plan?,
 ) {
-  require is_sound(crew, outcomes, fixed, done) and post < crew.posts.size and not done.has(post)
+  require is_sound(crew, plans, fixed, done) and post < crew.posts.size and not done.has(post)
 
   spec team = team_of(crew, post)
   spec start = crew.period.end
   spec limits = limits_of(crew, fixed)
 
-  require if outcome is :planned(proposal) {
+  require if choice is some(proposal) {
     is_allowed(team, proposal, limits, start)
   } else {
-    is_right(crew, post, outcome, fixed)
+    is_right(crew, post, choice, fixed)
   }
 
-  spec now = outcomes.with_item_at(post, outcome)
-  spec more = fixed + relief_turns(outcome)
+  spec now = plans.with_item_at(post, choice)
+  spec more = fixed + relief_turns(choice)
 
   require more.size <= Size.max_items()
 
   claim is_sound(crew, now, more, done + [post])
 
-  if outcome is :planned(proposal) {
+  if choice is some(proposal) {
     loosens(team, proposal, limits, limits_of(crew, []))
     prove every at, turn in proposal.turns { max(turn.boarded, start) < turn.lands }
 
-    prove every earlier in outcomes {
-      are_apart(outcome, earlier, limits.least_ashore, start)
-        and are_apart(earlier, outcome, limits.least_ashore, start)
+    prove every earlier in plans {
+      are_apart(choice, earlier, limits.least_ashore, start)
+        and are_apart(earlier, choice, limits.least_ashore, start)
     } by {
       stays_apart(team, proposal, limits, earlier)
     }
@@ -205,50 +201,32 @@ proof fn stays_sound(
   }
 }
 
-// The plans are still those that were chosen, and each post before `next` has its reason.
-spec fn is_explained(
-  crew: Crew,
-  chosen: [Outcome],
-  outcomes: [Outcome],
-  fixed: [Turn],
-  next: Int,
-) -> Bool {
-  limits = limits_of(crew, fixed)
-  outcomes.size == crew.posts.size
-    and chosen.size == crew.posts.size
-    and every post, outcome in outcomes {
-      if post >= next or chosen[post] is :planned(_) {
-        outcome == chosen[post]
-      } else {
-        is_true_reason(team_of(crew, post), limits, crew.period.end, outcome)
-          and is_in_time(team_of(crew, post), limits, crew.period.end, outcome)
-          and asks_rightly(team_of(crew, post), limits, crew.period.end, outcome)
-      }
+// Each answer has the plan that its post chose, or else the reason why there's none.
+spec fn are_answers_to(crew: Crew, answers: [Answer], plans: [Plan?], fixed: [Turn]) -> Bool {
+  answers.size <= plans.size and plans.size == crew.posts.size and every post, each in answers {
+    match plans[post] {
+      some(proposal) => each.outcome == :planned(proposal)
+      none => is_right_reason(team_of(crew, post), limits_of(crew, fixed), crew.period.end, each)
     }
+  }
 }
 
-proof fn shows_explained(crew: Crew, chosen: [Outcome], outcomes: [Outcome], fixed: [Turn]) {
-  require is_finished(crew, chosen, fixed)
-  require is_explained(crew, chosen, outcomes, fixed, crew.posts.size)
-  claim is_finished(crew, outcomes, fixed)
-}
-
-proof fn shows_pair_apart(crew: Crew, outcomes: [Outcome], post: Size, other: Size, relief: Size) {
-  require outcomes.size == crew.posts.size and post < outcomes.size and other < outcomes.size
-  require is_right(crew, post, outcomes[post], []) or outcomes[post] is not :planned(_)
-  require is_right(crew, other, outcomes[other], []) or outcomes[other] is not :planned(_)
+proof fn shows_pair_apart(crew: Crew, plans: [Plan?], post: Size, other: Size, relief: Size) {
+  require plans.size == crew.posts.size and post < plans.size and other < plans.size
+  require is_right(crew, post, plans[post], []) or plans[post] is none
+  require is_right(crew, other, plans[other], []) or plans[other] is none
   require post == other
-    or are_apart(outcomes[post], outcomes[other], crew.agreement.least_ashore, crew.period.end)
-  claim keeps_apart(crew, outcomes, post, other, relief)
+    or are_apart(plans[post], plans[other], crew.agreement.least_ashore, crew.period.end)
+  claim keeps_apart(crew, plans, post, other, relief)
 }
 
-proof fn shows_apart(crew: Crew, outcomes: [Outcome], fixed: [Turn]) {
-  require is_finished(crew, outcomes, fixed)
+proof fn shows_apart(crew: Crew, plans: [Plan?], fixed: [Turn]) {
+  require is_finished(crew, plans, fixed)
   claim every post: Size, other: Size, relief: Size {
-    keeps_apart(crew, outcomes, post, other, relief)
+    keeps_apart(crew, plans, post, other, relief)
   } by {
-    if post < outcomes.size and other < outcomes.size {
-      shows_pair_apart(crew, outcomes, post, other, relief)
+    if post < plans.size and other < plans.size {
+      shows_pair_apart(crew, plans, post, other, relief)
     }
   }
 }
