@@ -1,58 +1,14 @@
-// Plans every post, and shares the reliefs among them.
+// Shares the reliefs among the posts, by letting them choose their plans in one round or two.
 part proofs/sharing
 
-import ./answer { Answer, Outcome }
+import ./answer { Answer }
 import ./attempt { Attempt }
 import ./crew { Crew }
-import ./dates { Day }
-import ./handover { Proposal, is_acceptable, propose }
+import ./handover { is_acceptable, propose }
 import ./no_plan { is_right_reason, why_no_plan }
 import ./plan { Limits, Plan, Turn, boards_on, has_rested, is_aboard, is_available }
+import ./post_plan { best_plan, has_no_plan, is_allowed }
 import ./team { Team, Who }
-
-spec fn uses_one_relief(proposal: Plan) -> Bool {
-  every one in proposal.turns {
-    every another in proposal.turns {
-      if one.who is :relief(_) and another.who is :relief(_) { one.who == another.who }
-    }
-  }
-}
-
-spec fn is_allowed(team: Team, proposal: Plan, limits: Limits, start: Day) -> Bool {
-  proposal.start == start and uses_one_relief(proposal) and is_acceptable(team, proposal, limits)
-}
-
-spec fn has_no_plan(team: Team, limits: Limits, start: Day) -> Bool {
-  every other: Plan { not is_allowed(team, other, limits, start) }
-}
-
-// An attempt with a relief includes the plans that don't use them.
-fn best_plan(team: Team, limits: Limits, start: Day) -> Plan? {
-  claim if result is some(best) {
-    is_allowed(team, best, limits, start)
-  } else {
-    has_no_plan(team, limits, start)
-  }
-
-  reliefs = team.covering()
-  proof tries_everyone(team, limits, start, reliefs)
-  if reliefs.is_empty() { return propose(Attempt { team, limits, start })?.plan }
-
-  var best: Proposal? = none
-  for at, relief in reliefs {
-    invariant if best is some(found) {
-      is_allowed(team, found.plan, limits, start)
-    } else {
-      every tried in reliefs[..at] { is_fruitless(team, limits, start, tried) }
-    }
-
-    proposal = propose(Attempt { team, limits, start, relief }) else continue
-    if best is some(earlier) and earlier.cost <= proposal.cost { continue }
-    best = proposal
-  }
-
-  best?.plan
-}
 
 fn relief_turns(choice: Plan?) -> List<Turn> {
   claim every turn: Turn {
@@ -193,6 +149,12 @@ spec fn is_right(crew: Crew, post: Size, choice: Plan?, elsewhere: [Turn]) -> Bo
   has_no_plan(team, limits_of(crew, elsewhere), start)
 }
 
+// The answer says why the post has no plan that leaves room for these turns.
+spec fn is_explained(crew: Crew, post: Size, answer: Answer, elsewhere: [Turn]) -> Bool {
+  post < crew.posts.size
+    and is_right_reason(team_of(crew, post), limits_of(crew, elsewhere), crew.period.end, answer)
+}
+
 spec fn are_planned(turns: [Turn], plans: [Plan?]) -> Bool {
   every turn in turns {
     any choice in plans { choice is some(proposal) and proposal.turns.has(turn) }
@@ -230,14 +192,7 @@ pub fn plan_crew(crew: Crew) -> List<Answer> {
     are_planned(turns, plans_in(result)) and every post, choice in plans_in(result) {
       has_relief_turns(turns, choice)
         and is_right(crew, post, choice, turns)
-        and if choice is none {
-          is_right_reason(
-            team_of(crew, post),
-            limits_of(crew, turns),
-            crew.period.end,
-            result[post],
-          )
-        }
+        and if choice is none { is_explained(crew, post, result[post], turns) }
     }
   }
 

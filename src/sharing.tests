@@ -1,5 +1,5 @@
 import ./crew { Agreement, Person, Post, Relief }
-import ./dates { Span }
+import ./dates { Day, Span }
 import ./flights { FlightDays, Weekday }
 import ./judge
 import ./rotation { Rotation, Side }
