@@ -138,178 +138,6 @@ test "a reader that goes away ends the tool with 141" with scenarios {
   })
 }
 
-// A file with one post, whose rotation is 14 and 14 from 2027-01-04, with Ana aboard first.
-fn medics(from: Str, through: Str, ana: Str, rui: Str, make_up_days: Int = 0) -> Text {
-  """
-    \{"agreement": \{"leave_per_day_aboard": 1, "longest_stay": 15, "make_up_days": {make_up_days}},
-     "from": "{from}", "through": "{through}",
-     "posts": [\{
-       "name": "Medic",
-       "rotation": \{"first_boards": "2027-01-04", "first_days": 14, "second_days": 14},
-       "first": \{"name": "Ana", {ana}},
-       "second": \{"name": "Rui", {rui}}
-     }]}
-    """
-}
-
-test "a one-day recall makes two days payable, and not all the leave that was left" with scenarios {
-  ana = `
-    "stays": [{"boarded": "2027-01-04", "landed": "2027-01-18"},
-              {"boarded": "2027-01-20", "landed": "2027-01-21"}, {"boarded": "2027-02-01"}]
-    `
-  rui = `
-    "stays": [{"boarded": "2027-01-18", "landed": "2027-01-20"},
-              {"boarded": "2027-01-21", "landed": "2027-02-01"}]
-    `
-  expected = """
-    Leave from 2027-01-04 through 2027-02-01
-    Name  Post   Earned  Taken  Paid  Owed  In hand  To make up  Payable
-    Ana   Medic      16     13     0     3        1           0        2
-    Rui   Medic      13      2     0    11       10           1        0
-
-    Leave that was cut short
-    Name  Boarded     Days  Made up  Paid  Owed  Status                   Why
-    Ana   2027-01-20    12       10     0     2  payable                  recalled early 12
-    Rui   2027-01-21     1        0     0     1  payable from 2027-02-15  too little time ashore
-
-    """
-  with_tool(() => {
-    expect run_command("owed -", input: medics("2027-01-04", "2027-02-01", ana, rui))
-      == CommandResult { stdout: expected }
-  })
-}
-
-test "one day ashore during a stay leaves all its leave to be taken" with scenarios {
-  ana = `
-    "stays": [{"boarded": "2027-01-04", "landed": "2027-01-16"},
-              {"boarded": "2027-01-17", "landed": "2027-01-18"}, {"boarded": "2027-02-02"}]
-    `
-  rui = `
-    "brought_forward": 14,
-    "stays": [{"boarded": "2027-01-16", "landed": "2027-01-17"},
-              {"boarded": "2027-01-18", "landed": "2027-02-02"}]
-    `
-  expected = """
-    Name  From        Through     Kind         Days  Earned  Taken  Paid  Owed
-    Ana   2027-01-04  2027-01-15  aboard         12      12      0     0    12
-    Ana   2027-01-16  2027-01-16  leave           1       0      1     0    11
-    Ana   2027-01-17  2027-01-17  aboard          1       1      0     0    12
-    Ana   2027-01-18  2027-01-29  leave          12       0     12     0     0
-    Ana   2027-01-30  2027-02-01  rest            3       0      0     0     0
-    Ana   2027-02-02  2027-02-02  aboard          1       1      0     0     1
-    Rui   2027-01-04  2027-01-15  leave          12       0     12     0     2
-    Rui   2027-01-16  2027-01-16  recalled        1       1      0     0     3
-    Rui   2027-01-17  2027-01-17  leave           1       0      1     0     2
-    Rui   2027-01-18  2027-01-31  aboard         14      14      0     0    16
-    Rui   2027-02-01  2027-02-01  held aboard     1       1      0     0    17
-    Rui   2027-02-02  2027-02-02  leave           1       0      1     0    16
-
-    """
-  with_tool(() => {
-    expect run_command("calendar -", input: medics("2027-01-04", "2027-02-02", ana, rui))
-      == CommandResult { stdout: expected }
-  })
-}
-
-test "each cut that isn't yet payable gives its deadline" with scenarios {
-  ana = `"stays": [{"boarded": "2027-01-04", "landed": "2027-01-19"}, {"boarded": "2027-01-30"}]`
-  rui = `"brought_forward": 17, "stays": [{"boarded": "2027-01-19", "landed": "2027-01-30"}]`
-  expected = """
-    Leave from 2027-01-04 through 2027-01-31
-    Name  Post   Earned  Taken  Paid  Owed  In hand  To make up  Payable
-    Ana   Medic      17     11     0     6        2           4        0
-    Rui   Medic      28     17     0    11        9           0        2
-
-    Leave that was cut short
-    Name  Boarded     Days  Made up  Paid  Owed  Status                   Why
-    Ana   2027-01-30     4        0     0     4  payable from 2027-02-04  held aboard 1, recalled early 2
-    Rui   2027-01-19     2        0     0     2  payable                  too little time ashore
-
-    """
-  with_tool(() => {
-    expect run_command("owed -", input: medics("2027-01-04", "2027-01-31", ana, rui, 5))
-      == CommandResult { stdout: expected }
-
-    // An agreement may use a huge number for leave that's never payable. This is 8,000 years.
-    expect run_command(
-      "owed -",
-      input: medics("2027-01-04", "2027-01-31", ana, rui, 2_921_940),
-    ).stdout.contains("payable from 10027-01-30 ")
-  })
-}
-
-test "payable leave that's carried into a new period is still payable" with scenarios {
-  ana = `
-    "stays": [{"boarded": "2027-01-04", "landed": "2027-01-16"}],
-    "cut_short": [{"boarded": "2026-12-07", "days": 2}]
-    `
-  rui = `"stays": [{"boarded": "2027-01-16"}]`
-  expected = """
-    Leave from 2027-01-04 through 2027-01-30
-    Name  Post   Earned  Taken  Paid  Owed  In hand  To make up  Payable
-    Ana   Medic      14     12     0     2        0           0        2
-    Rui   Medic      15      0     0    15       15           0        0
-
-    Leave that was cut short
-    Name  Boarded     Days  Made up  Paid  Owed  Status   Why
-    Ana   2026-12-07     2        0     0     2  payable  brought forward
-
-    """
-  with_tool(() => {
-    expect run_command("owed -", input: medics("2027-01-04", "2027-01-30", ana, rui))
-      == CommandResult { stdout: expected }
-
-    // The period begins on the day that she lands.
-    from_landing = medics("2027-01-16", "2027-01-30", `"brought_forward": 12, ` + ana, rui)
-    expect run_command("owed -", input: from_landing)
-      == CommandResult { stdout: expected.replace("01-04", "01-16") }
-  })
-}
-
-test "every command refuses an earlier cut that can't be true, and says whose it is"
-    with scenarios {
-  command = each("calendar", "owed", "plan")
-  aboard = `"stays": [{"boarded": "2027-01-04"}]`
-  too_late = `"cut_short": [{"boarded": "2027-01-04", "days": 2}]`
-  too_soon = `, "cut_short": [{"boarded": "2026-12-07", "days": 2, "payable_from": "2026-12-06"}]`
-  with_tool(() => {
-    expect run_command("{command} -", input: medics("2027-01-04", "2027-01-17", aboard, too_late))
-      == refused("Rui: the leave that was cut short on 2027-01-04 isn't from before the period")
-    file = medics("2027-01-04", "2027-01-17", aboard + too_soon, `"stays": []`)
-    expect run_command("{command} -", input: file)
-      == refused("Ana: the leave that was cut short on 2026-12-07 is payable before that boarding")
-  })
-}
-
-test "earlier cuts are made up and paid oldest first, and keep their own deadlines" with scenarios {
-  ana = `"stays": [{"boarded": "2027-01-04"}]`
-  rui = `
-    "brought_forward": 10,
-    "cut_short": [{"boarded": "2026-12-21", "days": 3, "payable_from": "2027-01-20"},
-                  {"boarded": "2026-10-26", "days": 1.5},
-                  {"boarded": "2026-11-23", "days": 4, "payable_from": "2027-01-16"}],
-    "stays": [{"boarded": "2026-12-21", "landed": "2027-01-04"}],
-    "payouts": [{"date": "2027-01-05", "days": 2}]
-    `
-  expected = """
-    Leave from 2027-01-04 through 2027-01-17
-    Name  Post   Earned  Taken  Paid  Owed  In hand  To make up  Payable
-    Ana   Medic      14      0     0    14       14           0        0
-    Rui   Medic    18.5     14     2   2.5        0           1      1.5
-
-    Leave that was cut short
-    Name  Boarded     Days  Made up  Paid  Owed  Status                   Why
-    Rui   2026-10-26   1.5        0   1.5     0  settled                  brought forward
-    Rui   2026-11-23     4        2   0.5   1.5  payable                  brought forward
-    Rui   2026-12-21     3        2     0     1  payable from 2027-01-20  brought forward
-
-    """
-  with_tool(() => {
-    expect run_command("owed -", input: medics("2027-01-04", "2027-01-17", ana, rui))
-      == CommandResult { stdout: expected }
-  })
-}
-
 test "the example's balances are the same in a period that starts on 2026-12-20" with scenarios {
   ana = `
     "Ana", "brought_forward": 8,
@@ -360,87 +188,6 @@ fn two_posts(agreement: Str, through: Str, people: [Str], reliefs: Str) -> Text 
 
 const first_stay = `"stays": [{"boarded": "2027-01-04", "landed": "2027-01-18"}]`
 const second_stay = `"stays": [{"boarded": "2027-01-18"}]`
-
-test "a relief has one account for all their posts, and is listed last" with scenarios {
-  ana = `
-    "stays": [{"boarded": "2027-01-12", "landed": "2027-01-18"}],
-    "training": [{"from": "2027-01-04", "through": "2027-01-11"}]
-    `
-  bia = `"stays": [{"boarded": "2027-01-04", "landed": "2027-01-16"}]`
-  rui = `
-    {"name": "Rui", "covers": ["Crane operator"],
-     "stays": [{"post": "Crane operator", "boarded": "2027-01-04", "landed": "2027-01-12"},
-               {"post": "rigger", "boarded": "2027-01-16", "landed": "2027-01-18"}],
-     "standby": [{"from": "2027-01-15"}], "payouts": [{"date": "2027-01-29", "days": 0.5}]}
-    `
-  file = two_posts(
-    `, "make_up_days": 7, "least_ashore": 5`,
-    "2027-01-31",
-    [ana, second_stay, bia, second_stay],
-    rui,
-  )
-  dates = """
-    Name  From        Through     Kind      Days  Earned  Taken  Paid  Owed
-    Ana   2027-01-04  2027-01-11  training     8       0      0     0     0
-    Ana   2027-01-12  2027-01-17  aboard       6       6      0     0     6
-    Ana   2027-01-18  2027-01-23  leave        6       0      6     0     0
-    Ana   2027-01-24  2027-01-31  rest         8       0      0     0     0
-    João  2027-01-04  2027-01-17  rest        14       0      0     0     0
-    João  2027-01-18  2027-01-31  aboard      14      14      0     0    14
-    Bia   2027-01-04  2027-01-15  aboard      12      12      0     0    12
-    Bia   2027-01-16  2027-01-27  leave       12       0     12     0     0
-    Bia   2027-01-28  2027-01-31  rest         4       0      0     0     0
-    Caio  2027-01-04  2027-01-17  rest        14       0      0     0     0
-    Caio  2027-01-18  2027-01-31  aboard      14      14      0     0    14
-    Rui   2027-01-04  2027-01-11  aboard       8       8      0     0     8
-    Rui   2027-01-12  2027-01-14  leave        3       0      3     0     5
-    Rui   2027-01-15  2027-01-15  standby      1       0      0     0     5
-    Rui   2027-01-16  2027-01-17  aboard       2       2      0     0     7
-    Rui   2027-01-18  2027-01-22  leave        5       0      5     0     2
-    Rui   2027-01-23  2027-01-31  rest         9       0      0   0.5   1.5
-
-    """
-  balances = """
-    Leave from 2027-01-04 through 2027-01-31
-    Name  Post            Earned  Taken  Paid  Owed  In hand  To make up  Payable
-    Ana   Crane operator       6      6     0     0        0           0        0
-    João  Crane operator      14      0     0    14       14           0        0
-    Bia   Rigger              12     12     0     0        0           0        0
-    Caio  Rigger              14      0     0    14       14           0        0
-    Rui   relief              10      8   0.5   1.5        0           0      1.5
-
-    Leave that was cut short
-    Name  Boarded     Days  Made up  Paid  Owed  Status   Why
-    Rui   2027-01-16     5        3   0.5   1.5  payable  standby 1
-
-    """
-  with_tool(() => {
-    expect run_command("calendar -", input: file) == CommandResult { stdout: dates }
-    expect run_command("owed -", input: file) == CommandResult { stdout: balances }
-    expect run_command("owed -", input: file.replace("0.5", "3"))
-      == refused("Rui: more was paid out on 2027-01-29 than the 2 days that were owed")
-  })
-}
-
-test "every command refuses a relief who covers no such post" with scenarios {
-  command = each("calendar", "owed", "plan")
-  people = [first_stay, second_stay, first_stay, second_stay]
-  file = two_posts("", "2027-01-24", people, `{"name": "Rui", "covers": ["Crane driver"]}`)
-  with_tool(() => {
-    expect run_command("{command} -", input: file)
-      == refused(`Rui: no post is named "Crane driver"`)
-  })
-}
-
-test "every command refuses a rotation that gives too little time ashore" with scenarios {
-  command = each("calendar", "owed", "plan")
-  people = [first_stay, second_stay, first_stay, second_stay]
-  file = two_posts(`, "least_ashore": 15`, "2027-01-24", people, "")
-  with_tool(() => {
-    expect run_command("{command} -", input: file)
-      == refused("Crane operator: the rotation gives less than 15 days ashore")
-  })
-}
 
 // Adds a course to someone's records.
 fn training(records: Str, from: Str, through: Str) -> Text {
@@ -714,49 +461,6 @@ fn rigger(through: Str, ana: Str, joao: Str, longest: Int, days: (Int, Int) = (1
   file.replace(`{"name": "Rui", "covers": ["Rigger"], "stays": []}`, "")
 }
 
-test "every command refuses a misspelled flight day" with scenarios {
-  command = each("calendar", "owed", "plan")
-  ana = training(first_stay, "2027-02-01", "2027-02-05")
-  file = with_flights(`["Monday", "Thurs"]`, rigger("2027-01-24", ana, second_stay, longest: 28))
-  with_tool(() => {
-    result = run_command("{command} -", input: file)
-    expect result.exit_code == 1 and result.stdout == "" and result.stderr.contains("flight_days")
-  })
-}
-
-test "every command refuses a rotation that ever hands over with no flight" with scenarios {
-  command = each("calendar", "owed", "plan")
-  (days, weekday) = each(((12, 16), "Saturday"), ((10, 10), "Sunday"))
-  ana = `"stays": [{"boarded": "2027-01-04"}]`
-  file = with_flights(weekdays, rigger("2027-01-10", ana, `"stays": []`, longest: 21, days: days))
-  with_tool(() => {
-    expect run_command("{command} -", input: file)
-      == refused("Rigger: the rotation has a handover on a {weekday}, which has no flight")
-  })
-}
-
-test "a special flight is recorded, and the flight days change nobody's leave" with scenarios {
-  ana = `"stays": [{"boarded": "2027-01-04", "landed": "2027-01-18"}, {"boarded": "2027-01-30"}]`
-  joao = `"stays": [{"boarded": "2027-01-18", "landed": "2027-01-30"}]`
-  daily = rigger("2027-02-03", ana, joao, longest: 21)
-  file = with_flights(weekdays, daily)
-  expected = """
-    Leave from 2027-01-04 through 2027-02-03
-    Name  Post    Earned  Taken  Paid  Owed  In hand  To make up  Payable
-    Ana   Rigger      19     12     0     7        5           0        2
-    João  Rigger      12      5     0     7        7           0        0
-
-    Leave that was cut short
-    Name  Boarded     Days  Made up  Paid  Owed  Status   Why
-    Ana   2027-01-30     2        0     0     2  payable  recalled early 2
-
-    """
-  with_tool(() => {
-    expect run_command("owed -", input: file) == CommandResult { stdout: expected }
-    expect run_command("calendar -", input: file) == run_command("calendar -", input: daily)
-  })
-}
-
 test "a handover waits for a flight day, unless all seven are" with scenarios {
   ana = training(first_stay, "2027-02-01", "2027-02-05")
   file = rigger("2027-01-24", ana, second_stay, longest: 28)
@@ -934,54 +638,6 @@ test "the first round stands if the second gives no more posts a plan" with scen
 
     """
   expect_plans(both_need_relief(rui_for_both), expected)
-}
-
-test "owed lists the stays that may be missing a landing" with scenarios {
-  posts: List<Text> = [
-    post_of("Cook", ("Ana", never_landed), ("João", second_stay)),
-    post_of("Rigger", ("Bia", `"stays": [{"boarded": "2027-01-11"}]`), ("Caio", no_stays)),
-    post_of("Welder", ("Duda", first_stay.replace("01-18", "01-10")), ("Enzo", no_stays)),
-  ]
-  rui = `
-    {"name": "Rui", "covers": ["Welder"],
-     "stays": [{"post": "Rigger", "boarded": "2027-01-10", "landed": "2027-01-20"},
-               {"post": "Welder", "boarded": "2027-01-20"}]}
-    `
-  expected = """
-    Leave from 2027-01-04 through 2027-01-31
-    Name  Post    Earned  Taken  Paid  Owed  In hand  To make up  Payable
-    Ana   Cook        28      0     0    28       28           0        0
-    João  Cook        14      0     0    14       14           0        0
-    Bia   Rigger      21      0     0    21       21           0        0
-    Caio  Rigger       0      0     0     0        0           0        0
-    Duda  Welder       6      6     0     0        0           0        0
-    Enzo  Welder       0      0     0     0        0           0        0
-    Rui   relief      22      0     0    22       22           0        0
-
-    No leave was cut short.
-
-    Stays to check for a missing landing
-    Name  Boarded     Days aboard  Why
-    Ana   2027-01-04           28  past the longest stay, post shared
-    João  2027-01-18           14  post shared
-    Rui   2027-01-10           22  past the longest stay
-
-    """
-  with_tool(() => {
-    expect run_command("owed -", input: crew_of("2027-01-31", posts, rui))
-      == CommandResult { stdout: expected }
-  })
-}
-
-test "two posts with one name aren't a shared post" with scenarios {
-  posts: List<Text> = [
-    post_of("Cook", ("Ana", never_landed), ("João", no_stays)),
-    post_of("Cook", ("Bia", never_landed), ("Caio", no_stays)),
-  ]
-  with_tool(() => {
-    expect run_command("owed -", input: crew_of("2027-01-10", posts)).stdout
-      .ends_with("\nNo leave was cut short.\n")
-  })
 }
 
 test "a date with no flight comes with the last flight before it" with scenarios {

@@ -60,6 +60,15 @@ pub const never_landed = stay("2027-01-04")
 
 pub const weekdays: List<Text> = ["Monday", "Tuesday", "Wednesday", "Thursday", "Friday"]
 
+// A post whose first person has done their first stay, and handed over on time.
+pub fn on_cycle(name: Str, first: Str, second: Str) -> Post {
+  Post {
+    name,
+    first: Person { name: first, stays: [first_stay] },
+    second: Person { name: second, stays: [second_stay] },
+  }
+}
+
 // A post whose first person is on their first stay, and whose pair have the same courses.
 pub fn both_away(name: Str, first: Str, second: Str, training: List<Dates>) -> Post {
   Post {
