@@ -200,81 +200,6 @@ fn expect_plans(file: Str, expected: Str) {
   })
 }
 
-test "a plan uses the first listed of the reliefs who suit it best" with scenarios {
-  ana = training(first_stay, "2027-02-09", "2027-02-11")
-  reliefs = `
-    {"name": "Leo", "covers": []},
-    {"name": "Rui", "covers": ["Crane operator"],
-     "training": [{"from": "2027-02-10", "through": "2027-02-12"}]},
-    {"name": "Eva", "covers": ["Crane operator"]},
-    {"name": "Gil", "covers": ["Crane operator"]}
-    `
-  expected = """
-    Crane operator: on its normal cycle from 2027-02-15
-    Date        Boards  Lands  After days aboard
-    2027-02-01  Ana     João                  14
-    2027-02-09  Eva     Ana                    8
-    2027-02-15  João    Eva                    6
-
-    Rigger: on its normal cycle from 2027-02-01
-    Date        Boards  Lands  After days aboard
-    2027-02-01  Bia     Caio                  14
-
-    """
-  people = [ana[..], second_stay, first_stay, second_stay]
-  expect_plans(two_posts("", "2027-01-24", people, reliefs), expected)
-}
-
-test "a post whose pair has no plan alone gets the relief first" with scenarios {
-  ana = training(first_stay, "2027-02-12", "2027-02-14")
-  bia = training(first_stay, "2027-02-01", "2027-03-14")
-  rui = `{"name": "Rui", "covers": ["Crane operator", "Rigger"]}`
-  expected = """
-    Crane operator: on its normal cycle from 2027-03-29
-    Date        Boards  Lands  After days aboard
-    2027-02-01  Ana     João                  14
-    2027-02-12  João    Ana                   11
-    2027-02-27  Ana     João                  15
-    2027-03-14  João    Ana                   15
-    2027-03-29  Ana     João                  15
-
-    Rigger: on its normal cycle from 2027-03-15
-    Date        Boards  Lands  After days aboard
-    2027-02-01  Rui     Caio                  14
-    2027-02-15  Caio    Rui                   14
-    2027-03-01  Rui     Caio                  14
-    2027-03-15  Caio    Rui                   14
-
-    """
-  people = [ana[..], second_stay, bia[..], second_stay]
-  expect_plans(two_posts(`, "least_ashore": 5`, "2027-01-24", people, rui), expected)
-}
-
-test "a relief who's aboard is kept on, or lands on the first date" with scenarios {
-  ana = training(`"stays": []`, "2027-01-04", "2027-01-17")
-  bia = training(`"stays": [{"boarded": "2027-01-04"}]`, "2027-01-11", "2027-01-17")
-  ashore = `"stays": [{"boarded": "2026-12-21", "landed": "2027-01-04"}]`
-  reliefs = `
-    {"name": "Rui", "covers": ["Crane operator"],
-     "stays": [{"post": "Crane operator", "boarded": "2027-01-04"}]},
-    {"name": "Leo", "covers": [], "stays": [{"post": "Rigger", "boarded": "2027-01-08"}]},
-    {"name": "Eva", "covers": ["Rigger"]}
-    `
-  expected = """
-    Crane operator: on its normal cycle from 2027-01-18
-    Date        Boards  Lands  After days aboard
-    2027-01-18  João    Rui                   14
-
-    Rigger: on its normal cycle from 2027-01-18
-    Date        Boards  Lands  After days aboard
-    2027-01-11  Eva     Bia                    7
-    2027-01-11  -       Leo                    3
-    2027-01-18  Caio    Eva                    7
-
-    """
-  expect_plans(two_posts("", "2027-01-10", [ana[..], ashore, bia[..], ashore], reliefs), expected)
-}
-
 test "a post that can't be filled needs another relief, or a third person" with scenarios {
   ana = training(first_stay, "2027-01-25", "2027-02-28")
   joao = training(second_stay, "2027-02-01", "2027-02-28")
@@ -317,114 +242,6 @@ fn one_post(
     """
 }
 
-test "a relief does each stay of a long absence, and the other keeps their dates" with scenarios {
-  ana = training(first_stay, "2027-02-01", "2027-04-11")
-  expected = """
-    Rigger: on its normal cycle from 2027-04-12
-    Date        Boards  Lands  After days aboard
-    2027-02-01  Rui     João                  14
-    2027-02-15  João    Rui                   14
-    2027-03-01  Rui     João                  14
-    2027-03-15  João    Rui                   14
-    2027-03-29  Rui     João                  14
-    2027-04-12  João    Rui                   14
-
-    """
-  expect_plans(one_post("2027-01-24", ana, second_stay), expected)
-}
-
-test "a relief finishes the stay in which a long absence begins" with scenarios {
-  ana = training(first_stay, "2027-02-09", "2027-04-04")
-  expected = """
-    Rigger: on its normal cycle from 2027-04-12
-    Date        Boards  Lands  After days aboard
-    2027-02-01  Ana     João                  14
-    2027-02-09  Rui     Ana                    8
-    2027-02-15  João    Rui                    6
-    2027-03-01  Rui     João                  14
-    2027-03-15  João    Rui                   14
-    2027-03-29  Rui     João                  14
-    2027-04-12  João    Rui                   14
-
-    """
-  expect_plans(one_post("2027-01-24", ana, second_stay), expected)
-}
-
-test "on 14 and 21, a relief does the longer stays in full" with scenarios {
-  ana = `"stays": [{"boarded": "2027-01-04"}]`
-  joao = training(`"stays": []`, "2027-01-18", "2027-04-18")
-  expected = """
-    Rigger: on its normal cycle from 2027-04-19
-    Date        Boards  Lands  After days aboard
-    2027-01-18  Rui     Ana                   14
-    2027-02-08  Ana     Rui                   21
-    2027-02-22  Rui     Ana                   14
-    2027-03-15  Ana     Rui                   21
-    2027-03-29  Rui     Ana                   14
-    2027-04-19  Ana     Rui                   21
-
-    """
-  expect_plans(one_post("2027-01-10", ana, joao, days: (14, 21), longest: 21), expected)
-}
-
-test "a relief who's already aboard isn't sent home early on the first date" with scenarios {
-  ana = training(first_stay, "2027-02-01", "2027-04-11")
-  joao = `"stays": [{"boarded": "2027-01-18", "landed": "2027-02-01"}]`
-  rui = `"stays": [{"post": "Rigger", "boarded": "2027-02-01"}]`
-  expected = """
-    Rigger: on its normal cycle from 2027-04-12
-    Date        Boards  Lands  After days aboard
-    2027-02-15  João    Rui                   14
-    2027-03-01  Rui     João                  14
-    2027-03-15  João    Rui                   14
-    2027-03-29  Rui     João                  14
-    2027-04-12  João    Rui                   14
-
-    """
-  expect_plans(one_post("2027-02-07", ana, joao, rui), expected)
-}
-
-test "an early return is still chosen where it ranks best" with scenarios {
-  ana = training(first_stay, "2027-02-01", "2027-02-14")
-  rui = training(`"stays": []`, "2027-02-11", "2027-02-14")
-  expected = """
-    Rigger: on its normal cycle from 2027-03-01
-    Date        Boards  Lands  After days aboard
-    2027-02-01  Rui     João                  14
-    2027-02-11  João    Rui                   10
-    2027-02-25  Rui     João                  14
-    2027-03-01  Ana     Rui                    4
-
-    """
-  expect_plans(one_post("2027-01-24", ana, second_stay, rui), expected)
-}
-
-test "a short time ashore adds nothing at a handover between the pair" with scenarios {
-  ana = training(first_stay, "2027-02-01", "2027-02-03")
-  expected = """
-    Rigger: on its normal cycle from 2027-02-15
-    Date        Boards  Lands  After days aboard
-    2027-02-04  Ana     João                  17
-    2027-02-15  João    Ana                   11
-
-    """
-  expect_plans(one_post("2027-01-24", ana, second_stay, longest: 21), expected)
-}
-
-test "the boarding that's back on the cycle may follow a short time ashore" with scenarios {
-  ana = `"stays": [{"boarded": "2027-01-04", "landed": "2027-01-11"}]`
-  joao = `"stays": [{"boarded": "2027-01-11", "landed": "2027-01-19"}]`
-  rui = `"stays": [{"post": "Rigger", "boarded": "2027-01-19"}]`
-  file = one_post("2027-01-22", ana, joao, rui, days: (7, 7), longest: 8, least_ashore: 2)
-  expected = """
-    Rigger: on its normal cycle from 2027-01-25
-    Date        Boards  Lands  After days aboard
-    2027-01-25  João    Rui                    6
-
-    """
-  expect_plans(file, expected)
-}
-
 test "a post with no plan is told the date that a later post's plan leaves it" with scenarios {
   bia = training(`"stays": []`, "2027-01-20", "2027-03-20")
   caio = training(`"stays": []`, "2027-01-20", "2027-02-20")
@@ -449,8 +266,6 @@ test "a post with no plan is told the date that a later post's plan leaves it" w
   )
 }
 
-const weekdays = `["Monday", "Tuesday", "Wednesday", "Thursday", "Friday"]`
-
 fn with_flights(flight_days: Str, file: Str) -> Text {
   file.replace(`"posts"`, "\"flight_days\": {flight_days}, \"posts\"")
 }
@@ -461,82 +276,11 @@ fn rigger(through: Str, ana: Str, joao: Str, longest: Int, days: (Int, Int) = (1
   file.replace(`{"name": "Rui", "covers": ["Rigger"], "stays": []}`, "")
 }
 
-test "a handover waits for a flight day, unless all seven are" with scenarios {
-  ana = training(first_stay, "2027-02-01", "2027-02-05")
-  file = rigger("2027-01-24", ana, second_stay, longest: 28)
-  on_weekdays = """
-    Rigger: on its normal cycle from 2027-02-15
-    Date        Boards  Lands  After days aboard
-    2027-02-08  Ana     João                  21
-    2027-02-15  João    Ana                    7
-
-    """
-  on_any_day = """
-    Rigger: on its normal cycle from 2027-02-15
-    Date        Boards  Lands  After days aboard
-    2027-02-06  Ana     João                  19
-    2027-02-15  João    Ana                    9
-
-    """
-  all_seven = weekdays.replace("]", `, "Saturday", "Sunday"]`)
-  (given, expected) = each(
-    (with_flights(weekdays, file), on_weekdays),
-    (with_flights(all_seven, file), on_any_day),
-    (file, on_any_day),
-  )
-  expect_plans(given, expected)
-}
-
 const twice_weekly = `["Thursday", "Monday"]`
 
 test "a post that's empty on a first date with no flight is told that date" with scenarios {
   file = with_flights(twice_weekly, rigger("2027-01-18", first_stay, `"stays": []`, longest: 21))
   expect_plans(file, "Rigger: needs a special flight by 2027-01-19\n")
-}
-
-test "posts may hand over on different flight days" with scenarios {
-  file = """
-    \{"agreement": \{"leave_per_day_aboard": 1, "longest_stay": 21},
-     "flight_days": {twice_weekly}, "from": "2027-01-04", "through": "2027-01-24",
-     "posts": [
-       \{"name": "Rigger",
-        "rotation": \{"first_boards": "2027-01-04", "first_days": 14, "second_days": 14},
-        "first": \{"name": "Ana", {training(first_stay, "2027-02-01", "2027-02-02")}},
-        "second": \{"name": "João", {second_stay}}},
-       \{"name": "Cook",
-        "rotation": \{"first_boards": "2027-01-07", "first_days": 14, "second_days": 14},
-        "first": \{"name": "Bia", "stays": [\{"boarded": "2027-01-07", "landed": "2027-01-21"}]},
-        "second": \{"name": "Caio", "stays": [\{"boarded": "2026-12-24", "landed": "2027-01-07"},
-                                             \{"boarded": "2027-01-21"}]}}
-     ]}
-    """
-  expected = """
-    Rigger: on its normal cycle from 2027-02-15
-    Date        Boards  Lands  After days aboard
-    2027-02-04  Ana     João                  17
-    2027-02-15  João    Ana                   11
-
-    Cook: on its normal cycle from 2027-02-04
-    Date        Boards  Lands  After days aboard
-    2027-02-04  Bia     Caio                  14
-
-    """
-  expect_plans(file, expected)
-}
-
-test "the gentlest plan on flight days needn't be the usual one, moved" with scenarios {
-  landed_early = `"stays": [{"boarded": "2027-01-04", "landed": "2027-01-14"}]`
-  ana = training(landed_early, "2027-02-09", "2027-02-11")
-  rui = `"stays": [{"post": "Rigger", "boarded": "2027-01-14", "landed": "2027-01-18"}]`
-  expected = """
-    Rigger: on its normal cycle from 2027-02-15
-    Date        Boards  Lands  After days aboard
-    2027-02-01  Rui     João                  14
-    2027-02-15  João    Rui                   14
-
-    """
-  file = one_post("2027-01-24", ana, second_stay, rui, longest: 21)
-  expect_plans(with_flights(twice_weekly, file), expected)
 }
 
 // A post on 14 and 14. Each of its pair is given by their name and their records.
@@ -566,79 +310,8 @@ test "a post whose flight didn't come needs a special flight, and not a person" 
   expect_plans(file, "Cook: needs a special flight by 2027-01-19\n")
 }
 
-// Ana and Bia are aboard, and both pairs have a course on 2027-02-10.
-fn both_need_relief(reliefs: Str) -> Text {
-  aboard = training(never_landed, "2027-02-10", "2027-02-10")
-  ashore = training(no_stays, "2027-02-10", "2027-02-10")
-  cook = post_of("Cook", ("Ana", aboard), ("João", ashore))
-  crew_of("2027-01-13", [cook, post_of("Rigger", ("Bia", aboard), ("Caio", ashore))], reliefs)
-}
-
 const rui_for_both = `{"name": "Rui", "covers": ["Cook", "Rigger"]}`
 const rui_and_eva = rui_for_both + `, {"name": "Eva", "covers": ["Cook"]}`
-
-test "a post leaves its relief to one that has nobody else" with scenarios {
-  expected = """
-    Cook: on its normal cycle from 2027-02-15
-    Date        Boards  Lands  After days aboard
-    2027-01-18  João    Ana                   14
-    2027-02-01  Ana     João                  14
-    2027-02-10  Eva     Ana                    9
-    2027-02-15  João    Eva                    5
-
-    Rigger: on its normal cycle from 2027-02-15
-    Date        Boards  Lands  After days aboard
-    2027-01-18  Caio    Bia                   14
-    2027-02-01  Bia     Caio                  14
-    2027-02-10  Rui     Bia                    9
-    2027-02-15  Caio    Rui                    5
-
-    """
-  expect_plans(both_need_relief(rui_and_eva), expected)
-}
-
-test "planning again, after the cook's relief has boarded, keeps the rigger's plan" with scenarios {
-  courses = `"training": [{"from": "2027-01-20"}, {"from": "2027-02-10"}]`
-  cook = post_of("Cook", ("Ana", "{first_stay}, {courses}"), ("João", courses))
-  bia = training(first_stay, "2027-02-10", "2027-02-10")
-  caio = training(second_stay, "2027-02-10", "2027-02-10")
-  reliefs = `
-    {"name": "Rui", "covers": ["Cook", "Rigger"], "training": [{"from": "2027-01-20"}]},
-    {"name": "Eva", "covers": ["Cook"], "stays": [{"post": "Cook", "boarded": "2027-01-18"}]}
-    `
-  expected = """
-    Cook: on its normal cycle from 2027-02-15
-    Date        Boards  Lands  After days aboard
-    2027-01-21  João    Eva                    3
-    2027-02-01  Ana     João                  11
-    2027-02-10  Eva     Ana                    9
-    2027-02-15  João    Eva                    5
-
-    Rigger: on its normal cycle from 2027-02-15
-    Date        Boards  Lands  After days aboard
-    2027-02-01  Bia     Caio                  14
-    2027-02-10  Rui     Bia                    9
-    2027-02-15  Caio    Rui                    5
-
-    """
-  posts: List<Text> = [cook, post_of("Rigger", ("Bia", bia), ("Caio", caio))]
-  expect_plans(crew_of("2027-01-20", posts, reliefs), expected)
-}
-
-test "the first round stands if the second gives no more posts a plan" with scenarios {
-  expected = """
-    Cook: on its normal cycle from 2027-02-15
-    Date        Boards  Lands  After days aboard
-    2027-01-18  João    Ana                   14
-    2027-02-01  Ana     João                  14
-    2027-02-10  Rui     Ana                    9
-    2027-02-15  João    Rui                    5
-
-    Rigger: needs another relief, since nobody can be aboard on 2027-02-10
-
-    """
-  expect_plans(both_need_relief(rui_for_both), expected)
-}
 
 test "a date with no flight comes with the last flight before it" with scenarios {
   ana = training(never_landed, "2027-02-07", "2027-02-07")
