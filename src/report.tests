@@ -1,11 +1,9 @@
 import time
 import ./crew { Post }
-import ./judge { Case, has_day }
+import ./judge { has_day }
 import ./samples { Vessel }
 import ./crew_file
 import ./worlds { Fleet, Rivalry, Shortage, Timetable }
-import ./rotation { StayLength }
-import ./team { Who }
 
 expect describe(Causes {}) == "too little time ashore"
 expect describe(Causes { boarded_early: 2, standby: 1 }) == "boarded early 2, standby 1"
@@ -17,75 +15,52 @@ fn cells(line: Str) -> List<Text> {
 
 fn day_in(cell: Str) -> Day { dates.day_of(time.Date.read(cell) else panic("it's a date")) }
 
-// Books the helicopters that these rows ask for, and returns whether the person is aboard on each
-// date from day 0 through `last`.
-fn fly(person: crew.Person, rows: [List<Text>], last: Day) -> List<Bool> {
-  var days_aboard = 0, aboard = List<Bool>()
-  while has_day(person.stays, -1 - days_aboard) { days_aboard += 1 }
-  for day in 0..=last {
-    var is_aboard = days_aboard > 0
-    if rows.first_where(row => day_in(row[0]) == day) is some(row) {
-      if row[1] == person.name {
-        expect not is_aboard
-        is_aboard = true
-      }
+// One printed handover. A cell that has just a dash is none.
+data Row { post: Text, day: Day, boards: Text?, lands: Text?, days_aboard: Text? }
 
-      if row[2] == person.name {
-        expect days_aboard > 0 and row[3] == "{days_aboard}"
-        is_aboard = false
-      }
-    }
+// What's printed for one post. One with no plan has only prose.
+data Section { prose: List<Text>, rows: List<Row> = [] }
 
-    aboard.push(is_aboard)
-    days_aboard = if is_aboard { days_aboard + 1 } else { 0 }
-  }
-
-  aboard
+fn unless_dash(cell: Str) -> Text? {
+  if cell == "-" { none } else { cell }
 }
 
-fn expect_printed_plan(post: Post, longest: StayLength, lines: [Str]) {
-  outlook = judge.try_everything(Case { post, longest })
-  if outlook.first_gap is some(gap) {
-    expect lines
-      == ["{post.name}: needs a third person, since neither can be aboard on {date_of(gap)}"]
-    return
+fn read_row(given: Crew, post: Post, line: Str) -> Row {
+  [date, boards, lands, days_aboard] = cells(line) else panic("a row has four cells")
+  people = given.reliefs.map(relief => relief.person) + [post.first, post.second]
+  expect [boards, lands].all(name => name == "-" or people.any(person => person.name == name))
+  expect boards != lands and (lands == "-") == (days_aboard == "-")
+  Row {
+    post: post.name,
+    day: day_in(date),
+    boards: unless_dash(boards),
+    lands: unless_dash(lands),
+    days_aboard: unless_dash(days_aboard),
   }
+}
 
-  if outlook.gentlest is none {
-    expect lines == ["{post.name}: no safe way back to the cycle was found"]
-    return
-  }
+fn read_section(given: Crew, post: Post, text: Str) -> Section {
+  lines = text.lines().map(line => "{line}")
+  if not lines[0].contains(": on its normal cycle from ") { return Section { prose: lines } }
 
-  back = day_in(lines[0].trim_prefix("{post.name}: on its normal cycle from "))
   expect cells(lines[1]) == ["Date", "Boards", "Lands", "After days aboard"]
-  rows = lines[2..].map(line => cells(line))
-  for at, row in rows {
-    expect row.size == 4 and 0 <= day_in(row[0]) <= back and (at == 0 or rows[at - 1][0] < row[0])
-    expect row[1..3].all(name => name == "-" or name == post.first.name or name == post.second.name)
-    expect row[1] != row[2] and (row[2] == "-") == (row[3] == "-")
+  rows = lines[2..].map(line => read_row(given, post, line))
+  expect rows[0].day >= 0 and rows.map(row => row.day).is_sorted()
+
+  // Only the first date can have more rows than one, and those are just landings.
+  for at in 1..rows.size {
+    expect if rows[at].boards is none { rows[at].day == 0 } else { rows[at - 1].day < rows[at].day }
   }
 
-  // The last row is a normal handover, and from then on the two follow their rotation.
-  flown = Side.all.map(side => fly(post.person(side), rows, back))
-  expect rows.last() is some(row) and day_in(row[0]) == back
-  expect Side.all.any(
-    side => flown[Int(side)][back] and judge.is_due_to_board(post.rotation, side, back)
-  )
-  score = judge.follow(Case { post, longest }, back, (who, day) => Side.all.any(side => {
-    Who.of(side) == who and (flown[Int(side)].get(day) else judge.is_due(post.rotation, side, day))
-  }))
-
-  expect score == outlook.gentlest?.score
+  Section { prose: [lines[0]], rows }
 }
 
-test "flying the printed handovers is safe, and as gentle as can be" (vessel: Vessel) {
-  set_time_limit(120s)
-  given = Crew { ..vessel.crew(), reliefs: [] }
-  sections = plans(given).split_text("\n\n").map(section => "{section}")
-  expect sections.size == given.posts.size
-  for at, post in given.posts {
-    expect_printed_plan(post, given.agreement.longest_stay, sections[at].lines())
-  }
+// Reads back what `plan` prints for each post, and checks its form.
+fn printed_plans(given: Crew) -> List<Section> {
+  printed = plans(given)
+  texts = printed.split_text("\n\n").list()
+  expect texts.size == given.posts.size
+  List.filled_by(texts.size, at => read_section(given, given.posts[at], texts[at]))
 }
 
 // Returns the lines for a post that the judge gives no plan.
@@ -146,22 +121,84 @@ fn expected_lines(given: Crew, post: Post, verdict: judge.Verdict) -> List<Text>
   lines
 }
 
-// Splits one post's section into its lines of prose, and the cells of any handovers.
-fn read_section(section: Str) -> (List<Text>, List<List<Text>>) {
-  lines = section.lines().map(line => "{line}")
-  if not lines[0].contains(": on its normal cycle from ") { return (lines, []) }
-  ([lines[0]], lines[2..].map(line => cells(line)))
+fn expect_the_judges_lines(given: Crew) {
+  sections = printed_plans(given)
+  for at, verdict in judge.share_out(given) {
+    boardings =
+      sections[at].rows.filter_map(row => row.boards.map(name => "{date_of(row.day)} {name}"))
+    expect sections[at].prose + boardings == expected_lines(given, given.posts[at], verdict)
+  }
 }
 
-fn expect_the_judges_lines(given: Crew) {
-  printed = plans(given)
-  sections = printed.split_text("\n\n").list()
-  expect sections.size == given.posts.size
-  for at, verdict in judge.share_out(given) {
-    (prose, rows) = read_section(sections[at])
-    expect prose + rows.filter(row => row[1] != "-").map(row => "{row[0]} {row[1]}")
-      == expected_lines(given, given.posts[at], verdict)
+// Follows one person through the rows of every post that has a plan, and counts them in `filled`,
+// which is by post and date.
+fn fly(
+  given: Crew,
+  person: Person,
+  last_post: Str,
+  rows: [Row],
+  edit filled: Map<(Text, Int), Int>,
+) {
+  // The days aboard or ashore in a row. No rule looks further back than the least time ashore.
+  least_ashore = given.agreement.least_ashore
+  var aboard = 0, ashore = 0
+  while has_day(person.stays, -1 - aboard) { aboard += 1 }
+  while ashore < least_ashore and not has_day(person.stays, -1 - ashore) { ashore += 1 }
+
+  // Someone who's aboard in a post with no plan counts as landing on the first flight.
+  var post: Text? = if aboard > 0 and rows.any(row => row.post == last_post) {
+    last_post
+  } else {
+    none
   }
+
+  if aboard > 0 and post is none { ashore = -judge.flight_from(given.flight_days, 0) }
+
+  for day in 0..=(rows.map(row => row.day).max() else 0) {
+    for row in rows.filter(each => each.day == day and each.lands == person.name) {
+      expect post == row.post and row.days_aboard == "{aboard}"
+      post = none
+    }
+
+    for row in rows.filter(each => each.day == day and each.boards == person.name) {
+      expect post == none and ashore >= least_ashore
+      post = row.post
+    }
+
+    // Once a post is back on its cycle, its rows say no more about its pair.
+    if post is some(name) and rows.any(row => row.post == name and row.day >= day) {
+      filled.increment((name, day))
+      (aboard, ashore) = (aboard + 1, 0)
+      expect aboard <= given.agreement.longest_stay and not has_day(person.training, day)
+    } else {
+      (aboard, ashore) = (0, ashore + 1)
+    }
+  }
+}
+
+fn expect_no_harm(given: Crew) {
+  rows = printed_plans(given).flat_map(section => section.rows)
+  var filled = Map<(Text, Int), Int>()
+  for post in given.posts {
+    for side in Side.all { fly(given, post.person(side), post.name, rows, edit filled) }
+  }
+
+  for relief in given.reliefs {
+    fly(given, relief.person, relief.aboard_in else "", rows, edit filled)
+    expect rows.all(row => row.boards != relief.person.name or relief.covers.has(row.post))
+  }
+
+  for row in rows {
+    expect judge.has_flight(given.flight_days, row.day)
+    for day in 0..=row.day { expect filled.get((row.post, day)) == 1 }
+  }
+}
+
+test "flying the printed handovers is safe, and as gentle as can be" (vessel: Vessel) {
+  set_time_limit(120s)
+  pairs = Crew { ..vessel.crew(), reliefs: [] }
+  expect_the_judges_lines(pairs)
+  expect_no_harm(pairs)
 }
 
 test "each post gets the plan or the message that the judge gives it in its turn" (fleet: Fleet) {
@@ -194,75 +231,6 @@ test "with flight days, a post with no plan is told its first gap" (
 ) {
   set_time_limit(120s)
   expect_the_judges_lines(timetable.crew(shortage.crew()))
-}
-
-// Follows one person through the rows of every post that has a plan, and counts them in `filled`.
-// Each row is a post's name, and then its cells.
-fn fly_everywhere(
-  given: Crew,
-  person: Person,
-  last_post: Str,
-  rows: [List<Text>],
-  edit filled: Map<(Text, Int), Int>,
-) {
-  var aboard = 0, ashore = 0
-  while has_day(person.stays, -1 - aboard) { aboard += 1 }
-  while ashore < 9 and not has_day(person.stays, -1 - ashore) { ashore += 1 }
-
-  // Someone who's aboard in a post with no plan counts as landing on the first flight.
-  var post: Text? = if aboard > 0 and rows.any(row => row[0] == last_post) {
-    last_post
-  } else {
-    none
-  }
-
-  if aboard > 0 and post is none { ashore = -judge.flight_from(given.flight_days, 0) }
-
-  for day in 0..=(rows.map(row => day_in(row[1])).max() else 0) {
-    today = rows.filter(row => day_in(row[1]) == day)
-    for row in today.filter(each => each[3] == person.name) {
-      expect post == row[0] and row[4] == "{aboard}"
-      post = none
-    }
-
-    for row in today.filter(each => each[2] == person.name) {
-      expect post == none and ashore >= given.agreement.least_ashore
-      post = row[0]
-    }
-
-    // Once a post is back on its cycle, its rows say no more about its pair.
-    if post is some(name) and rows.any(row => row[0] == name and day_in(row[1]) >= day) {
-      filled.increment((name, day))
-      (aboard, ashore) = (aboard + 1, 0)
-      expect aboard <= given.agreement.longest_stay and not has_day(person.training, day)
-    } else {
-      (aboard, ashore) = (0, ashore + 1)
-    }
-  }
-}
-
-fn expect_no_harm(given: Crew) {
-  printed = plans(given)
-  var rows = List<List<Text>>(), filled = Map<(Text, Int), Int>()
-  for at, section in printed.split_text("\n\n").list() {
-    for row in read_section(section).1 { rows.push([given.posts[at].name] + row) }
-  }
-
-  for post in given.posts {
-    for side in Side.all {
-      fly_everywhere(given, post.person(side), post.name, rows, edit filled)
-    }
-  }
-
-  for relief in given.reliefs {
-    fly_everywhere(given, relief.person, relief.aboard_in else "", rows, edit filled)
-    expect rows.all(row => row[2] != relief.person.name or relief.covers.has(row[0]))
-  }
-
-  for row in rows {
-    expect judge.has_flight(given.flight_days, day_in(row[1]))
-    for day in 0..=day_in(row[1]) { expect filled.get((row[0], day)) == 1 }
-  }
 }
 
 test "flying all the printed plans together harms nobody, and fills each post once" (fleet: Fleet) {
