@@ -1,10 +1,7 @@
-import ./pictures { person_from, picture_of }
-import ./rotation { Rotation }
+import ./pictures { on_rotation, person_from, picture_of }
 
-// The person is due aboard on days 0 to 3, 8 to 11, and so on.
 fn classified(person: Person, start: Day, end: Day) -> Text {
-  rotation = Rotation { first_boards: 0, first_days: 4, second_days: 4 }
-  picture_of(classify(person, Place { rotation, side: :first }, Span { start, end }))
+  picture_of(classify(person, on_rotation, Span { start, end }))
 }
 
 fn drawn(picture: Str) -> Text { classified(person_from(picture), 0, picture.size) }

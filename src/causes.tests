@@ -1,13 +1,6 @@
 import ./crew { Agreement }
 import ./dates { Span }
-import ./pictures { person_from }
-import ./rotation { Rotation }
-
-// The person is due aboard on days 0 to 3, 8 to 11, and so on.
-const on_rotation = Place {
-  rotation: Rotation { first_boards: 0, first_days: 4, second_days: 4 },
-  side: :first,
-}
+import ./pictures { on_rotation, person_from }
 
 fn explained(picture: Str, rate: crew.LeaveRate = 1, place: Place? = on_rotation) -> List<Causes> {
   agreement = Agreement { leave_per_day_aboard: rate, longest_stay: 6 }

@@ -22,9 +22,9 @@ const valid = `
   }
   `
 
-// Returns the message for the valid file with one change, or "accepted".
-fn refusal(before: Str, after: Str) -> Text {
-  _ = read(valid.replace(before, after)) catch e { return e.message }
+// Returns the message for a valid file with one change, or "accepted".
+fn refusal(before: Str, after: Str, file: Str = valid) -> Text {
+  _ = read(file.replace(before, after)) catch e { return e.message }
   "accepted"
 }
 
@@ -181,11 +181,6 @@ const with_relief = valid.replace(
     `,
 )
 
-fn relief_refusal(before: Str, after: Str) -> Text {
-  _ = read(with_relief.replace(before, after)) catch e { return e.message }
-  "accepted"
-}
-
 test "reads every field of a relief, and spells each post as the post does" {
   person = Person {
     name: "Rui",
@@ -205,25 +200,26 @@ test "reads every field of a relief, and spells each post as the post does" {
 }
 
 test "refuses a relief who names no post, or several" {
-  expect relief_refusal(" COOK", "Chef") == `Rui: no post is named "Chef"`
-  expect relief_refusal(`"post": "Cook"`, `"post": ""`) == `Rui: no post is named ""`
-  expect relief_refusal(`"post": "Cook", `, "").contains("reliefs[0].stays[1]")
+  expect refusal(" COOK", "Chef", with_relief) == `Rui: no post is named "Chef"`
+  expect refusal(`"post": "Cook"`, `"post": ""`, with_relief) == `Rui: no post is named ""`
+  expect refusal(`"post": "Cook", `, "", with_relief).contains("reliefs[0].stays[1]")
 
   second_cook = `
     [{"name": "cook", "first": {"name": "Bia"}, "second": {"name": "Caio"},
       "rotation": {"first_boards": "1970-01-01", "first_days": 7, "second_days": 7}},
      {"name": "Cook",
     `
-  expect relief_refusal("[\{\n    \"name\": \"Cook\",", second_cook)
+  expect refusal("[\{\n    \"name\": \"Cook\",", second_cook, with_relief)
     == `Rui: several posts are named " COOK"`
 }
 
 test "a relief is refused for what anyone else would be" {
-  expect relief_refusal("Rui", "bruno") == "bruno is listed twice"
-  expect relief_refusal(`"reliefs": [`, `"reliefs": [{"name": "RUI"}, `) == "Rui is listed twice"
-  expect relief_refusal("01-11", "01-16") == "Rui: boards on 1970-01-15, but hasn't landed"
-  expect relief_refusal("12-30", "12-32").contains("reliefs[0].cut_short[0].boarded")
-  expect relief_refusal(`"days": 4`, `"days": 0`)
+  expect refusal("Rui", "bruno", with_relief) == "bruno is listed twice"
+  expect refusal(`"reliefs": [`, `"reliefs": [{"name": "RUI"}, `, with_relief)
+    == "Rui is listed twice"
+  expect refusal("01-11", "01-16", with_relief) == "Rui: boards on 1970-01-15, but hasn't landed"
+  expect refusal("12-30", "12-32", with_relief).contains("reliefs[0].cut_short[0].boarded")
+  expect refusal(`"days": 4`, `"days": 0`, with_relief)
     == "Rui: the leave that was cut short on 1969-12-30 has no days"
 }
 

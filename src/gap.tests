@@ -1,6 +1,6 @@
 import ./crew { Person, Post, Relief }
 import ./judge { Case }
-import ./worlds { Timetable, Wider, pair, span, with_attempt }
+import ./worlds { Timetable, Wider, pair, span, twice_weekly, with_attempt }
 
 fn gap_in(case: Case, start: Day) -> Day? { with_attempt(case, start, each => first_gap(each)) }
 
@@ -44,22 +44,19 @@ test "with a relief and a least time ashore, no gap is earlier or later" (wider:
   expect gap_in(wider.case(), 0) == judge.try_everything(wider.case()).first_gap
 }
 
-// The pair's normal handovers are on Thursdays, and day 4 is a Monday.
-fn twice_weekly(post: Post) -> Case { Case { ..alone(post), flight_days: [:monday, :thursday] } }
-
 test "someone who has no flight out can't fill a date" {
   // Bruno is free from Friday, and Ana's last day is that Friday.
   var post = pair([span(1, 5)], [])
   post.second.training = [span(5, 15)]
   expect gap_in(alone(post), 5) == none
-  expect gap_in(twice_weekly(post), 5) == 16
+  expect gap_in(twice_weekly(alone(post)), 5) == 16
 }
 
 test "a first date with no flight is a gap, unless one person is in the post and can stay" {
-  expect gap_in(twice_weekly(pair([span(0, 5)], [])), 5) == none
-  expect gap_in(twice_weekly(pair([], [])), 5) == 5
-  expect gap_in(twice_weekly(pair([span(0, 5)], [span(4, 5)])), 5) == 5
-  expect gap_in(twice_weekly(pair([span(0, 15)], [])), 15) == 15
+  expect gap_in(twice_weekly(alone(pair([span(0, 5)], []))), 5) == none
+  expect gap_in(twice_weekly(alone(pair([], []))), 5) == 5
+  expect gap_in(twice_weekly(alone(pair([span(0, 5)], [span(4, 5)]))), 5) == 5
+  expect gap_in(twice_weekly(alone(pair([span(0, 15)], []))), 15) == 15
 }
 
 test "with no training, it can take many stays to meet a day with no flight" {

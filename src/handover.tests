@@ -2,19 +2,11 @@ import ./crew { Person, Relief }
 import ./team { Who }
 import ./judge { Case, Score, has_day }
 import ./samples { Sample }
-import ./worlds { Timetable, Wider, World, pair, span, with_attempt }
+import ./worlds { Timetable, Wider, World, pair, span, twice_weekly, with_attempt }
 import ./gap
-
-fn first_gap(post: Post, longest: StayLength, start: Day) -> Day? {
-  with_attempt(Case { post, longest }, start, each => gap.first_gap(each))
-}
 
 fn plan_for(case: Case, start: Day) -> Plan? {
   with_attempt(case, start, each => propose(each)?.plan)
-}
-
-fn pair_plan(post: Post, longest: StayLength, start: Day) -> Plan? {
-  plan_for(Case { post, longest }, start)
 }
 
 fn describe(case: Case, start: Day) -> Text {
@@ -45,7 +37,7 @@ test "a late handover shortens the next stay" {
   expect proposed(pair([span(0, 16)], [span(16, 20)]), 20) == "Bruno 16-28, cycle 28"
 }
 
-test "a very late handover is spread out, so that the relief gets half their time ashore" {
+test "a very late handover is spread out, so that the one who was held gets half their rest" {
   expect proposed(pair([span(0, 24)], [span(24, 25)]), 25) == "Bruno 24-31, Ana 31-42, cycle 42"
 }
 
@@ -93,79 +85,6 @@ test "there's no plan past the end of the calendar" {
   expect proposed(pair([span(dates.last_day - 1, dates.last_day)], []), dates.last_day) == "none"
 }
 
-fn is_aboard(post: Post, proposal: Plan, who: Who, day: Int) -> Bool {
-  if day < 0 { return has_day(Team { post }.person(who).stays, day) }
-  if day < proposal.back_on_cycle {
-    return proposal.turns.any(turn => turn.who == who and turn.boarded <= day < turn.lands)
-  }
-
-  Side.all.any(side => Who.of(side) == who and judge.is_due(post.rotation, side, day))
-}
-
-fn follow(post: Post, longest: StayLength, proposal: Plan) -> Score? {
-  judge.follow(
-    Case { post, longest },
-    proposal.back_on_cycle,
-    (who, day) => is_aboard(post, proposal, who, day),
-  )
-}
-
-test "there's a plan whenever the post can be filled, and it keeps every rule" (world: World) {
-  unfilled = first_gap(world.post(), world.longest(), 0)
-  if pair_plan(world.post(), world.longest(), 0) is some(proposal) {
-    expect unfilled == none and follow(world.post(), world.longest(), proposal) is not none
-  } else {
-    // Stays that all last exactly one day can never get back in step.
-    expect unfilled is not none or world.longest() == 1
-  }
-}
-
-test "carrying out the listed handovers follows the plan" (world: World) {
-  post = world.post()
-  proposal = pair_plan(post, world.longest(), 0) else return
-  handovers = proposal.handovers(post)
-  for side in Side.all {
-    var is_there = false, run = 0
-    for day in -8..=proposal.back_on_cycle {
-      if day < 0 { is_there = has_day(post.person(side).stays, day) }
-      for change in handovers.filter(each => each.day == day) {
-        if change.lands is some(leaving) and leaving.who == Who.of(side) {
-          expect is_there and leaving.days_aboard == run
-          is_there = false
-        }
-
-        if change.boards == Who.of(side) {
-          expect not is_there
-          is_there = true
-        }
-      }
-
-      expect is_there == is_aboard(post, proposal, Who.of(side), day)
-      run = if is_there { run + 1 } else { 0 }
-    }
-  }
-}
-
-test "no plan of up to three turns is gentler than the one proposed" (world: World) {
-  best = pair_plan(world.post(), world.longest(), 0)
-    .map(proposal => follow(world.post(), world.longest(), proposal) else panic("it's safe"))
-  for opener in Side.all {
-    for code in 0..7 * 7 * 7 {
-      var turns = List<Turn>(), side = opener, day = 0
-      for days in [code % 7, code / 7 % 7, code / 49].filter(each => each > 0) {
-        turns.push(Turn { who: Who.of(side), boarded: day, lands: day + days })
-        day += days
-        side = side.opposite()
-      }
-
-      if world.post().rotation.days_into_cycle(side, day) != 0 { continue }
-      other = follow(world.post(), world.longest(), Plan { start: 0, turns, back_on_cycle: day })
-        else continue
-      expect best is some(cost) and cost <= other
-    }
-  }
-}
-
 test "of two plans that change stays as much, the one nearer the normal dates is taken" {
   // Bruno is 3 days late. Shortening Ana's next stay would change as much, but later.
   expect proposed(pair([span(0, 17)], [span(17, 18)]), 18) == "Bruno 17-28, cycle 28"
@@ -181,27 +100,6 @@ test "a tie goes to the later handover, and an empty post to the first person" {
 
   // So would Bruno 7-28.
   expect proposed(pair([], []), 7, longest: 21) == "Ana 7-14, cycle 14"
-}
-
-fn expect_the_gentlest(post: Post, longest: StayLength) {
-  outlook = judge.try_everything(Case { post, longest })
-  expect first_gap(post, longest, 0) == outlook.first_gap
-
-  score = pair_plan(post, longest, 0)
-    .map(proposal => follow(post, longest, proposal) else panic("it's safe"))
-  expect score == outlook.gentlest?.score
-
-  // Eight cycles are always enough, if stays can be longer than a day.
-  expect score is not none or outlook.first_gap is not none or longest == 1
-}
-
-test "in a small world, no plan is gentler and no gap is earlier" (world: World) {
-  expect_the_gentlest(world.post(), world.longest())
-}
-
-test "on stays of up to five weeks, no plan is gentler and no gap is earlier" (sample: Sample) {
-  set_time_limit(120s)
-  expect_the_gentlest(sample.post(), sample.longest())
 }
 
 test "nobody boards before they've had the least time ashore" {
@@ -233,44 +131,6 @@ test "a relief who's aboard is kept on, but not past the longest stay" {
   expect describe(with_rui(post, [span(-4, 5)]), 5).starts_with("Rui -4-11, Bruno 11-")
 }
 
-// Draws a plan as the judge does.
-fn picture_of(post: Post, proposal: Plan) -> Text {
-  var picture = ""
-  for turn in proposal.turns {
-    picture.add(judge.letter_of(turn.who) + "-".repeat(turn.lands - max(turn.boarded, 0) - 1))
-  }
-
-  picture + if judge.is_due(post.rotation, :first, proposal.back_on_cycle) { "A" } else { "B" }
-}
-
-fn expect_the_judges_plan(case: Case) {
-  best = judge.try_everything(case).gentlest
-  proposal = plan_for(case, 0)
-  expect proposal.map(each => picture_of(case.post, each)) == best?.picture
-
-  if proposal is some(found) {
-    score =
-      judge.follow(case, found.back_on_cycle, (who, day) => is_aboard(case.post, found, who, day))
-    expect score == best?.score
-  }
-}
-
-test "with a relief and a least time ashore, the plan is the best, even in a tie" (wider: Wider) {
-  set_time_limit(120s)
-  expect_the_judges_plan(wider.case())
-}
-
-test "with flight days, the plan is the best of those that keep to them" (
-  wider: Wider,
-  timetable: Timetable,
-) {
-  set_time_limit(120s)
-  expect_the_judges_plan(timetable.case(wider.case()))
-}
-
-// The pair's normal handovers are on Thursdays, and day 4 is a Monday.
-fn twice_weekly(case: Case) -> Case { Case { ..case, flight_days: [:monday, :thursday] } }
-
 test "with no flight on the first date, a plan can only keep on someone who's there alone" {
   kept_on = twice_weekly(Case { post: pair([span(0, 15)], []), longest: 18 })
   expect describe(kept_on, 15) == "Ana 0-18, Bruno 18-28, cycle 28"
@@ -284,6 +144,68 @@ test "with no flight on the first date, a plan can only keep on someone who's th
   expect describe(doubled, 15) == "none"
   expect describe(Case { ..kept_on, has_other_relief: true }, 15) == "none"
   expect describe(twice_weekly(with_rui(pair([], []), [span(0, 5)])), 5) == "Rui 0-14, cycle 14"
+}
+
+// The rest of these tests are on generated posts.
+
+fn is_aboard(post: Post, proposal: Plan, who: Who, day: Int) -> Bool {
+  if day < 0 { return has_day(Team { post }.person(who).stays, day) }
+  if day < proposal.back_on_cycle {
+    return proposal.turns.any(turn => turn.who == who and turn.boarded <= day < turn.lands)
+  }
+
+  Side.all.any(side => Who.of(side) == who and judge.is_due(post.rotation, side, day))
+}
+
+fn follow(case: Case, proposal: Plan) -> Score? {
+  judge.follow(case, proposal.back_on_cycle, (who, day) => is_aboard(case.post, proposal, who, day))
+}
+
+// Draws a plan as the judge does.
+fn picture_of(post: Post, proposal: Plan) -> Text {
+  var picture = ""
+  for turn in proposal.turns {
+    picture.add(judge.letter_of(turn.who) + "-".repeat(turn.lands - max(turn.boarded, 0) - 1))
+  }
+
+  picture + if judge.is_due(post.rotation, :first, proposal.back_on_cycle) { "A" } else { "B" }
+}
+
+// The plan is the judge's, even in a tie, and so is the first gap.
+fn expect_the_judges_plan(case: Case) {
+  outlook = judge.try_everything(case)
+  proposal = plan_for(case, 0)
+  expect proposal.map(each => picture_of(case.post, each)) == outlook.gentlest?.picture
+  expect with_attempt(case, 0, each => gap.first_gap(each)) == outlook.first_gap
+
+  if proposal is some(found) {
+    expect follow(case, found) == outlook.gentlest?.score
+  } else if case.least_ashore == 1 and case.flight_days == flights.every_day {
+    // Eight cycles are then always enough, but stays of just one day can never get back in step.
+    expect outlook.first_gap is not none or case.longest == 1
+  }
+}
+
+test "in a small world, no plan is gentler and no gap is earlier" (world: World) {
+  expect_the_judges_plan(world.case())
+}
+
+test "on stays of up to five weeks, no plan is gentler and no gap is earlier" (sample: Sample) {
+  set_time_limit(120s)
+  expect_the_judges_plan(Case { post: sample.post(), longest: sample.longest() })
+}
+
+test "with a relief and a least time ashore, the plan is the best, even in a tie" (wider: Wider) {
+  set_time_limit(120s)
+  expect_the_judges_plan(wider.case())
+}
+
+test "with flight days, the plan is the best of those that keep to them" (
+  wider: Wider,
+  timetable: Timetable,
+) {
+  set_time_limit(120s)
+  expect_the_judges_plan(timetable.case(wider.case()))
 }
 
 type Rest = Int where 1 <= it <= 14
@@ -304,4 +226,49 @@ test "on 14 and 14, the plan with a relief is the best" (
   post.second.training = [second]
   relief = Relief { person: Person { name: "Rui", training: [own] }, covers: ["Cook"] }
   expect_the_judges_plan(Case { post, longest: 15, least_ashore, relief })
+}
+
+test "carrying out the listed handovers follows the plan" (world: World) {
+  post = world.post()
+  proposal = plan_for(world.case(), 0) else return
+  handovers = proposal.handovers(post)
+  for side in Side.all {
+    var is_there = false, run = 0
+    for day in -8..=proposal.back_on_cycle {
+      if day < 0 { is_there = has_day(post.person(side).stays, day) }
+      for change in handovers.filter(each => each.day == day) {
+        if change.lands is some(leaving) and leaving.who == Who.of(side) {
+          expect is_there and leaving.days_aboard == run
+          is_there = false
+        }
+
+        if change.boards == Who.of(side) {
+          expect not is_there
+          is_there = true
+        }
+      }
+
+      expect is_there == is_aboard(post, proposal, Who.of(side), day)
+      run = if is_there { run + 1 } else { 0 }
+    }
+  }
+}
+
+test "no plan of up to three turns is gentler than the one proposed" (world: World) {
+  best = plan_for(world.case(), 0)
+    .map(proposal => follow(world.case(), proposal) else panic("it's safe"))
+  for opener in Side.all {
+    for code in 0..7 * 7 * 7 {
+      var turns = List<Turn>(), side = opener, day = 0
+      for days in [code % 7, code / 7 % 7, code / 49].filter(each => each > 0) {
+        turns.push(Turn { who: Who.of(side), boarded: day, lands: day + days })
+        day += days
+        side = side.opposite()
+      }
+
+      if world.post().rotation.days_into_cycle(side, day) != 0 { continue }
+      other = follow(world.case(), Plan { start: 0, turns, back_on_cycle: day }) else continue
+      expect best is some(cost) and cost <= other
+    }
+  }
 }

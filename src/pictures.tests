@@ -2,6 +2,13 @@
 import ./calendar { Kind }
 import ./crew { Person }
 import ./dates { Span }
+import ./rotation { Place, Rotation }
+
+// The person is due aboard on days 0 to 3, 8 to 11, and so on.
+pub const on_rotation = Place {
+  rotation: Rotation { first_boards: 0, first_days: 4, second_days: 4 },
+  side: :first,
+}
 
 // In the picture, A is a day aboard, T is training and S is standby. Any other day is free.
 pub fn person_from(picture: Str) -> Person {

@@ -1,15 +1,9 @@
 import ./crew { EarlierCut }
-import ./pictures { person_from, picture_of }
-import ./rotation { Rotation, Side }
+import ./pictures { on_rotation, person_from, picture_of }
+import ./rotation { Side }
 import ./samples { Sample }
 
 const day_for_day = Agreement { leave_per_day_aboard: 1, longest_stay: 6 }
-
-// The person is due aboard on days 0 to 3, 8 to 11, and so on.
-const on_rotation = Place {
-  rotation: Rotation { first_boards: 0, first_days: 4, second_days: 4 },
-  side: :first,
-}
 
 fn statement_of(
   person: Person,

@@ -51,6 +51,8 @@ pub fn World.post(self, name: Str = "Cook") -> Post {
   }
 }
 
+pub fn World.case(self) -> Case { Case { post: @post(), longest: @longest() } }
+
 // A relief, who may have stays planned in other posts.
 type Helper { worker: Worker, is_here: Bool, planned: Runs }
 
@@ -282,5 +284,8 @@ pub fn pair(first: List<Span>, second: List<Span>) -> Post {
     second: Person { name: "Bruno", stays: second },
   }
 }
+
+// That pair's normal handovers are on Thursdays, and day 4 is a Monday.
+pub fn twice_weekly(case: Case) -> Case { Case { ..case, flight_days: [:monday, :thursday] } }
 
 pub fn span(start: dates.Day, end: dates.Day) -> Span { Span { start, end } }
