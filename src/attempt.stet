@@ -96,7 +96,7 @@ pub fn Attempt.barred_days(self, role: Role, window: Span) -> List<Bool> {
 
   // A relief who's aboard in another post can't begin to rest until there's a flight.
   least = @limits.least_ashore
-  if not @team.is_here(who) and @last_landing(role) == @start {
+  if @last_landing(role) == @start and not @team.is_in_post(who, @start - 1) {
     rested = next_flight(@limits.flight_days, @start) + least
     for day in window.start..min(rested, window.end) { marks[day - window.start] = true }
   }
@@ -143,13 +143,17 @@ pub fn Attempt.opening(self, role: Role) -> Standing? {
   }
 
   claim if result is none and @has(role) and can_open(@team, @limits, @start, @who(role)) {
-    not (@team.is_here(@who(role)) and @team.was_aboard(@who(role), @start - 1))
+    not @team.was_in_post(@who(role), @start - 1)
       and any day in @start - @limits.least_ashore..@start { @team.was_aboard(@who(role), day) }
   }
 
   if not @has(role) { return none }
   who = @who(role)
-  if not flies_on(@limits.flight_days, @start) and not @team.is_alone(who, @start) { return none }
+  is_in_post = @team.is_in_post(who, @start - 1)
+  if not flies_on(@limits.flight_days, @start)
+      and (not is_in_post or @team.has_other_in_post(who, @start - 1)) {
+    return none
+  }
 
   standing = Standing {
     aboard: role,
@@ -158,7 +162,7 @@ pub fn Attempt.opening(self, role: Role) -> Standing? {
   }
 
   may_open = if standing.boarded < @start {
-    @team.is_here(who)
+    is_in_post
   } else {
     standing.has_rested(role, @start, @limits.least_ashore)
   }

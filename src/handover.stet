@@ -329,14 +329,16 @@ fn Search.opening_cost(self, attempt: Attempt, opening: Standing) -> Cost? {
   proved require @has_tables() and @is_possible(opening, @window.start)
   claim (result is not none) == @has_way_on(opening, @window.start)
 
+  team = attempt.team
   start = @window.start
   var cost = try @cost_from(opening, start)
   for role in Role.all {
     side = role.side() else continue
-    boarded = dates.run_start(attempt.team.post.person(side).stays, start)
+    boarded = dates.run_start(team.post.person(side).stays, start)
     if role == opening.aboard and boarded == start {
       // Every relief in the post lands, whether or not they're the one who's being tried.
-      relief_lands = attempt.team.in_post(start).any(who => who is :relief(_))
+      relief_lands =
+        team.everyone().any(who => who is :relief(_) and team.is_in_post(who, start - 1))
       cost = cost.plus(rest_cost(@rotation, role, start - opening.landed[Int(role)], relief_lands))
     } else if role != opening.aboard and boarded < start {
       cost = cost.plus(stay_cost(@rotation, role, boarded, start, start))

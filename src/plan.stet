@@ -42,9 +42,8 @@ fn Plan.opening(self, team: Team) -> List<Handover> {
   claim if is_well_formed(team, self) { lists_dates(team, self, result, @start) }
 
   opener = @takes_turn(team, 0)
-  in_post = team.in_post(@start)
-  boards: Who? = if in_post.has(opener) { none } else { opener }
-  leaving = in_post.filter(who => who != opener)
+  boards: Who? = if team.is_in_post(opener, @start - 1) { none } else { opener }
+  leaving = team.everyone().filter(who => who != opener and team.is_in_post(who, @start - 1))
   var handovers = List<Handover>()
   for at, who in leaving {
     invariant handovers.size == at
@@ -104,8 +103,9 @@ pub spec fn is_aboard(team: Team, plan: Plan, who: Who, day: Int) -> Bool {
   any turn in plan.turns { turn.who == who and turn.boarded <= day < turn.lands }
 }
 
+// Before the start the records decide this, and from then on the plan does.
 pub spec fn is_in_post(team: Team, plan: Plan, who: Who, day: Int) -> Bool {
-  is_aboard(team, plan, who, day) and (day >= plan.start or team.is_here(who))
+  if day < plan.start { team.was_in_post(who, day) } else { is_aboard(team, plan, who, day) }
 }
 
 // These two are for dates from the start on.
@@ -208,7 +208,7 @@ pub spec fn has_rested(team: Team, plan: Plan, least_ashore: Int, who: Who, day:
 pub spec fn is_available(team: Team, limits: Limits, start: Int, who: Who, day: Int) -> Bool {
   :relief(at) = who else return true
   least = limits.least_ashore
-  is_elsewhere = team.was_aboard(who, start - 1) and not team.is_here(who)
+  is_elsewhere = team.was_aboard(who, start - 1) and not team.was_in_post(who, start - 1)
   team.is_covered_by(at)
     and (not is_elsewhere or has_flight_in(limits.flight_days, start, day - least))
     and every turn in limits.elsewhere {
@@ -280,7 +280,7 @@ pub spec fn fills_date(team: Team, plan: Plan, limits: Limits, day: Int) -> Bool
 // aboard, it was in this post.
 pub spec fn is_real_boarding(team: Team, who: Who, boarded: Int, start: Int) -> Bool {
   boarded <= start
-    and (boarded == start or team.is_here(who))
+    and (boarded == start or team.was_in_post(who, start - 1))
     and not team.was_aboard(who, boarded - 1)
     and every day in boarded..start { team.was_aboard(who, day) }
 }
@@ -325,9 +325,8 @@ pub spec fn is_ashore_since(
 
 // There's a flight on the first date, or else this person is already in the post alone.
 pub spec fn can_open(team: Team, limits: Limits, start: Int, opener: Who) -> Bool {
-  has_flight(limits.flight_days, start) or every who: Who {
-    (team.is_here(who) and team.was_aboard(who, start - 1)) == (who == opener)
-  }
+  has_flight(limits.flight_days, start)
+    or every who: Who { team.was_in_post(who, start - 1) == (who == opener) }
 }
 
 // No turn is too long, has a date that's barred to its person, begins too soon after a landing, or

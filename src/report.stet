@@ -12,7 +12,7 @@ import ./plan { Handover, Plan }
 import ./rotation { Place, Side }
 import ./sharing
 import ./statement { BadPayout, Entry, Statement }
-import ./team { Team }
+import ./team { Team, team_of }
 
 // A payout or an earlier cut that contradicts the other records.
 pub data Refused { message: Text }
@@ -237,7 +237,7 @@ fn describe_answer(crew: Crew, team: Team, answer: Answer) -> Text {
 pub fn plans(crew: Crew) -> Text {
   var sections = List<Text>()
   for at, answer in sharing.plan_crew(crew) {
-    team = Team { post: crew.posts[at], reliefs: crew.reliefs }
+    team = team_of(crew, at)
     name = printf.replace_control_chars(team.post.name)
     sections.push("{name}: {describe_answer(crew, team, answer)}")
   }

@@ -8,7 +8,7 @@ import ./handover { is_acceptable, propose }
 import ./no_plan { is_right_reason, why_no_plan }
 import ./plan { Limits, Plan, Turn, boards_on, has_rested, is_aboard, is_available }
 import ./post_plan { best_plan, has_no_plan, is_allowed }
-import ./team { Team, Who }
+import ./team { Team, Who, team_of }
 
 fn relief_turns(choice: Plan?) -> List<Turn> {
   claim every turn: Turn {
@@ -18,10 +18,6 @@ fn relief_turns(choice: Plan?) -> List<Turn> {
 
   some(proposal) = choice else return []
   proposal.turns.filter(turn => turn.who is :relief(_))
-}
-
-fn team_of(crew: Crew, post: Size) -> Team {
-  Team { post: crew.posts[post], reliefs: crew.reliefs }
 }
 
 fn limits_of(crew: Crew, elsewhere: [Turn]) -> Limits {

@@ -1,6 +1,6 @@
 // The people who could be in one post, which are its pair and the crew's reliefs.
-import ./crew { Person, Post, Relief }
-import ./dates { Day, covers }
+import ./crew { Crew, Person, Post, Relief }
+import ./dates { covers }
 import ./rotation { Side }
 
 // A relief is known by their position in the crew's list.
@@ -32,6 +32,15 @@ pub spec fn is_in_order(people: [Who]) -> Bool {
 
 pub data Team { post: read Post, reliefs: [Relief] = [] }
 
+pub fn team_of(crew: Crew, post: Size) -> Team {
+  require post < crew.posts.size
+
+  // Other claims rely on this to pick the right people.
+  claim result.post == crew.posts[post] and result.reliefs == crew.reliefs
+
+  Team { post: crew.posts[post], reliefs: crew.reliefs }
+}
+
 pub fn Team.person(self, who: Who) -> read Person {
   match who {
     :first => @post.first
@@ -57,12 +66,6 @@ pub spec fn Team.trains(self, who: Who, day: Int) -> Bool {
   }
 }
 
-// If this person is aboard as the records end, it's in this post.
-pub fn Team.is_here(self, who: Who) -> Bool {
-  :relief(at) = who else return true
-  at < @reliefs.size and @reliefs[at].aboard_in == @post.name
-}
-
 pub fn Team.is_covered_by(self, relief: Size) -> Bool {
   relief < @reliefs.size and @reliefs[relief].covers.has(@post.name)
 }
@@ -79,42 +82,43 @@ pub fn Team.covering(self) -> List<Size> {
   found
 }
 
-fn Team.is_in_post(self, who: Who, start: Day) -> Bool {
-  claim result == (@is_here(who) and @was_aboard(who, start - 1))
-
-  @is_here(who) and dates.run_start(@person(who).stays, start) < start
-}
-
-// This person is in this post on the day before `start`, and nobody else is.
-pub fn Team.is_alone(self, who: Who, start: Day) -> Bool {
-  claim result == every each: Who {
-    (@is_here(each) and @was_aboard(each, start - 1)) == (each == who)
-  }
-
-  for at in 0..@reliefs.size {
-    if who != :relief(at) and @is_in_post(:relief(at), start) { return false }
-  }
-
-  @is_in_post(who, start)
-    and (who == :first or not @is_in_post(:first, start))
-    and (who == :second or not @is_in_post(:second, start))
-}
-
-// Lists those who are in this post on the day before `start`.
-pub fn Team.in_post(self, start: Day) -> List<Who> {
-  claim every who: Who {
-    result.has(who) == (@is_here(who) and @was_aboard(who, start - 1))
-  }
-
+// Lists the pair, and then every relief.
+pub fn Team.everyone(self) -> List<Who> {
+  claim every who: Who { result.has(who) == (rank(who) < @reliefs.size) }
   claim is_in_order(result)
 
-  var here: List<Who> = [:first, :second]
-  for at, relief in @reliefs {
-    invariant every who: Who { here.has(who) == (@is_here(who) and rank(who) < at) }
-    invariant is_in_order(here)
+  var people: List<Who> = [:first, :second]
+  for at in 0..@reliefs.size {
+    invariant every who: Who { people.has(who) == (rank(who) < at) }
+    invariant is_in_order(people)
 
-    if relief.aboard_in == @post.name { here.push(:relief(at)) }
+    people.push(:relief(at))
   }
 
-  here.filter(who => dates.run_start(@person(who).stays, start) < start)
+  people
+}
+
+// This is `is_in_post` for claims.
+pub spec fn Team.was_in_post(self, who: Who, day: Int) -> Bool {
+  @was_aboard(who, day) and if who is :relief(at) { @reliefs[at].aboard_in == @post.name }
+}
+
+// The records have this person aboard on `day`, and in this post. Only a relief's last stay has a
+// post, so ask about the records' last date.
+pub fn Team.is_in_post(self, who: Who, day: Int) -> Bool {
+  claim result == @was_in_post(who, day)
+
+  if who is :relief(at) and @reliefs[at].aboard_in != @post.name { return false }
+  @person(who).stays.any(stay => stay.start <= day < stay.end)
+}
+
+// Someone other than this person is in the post on `day`.
+pub fn Team.has_other_in_post(self, who: Who, day: Int) -> Bool {
+  claim result == any other: Who { other != who and @was_in_post(other, day) }
+
+  for at in 0..@reliefs.size {
+    if who != :relief(at) and @is_in_post(:relief(at), day) { return true }
+  }
+
+  (who != :first and @is_in_post(:first, day)) or (who != :second and @is_in_post(:second, day))
 }

@@ -205,7 +205,7 @@ proof fn lists_opening(
   require is_well_formed(team, plan) and is_in_order(leaving)
   require boards == if is_in_post(team, plan, opener, start - 1) { none } else { some(opener) }
   require every who: Who {
-    leaving.has(who) == (who != opener and team.is_here(who) and team.was_aboard(who, start - 1))
+    leaving.has(who) == (who != opener and team.was_in_post(who, start - 1))
   }
 
   require handovers.size == if leaving.size == 0 and boards is not none { 1 } else { leaving.size }
