@@ -251,7 +251,7 @@ Proved of the stays to check (src/open_stays.stet): nobody who's still aboard pa
 a shared post, is left out. That nobody else is listed, and the rows' order, dates, days and reasons, are
 only tested, on generated crews.
 
-Proved of a plan, if it's followed (src/handover.stet, src/plan.stet). These hold on every date from its
+Proved of a plan, if it's followed (src/search.stet, src/plan.stet). These hold on every date from its
 start, including the normal cycle after it:
 - Exactly one person is in the post. The plan uses at most one relief, who covers the post.
 - Nobody is aboard during their training, or past the longest stay, counting the days already done.

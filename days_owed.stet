@@ -14,10 +14,10 @@ import ./src/crew_file
 import ./src/dates
 import ./src/flights
 import ./src/gap
-import ./src/handover
 import ./src/leave
 import ./src/plan
 import ./src/rotation as rotations { Place }
+import ./src/search
 import ./src/sharing
 import ./src/statement as statements
 import ./src/team
@@ -125,7 +125,7 @@ pub fn propose(
   require post.rotation.missing_flight(flight_days) is none
 
   limits = plan.Limits { longest, least_ashore, flight_days }
-  handover.propose(Attempt { team: team.Team { post }, limits, start })?.plan
+  search.propose(Attempt { team: team.Team { post }, limits, start })?.plan
 }
 
 // Returns the first date from `start` on that neither of the two can fill.

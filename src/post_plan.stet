@@ -3,8 +3,8 @@ part proofs/post_plan
 
 import ./attempt { Attempt }
 import ./dates { Day }
-import ./handover { Proposal, is_acceptable, propose }
 import ./plan { Limits, Plan, is_available }
+import ./search { Proposal, is_acceptable, propose }
 import ./team { Team }
 
 spec fn uses_one_relief(proposal: Plan) -> Bool {

@@ -4,10 +4,10 @@ part proofs/sharing
 import ./answer { Answer }
 import ./attempt { Attempt }
 import ./crew { Crew }
-import ./handover { is_acceptable, propose }
 import ./no_plan { is_right_reason, why_no_plan }
 import ./plan { Limits, Plan, Turn, boards_on, has_rested, is_aboard, is_available }
 import ./post_plan { best_plan, has_no_plan, is_allowed }
+import ./search { is_acceptable, propose }
 import ./team { Team, Who, team_of }
 
 fn relief_turns(choice: Plan?) -> List<Turn> {

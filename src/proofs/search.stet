@@ -1,5 +1,5 @@
 // What the proofs know about the search.
-part of handover
+part of search
 
 spec fn is_clear_from(post: Post, from: Int) -> Bool {
   every side: Side, day: Int {

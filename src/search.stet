@@ -3,7 +3,7 @@
 // The search works back from the end of a window, and finds the cheapest way on from each possible
 // handover. Those costs only rank the choices. Safety comes from the dates and people that
 // `best_step` chooses among, so the costs can be changed without touching the proof.
-part proofs/handover
+part proofs/search
 
 import ./attempt { Attempt, Landed, Role, Standing, has_opening, role_of, third }
 import ./crew { Post }
