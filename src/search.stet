@@ -8,11 +8,11 @@ part proofs/search
 import ./attempt { Attempt, Landed, Role, Standing, has_opening, role_of, third }
 import ./crew { Post }
 import ./dates { Day, Span, covers }
-import ./flights { FlightDays, flies_on, has_flight }
+import ./flights { flies_on, has_flight }
 import ./plan {
   Limits, Plan, Turn, alternate, has_safe_turns, is_ashore_since, is_safe, is_well_formed,
 }
-import ./rotation { Rotation, Side, StayLength, is_due, phase }
+import ./rotation { Rotation, Side, StayLength, is_due }
 import ./team { Team }
 
 // A slip of any size can be taken up in three cycles. The other five leave room to do it gently.
@@ -182,9 +182,7 @@ type Step { day: Day, boards: Role, cost: Cost }
 
 type Search {
   rotation: Rotation,
-  longest: StayLength,
-  least_ashore: StayLength,
-  flight_days: FlightDays,
+  limits: Limits,
   window: Span,
   rejoins_from: Day,
   columns: Columns,
@@ -209,7 +207,7 @@ fn Search.latest_landing(self, standing: Standing, day: Day) -> Day {
   claim every lands in day + 1..@window.end { (lands <= result) == @can_stay(standing, day, lands) }
 
   is_barred = @is_barred[Int(standing.aboard)]
-  limit = min(standing.boarded + @longest, @window.end - 1)
+  limit = min(standing.boarded + @limits.longest, @window.end - 1)
   var lands: Day = day
   while lands < limit and not is_barred[lands - @window.start] { lands += 1 }
   lands
@@ -230,7 +228,7 @@ fn Search.best_date(self, standing: Standing, day: Day, latest: Day, boards: Rol
   Standing { aboard, boarded, landed } = standing
   normal = aboard.side().map(side => @rotation.normal_stay(side)) else 0
   var best: Step? = none
-  for lands in max(day + 1, landed[Int(boards)] + @least_ashore)..latest + 1 {
+  for lands in max(day + 1, landed[Int(boards)] + @limits.least_ashore)..latest + 1 {
     column = @columns.of_handover(standing, boards, lands)
     later = @cost_of_boarding[column][lands - @window.start] else continue
     stay = stay_cost(@rotation, aboard, boarded, day, lands)
@@ -281,7 +279,7 @@ fn Search.cost_from(self, standing: Standing, day: Day) -> Cost? {
   claim (result is not none) == @has_way_on(standing, day)
 
   if standing.boarded < day { return @best_step(standing, day)?.cost }
-  if not flies_on(@flight_days, day) { return none }
+  if not flies_on(@limits.flight_days, day) { return none }
   if @can_rejoin(standing.aboard, day) { return Cost {} }
   (try @best_step(standing, day)).cost.plus(boarding_cost(@rotation, standing.aboard, day))
 }
@@ -297,9 +295,7 @@ fn Search.new(attempt: Attempt) -> Search {
   columns = Columns(attempt)
   var search = Search {
     rotation,
-    longest: attempt.limits.longest,
-    least_ashore: attempt.limits.least_ashore,
-    flight_days: attempt.limits.flight_days,
+    limits: attempt.limits,
     window,
     rejoins_from,
     columns,

@@ -21,9 +21,7 @@ spec fn Search.bars(self, role: Role, day: Int) -> Bool {
 // The search has this attempt's rotation, limits and barred days.
 spec fn Search.is_about(self, attempt: Attempt) -> Bool {
   @rotation == attempt.team.post.rotation
-    and @longest == attempt.limits.longest
-    and @least_ashore == attempt.limits.least_ashore
-    and @flight_days == attempt.limits.flight_days
+    and @limits == attempt.limits
     and @columns == Columns(attempt)
     and @window.start == attempt.start
     and is_clear_from(attempt.team.post, @rejoins_from)
@@ -53,7 +51,7 @@ spec fn Search.has_cost(self, column: Int, day: Int) -> Bool {
 
 // Whoever is aboard can stay from `day` until `lands`.
 spec fn Search.can_stay(self, standing: Standing, day: Int, lands: Int) -> Bool {
-  lands <= standing.boarded + @longest
+  lands <= standing.boarded + @limits.longest
     and every aboard in day..lands { not @bars(standing.aboard, aboard) }
 }
 
@@ -61,7 +59,7 @@ spec fn Search.can_stay(self, standing: Standing, day: Int, lands: Int) -> Bool 
 spec fn Search.can_hand_over(self, standing: Standing, boards: Role, day: Day) -> Bool {
   standing.has_landed_by(day - 1)
     and @can_relieve(standing, boards)
-    and standing.has_rested(boards, day, @least_ashore)
+    and standing.has_rested(boards, day, @limits.least_ashore)
     and @has_cost(@columns.of_handover(standing, boards, day), day)
 }
 
@@ -73,7 +71,8 @@ spec fn Search.has_step(self, standing: Standing, day: Day) -> Bool {
 
 spec fn Search.has_way_on(self, standing: Standing, day: Day) -> Bool {
   if standing.boarded < day { return @has_step(standing, day) }
-  has_flight(@flight_days, day) and (@can_rejoin(standing.aboard, day) or @has_step(standing, day))
+  has_flight(@limits.flight_days, day)
+    and (@can_rejoin(standing.aboard, day) or @has_step(standing, day))
 }
 
 spec fn Search.can_open(self, attempt: Attempt, role: Role) -> Bool {
