@@ -6,7 +6,7 @@ import ./plan {
   Limits, Plan, boards_on, can_fly, can_open, has_one_aboard, has_rested, is_aboard, is_barred,
   is_real_boarding,
 }
-import ./rotation { Side, StayLength }
+import ./rotation { Rotation, Side, StayLength }
 import ./team { Team, Who }
 
 // The three who can have turns, in the order in which ties prefer them.
@@ -18,6 +18,12 @@ pub fn Role.side(self) -> Side? {
     :second => :second
     :relief => none
   }
+}
+
+// A relief has no normal time ashore to fall short of.
+pub fn Role.normal_rest(self, rotation: Rotation) -> Int {
+  side = @side() else return 0
+  rotation.normal_stay(side.opposite())
 }
 
 // Returns the one who is neither of two different roles.

@@ -5,14 +5,15 @@
 // `best_step` chooses among, so the costs can be changed without touching the proof.
 part proofs/search
 
-import ./attempt { Attempt, Landed, Role, Standing, has_opening, role_of, third }
+import ./attempt { Attempt, Role, Standing, has_opening, role_of, third }
+import ./columns { Columns }
 import ./crew { Post }
 import ./dates { Day, Span, covers }
 import ./flights { flies_on, has_flight }
 import ./plan {
   Limits, Plan, Turn, alternate, has_safe_turns, is_ashore_since, is_safe, is_well_formed,
 }
-import ./rotation { Rotation, Side, StayLength, is_due }
+import ./rotation { Rotation, Side, is_due }
 import ./team { Team }
 
 // A slip of any size can be taken up in three cycles. The other five leave room to do it gently.
@@ -40,16 +41,10 @@ fn Cost.plus(self, other: Cost) -> Cost {
   }
 }
 
-// A relief has no normal time ashore to fall short of.
-fn normal_rest(rotation: Rotation, role: Role) -> Int {
-  side = role.side() else return 0
-  rotation.normal_stay(side.opposite())
-}
-
 // The cost of boarding after this many days ashore. If a relief lands, each day that's lost counts
 // as much as the relief's day that it saves.
 fn rest_cost(rotation: Rotation, role: Role, days_ashore: Int, relief_lands: Bool) -> Cost {
-  normal = normal_rest(rotation, role)
+  normal = role.normal_rest(rotation)
   Cost {
     short_rest: i32(max(normal.ceil_div(2) - days_ashore, 0)),
     upset: if relief_lands { i32(max(normal - days_ashore, 0)) } else { 0 },
@@ -98,83 +93,6 @@ fn clear_of_training(post: Post, start: Day) -> Day {
   }
 
   clear
-}
-
-// The way on from a handover depends on who boards, who lands, and how long the third has been
-// ashore. Each such kind of handover has a column in the search's table.
-type Columns {
-  // For each role, the days ashore beyond which more would change nothing.
-  enough_rest: [StayLength; 3],
-  has_relief: Bool,
-}
-
-fn Columns.new(attempt: Attempt) -> Columns {
-  least = attempt.limits.least_ashore
-  rotation = attempt.team.post.rotation
-  has_relief = attempt.has(:relief)
-  enough_rest: [StayLength; 3] = [
-    max(least, normal_rest(rotation, :first)),
-    max(least, normal_rest(rotation, :second)),
-    if has_relief { least } else { 1 },
-  ]
-
-  Columns { enough_rest, has_relief }
-}
-
-// The handovers between the pair come first, so that with no relief they're all that there is.
-fn Columns.first_for(self, waits: Role) -> Size {
-  [first, _, relief] = @enough_rest
-  match waits {
-    :relief => 0
-    :first => 2 * relief
-    :second => 2 * (relief + first)
-  }
-}
-
-fn Columns.count(self) -> Size {
-  last: Role = if @has_relief { :second } else { :relief }
-  @first_for(last) + 2 * @enough_rest[Int(last)]
-}
-
-// Returns the column for a handover on `day`. For each day of the third's rest there are two, one
-// for each direction.
-fn Columns.of_handover(self, standing: Standing, boards: Role, day: Day) -> Size {
-  proved require standing.has_landed_by(day - 1)
-
-  waits = third(standing.aboard, boards)
-  rest = min(day - standing.landed[Int(waits)], @enough_rest[Int(waits)])
-  @first_for(waits) + 2 * (rest - 1) + if Int(boards) < Int(standing.aboard) { 0 } else { 1 }
-}
-
-// Returns how things stand after that column's handover.
-fn Columns.standing_after(self, column: Size, day: Day) -> Standing {
-  proved require column < @count()
-
-  (waits, one, another) = if column < @first_for(:first) {
-    (Role.relief, Role.first, Role.second)
-  } else if column < @first_for(:second) {
-    (Role.first, Role.second, Role.relief)
-  } else {
-    (Role.second, Role.first, Role.relief)
-  }
-
-  offset = column - @first_for(waits)
-  var landed: [Landed; 3] = [day, day, day]
-  landed[Int(waits)] = day - (offset / 2 + 1)
-  Standing { aboard: if offset % 2 == 0 { one } else { another }, boarded: day, landed }
-}
-
-// Returns how things stand after a handover, as far as its column tells.
-fn Columns.after_handover(self, standing: Standing, boards: Role, day: Day) -> Standing {
-  proved require standing.has_landed_by(day - 1) and boards != standing.aboard
-  proved require @has_relief or (boards != :relief and standing.aboard != :relief)
-
-  spec waits = Int(third(standing.aboard, boards))
-  claim result.aboard == boards and result.boarded == day and result.has_landed_by(day)
-  claim result.landed[Int(standing.aboard)] == day
-  claim result.landed[waits] == max(standing.landed[waits], day - @enough_rest[waits])
-
-  @standing_after(@of_handover(standing, boards, day), day)
 }
 
 // A handover, with the cost of the stay that it ends and of all that follows.

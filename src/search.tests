@@ -1,9 +1,10 @@
 import ./crew { Person, Relief }
-import ./team { Who }
-import ./judge { Case, Score, has_day }
-import ./samples { Sample }
-import ./worlds { Timetable, Wider, World, pair, span, twice_weekly, with_attempt }
 import ./gap
+import ./judge { Case, Score, has_day }
+import ./rotation { StayLength }
+import ./samples { Sample }
+import ./team { Who }
+import ./worlds { Timetable, Wider, World, pair, span, twice_weekly, with_attempt }
 
 fn plan_for(case: Case, start: Day) -> Plan? {
   with_attempt(case, start, each => propose(each)?.plan)
