@@ -45,6 +45,12 @@ test "of two posts that need the one relief at once, the first gets them" {
   expect shared(posts, [relief(), relief()]) == ["14-28", "14-28"]
 }
 
+test "a distant clash in the first post frees its relief for the second" {
+  clash = span(300, 301)
+  posts: List<Post> = [post("Cook", [span(14, 28), clash]), post("Medic", [span(14, 28)])]
+  expect shared(posts, [relief(training: [clash])]) == ["another relief on 14", "14-28"]
+}
+
 test "a post fits its relief's stays before, between and after those already planned" {
   cook = post("Cook", [span(42, 56), span(98, 112)])
   medic = post("Medic", [span(14, 28), span(70, 84), span(126, 140)])
