@@ -1,8 +1,8 @@
 import time
 import ./crew { Post }
+import ./crew_file
 import ./judge { has_day }
 import ./samples { Vessel }
-import ./crew_file
 import ./worlds { Fleet, Rivalry, Shortage, Timetable }
 
 expect describe(Causes {}) == "too little time ashore"

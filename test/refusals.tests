@@ -2,8 +2,7 @@
 import server/scenarios
 import /src/main { refused, with_tool }
 import ./crews {
-  Agreement, Crew, Cut, Person, Post, Rotation, dates, first_stay, never_landed, on_cycle, run,
-  second_stay, weekdays,
+  Agreement, Crew, Cut, Person, Post, Rotation, dates, never_landed, on_cycle, run, weekdays,
 }
 
 fn expect_refusal(crew: Crew, message: Str) {
