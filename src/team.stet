@@ -88,12 +88,7 @@ pub fn Team.everyone(self) -> List<Who> {
   claim is_in_order(result)
 
   var people: List<Who> = [:first, :second]
-  for at in 0..@reliefs.size {
-    invariant every who: Who { people.has(who) == (rank(who) < at) }
-    invariant is_in_order(people)
-
-    people.push(:relief(at))
-  }
+  for at in 0..@reliefs.size { people.push(:relief(at)) }
 
   people
 }

@@ -79,8 +79,8 @@ proof fn covers_openings(attempt: Attempt, standings: [Standing]) {
   } by {
     // One of the three has the first date.
     covers_opening(attempt, standings, other, :first)
-    covers_opening(attempt, standings, other, :second)
-    covers_opening(attempt, standings, other, :relief)  // Without this, the cases look incomplete.
+    covers_opening(attempt, standings, other, :second)  // It may be the other of the pair.
+    covers_opening(attempt, standings, other, :relief)  // Or it may be the relief.
   }
 }
 

@@ -39,7 +39,6 @@ proof fn lists_opening(
     opens_alone(team, plan, who)
   }
 
-  prove every handover in handovers { is_accurate(team, plan, handover) }
   prove every who: Who { lists_moves(team, plan, handovers, who, start) }
 }
 

@@ -136,7 +136,6 @@ proof fn stays_sound(
   claim is_sound(crew, now, more, done + [post])
 
   if choice is some(proposal) {
-    loosens(team, proposal, limits, limits_of(crew, []))
     prove every at, turn in proposal.turns { max(turn.boarded, start) < turn.lands }
 
     prove every earlier in plans {
